@@ -1,0 +1,38 @@
+// The part of the reef that the window shows.
+import shading { Camera2d, Vec2, vec2 }
+import extra/gestures { Motion }
+import ../life/reef { full_radius }
+
+const closest_scale: F32 = 190
+
+// `window` is in CSS pixels, and `scale` is how many of them a meter takes.
+pub data Camera { center: Vec2 = Vec2.zero(), scale: F32 = 58, window: Vec2 = vec2(1280, 800) }
+
+pub fn Camera.view(self) -> Camera2d {
+  Camera2d { top_left: @place_under(Vec2.zero()), size: @window / @scale }
+}
+
+pub fn Camera.place_under(self, pixel: Vec2) -> Vec2 { @center + (pixel - @window / 2) / @scale }
+
+pub fn Camera.pixel_of(self, place: Vec2) -> Vec2 { (place - @center) * @scale + @window / 2 }
+
+// The scale at which the whole reef just fits in the window.
+pub fn Camera.widest_scale(self) -> F32 {
+  fit = @window / (full_radius * 2.1)
+  min(min(fit.x, fit.y), closest_scale)
+}
+
+// Pans and zooms, so that what was under the gesture stays under it.
+pub fn Camera.follow(edit self, motion: Motion) {
+  end = vec2(F32(motion.x), F32(motion.y))
+  held = @place_under(end - vec2(F32(motion.dx), F32(motion.dy)))
+  @scale = (@scale * F32(motion.scale)).clamp(@widest_scale(), closest_scale)
+  @center += held - @place_under(end)
+  @keep_reef_in_sight()
+}
+
+// The wider the view, the less it may stray, so the widest one is of the whole reef.
+fn Camera.keep_reef_in_sight(edit self) {
+  slack = full_radius * max(1 - @widest_scale() / @scale, 0)
+  @center = @center.max(slack * -1).min(slack)
+}
