@@ -28,9 +28,9 @@ pub fn drop_off(radius: Vec2, at: Vec2) -> F32 {
 pub fn rockiness(radius: Vec2, at: Vec2) -> F32 {
   // Each scale of noise is turned a different way, which hides its grid.
   ridges = noise(at.rotate(vec2(0.034, 0.021)) + 70)
-  heads = noise(at.rotate(vec2(0.17, -0.2)) + 130)
-  lobes = noise(at.rotate(vec2(0.58, 0.39)) + 210)
-  ridges * 0.2 + heads * 0.58 + lobes * 0.22 - 0.515 - drop_off(radius, at) * 0.3
+  heads = noise(at.rotate(vec2(0.22, -0.27)) + 130)
+  lobes = noise(at.rotate(vec2(0.7, 0.47)) + 210)
+  ridges * 0.2 + heads * 0.58 + lobes * 0.22 - 0.535 - drop_off(radius, at) * 0.3
 }
 
 // Two random numbers from 0 to 1, which are always the same for the same seed.

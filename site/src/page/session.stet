@@ -4,8 +4,8 @@ import gpu
 import graphics
 import shading { vec2 }
 import extra/gestures { Motion }
-import ../life/reef { full_radius }
-import ../picture/scene
+import ../life/reef { Reef, full_radius }
+import ../picture/scene { Scenery }
 import ./camera { Camera }
 
 pub var has_gpu: Bool? = none
@@ -32,10 +32,11 @@ task find_gpu {
 task play {
   run while @has_gpu == true and @screen is some(canvas)
 
+  scenery = Scenery(Reef(full_radius))
   loop {
     now = await Window.next_frame()
     graphics.resize_to_display(canvas, most_pixels: 3_000_000)
     @camera.window = vec2(F32(max(canvas.client_width, 1)), F32(max(canvas.client_height, 1)))
-    scene.draw(canvas, @camera.view(), full_radius, F32(now / 1000))
+    scene.draw(canvas, @camera.view(), scenery, F32(now / 1000))
   }
 }

@@ -1,0 +1,24 @@
+// The dark mouths of the crevices.
+import graphics { Fragment }
+import shading { Quad, Rgba, Vec2, direction, noise, random, rgb, saturate, smoothstep, vec2 }
+import ../life/reef { Reef }
+import ./water { Water, shadow_slant }
+
+pub data Mouth { at: Vec2, angle: F32 }
+
+pub fn mouths(reef: Reef) -> List<Mouth> {
+  List.filled_by(reef.crevices.size, id => Mouth { at: reef.crevices[id], angle: random(id) * 6 })
+}
+
+pub fn Mouth.quad(self) -> Quad { Quad.square(@at, 0.7) }
+
+// A ragged hole, whose lip catches the sun on the far side.
+pub fn Mouth.color_at(self, pixel: Fragment, water: Water) -> Rgba {
+  offset = pixel.position_2d() - @at
+  squashed = offset.rotate(direction(@angle)) * vec2(0.85, 1.2)
+  outside = squashed.length() - 0.27 - noise(offset * 5 + @angle * 20) * 0.12
+  sunlit = saturate(0.45 + offset.dot(shadow_slant) * 1.6)
+  lip = rgb(0.13, 0.17, 0.19) * (0.3 + sunlit * (0.7 + noise(offset * 17) * 0.7))
+  hole = rgb(0.002, 0.006, 0.016).mix(lip * 0.45, smoothstep(-0.16, 0, outside) * sunlit)
+  lip.mix(hole, water.cover(outside)).with_alpha(smoothstep(0.2, 0.04, outside))
+}
