@@ -9,9 +9,13 @@ pub const full_radius = vec2(112, 70)
 // The reef is cut into square cells, and each has at most one crevice.
 const cell_size: F32 = 2.1
 
+const exit_count = 4
+
+// A crevice's `exits` are the other crevices that its shrimp will flee to, with the nearest first.
 pub type Reef {
   pub readonly radius: Vec2,
   pub readonly crevices: List<Vec2>,
+  pub readonly exits: List<List<CreviceId>> = [],
   columns: Int,
   rows: Int,
   cells: List<CreviceId?>,
@@ -51,7 +55,17 @@ pub fn Reef.new(radius: Vec2) -> Reef {
     }
   }
 
-  Reef { radius, crevices, columns, rows, cells }
+  var reef = Reef { radius, crevices, columns, rows, cells }
+  reef.exits = reef.crevices.map(at => reef.exits_from(at))
+  reef
+}
+
+// A shrimp won't stop in a crevice that's still within the octopus's reach.
+fn Reef.exits_from(self, at: Vec2) -> List<CreviceId> {
+  var exits = @nearest_crevices(at, exit_count + 9)
+    .filter(exit => (@crevices[exit] - at).length() > cell_size)
+  exits.truncate(exit_count)
+  exits
 }
 
 // All the crevices that are no farther away than `reach`.

@@ -10,3 +10,8 @@ test "the nearest crevices are those that a search of them all finds" (x: i8, y:
   distances = reef.crevices.map(place => (place - at).length())
   expect reef.nearest_crevices(at, 5).map(crevice => distances[crevice]) == distances.sorted()[..5]
 }
+
+test "every crevice has four others to flee to" {
+  reef = Reef(full_radius)
+  for crevice, exits in reef.exits { expect exits.size == 4 and not exits.has(crevice) }
+}

@@ -1,0 +1,48 @@
+// A shrimp that has been flushed, and is dashing for another crevice.
+import shading { Vec2, sin }
+import ../rules/ledger { CreviceId, ShrimpId }
+import ./body { Body }
+import ./habitat { Habitat }
+
+// Nobody can catch a shrimp until it has come out from under the octopus.
+const head_start: F32 = 0.35
+
+pub data Runaway { id: ShrimpId, body: Body, origin: CreviceId, refuge: CreviceId, age: F32 = 0 }
+
+// Flushes every shrimp that's in a crevice. They burst out in all directions.
+pub fn flush_all(edit habitat: Habitat, origin: CreviceId) -> List<Runaway> {
+  var runaways = List<Runaway>()
+  while habitat.ledger.flush(origin) is some(id) {
+    facing = habitat.dice.bearing()
+    body = Body {
+      at: habitat.reef.crevices[origin],
+      facing,
+      velocity: facing * 3,
+      stroke: habitat.dice.between(0, 6),
+    }
+
+    exit = habitat.dice.below(habitat.reef.exits[origin].size)
+    runaways.push(Runaway { id, body, origin, refuge: habitat.reef.exits[origin][exit] })
+  }
+
+  runaways
+}
+
+pub fn Runaway.is_exposed(self) -> Bool { @age > head_start }
+
+// It moves in jerks, with a flick of its tail for each.
+pub fn Runaway.dash(edit self, habitat: Habitat, seconds: F32) {
+  @age += seconds
+  refuge = habitat.reef.crevices[@refuge]
+  @body.beat(2.6, seconds)
+  @body.swim_to(refuge, 1.9 + sin(@body.stroke) * 1.6, 7, seconds)
+  @body.turn(refuge, 9, seconds)
+}
+
+// Hides the shrimp if it has reached its refuge, and says whether it has.
+pub fn Runaway.try_to_hide(self, edit habitat: Habitat) -> Bool {
+  refuge = habitat.reef.crevices[@refuge]
+  if @body.distance_to(refuge) > 0.2 or not habitat.ledger.shelter(@id, @refuge) { return false }
+  habitat.announce(:escaped(@id), @body.at, refuge)
+  true
+}
