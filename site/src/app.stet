@@ -6,7 +6,7 @@ import ./page/session
 view Page() {
   <main class="dark">
     <Lagoon/>
-    if session.has_gpu == false {
+    if session.lacks_gpu {
       <p class="panel no-gpu" role="alert">"This reef needs a browser that has WebGPU."</p>
     }
   </main>

@@ -1,28 +1,34 @@
-// The page's state, and the loop that draws each frame.
+// The page's state, and the loop that steps the world and draws it.
 import browser
 import gpu
 import graphics
 import shading { vec2 }
 import extra/gestures { Motion }
 import ../life/reef { Reef, full_radius }
+import ../life/world { World }
 import ../picture/scene { Scenery }
 import ./camera { Camera }
 
-pub var has_gpu: Bool? = none
+const step_seconds = 1.0 / 60.0
+
+pub var lacks_gpu = false
 pub var camera = Camera {}
 var screen: HTMLCanvasElement? = none
+var scenery: Scenery? = none
 
 pub fn show_on(canvas: HTMLCanvasElement) { @screen = canvas }
 
 pub fn move_camera(motion: Motion) { @camera.follow(motion) }
 
-// A browser may take its GPU away, as after a long sleep, and then have none for a while.
+// A browser may take its GPU away, as after a long sleep, and then have none for a while. Only the
+// scenery goes with it, since the animals live on the CPU.
 task find_gpu {
   loop {
-    @has_gpu = await gpu.start()
-    if @has_gpu == true {
+    @lacks_gpu = not await gpu.start()
+    if not @lacks_gpu {
+      @scenery = Scenery(Reef(full_radius))
       await gpu.lost()
-      @has_gpu = none
+      @scenery = none
     }
 
     await sleep(2s)
@@ -30,13 +36,23 @@ task find_gpu {
 }
 
 task play {
-  run while @has_gpu == true and @screen is some(canvas)
+  run while @screen is some(canvas)
 
-  scenery = Scenery(Reef(full_radius))
+  var world = World(Reef(full_radius), 1)
+  var last_frame = await Window.next_frame(), unspent = step_seconds / 4.0
   loop {
     now = await Window.next_frame()
+
+    // Steps are all the same length. A hidden tab gets no frames, so the gap is limited.
+    unspent += min((now - last_frame) / 1000, 0.1)
+    last_frame = now
+    while unspent >= step_seconds {
+      world.step(F32(step_seconds))
+      unspent -= step_seconds
+    }
+
     graphics.resize_to_display(canvas, most_pixels: 3_000_000)
     @camera.window = vec2(F32(max(canvas.client_width, 1)), F32(max(canvas.client_height, 1)))
-    scene.draw(canvas, @camera.view(), scenery, F32(now / 1000))
+    if @scenery is some(scenery) { scenery.draw(canvas, world, @camera.view()) }
   }
 }
