@@ -33,3 +33,10 @@ pub fn Body.beat(edit self, strokes_a_second: F32, seconds: F32) {
 }
 
 pub fn Body.distance_to(self, place: Vec2) -> F32 { (place - @at).length() }
+
+// The velocity with which it's nudged away from something that's nearer than `room`.
+pub fn Body.push_from(self, other: Vec2, room: F32) -> Vec2 {
+  distance = @distance_to(other)
+  if distance >= room { return Vec2.zero() }
+  (@at - other) * ((room - distance) * 4 / max(distance, 0.01))
+}

@@ -2,11 +2,13 @@
 // happened.
 import shading { Vec2, noise, smoothstep, vec2 }
 import ../rules/ledger { CreviceId, Hunter, Ledger, OctopusId, ShrimpId }
+import ../rules/memory { FishId }
 import ./dice { Dice }
 import ./reef { Reef }
 
 pub type Happening =
-  | pounced(octopus: OctopusId, flushed: Size)
+  | pounced(octopus: OctopusId, leader: FishId?, flushed: Size)
+  | blocked(octopus: OctopusId, blocker: FishId)
   | eaten(shrimp: ShrimpId, hunter: Hunter, flusher: OctopusId)
   | escaped(shrimp: ShrimpId)
 
@@ -16,7 +18,7 @@ pub data Event { what: Happening, from: Vec2, to: Vec2, time: F64 }
 pub const news_seconds = 2.0
 
 // On average, new shrimp come to each crevice this often.
-const settling_seconds: F32 = 70
+const settling_seconds: F32 = 58
 
 // New shrimp pass by a crevice that has this many already.
 const comfortable_crowd = 3
@@ -41,7 +43,7 @@ pub fn Habitat.new(take reef: Reef, seed: u32) -> Habitat {
     visited: List.filled(count, -99.0),
   }
 
-  habitat.settle_larvae(settling_seconds * 0.8)
+  habitat.settle_larvae(settling_seconds * 0.6)
   habitat
 }
 

@@ -1,6 +1,7 @@
 // An octopus: how it travels, and how it pounces.
 import shading { Vec2, mix, sin, smoothstep }
 import ../rules/ledger { CreviceId, OctopusId }
+import ../rules/memory { FishId, Memory }
 import ./body { Body }
 import ./habitat { Habitat }
 
@@ -8,17 +9,17 @@ import ./habitat { Habitat }
 pub const landing_seconds: F32 = 0.6
 pub const pounce_seconds: F32 = 2.6
 
-// How far its arms can snatch a shrimp from.
-pub const reach: F32 = 1.05
-
 pub type Activity = resting | traveling(CreviceId) | pouncing(CreviceId)
 
-// `clock` is how long it has been at its activity, and `busy_arms` how long until it can snatch
-// again. `jet` goes from 0 when it's sprawled on the bed to 1 when it's swimming.
+// `leader` is the fish whose signal it's following. `clock` is how long it has been at its
+// activity, and `busy_arms` how long until it can snatch again. `jet` goes from 0 when it's
+// sprawled on the bed to 1 when it's swimming.
 pub data Octopus {
   id: OctopusId,
   body: Body,
+  memory: Memory = Memory(),
   activity: Activity = :resting,
+  leader: FishId? = none,
   clock: F32 = 0,
   busy_arms: F32 = 0,
   jet: F32 = 0,

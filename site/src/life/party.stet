@@ -1,41 +1,128 @@
-// One octopus, and the shrimp that it has put to flight.
+// One octopus, the fish that hunt with it, and the shrimp that they have put to flight.
 import ../rules/ledger { CreviceId }
+import ./fish { Fish, full_patience }
 import ./habitat { Habitat }
 import ./octopus { Octopus }
 import ./shrimp { Runaway }
+import ./snapping
 
-pub data Party { octopus: Octopus, runaways: List<Runaway> = [] }
+// `luck` is the number of shrimp that it has flushed lately, which draws other fish to it.
+pub data Party {
+  octopus: Octopus,
+  companions: List<Fish> = [],
+  runaways: List<Runaway> = [],
+  luck: F32 = 0,
+}
 
-pub fn Party.step(edit self, edit habitat: Habitat, seconds: F32) {
-  if @octopus.step(edit habitat, 1.5, seconds) is some(crevice) { @flush(edit habitat, crevice) }
-  for index in reverse 0..@runaways.size {
-    @runaways[index].dash(habitat, seconds)
-    runaway = @runaways[index]
-    if @snatch(edit habitat, runaway) or runaway.try_to_hide(edit habitat) {
-      _ = @runaways.remove(index)
+pub fn Party.welcome(edit self, fish: Fish) {
+  @companions.push(Fish { ..fish, errand: :idle, clock: 0, patience: full_patience })
+}
+
+// Returns the fish that have left the party.
+pub fn Party.step(edit self, edit habitat: Habitat, seconds: F32) -> List<Fish> {
+  @luck *= 1 - seconds / 25
+  for edit fish in @companions { fish.accompany(@octopus, @runaways, edit habitat, seconds) }
+  @make_room(seconds)
+
+  // An octopus that has company waits longer for a signal before it goes off by itself.
+  patience: F32 = if @companions.is_empty() { 1.5 } else { 3.5 }
+  if @octopus.step(edit habitat, patience, seconds) is some(crevice) {
+    @flush(edit habitat, crevice)
+  }
+
+  @block_exits(edit habitat)
+  @chase(edit habitat, seconds)
+  leavers = @let_go()
+  @heed_signals()
+  @post_guards(habitat)
+  leavers
+}
+
+// The octopus looks at the signals afresh on every step, until it pounces.
+fn Party.heed_signals(edit self) {
+  if @octopus.activity is :pouncing(_) { return }
+  signaling = @companions.filter(fish => fish.signal() is not none).map(fish => fish.id)
+  leader = @octopus.memory.choose_leader(signaling, @octopus.leader)
+  for fish in @companions {
+    if fish.id == leader and fish.signal() is some(crevice) {
+      @octopus.activity = :traveling(crevice)
+    }
+  }
+
+  if leader is none and @octopus.leader is not none { @octopus.begin(:resting) }
+  @octopus.leader = leader
+}
+
+// Each blocker takes one exit of the crevice that the octopus is making for, while there are any.
+fn Party.post_guards(edit self, habitat: Habitat) {
+  var posted = 0
+  for edit fish in @companions {
+    if fish.species.role is not :blocker { continue }
+    fish.errand = :idle
+    crevice = @octopus.target() else continue
+    exit = habitat.reef.exits[crevice].get(posted) else continue
+    fish.errand = :guarding(crevice, exit)
+    posted += 1
+  }
+}
+
+// A shrimp that's turned back has to run past the hunters again, so that counts as help.
+fn Party.block_exits(edit self, edit habitat: Habitat) {
+  for fish in @companions {
+    if fish.errand is not :guarding(_, _) { continue }
+    for edit runaway in @runaways {
+      if runaway.shy_from(fish.mouth(), habitat) {
+        @octopus.memory.note_block(fish.id)
+        habitat.announce(:blocked(@octopus.id, fish.id), runaway.body.at, fish.mouth())
+      }
     }
   }
 }
 
 fn Party.flush(edit self, edit habitat: Habitat, crevice: CreviceId) {
   flushed = shrimp.flush_all(edit habitat, crevice)
+  if @octopus.leader is some(leader) { @octopus.memory.note_signal(leader, flushed.size) }
+  for edit fish in @companions {
+    if fish.signal() == crevice { fish.begin(:idle) }
+  }
+
   at = habitat.reef.crevices[crevice]
-  habitat.announce(:pounced(@octopus.id, flushed.size), at, at)
+  habitat.announce(:pounced(@octopus.id, @octopus.leader, flushed.size), at, at)
+  @luck += F32(flushed.size)
   @runaways.append(flushed)
 }
 
-fn Party.snatch(edit self, edit habitat: Habitat, runaway: Runaway) -> Bool {
-  is_in_reach = @octopus.body.distance_to(runaway.body.at) < octopus.reach
-  if not runaway.is_exposed() or not is_in_reach or @octopus.busy_arms > 0 { return false }
-  @octopus.busy_arms = 0.4
-  if not habitat.dice.chance(0.5) or not habitat.ledger.eat(runaway.id, :octopus(@octopus.id)) {
-    return false
+fn Party.chase(edit self, edit habitat: Habitat, seconds: F32) {
+  for index in reverse 0..@runaways.size {
+    @runaways[index].dash(habitat, seconds)
+    runaway = @runaways[index]
+    is_eaten = snapping.try_to_eat(runaway, edit @octopus, edit @companions, edit habitat)
+    if is_eaten or runaway.try_to_hide(edit habitat) { _ = @runaways.remove(index) }
+  }
+}
+
+// A hungry fish finishes its errand before it leaves.
+fn Party.let_go(edit self) -> List<Fish> {
+  var leavers = List<Fish>()
+  for index in reverse 0..@companions.size {
+    if @companions[index].patience <= 0 and @companions[index].errand is :idle {
+      leavers.push(Fish { ..@companions.remove(index), shunned: @octopus.id })
+    }
   }
 
-  habitat.announce(
-    :eaten(runaway.id, :octopus(@octopus.id), @octopus.id),
-    runaway.body.at,
-    @octopus.body.at,
-  )
-  true
+  leavers
+}
+
+// Fish edge away from each other and from the octopus.
+fn Party.make_room(edit self, seconds: F32) {
+  for index in 0..@companions.size {
+    for other in 0..index {
+      push = @companions[index].body.push_from(@companions[other].body.at, 0.7) * seconds
+      @companions[index].body.at += push
+      @companions[other].body.at -= push
+    }
+
+    @companions[index].body.at += @companions[index].body.push_from(@octopus.body.at, 1.15)
+      * seconds
+  }
 }

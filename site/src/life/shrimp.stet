@@ -7,7 +7,10 @@ import ./habitat { Habitat }
 // Nobody can catch a shrimp until it has come out from under the octopus.
 const head_start: F32 = 0.35
 
-pub data Runaway { id: ShrimpId, body: Body, origin: CreviceId, refuge: CreviceId, age: F32 = 0 }
+// A shrimp turns back from a blocker that's this near, but only once. Then it takes its chances.
+const shying_distance: F32 = 0.95
+
+pub data Runaway { id: ShrimpId, body: Body, origin: CreviceId, refuge: CreviceId, age: F32 = 0, has_shied: Bool = false }
 
 // Flushes every shrimp that's in a crevice. They burst out in all directions.
 pub fn flush_all(edit habitat: Habitat, origin: CreviceId) -> List<Runaway> {
@@ -37,6 +40,19 @@ pub fn Runaway.dash(edit self, habitat: Habitat, seconds: F32) {
   @body.beat(2.6, seconds)
   @body.swim_to(refuge, 1.9 + sin(@body.stroke) * 1.6, 7, seconds)
   @body.turn(refuge, 9, seconds)
+}
+
+// If the blocker is in its way, it makes for the exit that's farthest from the blocker. It returns
+// whether it has turned.
+pub fn Runaway.shy_from(edit self, blocker: Vec2, habitat: Habitat) -> Bool {
+  if @has_shied or @body.distance_to(blocker) > shying_distance { return false }
+  crevices = habitat.reef.crevices
+  if (crevices[@refuge] - @body.at).dot(blocker - @body.at) < 0 { return false }
+
+  others = habitat.reef.exits[@origin].filter(exit => exit != @refuge)
+  @refuge = others.max_by(exit => (crevices[exit] - blocker).length()) else return false
+  @has_shied = true
+  true
 }
 
 // Hides the shrimp if it has reached its refuge, and says whether it has.

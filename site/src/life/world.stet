@@ -1,15 +1,33 @@
 // Everything that lives on the reef.
+import shading { Vec2 }
 import ./body { Body }
+import ./fish { Fish }
 import ./habitat { Habitat }
 import ./octopus { Octopus }
 import ./party { Party }
 import ./reef { Reef }
+import ./species { Species }
+import ./stray { Stray }
 
 const crevices_per_octopus = 7
 
-// A party's place in the list is its octopus's id.
-pub type World { pub readonly habitat: Habitat, pub readonly parties: List<Party> }
+// How many of each species a stocked reef has for every ten octopuses.
+table usual_count(species: Species) -> Size {
+  :goatfish => 11
+  :wrasse   => 11
+  :grouper  => 7
+  :sergeant => 9
+}
 
+// A party's place in the list is its octopus's id. Each fish is in one party, or is a stray.
+pub type World {
+  pub readonly habitat: Habitat,
+  pub readonly parties: List<Party>,
+  pub readonly strays: List<Stray> = [],
+  pub readonly fish_count: Size = 0,
+}
+
+// A reef that has octopuses and shrimp, but no fish yet.
 pub fn World.new(take reef: Reef, seed: u32) -> World {
   var habitat = Habitat(reef, seed), parties = List<Party>()
   for id in 0..habitat.reef.crevices.size / crevices_per_octopus {
@@ -23,7 +41,33 @@ pub fn World.new(take reef: Reef, seed: u32) -> World {
   World { habitat, parties }
 }
 
+pub fn World.stocked(take reef: Reef, seed: u32) -> World {
+  var world = World(reef, seed)
+  for species in Species.all {
+    for _ in 0..world.parties.size * usual_count(species) / 10 {
+      crevice = world.habitat.dice.below(world.habitat.reef.crevices.size)
+      at = world.habitat.reef.crevices[crevice]
+      world.add_fish(species, at)
+    }
+  }
+
+  world
+}
+
+pub fn World.add_fish(edit self, species: Species, at: Vec2) {
+  body = Body { at, facing: @habitat.dice.bearing(), stroke: @habitat.dice.between(0, 6) }
+  @strays.push(Stray { fish: Fish { id: @fish_count, species, body } })
+  @fish_count += 1
+}
+
 pub fn World.step(edit self, seconds: F32) {
   @habitat.step(seconds)
-  for edit party in @parties { party.step(edit @habitat, seconds) }
+  for index in reverse 0..@strays.size {
+    host = @strays[index].step(@parties, seconds) else continue
+    @parties[host].welcome(@strays.swap_remove(index).fish)
+  }
+
+  for edit party in @parties {
+    for fish in take party.step(edit @habitat, seconds) { @strays.push(Stray { fish }) }
+  }
 }

@@ -4,7 +4,7 @@ import ./habitat { Event }
 
 const tick: F32 = 1.0 / 30.0
 
-fn small_world(seed: u32) -> World { World(Reef(vec2(24, 16)), seed) }
+fn small_world(seed: u32) -> World { World.stocked(Reef(vec2(32, 22)), seed) }
 
 // Takes one step, and returns what happened in it.
 fn step_for_news(edit world: World) -> List<Event> {
@@ -32,4 +32,102 @@ test "each flushed shrimp is eaten once or hides again, within ten seconds" {
   books = world.habitat.ledger
   expect settled.size == books.flushed - books.fleeing.size
   expect books.eaten > 20 and books.escaped > 20
+}
+
+fn run_for(edit world: World, seconds: Int) {
+  for _ in 0..seconds * 30 { world.step(tick) }
+}
+
+test "until it pounces, an octopus is always heading for the best of the signals" {
+  var world = small_world(each(1, 2)), real_choices = 0
+  for _ in 0..2700 {
+    world.step(tick)
+    for party in world.parties {
+      host = party.octopus
+      if host.activity is :pouncing(_) { continue }
+      signaling = party.companions.filter(fish => fish.errand is :signaling(_))
+      records = signaling.map(fish => host.memory.of(fish.id).record)
+      expect (host.leader is none) == signaling.is_empty()
+      for index, fish in signaling {
+        if host.leader == fish.id {
+          expect records[index] == records.max() and host.target() == fish.signal()
+        }
+      }
+
+      expect signaling.is_empty() or signaling.any(fish => host.leader == fish.id)
+      if records.min() != records.max() { real_choices += 1 }
+    }
+  }
+
+  expect real_choices > 500
+}
+
+test "octopuses learn that goatfish are more often right than wrasses" {
+  var world = small_world(1)
+  run_for(edit world, 180)
+  expect mean_record(world, :goatfish) > mean_record(world, :wrasse) + 10
+}
+
+fn mean_record(world: World, species: Species) -> Int {
+  records = world.parties.flat_map(
+    party => party.companions
+      .filter(fish => fish.species == species)
+      .map(fish => party.octopus.memory.of(fish.id).record)
+  )
+  records.sum() / records.size
+}
+
+test "most pounces that follow a signal find shrimp, and most blind ones don't" {
+  var world = small_world(1), led = List<Bool>(), blind = List<Bool>()
+  for _ in 0..5400 {
+    for event in step_for_news(edit world) {
+      :pounced(_, leader, flushed) = event.what else continue
+      if leader is none { blind.push(flushed > 0) } else { led.push(flushed > 0) }
+    }
+  }
+
+  expect led.count(found => found) > led.size * 6 / 10
+  expect blind.count(found => found) < blind.size * 4 / 10
+}
+
+test "fish change parties, and none is lost or doubled on the way" {
+  var world = small_world(1)
+  run_for(edit world, 10)
+  founders = world.parties.map(party => party.companions.map(fish => fish.id))
+  run_for(edit world, 120)
+  now = world.parties.map(party => party.companions.map(fish => fish.id))
+  expect List.filled_by(now.size, id => now[id] != founders[id]).count(changed => changed)
+    > now.size / 2
+
+  everyone = now.flat_map(ids => ids) + world.strays.map(stray => stray.fish.id)
+  expect everyone.sorted() == List.filled_by(world.fish_count, id => id)
+}
+
+// A reef where each octopus starts with these companions.
+fn world_with(party: [Species]) -> World {
+  var world = World(Reef(vec2(32, 22)), 1)
+  for at in world.parties.map(other => other.octopus.body.at) {
+    for species in party { world.add_fish(species, at) }
+  }
+
+  world
+}
+
+fn percent_escaped(party: [Species]) -> Int {
+  var world = world_with(party)
+  run_for(edit world, 120)
+  world.habitat.ledger.escaped * 100 / world.habitat.ledger.flushed
+}
+
+test "fewer shrimp get away when groupers block the exits" {
+  expect percent_escaped([:goatfish, :grouper, :grouper]) < percent_escaped([:goatfish]) - 10
+}
+
+test "sergeants eat, but never help" {
+  var world = world_with([:sergeant, :sergeant])
+  run_for(edit world, 60)
+  known = world.parties.flat_map(
+    party => List.filled_by(world.fish_count, id => party.octopus.memory.of(id))
+  )
+  expect known.sum(fish => fish.taken) > 20 and known.all(fish => fish.helped == 0)
 }

@@ -53,14 +53,14 @@ pub fn Memory.note_signal(edit self, fish: FishId, flushed: Size) {
   @known[fish] = Acquaintance { ..known, record, helped: known.helped + flushed }
 }
 
-// This fish was guarding an exit when this many shrimp were flushed, which counts as help.
-pub fn Memory.note_guard(edit self, fish: FishId, flushed: Size) {
+// This fish turned a shrimp back from an exit, which counts as finding it again.
+pub fn Memory.note_block(edit self, fish: FishId) {
   claim @of(fish) == Acquaintance { ..old @of(fish), helped: @of(fish).helped }
-  claim @of(fish).helped == old @of(fish).helped + flushed
+  claim @of(fish).helped == old @of(fish).helped + 1
   claim differs_only_in(old self, self, fish)
 
   known = @of(fish)
-  @known[fish] = Acquaintance { ..known, helped: known.helped + flushed }
+  @known[fish] = Acquaintance { ..known, helped: known.helped + 1 }
 }
 
 // This fish ate a shrimp that the octopus had flushed.

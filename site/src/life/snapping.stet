@@ -1,0 +1,53 @@
+// Who gets a shrimp that's out in the open. The ledger has the last word, so only one hunter can.
+import shading { Vec2 }
+import ../rules/ledger { Hunter }
+import ./fish { Fish, full_patience }
+import ./habitat { Habitat }
+import ./octopus { Octopus }
+import ./shrimp { Runaway }
+
+const arms_reach: F32 = 1.05
+const arms_grip: F32 = 0.5
+const jaws_reach: F32 = 0.36
+
+// Each hunter that's in reach has a try. It returns whether one of them ate the shrimp.
+pub fn try_to_eat(
+  runaway: Runaway,
+  edit host: Octopus,
+  edit companions: [Fish],
+  edit habitat: Habitat,
+) -> Bool {
+  if not runaway.is_exposed() { return false }
+  if host.busy_arms <= 0 and runaway.body.distance_to(host.body.at) < arms_reach {
+    host.busy_arms = 0.4
+    if habitat.dice.chance(arms_grip)
+        and swallow(runaway, :octopus(host.id), host.body.at, host, edit habitat) {
+      return true
+    }
+  }
+
+  for edit fish in companions {
+    if fish.busy_jaws > 0 or runaway.body.distance_to(fish.mouth()) > jaws_reach { continue }
+    fish.busy_jaws = 0.6
+    if habitat.dice.chance(fish.species.grip)
+        and swallow(runaway, :fish(fish.id), fish.mouth(), host, edit habitat) {
+      (fish.busy_jaws, fish.patience) = (1.6, full_patience)
+      host.memory.note_meal(fish.id)
+      return true
+    }
+  }
+
+  false
+}
+
+fn swallow(
+  runaway: Runaway,
+  hunter: Hunter,
+  mouth: Vec2,
+  host: Octopus,
+  edit habitat: Habitat,
+) -> Bool {
+  if not habitat.ledger.eat(runaway.id, hunter) { return false }
+  habitat.announce(:eaten(runaway.id, hunter, host.id), runaway.body.at, mouth)
+  true
+}
