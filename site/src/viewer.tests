@@ -14,7 +14,11 @@ pub fn Viewer.new() -> Viewer {
   tab.set_gpu_drawing(false)
   tab.resize(800, 600)
   tab.visit("/")
-  Viewer { tab, world: World(Reef(full_radius), 1), camera: Camera { window: vec2(800, 600) } }
+  Viewer {
+    tab,
+    world: World.stocked(Reef(full_radius), 1),
+    camera: Camera { window: vec2(800, 600) },
+  }
 }
 
 // Lets time pass until `find` finds something in the world, and returns that.

@@ -78,7 +78,12 @@ pub fn Fish.accompany(
       @point_at(habitat.reef.crevices[crevice], host, seconds)
     :guarding(crevice, exit) => {
       (from, to) = (habitat.reef.crevices[crevice], habitat.reef.crevices[exit])
-      @swim(from + (to - from).normalize_or_zero() * guarding_distance, @species.pace, from, seconds)
+      @swim(
+        from + (to - from).normalize_or_zero() * guarding_distance,
+        @species.pace,
+        from,
+        seconds,
+      )
     }
   }
 }

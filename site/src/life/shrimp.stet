@@ -10,7 +10,14 @@ const head_start: F32 = 0.35
 // A shrimp turns back from a blocker that's this near, but only once. Then it takes its chances.
 const shying_distance: F32 = 0.95
 
-pub data Runaway { id: ShrimpId, body: Body, origin: CreviceId, refuge: CreviceId, age: F32 = 0, has_shied: Bool = false }
+pub data Runaway {
+  id: ShrimpId,
+  body: Body,
+  origin: CreviceId,
+  refuge: CreviceId,
+  age: F32 = 0,
+  has_shied: Bool = false,
+}
 
 // Flushes every shrimp that's in a crevice. They burst out in all directions.
 pub fn flush_all(edit habitat: Habitat, origin: CreviceId) -> List<Runaway> {

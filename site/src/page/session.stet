@@ -38,7 +38,7 @@ task find_gpu {
 task play {
   run while @screen is some(canvas)
 
-  var world = World(Reef(full_radius), 1)
+  var world = World.stocked(Reef(full_radius), 1)
   var last_frame = await Window.next_frame(), unspent = step_seconds / 4.0
   loop {
     now = await Window.next_frame()

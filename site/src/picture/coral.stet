@@ -1,5 +1,6 @@
 // The corals, and the other things that sit still on the bed.
-import graphics { Fragment }
+import gpu
+import graphics { Fragment, RenderPass }
 import math { tau }
 import shading {
   Quad, Rgb, Rgba, Vec2, black, cos, direction, fract, mix, noise, random, rgb, saturate, sin,
@@ -76,9 +77,16 @@ fn pick(amount: F32, count: Int) -> Int {
 // A place on a colony. `outside` is its distance beyond the outline, in the colony's radii.
 data Surface { outside: F32, light: F32, pallor: F32 = 0 }
 
-pub fn Colony.quad(self) -> Quad { Quad.square(@at, @radius * 1.45) }
+pub fn draw(edit pass: RenderPass, colonies: gpu.Buffer<Colony>, water: Water) {
+  pass.draw_quads(
+    colonies,
+    :premultiplied,
+    colony => Quad.square(colony.at, colony.radius * 1.45),
+    (pixel, colony) => colony.color_at(pixel, water),
+  )
+}
 
-pub fn Colony.color_at(self, pixel: Fragment, water: Water) -> Rgba {
+fn Colony.color_at(self, pixel: Fragment, water: Water) -> Rgba {
   offset = (pixel.position_2d() - @at) / @radius
   surface = @surface_at(offset, water.time)
   light = mix(0.85, surface.light, water.detail(0.09))

@@ -1,19 +1,29 @@
 // The dark mouths of the crevices.
-import graphics { Fragment }
+import gpu
+import graphics { Fragment, RenderPass }
 import shading { Quad, Rgba, Vec2, direction, noise, random, rgb, saturate, smoothstep, vec2 }
 import ../life/reef { Reef }
+import ./shapes { is_in_view }
 import ./water { Water, shadow_slant }
 
-pub data Mouth { at: Vec2, angle: F32 }
+data Mouth { at: Vec2, angle: F32 }
 
-pub fn mouths(reef: Reef) -> List<Mouth> {
-  List.filled_by(reef.crevices.size, id => Mouth { at: reef.crevices[id], angle: random(id) * 6 })
+pub fn draw(edit pass: RenderPass, reef: Reef, water: Water) {
+  var mouths = List<Mouth>()
+  for id, at in reef.crevices {
+    if is_in_view(pass.camera, at, 1) { mouths.push(Mouth { at, angle: random(id) * 6 }) }
+  }
+
+  pass.draw_quads(
+    gpu.Buffer.of(mouths),
+    :alpha,
+    mouth => Quad.square(mouth.at, 0.7),
+    (pixel, mouth) => mouth.color_at(pixel, water),
+  )
 }
 
-pub fn Mouth.quad(self) -> Quad { Quad.square(@at, 0.7) }
-
 // A ragged hole, whose lip catches the sun on the far side.
-pub fn Mouth.color_at(self, pixel: Fragment, water: Water) -> Rgba {
+fn Mouth.color_at(self, pixel: Fragment, water: Water) -> Rgba {
   offset = pixel.position_2d() - @at
   squashed = offset.rotate(direction(@angle)) * vec2(0.85, 1.2)
   outside = squashed.length() - 0.27 - noise(offset * 5 + @angle * 20) * 0.12

@@ -3,11 +3,12 @@
 import browser
 import gpu
 import graphics { Fragment, Frame, Mesh, RenderPass, Texture }
-import shading { Camera2d, Rgb, Vec2, black, direction, rgb, transparent }
+import shading { Camera2d, Rgb, Vec2, black, direction, floor, rgb, transparent, vec2 }
 import ../life/reef { Reef }
 import ../life/world { World }
 import ./coral { Colony }
-import ./crevices { Mouth }
+import ./crevices
+import ./fishes
 import ./octopuses { ArmCorner }
 import ./seabed
 import ./shapes { is_in_view }
@@ -15,14 +16,26 @@ import ./shrimps
 import ./water { Water, shadow_slant }
 
 // The things that never change, which stay on the GPU.
-pub type Scenery { colonies: gpu.Buffer<Colony>, mouths: gpu.Buffer<Mouth>, arms: Mesh<ArmCorner> }
+pub type Scenery { patches: List<Patch>, arms: Mesh<ArmCorner> }
+
+// The corals are kept in square patches, so that those out of view cost nothing.
+type Patch { center: Vec2, colonies: gpu.Buffer<Colony> }
+
+const patch_size: F32 = 14
 
 pub fn Scenery.new(reef: Reef) -> Scenery {
-  Scenery {
-    colonies: gpu.Buffer.of(coral.plant(reef)),
-    mouths: gpu.Buffer.of(crevices.mouths(reef)),
-    arms: octopuses.arm_mesh(),
+  var squares = Map<(Int, Int), List<Colony>>(), patches = List<Patch>()
+  for colony in coral.plant(reef) {
+    square = (colony.at / patch_size).map(floor)
+    squares.get_or_insert((square.x.to_int_clamped(), square.y.to_int_clamped()), []).push(colony)
   }
+
+  for square, colonies in squares {
+    center = (vec2(F32(square.0), F32(square.1)) + 0.5) * patch_size
+    patches.push(Patch { center, colonies: gpu.Buffer.of(colonies) })
+  }
+
+  Scenery { patches, arms: octopuses.arm_mesh() }
 }
 
 pub fn Scenery.draw(self, canvas: HTMLCanvasElement, world: World, view: Camera2d) {
@@ -45,37 +58,36 @@ pub fn Scenery.draw(self, canvas: HTMLCanvasElement, world: World, view: Camera2
 }
 
 fn Scenery.draw_bed(self, edit pass: RenderPass, world: World, water: Water) {
-  radius = world.habitat.reef.radius
+  (radius, view) = (world.habitat.reef.radius, pass.camera)
   pass.fill(pixel => seabed.color_at(radius, pixel.position_2d(), water))
-  pass.draw_quads(
-    @mouths,
-    :alpha,
-    mouth => mouth.quad(),
-    (pixel, mouth) => mouth.color_at(pixel, water),
-  )
-  pass.draw_quads(
-    @colonies,
-    :premultiplied,
-    colony => colony.quad(),
-    (pixel, colony) => colony.color_at(pixel, water),
-  )
-  hiding = shrimps.in_hiding(world.habitat, pass.camera)
-  shrimps.draw(edit pass, hiding, water)
+  crevices.draw(edit pass, world.habitat.reef, water)
+  for patch in @patches {
+    if is_in_view(view, patch.center, patch_size / 2 + 1.5) { coral.draw(edit pass, patch.colonies, water) }
+  }
+
+  shrimps.draw(edit pass, shrimps.in_hiding(world.habitat, view), water)
 }
 
 fn Scenery.draw_animals(self, edit pass: RenderPass, world: World, water: Water) {
   view = pass.camera
-  var hunters = List<octopuses.Figure>(), prey = List<shrimps.Figure>()
+  var hosts = List<octopuses.Figure>()
+  var school = List<fishes.Figure>()
+  var prey = List<shrimps.Figure>()
   for party in world.parties {
-    if is_in_view(view, party.octopus.body.at, 3) {
-      hunters.push(octopuses.Figure.of(party.octopus))
-    }
-
+    if is_in_view(view, party.octopus.body.at, 3) { hosts.push(octopuses.Figure.of(party.octopus)) }
     for runaway in party.runaways { prey.push(shrimps.Figure.of(runaway)) }
+    for fish in party.companions {
+      if is_in_view(view, fish.body.at, 2) { school.push(fishes.Figure.of(fish)) }
+    }
+  }
+
+  for stray in world.strays {
+    if is_in_view(view, stray.fish.body.at, 2) { school.push(fishes.Figure.of(stray.fish)) }
   }
 
   shrimps.draw(edit pass, prey, water)
-  octopuses.draw(edit pass, hunters, @arms, water)
+  octopuses.draw(edit pass, hosts, @arms, water)
+  fishes.draw(edit pass, school, water)
 }
 
 fn combine(pixel: Fragment, bed: Texture, animals: Texture, view: Camera2d, water: Water) -> Rgb {
