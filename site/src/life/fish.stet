@@ -1,6 +1,6 @@
 // A fish, and what it does while it's in a party.
 import shading { Vec2, direction }
-import ../rules/ledger { CreviceId, OctopusId }
+import ../rules/ledger { CreviceId }
 import ../rules/memory { FishId }
 import ./body { Body }
 import ./habitat { Habitat }
@@ -26,7 +26,6 @@ pub type Errand =
   | guarding(crevice: CreviceId, exit: CreviceId)
 
 // `clock` is how long it has been on its errand, and `busy_jaws` how long until it can snap again.
-// `shunned` is the octopus that it last parted from.
 pub data Fish {
   id: FishId,
   species: Species,
@@ -35,7 +34,6 @@ pub data Fish {
   clock: F32 = 0,
   busy_jaws: F32 = 0,
   patience: F32 = full_patience,
-  shunned: OctopusId? = none,
 }
 
 pub fn Fish.begin(edit self, errand: Errand) { (@errand, @clock) = (errand, 0) }

@@ -11,6 +11,7 @@ pub type Happening =
   | blocked(octopus: OctopusId, blocker: FishId)
   | eaten(shrimp: ShrimpId, hunter: Hunter, flusher: OctopusId)
   | escaped(shrimp: ShrimpId)
+  | punched(octopus: OctopusId, fish: FishId)
 
 // An event reaches from one place to another, as from a shrimp to the mouth that takes it.
 pub data Event { what: Happening, from: Vec2, to: Vec2, time: F64 }

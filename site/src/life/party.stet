@@ -1,10 +1,13 @@
 // One octopus, the fish that hunt with it, and the shrimp that they have put to flight.
 import ../rules/ledger { CreviceId }
+import ../rules/memory { FishId }
 import ./fish { Fish, full_patience }
 import ./habitat { Habitat }
 import ./octopus { Octopus }
 import ./shrimp { Runaway }
 import ./snapping
+import ./stray { Stray }
+import ./temper { Temper }
 
 // `luck` is the number of shrimp that it has flushed lately, which draws other fish to it.
 pub data Party {
@@ -12,6 +15,7 @@ pub data Party {
   companions: List<Fish> = [],
   runaways: List<Runaway> = [],
   luck: F32 = 0,
+  temper: Temper = Temper {},
 }
 
 pub fn Party.welcome(edit self, fish: Fish) {
@@ -19,7 +23,7 @@ pub fn Party.welcome(edit self, fish: Fish) {
 }
 
 // Returns the fish that have left the party.
-pub fn Party.step(edit self, edit habitat: Habitat, seconds: F32) -> List<Fish> {
+pub fn Party.step(edit self, edit habitat: Habitat, seconds: F32) -> List<Stray> {
   @luck *= 1 - seconds / 25
   for edit fish in @companions { fish.accompany(@octopus, @runaways, edit habitat, seconds) }
   @make_room(seconds)
@@ -32,7 +36,12 @@ pub fn Party.step(edit self, edit habitat: Habitat, seconds: F32) -> List<Fish> 
 
   @block_exits(edit habitat)
   @chase(edit habitat, seconds)
-  leavers = @let_go()
+  var leavers = @let_go()
+  if @temper.step(@octopus, @companions, seconds) is some(fish) and @punch(fish) is some(stray) {
+    habitat.announce(:punched(@octopus.id, fish), @octopus.body.at, stray.fish.body.at)
+    leavers.push(stray)
+  }
+
   @heed_signals()
   @post_guards(habitat)
   leavers
@@ -101,12 +110,25 @@ fn Party.chase(edit self, edit habitat: Habitat, seconds: F32) {
   }
 }
 
+// The memory is asked again as the blow lands, since the fish may have paid its way by then.
+fn Party.punch(edit self, fish: FishId) -> Stray? {
+  spec known = old @octopus.memory.of(fish)
+
+  claim (result is not none) == (known.taken > known.helped and (old @companions).any(one => one.id == fish))
+  claim if result is some(stray) { stray.fish.id == fish }
+  claim if result is none { identical(@companions, old @companions) }
+
+  index = try @companions.find_where(one => one.id == fish)
+  punch = try @octopus.memory.drive_off(fish)
+  Stray.punched(@companions.remove(index), punch, @octopus)
+}
+
 // A hungry fish finishes its errand before it leaves.
-fn Party.let_go(edit self) -> List<Fish> {
-  var leavers = List<Fish>()
+fn Party.let_go(edit self) -> List<Stray> {
+  var leavers = List<Stray>()
   for index in reverse 0..@companions.size {
     if @companions[index].patience <= 0 and @companions[index].errand is :idle {
-      leavers.push(Fish { ..@companions.remove(index), shunned: @octopus.id })
+      leavers.push(Stray { fish: @companions.remove(index), shunned: @octopus.id })
     }
   }
 

@@ -1,17 +1,45 @@
 // A fish that's between parties.
+import shading { direction }
 import ../rules/ledger { OctopusId }
+import ../rules/memory { Punch }
 import ./fish { Fish }
+import ./octopus { Octopus }
 import ./party { Party }
 
 const joining_distance: F32 = 2.5
 const seconds_between_looks: F32 = 1.5
+pub const dazed_seconds: F32 = 2.4
 
-pub data Stray { fish: Fish, bound_for: OctopusId? = none }
+// It won't go straight back to the octopus that it has `shunned`. `dazed` counts down after a punch.
+pub data Stray { fish: Fish, shunned: OctopusId? = none, bound_for: OctopusId? = none, dazed: F32 = 0 }
+
+pub fn Stray.punched(take fish: Fish, punch: Punch, by: Octopus) -> Stray {
+  proved require punch.fish == fish.id
+
+  fish.body.velocity = (fish.body.at - by.body.at).normalize_or_zero() * 6.5
+  fish.begin(:idle)
+  Stray { fish, shunned: by.id, dazed: dazed_seconds }
+}
+
+// It spins away from the blow, and slowly comes to rest.
+fn Stray.tumble(edit self, seconds: F32) {
+  @dazed -= seconds
+  edit body = @fish.body
+  body.velocity *= 1 - seconds * 2
+  body.at += body.velocity * seconds
+  body.turning = body.velocity.length() * 3.5
+  body.facing = body.facing.rotate(direction(body.turning * seconds))
+}
 
 // Returns the party that it has reached.
 pub fn Stray.step(edit self, parties: [Party], seconds: F32) -> OctopusId? {
+  if @dazed > 0 {
+    @tumble(seconds)
+    return none
+  }
+
   if @bound_for is none or @fish.clock > seconds_between_looks {
-    @bound_for = most_promising(@fish, parties)
+    @bound_for = @most_promising(parties)
     @fish.begin(:idle)
   }
 
@@ -23,7 +51,8 @@ pub fn Stray.step(edit self, parties: [Party], seconds: F32) -> OctopusId? {
 
 // Fish gather round an octopus that has been flushing shrimp lately, unless it's far off or
 // crowded.
-fn most_promising(fish: Fish, parties: [Party]) -> OctopusId? {
+fn Stray.most_promising(self, parties: [Party]) -> OctopusId? {
+  fish = @fish
   var best: OctopusId? = none, best_appeal = F32.min_value()
   for id, party in parties {
     crowding = F32(
@@ -31,7 +60,7 @@ fn most_promising(fish: Fish, parties: [Party]) -> OctopusId? {
     )
     appeal =
       party.luck.sqrt() * 2.5 - crowding * 0.5 - fish.body.distance_to(party.octopus.body.at) * 0.45
-    if appeal > best_appeal and fish.shunned != id { (best, best_appeal) = (id, appeal) }
+    if appeal > best_appeal and @shunned != id { (best, best_appeal) = (id, appeal) }
   }
 
   best

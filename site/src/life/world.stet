@@ -10,6 +10,7 @@ import ./species { Species }
 import ./stray { Stray }
 
 const crevices_per_octopus = 7
+const elbow_room: F32 = 2
 
 // How many of each species a stocked reef has for every ten octopuses.
 table usual_count(species: Species) -> Size {
@@ -67,7 +68,23 @@ pub fn World.step(edit self, seconds: F32) {
     @parties[host].welcome(@strays.swap_remove(index).fish)
   }
 
+  for edit party in @parties { @strays.append(party.step(edit @habitat, seconds)) }
+  @keep_octopuses_apart(seconds)
+}
+
+// One that's pouncing holds its ground.
+fn World.keep_octopuses_apart(edit self, seconds: F32) {
+  places = @parties.map(party => party.octopus.body.at)
   for edit party in @parties {
-    for fish in take party.step(edit @habitat, seconds) { @strays.push(Stray { fish }) }
+    if party.octopus.activity is :pouncing(_) { continue }
+    here = party.octopus.body.at
+    var push = Vec2.zero()
+    for place in places {
+      if (place.y - here.y).abs() < elbow_room and (place.x - here.x).abs() < elbow_room {
+        push += party.octopus.body.push_from(place, elbow_room)
+      }
+    }
+
+    party.octopus.body.at += push * (seconds * 0.4)
   }
 }

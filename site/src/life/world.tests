@@ -1,6 +1,7 @@
 import shading { vec2 }
 import ../rules/ledger { ShrimpId }
 import ./habitat { Event }
+import ./reef { full_radius }
 
 const tick: F32 = 1.0 / 30.0
 
@@ -77,9 +78,11 @@ fn mean_record(world: World, species: Species) -> Int {
   records.sum() / records.size
 }
 
+// This takes the whole reef, since a small one can lie under a single cloud of larvae.
 test "most pounces that follow a signal find shrimp, and most blind ones don't" {
-  var world = small_world(1), led = List<Bool>(), blind = List<Bool>()
-  for _ in 0..5400 {
+  set_time_limit(2m)
+  var world = World.stocked(Reef(full_radius), 1), led = List<Bool>(), blind = List<Bool>()
+  for _ in 0..1800 {
     for event in step_for_news(edit world) {
       :pounced(_, leader, flushed) = event.what else continue
       if leader is none { blind.push(flushed > 0) } else { led.push(flushed > 0) }
@@ -130,4 +133,43 @@ test "sergeants eat, but never help" {
     party => List.filled_by(world.fish_count, id => party.octopus.memory.of(id))
   )
   expect known.sum(fish => fish.taken) > 20 and known.all(fish => fish.helped == 0)
+}
+
+// The test keeps its own accounts from the news, and doesn't look in any octopus's memory.
+test "only a fish that has taken more than it helped find is ever punched" {
+  var world = small_world(each(1, 2, 3)), credit = Map<(Int, Int), Int>(), punches = 0
+  for _ in 0..5400 {
+    for event in step_for_news(edit world) {
+      match event.what {
+        :pounced(host, some(leader), flushed) => credit.get_or_insert((host, leader), 0) += flushed
+        :blocked(host, blocker) => credit.get_or_insert((host, blocker), 0) += 1
+        :eaten(_, :fish(eater), host) => credit.get_or_insert((host, eater), 0) -= 1
+        :punched(host, fish) => {
+          expect (credit.get((host, fish)) else 0) < 0
+          expect world.parties[host].companions.all(companion => companion.id != fish)
+          punches += 1
+        }
+        else => {}
+      }
+    }
+  }
+
+  expect punches > 20
+}
+
+test "no freeloader stays in a party for a whole minute" {
+  var world = small_world(each(1, 2)), freeloading_since = Map<(Int, Int), Int>()
+  for second in 0..240 {
+    run_for(edit world, 1)
+    var now = Map<(Int, Int), Int>()
+    for host, party in world.parties {
+      for fish in party.companions {
+        if not party.octopus.memory.of(fish.id).is_freeloader() { continue }
+        now[(host, fish.id)] = freeloading_since.get((host, fish.id)) else second
+      }
+    }
+
+    expect now.all((_, since) => second - since < 60)
+    freeloading_since = now
+  }
 }

@@ -1,0 +1,58 @@
+// An octopus puts up with freeloaders for a while, and then punches one.
+import shading { Vec2, smoothstep }
+import ../rules/memory { FishId }
+import ./fish { Fish }
+import ./octopus { Octopus }
+
+// It loses its temper after this many seconds in a freeloader's company, or sooner with several.
+const forbearance: F32 = 12
+
+// A swing is begun at a fish that's this near, and misses one that gets beyond the arm's reach.
+const tempting_distance: F32 = 2.1
+const longest_reach: F32 = 2.7
+
+pub const wind_up_seconds: F32 = 0.55
+const swing_seconds: F32 = 1.25
+
+// `aim` follows the fish until the blow lands.
+pub data Swing { fish: FishId, aim: Vec2, clock: F32 = 0 }
+
+pub data Temper { anger: F32 = 0, swing: Swing? = none }
+
+// How dark the octopus has turned, from 0 to 1.
+pub fn Temper.darkness(self) -> F32 {
+  swing = @swing else return smoothstep(forbearance * 0.6, forbearance, @anger) * 0.3
+  smoothstep(-0.2, 0.3, swing.clock) * smoothstep(swing_seconds, swing_seconds - 0.4, swing.clock)
+}
+
+// Returns the companion that a swing reaches on this step.
+pub fn Temper.step(edit self, host: Octopus, companions: [Fish], seconds: F32) -> FishId? {
+  if @swing is none {
+    @simmer(host, companions, seconds)
+    return none
+  }
+
+  @follow_through(host, companions, seconds)
+}
+
+fn Temper.simmer(edit self, host: Octopus, companions: [Fish], seconds: F32) {
+  for fish in companions {
+    if not host.memory.of(fish.id).is_freeloader() { continue }
+    @anger += seconds
+    is_tempting = host.body.distance_to(fish.body.at) < tempting_distance and host.spread() == 0
+    if @anger > forbearance and is_tempting {
+      (@anger, @swing) = (0, Swing { fish: fish.id, aim: fish.body.at })
+      return
+    }
+  }
+}
+
+fn Temper.follow_through(edit self, host: Octopus, companions: [Fish], seconds: F32) -> FishId? {
+  var swing = try @swing
+  had_landed = swing.clock >= wind_up_seconds
+  swing.clock += seconds
+  target = companions.first_where(fish => fish.id == swing.fish and host.body.distance_to(fish.body.at) < longest_reach)
+  if not had_landed and target is some(fish) { swing.aim = fish.body.at }
+  @swing = if swing.clock < swing_seconds { swing } else { none }
+  if not had_landed and swing.clock >= wind_up_seconds { target?.id } else { none }
+}
