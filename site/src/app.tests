@@ -1,43 +1,37 @@
-import shading { Vec2 }
+import shading { Vec2, direction }
 import test_tabs { TestColor, open_tab }
+import ./life/fish { Fish }
 import ./life/octopus { Octopus }
+import ./life/party { Party }
 import ./life/species { Species }
 import ./life/world { World }
-import ./page/camera { Camera }
-import ./picture/shapes { is_in_view }
 import ./viewer { Viewer }
 
 with test_tabs
-
-fn octopus_in_view(world: World, camera: Camera, is_wanted: fn(Octopus) -> Bool) -> Octopus? {
-  world.parties
-    .map(party => party.octopus)
-    .first_where(one => is_in_view(camera.view(), one.body.at, -1) and is_wanted(one))
-}
-
-// The skin has pale freckles, so a test looks at seven places and goes by most of them.
-fn on_mantle(one: Octopus) -> List<Vec2> {
-  List.filled_by(7, k => one.body.at + one.body.facing * (0.3 + F32(k) * 0.06))
-}
 
 test "a browser with no GPU is told so" {
   tab = open_tab("/")
   expect tab.is_visible("This reef needs a browser that has WebGPU.")
 }
 
-test "an octopus is sandy orange at rest, and flushes scarlet as it pounces" {
-  set_time_limit(3m)
-  var viewer = Viewer()
-  calm = viewer.wait_for(
-    (world, camera) => octopus_in_view(world, camera, one => one.activity is :resting)
-  )
-  expect viewer.colors_at(on_mantle(calm))
-      .count(skin => skin.r > 200 and skin.g > 120 and skin.b < skin.g)
-    >= 4
+// ## Finding things to look at
 
-  pouncing =
-    viewer.wait_for((world, camera) => octopus_in_view(world, camera, one => one.spread() == 1))
-  expect viewer.colors_at(on_mantle(pouncing)).count(skin => skin.r > 200 and skin.g < 120) >= 4
+// The nearest party to the middle of the reef that will do, which saves a long drag.
+fn party_where(world: World, is_wanted: fn(Party) -> Bool) -> Party? {
+  world.parties
+    .filter(party => party.octopus.body.at.length() < 40 and is_wanted(party))
+    .min_by(party => party.octopus.body.at.length())
+}
+
+fn fish_where(world: World, is_wanted: fn(Fish) -> Bool) -> Fish? {
+  party_where(world, party => party.companions.any(is_wanted))?.companions.first_where(is_wanted)
+}
+
+// Skin has freckles and stripes, so a test looks at seven places along a line.
+fn line(from: Vec2, step: Vec2) -> List<Vec2> { List.filled_by(7, k => from + step * F32(k)) }
+
+fn on_mantle(one: Octopus) -> List<Vec2> {
+  line(one.body.at + one.body.facing * 0.3, one.body.facing * 0.06)
 }
 
 table looks_like(species: Species, color: TestColor) -> Bool {
@@ -47,20 +41,104 @@ table looks_like(species: Species, color: TestColor) -> Bool {
   :sergeant | _ => color.r > 200 and color.g > 200 and color.b > 200
 }
 
+fn is_shrimp_pink(color: TestColor) -> Bool {
+  color.r > 150 and color.r > color.g + 15 and color.r > color.b + 15
+}
+
+// ## The picture
+
+test "an octopus is sandy orange at rest, and flushes scarlet as it pounces" {
+  set_time_limit(4m)
+  var viewer = Viewer()
+  calm = viewer.wait_for(
+    world => party_where(world, party => party.octopus.activity is :resting)
+  ).octopus
+  expect viewer.colors_at(on_mantle(calm))
+      .count(skin => skin.r > 200 and skin.g > 120 and skin.b < skin.g)
+    >= 4
+
+  pouncing =
+    viewer.wait_for(world => party_where(world, party => party.octopus.spread() == 1)).octopus
+  expect viewer.colors_at(on_mantle(pouncing)).count(skin => skin.r > 200 and skin.g < 120) >= 4
+}
+
 test "each species of fish is drawn in its own color" {
-  set_time_limit(3m)
+  set_time_limit(4m)
   var viewer = Viewer()
   for species in Species.all {
     fish = viewer.wait_for(
-      (world, camera) => world.parties
-        .flat_map(party => party.companions)
-        .first_where(
-          one => one.species == species
-            and is_in_view(camera.view(), one.body.at, -1)
-            and one.body.velocity.length() < 0.5
-        )
+      world => fish_where(world, one => one.species == species and one.body.velocity.length() < 0.5)
     )
-    back = List.filled_by(5, k => fish.body.at + fish.body.facing * (F32(k) * 0.04))
-    expect viewer.colors_at(back).any(color => looks_like(species, color))
+    expect viewer.colors_at(line(fish.body.at, fish.body.facing * 0.03))
+      .any(color => looks_like(species, color))
   }
+}
+
+test "shrimp show in their crevice and on the run, and an empty crevice is dark" {
+  set_time_limit(4m)
+  var viewer = Viewer()
+  for count in [0, 3] {
+    crevice = viewer.wait_for(world => quiet_crevice(world, count))
+    colors = viewer.colors_at(List.filled_by(24, k => crevice + direction(F32(k) * 0.26) * 0.14))
+    expect colors.any(is_shrimp_pink) == (count > 0)
+    if count == 0 { expect colors.all(color => color.g < 70) }
+  }
+
+  runaway = viewer.wait_for(
+    world => party_where(world, party => party.runaways.any(one => one.age > 1))?.runaways.first()
+  )
+  expect viewer.colors_at(line(runaway.body.at, runaway.body.facing * 0.02)).any(is_shrimp_pink)
+}
+
+// A crevice that has this many shrimp, and no animal near it.
+fn quiet_crevice(world: World, shrimp: Int) -> Vec2? {
+  reef = world.habitat.reef
+  quiet = reef.nearest_crevices(Vec2.zero(), 200).first_where(crevice => {
+    at = reef.crevices[crevice]
+    world.habitat.ledger.hidden[crevice] == shrimp
+      and world.parties.all(party => party.octopus.body.distance_to(at) > 7)
+      and world.strays.all(stray => stray.fish.body.distance_to(at) > 2)
+  })
+
+  reef.crevices[try quiet]
+}
+
+test "a signal ripples in its fish's color, and dots lead the octopus to it" {
+  set_time_limit(4m)
+  var viewer = Viewer()
+  party = viewer.wait_for(
+    world => party_where(
+      world,
+      one => one.companions.any(
+        fish => fish.id == one.octopus.leader
+          and fish.species is :goatfish
+          and fish.clock > 0.5
+          and fish.body.distance_to(one.octopus.body.at) > 5
+      ),
+    )
+  )
+  crevice = viewer.world.habitat.reef.crevices[party.octopus.target() else panic("it has a leader")]
+  outward = (party.octopus.body.at - crevice).normalize_or_zero()
+  ripple = viewer.colors_at(
+    List.filled_by(24, k => crevice + outward.perpendicular() * (0.42 + F32(k) * 0.017))
+  )
+  expect 0 < ripple.count(color => looks_like(:goatfish, color)) < 12
+
+  dots = viewer.colors_at(List.filled_by(20, k => crevice + outward * (2.2 + F32(k) * 0.03)))
+  expect 0 < dots.count(color => looks_like(:goatfish, color)) < 12
+}
+
+test "an octopus turns dark to punch, and the blow flashes where it lands" {
+  set_time_limit(4m)
+  var viewer = Viewer()
+  party = viewer.wait_for(
+    world => party_where(
+      world,
+      one => one.temper.swing is some(swing) and 0.62 < swing.clock < 0.66,
+    )
+  )
+  blow = party.temper.swing?.aim else panic("it's swinging")
+  colors = viewer.colors_at([blow] + on_mantle(party.octopus))
+  expect colors[0].r > 240 and colors[0].g > 240
+  expect colors[1..].count(skin => skin.g < 70 and skin.r > skin.g + 30 and skin.r < 170) >= 4
 }

@@ -1,12 +1,18 @@
 // A viewer for the page's tests. It steps a twin of the page's world, and so knows where in the
 // picture each thing should be.
-import shading { Vec2, vec2 }
+import shading { Vec2, round, vec2 }
 import test_tabs { BrowserTab, TestColor, css, open_blank_tab, wait }
 import ./life/reef { Reef, full_radius }
 import ./life/world { World }
 import ./page/camera { Camera }
 
-pub data Viewer { tab: BrowserTab, world: World, camera: Camera }
+pub data Viewer {
+  tab: BrowserTab,
+  world: World,
+  camera: Camera,
+  opened: Moment,
+  steps_taken: Int = 0,
+}
 
 pub fn Viewer.new() -> Viewer {
   tab = open_blank_tab()
@@ -18,25 +24,42 @@ pub fn Viewer.new() -> Viewer {
     tab,
     world: World.stocked(Reef(full_radius), 1),
     camera: Camera { window: vec2(800, 600) },
+    opened: Clock.now(),
   }
 }
 
 // Lets time pass until `find` finds something in the world, and returns that.
-pub fn Viewer.wait_for<T: Owned>(edit self, find: fn(World, Camera) -> T?) -> T {
+pub fn Viewer.wait_for<T: Owned>(edit self, find: fn(World) -> T?) -> T {
   for steps in 1..3600 {
     @world.step(1.0 / 60.0)
-    found = find(@world, @camera) else continue
-    wait(Duration.from_ms(steps * 1000 / 60))
+    found = find(@world) else continue
+    @steps_taken += steps
+    wait(@opened + Duration.from_ms(@steps_taken * 1000 / 60 + 25) - Clock.now())
     return found
   }
 
   panic("it didn't happen in a minute")
 }
 
+// Drags the reef until this place is in the middle of the window.
+pub fn Viewer.pan_to(edit self, place: Vec2) {
+  start = @camera.window / 2
+  while (@camera.pixel_of(place) - start).length() > 20 {
+    move = (start - @camera.pixel_of(place)).min(start * 0.9).max(start * -0.9).map(round)
+    end = start + move
+    @tab.point_at(css("canvas"), F64(start.x), F64(start.y))
+    @tab.pointer_down()
+    @tab.point_at(css("canvas"), F64(end.x), F64(end.y))
+    @tab.pointer_up()
+    @camera.center -= move / @camera.scale
+  }
+}
+
 // The GPU is drawn in software, which is slow, so it draws only when the viewer looks.
-pub fn Viewer.colors_at(self, places: [Vec2]) -> List<TestColor> {
+pub fn Viewer.colors_at(edit self, places: [Vec2]) -> List<TestColor> {
+  @pan_to(places[0])
   @tab.set_gpu_drawing(true)
-  wait(20ms)
+  _ = @wait_for(_ => true)
   colors = places.map(place => {
     pixel = @camera.pixel_of(place)
     @tab.color_at(css("canvas"), F64(pixel.x), F64(pixel.y))

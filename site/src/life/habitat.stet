@@ -19,7 +19,7 @@ pub data Event { what: Happening, from: Vec2, to: Vec2, time: F64 }
 pub const news_seconds = 2.0
 
 // On average, new shrimp come to each crevice this often.
-const settling_seconds: F32 = 58
+const settling_seconds: F32 = 72
 
 // New shrimp pass by a crevice that has this many already.
 const comfortable_crowd = 3

@@ -114,7 +114,8 @@ fn Party.chase(edit self, edit habitat: Habitat, seconds: F32) {
 fn Party.punch(edit self, fish: FishId) -> Stray? {
   spec known = old @octopus.memory.of(fish)
 
-  claim (result is not none) == (known.taken > known.helped and (old @companions).any(one => one.id == fish))
+  claim (result is not none)
+    == (known.taken > known.helped and (old @companions).any(one => one.id == fish))
   claim if result is some(stray) { stray.fish.id == fish }
   claim if result is none { identical(@companions, old @companions) }
 

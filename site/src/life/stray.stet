@@ -10,8 +10,14 @@ const joining_distance: F32 = 2.5
 const seconds_between_looks: F32 = 1.5
 pub const dazed_seconds: F32 = 2.4
 
-// It won't go straight back to the octopus that it has `shunned`. `dazed` counts down after a punch.
-pub data Stray { fish: Fish, shunned: OctopusId? = none, bound_for: OctopusId? = none, dazed: F32 = 0 }
+// It won't go straight back to the octopus that it has `shunned`. `dazed` counts down after a
+// punch.
+pub data Stray {
+  fish: Fish,
+  shunned: OctopusId? = none,
+  bound_for: OctopusId? = none,
+  dazed: F32 = 0,
+}
 
 pub fn Stray.punched(take fish: Fish, punch: Punch, by: Octopus) -> Stray {
   proved require punch.fish == fish.id

@@ -9,7 +9,7 @@ import ./reef { Reef }
 import ./species { Species }
 import ./stray { Stray }
 
-const crevices_per_octopus = 7
+const crevices_per_octopus = 9
 const elbow_room: F32 = 2
 
 // How many of each species a stocked reef has for every ten octopuses.

@@ -9,15 +9,26 @@ import shading {
 }
 import ../life/body { Body }
 import ../life/octopus { Octopus, landing_seconds, pounce_seconds }
+import ../life/temper { Swing, Temper, wind_up_seconds }
 import ./shapes { as_seen, ellipse, melt, paint }
 import ./water { Water, shadow_slant }
 
-const arm_joints = 26
+const arm_joints = 36
 
-// `flush` is how far the color of a pounce has spread over it, from 0 to 1.
-pub data Figure { body: Body, seed: F32, jet: F32, spread: F32, flush: F32 }
+// `flush` is how far the color of a pounce has spread over it, and `darkness` is its anger. In a
+// punch, one arm is given over to the `fist` by `clenched`. Those three run from 0 to 1.
+pub data Figure {
+  body: Body,
+  seed: F32,
+  jet: F32,
+  spread: F32,
+  flush: F32,
+  darkness: F32,
+  fist: Vec2 = vec2(1, 0),
+  clenched: F32 = 0,
+}
 
-pub fn Figure.of(octopus: Octopus) -> Figure {
+pub fn Figure.of(octopus: Octopus, temper: Temper) -> Figure {
   flush: F32 = if octopus.activity is :pouncing(_) {
     smoothstep(0, landing_seconds, octopus.clock)
       * smoothstep(pounce_seconds, pounce_seconds - 0.7, octopus.clock)
@@ -25,19 +36,32 @@ pub fn Figure.of(octopus: Octopus) -> Figure {
     0
   }
 
-  Figure {
+  var figure = Figure {
     body: octopus.body,
     seed: random(octopus.id),
     jet: octopus.jet,
     spread: octopus.spread(),
     flush,
+    darkness: temper.darkness(),
   }
+
+  if temper.swing is some(swing) { figure.throw(swing) }
+  figure
+}
+
+// The arm coils up close, shoots out to the fish, and is drawn back.
+fn Figure.throw(edit self, swing: Swing) {
+  aim = as_seen(swing.aim - @body.at, @body.facing)
+  since_blow = swing.clock - wind_up_seconds
+  extension = smoothstep(-0.1, 0, since_blow) * smoothstep(0.6, 0.2, since_blow)
+  @fist = aim.normalize_or_zero() * mix(0.8, min(aim.length(), 2.7), extension)
+  @clenched = smoothstep(0, 0.25, swing.clock) * smoothstep(0.7, 0.4, since_blow)
 }
 
 // ## The skin
 
 // At rest it's mottled like the sand. In a pounce, scarlet spreads out from the head, and pale
-// waves run through it.
+// waves run through it. Anger turns it a dark plum.
 fn Figure.skin(self, spot: Vec2, water: Water) -> Rgb {
   mottle = smoothstep(0.35, 0.7, noise(spot * 8 + @seed * 50)) * water.detail(0.1)
   cell = (spot.rotate(vec2(9, 5)) + noise(spot * 6)).map(fract) - 0.5
@@ -49,7 +73,8 @@ fn Figure.skin(self, spot: Vec2, water: Water) -> Rgb {
   wave = smoothstep(0.55, 1, sin(spot.length() * 9 - water.time * 8))
   flushed =
     rgb(1, 0.03, 0.035).mix(rgb(1.3, 0.35, 0.2), wave * 0.5).mix(rgb(1, 1, 1), freckle * 0.7)
-  calm.mix(flushed, smoothstep(0, 0.5, @flush * 2 - spot.length()))
+  angry = rgb(0.2, 0.012, 0.09).mix(rgb(1, 0.85, 0.75), freckle * 0.8)
+  calm.mix(flushed, smoothstep(0, 0.5, @flush * 2 - spot.length())).mix(angry, @darkness)
 }
 
 // ## The arms
@@ -94,16 +119,29 @@ fn Figure.arm_angle(self, arm: F32, along: F32, time: F32) -> F32 {
   pi + mix(mix(sprawled, streaming, @jet), ribbed, @spread)
 }
 
+// How far this arm is given over to the punch. The one that's nearest the fish throws it.
+fn Figure.clench_of(self, arm: F32) -> F32 {
+  if direction(pi + (arm - 3.5) * tau / 8).dot(@fist.normalize_or_zero()) > cos(tau / 16) {
+    @clenched
+  } else {
+    0
+  }
+}
+
 fn Figure.place_corner(self, corner: ArmCorner, view: Camera2d, water: Water) -> Vertex {
-  length = 1.2 + @jet * 0.15 + @spread * 0.2
+  clench = @clench_of(corner.arm)
+  length = mix(1.2 + @jet * 0.15 + @spread * 0.2, @fist.length() * 1.3, clench)
   var spine = Vec2.zero(), heading = Vec2.zero()
-  for piece in 0..16 {
-    heading = direction(@arm_angle(corner.arm, corner.along * F32(piece + 1) / 16, water.time))
-    spine += heading * (length * corner.along / 16)
+  for piece in 0..20 {
+    along = corner.along * F32(piece + 1) / 20
+    coil = direction(max(along - 0.72, 0) * length * 13)
+    loose = direction(@arm_angle(corner.arm, along, water.time))
+    heading = loose.mix(@fist.normalize_or_zero().rotate(coil), clench).normalize_or_zero()
+    spine += heading * (length * corner.along / 20)
   }
 
   // The ribbon is a pixel wider than the arm, which leaves room to smooth its edge.
-  radius = 0.1 * (1 - corner.along).pow(1.15) + 0.011
+  radius = mix(0.1 * (1 - corner.along).pow(1.15) + 0.011, 0.11 - corner.along * 0.05, clench)
   across = corner.side * (radius + water.pixel)
   spot = spine + heading.perpendicular() * across
   Vertex {

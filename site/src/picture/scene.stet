@@ -8,6 +8,7 @@ import ../life/reef { Reef }
 import ../life/world { World }
 import ./coral { Colony }
 import ./crevices
+import ./cues
 import ./fishes
 import ./octopuses { ArmCorner }
 import ./seabed
@@ -54,6 +55,7 @@ pub fn Scenery.draw(self, canvas: HTMLCanvasElement, world: World, view: Camera2
   frame.render_to_screen(black, (edit pass) => {
     pass.camera = view
     pass.fill(pixel => combine(pixel, bed, animals, view, water))
+    cues.draw(edit pass, cues.in_view(world, view), water)
   })
 }
 
@@ -62,7 +64,9 @@ fn Scenery.draw_bed(self, edit pass: RenderPass, world: World, water: Water) {
   pass.fill(pixel => seabed.color_at(radius, pixel.position_2d(), water))
   crevices.draw(edit pass, world.habitat.reef, water)
   for patch in @patches {
-    if is_in_view(view, patch.center, patch_size / 2 + 1.5) { coral.draw(edit pass, patch.colonies, water) }
+    if is_in_view(view, patch.center, patch_size / 2 + 1.5) {
+      coral.draw(edit pass, patch.colonies, water)
+    }
   }
 
   shrimps.draw(edit pass, shrimps.in_hiding(world.habitat, view), water)
@@ -74,7 +78,10 @@ fn Scenery.draw_animals(self, edit pass: RenderPass, world: World, water: Water)
   var school = List<fishes.Figure>()
   var prey = List<shrimps.Figure>()
   for party in world.parties {
-    if is_in_view(view, party.octopus.body.at, 3) { hosts.push(octopuses.Figure.of(party.octopus)) }
+    if is_in_view(view, party.octopus.body.at, 3) {
+      hosts.push(octopuses.Figure.of(party.octopus, party.temper))
+    }
+
     for runaway in party.runaways { prey.push(shrimps.Figure.of(runaway)) }
     for fish in party.companions {
       if is_in_view(view, fish.body.at, 2) { school.push(fishes.Figure.of(fish)) }
@@ -85,6 +92,7 @@ fn Scenery.draw_animals(self, edit pass: RenderPass, world: World, water: Water)
     if is_in_view(view, stray.fish.body.at, 2) { school.push(fishes.Figure.of(stray.fish)) }
   }
 
+  prey.append(shrimps.being_swallowed(world.habitat))
   shrimps.draw(edit pass, prey, water)
   octopuses.draw(edit pass, hosts, @arms, water)
   fishes.draw(edit pass, school, water)

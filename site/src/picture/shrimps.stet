@@ -9,13 +9,14 @@ import ./water { Water }
 
 // No more than this many can be seen in one crevice.
 const most_on_show = 7
+const open_size: F32 = 0.22
 
 // `size` is the length from its middle to its nose.
 pub data Figure { at: Vec2, facing: Vec2, size: F32, stroke: F32, light: F32 = 1 }
 
 pub fn Figure.of(runaway: Runaway) -> Figure {
   body = runaway.body
-  Figure { at: body.at, facing: body.facing, size: 0.19, stroke: body.stroke, light: 1.25 }
+  Figure { at: body.at, facing: body.facing, size: open_size, stroke: body.stroke, light: 1.25 }
 }
 
 // They sit in a ring with their tails together, and fidget.
@@ -28,6 +29,24 @@ pub fn in_hiding(habitat: Habitat, view: Camera2d) -> List<Figure> {
       facing = direction(F32(crevice % 100) + F32(place) * 2.4 + sin(stroke) * 0.15)
       figures.push(Figure { at: at + facing * 0.14, facing, size: 0.115, stroke, light: 0.75 })
     }
+  }
+
+  figures
+}
+
+// A shrimp that has just been caught shrinks into the mouth that caught it.
+pub fn being_swallowed(habitat: Habitat) -> List<Figure> {
+  var figures = List<Figure>()
+  for event in habitat.news {
+    gone = F32(habitat.time - event.time) / 0.35
+    if event.what is not :eaten(_, _, _) or gone > 0.9 { continue }
+    facing = direction(event.from.x * 50 + gone * 3)
+    figures.push(Figure {
+      at: event.from.mix(event.to, gone),
+      facing,
+      size: open_size * (1 - gone),
+      stroke: gone * 20,
+    })
   }
 
   figures
