@@ -4,7 +4,7 @@ import extra/gestures
 import ./page/session
 
 view Page() {
-  <main class="dark">
+  <main class="dark" on.keydown={session.press_camera_key(event)}>
     <Lagoon/>
     if session.lacks_gpu {
       <p class="panel no-gpu" role="alert">"This reef needs a browser that has WebGPU."</p>

@@ -4,6 +4,7 @@ import ./life/fish { Fish }
 import ./life/octopus { Octopus }
 import ./life/party { Party }
 import ./life/species { Species }
+import ./life/track { Footprint }
 import ./life/world { World }
 import ./viewer { Viewer }
 
@@ -110,7 +111,7 @@ test "a signal ripples in its fish's color, and dots lead the octopus to it" {
     world => party_where(
       world,
       one => one.companions.any(
-        fish => fish.id == one.octopus.leader
+        fish => fish.id == one.octopus.leader?.fish
           and fish.species is :goatfish
           and fish.clock > 0.5
           and fish.body.distance_to(one.octopus.body.at) > 5
@@ -141,4 +142,34 @@ test "an octopus turns dark to punch, and the blow flashes where it lands" {
   colors = viewer.colors_at([blow] + on_mantle(party.octopus))
   expect colors[0].r > 240 and colors[0].g > 240
   expect colors[1..].count(skin => skin.g < 70 and skin.r > skin.g + 30 and skin.r < 170) >= 4
+}
+
+table looks_led_by(guide: Species?, color: TestColor) -> Bool {
+  some(:goatfish) | _ => color.r > 190 and color.g > 160 and color.b < 130
+  some(:wrasse)   | _ => color.r > 160 and color.g < 150 and color.b > 200
+  _               | _ => color.r > 190 and color.g < 130 and color.b < 130
+}
+
+test "a track has the color of the species that led it, or is red if the octopus did" {
+  set_time_limit(4m)
+  var viewer = Viewer()
+  guides: [Species?; 3] = [:goatfish, :wrasse, none]
+  for guide in guides {
+    prints = viewer.wait_for(
+      world => party_where(
+        world,
+        party => party.track.prints.size > 14
+          and lately(party).all(print => print.guide?.species == guide),
+      ).map(party => lately(party))
+    )
+    expect viewer.colors_at(prints.map(print => print.at))
+        .count(color => looks_led_by(guide, color))
+      >= 4
+  }
+}
+
+// Seven fresh footprints, from just behind the octopus's arms.
+fn lately(party: Party) -> List<Footprint> {
+  count = party.track.prints.size
+  copy party.track.prints[count - 14..count - 7]
 }

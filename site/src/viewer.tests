@@ -2,7 +2,6 @@
 // picture each thing should be.
 import shading { Vec2, round, vec2 }
 import test_tabs { BrowserTab, TestColor, css, open_blank_tab, wait }
-import ./life/reef { Reef, full_radius }
 import ./life/world { World }
 import ./page/camera { Camera }
 
@@ -22,7 +21,7 @@ pub fn Viewer.new() -> Viewer {
   tab.visit("/")
   Viewer {
     tab,
-    world: World.stocked(Reef(full_radius), 1),
+    world: World.opening(),
     camera: Camera { window: vec2(800, 600) },
     opened: Clock.now(),
   }

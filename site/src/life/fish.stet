@@ -122,7 +122,7 @@ fn Fish.scout(edit self, nose: F32, haste: F32, host: Octopus, edit habitat: Hab
       is_promising = habitat.ledger.hidden[crevice] > 0 or habitat.dice.chance(haste)
       @begin(if is_promising { :signaling(crevice) } else { :idle })
     }
-    :signaling(_) => if @clock > signaling_seconds and host.leader != @id {
+    :signaling(_) => if @clock > signaling_seconds and host.leader?.fish != @id {
       @patience -= cost_of_being_ignored
       @begin(:idle)
     }

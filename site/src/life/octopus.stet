@@ -1,9 +1,10 @@
 // An octopus: how it travels, and how it pounces.
-import shading { Vec2, mix, sin, smoothstep }
+import shading { Vec2, direction, mix, sin, smoothstep }
 import ../rules/ledger { CreviceId, OctopusId }
-import ../rules/memory { FishId, Memory }
+import ../rules/memory { Memory }
 import ./body { Body }
 import ./habitat { Habitat }
+import ./track { Guide }
 
 // A pounce rears up, lands with its web spread, and holds the crevice while the shrimp run.
 pub const landing_seconds: F32 = 0.6
@@ -19,7 +20,7 @@ pub data Octopus {
   body: Body,
   memory: Memory = Memory(),
   activity: Activity = :resting,
-  leader: FishId? = none,
+  leader: Guide? = none,
   clock: F32 = 0,
   busy_arms: F32 = 0,
   jet: F32 = 0,
@@ -64,12 +65,20 @@ fn Octopus.swim(edit self, habitat: Habitat, seconds: F32) {
   @jet = mix(@jet, if is_traveling { 1 } else { 0 }, min(seconds * 4, 1))
   @body.beat(0.3 + @jet * 0.55, seconds)
   if is_traveling {
-    @body.swim_to(goal, 1.55 + sin(@body.stroke) * 1.1, 3.5, seconds)
+    @body.swim_to(@body.at + @course_to(goal) * 3, 1.7 + sin(@body.stroke) * 1.1, 3.5, seconds)
   } else {
     @body.swim_to(goal, 2.4, 7, seconds)
   }
 
-  @body.turn(if is_traveling { goal } else { @body.at + @body.facing }, 1 + @jet * 3, seconds)
+  @body.turn(if is_traveling { goal } else { @body.at + @body.facing }, 1 + @jet * 3.5, seconds)
+}
+
+// It sets off the way that it's facing, sweeps round, and meanders until it's nearly there.
+fn Octopus.course_to(self, goal: Vec2) -> Vec2 {
+  freedom = smoothstep(1.2, 3, @body.distance_to(goal))
+  meander = direction(sin(@clock * 1.5 + F32(@id)) * freedom * 0.9)
+  toward = (goal - @body.at).normalize_or_zero().rotate(meander)
+  (@body.facing * (freedom * 1.15) + toward).normalize_or_zero()
 }
 
 // How far the web between its arms is spread, from 0 to 1.

@@ -8,6 +8,7 @@ import ./shrimp { Runaway }
 import ./snapping
 import ./stray { Stray }
 import ./temper { Temper }
+import ./track { Guide, Track }
 
 // `luck` is the number of shrimp that it has flushed lately, which draws other fish to it.
 pub data Party {
@@ -16,6 +17,7 @@ pub data Party {
   runaways: List<Runaway> = [],
   luck: F32 = 0,
   temper: Temper = Temper {},
+  track: Track = Track(45.0),
 }
 
 pub fn Party.welcome(edit self, fish: Fish) {
@@ -34,6 +36,7 @@ pub fn Party.step(edit self, edit habitat: Habitat, seconds: F32) -> List<Stray>
     @flush(edit habitat, crevice)
   }
 
+  @track.extend(@octopus.body.at, habitat.time, @octopus.leader)
   @block_exits(edit habitat)
   @chase(edit habitat, seconds)
   var leavers = @let_go()
@@ -51,15 +54,16 @@ pub fn Party.step(edit self, edit habitat: Habitat, seconds: F32) -> List<Stray>
 fn Party.heed_signals(edit self) {
   if @octopus.activity is :pouncing(_) { return }
   signaling = @companions.filter(fish => fish.signal() is not none).map(fish => fish.id)
-  leader = @octopus.memory.choose_leader(signaling, @octopus.leader)
+  chosen = @octopus.memory.choose_leader(signaling, @octopus.leader?.fish)
   for fish in @companions {
-    if fish.id == leader and fish.signal() is some(crevice) {
+    if fish.id == chosen and fish.signal() is some(crevice) {
+      @octopus.leader = Guide { fish: fish.id, species: fish.species }
       @octopus.activity = :traveling(crevice)
+      return
     }
   }
 
-  if leader is none and @octopus.leader is not none { @octopus.begin(:resting) }
-  @octopus.leader = leader
+  if @octopus.leader.take() is not none { @octopus.begin(:resting) }
 }
 
 // Each blocker takes one exit of the crevice that the octopus is making for, while there are any.
@@ -90,13 +94,13 @@ fn Party.block_exits(edit self, edit habitat: Habitat) {
 
 fn Party.flush(edit self, edit habitat: Habitat, crevice: CreviceId) {
   flushed = shrimp.flush_all(edit habitat, crevice)
-  if @octopus.leader is some(leader) { @octopus.memory.note_signal(leader, flushed.size) }
+  if @octopus.leader is some(leader) { @octopus.memory.note_signal(leader.fish, flushed.size) }
   for edit fish in @companions {
     if fish.signal() == crevice { fish.begin(:idle) }
   }
 
   at = habitat.reef.crevices[crevice]
-  habitat.announce(:pounced(@octopus.id, @octopus.leader, flushed.size), at, at)
+  habitat.announce(:pounced(@octopus.id, @octopus.leader?.fish, flushed.size), at, at)
   @luck += F32(flushed.size)
   @runaways.append(flushed)
 }

@@ -47,7 +47,7 @@ pub fn Reef.new(radius: Vec2) -> Reef {
   for cell in 0..columns * rows {
     corner = vec2(F32(cell % columns), F32(cell / columns))
     at = (corner + scatter(cell) * 0.56 + 0.22) * cell_size - radius
-    if rockiness(radius, at) > 0.02 {
+    if rockiness(radius, at) > 0.02 and drop_off(radius, at) < 0.5 {
       cells.push(crevices.size)
       crevices.push(at)
     } else {

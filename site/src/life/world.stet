@@ -5,12 +5,15 @@ import ./fish { Fish }
 import ./habitat { Habitat }
 import ./octopus { Octopus }
 import ./party { Party }
-import ./reef { Reef }
+import ./reef { Reef, full_radius }
 import ./species { Species }
 import ./stray { Stray }
 
 const crevices_per_octopus = 9
 const elbow_room: F32 = 2
+
+// In a longer step than this, a shrimp could jump right over its refuge.
+pub const longest_step: F32 = 0.05
 
 // How many of each species a stocked reef has for every ten octopuses.
 table usual_count(species: Species) -> Size {
@@ -87,4 +90,12 @@ fn World.keep_octopuses_apart(edit self, seconds: F32) {
 
     party.octopus.body.at += push * (seconds * 0.4)
   }
+}
+
+// The reef that the page opens on. It has been running for a while, so the parties have formed and
+// left some tracks.
+pub fn World.opening() -> World {
+  var world = World.stocked(Reef(full_radius), 1)
+  for _ in 0..400 { world.step(longest_step) }
+  world
 }

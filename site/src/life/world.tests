@@ -50,12 +50,12 @@ test "until it pounces, an octopus is always heading for the best of the signals
       records = signaling.map(fish => host.memory.of(fish.id).record)
       expect (host.leader is none) == signaling.is_empty()
       for index, fish in signaling {
-        if host.leader == fish.id {
+        if host.leader?.fish == fish.id {
           expect records[index] == records.max() and host.target() == fish.signal()
         }
       }
 
-      expect signaling.is_empty() or signaling.any(fish => host.leader == fish.id)
+      expect signaling.is_empty() or signaling.any(fish => host.leader?.fish == fish.id)
       if records.min() != records.max() { real_choices += 1 }
     }
   }
@@ -172,4 +172,33 @@ test "no freeloader stays in a party for a whole minute" {
     expect now.all((_, since) => second - since < 60)
     freeloading_since = now
   }
+}
+
+test "no octopus gets stuck, even with the longest steps" {
+  var world = small_world(each(1, 2, 3))
+  var last_pounce = List.filled(world.parties.size, 0.0)
+  for _ in 0..6000 {
+    world.step(longest_step)
+    for id, party in world.parties {
+      if party.octopus.activity is :pouncing(_) { last_pounce[id] = world.habitat.time }
+      expect world.habitat.time - last_pounce[id] < 45
+      expect party.runaways.all(runaway => runaway.age < 10)
+    }
+  }
+}
+
+test "a track names the fish that was leading when each footprint was made" {
+  var world = small_world(1), guides = Set<Species?>()
+  for _ in 0..1800 {
+    leaders = world.parties.map(party => party.octopus.leader?.fish)
+    world.step(tick)
+    for id, party in world.parties {
+      print = party.track.prints.last() else continue
+      if print.time != world.habitat.time { continue }
+      expect print.guide?.fish == leaders[id]
+      guides.add(print.guide?.species)
+    }
+  }
+
+  expect guides.size == 3 and guides.has(none) and guides.has(:goatfish) and guides.has(:wrasse)
 }

@@ -20,6 +20,11 @@ pub fn show_on(canvas: HTMLCanvasElement) { @screen = canvas }
 
 pub fn move_camera(motion: Motion) { @camera.follow(motion) }
 
+pub fn press_camera_key(event: KeyEvent) {
+  motion = gestures.key(event, F64(@camera.window.x), F64(@camera.window.y)) else return
+  move_camera(motion)
+}
+
 // A browser may take its GPU away, as after a long sleep, and then have none for a while. Only the
 // scenery goes with it, since the animals live on the CPU.
 task find_gpu {
@@ -38,7 +43,7 @@ task find_gpu {
 task play {
   run while @screen is some(canvas)
 
-  var world = World.stocked(Reef(full_radius), 1)
+  var world = World.opening()
   var last_frame = await Window.next_frame(), unspent = step_seconds / 4.0
   loop {
     now = await Window.next_frame()

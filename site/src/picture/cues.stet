@@ -43,9 +43,9 @@ fn add_signals(edit cues: List<Cue>, party: Party, world: World) {
   for fish in party.companions {
     crevice = fish.signal() else continue
     (at, color) = (world.habitat.reef.crevices[crevice], livery(fish.species))
-    is_chosen = party.octopus.leader == fish.id
+    is_chosen = party.octopus.leader?.fish == fish.id
     strength =
-      smoothstep(0, 0.3, fish.clock) * (if is_chosen { 1 - party.octopus.spread() } else { 0.55 })
+      smoothstep(0, 0.3, fish.clock) * (if is_chosen { smoothstep(1, 2, party.octopus.body.distance_to(at)) } else { 0.55 })
     cues.push(Cue { kind: :signal, at, span: vec2(1.15, 0), color, phase: fish.clock, strength })
     if is_chosen {
       span = (party.octopus.body.at - at) / 2

@@ -1,9 +1,12 @@
-// Draws one frame. The bed and the animals are separate layers, so that the waves can bend the one
-// and the other can cast shadows on it.
+// Draws one frame. The bed, the tracks and the animals are separate layers, so that the waves can
+// bend the bed, and the animals can cast shadows on it.
 import browser
 import gpu
 import graphics { Fragment, Frame, Mesh, RenderPass, Texture }
-import shading { Camera2d, Rgb, Vec2, black, direction, floor, rgb, transparent, vec2 }
+import shading {
+  Camera2d, Rgb, Rgba, Vec2, black, direction, floor, gray, rgb, smoothstep, transparent, vec2,
+  white,
+}
 import ../life/reef { Reef }
 import ../life/world { World }
 import ./coral { Colony }
@@ -14,6 +17,7 @@ import ./octopuses { ArmCorner }
 import ./seabed
 import ./shapes { is_in_view }
 import ./shrimps
+import ./tracks
 import ./water { Water, shadow_slant }
 
 // The things that never change, which stay on the GPU.
@@ -41,23 +45,43 @@ pub fn Scenery.new(reef: Reef) -> Scenery {
 
 pub fn Scenery.draw(self, canvas: HTMLCanvasElement, world: World, view: Camera2d) {
   var frame = Frame.new(canvas)
-  water = Water { time: F32(world.habitat.time), pixel: view.size.y / F32(frame.height) }
-  bed = frame.render_to_texture(frame.width, frame.height, transparent, (edit pass) => {
-    pass.camera = view
-    @draw_bed(edit pass, world, water)
-  })
+  water = Water {
+    time: F32(world.habitat.time),
+    pixel: view.size.y / F32(frame.height),
+    remoteness: smoothstep(35, 130, view.size.length()),
+  }
 
-  animals = frame.render_to_texture(frame.width, frame.height, transparent, (edit pass) => {
-    pass.camera = view
-    @draw_animals(edit pass, world, water)
-  })
-
+  bed = layer(edit frame, view, (edit pass) => @draw_bed(edit pass, world, water))
+  ribbons = layer(
+    edit frame,
+    view,
+    (edit pass) => tracks.draw(edit pass, tracks.in_view(world, view, water), water),
+  )
+  animals = layer(edit frame, view, (edit pass) => @draw_animals(edit pass, world, water))
   frame.render_to_screen(black, (edit pass) => {
     pass.camera = view
-    pass.fill(pixel => combine(pixel, bed, animals, view, water))
+    pass.fill(pixel => {
+      sparkle = water.caustics(pixel.position_2d())
+      ground = lit_bed(pixel, bed, animals, sparkle, view, water)
+      animal = pixel.sample(animals, pixel.uv)
+      over(
+        over(ground, pixel.sample(ribbons, pixel.uv)),
+        animal * gray(0.92 + sparkle * 0.3).opaque(),
+      )
+    })
+
     cues.draw(edit pass, cues.in_view(world, view), water)
   })
 }
+
+fn layer(edit frame: Frame, view: Camera2d, draw: fn(edit RenderPass)) -> Texture {
+  frame.render_to_texture(frame.width, frame.height, transparent, (edit pass) => {
+    pass.camera = view
+    draw(edit pass)
+  })
+}
+
+fn over(under: Rgb, top: Rgba) -> Rgb { under * (1 - top.a) + top.rgb() }
 
 fn Scenery.draw_bed(self, edit pass: RenderPass, world: World, water: Water) {
   (radius, view) = (world.habitat.reef.radius, pass.camera)
@@ -98,17 +122,24 @@ fn Scenery.draw_animals(self, edit pass: RenderPass, world: World, water: Water)
   fishes.draw(edit pass, school, water)
 }
 
-fn combine(pixel: Fragment, bed: Texture, animals: Texture, view: Camera2d, water: Water) -> Rgb {
-  at = pixel.position_2d()
-  bent = pixel.uv + water.refraction(at) / view.size
+// The bed, as the waves bend it and light it, with the animals' shadows. From far away it's dimmed,
+// so that the tracks stand out.
+fn lit_bed(
+  pixel: Fragment,
+  bed: Texture,
+  animals: Texture,
+  sparkle: F32,
+  view: Camera2d,
+  water: Water,
+) -> Rgb {
+  bent = pixel.uv + water.refraction(pixel.position_2d()) / view.size
   var shadow: F32 = 0
   for tap in 0..5 {
     offset = shadow_slant * 0.17 + direction(F32(tap) * 1.257) * 0.04
     shadow += pixel.sample(animals, bent - offset / view.size).a / 5
   }
 
-  sparkle = water.caustics(at)
   sunlight = rgb(0.9, 0.95, 0.8) * ((0.5 + sparkle * 0.75) * (1 - shadow)) + rgb(0.3, 0.38, 0.5)
-  animal = pixel.sample(animals, pixel.uv)
-  pixel.sample(bed, bent).rgb() * sunlight * (1 - animal.a) + animal.rgb() * (0.92 + sparkle * 0.3)
+  lit = pixel.sample(bed, bent).rgb() * sunlight
+  lit.mix(lit * rgb(0.42, 0.56, 0.68) + rgb(0, 0.008, 0.022), water.remoteness)
 }

@@ -1,0 +1,22 @@
+// The path that an animal has lately taken.
+import shading { Vec2 }
+import ../rules/memory { FishId }
+import ./species { Species }
+
+const stride: F32 = 0.3
+
+pub data Guide { fish: FishId, species: Species }
+
+// `guide` is the fish that was being followed on the way to this place.
+pub data Footprint { at: Vec2, time: F64, guide: Guide? }
+
+// The oldest footprint comes first, and each lasts for `seconds`.
+pub type Track { pub readonly seconds: F64, pub readonly prints: List<Footprint> = [] }
+
+pub fn Track.new(seconds: F64) -> Track { Track { seconds } }
+
+pub fn Track.extend(edit self, at: Vec2, time: F64, guide: Guide?) {
+  if @prints.last() is some(last) and (last.at - at).length_squared() < stride * stride { return }
+  @prints.push(Footprint { at, time, guide })
+  while @prints[0].time < time - @seconds { _ = @prints.remove(0) }
+}

@@ -1,0 +1,79 @@
+// The ribbons that show where each party has been. Each stretch has the color of whoever led it.
+import gpu
+import graphics { RenderPass }
+import shading { Camera2d, Quad, Rgb, Rgba, Vec2, mix, rgb, smoothstep }
+import ../life/track { Guide, Track }
+import ../life/world { World }
+import ./fishes { livery }
+import ./shapes { is_in_view, segment }
+import ./water { Water }
+
+const own_lead = rgb(1, 0.07, 0.07)
+
+pub data Stretch { from: Vec2, to: Vec2, color: Rgb, radius: F32, alpha: F32 }
+
+fn color_of(guide: Guide?) -> Rgb {
+  if guide is some(fish) { livery(fish.species) } else { own_lead }
+}
+
+pub fn in_view(world: World, view: Camera2d, water: Water) -> List<Stretch> {
+  var stretches = List<Stretch>()
+  pen = Pen { view, now: world.habitat.time, water }
+  for party in world.parties {
+    if not is_in_view(view, party.octopus.body.at, 40) { continue }
+    pen.trace(
+      edit stretches,
+      party.track,
+      party.octopus.body.at,
+      0.045,
+      mix(0.75, 1, water.remoteness),
+    )
+  }
+
+  stretches
+}
+
+data Pen { view: Camera2d, now: F64, water: Water }
+
+// It works back from the animal itself.
+fn Pen.trace(
+  self,
+  edit stretches: List<Stretch>,
+  track: Track,
+  animal: Vec2,
+  radius: F32,
+  alpha: F32,
+) {
+  var to = animal, guide = track.prints.last()?.guide
+  for print in reverse track.prints {
+    if is_in_view(@view, to, 2) {
+      freshness = smoothstep(1, 0.1, F32((@now - print.time) / track.seconds))
+      stretches.push(Stretch {
+        from: print.at,
+        to,
+        color: color_of(guide),
+        radius: max(radius * mix(0.35, 1, freshness), @water.pixel * 0.6),
+        alpha: alpha * freshness,
+      })
+    }
+
+    (to, guide) = (print.at, print.guide)
+  }
+}
+
+// A bright thread in a soft glow.
+fn Stretch.color_at(self, at: Vec2, water: Water) -> Rgba {
+  distance = segment(at, @from, @to)
+  glow = smoothstep(@radius * 5, 0, distance).powi(2) * 0.3
+  @color.opaque() * (max(water.cover(distance - @radius), glow) * @alpha)
+}
+
+// Keeping the brighter of two stretches hides the joints where they overlap.
+pub fn draw(edit pass: RenderPass, stretches: [Stretch], water: Water) {
+  pass.draw_quads(
+    gpu.Buffer.of(stretches),
+    :max,
+    stretch => Quad.stroke(stretch.from, stretch.to, stretch.radius * 5),
+    (pixel, stretch) => stretch.color_at(pixel.position_2d(), water),
+  )
+}
