@@ -1,11 +1,15 @@
 // The page: the reef fills the window, and the controls float over it.
 import browser
 import extra/gestures
+import widgets/toasts
 import ./page/session
+import ./page/toolbar { Toolbar }
 
 view Page() {
   <main class="dark" on.keydown={session.press_camera_key(event)}>
     <Lagoon/>
+    <Toolbar/>
+    <toasts.ToastList/>
     if session.lacks_gpu {
       <p class="panel no-gpu" role="alert">"This reef needs a browser that has WebGPU."</p>
     }
@@ -21,7 +25,7 @@ view Lagoon() {
     on.mount={session.show_on(element)}
     on.pointerdown={@pointers.press(event)}
     on.pointermove={if @pointers.move(event) is some(motion) { session.move_camera(motion) }}
-    on.pointerup={@pointers.lift(event)}
+    on.pointerup={if @pointers.lift(event) { session.tap(event.x, event.y) }}
     on.pointercancel={@pointers.cancel(event)}
     on.wheel.prevent={session.move_camera(gestures.wheel(event, always_zooms: true))}
   ></canvas>

@@ -1,5 +1,5 @@
 import shading { Vec2, direction }
-import test_tabs { TestColor, open_tab }
+import test_tabs { TestColor, css, open_tab }
 import ./life/fish { Fish }
 import ./life/octopus { Octopus }
 import ./life/party { Party }
@@ -30,6 +30,10 @@ fn fish_where(world: World, is_wanted: fn(Fish) -> Bool) -> Fish? {
 
 // Skin has freckles and stripes, so a test looks at seven places along a line.
 fn line(from: Vec2, step: Vec2) -> List<Vec2> { List.filled_by(7, k => from + step * F32(k)) }
+
+fn round_about(center: Vec2, radius: F32) -> List<Vec2> {
+  List.filled_by(24, k => center + direction(F32(k) * 0.26) * radius)
+}
 
 fn on_mantle(one: Octopus) -> List<Vec2> {
   line(one.body.at + one.body.facing * 0.3, one.body.facing * 0.06)
@@ -80,7 +84,7 @@ test "shrimp show in their crevice and on the run, and an empty crevice is dark"
   var viewer = Viewer()
   for count in [0, 3] {
     crevice = viewer.wait_for(world => quiet_crevice(world, count))
-    colors = viewer.colors_at(List.filled_by(24, k => crevice + direction(F32(k) * 0.26) * 0.14))
+    colors = viewer.colors_at(round_about(crevice, 0.14))
     expect colors.any(is_shrimp_pink) == (count > 0)
     if count == 0 { expect colors.all(color => color.g < 70) }
   }
@@ -172,4 +176,27 @@ test "a track has the color of the species that led it, or is red if the octopus
 fn lately(party: Party) -> List<Footprint> {
   count = party.track.prints.size
   copy party.track.prints[count - 14..count - 7]
+}
+
+// ## The tools
+
+test "a tap hides shrimp in the crevice under it, or lets fish go there" {
+  set_time_limit(4m)
+  var viewer = Viewer()
+  crevice = viewer.wait_for(world => quiet_crevice(world, 0))
+  viewer.pan_to(crevice)
+  viewer.tab.click("Shrimp")
+  viewer.world.hide_shrimp(viewer.tap())
+  _ = viewer.wait_for(world => if world.habitat.news.any(event => event.what is :stocked(_)) {
+    none
+  } else {
+    some(true)
+  })
+
+  expect viewer.colors_at(round_about(crevice, 0.14)).any(is_shrimp_pink)
+
+  viewer.tab.click("Goatfish")
+  expect viewer.tab.has_text(css(".hint"), "careful scouts")
+  place = viewer.tap()
+  expect viewer.colors_at(round_about(place, 0.4)).any(color => looks_like(:goatfish, color))
 }

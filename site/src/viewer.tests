@@ -54,6 +54,14 @@ pub fn Viewer.pan_to(edit self, place: Vec2) {
   }
 }
 
+// Taps the middle of the window, and returns the place that's there.
+pub fn Viewer.tap(self) -> Vec2 {
+  @tab.point_at(css("canvas"), F64(@camera.window.x / 2), F64(@camera.window.y / 2))
+  @tab.pointer_down()
+  @tab.pointer_up()
+  @camera.center
+}
+
 // The GPU is drawn in software, which is slow, so it draws only when the viewer looks.
 pub fn Viewer.colors_at(edit self, places: [Vec2]) -> List<TestColor> {
   @pan_to(places[0])

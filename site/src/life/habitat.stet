@@ -7,6 +7,7 @@ import ./dice { Dice }
 import ./reef { Reef }
 
 pub type Happening =
+  | stocked(crevice: CreviceId)
   | pounced(octopus: OctopusId, leader: FishId?, flushed: Size)
   | blocked(octopus: OctopusId, blocker: FishId)
   | eaten(shrimp: ShrimpId, hunter: Hunter, flusher: OctopusId)

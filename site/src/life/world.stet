@@ -11,6 +11,10 @@ import ./stray { Stray }
 
 const crevices_per_octopus = 9
 const elbow_room: F32 = 2
+const shoal_size = 3
+
+// With many more fish than this, a slow computer couldn't keep up.
+const most_fish = 2000
 
 // In a longer step than this, a shrimp could jump right over its refuge.
 pub const longest_step: F32 = 0.05
@@ -58,7 +62,25 @@ pub fn World.stocked(take reef: Reef, seed: u32) -> World {
   world
 }
 
-pub fn World.add_fish(edit self, species: Species, at: Vec2) {
+// The viewer hides a handful of shrimp in the crevices that are nearest to this place.
+pub fn World.hide_shrimp(edit self, at: Vec2) {
+  for crevice in @habitat.reef.nearest_crevices(at, 3) {
+    for _ in 0..4 {
+      @habitat.ledger.settle(crevice)
+      from = at + @habitat.dice.bearing() * 0.5
+      @habitat.announce(:stocked(crevice), from, copy @habitat.reef.crevices[crevice])
+    }
+  }
+}
+
+// The viewer lets a few fish go at this place. It returns false if the reef has no room for them.
+pub fn World.release(edit self, species: Species, at: Vec2) -> Bool {
+  if @fish_count + shoal_size > most_fish { return false }
+  for _ in 0..shoal_size { @add_fish(species, at + @habitat.dice.bearing() * 0.4) }
+  true
+}
+
+fn World.add_fish(edit self, species: Species, at: Vec2) {
   body = Body { at, facing: @habitat.dice.bearing(), stroke: @habitat.dice.between(0, 6) }
   @strays.push(Stray { fish: Fish { id: @fish_count, species, body } })
   @fish_count += 1

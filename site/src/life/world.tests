@@ -202,3 +202,43 @@ test "a track names the fish that was leading when each footprint was made" {
 
   expect guides.size == 3 and guides.has(none) and guides.has(:goatfish) and guides.has(:wrasse)
 }
+
+test "shrimp that the viewer hides go to the nearest crevices, and are soon found" {
+  var world = small_world(1)
+  (place, before) = (vec2(3, -2), copy world.habitat.ledger.hidden)
+  nearest = world.habitat.reef.nearest_crevices(place, 3)
+  world.hide_shrimp(place)
+  for crevice, count in world.habitat.ledger.hidden {
+    expect count == before[crevice] + (if nearest.has(crevice) { 4 } else { 0 })
+  }
+
+  var is_found = false
+  for _ in 0..900 {
+    for event in step_for_news(edit world) {
+      is_there = nearest.any(crevice => world.habitat.reef.crevices[crevice] == event.to)
+      if is_there and event.what is :pounced(_, some(_), flushed) and flushed >= 4 {
+        is_found = true
+      }
+    }
+  }
+
+  expect is_found
+}
+
+test "fish that are let go far out at sea find their way to a party" {
+  var world = World(Reef(vec2(32, 22)), 1)
+  expect world.release(each(Species.all), vec2(70, 60))
+  var has_joined = false
+  for _ in 0..90 {
+    run_for(edit world, 1)
+    if world.strays.is_empty() { has_joined = true }
+  }
+
+  expect has_joined
+}
+
+test "a full reef takes no more fish" {
+  var world = small_world(1)
+  while world.release(:sergeant, vec2(0, 0)) {}
+  expect 1998 <= world.fish_count <= 2000 and world.strays.size == world.fish_count
+}

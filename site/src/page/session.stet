@@ -2,19 +2,37 @@
 import browser
 import gpu
 import graphics
-import shading { vec2 }
+import shading { Vec2, vec2 }
+import widgets/toasts
 import extra/gestures { Motion }
 import ../life/reef { Reef, full_radius }
 import ../life/world { World }
 import ../picture/scene { Scenery }
 import ./camera { Camera }
+import ./tools { Tool }
 
 const step_seconds = 1.0 / 60.0
 
 pub var lacks_gpu = false
 pub var camera = Camera {}
+pub var tool = Tool.shrimp
 var screen: HTMLCanvasElement? = none
 var scenery: Scenery? = none
+
+// The world belongs to the task that plays it, so the viewer's taps wait here for the next frame.
+var taps: List<(Tool, Vec2)> = []
+
+pub fn pick(chosen: Tool) { @tool = chosen }
+
+pub fn tap(x: F64, y: F64) { @taps.push((@tool, @camera.place_under(vec2(F32(x), F32(y))))) }
+
+fn apply(edit world: World, used: Tool, at: Vec2) {
+  if used.species is some(species) {
+    if not world.release(species, at) { toasts.show("The reef has no room for more fish.") }
+  } else {
+    world.hide_shrimp(at)
+  }
+}
 
 pub fn show_on(canvas: HTMLCanvasElement) { @screen = canvas }
 
@@ -47,6 +65,8 @@ task play {
   var last_frame = await Window.next_frame(), unspent = step_seconds / 4.0
   loop {
     now = await Window.next_frame()
+
+    for waiting in replace(edit @taps, []) { apply(edit world, waiting.0, waiting.1) }
 
     // Steps are all the same length. A hidden tab gets no frames, so the gap is limited.
     unspent += min((now - last_frame) / 1000, 0.1)

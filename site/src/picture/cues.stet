@@ -32,7 +32,7 @@ pub fn in_view(world: World, view: Camera2d) -> List<Cue> {
 
   for event in world.habitat.news {
     cue = cue_for(event, F32(world.habitat.time - event.time)) else continue
-    if cue.phase < 1 and is_in_view(view, cue.at, 3) { cues.push(cue) }
+    if 0 <= cue.phase < 1 and is_in_view(view, cue.at, 3) { cues.push(cue) }
   }
 
   cues
@@ -91,6 +91,7 @@ fn cue_for(event: Event, age: F32) -> Cue? {
       color: rgb(1, 0.8, 0.1),
       phase: age / 0.65,
     }
+    :stocked(_) => Cue { kind: :sparkle, at: event.to, span: vec2(0.9, 0), color: rgb(1, 0.6, 0.6), phase: (age - 0.5) / 0.7 }
     :escaped(_) => none
   }
 }

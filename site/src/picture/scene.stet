@@ -116,7 +116,7 @@ fn Scenery.draw_animals(self, edit pass: RenderPass, world: World, water: Water)
     if is_in_view(view, stray.fish.body.at, 2) { school.push(fishes.Figure.of(stray.fish)) }
   }
 
-  prey.append(shrimps.being_swallowed(world.habitat))
+  prey.append(shrimps.vanishing(world.habitat))
   shrimps.draw(edit pass, prey, water)
   octopuses.draw(edit pass, hosts, @arms, water)
   fishes.draw(edit pass, school, water)

@@ -34,19 +34,22 @@ pub fn in_hiding(habitat: Habitat, view: Camera2d) -> List<Figure> {
   figures
 }
 
-// A shrimp that has just been caught shrinks into the mouth that caught it.
-pub fn being_swallowed(habitat: Habitat) -> List<Figure> {
+// Shrimp that are on their way out of sight: into a hunter's mouth, or from the viewer's hand into a
+// crevice.
+pub fn vanishing(habitat: Habitat) -> List<Figure> {
   var figures = List<Figure>()
   for event in habitat.news {
-    gone = F32(habitat.time - event.time) / 0.35
-    if event.what is not :eaten(_, _, _) or gone > 0.9 { continue }
-    facing = direction(event.from.x * 50 + gone * 3)
-    figures.push(Figure {
-      at: event.from.mix(event.to, gone),
-      facing,
-      size: open_size * (1 - gone),
-      stroke: gone * 20,
-    })
+    seconds: F32 = match event.what {
+      :eaten(_, _, _) => 0.35
+      :stocked(_) => 0.7
+      else => continue
+    }
+
+    gone = F32(habitat.time - event.time) / seconds
+    if gone > 0.95 { continue }
+    facing = (event.to - event.from).normalize_or_zero()
+    size = open_size * (1 - gone.powi(3))
+    figures.push(Figure { at: event.from.mix(event.to, gone), facing, size, stroke: gone * 20 })
   }
 
   figures
