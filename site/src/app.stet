@@ -2,13 +2,20 @@
 import browser
 import extra/gestures
 import widgets/toasts
+import widgets/tooltips
+import ./page/lens
+import ./page/party_panel { PartyPanel, Tags }
 import ./page/session
 import ./page/toolbar { Toolbar }
+import ./page/watching
 
 view Page() {
-  <main class="dark" on.keydown={session.press_camera_key(event)}>
+  <main class="dark" on.keydown={lens.press_key(event)}>
     <Lagoon/>
+    <Tags/>
+    if watching.party_report is some(report) { <PartyPanel report={report}/> }
     <Toolbar/>
+    <tooltips.Tooltips/>
     <toasts.ToastList/>
     if session.lacks_gpu {
       <p class="panel no-gpu" role="alert">"This reef needs a browser that has WebGPU."</p>
@@ -24,9 +31,9 @@ view Lagoon() {
     aria-label="A coral reef from above, where octopuses hunt shrimp with parties of fish."
     on.mount={session.show_on(element)}
     on.pointerdown={@pointers.press(event)}
-    on.pointermove={if @pointers.move(event) is some(motion) { session.move_camera(motion) }}
+    on.pointermove={if @pointers.move(event) is some(motion) { lens.move(motion) }}
     on.pointerup={if @pointers.lift(event) { session.tap(event.x, event.y) }}
     on.pointercancel={@pointers.cancel(event)}
-    on.wheel.prevent={session.move_camera(gestures.wheel(event, always_zooms: true))}
+    on.wheel.prevent={lens.move(gestures.wheel(event, always_zooms: true))}
   ></canvas>
 }

@@ -1,4 +1,4 @@
-import shading { Vec2, direction }
+import shading { Vec2, direction, vec2 }
 import test_tabs { TestColor, css, open_tab }
 import ./life/fish { Fish }
 import ./life/octopus { Octopus }
@@ -6,6 +6,7 @@ import ./life/party { Party }
 import ./life/species { Species }
 import ./life/track { Footprint }
 import ./life/world { World }
+import ./page/names
 import ./viewer { Viewer }
 
 with test_tabs
@@ -187,16 +188,56 @@ test "a tap hides shrimp in the crevice under it, or lets fish go there" {
   viewer.pan_to(crevice)
   viewer.tab.click("Shrimp")
   viewer.world.hide_shrimp(viewer.tap())
-  _ = viewer.wait_for(world => if world.habitat.news.any(event => event.what is :stocked(_)) {
-    none
-  } else {
-    some(true)
-  })
-
+  viewer.pass_seconds(1.5)
   expect viewer.colors_at(round_about(crevice, 0.14)).any(is_shrimp_pink)
 
   viewer.tab.click("Goatfish")
   expect viewer.tab.has_text(css(".hint"), "careful scouts")
   place = viewer.tap()
   expect viewer.colors_at(round_about(place, 0.4)).any(color => looks_like(:goatfish, color))
+}
+
+// ## Watching a party
+
+test "a tap on an octopus shows its memory, and the camera follows it" {
+  set_time_limit(4m)
+  var viewer = Viewer()
+  party = viewer.wait_for(
+    world => party_where(
+      world,
+      one => one.octopus.id != world.liveliest_party()
+        and one.variety() == 4
+        and one.octopus.jet > 0.9,
+    )
+  )
+  (tab, host) = (viewer.tab, party.octopus)
+  viewer.pan_to(host.body.at)
+  _ = viewer.tap()
+  viewer.pass_seconds(0.01)
+
+  expect tab.texts(css(".party h2")) == [names.of_octopus(host.id)]
+  expect tab.texts(css(".memory b")) == party.companions.map(fish => names.of_fish(fish.id))
+  known = party.companions.map(fish => host.memory.of(fish.id))
+  expect tab.texts(css(".memory td:nth-child(3)")) == known.map(fish => "{fish.helped}")
+  expect tab.texts(css(".memory td:nth-child(4)")) == known.map(fish => "{fish.taken}")
+  for index, record in tab.texts(css(".memory td:nth-child(2)")) {
+    is_scout = party.companions[index].species is :goatfish | :wrasse
+    expect record == (if is_scout { "{known[index].record}" } else { "–" })
+  }
+
+  expect tab.count(css(".tags span")) == party.companions.size + 1
+  expect not tab.is_visible("Follow")
+
+  viewer.pass_seconds(12)
+  expect viewer.world.parties[host.id].octopus.body.distance_to(host.body.at) > 3
+  tag = tab.bounding_box(css(".tags .ink-octopus"))
+  expect (tag.x + tag.width / 2 - 400).abs() < 100 and (tag.y - 370).abs() < 100
+  expect tab.has_text(css(".diary"), "flushed") or tab.has_text(css(".diary"), "nothing there")
+
+  viewer.pan_to(viewer.camera.center + vec2(2, 0))
+  expect tab.is_visible("Follow")
+  tab.click("Next party")
+  viewer.pass_seconds(0.01)
+  expect tab.texts(css(".party h2")) != [names.of_octopus(host.id)]
+    and tab.count(css(".diary li")) == 0
 }

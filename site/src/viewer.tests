@@ -13,18 +13,34 @@ pub data Viewer {
   steps_taken: Int = 0,
 }
 
-pub fn Viewer.new() -> Viewer {
+pub fn open_reef(width: Int, height: Int) -> BrowserTab {
   tab = open_blank_tab()
   tab.add_gpu()
   tab.set_gpu_drawing(false)
-  tab.resize(800, 600)
+  tab.resize(width, height)
   tab.visit("/")
-  Viewer {
+  tab
+}
+
+// It begins with a short drag, so that the camera stays where it's put.
+pub fn Viewer.new() -> Viewer {
+  tab = open_reef(800, 600)
+  world = World.opening()
+  center = world.parties[world.liveliest_party()].octopus.body.at
+  var viewer = Viewer {
     tab,
-    world: World.opening(),
-    camera: Camera { window: vec2(800, 600) },
+    world,
+    camera: Camera { center, window: vec2(800, 600) },
     opened: Clock.now(),
   }
+
+  viewer.pan_to(center + vec2(1, 0))
+  viewer
+}
+
+pub fn Viewer.pass_seconds(edit self, seconds: F64) {
+  until = @world.habitat.time + seconds
+  _ = @wait_for(world => if world.habitat.time >= until { some(true) } else { none })
 }
 
 // Lets time pass until `find` finds something in the world, and returns that.

@@ -7,11 +7,13 @@ import ./habitat { Habitat }
 import ./octopus { Octopus }
 import ./shrimp { Runaway }
 import ./species { Species }
+import ./track { Track }
 
 // A fish leaves a party after this many seconds without a meal, or sooner if it's being ignored.
 pub const full_patience: F32 = 50
 const cost_of_being_ignored: F32 = 15
 
+pub const wake_seconds = 7.0
 const sniffing_seconds: F32 = 0.9
 const signaling_seconds: F32 = 7
 const dashing_speed: F32 = 3.6
@@ -26,6 +28,7 @@ pub type Errand =
   | guarding(crevice: CreviceId, exit: CreviceId)
 
 // `clock` is how long it has been on its errand, and `busy_jaws` how long until it can snap again.
+// `wake` is its own short track.
 pub data Fish {
   id: FishId,
   species: Species,
@@ -34,6 +37,7 @@ pub data Fish {
   clock: F32 = 0,
   busy_jaws: F32 = 0,
   patience: F32 = full_patience,
+  wake: Track = Track(wake_seconds),
 }
 
 pub fn Fish.begin(edit self, errand: Errand) { (@errand, @clock) = (errand, 0) }
@@ -64,6 +68,7 @@ pub fn Fish.accompany(
   seconds: F32,
 ) {
   @patience -= seconds
+  @wake.extend(@body.at, habitat.time, none)
   if @quarry(runaways) is some(quarry) {
     @swim(quarry, dashing_speed, quarry, seconds)
     return

@@ -1,7 +1,8 @@
 // One octopus, the fish that hunt with it, and the shrimp that they have put to flight.
+import shading { Vec2 }
 import ../rules/ledger { CreviceId }
 import ../rules/memory { FishId }
-import ./fish { Fish, full_patience }
+import ./fish { Fish, full_patience, wake_seconds }
 import ./habitat { Habitat }
 import ./octopus { Octopus }
 import ./shrimp { Runaway }
@@ -21,7 +22,23 @@ pub data Party {
 }
 
 pub fn Party.welcome(edit self, fish: Fish) {
-  @companions.push(Fish { ..fish, errand: :idle, clock: 0, patience: full_patience })
+  @companions.push(Fish {
+    ..fish,
+    errand: :idle,
+    clock: 0,
+    patience: full_patience,
+    wake: Track(wake_seconds),
+  })
+}
+
+// How many species it has.
+pub fn Party.variety(self) -> Int { Set.of(@companions.map(fish => fish.species)).size }
+
+// The distance to its nearest member.
+pub fn Party.distance_to(self, place: Vec2) -> F32 {
+  var nearest = @octopus.body.distance_to(place)
+  for fish in @companions { nearest = min(nearest, fish.body.distance_to(place)) }
+  nearest
 }
 
 // Returns the fish that have left the party.
@@ -53,7 +70,7 @@ pub fn Party.step(edit self, edit habitat: Habitat, seconds: F32) -> List<Stray>
 // The octopus looks at the signals afresh on every step, until it pounces.
 fn Party.heed_signals(edit self) {
   if @octopus.activity is :pouncing(_) { return }
-  signaling = @companions.filter(fish => fish.signal() is not none).map(fish => fish.id)
+  signaling = @companions.filter_map(fish => fish.signal().map(_ => fish.id))
   chosen = @octopus.memory.choose_leader(signaling, @octopus.leader?.fish)
   for fish in @companions {
     if fish.id == chosen and fish.signal() is some(crevice) {

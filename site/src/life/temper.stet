@@ -51,10 +51,11 @@ fn Temper.follow_through(edit self, host: Octopus, companions: [Fish], seconds: 
   var swing = try @swing
   had_landed = swing.clock >= wind_up_seconds
   swing.clock += seconds
-  target = companions.first_where(
-    fish => fish.id == swing.fish and host.body.distance_to(fish.body.at) < longest_reach
-  )
-  if not had_landed and target is some(fish) { swing.aim = fish.body.at }
   @swing = if swing.clock < swing_seconds { swing } else { none }
-  if not had_landed and swing.clock >= wind_up_seconds { target?.id } else { none }
+  if had_landed { return none }
+
+  at = companions[try companions.find_where(fish => fish.id == swing.fish)].body.at
+  if host.body.distance_to(at) > longest_reach { return none }
+  @swing = Swing { ..swing, aim: at }
+  if swing.clock >= wind_up_seconds { swing.fish } else { none }
 }

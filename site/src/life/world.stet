@@ -1,5 +1,6 @@
 // Everything that lives on the reef.
 import shading { Vec2 }
+import ../rules/ledger { OctopusId }
 import ./body { Body }
 import ./fish { Fish }
 import ./habitat { Habitat }
@@ -120,4 +121,26 @@ pub fn World.opening() -> World {
   var world = World.stocked(Reef(full_radius), 1)
   for _ in 0..400 { world.step(longest_step) }
   world
+}
+
+// ## Choosing a party to watch
+
+pub fn World.party_nearest(self, at: Vec2) -> OctopusId {
+  @parties.min_by(party => party.distance_to(at))?.octopus.id else panic("a reef has octopuses")
+}
+
+// The party with the most kinds of fish, and the nearest to the middle of those.
+pub fn World.liveliest_party(self) -> OctopusId {
+  @parties.min_by(party => party.octopus.body.at.length() - F32(party.variety()) * 500)?.octopus.id
+    else panic("a reef has octopuses")
+}
+
+// The next party that has several kinds of fish, or just the next if none has.
+pub fn World.lively_party_after(self, id: OctopusId) -> OctopusId {
+  for offset in 1..@parties.size {
+    next = (id + offset) % @parties.size
+    if @parties[next].variety() >= 3 { return next }
+  }
+
+  (id + 1) % @parties.size
 }

@@ -31,6 +31,12 @@ pub fn Camera.follow(edit self, motion: Motion) {
   @keep_reef_in_sight()
 }
 
+// It lags a little, which smooths out an octopus's surges.
+pub fn Camera.glide_to(edit self, place: Vec2, seconds: F32) {
+  @center = @center.mix(place, seconds * 1.4)
+  @keep_reef_in_sight()
+}
+
 // The wider the view, the less it may stray, so the widest one is of the whole reef.
 fn Camera.keep_reef_in_sight(edit self) {
   slack = full_radius * max(1 - @widest_scale() / @scale, 0)

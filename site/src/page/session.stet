@@ -1,46 +1,51 @@
-// The page's state, and the loop that steps the world and draws it.
+// The loop that carries out the viewer's orders, steps the world and draws it.
 import browser
 import gpu
 import graphics
 import shading { Vec2, vec2 }
 import widgets/toasts
-import extra/gestures { Motion }
 import ../life/reef { Reef, full_radius }
 import ../life/world { World }
 import ../picture/scene { Scenery }
-import ./camera { Camera }
+import ./lens
 import ./tools { Tool }
+import ./watching
 
 const step_seconds = 1.0 / 60.0
 
+// Numbers that changed on every frame couldn't be read.
+const milliseconds_between_reports = 200.0
+
+pub type Order = use(tool: Tool, at: Vec2) | next_party
+
 pub var lacks_gpu = false
-pub var camera = Camera {}
-pub var tool = Tool.shrimp
+pub var tool = Tool.watch
 var screen: HTMLCanvasElement? = none
 var scenery: Scenery? = none
 
-// The world belongs to the task that plays it, so the viewer's taps wait here for the next frame.
-var taps: List<(Tool, Vec2)> = []
-
-pub fn pick(chosen: Tool) { @tool = chosen }
-
-pub fn tap(x: F64, y: F64) { @taps.push((@tool, @camera.place_under(vec2(F32(x), F32(y))))) }
-
-fn apply(edit world: World, used: Tool, at: Vec2) {
-  if used.species is some(species) {
-    if not world.release(species, at) { toasts.show("The reef has no room for more fish.") }
-  } else {
-    world.hide_shrimp(at)
-  }
-}
+// The world belongs to the task that plays it, so orders wait here for the next frame.
+var orders: List<Order> = []
 
 pub fn show_on(canvas: HTMLCanvasElement) { @screen = canvas }
 
-pub fn move_camera(motion: Motion) { @camera.follow(motion) }
+pub fn pick(chosen: Tool) { @tool = chosen }
 
-pub fn press_camera_key(event: KeyEvent) {
-  motion = gestures.key(event, F64(@camera.window.x), F64(@camera.window.y)) else return
-  move_camera(motion)
+pub fn order(given: Order) { @orders.push(given) }
+
+pub fn tap(x: F64, y: F64) {
+  order(:use(@tool, lens.camera.place_under(vec2(F32(x), F32(y)))))
+}
+
+fn carry_out(given: Order, edit world: World) {
+  match given {
+    :next_party => watching.watch(world, world.lively_party_after(watching.watched))
+    :use(:watch, at) => watching.watch(world, world.party_nearest(at))
+    :use(used, at) => if used.species is some(species) {
+      if not world.release(species, at) { toasts.show("The reef has no room for more fish.") }
+    } else {
+      world.hide_shrimp(at)
+    }
+  }
 }
 
 // A browser may take its GPU away, as after a long sleep, and then have none for a while. Only the
@@ -62,22 +67,42 @@ task play {
   run while @screen is some(canvas)
 
   var world = World.opening()
-  var last_frame = await Window.next_frame(), unspent = step_seconds / 4.0
+  watching.watch(world, world.liveliest_party())
+  lens.jump_to(world.parties[watching.watched].octopus.body.at)
+
+  var last_frame = await Window.next_frame(), last_report = 0.0, unspent = step_seconds / 4.0
   loop {
     now = await Window.next_frame()
-
-    for waiting in replace(edit @taps, []) { apply(edit world, waiting.0, waiting.1) }
+    for given in replace(edit @orders, []) { carry_out(given, edit world) }
 
     // Steps are all the same length. A hidden tab gets no frames, so the gap is limited.
     unspent += min((now - last_frame) / 1000, 0.1)
     last_frame = now
     while unspent >= step_seconds {
-      world.step(F32(step_seconds))
+      step(edit world)
       unspent -= step_seconds
     }
 
-    graphics.resize_to_display(canvas, most_pixels: 3_000_000)
-    @camera.window = vec2(F32(max(canvas.client_width, 1)), F32(max(canvas.client_height, 1)))
-    if @scenery is some(scenery) { scenery.draw(canvas, world, @camera.view()) }
+    if now - last_report > milliseconds_between_reports {
+      watching.refresh_report(world)
+      last_report = now
+    }
+
+    draw(canvas, world)
+  }
+}
+
+fn step(edit world: World) {
+  world.step(F32(step_seconds))
+  watching.write_diary(world)
+  lens.glide(world.parties[watching.watched].octopus.body.at, F32(step_seconds))
+}
+
+fn draw(canvas: HTMLCanvasElement, world: World) {
+  graphics.resize_to_display(canvas, most_pixels: 3_000_000)
+  lens.fit(canvas)
+  watching.place_tags(world, lens.camera)
+  if @scenery is some(scenery) {
+    scenery.draw(canvas, world, lens.camera.view(), watching.watched)
   }
 }

@@ -9,8 +9,18 @@ pub view Toolbar() {
     <div class="panel">
       <div class="tools" role="group" aria-label="Tools">
         for tool in Tool.all {
-          <button class="ghost ink-{tool.name}" aria-pressed={session.tool == tool} on.click={session.pick(tool)}>
-            <Icon name={if tool is :shrimp { icons.shrimp } else { icons.fish }}/>
+          <button
+            class="ghost ink-{tool.name}"
+            aria-pressed={session.tool == tool}
+            on.click={session.pick(tool)}
+          >
+            <Icon
+              name={match tool {
+                :watch => icons.eye
+                :shrimp => icons.shrimp
+                else => icons.fish
+              }}
+            />
             <span>{tool.label}</span>
           </button>
         }

@@ -44,8 +44,8 @@ fn add_signals(edit cues: List<Cue>, party: Party, world: World) {
     crevice = fish.signal() else continue
     (at, color) = (world.habitat.reef.crevices[crevice], livery(fish.species))
     is_chosen = party.octopus.leader?.fish == fish.id
-    strength =
-      smoothstep(0, 0.3, fish.clock) * (if is_chosen { smoothstep(1, 2, party.octopus.body.distance_to(at)) } else { 0.55 })
+    strength = smoothstep(0, 0.3, fish.clock)
+      * (if is_chosen { smoothstep(1, 2, party.octopus.body.distance_to(at)) } else { 0.55 })
     cues.push(Cue { kind: :signal, at, span: vec2(1.15, 0), color, phase: fish.clock, strength })
     if is_chosen {
       span = (party.octopus.body.at - at) / 2
@@ -91,7 +91,13 @@ fn cue_for(event: Event, age: F32) -> Cue? {
       color: rgb(1, 0.8, 0.1),
       phase: age / 0.65,
     }
-    :stocked(_) => Cue { kind: :sparkle, at: event.to, span: vec2(0.9, 0), color: rgb(1, 0.6, 0.6), phase: (age - 0.5) / 0.7 }
+    :stocked(_) => Cue {
+      kind: :sparkle,
+      at: event.to,
+      span: vec2(0.9, 0),
+      color: rgb(1, 0.6, 0.6),
+      phase: (age - 0.5) / 0.7,
+    }
     :escaped(_) => none
   }
 }

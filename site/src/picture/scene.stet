@@ -9,6 +9,7 @@ import shading {
 }
 import ../life/reef { Reef }
 import ../life/world { World }
+import ../rules/ledger { OctopusId }
 import ./coral { Colony }
 import ./crevices
 import ./cues
@@ -43,7 +44,13 @@ pub fn Scenery.new(reef: Reef) -> Scenery {
   Scenery { patches, arms: octopuses.arm_mesh() }
 }
 
-pub fn Scenery.draw(self, canvas: HTMLCanvasElement, world: World, view: Camera2d) {
+pub fn Scenery.draw(
+  self,
+  canvas: HTMLCanvasElement,
+  world: World,
+  view: Camera2d,
+  watched: OctopusId,
+) {
   var frame = Frame.new(canvas)
   water = Water {
     time: F32(world.habitat.time),
@@ -55,7 +62,7 @@ pub fn Scenery.draw(self, canvas: HTMLCanvasElement, world: World, view: Camera2
   ribbons = layer(
     edit frame,
     view,
-    (edit pass) => tracks.draw(edit pass, tracks.in_view(world, view, water), water),
+    (edit pass) => tracks.draw(edit pass, tracks.in_view(world, watched, view, water), water),
   )
   animals = layer(edit frame, view, (edit pass) => @draw_animals(edit pass, world, water))
   frame.render_to_screen(black, (edit pass) => {

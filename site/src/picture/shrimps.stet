@@ -34,8 +34,8 @@ pub fn in_hiding(habitat: Habitat, view: Camera2d) -> List<Figure> {
   figures
 }
 
-// Shrimp that are on their way out of sight: into a hunter's mouth, or from the viewer's hand into a
-// crevice.
+// Shrimp that are on their way out of sight: into a hunter's mouth, or from the viewer's hand into
+// a crevice.
 pub fn vanishing(habitat: Habitat) -> List<Figure> {
   var figures = List<Figure>()
   for event in habitat.news {

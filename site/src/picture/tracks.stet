@@ -4,6 +4,7 @@ import graphics { RenderPass }
 import shading { Camera2d, Quad, Rgb, Rgba, Vec2, mix, rgb, smoothstep }
 import ../life/track { Guide, Track }
 import ../life/world { World }
+import ../rules/ledger { OctopusId }
 import ./fishes { livery }
 import ./shapes { is_in_view, segment }
 import ./water { Water }
@@ -16,44 +17,53 @@ fn color_of(guide: Guide?) -> Rgb {
   if guide is some(fish) { livery(fish.species) } else { own_lead }
 }
 
-pub fn in_view(world: World, view: Camera2d, water: Water) -> List<Stretch> {
+// The party that's being watched has a bolder track, and each of its fish has a fine one of its
+// own.
+pub fn in_view(world: World, watched: OctopusId, view: Camera2d, water: Water) -> List<Stretch> {
   var stretches = List<Stretch>()
-  pen = Pen { view, now: world.habitat.time, water }
+  plain = Pen {
+    view,
+    now: world.habitat.time,
+    pixel: water.pixel,
+    radius: 0.04,
+    alpha: mix(0.6, 1, water.remoteness),
+  }
+
   for party in world.parties {
-    if not is_in_view(view, party.octopus.body.at, 40) { continue }
-    pen.trace(
-      edit stretches,
-      party.track,
-      party.octopus.body.at,
-      0.045,
-      mix(0.75, 1, water.remoteness),
-    )
+    if not is_in_view(view, party.octopus.body.at, 50) { continue }
+    pen = if party.octopus.id == watched { Pen { ..plain, radius: 0.06, alpha: 1 } } else { plain }
+    pen.trace(edit stretches, party.track, party.octopus.body.at, guide => color_of(guide))
+  }
+
+  fine = Pen { ..plain, radius: 0.016, alpha: 0.7 }
+  for fish in world.parties[watched].companions {
+    fine.trace(edit stretches, fish.wake, fish.body.at, _ => livery(fish.species))
   }
 
   stretches
 }
 
-data Pen { view: Camera2d, now: F64, water: Water }
+data Pen { view: Camera2d, now: F64, pixel: F32, radius: F32, alpha: F32 }
 
-// It works back from the animal itself.
+// It works back from the animal itself, and fades as it goes.
 fn Pen.trace(
   self,
   edit stretches: List<Stretch>,
   track: Track,
   animal: Vec2,
-  radius: F32,
-  alpha: F32,
+  ink: fn(Guide?) -> Rgb,
 ) {
   var to = animal, guide = track.prints.last()?.guide
   for print in reverse track.prints {
     if is_in_view(@view, to, 2) {
       freshness = smoothstep(1, 0.1, F32((@now - print.time) / track.seconds))
+      radius = max(@radius * mix(0.35, 1, freshness), @pixel * 0.6)
       stretches.push(Stretch {
         from: print.at,
         to,
-        color: color_of(guide),
-        radius: max(radius * mix(0.35, 1, freshness), @water.pixel * 0.6),
-        alpha: alpha * freshness,
+        color: ink(guide),
+        radius,
+        alpha: @alpha * freshness,
       })
     }
 
