@@ -37,8 +37,8 @@ canvas { position: fixed; inset: 0; width: 100%; height: 100%; touch-action: non
 .ink-watch { --ink: #8fe6ee; }
 
 /* The names under the animals */
-.tags { position: fixed; inset: 0; overflow: hidden; pointer-events: none; }
-.tags span { position: absolute; top: 0; left: 0; transform: translateX(-50%); color: var(--ink); font-size: 0.72rem; font-weight: 600; white-space: nowrap; text-shadow: 0 0 3px #021520, 0 1px 2px #021520, 0 0 6px #021520; }
+.tags { position: fixed; inset: 0; contain: strict; pointer-events: none; }
+.tags span { position: absolute; top: 0; left: 0; transform: translateX(-50%); will-change: translate; color: var(--ink); font-size: 0.72rem; font-weight: 600; white-space: nowrap; text-shadow: 0 0 3px #021520, 0 1px 2px #021520, 0 0 6px #021520; }
 .tags .ink-octopus { color: #ffe2d2; font-size: 0.8rem; }
 
 /* The party's panel */

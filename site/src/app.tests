@@ -54,7 +54,7 @@ fn is_shrimp_pink(color: TestColor) -> Bool {
 // ## The picture
 
 test "an octopus is sandy orange at rest, and flushes scarlet as it pounces" {
-  set_time_limit(4m)
+  set_time_limit(16m)
   var viewer = Viewer()
   calm = viewer.wait_for(
     world => party_where(world, party => party.octopus.activity is :resting)
@@ -69,7 +69,7 @@ test "an octopus is sandy orange at rest, and flushes scarlet as it pounces" {
 }
 
 test "each species of fish is drawn in its own color" {
-  set_time_limit(4m)
+  set_time_limit(16m)
   var viewer = Viewer()
   for species in Species.all {
     fish = viewer.wait_for(
@@ -81,7 +81,7 @@ test "each species of fish is drawn in its own color" {
 }
 
 test "shrimp show in their crevice and on the run, and an empty crevice is dark" {
-  set_time_limit(4m)
+  set_time_limit(16m)
   var viewer = Viewer()
   for count in [0, 3] {
     crevice = viewer.wait_for(world => quiet_crevice(world, count))
@@ -110,7 +110,7 @@ fn quiet_crevice(world: World, shrimp: Int) -> Vec2? {
 }
 
 test "a signal ripples in its fish's color, and dots lead the octopus to it" {
-  set_time_limit(4m)
+  set_time_limit(16m)
   var viewer = Viewer()
   party = viewer.wait_for(
     world => party_where(
@@ -135,7 +135,7 @@ test "a signal ripples in its fish's color, and dots lead the octopus to it" {
 }
 
 test "an octopus turns dark to punch, and the blow flashes where it lands" {
-  set_time_limit(4m)
+  set_time_limit(16m)
   var viewer = Viewer()
   party = viewer.wait_for(
     world => party_where(
@@ -156,7 +156,7 @@ table looks_led_by(guide: Species?, color: TestColor) -> Bool {
 }
 
 test "a track has the color of the species that led it, or is red if the octopus did" {
-  set_time_limit(4m)
+  set_time_limit(16m)
   var viewer = Viewer()
   guides: [Species?; 3] = [:goatfish, :wrasse, none]
   for guide in guides {
@@ -182,7 +182,7 @@ fn lately(party: Party) -> List<Footprint> {
 // ## The tools
 
 test "a tap hides shrimp in the crevice under it, or lets fish go there" {
-  set_time_limit(4m)
+  set_time_limit(16m)
   var viewer = Viewer()
   crevice = viewer.wait_for(world => quiet_crevice(world, 0))
   viewer.pan_to(crevice)
@@ -200,7 +200,7 @@ test "a tap hides shrimp in the crevice under it, or lets fish go there" {
 // ## Watching a party
 
 test "a tap on an octopus shows its memory, and the camera follows it" {
-  set_time_limit(4m)
+  set_time_limit(16m)
   var viewer = Viewer()
   party = viewer.wait_for(
     world => party_where(

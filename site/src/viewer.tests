@@ -49,11 +49,22 @@ pub fn Viewer.wait_for<T: Owned>(edit self, find: fn(World) -> T?) -> T {
     @world.step(1.0 / 60.0)
     found = find(@world) else continue
     @steps_taken += steps
-    wait(@opened + Duration.from_ms(@steps_taken * 1000 / 60 + 25) - Clock.now())
+    @wait_until(@opened + Duration.from_ms(@steps_taken * 1000 / 60 + 25))
     return found
   }
 
   panic("it didn't happen in a minute")
+}
+
+// Frames are slow in a test, so most of a long wait has few of them.
+fn Viewer.wait_until(self, end: Moment) {
+  if end - Clock.now() > 300ms {
+    @tab.set_frame_rate(12)
+    wait(end - Clock.now() - 200ms)
+    @tab.set_frame_rate(60)
+  }
+
+  wait(end - Clock.now())
 }
 
 // Drags the reef until this place is in the middle of the window.

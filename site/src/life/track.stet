@@ -10,13 +10,24 @@ pub data Guide { fish: FishId, species: Species }
 // `guide` is the fish that was being followed on the way to this place.
 pub data Footprint { at: Vec2, time: F64, guide: Guide? }
 
-// The oldest footprint comes first, and each lasts for `seconds`.
-pub type Track { pub readonly seconds: F64, pub readonly prints: List<Footprint> = [] }
+// The oldest footprint comes first, and each lasts for `seconds`. `faded` counts those that are
+// gone.
+pub type Track {
+  pub readonly seconds: F64,
+  pub readonly prints: List<Footprint> = [],
+  pub readonly faded: Int = 0,
+}
 
 pub fn Track.new(seconds: F64) -> Track { Track { seconds } }
 
 pub fn Track.extend(edit self, at: Vec2, time: F64, guide: Guide?) {
-  if @prints.last() is some(last) and (last.at - at).length_squared() < stride * stride { return }
+  if @prints.size > 0 and (@prints[@prints.size - 1].at - at).length_squared() < stride * stride {
+    return
+  }
+
   @prints.push(Footprint { at, time, guide })
-  while @prints[0].time < time - @seconds { _ = @prints.remove(0) }
+  while @prints[0].time < time - @seconds {
+    _ = @prints.remove(0)
+    @faded += 1
+  }
 }

@@ -45,7 +45,8 @@ pub fn in_view(world: World, watched: OctopusId, view: Camera2d, water: Water) -
 
 data Pen { view: Camera2d, now: F64, pixel: F32, radius: F32, alpha: F32 }
 
-// It works back from the animal itself, and fades as it goes.
+// It works back from the animal itself, and fades as it goes. From far away it joins only every
+// few footprints, and always the same ones, so that the line doesn't shiver.
 fn Pen.trace(
   self,
   edit stretches: List<Stretch>,
@@ -53,8 +54,11 @@ fn Pen.trace(
   animal: Vec2,
   ink: fn(Guide?) -> Rgb,
 ) {
+  spacing = (@pixel * 30).to_int_clamped(1, 3)
   var to = animal, guide = track.prints.last()?.guide
-  for print in reverse track.prints {
+  for index in reverse 0..track.prints.size {
+    if (track.faded + index) % spacing != 0 { continue }
+    print = track.prints[index]
     if is_in_view(@view, to, 2) {
       freshness = smoothstep(1, 0.1, F32((@now - print.time) / track.seconds))
       radius = max(@radius * mix(0.35, 1, freshness), @pixel * 0.6)
