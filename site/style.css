@@ -31,6 +31,7 @@ canvas { position: fixed; inset: 0; width: 100%; height: 100%; touch-action: non
 .hint { margin: 0 0.5rem; padding: 0.15rem 0.8rem; border-radius: 1rem; background: rgb(5 26 40 / 0.7); font-size: 0.85rem; text-align: center; }
 .tools { display: flex; gap: 2px; }
 .tools button { flex-direction: column; gap: 0.15rem; width: 4.4rem; height: auto; padding: 0.45rem 0 0.3rem; border-radius: 10px; font-size: 0.75rem; }
+.tools + .tools { padding-left: 0.5rem; border-left: 1px solid rgb(255 255 255 / 0.12); }
 .tools svg { width: 1.5rem; height: 1.5rem; color: var(--ink); }
 .tools [aria-pressed="true"] { background: color-mix(in srgb, var(--ink) 20%, transparent); box-shadow: inset 0 0 0 1.5px var(--ink); }
 .ink-octopus { --ink: #ff6b5e; }
@@ -46,7 +47,7 @@ canvas { position: fixed; inset: 0; width: 100%; height: 100%; touch-action: non
 .party header { display: flex; align-items: center; }
 .party hgroup { flex: 1; }
 .party h2 { margin: 0; font: italic 600 1.2rem/1.3 var(--font-heading); }
-.party h3 { margin: 0.8rem 0 0.35rem; color: #8fb6bf; font: 600 0.68rem var(--font-sans); letter-spacing: 0.08em; text-transform: uppercase; }
+.party h3, .masthead h2 { margin: 0.8rem 0 0.35rem; color: #8fb6bf; font: 600 0.68rem var(--font-sans); letter-spacing: 0.08em; text-transform: uppercase; }
 .doing { margin: 0; color: #bfdde2; }
 .bar { display: flex; gap: 2px; height: 0.5rem; overflow: hidden; border-radius: 0.25rem; }
 .bar span { background: var(--ink); transition: width 0.2s linear; }
@@ -63,3 +64,13 @@ canvas { position: fixed; inset: 0; width: 100%; height: 100%; touch-action: non
 .diary:empty { display: none; }
 .diary li { margin: 0; }
 .diary li + li { color: #8fb6bf; }
+
+/* The title, and the figures for the whole reef */
+.masthead { position: fixed; top: 0.75rem; left: 0.75rem; font-size: 0.85rem; font-variant-numeric: tabular-nums; }
+.masthead h1 { margin: 0; font: italic 600 1.2rem/1.3 var(--font-heading); }
+.masthead h2 { margin: 0.6rem 0 0.1rem; }
+.population { margin: 0; color: #bfdde2; }
+.fates { display: grid; grid-template-columns: repeat(4, 3.8rem); gap: 0; margin: 0; }
+.fates div { display: flex; flex-direction: column-reverse; }
+.fates dt { color: #8fb6bf; font-size: 0.72rem; font-weight: 400; }
+.fates dd { margin: 0; color: #ffc4c7; font-weight: 600; }

@@ -3,23 +3,28 @@ import browser
 import extra/gestures
 import widgets/toasts
 import widgets/tooltips
+import ./page/commands
 import ./page/lens
+import ./page/masthead { Masthead }
 import ./page/party_panel { PartyPanel, Tags }
 import ./page/session
 import ./page/toolbar { Toolbar }
 import ./page/watching
 
 view Page() {
-  <main class="dark" on.keydown={lens.press_key(event)}>
+  <main class="dark" on.keydown={commands.press(event)}>
     <Lagoon/>
-    <Tags/>
-    if watching.party_report is some(report) { <PartyPanel report={report}/> }
-    <Toolbar/>
-    <tooltips.Tooltips/>
-    <toasts.ToastList/>
     if session.lacks_gpu {
       <p class="panel no-gpu" role="alert">"This reef needs a browser that has WebGPU."</p>
+    } else {
+      <Tags/>
+      if session.census is some(census) { <Masthead census={census}/> }
+      if watching.party_report is some(report) { <PartyPanel report={report}/> }
+      <Toolbar/>
     }
+
+    <tooltips.Tooltips/>
+    <toasts.ToastList/>
   </main>
 }
 

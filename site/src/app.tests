@@ -1,5 +1,5 @@
 import shading { Vec2, direction, vec2 }
-import test_tabs { TestColor, css, open_tab }
+import test_tabs { BrowserTab, TestColor, css, open_tab, wait }
 import ./life/fish { Fish }
 import ./life/octopus { Octopus }
 import ./life/party { Party }
@@ -7,7 +7,7 @@ import ./life/species { Species }
 import ./life/track { Footprint }
 import ./life/world { World }
 import ./page/names
-import ./viewer { Viewer }
+import ./viewer { Viewer, open_reef }
 
 with test_tabs
 
@@ -240,4 +240,79 @@ test "a tap on an octopus shows its memory, and the camera follows it" {
   viewer.pass_seconds(0.01)
   expect tab.texts(css(".party h2")) != [names.of_octopus(host.id)]
     and tab.count(css(".diary li")) == 0
+}
+
+// ## The figures and the pace
+
+test "the figures are the reef's own, and stand still in a pause but for the viewer's changes" {
+  set_time_limit(16m)
+  var viewer = Viewer()
+  tab = viewer.tab
+
+  // Only before the first frame is the twin sure to be at the very same step.
+  tab.click("Pause")
+  wait(500ms)
+  (world, books) = (viewer.world, viewer.world.habitat.ledger)
+  figures = [books.hidden.sum(), books.fleeing.size, books.eaten, books.escaped]
+  punches = world.parties.sum(party => party.punches)
+  expect tab.texts(css(".fates dt")) == ["hiding", "fleeing", "eaten", "got away"]
+  expect tab.texts(css(".fates dd")) == figures.map(figure => figure.with_commas())
+  expect world.parties.size >= 200
+  expect tab.texts(css(".population"))
+    == ["{world.parties.size} octopuses · {world.fish_count} fish · {punches} punches"]
+
+  for key in ["2", "6"] {
+    tab.press(key)
+    _ = viewer.tap()
+  }
+
+  wait(500ms)
+  expect tab.texts(css(".fates dd"))[0] == (figures[0] + 12).with_commas()
+  expect tab.has_text(css(".population"), " {world.fish_count + 3} fish")
+}
+
+fn eaten_in_two_seconds(tab: BrowserTab) -> Int {
+  before = eaten_so_far(tab)
+  wait(2s)
+  eaten_so_far(tab) - before
+}
+
+fn eaten_so_far(tab: BrowserTab) -> Int {
+  tab.texts(css(".fates dd"))[2].replace(",", "").to_int() else panic("it isn't a number")
+}
+
+test "the reef can be sped up, and lives on when the GPU is taken away" {
+  set_time_limit(16m)
+  tab = open_reef(800, 600)
+  tab.set_frame_rate(12)
+  wait(500ms)
+  usual = eaten_in_two_seconds(tab)
+  tab.click("Faster")
+  expect eaten_in_two_seconds(tab) > usual * 2 > 0
+
+  tab.click("Pause")
+  wait(500ms)
+  eaten = eaten_so_far(tab)
+  tab.lose_gpu(missing_for: 1s)
+  wait(3s)
+  expect eaten_so_far(tab) == eaten
+  tab.set_gpu_drawing(true)
+  wait(100ms)
+  expect tab.color_at(css("canvas"), 20, 300).b > 20
+}
+
+test "the whole reef is a pale island in a deep blue sea, laced with tracks" {
+  set_time_limit(16m)
+  tab = open_reef(800, 600)
+  tab.set_frame_rate(12)
+  wait(200ms)
+  tab.click("Whole reef")
+  wait(3s)
+  expect tab.attribute("Whole reef", "aria-pressed") == "true" and tab.count(css(".tags span")) == 1
+  tab.set_gpu_drawing(true)
+  wait(100ms)
+  sea = tab.color_at(css("canvas"), 10, 590)
+  expect sea.r < 20 and sea.g < 70 and sea.b > sea.g + 20
+  across = List.filled_by(100, k => tab.color_at(css("canvas"), 150 + F64(k) * 5, 300))
+  expect across.count(color => color.g > 85) > 30 and across.any(color => color.r > 150)
 }

@@ -17,6 +17,7 @@ pub data Party {
   companions: List<Fish> = [],
   runaways: List<Runaway> = [],
   luck: F32 = 0,
+  punches: Size = 0,
   temper: Temper = Temper {},
   track: Track = Track(45.0),
 }
@@ -59,6 +60,7 @@ pub fn Party.step(edit self, edit habitat: Habitat, seconds: F32) -> List<Stray>
   var leavers = @let_go()
   if @temper.step(@octopus, @companions, seconds) is some(fish) and @punch(fish) is some(stray) {
     habitat.announce(:punched(@octopus.id, fish), @octopus.body.at, stray.fish.body.at)
+    @punches += 1
     leavers.push(stray)
   }
 

@@ -154,7 +154,7 @@ test "only a fish that has taken more than it helped find is ever punched" {
     }
   }
 
-  expect punches > 20
+  expect punches > 20 and punches == world.parties.sum(party => party.punches)
 }
 
 test "no freeloader stays in a party for a whole minute" {

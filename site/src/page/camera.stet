@@ -37,6 +37,11 @@ pub fn Camera.glide_to(edit self, place: Vec2, seconds: F32) {
   @keep_reef_in_sight()
 }
 
+pub fn Camera.zoom_toward(edit self, scale: F32, seconds: F32) {
+  @scale *= (scale / @scale).pow(seconds * 3)
+  @keep_reef_in_sight()
+}
+
 // The wider the view, the less it may stray, so the widest one is of the whole reef.
 fn Camera.keep_reef_in_sight(edit self) {
   slack = full_radius * max(1 - @widest_scale() / @scale, 0)

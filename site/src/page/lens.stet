@@ -7,9 +7,15 @@ import ./camera { Camera }
 pub var camera = Camera {}
 pub var is_following = true
 
+// The scale that the camera is easing toward.
+var wanted_scale: F32? = none
+
+pub live is_overview = (@wanted_scale else @camera.scale) < @camera.widest_scale() * 2
+
 // Dragging lets go of the party that's being followed, but zooming doesn't.
 pub fn move(motion: Motion) {
   if motion.scale == 1 and motion.pointer_count < 2 { @is_following = false }
+  @wanted_scale = none
   @camera.follow(motion)
 }
 
@@ -23,8 +29,21 @@ pub fn follow_party() { @is_following = true }
 
 pub fn jump_to(place: Vec2) { @camera.center = place }
 
+// Goes out to the whole reef, or from there back in to the party.
+pub fn toggle_overview() {
+  @wanted_scale = if @is_overview { Camera {}.scale } else { @camera.widest_scale() }
+  @is_following = true
+}
+
 pub fn glide(party: Vec2, seconds: F32) {
-  if @is_following { @camera.glide_to(party, seconds) }
+  if @wanted_scale is some(scale) {
+    @camera.zoom_toward(scale, seconds)
+    if (@camera.scale / scale - 1).abs() < 0.005 { @wanted_scale = none }
+  }
+
+  if @is_following {
+    @camera.glide_to(party, if @wanted_scale is none { seconds } else { seconds * 5 })
+  }
 }
 
 pub fn fit(canvas: HTMLCanvasElement) {

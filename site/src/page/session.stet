@@ -7,6 +7,7 @@ import widgets/toasts
 import ../life/reef { Reef, full_radius }
 import ../life/world { World }
 import ../picture/scene { Scenery }
+import ./census { Census }
 import ./lens
 import ./tools { Tool }
 import ./watching
@@ -18,8 +19,17 @@ const milliseconds_between_reports = 200.0
 
 pub type Order = use(tool: Tool, at: Vec2) | next_party
 
+// A faster world takes longer steps, and not more of them, so it costs no more.
+pub table Pace | speed: F64 {
+  paused       | 0
+  normal       | 1
+  fast         | 3
+}
+
 pub var lacks_gpu = false
 pub var tool = Tool.watch
+pub var pace = Pace.normal
+pub var census: Census? = none
 var screen: HTMLCanvasElement? = none
 var scenery: Scenery? = none
 
@@ -29,6 +39,11 @@ var orders: List<Order> = []
 pub fn show_on(canvas: HTMLCanvasElement) { @screen = canvas }
 
 pub fn pick(chosen: Tool) { @tool = chosen }
+
+// Asking for the pace that it already has goes back to the normal one.
+pub fn toggle_pace(chosen: Pace) {
+  @pace = if @pace == chosen { :normal } else { chosen }
+}
 
 pub fn order(given: Order) { @orders.push(given) }
 
@@ -85,6 +100,7 @@ task play {
 
     if now - last_report > milliseconds_between_reports {
       watching.refresh_report(world)
+      @census = Census.of(world)
       last_report = now
     }
 
@@ -93,8 +109,11 @@ task play {
 }
 
 fn step(edit world: World) {
-  world.step(F32(step_seconds))
-  watching.write_diary(world)
+  if @pace is not :paused {
+    world.step(F32(step_seconds * @pace.speed))
+    watching.write_diary(world)
+  }
+
   lens.glide(world.parties[watching.watched].octopus.body.at, F32(step_seconds))
 }
 

@@ -1,0 +1,37 @@
+// The keyboard's shortcuts.
+import browser
+import widgets/shortcuts { Command }
+import ./lens
+import ./session
+import ./tools { Tool }
+
+pub type Action = pick(Tool) | pause | hurry | overview | next_party
+
+pub live all: List<Command<Action>> = Tool.all.map(tool => Command {
+  id: Action.pick(tool),
+  label: tool.label,
+  keys: "{Int(tool) + 1}",
+})
+  + [
+    Command { id: Action.pause, label: "Pause", keys: "p" },
+    Command { id: Action.hurry, label: "Faster", keys: "f" },
+    Command { id: Action.overview, label: "Whole reef", keys: "w" },
+    Command { id: Action.next_party, label: "Next party", keys: "n" },
+  ]
+
+var listener = shortcuts.Listener()
+
+// The arrows, plus and minus aren't commands, and move the camera.
+pub fn press(event: KeyEvent) {
+  if @listener.press(event, @all) is some(chosen) { run(chosen) } else { lens.press_key(event) }
+}
+
+fn run(chosen: Action) {
+  match chosen {
+    :pick(tool) => session.pick(tool)
+    :pause => session.toggle_pace(:paused)
+    :hurry => session.toggle_pace(:fast)
+    :overview => lens.toggle_overview()
+    :next_party => session.order(:next_party)
+  }
+}
