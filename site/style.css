@@ -54,8 +54,8 @@ canvas { position: fixed; inset: 0; width: 100%; height: 100%; touch-action: non
 .shares { display: flex; flex-wrap: wrap; gap: 0 0.75rem; margin: 0.3rem 0 0; padding: 0; list-style: none; font-size: 0.78rem; }
 .shares li { margin: 0; color: var(--ink); font-variant-numeric: tabular-nums; }
 .party .memory, .party .memory :is(table, thead, tr, th, td) { border: 0; background: none; box-shadow: none; }
-.party .memory :is(th, td) { height: auto; padding: 0.18rem 0 0.18rem 0.4rem; font-size: 0.8rem; }
-.party .memory :is(th, td):first-child { width: 46%; padding-left: 0; }
+.party .memory { margin: 0; padding: 0; }
+.party .memory :is(th, td) { height: auto; padding: 0.18rem 0; font-size: 0.8rem; }
 .fish { display: flex; align-items: center; gap: 0.35rem; white-space: nowrap; }
 .fish svg, .fish b, .fish.leader small { color: var(--ink); }
 .fish small { color: #8fb6bf; }
@@ -74,3 +74,37 @@ canvas { position: fixed; inset: 0; width: 100%; height: 100%; touch-action: non
 .fates div { display: flex; flex-direction: column-reverse; }
 .fates dt { color: #8fb6bf; font-size: 0.72rem; font-weight: 400; }
 .fates dd { margin: 0; color: #ffc4c7; font-weight: 600; }
+.masthead .row { flex-wrap: nowrap; gap: 0.3rem; }
+.masthead button { margin: -0.4rem -0.5rem -0.4rem 0; }
+
+/* The field guide */
+.guide { width: min(36rem, 100vw - 1.5rem); max-width: none; background: #082333; font-size: 0.9rem; }
+.guide header { display: flex; align-items: center; justify-content: space-between; }
+.guide h2 { font-style: italic; }
+.guide h3 { font-size: 1rem; }
+.guide b, .cast svg { color: var(--ink); }
+.guide .shortcuts { display: block; columns: 9rem; }
+.guide footer { flex-wrap: wrap; }
+.cast { padding: 0; list-style: none; }
+.cast li { display: flex; align-items: center; gap: 0.6rem; }
+.cast svg { flex: none; }
+
+/* A small window keeps only what matters most, so that the reef still shows. */
+@media (max-width: 44rem), (max-height: 30rem) {
+  .masthead { top: 0.5rem; left: 0.5rem; padding: 0.45rem 0.75rem; }
+  .masthead h1, .party h2 { font-size: 1rem; }
+  .masthead :is(h2, .population, .fates), .party :is(h3, .diary) { display: none; }
+  .party { top: 0.5rem; right: 0.5rem; padding: 0.45rem 0.75rem; }
+  .party .memory { max-height: 6.6rem; overflow-y: auto; }
+  .bar { margin-top: 0.3rem; }
+  .hint { font-size: 0.75rem; }
+}
+
+@media (max-width: 44rem) {
+  .party { top: 3.2rem; left: 0.5rem; width: auto; }
+  .toolbar .panel { flex-direction: column; gap: 0.2rem; }
+  .tools button { width: 3.5rem; font-size: 0.7rem; }
+  .tools + .tools { padding: 0; border: 0; }
+  .tools + .tools button { flex: 1; flex-direction: row; gap: 0.4rem; }
+  .tools + .tools svg { width: 1rem; height: 1rem; }
+}

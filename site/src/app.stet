@@ -4,6 +4,7 @@ import extra/gestures
 import widgets/toasts
 import widgets/tooltips
 import ./page/commands
+import ./page/guide { Guide }
 import ./page/lens
 import ./page/masthead { Masthead }
 import ./page/party_panel { PartyPanel, Tags }
@@ -12,17 +13,22 @@ import ./page/toolbar { Toolbar }
 import ./page/watching
 
 view Page() {
+  var shows_guide = false
+
   <main class="dark" on.keydown={commands.press(event)}>
     <Lagoon/>
     if session.lacks_gpu {
       <p class="panel no-gpu" role="alert">"This reef needs a browser that has WebGPU."</p>
     } else {
       <Tags/>
-      if session.census is some(census) { <Masthead census={census}/> }
+      if session.census is some(census) {
+        <Masthead census={census} on.help={@shows_guide = true}/>
+      }
       if watching.party_report is some(report) { <PartyPanel report={report}/> }
       <Toolbar/>
     }
 
+    if @shows_guide { <Guide on.close={@shows_guide = false}/> }
     <tooltips.Tooltips/>
     <toasts.ToastList/>
   </main>

@@ -34,6 +34,7 @@ pub fn Viewer.new() -> Viewer {
     opened: Clock.now(),
   }
 
+  viewer.camera.scale = viewer.camera.party_scale()
   viewer.pan_to(center + vec2(1, 0))
   viewer
 }

@@ -22,6 +22,9 @@ pub fn Camera.widest_scale(self) -> F32 {
   min(min(fit.x, fit.y), closest_scale)
 }
 
+// The scale at which a party has room to hunt.
+pub fn Camera.party_scale(self) -> F32 { (min(@window.x, @window.y) / 13.5).clamp(36, 90) }
+
 // Pans and zooms, so that what was under the gesture stays under it.
 pub fn Camera.follow(edit self, motion: Motion) {
   end = vec2(F32(motion.x), F32(motion.y))

@@ -27,11 +27,13 @@ pub fn press_key(event: KeyEvent) {
 
 pub fn follow_party() { @is_following = true }
 
-pub fn jump_to(place: Vec2) { @camera.center = place }
+pub fn jump_to(place: Vec2) {
+  (@camera.center, @camera.scale, @wanted_scale) = (place, @camera.party_scale(), none)
+}
 
 // Goes out to the whole reef, or from there back in to the party.
 pub fn toggle_overview() {
-  @wanted_scale = if @is_overview { Camera {}.scale } else { @camera.widest_scale() }
+  @wanted_scale = if @is_overview { @camera.party_scale() } else { @camera.widest_scale() }
   @is_following = true
 }
 

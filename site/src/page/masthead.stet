@@ -1,9 +1,20 @@
 // The title, and the figures for the whole reef.
+import icons { Icon }
 import ./census { Census }
 
-pub view Masthead(census: Census) {
+pub view Masthead(census: Census, on.help) {
   <header class="panel masthead">
-    <h1>"The Octopus's Hunting Party"</h1>
+    <div class="row">
+      <h1>"The Octopus's Hunting Party"</h1>
+      <button
+        class="ghost icon"
+        aria-label="Field guide"
+        data-tip="Field guide"
+        on.click={on.help()}
+      >
+        <Icon name={icons.book_open}/>
+      </button>
+    </div>
     <p class="population">
       "{census.parties} octopuses · {census.fish.with_commas()} fish · {census.punches.with_noun("punch", "punches")}"
     </p>

@@ -17,7 +17,7 @@ const step_seconds = 1.0 / 60.0
 // Numbers that changed on every frame couldn't be read.
 const milliseconds_between_reports = 200.0
 
-pub type Order = use(tool: Tool, at: Vec2) | next_party
+pub type Order = use(tool: Tool, at: Vec2) | next_party | start_again(has_fish: Bool)
 
 // A faster world takes longer steps, and not more of them, so it costs no more.
 pub table Pace | speed: F64 {
@@ -53,6 +53,11 @@ pub fn tap(x: F64, y: F64) {
 
 fn carry_out(given: Order, edit world: World) {
   match given {
+    :start_again(has_fish) => {
+      (reef, seed) = (Reef(full_radius), u32(Random.below(1_000_000)))
+      world = if has_fish { World.stocked(reef, seed) } else { World(reef, seed) }
+      watching.begin(world)
+    }
     :next_party => watching.watch(world, world.lively_party_after(watching.watched))
     :use(:watch, at) => watching.watch(world, world.party_nearest(at))
     :use(used, at) => if used.species is some(species) {
@@ -82,8 +87,8 @@ task play {
   run while @screen is some(canvas)
 
   var world = World.opening()
-  watching.watch(world, world.liveliest_party())
-  lens.jump_to(world.parties[watching.watched].octopus.body.at)
+  lens.fit(canvas)
+  watching.begin(world)
 
   var last_frame = await Window.next_frame(), last_report = 0.0, unspent = step_seconds / 4.0
   loop {

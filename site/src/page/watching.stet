@@ -20,6 +20,12 @@ pub var tags: List<Tag> = []
 // The newest line comes first.
 pub var diary: List<Text> = []
 
+pub fn begin(world: World) {
+  @diary = []
+  watch(world, world.liveliest_party())
+  lens.jump_to(world.parties[@watched].octopus.body.at)
+}
+
 pub fn watch(world: World, id: OctopusId) {
   if id != @watched { @diary = [] }
   @watched = id

@@ -108,7 +108,7 @@ fn Figure.color_at(self, at: Vec2, water: Water) -> Rgba {
   flank = saturate(y / max(@half_width(x), 0.001))
   sunward = as_seen(shadow_slant, @body.facing).y * -spot.y / @build.girth
   light = 1.05 - flank.powi(3) * 0.45 + saturate(sunward) * 0.25
-  skin = @color.mix(@markings(x, y, flank), water.detail(0.05)) * light
+  skin = @color.mix(@markings(x, y, flank), water.detail(0.1)) * light
 
   outside = max(y - @half_width(x), max(x - 1, -0.72 - x))
   body = paint(@fins(x, y, water), skin, water.cover(outside * @size))

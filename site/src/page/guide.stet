@@ -1,0 +1,60 @@
+// The dialog that explains the reef, and offers a fresh start.
+import icons { Icon }
+import widgets/dialog
+import widgets/shortcuts
+import ./commands
+import ./session
+
+pub view Guide(on.close) {
+  fn start_again(has_fish: Bool) {
+    session.order(:start_again(has_fish))
+    on.close()
+  }
+
+  <dialog.Dialog class="guide" aria-label="Field guide" on.close={on.close()}>
+    <header>
+      <h2>"Field guide"</h2>
+      <button class="ghost icon" aria-label="Close" on.click={on.close()}>
+        <Icon name={icons.x}/>
+      </button>
+    </header>
+    <p>
+      "An octopus can reach into a crevice, but fish are better at finding the ones that have shrimp."
+    </p>
+    <Cast/>
+    <h3>"What to look for"</h3>
+    <p>
+      "Ripples mark a fish that's signaling. The octopus goes to the one with the best record in its own memory, "
+      "and its track takes that fish's color: "
+      <b class="ink-goatfish">"gold"</b>" or "<b class="ink-wrasse">"violet"</b>", or "
+      <b class="ink-octopus">"red"</b>" where it chose for itself. It flushes scarlet to pounce. "
+      "When it turns dark, a fish that has taken more than it helped find is about to be punched."
+    </p>
+    <h3>"Keys"</h3>
+    <shortcuts.Sheet commands={commands.all}/>
+    <footer>
+      <button on.click={start_again(false)}>"Start again with no fish"</button>
+      <button on.click={start_again(true)}>"Start again"</button>
+    </footer>
+  </dialog.Dialog>
+}
+
+view Cast() {
+  <ul class="cast">
+    <li class="ink-goatfish">
+      <Icon name={icons.fish}/>
+      <span><b>"Goatfish"</b>" smell shrimp from afar, and are seldom wrong."</span>
+    </li>
+    <li class="ink-wrasse">
+      <Icon name={icons.fish}/>
+      <span><b>"Wrasses"</b>" are quicker, but signal at almost anything."</span>
+    </li>
+    <li class="ink-grouper">
+      <Icon name={icons.fish}/>
+      <span><b>"Groupers"</b>" block exits. Each shrimp turned back counts as help."</span>
+    </li>
+    <li class="ink-sergeant">
+      <Icon name={icons.fish}/><span><b>"Sergeant majors"</b>" only wait for scraps."</span>
+    </li>
+  </ul>
+}
