@@ -347,3 +347,29 @@ test "the panels fit a phone, and leave the middle of the reef clear" {
     expect not box.overlaps(middle) and not panels[..index].any(other => other.overlaps(box))
   }
 }
+
+// ## Some minutes on
+
+test "night darkens the bed, while the animals stay bright" {
+  set_time_limit(16m)
+  tab = open_reef(400, 300)
+  tab.set_frame_rate(12)
+  by_day = brightnesses(tab)
+  tab.click("Faster")
+  wait(47s)
+  by_night = brightnesses(tab)
+  expect by_night[by_night.size / 2] < by_day[by_day.size / 2] * 2 / 3
+  expect by_night[by_night.size - 1] > 330 and tab.browser_messages().is_empty()
+}
+
+// The sums of red, green and blue at places across the middle of the picture, from dark to bright.
+fn brightnesses(tab: BrowserTab) -> List<Int> {
+  tab.set_gpu_drawing(true)
+  wait(200ms)
+  colors = List.filled_by(
+    150,
+    k => tab.color_at(css("canvas"), 130 + F64(k % 15) * 10, 105 + F64(k / 15) * 10),
+  )
+  tab.set_gpu_drawing(false)
+  colors.map(color => color.r + color.g + color.b).sorted()
+}

@@ -96,7 +96,11 @@ fn Colony.color_at(self, pixel: Fragment, water: Water) -> Rgba {
   cover = water.cover(surface.outside * @radius)
   bulk: F32 = if @kind is :grass | :starfish { 0.12 } else { 0.55 }
   shadow = smoothstep(1.2, 0.55, (offset - shadow_slant * 0.22).length()) * bulk
-  (through_water(color, @depth) * cover).with_alpha(max(cover, shadow))
+
+  // At night the growing tips fluoresce, in slow waves.
+  pulse = 0.6 + sin(water.time * 0.7 + @at.x * 0.5 + @at.y * 0.3) * 0.4
+  glow = @color * @color * (water.light.night * pulse * (surface.pallor * 60 + light))
+  ((through_water(color, @depth) + glow) * cover).with_alpha(max(cover, shadow))
 }
 
 fn Colony.surface_at(self, offset: Vec2, time: F32) -> Surface {

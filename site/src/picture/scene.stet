@@ -13,6 +13,7 @@ import ../rules/ledger { OctopusId }
 import ./coral { Colony }
 import ./crevices
 import ./cues
+import ./daylight { Daylight }
 import ./fishes
 import ./octopuses { ArmCorner }
 import ./seabed
@@ -56,6 +57,7 @@ pub fn Scenery.draw(
     time: F32(world.habitat.time),
     pixel: view.size.y / F32(frame.height),
     remoteness: smoothstep(35, 130, view.size.length()),
+    light: Daylight.at(world.habitat.time),
   }
 
   bed = layer(edit frame, view, (edit pass) => @draw_bed(edit pass, world, water))
@@ -73,7 +75,7 @@ pub fn Scenery.draw(
       animal = pixel.sample(animals, pixel.uv)
       over(
         over(ground, pixel.sample(ribbons, pixel.uv)),
-        animal * gray(0.92 + sparkle * 0.3).opaque(),
+        animal * (water.light.on_animals() * (0.92 + sparkle * 0.3)).opaque(),
       )
     })
 
@@ -100,7 +102,7 @@ fn Scenery.draw_bed(self, edit pass: RenderPass, world: World, water: Water) {
     }
   }
 
-  shrimps.draw(edit pass, shrimps.in_hiding(world.habitat, view), water)
+  shrimps.draw(edit pass, shrimps.in_hiding(world.habitat, view, water), water)
 }
 
 fn Scenery.draw_animals(self, edit pass: RenderPass, world: World, water: Water) {
@@ -146,7 +148,7 @@ fn lit_bed(
     shadow += pixel.sample(animals, bent - offset / view.size).a / 5
   }
 
-  sunlight = rgb(0.9, 0.95, 0.8) * ((0.5 + sparkle * 0.75) * (1 - shadow)) + rgb(0.3, 0.38, 0.5)
+  sunlight = water.light.sun * ((0.5 + sparkle * 0.75) * (1 - shadow)) + water.light.sky
   lit = pixel.sample(bed, bent).rgb() * sunlight
   lit.mix(lit * rgb(0.42, 0.56, 0.68) + rgb(0, 0.008, 0.022), water.remoteness)
 }

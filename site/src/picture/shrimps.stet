@@ -19,15 +19,17 @@ pub fn Figure.of(runaway: Runaway) -> Figure {
   Figure { at: body.at, facing: body.facing, size: open_size, stroke: body.stroke, light: 1.25 }
 }
 
-// They sit in a ring with their tails together, and fidget.
-pub fn in_hiding(habitat: Habitat, view: Camera2d) -> List<Figure> {
+// They sit in a ring with their tails together, and fidget. They glow at night, or the dark
+// would hide them from the viewer too.
+pub fn in_hiding(habitat: Habitat, view: Camera2d, water: Water) -> List<Figure> {
   var figures = List<Figure>()
+  light = 0.75 + water.light.night * 2.5
   for crevice, at in habitat.reef.crevices {
     if not is_in_view(view, at, 1) { continue }
     for place in 0..min(habitat.ledger.hidden[crevice], most_on_show) {
       stroke = F32(habitat.time) * 1.3 + F32(crevice % 100 + place)
       facing = direction(F32(crevice % 100) + F32(place) * 2.4 + sin(stroke) * 0.15)
-      figures.push(Figure { at: at + facing * 0.14, facing, size: 0.115, stroke, light: 0.75 })
+      figures.push(Figure { at: at + facing * 0.14, facing, size: 0.115, stroke, light })
     }
   }
 

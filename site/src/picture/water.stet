@@ -1,12 +1,13 @@
 // The water and its light, which every shader shares, so that the picture looks like one place.
 import shading { Rgb, Vec2, Vec3, direction, fract, mix, rgb, saturate, smoothstep, vec2 }
+import ./daylight { Daylight }
 
 // The way that shadows fall, for each meter that a thing is above the bed.
 pub const shadow_slant = vec2(0.55, 0.8)
 
 // `pixel` is the width of one pixel, in meters. `remoteness` goes from 0 when the view is of a few
 // parties to 1 when it's of the whole reef.
-pub data Water { time: F32, pixel: F32, remoteness: F32 }
+pub data Water { time: F32, pixel: F32, remoteness: F32, light: Daylight }
 
 // How much of a pixel is inside a shape, given its distance outside the shape's edge in meters.
 pub fn Water.cover(self, outside: F32) -> F32 { saturate(0.5 - outside / (@pixel * 1.3)) }
