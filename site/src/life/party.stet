@@ -69,8 +69,27 @@ pub fn Party.step(edit self, edit habitat: Habitat, seconds: F32) -> List<Stray>
   leavers
 }
 
+// Whether the octopus is on its way to this companion's signal, and knows no better signaling fish.
+spec fn Party.is_heading_for_best(self, leader: FishId) -> Bool {
+  :traveling(goal) = @octopus.activity else return false
+  (any fish in @companions { fish.id == leader and fish.errand == :signaling(goal) })
+    and every fish in @companions {
+      fish.errand is not :signaling(_)
+        or @octopus.memory.of(fish.id).record <= @octopus.memory.of(leader).record
+    }
+}
+
 // The octopus looks at the signals afresh on every step, until it pounces.
 fn Party.heed_signals(edit self) {
+  spec is_free = old @octopus.activity is not :pouncing(_)
+
+  claim identical(@companions, old @companions) and identical(@octopus.memory, old @octopus.memory)
+  claim if is_free and @octopus.leader is none {
+    every fish in @companions { fish.errand is not :signaling(_) }
+  }
+
+  claim if is_free and @octopus.leader is some(leader) { @is_heading_for_best(leader.fish) }
+
   if @octopus.activity is :pouncing(_) { return }
   signaling = @companions.filter_map(fish => fish.signal().map(_ => fish.id))
   chosen = @octopus.memory.choose_leader(signaling, @octopus.leader?.fish)
