@@ -166,12 +166,12 @@ fn Party.punch(edit self, fish: FishId) -> Stray? {
   Stray.punched(@companions.remove(index), punch, @octopus)
 }
 
-// A hungry fish finishes its errand before it leaves.
+// A hungry scout finishes its errand before it leaves. A blocker may never be off duty, so it just goes.
 fn Party.let_go(edit self) -> List<Stray> {
   var leavers = List<Stray>()
   for index in reverse 0..@companions.size {
-    if @companions[index].patience <= 0 and @companions[index].errand is :idle {
-      leavers.push(Stray { fish: @companions.remove(index), shunned: @octopus.id })
+    if @companions[index].patience <= 0 and @companions[index].errand is :idle | :guarding(_, _) {
+      leavers.push(Stray { fish: Fish { ..@companions.remove(index), errand: :idle }, shunned: @octopus.id })
     }
   }
 

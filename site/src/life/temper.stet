@@ -36,8 +36,10 @@ pub fn Temper.step(edit self, host: Octopus, companions: [Fish], seconds: F32) -
 }
 
 fn Temper.simmer(edit self, host: Octopus, companions: [Fish], seconds: F32) {
+  var is_provoked = false
   for fish in companions {
     if not host.memory.of(fish.id).is_freeloader() { continue }
+    is_provoked = true
     @anger += seconds
     is_tempting = host.body.distance_to(fish.body.at) < tempting_distance and host.spread() == 0
     if @anger > forbearance and is_tempting {
@@ -45,6 +47,8 @@ fn Temper.simmer(edit self, host: Octopus, companions: [Fish], seconds: F32) {
       return
     }
   }
+
+  if not is_provoked { @anger = max(@anger - seconds, 0) }
 }
 
 fn Temper.follow_through(edit self, host: Octopus, companions: [Fish], seconds: F32) -> FishId? {

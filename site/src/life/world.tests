@@ -242,3 +242,13 @@ test "a full reef takes no more fish" {
   while world.release(:sergeant, vec2(0, 0)) {}
   expect 1998 <= world.fish_count <= 2000 and world.strays.size == world.fish_count
 }
+
+test "a blocker that gets no meal leaves, however busy its party is" {
+  var world = small_world(1)
+  for _ in 0..180 {
+    run_for(edit world, 1)
+    expect world.parties.all(
+      party => party.companions.all(fish => fish.species is not :grouper or fish.patience > 0)
+    )
+  }
+}
