@@ -315,6 +315,12 @@ test "the whole reef is a pale island in a deep blue sea, laced with tracks" {
   expect sea.r < 20 and sea.g < 70 and sea.b > sea.g + 20
   across = List.filled_by(100, k => tab.color_at(css("canvas"), 150 + F64(k) * 5, 300))
   expect across.count(color => color.g > 85) > 30 and across.any(color => color.r > 150)
+
+  // Choosing a party dives back in, until the names of its fish show.
+  tab.set_gpu_drawing(false)
+  tab.click("Next party")
+  wait(2s)
+  expect tab.attribute("Whole reef", "aria-pressed") == "false" and tab.count(css(".tags span")) > 1
 }
 
 // ## The field guide, and small windows

@@ -25,7 +25,11 @@ pub fn press_key(event: KeyEvent) {
   }
 }
 
-pub fn follow_party() { @is_following = true }
+// From the view of the whole reef, this also dives in.
+pub fn follow_party() {
+  @is_following = true
+  if @is_overview { @wanted_scale = @camera.party_scale() }
+}
 
 pub fn jump_to(place: Vec2) {
   (@camera.center, @camera.scale, @wanted_scale) = (place, @camera.party_scale(), none)
