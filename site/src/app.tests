@@ -1,12 +1,15 @@
+import math { tau }
 import shading { Vec2, direction, vec2 }
 import test_tabs { BoundingBox, BrowserTab, TestColor, css, open_tab, wait }
 import ./life/fish { Fish }
 import ./life/octopus { Octopus }
 import ./life/party { Party }
+import ./life/reef { rockiness }
 import ./life/species { Species }
 import ./life/track { Footprint }
 import ./life/world { World }
 import ./page/names
+import ./picture/coral
 import ./viewer { Viewer, open_reef }
 
 with test_tabs
@@ -32,8 +35,8 @@ fn fish_where(world: World, is_wanted: fn(Fish) -> Bool) -> Fish? {
 // Skin has freckles and stripes, so a test looks at seven places along a line.
 fn line(from: Vec2, step: Vec2) -> List<Vec2> { List.filled_by(7, k => from + step * F32(k)) }
 
-fn round_about(center: Vec2, radius: F32) -> List<Vec2> {
-  List.filled_by(24, k => center + direction(F32(k) * 0.26) * radius)
+fn round_about(center: Vec2, radius: F32, count: Size = 24) -> List<Vec2> {
+  List.filled_by(count, k => center + direction(F32(k) / F32(count) * tau) * radius)
 }
 
 fn on_mantle(one: Octopus) -> List<Vec2> {
@@ -53,6 +56,29 @@ fn is_shrimp_pink(color: TestColor) -> Bool {
 
 // ## The picture
 
+test "the sand is turquoise, and corals stand on the rock" {
+  set_time_limit(16m)
+  var viewer = Viewer()
+  reef = copy viewer.world.habitat.reef
+  open_sand = round_about(Vec2.zero(), 20, 200).min_by(at => rockiness(reef.radius, at))
+    else panic("there are 200")
+  expect viewer.colors_at(round_about(open_sand, 1))
+      .count(sand => sand.g > sand.r + 30 and sand.b > 110)
+    > 16
+
+  // Small corals grow over large ones, so this takes an orange plate that stands by itself.
+  colonies = coral.plant(reef).filter(one => (one.at - open_sand).length() < 40)
+  colony = colonies.first_where(
+    one => one.kind is :plate
+      and one.color.r > one.color.b * 3
+      and one.color.r > one.color.g * 2
+      and colonies.count(other => (other.at - one.at).length() < other.radius + 0.3) == 1
+  ) else panic("the reef has such a coral")
+  expect viewer.colors_at(round_about(colony.at, colony.radius * 0.5))
+      .count(color => color.r > 90 and color.r > color.b)
+    > 8
+}
+
 test "an octopus is sandy orange at rest, and flushes scarlet as it pounces" {
   set_time_limit(16m)
   var viewer = Viewer()
@@ -66,6 +92,12 @@ test "an octopus is sandy orange at rest, and flushes scarlet as it pounces" {
   pouncing =
     viewer.wait_for(world => party_where(world, party => party.octopus.spread() == 1)).octopus
   expect viewer.colors_at(on_mantle(pouncing)).count(skin => skin.r > 200 and skin.g < 120) >= 4
+
+  // Close in, its web makes a whole ring. Farther out there are only its arms, with water between.
+  (web, arms) = (round_about(pouncing.body.at, 0.6), round_about(pouncing.body.at, 0.99, 160))
+  reds = viewer.colors_at(web + arms).map(color => color.r > 150 and color.r > color.g + 50)
+  expect reds[..web.size].count(is_red => is_red) >= 18
+  expect 8 <= reds[web.size..].count(is_red => is_red) <= 80
 }
 
 test "each species of fish is drawn in its own color" {
@@ -147,6 +179,13 @@ test "an octopus turns dark to punch, and the blow flashes where it lands" {
   colors = viewer.colors_at([blow] + on_mantle(party.octopus))
   expect colors[0].r > 240 and colors[0].g > 240
   expect colors[1..].count(skin => skin.g < 70 and skin.r > skin.g + 30 and skin.r < 170) >= 4
+
+  // Stars circle the fish's head once it has stopped spinning.
+  viewer.pass_seconds(1.2)
+  victim = viewer.world.strays.first_where(stray => stray.fish.id == party.temper.swing?.fish)
+    else panic("it was driven off")
+  stars = viewer.colors_at(round_about(victim.fish.mouth(), 0.39, 48))
+  expect stars.count(color => color.r > 240 and color.g > 225 and color.b < 180) >= 4
 }
 
 table looks_led_by(guide: Species?, color: TestColor) -> Bool {

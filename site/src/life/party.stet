@@ -160,18 +160,23 @@ fn Party.punch(edit self, fish: FishId) -> Stray? {
     == (known.taken > known.helped and (old @companions).any(one => one.id == fish))
   claim if result is some(stray) { stray.fish.id == fish }
   claim if result is none { identical(@companions, old @companions) }
+  claim if result is not none { @companions.size == old @companions.size - 1 }
 
   index = try @companions.find_where(one => one.id == fish)
   punch = try @octopus.memory.drive_off(fish)
   Stray.punched(@companions.remove(index), punch, @octopus)
 }
 
-// A hungry scout finishes its errand before it leaves. A blocker may never be off duty, so it just goes.
+// A hungry scout finishes its errand before it leaves. A blocker may never be off duty, so it just
+// goes.
 fn Party.let_go(edit self) -> List<Stray> {
   var leavers = List<Stray>()
   for index in reverse 0..@companions.size {
     if @companions[index].patience <= 0 and @companions[index].errand is :idle | :guarding(_, _) {
-      leavers.push(Stray { fish: Fish { ..@companions.remove(index), errand: :idle }, shunned: @octopus.id })
+      leavers.push(Stray {
+        fish: Fish { ..@companions.remove(index), errand: :idle },
+        shunned: @octopus.id,
+      })
     }
   }
 

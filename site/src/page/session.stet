@@ -5,7 +5,7 @@ import graphics
 import shading { Vec2, vec2 }
 import widgets/toasts
 import ../life/reef { Reef, full_radius }
-import ../life/world { World }
+import ../life/world { World, longest_step }
 import ../picture/scene { Scenery }
 import ./census { Census }
 import ./lens
@@ -25,6 +25,8 @@ pub table Pace | speed: F64 {
   normal       | 1
   fast         | 3
 }
+
+expect Pace.all.all(one => F32(step_seconds * one.speed) <= longest_step)
 
 pub var lacks_gpu = false
 pub var tool = Tool.watch

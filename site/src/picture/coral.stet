@@ -3,14 +3,14 @@ import gpu
 import graphics { Fragment, RenderPass }
 import math { tau }
 import shading {
-  Quad, Rgb, Rgba, Vec2, black, cos, direction, fract, mix, noise, random, rgb, saturate, sin,
-  smoothstep, srgb, vec2,
+  Quad, Rgb, Rgba, Vec2, cos, direction, fract, mix, noise, random, rgb, saturate, sin, smoothstep,
+  srgb, vec2,
 }
 import ../life/reef { Reef, drop_off, rockiness, scatter }
 import ./seabed
 import ./water { Water, shadow_slant, through_water }
 
-type Kind = brain | plate | staghorn | anemone | cushion | grass | starfish
+pub type Kind = brain | plate | staghorn | anemone | cushion | grass | starfish
 
 // `seed` is from 0 to 1, and makes each colony a little different.
 pub data Colony { kind: Kind, at: Vec2, radius: F32, color: Rgb, depth: F32, seed: F32 }

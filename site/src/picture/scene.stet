@@ -4,8 +4,7 @@ import browser
 import gpu
 import graphics { Fragment, Frame, Mesh, RenderPass, Texture }
 import shading {
-  Camera2d, Rgb, Rgba, Vec2, black, direction, floor, gray, rgb, smoothstep, transparent, vec2,
-  white,
+  Camera2d, Rgb, Rgba, Vec2, black, direction, floor, rgb, smoothstep, transparent, vec2,
 }
 import ../life/reef { Reef }
 import ../life/world { World }

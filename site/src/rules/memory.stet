@@ -97,7 +97,7 @@ pub fn Memory.choose_leader(self, signaling: [FishId], leader: FishId?) -> FishI
   best
 }
 
-// Only `drive_off` can make a Punch, and a fish has to be handed one before it will flee.
+// Only `drive_off` can make a Punch, so holding one shows that it was deserved.
 pub check Punch { pub fish: FishId }
 
 // The octopus punches this companion if it has taken more than it helped find.
