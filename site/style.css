@@ -5,7 +5,15 @@
 :root { --font-heading: "Iowan Old Style", Palatino, Georgia, serif; }
 html, body { margin: 0; height: 100%; overflow: hidden; background: #06304f; }
 main { --toasts-inset: auto 1rem 8rem auto; color: #e9f6f7; }
-canvas { position: fixed; inset: 0; width: 100%; height: 100%; touch-action: none; cursor: crosshair; }
+
+canvas {
+  position: fixed;
+  inset: 0;
+  width: 100%;
+  height: 100%;
+  touch-action: none;
+  cursor: crosshair;
+}
 
 .panel {
   padding: 0.75rem 1rem;
@@ -24,49 +32,141 @@ canvas { position: fixed; inset: 0; width: 100%; height: 100%; touch-action: non
 .ink-grouper { --ink: #55a8ff; }
 .ink-sergeant { --ink: #edf5f3; }
 .ink-shrimp { --ink: #ffa3a8; }
-
-/* The toolbar */
-.toolbar { position: fixed; inset: auto 0 0.75rem; display: grid; justify-items: center; gap: 0.4rem; pointer-events: none; }
-.toolbar .panel { display: flex; gap: 0.5rem; padding: 0.35rem; }
-.hint { margin: 0 0.5rem; padding: 0.15rem 0.8rem; border-radius: 1rem; background: rgb(5 26 40 / 0.7); font-size: 0.85rem; text-align: center; }
-.tools { display: flex; gap: 2px; }
-.tools button { flex-direction: column; gap: 0.15rem; width: 4.4rem; height: auto; padding: 0.45rem 0 0.3rem; border-radius: 10px; font-size: 0.75rem; }
-.tools + .tools { padding-left: 0.5rem; border-left: 1px solid rgb(255 255 255 / 0.12); }
-.tools svg { width: 1.5rem; height: 1.5rem; color: var(--ink); }
-.tools [aria-pressed="true"] { background: color-mix(in srgb, var(--ink) 20%, transparent); box-shadow: inset 0 0 0 1.5px var(--ink); }
 .ink-octopus { --ink: #ff6b5e; }
 .ink-watch { --ink: #8fe6ee; }
 
+/* The toolbar */
+.toolbar {
+  position: fixed;
+  inset: auto 0 0.75rem;
+  display: grid;
+  justify-items: center;
+  gap: 0.4rem;
+  pointer-events: none;
+}
+
+.toolbar .panel { display: flex; gap: 0.5rem; padding: 0.35rem; }
+
+.hint {
+  margin: 0 0.5rem;
+  padding: 0.15rem 0.8rem;
+  border-radius: 1rem;
+  background: rgb(5 26 40 / 0.7);
+  font-size: 0.85rem;
+  text-align: center;
+}
+
+.tools { display: flex; gap: 2px; }
+
+.tools button {
+  flex-direction: column;
+  gap: 0.15rem;
+  width: 4.4rem;
+  height: auto;
+  padding: 0.45rem 0 0.3rem;
+  border-radius: 10px;
+  font-size: 0.75rem;
+}
+
+.tools + .tools { padding-left: 0.5rem; border-left: 1px solid rgb(255 255 255 / 0.12); }
+.tools svg { width: 1.5rem; height: 1.5rem; color: var(--ink); }
+
+.tools [aria-pressed="true"] {
+  background: color-mix(in srgb, var(--ink) 20%, transparent);
+  box-shadow: inset 0 0 0 1.5px var(--ink);
+}
+
 /* The names under the animals */
 .tags { position: fixed; inset: 0; contain: strict; pointer-events: none; }
-.tags span { position: absolute; top: 0; left: 0; transform: translateX(-50%); will-change: translate; color: var(--ink); font-size: 0.72rem; font-weight: 600; white-space: nowrap; text-shadow: 0 0 3px #021520, 0 1px 2px #021520, 0 0 6px #021520; }
+
+.tags span {
+  position: absolute;
+  top: 0;
+  left: 0;
+  transform: translateX(-50%);
+  will-change: translate;
+  color: var(--ink);
+  font-size: 0.72rem;
+  font-weight: 600;
+  white-space: nowrap;
+  text-shadow: 0 0 3px #021520, 0 1px 2px #021520, 0 0 6px #021520;
+}
+
 .tags .ink-octopus { color: #ffe2d2; font-size: 0.8rem; }
 
 /* The party's panel */
-.party { position: fixed; top: 0.75rem; right: 0.75rem; width: 20.5rem; max-height: calc(100dvh - 9rem); overflow-y: auto; font-size: 0.85rem; }
+.party {
+  position: fixed;
+  top: 0.75rem;
+  right: 0.75rem;
+  width: 20.5rem;
+  max-height: calc(100dvh - 9rem);
+  overflow-y: auto;
+  font-size: 0.85rem;
+}
+
 .party header { display: flex; align-items: center; }
 .party hgroup { flex: 1; }
 .party h2 { margin: 0; font: italic 600 1.2rem/1.3 var(--font-heading); }
-.party h3, .masthead h2 { margin: 0.8rem 0 0.35rem; color: #8fb6bf; font: 600 0.68rem var(--font-sans); letter-spacing: 0.08em; text-transform: uppercase; }
+
+.party h3, .masthead h2 {
+  margin: 0.8rem 0 0.35rem;
+  color: #8fb6bf;
+  font: 600 0.68rem var(--font-sans);
+  letter-spacing: 0.08em;
+  text-transform: uppercase;
+}
+
 .doing { margin: 0; color: #bfdde2; }
 .bar { display: flex; gap: 2px; height: 0.5rem; overflow: hidden; border-radius: 0.25rem; }
 .bar span { background: var(--ink); transition: width 0.2s linear; }
-.shares { display: flex; flex-wrap: wrap; gap: 0 0.75rem; margin: 0.3rem 0 0; padding: 0; list-style: none; font-size: 0.78rem; }
+
+.shares {
+  display: flex;
+  flex-wrap: wrap;
+  gap: 0 0.75rem;
+  margin: 0.3rem 0 0;
+  padding: 0;
+  list-style: none;
+  font-size: 0.78rem;
+}
+
 .shares li { margin: 0; color: var(--ink); font-variant-numeric: tabular-nums; }
-.party .memory, .party .memory :is(table, thead, tr, th, td) { border: 0; background: none; box-shadow: none; }
+
+.party .memory, .party .memory :is(table, thead, tr, th, td) {
+  border: 0;
+  background: none;
+  box-shadow: none;
+}
+
 .party .memory { margin: 0; padding: 0; }
 .party .memory :is(th, td) { height: auto; padding: 0.18rem 0; font-size: 0.8rem; }
 .fish { display: flex; align-items: center; gap: 0.35rem; white-space: nowrap; }
 .fish svg, .fish b, .fish.leader small { color: var(--ink); }
 .fish small { color: #8fb6bf; }
 .owing { padding: 0 0.35rem; border-radius: 0.5rem; background: #c22a45; color: white; }
-.diary { margin: 0.6rem 0 0; padding: 0.5rem 0 0; border-top: 1px solid rgb(255 255 255 / 0.12); list-style: none; font-size: 0.8rem; }
+
+.diary {
+  margin: 0.6rem 0 0;
+  padding: 0.5rem 0 0;
+  border-top: 1px solid rgb(255 255 255 / 0.12);
+  list-style: none;
+  font-size: 0.8rem;
+}
+
 .diary:empty { display: none; }
 .diary li { margin: 0; }
 .diary li + li { color: #8fb6bf; }
 
 /* The title, and the figures for the whole reef */
-.masthead { position: fixed; top: 0.75rem; left: 0.75rem; font-size: 0.85rem; font-variant-numeric: tabular-nums; }
+.masthead {
+  position: fixed;
+  top: 0.75rem;
+  left: 0.75rem;
+  font-size: 0.85rem;
+  font-variant-numeric: tabular-nums;
+}
+
 .masthead h1 { margin: 0; font: italic 600 1.2rem/1.3 var(--font-heading); }
 .masthead h2 { margin: 0.6rem 0 0.1rem; }
 .population { margin: 0; color: #bfdde2; }
@@ -78,7 +178,13 @@ canvas { position: fixed; inset: 0; width: 100%; height: 100%; touch-action: non
 .masthead button { margin: -0.4rem -0.5rem -0.4rem 0; }
 
 /* The field guide */
-.guide { width: min(36rem, 100vw - 1.5rem); max-width: none; background: #082333; font-size: 0.9rem; }
+.guide {
+  width: min(36rem, 100vw - 1.5rem);
+  max-width: none;
+  background: #082333;
+  font-size: 0.9rem;
+}
+
 .guide header { display: flex; align-items: center; justify-content: space-between; }
 .guide h2 { font-style: italic; }
 .guide h3 { font-size: 1rem; }
