@@ -45,7 +45,7 @@ fn coral_at(reef: Reef, at: Vec2, spot: Int) -> Colony? {
   kind = on_rock[pick(noise(at * 0.4 + 300) * 1.5 + chance.x * 0.4, on_rock.size)]
   hue = palette[pick(noise(at * 0.11 + 500) * 1.7 + chance.y * 0.3, palette.size)]
   color = srgb(hue) * (0.42 + luck.y * 0.3)
-  Colony { kind, at, radius, color, depth: seabed.depth_at(reef.radius, at) * 0.55, seed: luck.y }
+  Colony { kind, at, radius, color, depth: seabed.depth_at(reef.radius, at) * 0.45, seed: luck.y }
 }
 
 // Sea grass grows in meadows on the open sand, and starfish wander near the rock.
