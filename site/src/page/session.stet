@@ -91,6 +91,7 @@ task play {
   var world = World.opening()
   lens.fit(canvas)
   watching.begin(world)
+  @census = Census.of(world)
 
   var last_frame = await Window.next_frame(), last_report = 0.0, unspent = step_seconds / 4.0
   loop {
