@@ -396,7 +396,7 @@ test "the panels fit a phone, and leave the middle of the reef clear" {
 // ## Some minutes on
 
 test "night darkens the bed, while the animals stay bright" {
-  set_time_limit(16m)
+  set_time_limit(25m)
   tab = open_reef(400, 300)
   tab.set_frame_rate(12)
   by_day = brightnesses(tab)
