@@ -1,22 +1,16 @@
 import shading { vec2 }
 import ../rules/ledger { ShrimpId }
-import ./habitat { Event }
+import ./audits { Accounts, step_for_news }
 import ./reef { full_radius }
 
 const tick: F32 = 1.0 / 30.0
 
 fn small_world(seed: u32) -> World { World.stocked(Reef(vec2(32, 22)), seed) }
 
-// Takes one step, and returns what happened in it.
-fn step_for_news(edit world: World) -> List<Event> {
-  world.step(tick)
-  world.habitat.news.filter(event => event.time == world.habitat.time)
-}
-
 test "each flushed shrimp is eaten once or hides again, within ten seconds" {
   var world = small_world(each(1, 2, 3)), settled = Set<ShrimpId>()
   for _ in 0..2700 {
-    for event in step_for_news(edit world) {
+    for event in step_for_news(edit world, tick) {
       if event.what is :eaten(shrimp, _, _) | :escaped(shrimp) {
         expect not settled.has(shrimp)
         settled.add(shrimp)
@@ -83,7 +77,7 @@ test "most pounces that follow a signal find shrimp, and most blind ones don't" 
   set_time_limit(2m)
   var world = World.stocked(Reef(full_radius), 1), led = List<Bool>(), blind = List<Bool>()
   for _ in 0..1800 {
-    for event in step_for_news(edit world) {
+    for event in step_for_news(edit world, tick) {
       :pounced(_, leader, flushed) = event.what else continue
       if leader is none { blind.push(flushed > 0) } else { led.push(flushed > 0) }
     }
@@ -135,26 +129,15 @@ test "sergeants eat, but never help" {
   expect known.sum(fish => fish.taken) > 20 and known.all(fish => fish.helped == 0)
 }
 
-// The test keeps its own accounts from the news, and doesn't look in any octopus's memory.
-test "only a fish that has taken more than it helped find is ever punched" {
-  var world = small_world(each(1, 2, 3)), credit = Map<(Int, Int), Int>(), punches = 0
+test "an octopus remembers just what happened, and punches only a fish that took more than it found" {
+  var world = small_world(each(1, 2, 3)), accounts = Accounts()
   for _ in 0..5400 {
-    for event in step_for_news(edit world) {
-      match event.what {
-        :pounced(host, some(leader), flushed) => credit.get_or_insert((host, leader), 0) += flushed
-        :blocked(host, blocker) => credit.get_or_insert((host, blocker), 0) += 1
-        :eaten(_, :fish(eater), host) => credit.get_or_insert((host, eater), 0) -= 1
-        :punched(host, fish) => {
-          expect (credit.get((host, fish)) else 0) < 0
-          expect world.parties[host].companions.all(companion => companion.id != fish)
-          punches += 1
-        }
-        else => {}
-      }
-    }
+    news = step_for_news(edit world, tick)
+    accounts.audit(world, news)
   }
 
-  expect punches > 20 and punches == world.parties.sum(party => party.punches)
+  accounts.audit_every_pair(world)
+  expect accounts.punches > 20 and accounts.blocks > 20
 }
 
 test "no freeloader stays in a party for a whole minute" {
@@ -214,7 +197,7 @@ test "shrimp that the viewer hides go to the nearest crevices, and are soon foun
 
   var is_found = false
   for _ in 0..900 {
-    for event in step_for_news(edit world) {
+    for event in step_for_news(edit world, tick) {
       is_there = nearest.any(crevice => world.habitat.reef.crevices[crevice] == event.to)
       if is_there and event.what is :pounced(_, some(_), flushed) and flushed >= 4 {
         is_found = true

@@ -1,0 +1,83 @@
+// Checks of the rules, for a test to make after each step of a long run. They keep their own books
+// from the news, and never ask the rules' code what the answer should be.
+import ../rules/ledger { OctopusId }
+import ../rules/memory { Acquaintance, FishId }
+import ./habitat { Event }
+import ./world { World }
+
+// Takes one step, and returns what happened in it.
+pub fn step_for_news(edit world: World, seconds: F32) -> List<Event> {
+  world.step(seconds)
+  world.habitat.news.filter(event => event.time == world.habitat.time)
+}
+
+// ## What each octopus should remember, and whom it may punch
+
+data Account { record: Int = 50, helped: Int = 0, taken: Int = 0, punches: Int = 0 }
+
+fn Account.agrees_with(self, known: Acquaintance) -> Bool {
+  known.record == @record
+    and known.helped == @helped
+    and known.taken == @taken
+    and known.punches == @punches
+}
+
+// It has to hear all the news since the reef began.
+pub type Accounts {
+  kept: Map<(OctopusId, FishId), Account> = Map(),
+  pub readonly blocks: Int = 0,
+  pub readonly punches: Int = 0,
+}
+
+pub fn Accounts.new() -> Accounts { Accounts {} }
+
+pub fn Accounts.audit(edit self, world: World, news: [Event]) {
+  for event in news { @enter(event, world) }
+  for host, party in world.parties {
+    for fish in party.companions { @expect_remembered(world, host, fish.id) }
+  }
+
+  expect @punches == world.parties.sum(party => party.punches)
+}
+
+// This takes in the fish that have left a party or were never in it, so it's too slow for each
+// step.
+pub fn Accounts.audit_every_pair(self, world: World) {
+  for fish in 0..world.fish_count {
+    for host in 0..world.parties.size { @expect_remembered(world, host, fish) }
+    expect world.parties.sum(party => party.octopus.memory.of(fish).taken)
+      == world.habitat.ledger.meals_of(:fish(fish))
+  }
+}
+
+fn Accounts.expect_remembered(self, world: World, host: OctopusId, fish: FishId) {
+  account = @kept.get((host, fish)) else Account {}
+  expect account.agrees_with(world.parties[host].octopus.memory.of(fish))
+}
+
+fn Accounts.enter(edit self, event: Event, world: World) {
+  match event.what {
+    :pounced(host, some(leader), flushed) => {
+      edit account = @kept.get_or_insert((host, leader), Account {})
+      account.helped += flushed
+      account.record += if flushed > 0 {
+        (100 - account.record).ceil_div(3)
+      } else {
+        -account.record.ceil_div(3)
+      }
+    }
+    :blocked(host, blocker) => {
+      @kept.get_or_insert((host, blocker), Account {}).helped += 1
+      @blocks += 1
+    }
+    :eaten(_, :fish(eater), host) => @kept.get_or_insert((host, eater), Account {}).taken += 1
+    :punched(host, fish) => {
+      edit account = @kept.get_or_insert((host, fish), Account {})
+      expect account.taken > account.helped
+      expect world.parties[host].companions.all(companion => companion.id != fish)
+      account.punches += 1
+      @punches += 1
+    }
+    else => {}
+  }
+}
