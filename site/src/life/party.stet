@@ -8,6 +8,7 @@ import ./octopus { Octopus }
 import ./shrimp { Runaway }
 import ./snapping
 import ./stray { Stray }
+import ./tally { has_kept_up }
 import ./temper { Temper }
 import ./track { Guide, Track }
 
@@ -44,9 +45,12 @@ pub fn Party.distance_to(self, place: Vec2) -> F32 {
 
 // Returns the fish that have left the party.
 pub fn Party.step(edit self, edit habitat: Habitat, seconds: F32) -> List<Stray> {
+  claim has_kept_up(old @octopus, @octopus, old habitat.news, habitat.news)
+
   @luck *= 1 - seconds / 25
   for edit fish in @companions { fish.accompany(@octopus, @runaways, edit habitat, seconds) }
   @make_room(seconds)
+  prove identical(habitat.news, old habitat.news) and identical(@octopus, old @octopus)
 
   // An octopus that has company waits longer for a signal before it goes off by itself.
   patience: F32 = if @companions.is_empty() { 1.5 } else { 3.5 }
@@ -54,16 +58,14 @@ pub fn Party.step(edit self, edit habitat: Habitat, seconds: F32) -> List<Stray>
     @flush(edit habitat, crevice)
   }
 
+  prove has_kept_up(old @octopus, @octopus, old habitat.news, habitat.news)
   @track.extend(@octopus.body.at, habitat.time, @octopus.leader)
   @block_exits(edit habitat)
   @chase(edit habitat, seconds)
   var leavers = @let_go()
-  if @temper.step(@octopus, @companions, seconds) is some(fish) and @punch(fish) is some(stray) {
-    habitat.announce(:punched(@octopus.id, fish), @octopus.body.at, stray.fish.body.at)
-    @punches += 1
-    leavers.push(stray)
-  }
-
+  prove has_kept_up(old @octopus, @octopus, old habitat.news, habitat.news)
+  if @lash_out(edit habitat, seconds) is some(stray) { leavers.push(stray) }
+  prove has_kept_up(old @octopus, @octopus, old habitat.news, habitat.news)
   @heed_signals()
   @post_guards(habitat)
   leavers
@@ -119,6 +121,12 @@ fn Party.post_guards(edit self, habitat: Habitat) {
 
 // A shrimp that's turned back has to run past the hunters again, so that counts as help.
 fn Party.block_exits(edit self, edit habitat: Habitat) {
+  claim has_kept_up(old @octopus, @octopus, old habitat.news, habitat.news)
+
+  // The news has one block for each shrimp that has turned.
+  claim habitat.news.size - old habitat.news.size
+    == @runaways.count(one => one.has_shied) - (old @runaways).count(one => one.has_shied)
+
   for fish in @companions {
     if fish.errand is not :guarding(_, _) { continue }
     for edit runaway in @runaways {
@@ -131,6 +139,22 @@ fn Party.block_exits(edit self, edit habitat: Habitat) {
 }
 
 fn Party.flush(edit self, edit habitat: Habitat, crevice: CreviceId) {
+  spec found = old habitat.ledger.hidden[crevice]
+
+  claim has_kept_up(old @octopus, @octopus, old habitat.news, habitat.news)
+
+  // Only the fish that was followed gets the credit or the blame, whoever else signaled here.
+  claim every fish: FishId {
+    (before, after) = ((old @octopus.memory).of(fish), @octopus.memory.of(fish))
+    if @octopus.leader?.fish != fish {
+      after == before
+    } else if found > 0 {
+      after.helped == before.helped + found and after.record >= min(before.record + 1, 100)
+    } else {
+      after.helped == before.helped and after.record <= max(before.record - 1, 0)
+    }
+  }
+
   flushed = shrimp.flush_all(edit habitat, crevice)
   if @octopus.leader is some(leader) { @octopus.memory.note_signal(leader.fish, flushed.size) }
   for edit fish in @companions {
@@ -144,12 +168,25 @@ fn Party.flush(edit self, edit habitat: Habitat, crevice: CreviceId) {
 }
 
 fn Party.chase(edit self, edit habitat: Habitat, seconds: F32) {
+  claim has_kept_up(old @octopus, @octopus, old habitat.news, habitat.news)
+
   for index in reverse 0..@runaways.size {
     @runaways[index].dash(habitat, seconds)
     runaway = @runaways[index]
     is_eaten = snapping.try_to_eat(runaway, edit @octopus, edit @companions, edit habitat)
     if is_eaten or runaway.try_to_hide(edit habitat) { _ = @runaways.remove(index) }
   }
+}
+
+// Returns the fish that a blow drives off on this step.
+fn Party.lash_out(edit self, edit habitat: Habitat, seconds: F32) -> Stray? {
+  claim has_kept_up(old @octopus, @octopus, old habitat.news, habitat.news)
+
+  fish = try @temper.step(@octopus, @companions, seconds)
+  stray = try @punch(fish)
+  habitat.announce(:punched(@octopus.id, fish), @octopus.body.at, stray.fish.body.at)
+  @punches += 1
+  stray
 }
 
 // The memory is asked again as the blow lands, since the fish may have paid its way by then.

@@ -21,6 +21,9 @@ pub data Runaway {
 
 // Flushes every shrimp that's in a crevice. They burst out in all directions.
 pub fn flush_all(edit habitat: Habitat, origin: CreviceId) -> List<Runaway> {
+  require origin < habitat.ledger.hidden.size
+  claim result.size == old habitat.ledger.hidden[origin] and habitat.ledger.hidden[origin] == 0
+
   var runaways = List<Runaway>()
   while habitat.ledger.flush(origin) is some(id) {
     facing = habitat.dice.bearing()
@@ -52,6 +55,8 @@ pub fn Runaway.dash(edit self, habitat: Habitat, seconds: F32) {
 // If the blocker is in its way, it makes for the exit that's farthest from the blocker. It returns
 // whether it has turned.
 pub fn Runaway.shy_from(edit self, blocker: Vec2, habitat: Habitat) -> Bool {
+  claim if result { @has_shied and not old @has_shied } else { identical(self, old self) }
+
   if @has_shied or @body.distance_to(blocker) > shying_distance { return false }
   crevices = habitat.reef.crevices
   if (crevices[@refuge] - @body.at).dot(blocker - @body.at) < 0 { return false }

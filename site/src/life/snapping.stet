@@ -1,10 +1,12 @@
 // Who gets a shrimp that's out in the open. The ledger has the last word, so only one hunter can.
 import shading { Vec2 }
 import ../rules/ledger { Hunter }
+import ../rules/memory { FishId }
 import ./fish { Fish, full_patience }
 import ./habitat { Habitat }
 import ./octopus { Octopus }
 import ./shrimp { Runaway }
+import ./tally { has_kept_up }
 
 const arms_reach: F32 = 1.05
 const arms_grip: F32 = 0.5
@@ -17,6 +19,14 @@ pub fn try_to_eat(
   edit companions: [Fish],
   edit habitat: Habitat,
 ) -> Bool {
+  claim has_kept_up(old host, host, old habitat.news, habitat.news)
+
+  // The octopus remembers just the meals that the ledger gives to fish.
+  claim every fish: FishId {
+    host.memory.of(fish).taken - (old host.memory).of(fish).taken
+      == habitat.ledger.meals_of(:fish(fish)) - (old habitat.ledger).meals_of(:fish(fish))
+  }
+
   if not runaway.is_exposed() { return false }
   if host.busy_arms <= 0 and runaway.body.distance_to(host.body.at) < arms_reach {
     host.busy_arms = 0.4

@@ -1,0 +1,61 @@
+// Scenes in which one party is put just so, and then takes its ordinary steps.
+import shading { vec2 }
+import ../rules/memory { Acquaintance }
+import ./body { Body }
+import ./fish { Errand }
+import ./reef { Reef }
+import ./species { Species }
+
+const tick: F32 = 0.05
+
+// The habitat takes no steps, so no shrimp drift in, and all the news is kept.
+data Scene { party: Party, habitat: Habitat, leavers: List<Stray> = [] }
+
+// Octopus 4 rests in the middle of the reef.
+fn Scene.new() -> Scene {
+  body = Body { at: Vec2.zero(), facing: vec2(1, 0) }
+  Scene {
+    party: Party { octopus: Octopus { id: 4, body } },
+    habitat: Habitat(Reef(vec2(32, 22)), 1),
+  }
+}
+
+// The nearest empty crevice that's at least this far from the octopus.
+fn Scene.empty_crevice(self, meters: F32) -> CreviceId {
+  reef = @habitat.reef
+  reef.nearest_crevices(@party.octopus.body.at, reef.crevices.size).first_where(
+    crevice => @habitat.ledger.hidden[crevice] == 0
+      and @party.octopus.body.distance_to(reef.crevices[crevice]) >= meters
+  ) else panic("the reef has such a crevice")
+}
+
+fn Scene.add_fish(edit self, id: FishId, species: Species, at: Vec2, errand: Errand) {
+  @party.companions.push(Fish { id, species, body: Body { at, facing: vec2(1, 0) }, errand })
+}
+
+fn Scene.step(edit self) { @leavers.append(@party.step(edit @habitat, tick)) }
+
+fn Scene.run_for(edit self, seconds: Int) {
+  for _ in 0..seconds * 20 { @step() }
+}
+
+fn Scene.memory_of(self, fish: FishId) -> Acquaintance { @party.octopus.memory.of(fish) }
+
+// ## What counts as help
+
+test "a shrimp that's turned back counts once, for the grouper that turned it" {
+  var scene = Scene()
+  crevice = scene.empty_crevice(0)
+  exit = scene.habitat.reef.exits[crevice][0]
+  (from, to) = (scene.habitat.reef.crevices[crevice], scene.habitat.reef.crevices[exit])
+  scene.habitat.ledger.settle(crevice)
+  scene.party.runaways = shrimp.flush_all(edit scene.habitat, crevice)
+  scene.party.runaways[0].refuge = exit
+  edit host = scene.party.octopus
+  (host.body.at, host.activity, host.clock, host.busy_arms) = (from, :pouncing(crevice), 0.7, 9)
+  scene.add_fish(1, :grouper, from + (to - from).normalize_or_zero() * 2, :guarding(crevice, exit))
+  scene.add_fish(2, :grouper, from + vec2(15, 0), :idle)
+
+  scene.run_for(2)
+  expect (scene.memory_of(1).helped, scene.memory_of(2).helped) == (1, 0)
+}

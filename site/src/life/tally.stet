@@ -1,0 +1,37 @@
+// What the news says that a fish has done in one octopus's party. Only claims use this, to tie each
+// octopus's memory to what happened.
+import ../rules/ledger { OctopusId }
+import ../rules/memory { FishId }
+import ./habitat { Event, Happening }
+import ./octopus { Octopus }
+
+type Deed = led | helped | took | was_punched
+
+// How many times one happening counts as this deed.
+spec fn weight(what: Happening, host: OctopusId, fish: FishId, deed: Deed) -> Int {
+  match (what, deed) {
+    (:pounced(by, some(who), _), :led) if by == host and who == fish => 1
+    (:pounced(by, some(who), flushed), :helped) if by == host and who == fish => flushed
+    (:blocked(by, who), :helped) if by == host and who == fish => 1
+    (:eaten(_, :fish(who), by), :took) if by == host and who == fish => 1
+    (:punched(by, who), :was_punched) if by == host and who == fish => 1
+    else => 0
+  }
+}
+
+spec fn added(old_news: [Event], news: [Event], host: OctopusId, fish: FishId, deed: Deed) -> Int {
+  news.sum(event => weight(event.what, host, fish, deed))
+    - old_news.sum(event => weight(event.what, host, fish, deed))
+}
+
+// Whether each count in the octopus's memory has grown by just what has been added to the news, and
+// a record has changed only if its fish has led a pounce.
+pub spec fn has_kept_up(was: Octopus, now: Octopus, old_news: [Event], news: [Event]) -> Bool {
+  now.id == was.id and every fish: FishId {
+    (before, after) = (was.memory.of(fish), now.memory.of(fish))
+    after.helped - before.helped == added(old_news, news, was.id, fish, :helped)
+      and after.taken - before.taken == added(old_news, news, was.id, fish, :took)
+      and after.punches - before.punches == added(old_news, news, was.id, fish, :was_punched)
+      and Int(after.record != before.record) <= added(old_news, news, was.id, fish, :led)
+  }
+}
