@@ -38,9 +38,13 @@ pub data Fish {
   busy_jaws: F32 = 0,
   patience: F32 = full_patience,
   wake: Track = Track(wake_seconds),
-}
+} where errand is not :signaling(_) or species.role is :scout(_, _)
 
-pub fn Fish.begin(edit self, errand: Errand) { (@errand, @clock) = (errand, 0) }
+pub fn Fish.begin(edit self, errand: Errand) {
+  proved require errand is not :signaling(_) or @species.role is :scout(_, _)
+
+  (@errand, @clock) = (errand, 0)
+}
 
 // The crevice that it's signaling at.
 pub fn Fish.signal(self) -> CreviceId? {
@@ -113,6 +117,8 @@ fn Fish.point_at(edit self, crevice: Vec2, host: Octopus, seconds: F32) {
 
 // A scout goes ahead to a crevice, sniffs it, and signals if it thinks that there are shrimp.
 fn Fish.scout(edit self, nose: F32, haste: F32, host: Octopus, edit habitat: Habitat) {
+  proved require @species.role is :scout(_, _)
+
   match @errand {
     :idle => if @clock > 1 {
       ahead = host.body.at + host.body.facing * 4

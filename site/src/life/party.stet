@@ -46,6 +46,13 @@ pub fn Party.distance_to(self, place: Vec2) -> F32 {
 // Returns the fish that have left the party.
 pub fn Party.step(edit self, edit habitat: Habitat, seconds: F32) -> List<Stray> {
   claim has_kept_up(old @octopus, @octopus, old habitat.news, habitat.news)
+  claim @follows_best_signal()
+  claim if old @octopus.leader is some(former) { @is_loyal_to(former.fish) }
+
+  // It pounces where it was heading, and keeps the leader that took it there.
+  claim if @octopus.activity is :pouncing(crevice) {
+    old @octopus.target() == crevice and @octopus.leader == old @octopus.leader
+  }
 
   @luck *= 1 - seconds / 25
   for edit fish in @companions { fish.accompany(@octopus, @runaways, edit habitat, seconds) }
@@ -72,25 +79,41 @@ pub fn Party.step(edit self, edit habitat: Habitat, seconds: F32) -> List<Stray>
 }
 
 // Whether the octopus is on its way to this companion's signal, and knows no better signaling fish.
-spec fn Party.is_heading_for_best(self, leader: FishId) -> Bool {
+spec fn Party.is_heading_for_best(self, leader: Guide) -> Bool {
   :traveling(goal) = @octopus.activity else return false
-  (any fish in @companions { fish.id == leader and fish.errand == :signaling(goal) })
+  (any fish in @companions {
+    fish.id == leader.fish and fish.species == leader.species and fish.errand == :signaling(goal)
+  })
     and every fish in @companions {
       fish.errand is not :signaling(_)
-        or @octopus.memory.of(fish.id).record <= @octopus.memory.of(leader).record
+        or @octopus.memory.of(fish.id).record <= @octopus.memory.of(leader.fish).record
     }
+}
+
+// Unless it's pouncing, the octopus follows the best signal, and has no leader only if there's
+// none.
+pub spec fn Party.follows_best_signal(self) -> Bool {
+  if @octopus.activity is :pouncing(_) { return true }
+  leader = @octopus.leader
+    else return every fish in @companions { fish.errand is not :signaling(_) }
+  @is_heading_for_best(leader)
+}
+
+// If this fish is still signaling, the octopus has left it only for a better one.
+spec fn Party.is_loyal_to(self, former: FishId) -> Bool {
+  (every fish in @companions { fish.id != former or fish.errand is not :signaling(_) })
+    or @octopus.leader is some(leader)
+      and (leader.fish == former
+        or @octopus.memory.of(leader.fish).record > @octopus.memory.of(former).record)
 }
 
 // The octopus looks at the signals afresh on every step, until it pounces.
 fn Party.heed_signals(edit self) {
-  spec is_free = old @octopus.activity is not :pouncing(_)
-
   claim identical(@companions, old @companions) and identical(@octopus.memory, old @octopus.memory)
-  claim if is_free and @octopus.leader is none {
-    every fish in @companions { fish.errand is not :signaling(_) }
-  }
-
-  claim if is_free and @octopus.leader is some(leader) { @is_heading_for_best(leader.fish) }
+  claim @follows_best_signal()
+  claim if old @octopus.leader is some(former) { @is_loyal_to(former.fish) }
+  claim (@octopus.activity is :pouncing(_)) == (old @octopus.activity is :pouncing(_))
+  claim if @octopus.activity is :pouncing(_) { identical(self, old self) }
 
   if @octopus.activity is :pouncing(_) { return }
   signaling = @companions.filter_map(fish => fish.signal().map(_ => fish.id))

@@ -59,3 +59,27 @@ test "a shrimp that's turned back counts once, for the grouper that turned it" {
   scene.run_for(2)
   expect (scene.memory_of(1).helped, scene.memory_of(2).helped) == (1, 0)
 }
+
+// ## Whom it follows
+
+// A goatfish arrives at this crevice, and signals.
+fn Scene.signal_at(edit self, id: FishId, crevice: CreviceId) {
+  @add_fish(id, :goatfish, @habitat.reef.crevices[crevice] + vec2(0.8, 0), :signaling(crevice))
+}
+
+test "in a tie an octopus stays with its leader, and it leaves for a fish with a better record" {
+  var scene = Scene()
+  (near, far) = (scene.empty_crevice(6), scene.empty_crevice(9))
+  scene.signal_at(1, far)
+  scene.step()
+
+  // The newcomer may be ahead of the leader in the party, or behind it.
+  scene.signal_at(2, near)
+  if each(false, true) { scene.party.companions.reverse() }
+  scene.run_for(1)
+  expect scene.party.octopus.leader?.fish == 1 and scene.party.octopus.target() == far
+
+  scene.party.octopus.memory.note_signal(2, 1)
+  scene.step()
+  expect scene.party.octopus.leader?.fish == 2 and scene.party.octopus.target() == near
+}
