@@ -33,11 +33,27 @@ fn Scene.add_fish(edit self, id: FishId, species: Species, at: Vec2, errand: Err
   @party.companions.push(Fish { id, species, body: Body { at, facing: vec2(1, 0) }, errand })
 }
 
+// A goatfish arrives at this crevice, and signals.
+fn Scene.signal_at(edit self, id: FishId, crevice: CreviceId) {
+  @add_fish(id, :goatfish, @habitat.reef.crevices[crevice] + vec2(0.8, 0), :signaling(crevice))
+}
+
 fn Scene.step(edit self) { @leavers.append(@party.step(edit @habitat, tick)) }
 
 fn Scene.run_for(edit self, seconds: Int) {
   for _ in 0..seconds * 20 { @step() }
 }
+
+fn Scene.run_until(edit self, is_done: fn(Scene) -> Bool) {
+  for _ in 0..1200 {
+    @step()
+    if is_done(self) { return }
+  }
+
+  panic("it didn't happen in a minute")
+}
+
+fn Scene.has_landed(self) -> Bool { @habitat.news.any(event => event.what is :pounced(_, _, _)) }
 
 fn Scene.memory_of(self, fish: FishId) -> Acquaintance { @party.octopus.memory.of(fish) }
 
@@ -60,12 +76,35 @@ test "a shrimp that's turned back counts once, for the grouper that turned it" {
   expect (scene.memory_of(1).helped, scene.memory_of(2).helped) == (1, 0)
 }
 
-// ## Whom it follows
+test "of two fish that signal one crevice, only the one that's followed gets the credit or the blame" {
+  (shrimp_count, record) = each((3, 78), (0, 44))
+  var scene = Scene()
+  crevice = scene.empty_crevice(3)
+  for _ in 0..shrimp_count { scene.habitat.ledger.settle(crevice) }
+  scene.party.octopus.memory.note_signal(2, 1)
+  for id in [1, 2] { scene.signal_at(id, crevice) }
 
-// A goatfish arrives at this crevice, and signals.
-fn Scene.signal_at(edit self, id: FishId, crevice: CreviceId) {
-  @add_fish(id, :goatfish, @habitat.reef.crevices[crevice] + vec2(0.8, 0), :signaling(crevice))
+  scene.run_until(now => now.has_landed())
+  expect scene.memory_of(2) == Acquaintance { record, helped: 1 + shrimp_count }
+  expect scene.memory_of(1) == Acquaintance {}
+
+  // Both signals are over, and the other fish doesn't feel ignored.
+  expect scene.party.companions.all(fish => fish.errand is :idle)
+  expect scene.party.companions[0].patience == scene.party.companions[1].patience
 }
+
+test "a signal that comes once a pounce has begun gets no credit" {
+  var scene = Scene()
+  scene.run_until(now => now.party.octopus.activity is :pouncing(_))
+  crevice = scene.party.octopus.target() else panic("it's pouncing")
+  scene.habitat.ledger.settle(crevice)
+  scene.signal_at(1, crevice)
+
+  scene.run_until(now => now.has_landed())
+  expect not scene.party.runaways.is_empty() and scene.memory_of(1) == Acquaintance {}
+}
+
+// ## Whom it follows
 
 test "in a tie an octopus stays with its leader, and it leaves for a fish with a better record" {
   var scene = Scene()
