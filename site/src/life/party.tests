@@ -1,5 +1,6 @@
 // Scenes in which one party is put just so, and then takes its ordinary steps.
 import shading { vec2 }
+import ../rules/ledger { Ledger }
 import ../rules/memory { Acquaintance }
 import ./body { Body }
 import ./fish { Errand }
@@ -121,4 +122,25 @@ test "in a tie an octopus stays with its leader, and it leaves for a fish with a
   scene.party.octopus.memory.note_signal(2, 1)
   scene.step()
   expect scene.party.octopus.leader?.fish == 2 and scene.party.octopus.target() == near
+}
+
+// ## Its luck
+
+test "luck grows by one for each shrimp that's flushed, and soon fades" {
+  var scene = Scene()
+  (crevice, shrimp_count) = (scene.empty_crevice(3), each(0, 1, 8))
+  for _ in 0..shrimp_count { scene.habitat.ledger.settle(crevice) }
+  scene.signal_at(1, crevice)
+  scene.run_until(now => now.has_landed())
+  expect scene.party.luck == F32(shrimp_count)
+
+  // With no more shrimp to find, 25 seconds leave 1/e of it, however long the steps are.
+  scene.habitat.ledger = Ledger(scene.habitat.reef.crevices.size)
+  scene.party.runaways = []
+  steps_a_second = each(20, 60)
+  for _ in 0..25 * steps_a_second {
+    _ = scene.party.step(edit scene.habitat, 1 / F32(steps_a_second))
+  }
+
+  expect (scene.party.luck - F32(shrimp_count) * 0.368).abs() < 0.01
 }

@@ -100,6 +100,36 @@ test "fish change parties, and none is lost or doubled on the way" {
   expect everyone.sorted() == List.filled_by(world.fish_count, id => id)
 }
 
+// The test counts the flushes for itself, and doesn't look at any party's luck.
+test "a fish that passes over the nearest octopus mostly does so for one that has flushed more lately" {
+  var world = small_world(each(1, 2, 3)), flushes = List<Flush>(), for_more = 0, for_fewer = 0
+  run_for(edit world, 300)
+  for _ in 0..9000 {
+    for event in step_for_news(edit world, tick) {
+      :pounced(host, _, count) = event.what else continue
+      flushes.push(Flush { host, count, time: event.time })
+    }
+
+    flushes.retain(flush => flush.time > world.habitat.time - 25)
+    for stray in world.strays {
+      chosen = stray.bound_for else continue
+      nearest = world.parties
+        .filter(party => party.octopus.id != stray.shunned)
+        .min_by(party => party.octopus.body.distance_to(stray.fish.body.at))?.octopus.id
+      lead = flushed_by(chosen, flushes) - flushed_by(nearest, flushes)
+      if lead > 0 { for_more += 1 } else if lead < 0 { for_fewer += 1 }
+    }
+  }
+
+  expect for_more > for_fewer * 3 > 0
+}
+
+data Flush { host: Int, count: Int, time: F64 }
+
+fn flushed_by(host: Int?, flushes: [Flush]) -> Int {
+  flushes.sum(flush => if flush.host == host { flush.count } else { 0 })
+}
+
 // A reef where each octopus starts with these companions.
 fn world_with(party: [Species]) -> World {
   var world = World(Reef(vec2(32, 22)), 1)
