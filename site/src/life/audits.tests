@@ -81,3 +81,41 @@ fn Accounts.enter(edit self, event: Event, world: World) {
     else => {}
   }
 }
+
+// ## Where each fish is
+
+// `hosts` has the party that each fish was in after the last step, and `left` the last that it
+// left.
+pub type Roll {
+  hosts: List<OctopusId?> = [],
+  left: List<OctopusId?> = [],
+  pub readonly moves: Int = 0,
+}
+
+pub fn Roll.new() -> Roll { Roll {} }
+
+// Each fish is in just one place, and never joins the party that it has just left.
+pub fn Roll.audit(edit self, world: World) {
+  var hosts = List<OctopusId?>.filled(world.fish_count, none)
+  var sightings = List.filled(world.fish_count, 0)
+  for stray in world.strays { sightings[stray.fish.id] += 1 }
+  for host, party in world.parties {
+    for fish in party.companions {
+      sightings[fish.id] += 1
+      hosts[fish.id] = host
+    }
+  }
+
+  expect sightings.all(count => count == 1)
+
+  @left.grow_by(world.fish_count - @left.size, none)
+  for fish, before in @hosts {
+    if before is not none and hosts[fish] != before { @left[fish] = before }
+    if hosts[fish] is not none and hosts[fish] != before {
+      expect hosts[fish] != @left[fish]
+      if @left[fish] is not none { @moves += 1 }
+    }
+  }
+
+  @hosts = hosts
+}

@@ -54,6 +54,14 @@ pub fn Party.step(edit self, edit habitat: Habitat, seconds: F32) -> List<Stray>
     old @octopus.target() == crevice and @octopus.leader == old @octopus.leader
   }
 
+  // A fish leaves only of its own accord, or with a punch that it deserved. Either way it shuns
+  // this octopus.
+  claim every stray in result { stray.shunned == @octopus.id }
+  claim every stray in result {
+    known = @octopus.memory.of(stray.fish.id)
+    known.taken > known.helped or stray.fish.patience <= 0 and stray.dazed == 0
+  }
+
   @luck *= 1 - seconds / 25
   for edit fish in @companions { fish.accompany(@octopus, @runaways, edit habitat, seconds) }
   @make_room(seconds)
@@ -218,7 +226,7 @@ fn Party.punch(edit self, fish: FishId) -> Stray? {
 
   claim (result is not none)
     == (known.taken > known.helped and (old @companions).any(one => one.id == fish))
-  claim if result is some(stray) { stray.fish.id == fish }
+  claim if result is some(stray) { stray.fish.id == fish and stray.shunned == @octopus.id }
   claim if result is none { identical(@companions, old @companions) }
   claim if result is not none { @companions.size == old @companions.size - 1 }
 
@@ -230,6 +238,10 @@ fn Party.punch(edit self, fish: FishId) -> Stray? {
 // A hungry scout finishes its errand before it leaves. A blocker may never be off duty, so it just
 // goes.
 fn Party.let_go(edit self) -> List<Stray> {
+  claim every stray in result {
+    stray.fish.patience <= 0 and stray.dazed == 0 and stray.shunned == @octopus.id
+  }
+
   var leavers = List<Stray>()
   for index in reverse 0..@companions.size {
     if @companions[index].patience <= 0 and @companions[index].errand is :idle | :guarding(_, _) {

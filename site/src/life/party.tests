@@ -124,6 +124,71 @@ test "in a tie an octopus stays with its leader, and it leaves for a fish with a
   expect scene.party.octopus.leader?.fish == 2 and scene.party.octopus.target() == near
 }
 
+// ## Leaving
+
+test "a freeloader is punched out, and shuns that octopus" {
+  var scene = Scene()
+  scene.habitat.ledger = Ledger(scene.habitat.reef.crevices.size)
+  for id in [1, 2] { scene.add_fish(id, :sergeant, vec2(F32(id), 0), :idle) }
+  scene.party.octopus.memory.note_meal(2)
+
+  scene.run_for(20)
+  expect scene.leavers.map(stray => (stray.fish.id, stray.shunned == 4, stray.dazed > 0))
+    == [(2, true, true)]
+  expect scene.party.companions.map(fish => fish.id) == [1] and scene.memory_of(2).punches == 1
+}
+
+test "a fish that goes 50 seconds without a meal leaves, and shuns that octopus" {
+  var scene = Scene()
+  scene.habitat.ledger = Ledger(scene.habitat.reef.crevices.size)
+  scene.add_fish(1, each(Species.sergeant, Species.grouper), vec2(1, 0), :idle)
+  scene.run_for(49)
+  expect scene.leavers.is_empty()
+
+  scene.run_for(2)
+  expect scene.leavers.map(stray => (stray.fish.id, stray.shunned == 4, stray.dazed > 0))
+    == [(1, true, false)]
+}
+
+test "a meal gives a fish all its patience back, and so does a new party" {
+  var scene = Scene()
+  crevice = scene.empty_crevice(3)
+  for _ in 0..20 { scene.habitat.ledger.settle(crevice) }
+  scene.party.runaways = shrimp.flush_all(edit scene.habitat, crevice)
+  scene.add_fish(1, :sergeant, copy scene.habitat.reef.crevices[crevice], :idle)
+  scene.party.companions[0].patience = 10
+  scene.run_until(now => now.memory_of(1).taken > 0)
+  expect scene.party.companions[0].patience == 50
+
+  scene.party.welcome(Fish { ..scene.party.companions[0], id: 2, patience: -5 })
+  expect scene.party.companions[1].patience == 50
+}
+
+// Goatfish 1 leads the octopus a long way, while goatfish 2 signals in vain.
+fn with_a_scout_ignored(patience: F32) -> Scene {
+  var scene = Scene()
+  for id in [1, 2] {
+    scene.signal_at(id, scene.empty_crevice(if id == 1 { 22 } else { 5 }))
+    scene.party.companions[id - 1].patience = patience
+  }
+
+  scene
+}
+
+test "a scout that's ignored for seven seconds gives up, and loses fifteen seconds of patience" {
+  var scene = with_a_scout_ignored(50)
+  scene.run_until(now => now.party.companions[1].signal() is none)
+  (leader, ignored) = (scene.party.companions[0], scene.party.companions[1])
+  expect leader.signal() is not none and (leader.patience - 43).abs() < 0.2
+  expect (ignored.patience - 28).abs() < 0.2
+}
+
+test "an ignored scout leaves sooner than one that's followed" {
+  var scene = with_a_scout_ignored(20)
+  scene.run_for(8)
+  expect scene.leavers.map(stray => stray.fish.id) == [2]
+}
+
 // ## Its luck
 
 test "luck grows by one for each shrimp that's flushed, and soon fades" {

@@ -17,7 +17,7 @@ pub data Stray {
   shunned: OctopusId? = none,
   bound_for: OctopusId? = none,
   dazed: F32 = 0,
-}
+} where bound_for is none or bound_for != shunned
 
 pub fn Stray.punched(take fish: Fish, punch: Punch, by: Octopus) -> Stray {
   proved require punch.fish == fish.id
@@ -39,6 +39,9 @@ fn Stray.tumble(edit self, seconds: F32) {
 
 // Returns the party that it has reached.
 pub fn Stray.step(edit self, parties: [Party], seconds: F32) -> OctopusId? {
+  claim result is none or result != @shunned
+  claim @shunned == old @shunned and @fish.id == old @fish.id
+
   if @dazed > 0 {
     @tumble(seconds)
     return none
@@ -58,6 +61,8 @@ pub fn Stray.step(edit self, parties: [Party], seconds: F32) -> OctopusId? {
 // Fish gather round an octopus that has been flushing shrimp lately, unless it's far off or
 // crowded.
 fn Stray.most_promising(self, parties: [Party]) -> OctopusId? {
+  claim result is none or result != @shunned
+
   fish = @fish
   var best: OctopusId? = none, best_appeal = F32.min_value()
   for id, party in parties {

@@ -63,3 +63,10 @@ test "a fish on its way to one octopus turns to another that strikes lucky" {
   expect stray.step(parties_of(Offer { luck: 1 }, Offer {}), 0.05) is none and stray.bound_for == 0
   expect joins(stray, parties_of(Offer { luck: 1 }, Offer { luck: 9 })) == 1
 }
+
+test "a fish won't go straight back to the octopus that it left, however good that looks" {
+  parties = parties_of(Offer { meters: 1, luck: 50 }, Offer { meters: 20 })
+  expect joins(Stray { fish: goatfish() }, parties) == 0
+  expect joins(Stray { fish: goatfish(), shunned: 0 }, parties) == 1
+  expect joins(Stray { fish: goatfish(), shunned: 0 }, parties[..1]) is none
+}

@@ -35,6 +35,7 @@ pub type World {
   pub readonly strays: List<Stray> = [],
   pub readonly fish_count: Size = 0,
 }
+  claim every id, party in @parties { party.octopus.id == id }
   claim every party in @parties { party.follows_best_signal() }
 
 // A reef that has octopuses and shrimp, but no fish yet.

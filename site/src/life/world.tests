@@ -1,6 +1,6 @@
 import shading { vec2 }
 import ../rules/ledger { ShrimpId }
-import ./audits { Accounts, step_for_news }
+import ./audits { Accounts, Roll, step_for_news }
 import ./reef { full_radius }
 
 const tick: F32 = 1.0 / 30.0
@@ -98,6 +98,16 @@ test "fish change parties, and none is lost or doubled on the way" {
 
   everyone = now.flat_map(ids => ids) + world.strays.map(stray => stray.fish.id)
   expect everyone.sorted() == List.filled_by(world.fish_count, id => id)
+}
+
+test "a fish that's punched, or leaves, joins another party before it comes back" {
+  var world = small_world(each(1, 2)), roll = Roll()
+  for _ in 0..5400 {
+    world.step(tick)
+    roll.audit(world)
+  }
+
+  expect roll.moves > 100 and world.parties.sum(party => party.punches) > 20
 }
 
 // The test counts the flushes for itself, and doesn't look at any party's luck.
