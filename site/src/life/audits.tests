@@ -1,6 +1,6 @@
 // Checks of the rules, for a test to make after each step of a long run. They keep their own books
 // from the news, and never ask the rules' code what the answer should be.
-import ../rules/ledger { OctopusId }
+import ../rules/ledger { Hunter, OctopusId, ShrimpId }
 import ../rules/memory { Acquaintance, FishId }
 import ./habitat { Event }
 import ./world { World }
@@ -9,6 +9,89 @@ import ./world { World }
 pub fn step_for_news(edit world: World, seconds: F32) -> List<Event> {
   world.step(seconds)
   world.habitat.news.filter(event => event.time == world.habitat.time)
+}
+
+// ## Whom each octopus follows
+
+// `leaders` has the fish that each octopus followed after the last step. A real choice is between
+// records that differ, and a tie is one that the leader might have lost.
+pub type Following {
+  leaders: Map<OctopusId, FishId?> = Map(),
+  pub readonly real_choices: Int = 0,
+  pub readonly ties: Int = 0,
+}
+
+pub fn Following.new() -> Following { Following {} }
+
+pub fn Following.audit(edit self, world: World) {
+  for party in world.parties {
+    host = party.octopus
+    former = replace(edit @leaders.get_or_insert(host.id, none), host.leader?.fish)
+    if host.activity is :pouncing(_) {
+      expect host.leader?.fish == former
+      continue
+    }
+
+    signaling = party.companions.filter(fish => fish.errand is :signaling(_))
+    records = signaling.map(fish => host.memory.of(fish.id).record)
+    best = signaling.filter(fish => host.memory.of(fish.id).record == records.max())
+    expect (host.leader is none) == signaling.is_empty()
+    expect signaling.is_empty()
+      or best.any(fish => host.leader?.fish == fish.id and host.target() == fish.signal())
+    if records.min() != records.max() { @real_choices += 1 }
+    if best.any(fish => fish.id == former) {
+      expect host.leader?.fish == former
+      if best[0].id != former { @ties += 1 }
+    }
+  }
+}
+
+// ## What becomes of each shrimp
+
+// `flushers` has the party of each shrimp that was swimming after the last step.
+pub type Fates {
+  flushers: Map<ShrimpId, OctopusId> = Map(),
+  settled: Set<ShrimpId> = Set(),
+  pub readonly longest_flight: F32 = 0,
+}
+
+pub fn Fates.new() -> Fates { Fates {} }
+
+pub fn Fates.audit(edit self, world: World, news: [Event]) {
+  for event in news {
+    if event.what is :eaten(shrimp, _, _) | :escaped(shrimp) {
+      expect not @settled.has(shrimp)
+      @settled.add(shrimp)
+    }
+
+    if event.what is :eaten(shrimp, hunter, host) {
+      expect @flushers.get(shrimp) == host and hunted_with(world, hunter, host)
+    }
+  }
+
+  // The shrimp that are seen swimming are just those that the ledger has as fleeing.
+  var swimming = List<ShrimpId>()
+  @flushers.clear()
+  for host, party in world.parties {
+    for runaway in party.runaways {
+      swimming.push(runaway.id)
+      @flushers[runaway.id] = host
+      @longest_flight = max(@longest_flight, runaway.age)
+    }
+  }
+
+  books = world.habitat.ledger
+  expect swimming.sorted() == books.fleeing.keys().sorted()
+  expect @settled.size == books.flushed - books.fleeing.size
+}
+
+// A fish may be punched out on the very step that it eats.
+fn hunted_with(world: World, hunter: Hunter, host: OctopusId) -> Bool {
+  match hunter {
+    :octopus(id) => id == host
+    :fish(id) => world.parties[host].companions.any(fish => fish.id == id)
+      or world.strays.any(stray => stray.fish.id == id and stray.shunned == host)
+  }
 }
 
 // ## What each octopus should remember, and whom it may punch

@@ -1,6 +1,5 @@
 import shading { vec2 }
-import ../rules/ledger { ShrimpId }
-import ./audits { Accounts, Roll, step_for_news }
+import ./audits { Accounts, Fates, Following, Roll, step_for_news }
 import ./reef { full_radius }
 
 const tick: F32 = 1.0 / 30.0
@@ -8,24 +7,14 @@ const tick: F32 = 1.0 / 30.0
 fn small_world(seed: u32) -> World { World.stocked(Reef(vec2(32, 22)), seed) }
 
 test "each flushed shrimp is eaten once or hides again, within ten seconds" {
-  var world = small_world(each(1, 2, 3)), settled = Set<ShrimpId>()
+  var world = small_world(each(1, 2, 3)), fates = Fates()
   for _ in 0..2700 {
-    for event in step_for_news(edit world, tick) {
-      if event.what is :eaten(shrimp, _, _) | :escaped(shrimp) {
-        expect not settled.has(shrimp)
-        settled.add(shrimp)
-      }
-    }
-
-    // The shrimp that are seen swimming are just those that the ledger has as fleeing.
-    swimming = world.parties.flat_map(party => party.runaways)
-    expect swimming.map(runaway => runaway.id).sorted()
-      == world.habitat.ledger.fleeing.keys().sorted()
-    expect swimming.all(runaway => runaway.age < 10)
+    news = step_for_news(edit world, tick)
+    fates.audit(world, news)
   }
 
   books = world.habitat.ledger
-  expect settled.size == books.flushed - books.fleeing.size
+  expect fates.longest_flight < 10
   expect books.eaten > 20 and books.escaped > 20
 }
 
@@ -34,27 +23,13 @@ fn run_for(edit world: World, seconds: Int) {
 }
 
 test "until it pounces, an octopus is always heading for the best of the signals" {
-  var world = small_world(each(1, 2)), real_choices = 0
+  var world = small_world(each(1, 2)), following = Following()
   for _ in 0..2700 {
     world.step(tick)
-    for party in world.parties {
-      host = party.octopus
-      if host.activity is :pouncing(_) { continue }
-      signaling = party.companions.filter(fish => fish.errand is :signaling(_))
-      records = signaling.map(fish => host.memory.of(fish.id).record)
-      expect (host.leader is none) == signaling.is_empty()
-      for index, fish in signaling {
-        if host.leader?.fish == fish.id {
-          expect records[index] == records.max() and host.target() == fish.signal()
-        }
-      }
-
-      expect signaling.is_empty() or signaling.any(fish => host.leader?.fish == fish.id)
-      if records.min() != records.max() { real_choices += 1 }
-    }
+    following.audit(world)
   }
 
-  expect real_choices > 500
+  expect following.real_choices > 500 and following.ties > 20
 }
 
 test "octopuses learn that goatfish are more often right than wrasses" {
