@@ -1,0 +1,147 @@
+// Long runs that have a viewer in them, with every audit made after every step.
+import shading { Vec2, vec2 }
+import ./audits { Accounts, Fates, Following, Roll, step_for_news }
+import ./dice { Dice }
+import ./reef { Reef, full_radius }
+import ./species { Species }
+import ./world { World, longest_step }
+
+const small_radius = vec2(32, 22)
+
+// The page's steps are one of these two lengths.
+const normal_step: F32 = 1.0 / 60.0
+
+// `pounced` has the time of each octopus's last pounce.
+data Run {
+  world: World,
+  pounced: List<F64>,
+  following: Following = Following(),
+  accounts: Accounts = Accounts(),
+  fates: Fates = Fates(),
+  roll: Roll = Roll(),
+  largest_party: Int = 0,
+  largest_flush: Int = 0,
+}
+
+fn Run.new(take world: World) -> Run {
+  Run { pounced: List.filled(world.parties.size, 0.0), world }
+}
+
+fn Run.play(edit self, seconds: F64, step: F32) {
+  until = @world.habitat.time + seconds
+  while @world.habitat.time < until {
+    news = step_for_news(edit @world, step)
+    @following.audit(@world)
+    @accounts.audit(@world, news)
+    @fates.audit(@world, news)
+    @roll.audit(@world)
+    for event in news {
+      :pounced(host, _, flushed) = event.what else continue
+      @pounced[host] = event.time
+      @largest_flush = max(@largest_flush, flushed)
+    }
+
+    for party in @world.parties { @largest_party = max(@largest_party, party.companions.size) }
+
+    // Neither an octopus nor a shrimp gets stuck in the crush.
+    expect @pounced.all(time => @world.habitat.time - time < 45)
+    expect @fates.longest_flight < 20
+  }
+}
+
+// The last audit. A crowd mustn't have thrown any fish far out to sea, either.
+fn Run.finish(self) {
+  @accounts.audit_every_pair(@world)
+  limit = @world.habitat.reef.radius.length() * 2
+  expect @world.parties.all(party => party.companions.all(fish => fish.body.at.length() < limit))
+  expect @world.strays.all(stray => stray.fish.body.at.length() < limit)
+}
+
+// The viewer taps at random, on the reef and round it, with each of the tools.
+fn Run.meddle(edit self, seconds: Int, taps_a_second: Int, seed: u32) {
+  var dice = Dice(seed)
+  for _ in 0..seconds {
+    for _ in 0..taps_a_second {
+      at = @world.habitat.reef.radius * vec2(dice.between(-1.1, 1.1), dice.between(-1.1, 1.1))
+      if dice.chance(0.5) {
+        @world.hide_shrimp(at)
+      } else {
+        _ = @world.release(Species.all[dice.below(Species.all.size)], at)
+      }
+    }
+
+    @play(1, if dice.chance(0.2) { normal_step } else { longest_step })
+  }
+}
+
+test "the rules hold on a small reef that a viewer keeps adding fish and shrimp to" {
+  set_time_limit(3m)
+  seed = each(u32(1), 2)
+  var run = Run(World.stocked(Reef(small_radius), seed))
+  run.meddle(300, 2, seed)
+  run.finish()
+  expect run.largest_party > 40 and run.largest_flush > 30
+  expect run.accounts.punches > 500 and run.accounts.blocks > 500 and run.following.ties > 500
+}
+
+test "the rules hold on the whole reef, as a viewer fills it with fish and once it's full" {
+  set_time_limit(4m)
+  var run = Run(World.stocked(Reef(full_radius), 1))
+  run.meddle(60, 15, 1)
+  expect run.world.fish_count >= 1998
+  run.meddle(90, 4, 2)
+  run.finish()
+  expect run.accounts.punches > 500 and run.following.real_choices > 500
+}
+
+test "the rules hold when a whole reef's fish are let go in one place, on a pile of shrimp" {
+  set_time_limit(4m)
+  var run = Run(World(Reef(full_radius), 1))
+
+  // No octopus is close by, so they all choose the same one before any has reached it.
+  at = vec2(3, 3)
+  for shoal in 0..666 {
+    expect run.world.release(Species.all[shoal % Species.all.size], at)
+    if shoal % 3 == 0 { run.world.hide_shrimp(at) }
+  }
+
+  run.play(75, longest_step)
+  run.finish()
+  expect run.largest_party == 1998 and run.largest_flush > 800
+  expect run.accounts.punches > 20 and run.roll.moves > 500
+}
+
+// With so few places, piles and crowds often meet.
+table Spot | at: Vec2 {
+  middle   | vec2(0, 0)
+  beside   | vec2(3, -2)
+  edge     | vec2(-30, 0)
+  at_sea   | vec2(40, 35)
+}
+
+type Taps = Int where 1 <= it <= 30
+type Seconds = Int where 1 <= it <= 15
+
+// Taps with no wait between them are what a viewer does in a pause.
+type Meddling = hide(Spot, Taps) | release(Species, Spot, Taps) | wait(Seconds, is_fast: Bool)
+
+type Visit = List<Meddling> where it.size <= 10
+
+test "the rules hold whatever a viewer does" (visit: Visit, has_fish: Bool, seed: u32) {
+  set_time_limit(4m)
+  reef = Reef(small_radius)
+  var run = Run(if has_fish { World.stocked(reef, seed) } else { World(reef, seed) })
+  for meddling in visit {
+    match meddling {
+      :hide(spot, taps) => for _ in 0..taps { run.world.hide_shrimp(spot.at) }
+      :release(species, spot, taps) => for _ in 0..taps {
+        expect run.world.release(species, spot.at)
+      }
+      :wait(seconds, is_fast) =>
+        run.play(F64(seconds), if is_fast { longest_step } else { normal_step })
+    }
+  }
+
+  run.play(25, longest_step)
+  run.finish()
+}
