@@ -45,7 +45,7 @@ fn Run.play(edit self, seconds: F64, step: F32) {
 
     // Neither an octopus nor a shrimp gets stuck in the crush.
     expect @pounced.all(time => @world.habitat.time - time < 45)
-    expect @fates.longest_flight < 20
+    expect @fates.longest_flight < 15
   }
 }
 

@@ -138,6 +138,22 @@ test "a freeloader is punched out, and shuns that octopus" {
   expect scene.party.companions.map(fish => fish.id) == [1] and scene.memory_of(2).punches == 1
 }
 
+// These are too patient to leave by themselves, as they would be if they kept getting meals.
+test "a crowd of freeloaders is punched out one at a time, which can take well over a minute" {
+  var scene = Scene()
+  scene.habitat.ledger = Ledger(scene.habitat.reef.crevices.size)
+  for id in 0..100 {
+    scene.add_fish(id, :sergeant, scene.habitat.dice.bearing() * 2, :idle)
+    scene.party.companions[id].patience = 9999
+    scene.party.octopus.memory.note_meal(id)
+  }
+
+  scene.run_for(60)
+  expect 20 < scene.leavers.size < 50
+  scene.run_for(300)
+  expect scene.party.companions.is_empty() and scene.party.punches == 100
+}
+
 test "a fish that goes 50 seconds without a meal leaves, and shuns that octopus" {
   var scene = Scene()
   scene.habitat.ledger = Ledger(scene.habitat.reef.crevices.size)

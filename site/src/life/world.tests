@@ -6,7 +6,7 @@ const tick: F32 = 1.0 / 30.0
 
 fn small_world(seed: u32) -> World { World.stocked(Reef(vec2(32, 22)), seed) }
 
-test "each flushed shrimp is eaten once or hides again, within ten seconds" {
+test "on a small reef, each flushed shrimp is eaten once or hides again, within ten seconds" {
   var world = small_world(each(1, 2, 3)), fates = Fates()
   for _ in 0..2700 {
     news = step_for_news(edit world, tick)
@@ -155,7 +155,8 @@ test "an octopus remembers just what happened, and punches only a fish that took
   expect accounts.punches > 20 and accounts.blocks > 20
 }
 
-test "no freeloader stays in a party for a whole minute" {
+// This is no rule, since on a larger or a busier reef some do. It notices if punches grow rare.
+test "on two small reefs with no viewer, no freeloader stays in a party for a whole minute" {
   var world = small_world(each(1, 2)), freeloading_since = Map<(Int, Int), Int>()
   for second in 0..240 {
     run_for(edit world, 1)
