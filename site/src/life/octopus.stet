@@ -38,6 +38,10 @@ pub fn Octopus.target(self) -> CreviceId? {
 
 // Returns the crevice, at the moment when a pounce lands on one.
 pub fn Octopus.step(edit self, edit habitat: Habitat, patience: F32, seconds: F32) -> CreviceId? {
+  claim @id == old @id and identical(@memory, old @memory) and @leader == old @leader
+  claim if @activity is :pouncing(crevice) { old @target() == crevice }
+  claim if result is some(crevice) { @activity == :pouncing(crevice) }
+
   had_landed = @clock >= landing_seconds
   @clock += seconds
   @busy_arms -= seconds

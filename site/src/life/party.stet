@@ -43,6 +43,12 @@ pub fn Party.distance_to(self, place: Vec2) -> F32 {
   nearest
 }
 
+pub spec fn Party.count_of(self, id: FishId) -> Int { @companions.count(fish => fish.id == id) }
+
+spec fn Party.has_same_fish(self, other: Party) -> Bool {
+  every id: FishId { @count_of(id) == other.count_of(id) }
+}
+
 // Returns the fish that have left the party.
 pub fn Party.step(edit self, edit habitat: Habitat, seconds: F32) -> List<Stray> {
   claim has_kept_up(old @octopus, @octopus, old habitat.news, habitat.news)
@@ -52,6 +58,11 @@ pub fn Party.step(edit self, edit habitat: Habitat, seconds: F32) -> List<Stray>
   // It pounces where it was heading, and keeps the leader that took it there.
   claim if @octopus.activity is :pouncing(crevice) {
     old @octopus.target() == crevice and @octopus.leader == old @octopus.leader
+  }
+
+  // No fish is lost or doubled.
+  claim every id: FishId {
+    @count_of(id) + stray.count_of(result, id) == (old self).count_of(id)
   }
 
   // A fish leaves only of its own accord, or with a punch that it deserved. Either way it shuns
@@ -64,6 +75,7 @@ pub fn Party.step(edit self, edit habitat: Habitat, seconds: F32) -> List<Stray>
 
   @luck *= 1 - seconds / 25
   for edit fish in @companions { fish.accompany(@octopus, @runaways, edit habitat, seconds) }
+  prove @has_same_fish(old self)
   @make_room(seconds)
   prove identical(habitat.news, old habitat.news) and identical(@octopus, old @octopus)
 
@@ -77,10 +89,17 @@ pub fn Party.step(edit self, edit habitat: Habitat, seconds: F32) -> List<Stray>
   @track.extend(@octopus.body.at, habitat.time, @octopus.leader)
   @block_exits(edit habitat)
   @chase(edit habitat, seconds)
+  prove @has_same_fish(old self)
   var leavers = @let_go()
   prove has_kept_up(old @octopus, @octopus, old habitat.news, habitat.news)
   if @lash_out(edit habitat, seconds) is some(stray) { leavers.push(stray) }
   prove has_kept_up(old @octopus, @octopus, old habitat.news, habitat.news)
+  prove every id: FishId {
+    @count_of(id) + stray.count_of(leavers, id) == (old self).count_of(id)
+  }
+
+  prove @octopus.leader == old @octopus.leader
+  prove if @octopus.activity is :pouncing(crevice) { old @octopus.target() == crevice }
   @heed_signals()
   @post_guards(habitat)
   leavers
@@ -139,6 +158,13 @@ fn Party.heed_signals(edit self) {
 
 // Each blocker takes one exit of the crevice that the octopus is making for, while there are any.
 fn Party.post_guards(edit self, habitat: Habitat) {
+  claim identical(self, Party { ..old self, companions: @companions })
+  claim @has_same_fish(old self)
+  claim @companions.size == old @companions.size and every index, fish in old @companions {
+    now = @companions[index]
+    now.id == fish.id and now.species == fish.species and now.signal() == fish.signal()
+  }
+
   var posted = 0
   for edit fish in @companions {
     if fish.species.role is not :blocker { continue }
@@ -172,6 +198,7 @@ fn Party.block_exits(edit self, edit habitat: Habitat) {
 fn Party.flush(edit self, edit habitat: Habitat, crevice: CreviceId) {
   spec found = old habitat.ledger.hidden[crevice]
 
+  claim @has_same_fish(old self)
   claim has_kept_up(old @octopus, @octopus, old habitat.news, habitat.news)
 
   // Only the fish that was followed gets the credit or the blame, whoever else signaled here.
@@ -199,6 +226,7 @@ fn Party.flush(edit self, edit habitat: Habitat, crevice: CreviceId) {
 }
 
 fn Party.chase(edit self, edit habitat: Habitat, seconds: F32) {
+  claim @has_same_fish(old self)
   claim has_kept_up(old @octopus, @octopus, old habitat.news, habitat.news)
 
   for index in reverse 0..@runaways.size {
@@ -212,6 +240,14 @@ fn Party.chase(edit self, edit habitat: Habitat, seconds: F32) {
 // Returns the fish that a blow drives off on this step.
 fn Party.lash_out(edit self, edit habitat: Habitat, seconds: F32) -> Stray? {
   claim has_kept_up(old @octopus, @octopus, old habitat.news, habitat.news)
+  claim every id: FishId {
+    @count_of(id) + Int(result?.fish.id == id) == (old self).count_of(id)
+  }
+
+  claim if result is some(stray) {
+    known = @octopus.memory.of(stray.fish.id)
+    known.taken > known.helped and stray.shunned == @octopus.id
+  }
 
   fish = try @temper.step(@octopus, @companions, seconds)
   stray = try @punch(fish)
@@ -229,6 +265,9 @@ fn Party.punch(edit self, fish: FishId) -> Stray? {
   claim if result is some(stray) { stray.fish.id == fish and stray.shunned == @octopus.id }
   claim if result is none { identical(@companions, old @companions) }
   claim if result is not none { @companions.size == old @companions.size - 1 }
+  claim every id: FishId {
+    @count_of(id) + Int(result?.fish.id == id) == (old self).count_of(id)
+  }
 
   index = try @companions.find_where(one => one.id == fish)
   punch = try @octopus.memory.drive_off(fish)
@@ -238,6 +277,10 @@ fn Party.punch(edit self, fish: FishId) -> Stray? {
 // A hungry scout finishes its errand before it leaves. A blocker may never be off duty, so it just
 // goes.
 fn Party.let_go(edit self) -> List<Stray> {
+  claim every id: FishId {
+    @count_of(id) + stray.count_of(result, id) == (old self).count_of(id)
+  }
+
   claim every stray in result {
     stray.fish.patience <= 0 and stray.dazed == 0 and stray.shunned == @octopus.id
   }
@@ -257,6 +300,9 @@ fn Party.let_go(edit self) -> List<Stray> {
 
 // Fish edge away from each other and from the octopus.
 fn Party.make_room(edit self, seconds: F32) {
+  claim identical(self, Party { ..old self, companions: @companions })
+  claim @has_same_fish(old self)
+
   for index in 0..@companions.size {
     for other in 0..index {
       push = @companions[index].body.push_from(@companions[other].body.at, 0.7) * seconds

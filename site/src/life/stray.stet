@@ -1,7 +1,7 @@
 // A fish that's between parties.
 import shading { direction }
 import ../rules/ledger { OctopusId }
-import ../rules/memory { Punch }
+import ../rules/memory { FishId, Punch }
 import ./fish { Fish }
 import ./octopus { Octopus }
 import ./party { Party }
@@ -18,6 +18,8 @@ pub data Stray {
   bound_for: OctopusId? = none,
   dazed: F32 = 0,
 } where bound_for is none or bound_for != shunned
+
+pub spec fn count_of(strays: [Stray], id: FishId) -> Int { strays.count(one => one.fish.id == id) }
 
 pub fn Stray.punched(take fish: Fish, punch: Punch, by: Octopus) -> Stray {
   proved require punch.fish == fish.id

@@ -1,6 +1,7 @@
 // Everything that lives on the reef.
 import shading { Vec2 }
 import ../rules/ledger { OctopusId }
+import ../rules/memory { FishId }
 import ./body { Body }
 import ./fish { Fish }
 import ./habitat { Habitat }
@@ -28,7 +29,7 @@ table usual_count(species: Species) -> Size {
   :sergeant => 9
 }
 
-// A party's place in the list is its octopus's id. Each fish is in one party, or is a stray.
+// A party's place in the list is its octopus's id.
 pub type World {
   pub readonly habitat: Habitat,
   pub readonly parties: List<Party>,
@@ -37,6 +38,10 @@ pub type World {
 }
   claim every id, party in @parties { party.octopus.id == id }
   claim every party in @parties { party.follows_best_signal() }
+  // Each fish is in just one party, or is a stray.
+  claim every id: FishId {
+    @parties.sum(party => party.count_of(id)) + stray.count_of(@strays, id) == Int(id < @fish_count)
+  }
 
 // A reef that has octopuses and shrimp, but no fish yet.
 pub fn World.new(take reef: Reef, seed: u32) -> World {
