@@ -71,6 +71,9 @@ pub fn Fish.accompany(
   edit habitat: Habitat,
   seconds: F32,
 ) {
+  claim @id == old @id
+  claim identical(habitat.ledger, old habitat.ledger) and identical(habitat.news, old habitat.news)
+
   @patience -= seconds
   @wake.extend(@body.at, habitat.time, none)
   if @quarry(runaways) is some(quarry) {

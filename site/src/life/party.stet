@@ -5,10 +5,10 @@ import ../rules/memory { FishId }
 import ./fish { Fish, full_patience, wake_seconds }
 import ./habitat { Habitat }
 import ./octopus { Octopus }
-import ./shrimp { Runaway }
+import ./shrimp { Runaway, match_books }
 import ./snapping
 import ./stray { Stray }
-import ./tally { has_kept_up }
+import ./tally { has_kept_up, has_noted_meals }
 import ./temper { Temper }
 import ./track { Guide, Track }
 
@@ -52,6 +52,8 @@ spec fn Party.has_same_fish(self, other: Party) -> Bool {
 // Returns the fish that have left the party.
 pub fn Party.step(edit self, edit habitat: Habitat, seconds: F32) -> List<Stray> {
   claim has_kept_up(old @octopus, @octopus, old habitat.news, habitat.news)
+  claim has_noted_meals(old @octopus, @octopus, old habitat.ledger, habitat.ledger)
+  claim match_books(old @runaways, @runaways, old habitat.ledger, habitat.ledger)
   claim @follows_best_signal()
   claim if old @octopus.leader is some(former) { @is_loyal_to(former.fish) }
 
@@ -178,6 +180,8 @@ fn Party.post_guards(edit self, habitat: Habitat) {
 
 // A shrimp that's turned back has to run past the hunters again, so that counts as help.
 fn Party.block_exits(edit self, edit habitat: Habitat) {
+  claim has_noted_meals(old @octopus, @octopus, old habitat.ledger, habitat.ledger)
+  claim match_books(old @runaways, @runaways, old habitat.ledger, habitat.ledger)
   claim has_kept_up(old @octopus, @octopus, old habitat.news, habitat.news)
 
   // The news has one block for each shrimp that has turned.
@@ -198,6 +202,8 @@ fn Party.block_exits(edit self, edit habitat: Habitat) {
 fn Party.flush(edit self, edit habitat: Habitat, crevice: CreviceId) {
   spec found = old habitat.ledger.hidden[crevice]
 
+  claim has_noted_meals(old @octopus, @octopus, old habitat.ledger, habitat.ledger)
+  claim match_books(old @runaways, @runaways, old habitat.ledger, habitat.ledger)
   claim @has_same_fish(old self)
   claim has_kept_up(old @octopus, @octopus, old habitat.news, habitat.news)
 
@@ -226,6 +232,8 @@ fn Party.flush(edit self, edit habitat: Habitat, crevice: CreviceId) {
 }
 
 fn Party.chase(edit self, edit habitat: Habitat, seconds: F32) {
+  claim has_noted_meals(old @octopus, @octopus, old habitat.ledger, habitat.ledger)
+  claim match_books(old @runaways, @runaways, old habitat.ledger, habitat.ledger)
   claim @has_same_fish(old self)
   claim has_kept_up(old @octopus, @octopus, old habitat.news, habitat.news)
 
@@ -239,6 +247,7 @@ fn Party.chase(edit self, edit habitat: Habitat, seconds: F32) {
 
 // Returns the fish that a blow drives off on this step.
 fn Party.lash_out(edit self, edit habitat: Habitat, seconds: F32) -> Stray? {
+  claim has_noted_meals(old @octopus, @octopus, old habitat.ledger, habitat.ledger)
   claim has_kept_up(old @octopus, @octopus, old habitat.news, habitat.news)
   claim every id: FishId {
     @count_of(id) + Int(result?.fish.id == id) == (old self).count_of(id)

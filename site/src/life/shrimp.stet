@@ -1,6 +1,6 @@
 // A shrimp that has been flushed, and is dashing for another crevice.
 import shading { Vec2, sin }
-import ../rules/ledger { CreviceId, ShrimpId }
+import ../rules/ledger { CreviceId, Hunter, Ledger, ShrimpId }
 import ./body { Body }
 import ./habitat { Habitat }
 
@@ -19,10 +19,28 @@ pub data Runaway {
   has_shied: Bool = false,
 }
 
+pub spec fn count_of(runaways: [Runaway], id: ShrimpId) -> Int {
+  runaways.count(runaway => runaway.id == id)
+}
+
+// Whether just the same shrimp have begun or stopped swimming as have begun or stopped fleeing in
+// the ledger.
+pub spec fn match_books(was: [Runaway], now: [Runaway], old_books: Ledger, books: Ledger) -> Bool {
+  every id: ShrimpId {
+    count_of(now, id) - count_of(was, id)
+      == Int(books.fleeing.has(id)) - Int(old_books.fleeing.has(id))
+  }
+}
+
 // Flushes every shrimp that's in a crevice. They burst out in all directions.
 pub fn flush_all(edit habitat: Habitat, origin: CreviceId) -> List<Runaway> {
   require origin < habitat.ledger.hidden.size
   claim result.size == old habitat.ledger.hidden[origin] and habitat.ledger.hidden[origin] == 0
+  claim match_books([], result, old habitat.ledger, habitat.ledger)
+  claim identical(habitat.news, old habitat.news)
+  claim every hunter: Hunter {
+    habitat.ledger.meals_of(hunter) == (old habitat.ledger).meals_of(hunter)
+  }
 
   var runaways = List<Runaway>()
   while habitat.ledger.flush(origin) is some(id) {

@@ -1,12 +1,11 @@
 // Who gets a shrimp that's out in the open. The ledger has the last word, so only one hunter can.
 import shading { Vec2 }
-import ../rules/ledger { Hunter }
-import ../rules/memory { FishId }
+import ../rules/ledger { Hunter, ShrimpId }
 import ./fish { Fish, full_patience }
 import ./habitat { Habitat }
 import ./octopus { Octopus }
 import ./shrimp { Runaway }
-import ./tally { has_kept_up }
+import ./tally { has_kept_up, has_noted_meals }
 
 const arms_reach: F32 = 1.05
 const arms_grip: F32 = 0.5
@@ -20,11 +19,12 @@ pub fn try_to_eat(
   edit habitat: Habitat,
 ) -> Bool {
   claim has_kept_up(old host, host, old habitat.news, habitat.news)
+  claim has_noted_meals(old host, host, old habitat.ledger, habitat.ledger)
 
-  // The octopus remembers just the meals that the ledger gives to fish.
-  claim every fish: FishId {
-    host.memory.of(fish).taken - (old host.memory).of(fish).taken
-      == habitat.ledger.meals_of(:fish(fish)) - (old habitat.ledger).meals_of(:fish(fish))
+  // This shrimp stops fleeing if it's eaten, and no other does.
+  claim every id: ShrimpId {
+    Int((old habitat.ledger).fleeing.has(id)) - Int(habitat.ledger.fleeing.has(id))
+      == Int(result and id == runaway.id)
   }
 
   if not runaway.is_exposed() { return false }

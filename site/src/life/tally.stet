@@ -1,6 +1,6 @@
-// What the news says that a fish has done in one octopus's party. Only claims use this, to tie each
-// octopus's memory to what happened.
-import ../rules/ledger { OctopusId }
+// What the news and the ledger say that a fish has done in one octopus's party. Only claims use
+// this, to tie each octopus's memory to what happened.
+import ../rules/ledger { Ledger, OctopusId }
 import ../rules/memory { FishId }
 import ./habitat { Event, Happening }
 import ./octopus { Octopus }
@@ -33,5 +33,13 @@ pub spec fn has_kept_up(was: Octopus, now: Octopus, old_news: [Event], news: [Ev
       and after.taken - before.taken == added(old_news, news, was.id, fish, :took)
       and after.punches - before.punches == added(old_news, news, was.id, fish, :was_punched)
       and Int(after.record != before.record) <= added(old_news, news, was.id, fish, :led)
+  }
+}
+
+// Whether the octopus has noted just the meals that the ledger has given to fish.
+pub spec fn has_noted_meals(was: Octopus, now: Octopus, old_books: Ledger, books: Ledger) -> Bool {
+  every fish: FishId {
+    now.memory.of(fish).taken - was.memory.of(fish).taken
+      == books.meals_of(:fish(fish)) - old_books.meals_of(:fish(fish))
   }
 }

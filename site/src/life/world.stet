@@ -1,6 +1,6 @@
 // Everything that lives on the reef.
 import shading { Vec2 }
-import ../rules/ledger { OctopusId }
+import ../rules/ledger { OctopusId, ShrimpId }
 import ../rules/memory { FishId }
 import ./body { Body }
 import ./fish { Fish }
@@ -8,6 +8,7 @@ import ./habitat { Habitat }
 import ./octopus { Octopus }
 import ./party { Party }
 import ./reef { Reef, full_radius }
+import ./shrimp
 import ./species { Species }
 import ./stray { Stray }
 
@@ -38,6 +39,15 @@ pub type World {
 }
   claim every id, party in @parties { party.octopus.id == id }
   claim every party in @parties { party.follows_best_signal() }
+  // Each shrimp that the ledger has as fleeing is swimming in just one party, and no other is.
+  claim every id: ShrimpId {
+    @parties.sum(party => shrimp.count_of(party.runaways, id))
+      == Int(@habitat.ledger.fleeing.has(id))
+  }
+  // Between them, the octopuses remember just the meals that each fish has had.
+  claim every id: FishId {
+    @parties.sum(party => party.octopus.memory.of(id).taken) == @habitat.ledger.meals_of(:fish(id))
+  }
   // Each fish is in just one party, or is a stray.
   claim every id: FishId {
     @parties.sum(party => party.count_of(id)) + stray.count_of(@strays, id) == Int(id < @fish_count)
