@@ -49,11 +49,16 @@ spec fn Party.has_same_fish(self, other: Party) -> Bool {
   every id: FishId { @count_of(id) == other.count_of(id) }
 }
 
+// Whether its memory and its swimming shrimp have changed just as the news and the ledger have.
+spec fn Party.has_kept_books(self, was: Party, before: Habitat, after: Habitat) -> Bool {
+  has_kept_up(was.octopus, @octopus, before.news, after.news)
+    and has_noted_meals(was.octopus, @octopus, before.ledger, after.ledger)
+    and match_books(was.runaways, @runaways, before.ledger, after.ledger)
+}
+
 // Returns the fish that have left the party.
 pub fn Party.step(edit self, edit habitat: Habitat, seconds: F32) -> List<Stray> {
-  claim has_kept_up(old @octopus, @octopus, old habitat.news, habitat.news)
-  claim has_noted_meals(old @octopus, @octopus, old habitat.ledger, habitat.ledger)
-  claim match_books(old @runaways, @runaways, old habitat.ledger, habitat.ledger)
+  claim @has_kept_books(old self, old habitat, habitat)
   claim @follows_best_signal()
   claim if old @octopus.leader is some(former) { @is_loyal_to(former.fish) }
 
@@ -77,9 +82,7 @@ pub fn Party.step(edit self, edit habitat: Habitat, seconds: F32) -> List<Stray>
 
   @luck *= 1 - seconds / 25
   for edit fish in @companions { fish.accompany(@octopus, @runaways, edit habitat, seconds) }
-  prove @has_same_fish(old self)
   @make_room(seconds)
-  prove identical(habitat.news, old habitat.news) and identical(@octopus, old @octopus)
 
   // An octopus that has company waits longer for a signal before it goes off by itself.
   patience: F32 = if @companions.is_empty() { 1.5 } else { 3.5 }
@@ -87,21 +90,12 @@ pub fn Party.step(edit self, edit habitat: Habitat, seconds: F32) -> List<Stray>
     @flush(edit habitat, crevice)
   }
 
-  prove has_kept_up(old @octopus, @octopus, old habitat.news, habitat.news)
   @track.extend(@octopus.body.at, habitat.time, @octopus.leader)
   @block_exits(edit habitat)
   @chase(edit habitat, seconds)
   prove @has_same_fish(old self)
   var leavers = @let_go()
-  prove has_kept_up(old @octopus, @octopus, old habitat.news, habitat.news)
   if @lash_out(edit habitat, seconds) is some(stray) { leavers.push(stray) }
-  prove has_kept_up(old @octopus, @octopus, old habitat.news, habitat.news)
-  prove every id: FishId {
-    @count_of(id) + stray.count_of(leavers, id) == (old self).count_of(id)
-  }
-
-  prove @octopus.leader == old @octopus.leader
-  prove if @octopus.activity is :pouncing(crevice) { old @octopus.target() == crevice }
   @heed_signals()
   @post_guards(habitat)
   leavers
@@ -178,15 +172,16 @@ fn Party.post_guards(edit self, habitat: Habitat) {
   }
 }
 
+spec fn Party.shied(self) -> Int { @runaways.count(runaway => runaway.has_shied) }
+
 // A shrimp that's turned back has to run past the hunters again, so that counts as help.
 fn Party.block_exits(edit self, edit habitat: Habitat) {
+  claim has_kept_up(old @octopus, @octopus, old habitat.news, habitat.news)
   claim has_noted_meals(old @octopus, @octopus, old habitat.ledger, habitat.ledger)
   claim match_books(old @runaways, @runaways, old habitat.ledger, habitat.ledger)
-  claim has_kept_up(old @octopus, @octopus, old habitat.news, habitat.news)
 
   // The news has one block for each shrimp that has turned.
-  claim habitat.news.size - old habitat.news.size
-    == @runaways.count(one => one.has_shied) - (old @runaways).count(one => one.has_shied)
+  claim habitat.news.size - old habitat.news.size == @shied() - (old self).shied()
 
   for fish in @companions {
     if fish.errand is not :guarding(_, _) { continue }
@@ -202,10 +197,7 @@ fn Party.block_exits(edit self, edit habitat: Habitat) {
 fn Party.flush(edit self, edit habitat: Habitat, crevice: CreviceId) {
   spec found = old habitat.ledger.hidden[crevice]
 
-  claim has_noted_meals(old @octopus, @octopus, old habitat.ledger, habitat.ledger)
-  claim match_books(old @runaways, @runaways, old habitat.ledger, habitat.ledger)
-  claim @has_same_fish(old self)
-  claim has_kept_up(old @octopus, @octopus, old habitat.news, habitat.news)
+  claim @has_kept_books(old self, old habitat, habitat) and @has_same_fish(old self)
 
   // Only the fish that was followed gets the credit or the blame, whoever else signaled here.
   claim every fish: FishId {
@@ -232,23 +224,27 @@ fn Party.flush(edit self, edit habitat: Habitat, crevice: CreviceId) {
 }
 
 fn Party.chase(edit self, edit habitat: Habitat, seconds: F32) {
+  claim has_kept_up(old @octopus, @octopus, old habitat.news, habitat.news)
   claim has_noted_meals(old @octopus, @octopus, old habitat.ledger, habitat.ledger)
   claim match_books(old @runaways, @runaways, old habitat.ledger, habitat.ledger)
   claim @has_same_fish(old self)
-  claim has_kept_up(old @octopus, @octopus, old habitat.news, habitat.news)
 
   for index in reverse 0..@runaways.size {
+    invariant has_kept_up(old @octopus, @octopus, old habitat.news, habitat.news)
+    invariant match_books(old @runaways, @runaways, old habitat.ledger, habitat.ledger)
+
     @runaways[index].dash(habitat, seconds)
     runaway = @runaways[index]
+    prove match_books(old @runaways, @runaways, old habitat.ledger, habitat.ledger)
     is_eaten = snapping.try_to_eat(runaway, edit @octopus, edit @companions, edit habitat)
+    prove has_kept_up(old @octopus, @octopus, old habitat.news, habitat.news)
     if is_eaten or runaway.try_to_hide(edit habitat) { _ = @runaways.remove(index) }
   }
 }
 
 // Returns the fish that a blow drives off on this step.
 fn Party.lash_out(edit self, edit habitat: Habitat, seconds: F32) -> Stray? {
-  claim has_noted_meals(old @octopus, @octopus, old habitat.ledger, habitat.ledger)
-  claim has_kept_up(old @octopus, @octopus, old habitat.news, habitat.news)
+  claim @has_kept_books(old self, old habitat, habitat)
   claim every id: FishId {
     @count_of(id) + Int(result?.fish.id == id) == (old self).count_of(id)
   }

@@ -3,6 +3,7 @@ import shading { Vec2, sin }
 import ../rules/ledger { CreviceId, Hunter, Ledger, ShrimpId }
 import ./body { Body }
 import ./habitat { Habitat }
+import ./tally { has_no_new_deeds }
 
 // Nobody can catch a shrimp until it has come out from under the octopus.
 const head_start: F32 = 0.35
@@ -32,15 +33,24 @@ pub spec fn match_books(was: [Runaway], now: [Runaway], old_books: Ledger, books
   }
 }
 
+// Whether this shrimp, if there is one, has stopped fleeing, and no other has stopped or begun.
+pub spec fn stops_only(shrimp: ShrimpId?, old_books: Ledger, books: Ledger) -> Bool {
+  every id: ShrimpId {
+    Int(old_books.fleeing.has(id)) - Int(books.fleeing.has(id)) == Int(shrimp == id)
+  }
+}
+
+spec fn has_same_meals(old_books: Ledger, books: Ledger) -> Bool {
+  every hunter: Hunter { books.meals_of(hunter) == old_books.meals_of(hunter) }
+}
+
 // Flushes every shrimp that's in a crevice. They burst out in all directions.
 pub fn flush_all(edit habitat: Habitat, origin: CreviceId) -> List<Runaway> {
   require origin < habitat.ledger.hidden.size
   claim result.size == old habitat.ledger.hidden[origin] and habitat.ledger.hidden[origin] == 0
   claim match_books([], result, old habitat.ledger, habitat.ledger)
+  claim has_same_meals(old habitat.ledger, habitat.ledger)
   claim identical(habitat.news, old habitat.news)
-  claim every hunter: Hunter {
-    habitat.ledger.meals_of(hunter) == (old habitat.ledger).meals_of(hunter)
-  }
 
   var runaways = List<Runaway>()
   while habitat.ledger.flush(origin) is some(id) {
@@ -63,6 +73,8 @@ pub fn Runaway.is_exposed(self) -> Bool { @age > head_start }
 
 // It moves in jerks, with a flick of its tail for each.
 pub fn Runaway.dash(edit self, habitat: Habitat, seconds: F32) {
+  claim @id == old @id
+
   @age += seconds
   refuge = habitat.reef.crevices[@refuge]
   @body.beat(2.6, seconds)
@@ -73,6 +85,7 @@ pub fn Runaway.dash(edit self, habitat: Habitat, seconds: F32) {
 // If the blocker is in its way, it makes for the exit that's farthest from the blocker. It returns
 // whether it has turned.
 pub fn Runaway.shy_from(edit self, blocker: Vec2, habitat: Habitat) -> Bool {
+  claim @id == old @id
   claim if result { @has_shied and not old @has_shied } else { identical(self, old self) }
 
   if @has_shied or @body.distance_to(blocker) > shying_distance { return false }
@@ -87,6 +100,10 @@ pub fn Runaway.shy_from(edit self, blocker: Vec2, habitat: Habitat) -> Bool {
 
 // Hides the shrimp if it has reached its refuge, and says whether it has.
 pub fn Runaway.try_to_hide(self, edit habitat: Habitat) -> Bool {
+  claim stops_only(if result { @id } else { none }, old habitat.ledger, habitat.ledger)
+  claim has_same_meals(old habitat.ledger, habitat.ledger)
+  claim has_no_new_deeds(old habitat.news, habitat.news)
+
   refuge = habitat.reef.crevices[@refuge]
   if @body.distance_to(refuge) > 0.2 or not habitat.ledger.shelter(@id, @refuge) { return false }
   habitat.announce(:escaped(@id), @body.at, refuge)

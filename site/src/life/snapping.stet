@@ -1,10 +1,11 @@
 // Who gets a shrimp that's out in the open. The ledger has the last word, so only one hunter can.
 import shading { Vec2 }
-import ../rules/ledger { Hunter, ShrimpId }
+import ../rules/ledger { Hunter }
+import ../rules/memory { FishId }
 import ./fish { Fish, full_patience }
 import ./habitat { Habitat }
 import ./octopus { Octopus }
-import ./shrimp { Runaway }
+import ./shrimp { Runaway, stops_only }
 import ./tally { has_kept_up, has_noted_meals }
 
 const arms_reach: F32 = 1.05
@@ -20,11 +21,9 @@ pub fn try_to_eat(
 ) -> Bool {
   claim has_kept_up(old host, host, old habitat.news, habitat.news)
   claim has_noted_meals(old host, host, old habitat.ledger, habitat.ledger)
-
-  // This shrimp stops fleeing if it's eaten, and no other does.
-  claim every id: ShrimpId {
-    Int((old habitat.ledger).fleeing.has(id)) - Int(habitat.ledger.fleeing.has(id))
-      == Int(result and id == runaway.id)
+  claim stops_only(if result { runaway.id } else { none }, old habitat.ledger, habitat.ledger)
+  claim every id: FishId {
+    companions.count(fish => fish.id == id) == (old companions).count(fish => fish.id == id)
   }
 
   if not runaway.is_exposed() { return false }

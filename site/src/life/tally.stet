@@ -24,6 +24,14 @@ spec fn added(old_news: [Event], news: [Event], host: OctopusId, fish: FishId, d
     - old_news.sum(event => weight(event.what, host, fish, deed))
 }
 
+pub spec fn has_no_new_deeds(old_news: [Event], news: [Event]) -> Bool {
+  every host: OctopusId {
+    every fish: FishId {
+      every deed: Deed { added(old_news, news, host, fish, deed) == 0 }
+    }
+  }
+}
+
 // Whether each count in the octopus's memory has grown by just what has been added to the news, and
 // a record has changed only if its fish has led a pounce.
 pub spec fn has_kept_up(was: Octopus, now: Octopus, old_news: [Event], news: [Event]) -> Bool {
