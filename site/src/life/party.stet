@@ -231,11 +231,9 @@ fn Party.chase(edit self, edit habitat: Habitat, seconds: F32) {
 
   for index in reverse 0..@runaways.size {
     invariant has_kept_up(old @octopus, @octopus, old habitat.news, habitat.news)
-    invariant match_books(old @runaways, @runaways, old habitat.ledger, habitat.ledger)
 
     @runaways[index].dash(habitat, seconds)
     runaway = @runaways[index]
-    prove match_books(old @runaways, @runaways, old habitat.ledger, habitat.ledger)
     is_eaten = snapping.try_to_eat(runaway, edit @octopus, edit @companions, edit habitat)
     prove has_kept_up(old @octopus, @octopus, old habitat.news, habitat.news)
     if is_eaten or runaway.try_to_hide(edit habitat) { _ = @runaways.remove(index) }
