@@ -124,6 +124,30 @@ test "in a tie an octopus stays with its leader, and it leaves for a fish with a
   expect scene.party.octopus.leader?.fish == 2 and scene.party.octopus.target() == near
 }
 
+test "a scout signals only at a crevice that it has reached, and the octopus pounces only there" {
+  var scene = Scene()
+  crevice = scene.empty_crevice(6)
+  at = copy scene.habitat.reef.crevices[crevice]
+  scene.habitat.ledger.settle(crevice)
+  scene.add_fish(1, :goatfish, Vec2.zero(), :searching(crevice))
+  scene.party.octopus.clock = -60
+
+  scene.run_until(now => now.party.companions[0].signal() == crevice)
+  expect scene.party.companions[0].body.distance_to(at) < 1
+  scene.run_until(now => now.party.octopus.activity is :pouncing(_))
+  expect scene.party.octopus.target() == crevice and scene.party.octopus.body.distance_to(at) < 1
+}
+
+test "groupers take one exit each of the crevice that's signaled, and a fifth has none" {
+  var scene = Scene()
+  crevice = scene.empty_crevice(6)
+  for id in 0..5 { scene.add_fish(id, :grouper, vec2(F32(id), 2), :idle) }
+  scene.signal_at(5, crevice)
+  scene.step()
+  posts = scene.habitat.reef.exits[crevice].map(exit => Errand.guarding(crevice, exit))
+  expect scene.party.companions.map(fish => fish.errand) == posts + [:idle, :signaling(crevice)]
+}
+
 // ## Leaving
 
 test "a freeloader is punched out, and shuns that octopus" {

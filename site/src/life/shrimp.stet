@@ -87,6 +87,9 @@ pub fn Runaway.dash(edit self, habitat: Habitat, seconds: F32) {
 pub fn Runaway.shy_from(edit self, blocker: Vec2, habitat: Habitat) -> Bool {
   claim @id == old @id
   claim if result { @has_shied and not old @has_shied } else { identical(self, old self) }
+  claim if result {
+    @refuge != old @refuge and habitat.reef.exits[@origin].has(@refuge)
+  }
 
   if @has_shied or @body.distance_to(blocker) > shying_distance { return false }
   crevices = habitat.reef.crevices

@@ -1,4 +1,36 @@
+import shading { Vec2, vec2 }
 import ./reef { Reef, full_radius }
+
+// A shrimp that has just left crevice 0, and the direction of its refuge.
+fn just_flushed() -> (Habitat, Runaway, Vec2) {
+  var habitat = Habitat(Reef(vec2(32, 22)), 1)
+  habitat.ledger.settle(0)
+  runaway = flush_all(edit habitat, 0)[0]
+  ahead = (habitat.reef.crevices[runaway.refuge] - runaway.body.at).normalize_or_zero()
+  (habitat, runaway, ahead)
+}
+
+test "a shrimp turns from a blocker only if it's near and in the way, and only once" {
+  var (habitat, runaway, ahead) = just_flushed()
+  (at, first) = (runaway.body.at, runaway.refuge)
+  expect not runaway.shy_from(at + ahead * 1.1, habitat)
+  expect not runaway.shy_from(at - ahead * 0.5, habitat)
+  expect runaway.shy_from(at + ahead * 0.8, habitat) and runaway.refuge != first
+
+  ahead = (habitat.reef.crevices[runaway.refuge] - at).normalize_or_zero()
+  expect not runaway.shy_from(at + ahead * 0.8, habitat)
+}
+
+test "a shrimp hides only once it has reached its refuge, and can be flushed from there" {
+  var (habitat, runaway, ahead) = just_flushed()
+  (refuge, before) = (habitat.reef.crevices[runaway.refuge], habitat.ledger.hidden[runaway.refuge])
+  runaway.body.at = refuge - ahead * 0.3
+  expect not runaway.try_to_hide(edit habitat)
+
+  runaway.body.at = refuge - ahead * 0.1
+  expect runaway.try_to_hide(edit habitat)
+  expect flush_all(edit habitat, runaway.refuge).size == before + 1
+}
 
 // Dashes until it's as near to its refuge as it has to be to hide, or for half a minute.
 fn run_to_refuge(edit runaway: Runaway, habitat: Habitat, step: F32) {

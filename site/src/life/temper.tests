@@ -33,3 +33,9 @@ test "a freeloader that's out of reach isn't hit, and the anger cools once it ha
   expect blows(edit temper, [sergeant(7, 4)], 14).is_empty() and temper.darkness() > 0
   expect blows(edit temper, [sergeant(3, 1)], 15).is_empty() and temper.darkness() == 0
 }
+
+test "a blow misses a fish that gets beyond the arm's reach during the wind-up" {
+  (meters, is_hit) = each((F32(2.6), true), (F32(2.8), false))
+  var temper = Temper { swing: Swing { fish: 7, aim: vec2(2, 0) } }
+  expect (blows(edit temper, [sergeant(7, meters)], 2) == [7]) == is_hit
+}

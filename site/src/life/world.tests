@@ -251,3 +251,12 @@ test "a blocker that gets no meal leaves, however busy its party is" {
     )
   }
 }
+
+test "new shrimp keep drifting in, so the hunting never runs out" {
+  var world = small_world(1)
+  run_for(edit world, 300)
+  before = copy world.habitat.ledger
+  run_for(edit world, 60)
+  after = world.habitat.ledger
+  expect after.arrived > before.arrived + 50 and after.eaten > before.eaten + 50
+}
