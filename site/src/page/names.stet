@@ -12,16 +12,17 @@ const epithets: [Str; _] = [
   "Shrewd", "Restless", "Elder",
 ]
 
+// Some pairings of other syllables make rude words. After changing one, read all of its names.
 const first_sounds: [Str; _] = [
-  "Bi", "Ko", "Lu", "Mo", "Ni", "Pa", "Ri", "Su", "Ta", "Zu", "Fi", "Do", "Ja", "Ve", "Wi", "Ga",
-  "Ke", "Bo", "Mi", "Ru", "Sa", "To", "Za", "Pi", "Le", "Nu", "Da", "Jo", "Fe", "Yu", "Ha", "Ki",
+  "Bi", "Ko", "Lu", "Mo", "Li", "Tu", "Ri", "Su", "Ta", "Zu", "Fi", "Do", "Yo", "Ve", "Wi", "Ga",
+  "Ke", "Bo", "Mi", "Ru", "Sa", "To", "Za", "Pi", "Ze", "Nu", "Du", "Jo", "Fe", "Yu", "Ha", "Ki",
   "Ma", "Po", "Ro", "Si", "Te", "Vi", "Be", "Lo", "Zi",
 ]
 
 const last_sounds: [Str; _] = [
-  "bo", "ki", "la", "mi", "no", "pa", "ro", "shi", "to", "zzy", "ffy", "dge", "x", "ppo", "nka",
-  "ggs", "lly", "mba", "sco", "tch", "na", "ri", "z", "ko", "lo", "mo", "ni", "pi", "ra", "ta",
-  "vi", "zo", "bi", "do", "fi", "go", "ja", "ka", "li", "ma", "sh", "sa", "ti", "va", "wa", "ya",
+  "bo", "ki", "la", "mi", "no", "pa", "ro", "shi", "to", "zzy", "ffy", "dge", "l", "ppo", "nka",
+  "ggs", "lly", "mba", "sco", "ven", "na", "ri", "z", "ko", "lo", "mo", "ni", "pi", "ra", "ta",
+  "vi", "zo", "bi", "do", "fi", "go", "ja", "ku", "dy", "ma", "sh", "sa", "ti", "va", "wa", "ya",
   "zi", "bu", "di",
 ]
 
