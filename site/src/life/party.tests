@@ -223,6 +223,22 @@ test "a scout that's ignored for seven seconds gives up, and loses fifteen secon
   expect (ignored.patience - 28).abs() < 0.2
 }
 
+test "the time for which a scout was followed doesn't count as being ignored" {
+  var scene = Scene()
+  scene.signal_at(1, scene.empty_crevice(22))
+  scene.run_for(8)
+  scene.party.octopus.memory.note_signal(2, 1)
+  scene.signal_at(2, scene.empty_crevice(22))
+
+  scene.run_for(6)
+  former = scene.party.companions[0]
+  expect scene.party.octopus.leader?.fish == 2
+  expect former.signal() is not none and (former.patience - 36).abs() < 0.2
+
+  scene.run_for(2)
+  expect (scene.party.companions[0].patience - 19).abs() < 0.2
+}
+
 test "an ignored scout leaves sooner than one that's followed" {
   var scene = with_a_scout_ignored(20)
   scene.run_for(8)
