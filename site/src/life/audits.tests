@@ -2,6 +2,7 @@
 // from the news, and never ask the rules' code what the answer should be.
 import ../rules/ledger { Hunter, OctopusId, ShrimpId }
 import ../rules/memory { Acquaintance, FishId }
+import ./fish { Fish }
 import ./habitat { Event }
 import ./world { World }
 
@@ -163,6 +164,53 @@ fn Accounts.enter(edit self, event: Event, world: World) {
     }
     else => {}
   }
+}
+
+// ## What wears out each fish's patience
+
+// A companion as it was after the last step. `unheeded` is how long it had signaled without a break
+// while its octopus followed another fish, or none.
+data Mood { patience: F32, is_unheeded: Bool, unheeded: F32 }
+
+// The claims let any fish leave once its patience is gone. So without this, an octopus could be rid
+// of one that had paid its way, just by spoiling that.
+pub type Patience { moods: Map<FishId, Mood> = Map(), pub readonly snubs: Int = 0 }
+
+pub fn Patience.new() -> Patience { Patience {} }
+
+pub fn Patience.audit(edit self, world: World, news: [Event], seconds: F32) {
+  var fed = Set<FishId>(), moods = Map<FishId, Mood>()
+  for event in news {
+    if event.what is :eaten(_, :fish(eater), _) { fed.add(eater) }
+  }
+
+  for stray in world.strays { _ = @follow(stray.fish, fed, seconds) }
+  for party in world.parties {
+    for fish in party.companions {
+      so_far = @follow(fish, fed, seconds)
+      is_unheeded = fish.errand is :signaling(_) and party.octopus.leader?.fish != fish.id
+      unheeded: F32 = if is_unheeded { so_far } else { 0 }
+      expect unheeded < 7.01
+      moods[fish.id] = Mood { patience: fish.patience, is_unheeded, unheeded }
+    }
+  }
+
+  @moods = moods
+}
+
+// Checks what this step did to a fish, and returns how long it has now gone unheeded.
+fn Patience.follow(edit self, fish: Fish, fed: Set<FishId>, seconds: F32) -> F32 {
+  was = @moods.get(fish.id) else return 0
+  unheeded: F32 = if was.is_unheeded { was.unheeded + seconds } else { 0 }
+  loss = was.patience - seconds - fish.patience
+  if fed.has(fish.id) {
+    expect fish.patience == 50
+  } else if loss.abs() > 0.001 {
+    expect unheeded > 6.99 and (loss - 15).abs() < 0.001
+    @snubs += 1
+  }
+
+  unheeded
 }
 
 // ## Where each fish is

@@ -1,6 +1,6 @@
 // Long runs that have a viewer in them, with every audit made after every step.
 import shading { Vec2, vec2 }
-import ./audits { Accounts, Fates, Following, Roll, step_for_news }
+import ./audits { Accounts, Fates, Following, Patience, Roll, step_for_news }
 import ./dice { Dice }
 import ./reef { Reef, full_radius }
 import ./species { Species }
@@ -18,6 +18,7 @@ data Run {
   following: Following = Following(),
   accounts: Accounts = Accounts(),
   fates: Fates = Fates(),
+  patience: Patience = Patience(),
   roll: Roll = Roll(),
   largest_party: Int = 0,
   largest_flush: Int = 0,
@@ -34,6 +35,7 @@ fn Run.play(edit self, seconds: F64, step: F32) {
     @following.audit(@world)
     @accounts.audit(@world, news)
     @fates.audit(@world, news)
+    @patience.audit(@world, news, step)
     @roll.audit(@world)
     for event in news {
       :pounced(host, _, flushed) = event.what else continue
@@ -82,6 +84,7 @@ test "the rules hold on a small reef that a viewer keeps adding fish and shrimp 
   run.finish()
   expect run.largest_party > 40 and run.largest_flush > 30
   expect run.accounts.punches > 500 and run.accounts.blocks > 500 and run.following.ties > 500
+  expect run.patience.snubs > 500
 }
 
 test "the rules hold on the whole reef, as a viewer fills it with fish and once it's full" {
