@@ -28,7 +28,7 @@ pub type Errand =
   | guarding(crevice: CreviceId, exit: CreviceId)
 
 // `clock` is how long it has been on its errand, and `busy_jaws` how long until it can snap again.
-// `wake` is its own short track.
+// `ignored` is how long it has been signaling in vain, and `wake` is its own short track.
 pub data Fish {
   id: FishId,
   species: Species,
@@ -36,6 +36,7 @@ pub data Fish {
   errand: Errand = :idle,
   clock: F32 = 0,
   busy_jaws: F32 = 0,
+  ignored: F32 = 0,
   patience: F32 = full_patience,
   wake: Track = Track(wake_seconds),
 } where errand is not :signaling(_) or species.role is :scout(_, _)
@@ -43,7 +44,7 @@ pub data Fish {
 pub fn Fish.begin(edit self, errand: Errand) {
   proved require errand is not :signaling(_) or @species.role is :scout(_, _)
 
-  (@errand, @clock) = (errand, 0)
+  (@errand, @clock, @ignored) = (errand, 0, 0)
 }
 
 // The crevice that it's signaling at.
@@ -81,7 +82,7 @@ pub fn Fish.accompany(
     return
   }
 
-  if @species.role is :scout(nose, haste) { @scout(nose, haste, host, edit habitat) }
+  if @species.role is :scout(nose, haste) { @scout(nose, haste, host, edit habitat, seconds) }
   match @errand {
     :idle => @swim(@place_beside(host, habitat.time), @species.pace, host.body.at, seconds)
     :searching(crevice) | :sniffing(crevice) | :signaling(crevice) =>
@@ -119,7 +120,14 @@ fn Fish.point_at(edit self, crevice: Vec2, host: Octopus, seconds: F32) {
 }
 
 // A scout goes ahead to a crevice, sniffs it, and signals if it thinks that there are shrimp.
-fn Fish.scout(edit self, nose: F32, haste: F32, host: Octopus, edit habitat: Habitat) {
+fn Fish.scout(
+  edit self,
+  nose: F32,
+  haste: F32,
+  host: Octopus,
+  edit habitat: Habitat,
+  seconds: F32,
+) {
   proved require @species.role is :scout(_, _)
 
   match @errand {
@@ -136,9 +144,12 @@ fn Fish.scout(edit self, nose: F32, haste: F32, host: Octopus, edit habitat: Hab
       is_promising = habitat.ledger.hidden[crevice] > 0 or habitat.dice.chance(haste)
       @begin(if is_promising { :signaling(crevice) } else { :idle })
     }
-    :signaling(_) => if @clock > signaling_seconds and host.leader?.fish != @id {
-      @patience -= cost_of_being_ignored
-      @begin(:idle)
+    :signaling(_) => {
+      @ignored = if host.leader?.fish == @id { 0 } else { @ignored + seconds }
+      if @ignored > signaling_seconds {
+        @patience -= cost_of_being_ignored
+        @begin(:idle)
+      }
     }
     :guarding(_, _) => @begin(:idle)
   }
