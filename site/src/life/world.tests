@@ -236,6 +236,24 @@ test "fish that are let go far out at sea find their way to a party" {
   expect has_joined
 }
 
+// The most fish that any party has in this many seconds.
+fn largest_party(edit world: World, seconds: Int) -> Int {
+  var largest = 0
+  for _ in 0..seconds * 20 {
+    world.step(longest_step)
+    for party in world.parties { largest = max(largest, party.companions.size) }
+  }
+
+  largest
+}
+
+test "fish that are let go in one spot, in a pause, don't all join one party" {
+  set_time_limit(2m)
+  var world = World.stocked(Reef(full_radius), 1)
+  while world.release(:sergeant, vec2(3, 3)) {}
+  expect 10 < largest_party(edit world, 15) < 50
+}
+
 test "a full reef takes no more fish" {
   var world = small_world(1)
   while world.release(:sergeant, vec2(0, 0)) {}
