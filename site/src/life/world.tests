@@ -254,6 +254,24 @@ test "fish that are let go in one spot, in a pause, don't all join one party" {
   expect 10 < largest_party(edit world, 15) < 50
 }
 
+type Shoals = Int where 1 <= it <= 100
+type Releases = List<(Species, Shoals)> where 1 <= it.size <= 3
+
+test "wherever fish are let go, no party gets far more than its share of them" (
+  releases: Releases,
+  x: i8,
+  y: i8,
+  seed: u32,
+) {
+  set_time_limit(3m)
+  var world = small_world(seed)
+  for (species, shoals) in releases {
+    for _ in 0..shoals { expect world.release(species, vec2(F32(x), F32(y)) * 0.2) }
+  }
+
+  expect largest_party(edit world, 10) < world.fish_count / world.parties.size + 50
+}
+
 test "a full reef takes no more fish" {
   var world = small_world(1)
   while world.release(:sergeant, vec2(0, 0)) {}
