@@ -97,11 +97,9 @@ test "the rules hold on the whole reef, as a viewer fills it with fish and once 
   expect run.accounts.punches > 500 and run.following.real_choices > 500
 }
 
-test "the rules hold when a whole reef's fish are let go in one place, on a pile of shrimp" {
-  set_time_limit(4m)
-  var run = Run(World(Reef(full_radius), 1))
-
-  // No octopus is close by, so they all choose the same one before any has reached it.
+// Lets 1,998 fish go in one place, on a pile of shrimp.
+fn run_with_crowd(radius: Vec2) -> Run {
+  var run = Run(World(Reef(radius), 1))
   at = vec2(3, 3)
   for shoal in 0..666 {
     expect run.world.release(Species.all[shoal % Species.all.size], at)
@@ -109,9 +107,22 @@ test "the rules hold when a whole reef's fish are let go in one place, on a pile
   }
 
   run.play(75, longest_step)
+  run
+}
+
+test "the rules hold when a whole reef's fish are let go in one place, on a pile of shrimp" {
+  set_time_limit(4m)
+  run = run_with_crowd(full_radius)
   run.finish()
-  expect run.largest_party == 1998 and run.largest_flush > 800
+  expect run.largest_party < 200 and run.largest_flush > 800
   expect run.accounts.punches > 20 and run.roll.moves > 500
+}
+
+test "the rules hold when all the fish are in one party, on a reef that has only one octopus" {
+  set_time_limit(4m)
+  run = run_with_crowd(vec2(10, 7))
+  run.finish()
+  expect run.largest_party == 1998 and run.largest_flush > 800 and run.accounts.punches > 10
 }
 
 // With so few places, piles and crowds often meet.

@@ -5,6 +5,7 @@ import ../rules/memory { FishId, Punch }
 import ./fish { Fish }
 import ./octopus { Octopus }
 import ./party { Party }
+import ./species { Species }
 
 const joining_distance: F32 = 2.5
 const seconds_between_looks: F32 = 1.5
@@ -20,6 +21,20 @@ pub data Stray {
 } where bound_for is none or bound_for != shunned
 
 pub spec fn count_of(strays: [Stray], id: FishId) -> Int { strays.count(one => one.fish.id == id) }
+
+// How many strays of each species are on their way to each party. Without this, a shoal that set
+// off together would all choose the one party that had looked empty.
+pub type Traffic { bound: List<[Int; Species.all.size]> }
+
+pub fn Traffic.new(party_count: Size, strays: [Stray]) -> Traffic {
+  var traffic = Traffic { bound: List.filled(party_count, [0; Species.all.size]) }
+  for stray in strays { traffic.count(stray, 1) }
+  traffic
+}
+
+pub fn Traffic.count(edit self, stray: Stray, change: Int) {
+  if stray.bound_for is some(host) { @bound[host][Int(stray.fish.species)] += change }
+}
 
 pub fn Stray.punched(take fish: Fish, punch: Punch, by: Octopus) -> Stray {
   proved require punch.fish == fish.id
@@ -39,8 +54,8 @@ fn Stray.tumble(edit self, seconds: F32) {
   body.facing = body.facing.rotate(direction(body.turning * seconds))
 }
 
-// Returns the party that it has reached.
-pub fn Stray.step(edit self, parties: [Party], seconds: F32) -> OctopusId? {
+// Returns the party that it has reached. `others` doesn't count this fish.
+pub fn Stray.step(edit self, parties: [Party], others: Traffic, seconds: F32) -> OctopusId? {
   claim result is none or result != @shunned
   claim @shunned == old @shunned and @fish.id == old @fish.id
 
@@ -50,7 +65,7 @@ pub fn Stray.step(edit self, parties: [Party], seconds: F32) -> OctopusId? {
   }
 
   if @bound_for is none or @fish.clock > seconds_between_looks {
-    @bound_for = @most_promising(parties)
+    @bound_for = @most_promising(parties, others)
     @fish.begin(:idle)
   }
 
@@ -62,15 +77,16 @@ pub fn Stray.step(edit self, parties: [Party], seconds: F32) -> OctopusId? {
 
 // Fish gather round an octopus that has been flushing shrimp lately, unless it's far off or
 // crowded.
-fn Stray.most_promising(self, parties: [Party]) -> OctopusId? {
+fn Stray.most_promising(self, parties: [Party], others: Traffic) -> OctopusId? {
   claim result is none or result != @shunned
 
   fish = @fish
   var best: OctopusId? = none, best_appeal = F32.min_value()
   for id, party in parties {
-    crowding = F32(
-      party.companions.size + party.companions.count(other => other.species == fish.species) * 2
-    )
+    coming = others.bound[id]
+    rivals =
+      party.companions.count(other => other.species == fish.species) + coming[Int(fish.species)]
+    crowding = F32(party.companions.size + coming.sum() + rivals * 2)
     appeal =
       party.luck.sqrt() * 2.5 - crowding * 0.5 - fish.body.distance_to(party.octopus.body.at) * 0.45
     if appeal > best_appeal and @shunned != id { (best, best_appeal) = (id, appeal) }

@@ -29,7 +29,7 @@ fn parties_of(first: Offer, second: Offer) -> List<Party> {
 // The party that it reaches within half a minute.
 fn joins(take stray: Stray, parties: [Party]) -> OctopusId? {
   for _ in 0..600 {
-    if stray.step(parties, 0.05) is some(host) { return host }
+    if stray.step(parties, Traffic(2, []), 0.05) is some(host) { return host }
   }
 
   none
@@ -60,7 +60,8 @@ test "a fish avoids a crowd, and most of all one of its own species" {
 
 test "a fish on its way to one octopus turns to another that strikes lucky" {
   var stray = Stray { fish: goatfish() }
-  expect stray.step(parties_of(Offer { luck: 1 }, Offer {}), 0.05) is none and stray.bound_for == 0
+  expect stray.step(parties_of(Offer { luck: 1 }, Offer {}), Traffic(2, []), 0.05) is none
+    and stray.bound_for == 0
   expect joins(stray, parties_of(Offer { luck: 1 }, Offer { luck: 9 })) == 1
 }
 

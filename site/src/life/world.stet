@@ -10,7 +10,7 @@ import ./party { Party }
 import ./reef { Reef, full_radius }
 import ./shrimp
 import ./species { Species }
-import ./stray { Stray }
+import ./stray { Stray, Traffic }
 
 const crevices_per_octopus = 9
 const elbow_room: F32 = 2
@@ -106,9 +106,14 @@ fn World.add_fish(edit self, species: Species, at: Vec2) {
 
 pub fn World.step(edit self, seconds: F32) {
   @habitat.step(seconds)
+  var traffic = Traffic(@parties.size, @strays)
   for index in reverse 0..@strays.size {
-    host = @strays[index].step(@parties, seconds) else continue
-    @parties[host].welcome(@strays.swap_remove(index).fish)
+    traffic.count(@strays[index], -1)
+    if @strays[index].step(@parties, traffic, seconds) is some(host) {
+      @parties[host].welcome(@strays.swap_remove(index).fish)
+    } else {
+      traffic.count(@strays[index], 1)
+    }
   }
 
   for edit party in @parties { @strays.append(party.step(edit @habitat, seconds)) }

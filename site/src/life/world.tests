@@ -252,6 +252,10 @@ test "fish that are let go in one spot, in a pause, don't all join one party" {
   var world = World.stocked(Reef(full_radius), 1)
   while world.release(:sergeant, vec2(3, 3)) {}
   expect 10 < largest_party(edit world, 15) < 50
+
+  // Nor do they roam the reef as one shoal that no party can hold.
+  run_for(edit world, 25)
+  expect world.strays.size < 300
 }
 
 type Shoals = Int where 1 <= it <= 100
