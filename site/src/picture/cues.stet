@@ -22,19 +22,17 @@ pub data Cue { kind: Kind, at: Vec2, span: Vec2, color: Rgb, phase: F32, strengt
 
 pub fn in_view(world: World, view: Camera2d) -> List<Cue> {
   var cues = List<Cue>()
-  for party in world.parties {
-    if is_in_view(view, party.octopus.body.at, 12) { add_signals(edit cues, party, world) }
-  }
-
+  for party in world.parties { add_signals(edit cues, party, world) }
   for stray in world.strays {
     if stray.dazed > 0 { cues.push(stars_round(stray)) }
   }
 
   for event in world.habitat.news {
     cue = cue_for(event, F32(world.habitat.time - event.time)) else continue
-    if 0 <= cue.phase < 1 and is_in_view(view, cue.at, 3) { cues.push(cue) }
+    if 0 <= cue.phase < 1 { cues.push(cue) }
   }
 
+  cues.retain(cue => is_in_view(view, cue.at, cue.span.length()))
   cues
 }
 
