@@ -23,3 +23,31 @@ test "the arrows still roam after a tool has been picked" {
   tab.press("left")
   expect tab.is_visible("Follow")
 }
+
+// The octopus's name is drawn at a fixed place on a paused reef.
+fn landmark(tab: BrowserTab) -> (F64, F64) {
+  wait(100ms)
+  box = tab.bounding_box(css(".tags .ink-octopus"))
+  (box.x, box.y)
+}
+
+test "each of the camera's keys moves it, whichever control has the focus" {
+  set_time_limit(16m)
+  tab = paused_reef()
+  tab.press("up")
+
+  // That's enough presses of Tab to go round all the controls.
+  for _ in 0..=tab.count(css("button, [tabindex]")) {
+    for key in ["left", "right", "up", "down", "+", "-"] {
+      before = landmark(tab)
+      tab.press(key)
+      expect landmark(tab) != before
+    }
+
+    tab.press("tab")
+  }
+
+  tab.focus("Pause")
+  tab.press("0")
+  expect tab.attribute("Whole reef", "aria-pressed") == "true"
+}
