@@ -19,8 +19,10 @@ pub fn move(motion: Motion) {
   @camera.follow(motion)
 }
 
+// extra/gestures would leave the keys to whichever button has the focus, but none has a use for them.
 pub fn press_key(event: KeyEvent) {
-  if gestures.key(event, F64(@camera.window.x), F64(@camera.window.y)) is some(motion) {
+  on_reef = KeyEvent { ..event, target_is_self: true }
+  if gestures.key(on_reef, F64(@camera.window.x), F64(@camera.window.y)) is some(motion) {
     move(motion)
   }
 }
