@@ -51,3 +51,17 @@ test "each of the camera's keys moves it, whichever control has the focus" {
   tab.press("0")
   expect tab.attribute("Whole reef", "aria-pressed") == "true"
 }
+
+test "shrimp can be hidden with only a keyboard" {
+  set_time_limit(16m)
+  tab = paused_reef()
+  before = hiding(tab)
+  tab.press("2")
+  tab.press("t")
+  expect hiding(tab) == before + 12
+}
+
+fn hiding(tab: BrowserTab) -> Int {
+  wait(300ms)
+  tab.texts(css(".fates dd"))[0].replace(",", "").to_int() else panic("it isn't a number")
+}
