@@ -1,5 +1,6 @@
 // The keyboard, the mouse's other buttons, and the window's size.
 import test_tabs { BrowserTab, css, wait }
+import ./page/tools { Tool }
 import ./viewer { open_reef }
 
 with test_tabs
@@ -64,4 +65,32 @@ test "shrimp can be hidden with only a keyboard" {
 fn hiding(tab: BrowserTab) -> Int {
   wait(300ms)
   tab.texts(css(".fates dd"))[0].replace(",", "").to_int() else panic("it isn't a number")
+}
+
+// Returns what the page says once a tool has been used, somewhere away from the first party.
+fn after_using(tool: Tool, with_pointer: Bool) -> Text {
+  tab = paused_reef()
+  for _ in 0..12 { tab.press("left") }
+  tab.press("{Int(tool) + 1}")
+  wait(300ms)
+  before = tab.screen()
+  if with_pointer {
+    tab.point_at(css("canvas"), 400, 300)
+    tab.pointer_down()
+    tab.pointer_up()
+  } else {
+    tab.press("t")
+  }
+
+  wait(300ms)
+  after = tab.screen()
+  tab.close()
+  expect after != before
+  after
+}
+
+test "with each tool, the keyboard does just what a tap in the middle of the window does" {
+  set_time_limit(16m)
+  tool = each(Tool.all)
+  expect after_using(tool, false) == after_using(tool, true)
 }
