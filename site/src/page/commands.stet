@@ -5,7 +5,7 @@ import ./lens
 import ./session
 import ./tools { Tool }
 
-pub type Action = pick(Tool) | pause | hurry | overview | next_party
+pub type Action = pick(Tool) | tap_middle | pause | hurry | overview | next_party
 
 pub live all: List<Command<Action>> = Tool.all.map(tool => Command {
   id: Action.pick(tool),
@@ -13,6 +13,7 @@ pub live all: List<Command<Action>> = Tool.all.map(tool => Command {
   keys: "{Int(tool) + 1}",
 })
   + [
+    Command { id: Action.tap_middle, label: "Tap the middle", keys: "t" },
     Command { id: Action.pause, label: "Pause", keys: "p" },
     Command { id: Action.hurry, label: "Faster", keys: "f" },
     Command { id: Action.overview, label: "Whole reef", keys: "w" },
@@ -29,6 +30,7 @@ pub fn press(event: KeyEvent) {
 fn run(chosen: Action) {
   match chosen {
     :pick(tool) => session.pick(tool)
+    :tap_middle => session.tap_middle()
     :pause => session.toggle_pace(:paused)
     :hurry => session.toggle_pace(:fast)
     :overview => lens.toggle_overview()

@@ -31,6 +31,7 @@ pub view Guide(on.close) {
       "When it turns dark, a fish that has taken more than it helped find is about to be punched."
     </p>
     <h3>"Keys"</h3>
+    <p>"The arrows roam, and + and − zoom."</p>
     <shortcuts.Sheet commands={commands.all}/>
     <footer>
       <button on.click={start_again(false)}>"Start again with no fish"</button>

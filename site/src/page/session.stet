@@ -53,6 +53,8 @@ pub fn tap(x: F64, y: F64) {
   order(:use(@tool, lens.camera.place_under(vec2(F32(x), F32(y)))))
 }
 
+pub fn tap_middle() { order(:use(@tool, lens.camera.center)) }
+
 fn carry_out(given: Order, edit world: World) {
   match given {
     :start_again(has_fish) => {
