@@ -94,3 +94,22 @@ test "with each tool, the keyboard does just what a tap in the middle of the win
   tool = each(Tool.all)
   expect after_using(tool, false) == after_using(tool, true)
 }
+
+test "a key that's held down acts once, unless it moves the camera" {
+  set_time_limit(16m)
+  tab = paused_reef()
+  before = hiding(tab)
+  tab.press("2")
+  for key in ["t", "w"] {
+    tab.key_down(key)
+    tab.key_repeat(key)
+    tab.key_up(key)
+  }
+
+  expect tab.attribute("Whole reef", "aria-pressed") == "true" and hiding(tab) == before + 12
+
+  tab.key_down("+")
+  zoomed = landmark(tab)
+  tab.key_repeat("+")
+  expect landmark(tab) != zoomed
+}
