@@ -22,9 +22,13 @@ pub live all: List<Command<Action>> = Tool.all.map(tool => Command {
 
 var listener = shortcuts.Listener()
 
-// The arrows, plus and minus aren't commands, and move the camera.
+// The arrows, plus and minus aren't commands, and move the camera. Only they repeat when held.
 pub fn press(event: KeyEvent) {
-  if @listener.press(event, @all) is some(chosen) { run(chosen) } else { lens.press_key(event) }
+  if @listener.press(event, @all) is some(chosen) {
+    if not event.repeat { run(chosen) }
+  } else {
+    lens.press_key(event)
+  }
 }
 
 fn run(chosen: Action) {
