@@ -113,3 +113,16 @@ test "a key that's held down acts once, unless it moves the camera" {
   tab.key_repeat("+")
   expect landmark(tab) != zoomed
 }
+
+// ## The mouse
+
+test "a right click doesn't use the tool, and a left click after it does" {
+  set_time_limit(16m)
+  tab = paused_reef()
+  before = hiding(tab)
+  tab.press("2")
+  tab.right_click(css("canvas"))
+  expect hiding(tab) == before
+  tab.click(css("canvas"))
+  expect hiding(tab) == before + 12
+}
