@@ -41,7 +41,7 @@ view Lagoon() {
     role="img"
     aria-label="A coral reef from above, where octopuses hunt shrimp with parties of fish."
     on.mount={session.show_on(element)}
-    on.pointerdown={@pointers.press(event)}
+    on.pointerdown={if event.button == 0 { @pointers.press(event) }}
     on.pointermove={if @pointers.move(event) is some(motion) { lens.move(motion) }}
     on.pointerup={if @pointers.lift(event) { session.tap(event.x, event.y) }}
     on.pointercancel={@pointers.cancel(event)}
