@@ -108,6 +108,8 @@ test "a key that's held down acts once, unless it moves the camera" {
 
   expect tab.attribute("Whole reef", "aria-pressed") == "true" and hiding(tab) == before + 12
 
+  // An arrow lets go of the party, so that the camera moves only for the key.
+  tab.press("left")
   tab.key_down("+")
   zoomed = landmark(tab)
   tab.key_repeat("+")
