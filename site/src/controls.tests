@@ -128,3 +128,22 @@ test "a right click doesn't use the tool, and a left click after it does" {
   tab.click(css("canvas"))
   expect hiding(tab) == before + 12
 }
+
+// ## The window
+
+test "the whole reef still fits when a phone is turned upright" {
+  set_time_limit(16m)
+  tab = paused_reef()
+  tab.resize(844, 390)
+  wait(200ms)
+  tab.press("w")
+  wait(3s)
+  tab.resize(390, 844)
+  tab.set_gpu_drawing(true)
+  wait(200ms)
+  expect tab.attribute("Whole reef", "aria-pressed") == "true"
+  for x in [F64(3), 387] {
+    sea = tab.color_at(css("canvas"), x, 422)
+    expect sea.r < 20 and sea.g < 70 and sea.b > sea.g + 20
+  }
+}
