@@ -25,6 +25,8 @@ pub fn Camera.widest_scale(self) -> F32 {
 // The scale at which a party has room to hunt.
 pub fn Camera.party_scale(self) -> F32 { (min(@window.x, @window.y) / 13.5).clamp(36, 90) }
 
+pub fn Camera.resize(edit self, window: Vec2) { @window = window }
+
 // Pans and zooms, so that what was under the gesture stays under it.
 pub fn Camera.follow(edit self, motion: Motion) {
   end = vec2(F32(motion.x), F32(motion.y))

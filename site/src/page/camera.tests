@@ -18,3 +18,21 @@ test "zooming all the way out shows the whole reef" {
   (top_left, bottom_right) = (camera.pixel_of(full_radius * -1), camera.pixel_of(full_radius))
   expect top_left.x >= 0 and top_left.y >= 0 and bottom_right.x <= 1280 and bottom_right.y <= 800
 }
+
+type Side = Int where 200 <= it <= 4000
+
+test "the whole reef goes on just fitting, however the window changes" (sizes: List<(Side, Side)>) {
+  var camera = Camera {}
+  camera.follow(Motion { x: 0, y: 0, scale: 0 })
+  for (width, height) in sizes {
+    camera.resize(vec2(F32(width), F32(height)))
+    filled = (camera.pixel_of(full_radius) - camera.pixel_of(full_radius * -1)) / camera.window
+    expect 0.9 < max(filled.x, filled.y) <= 1 and camera.center.length() < 0.01
+  }
+}
+
+test "a closer view keeps its scale when the window changes" (width: Side, height: Side) {
+  var camera = Camera { center: vec2(5, 5) }
+  camera.resize(vec2(F32(width), F32(height)))
+  expect camera.scale == Camera {}.scale and camera.center == vec2(5, 5)
+}

@@ -55,5 +55,5 @@ pub fn glide(party: Vec2, seconds: F32) {
 }
 
 pub fn fit(canvas: HTMLCanvasElement) {
-  @camera.window = vec2(F32(max(canvas.client_width, 1)), F32(max(canvas.client_height, 1)))
+  @camera.resize(vec2(F32(max(canvas.client_width, 1)), F32(max(canvas.client_height, 1))))
 }
