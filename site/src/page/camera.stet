@@ -25,7 +25,14 @@ pub fn Camera.widest_scale(self) -> F32 {
 // The scale at which a party has room to hunt.
 pub fn Camera.party_scale(self) -> F32 { (min(@window.x, @window.y) / 13.5).clamp(36, 90) }
 
-pub fn Camera.resize(edit self, window: Vec2) { @window = window }
+// A view of the whole reef stays one. A zoom out to it stops just short of the widest scale.
+pub fn Camera.resize(edit self, window: Vec2) {
+  if window == @window { return }
+  was_whole = @scale < @widest_scale() * 1.01
+  @window = window
+  @scale = if was_whole { @widest_scale() } else { max(@scale, @widest_scale()) }
+  @keep_reef_in_sight()
+}
 
 // Pans and zooms, so that what was under the gesture stays under it.
 pub fn Camera.follow(edit self, motion: Motion) {

@@ -55,5 +55,7 @@ pub fn glide(party: Vec2, seconds: F32) {
 }
 
 pub fn fit(canvas: HTMLCanvasElement) {
+  is_going_out = @wanted_scale == @camera.widest_scale()
   @camera.resize(vec2(F32(max(canvas.client_width, 1)), F32(max(canvas.client_height, 1))))
+  if is_going_out { @wanted_scale = @camera.widest_scale() }
 }
