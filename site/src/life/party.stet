@@ -67,6 +67,14 @@ pub fn Party.step(edit self, edit habitat: Habitat, seconds: F32) -> List<Stray>
     old @octopus.target() == crevice and @octopus.leader == old @octopus.leader
   }
 
+  // A pounce that lands flushes the crevice that it's on, and nothing else is ever flushed.
+  claim after Octopus.step(_, _, _, _) returned some(crevice) {
+    Party.flush(crevice: crevice) called
+  }
+
+  claim before Party.flush(_, _, crevice) { last Octopus.step returned some(crevice) }
+  claim before shrimp.flush_all(_, crevice) { last Octopus.step returned some(crevice) }
+
   // No fish is lost or doubled.
   claim every id: FishId {
     @count_of(id) + stray.count_of(result, id) == (old self).count_of(id)
@@ -77,7 +85,7 @@ pub fn Party.step(edit self, edit habitat: Habitat, seconds: F32) -> List<Stray>
   claim every stray in result { stray.shunned == @octopus.id }
   claim every stray in result {
     known = @octopus.memory.of(stray.fish.id)
-    known.taken > known.helped or stray.fish.patience <= 0 and stray.dazed == 0
+    if stray.dazed > 0 { known.taken > known.helped } else { stray.fish.patience <= 0 }
   }
 
   @luck *= 1 - seconds / 25
@@ -249,7 +257,7 @@ fn Party.lash_out(edit self, edit habitat: Habitat, seconds: F32) -> Stray? {
 
   claim if result is some(stray) {
     known = @octopus.memory.of(stray.fish.id)
-    known.taken > known.helped and stray.shunned == @octopus.id
+    known.taken > known.helped and stray.shunned == @octopus.id and stray.dazed > 0
   }
 
   fish = try @temper.step(@octopus, @companions, seconds)
@@ -265,7 +273,10 @@ fn Party.punch(edit self, fish: FishId) -> Stray? {
 
   claim (result is not none)
     == (known.taken > known.helped and (old @companions).any(one => one.id == fish))
-  claim if result is some(stray) { stray.fish.id == fish and stray.shunned == @octopus.id }
+  claim if result is some(stray) {
+    stray.fish.id == fish and stray.shunned == @octopus.id and stray.dazed > 0
+  }
+
   claim if result is none { identical(@companions, old @companions) }
   claim if result is not none { @companions.size == old @companions.size - 1 }
   claim every id: FishId {

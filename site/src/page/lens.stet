@@ -19,7 +19,8 @@ pub fn move(motion: Motion) {
   @camera.follow(motion)
 }
 
-// extra/gestures would leave the keys to whichever button has the focus, but none has a use for them.
+// extra/gestures would leave the keys to whichever button has the focus, but none has a use for
+// them.
 pub fn press_key(event: KeyEvent) {
   on_reef = KeyEvent { ..event, target_is_self: true }
   if gestures.key(on_reef, F64(@camera.window.x), F64(@camera.window.y)) is some(motion) {
