@@ -108,7 +108,8 @@ pub fn Runaway.try_to_hide(self, edit habitat: Habitat) -> Bool {
   claim has_no_new_deeds(old habitat.news, habitat.news)
 
   refuge = habitat.reef.crevices[@refuge]
-  if @body.distance_to(refuge) > 0.2 or not habitat.ledger.shelter(@id, @refuge) { return false }
+  if @body.distance_to(refuge) > 0.2 { return false }
+  if not habitat.ledger.shelter(@id, @refuge) { panic("it's fleeing, and to another crevice") }
   habitat.announce(:escaped(@id), @body.at, refuge)
   true
 }

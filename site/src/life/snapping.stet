@@ -29,8 +29,8 @@ pub fn try_to_eat(
   if not runaway.is_exposed() { return false }
   if host.busy_arms <= 0 and runaway.body.distance_to(host.body.at) < arms_reach {
     host.busy_arms = 0.4
-    if habitat.dice.chance(arms_grip)
-        and swallow(runaway, :octopus(host.id), host.body.at, host, edit habitat) {
+    if habitat.dice.chance(arms_grip) {
+      swallow(runaway, :octopus(host.id), host.body.at, host, edit habitat)
       return true
     }
   }
@@ -38,8 +38,8 @@ pub fn try_to_eat(
   for edit fish in companions {
     if fish.busy_jaws > 0 or runaway.body.distance_to(fish.mouth()) > jaws_reach { continue }
     fish.busy_jaws = 0.6
-    if habitat.dice.chance(fish.species.grip)
-        and swallow(runaway, :fish(fish.id), fish.mouth(), host, edit habitat) {
+    if habitat.dice.chance(fish.species.grip) {
+      swallow(runaway, :fish(fish.id), fish.mouth(), host, edit habitat)
       (fish.busy_jaws, fish.patience) = (1.6, full_patience)
       host.memory.note_meal(fish.id)
       return true
@@ -49,14 +49,7 @@ pub fn try_to_eat(
   false
 }
 
-fn swallow(
-  runaway: Runaway,
-  hunter: Hunter,
-  mouth: Vec2,
-  host: Octopus,
-  edit habitat: Habitat,
-) -> Bool {
-  if not habitat.ledger.eat(runaway.id, hunter) { return false }
+fn swallow(runaway: Runaway, hunter: Hunter, mouth: Vec2, host: Octopus, edit habitat: Habitat) {
+  if not habitat.ledger.eat(runaway.id, hunter) { panic("a shrimp that's swimming is fleeing") }
   habitat.announce(:eaten(runaway.id, hunter, host.id), runaway.body.at, mouth)
-  true
 }
