@@ -1,15 +1,20 @@
 // Checks of the rules, for a test to make after each step of a long run. They keep their own books
 // from the news, and never ask the rules' code what the answer should be.
-import ../rules/ledger { Hunter, OctopusId, ShrimpId }
+import ../rules/ledger { CreviceId, Hunter, OctopusId, ShrimpId }
 import ../rules/memory { Acquaintance, FishId }
 import ./fish { Fish }
 import ./habitat { Event }
+import ./octopus { Octopus }
 import ./world { World }
 
 // Takes one step, and returns what happened in it.
 pub fn step_for_news(edit world: World, seconds: F32) -> List<Event> {
   world.step(seconds)
   world.habitat.news.filter(event => event.time == world.habitat.time)
+}
+
+fn is_heeded(fish: Fish, host: Octopus) -> Bool {
+  host.activity is :traveling(goal) | :pouncing(goal) and fish.errand == :signaling(goal)
 }
 
 // ## Whom each octopus follows
@@ -166,10 +171,40 @@ fn Accounts.enter(edit self, event: Event, world: World) {
   }
 }
 
+// ## Who is spared while its signal is heeded
+
+// `signals` has the crevice that each fish was signaling after the last step. `spared` counts the
+// steps for which an angry octopus has left a heeded freeloader alone, within its reach.
+pub type Restraint { signals: Map<FishId, CreviceId> = Map(), pub readonly spared: Int = 0 }
+
+pub fn Restraint.new() -> Restraint { Restraint {} }
+
+pub fn Restraint.audit(edit self, world: World, news: [Event]) {
+  // A pounce that lands ends the signals at its crevice, so a blow may come in the same step.
+  for event in news {
+    :punched(id, fish) = event.what else continue
+    crevice = @signals.get(fish) else continue
+    expect world.parties[id].octopus.target() != crevice
+      or news.any(other => other.what is :pounced(by, _, _) and by == id)
+  }
+
+  @signals.clear()
+  for party in world.parties {
+    for fish in party.companions {
+      if fish.errand is :signaling(crevice) { @signals[fish.id] = crevice }
+      if not is_heeded(fish, party.octopus) { continue }
+      expect not (party.temper.swing is some(swing) and swing.fish == fish.id and swing.clock == 0)
+      known = party.octopus.memory.of(fish.id)
+      is_near = party.octopus.body.distance_to(fish.body.at) < 2
+      if known.taken > known.helped and is_near and party.temper.anger > 12 { @spared += 1 }
+    }
+  }
+}
+
 // ## What wears out each fish's patience
 
 // A companion as it was after the last step. `unheeded` is how long it had signaled without a break
-// while its octopus followed another fish, or none.
+// while its octopus was busy with another crevice, or none.
 data Mood { patience: F32, is_unheeded: Bool, unheeded: F32 }
 
 // The claims let any fish leave once its patience is gone. So without this, an octopus could be rid
@@ -188,7 +223,7 @@ pub fn Patience.audit(edit self, world: World, news: [Event], seconds: F32) {
   for party in world.parties {
     for fish in party.companions {
       so_far = @follow(fish, fed, seconds)
-      is_unheeded = fish.errand is :signaling(_) and party.octopus.leader?.fish != fish.id
+      is_unheeded = fish.errand is :signaling(_) and not is_heeded(fish, party.octopus)
       unheeded: F32 = if is_unheeded { so_far } else { 0 }
       expect unheeded < 7.01
       moods[fish.id] = Mood { patience: fish.patience, is_unheeded, unheeded }

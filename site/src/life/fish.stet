@@ -52,6 +52,11 @@ pub fn Fish.signal(self) -> CreviceId? {
   if @errand is :signaling(crevice) { crevice } else { none }
 }
 
+// Whether the octopus is heading for its crevice or pouncing on it, whichever fish it's following.
+pub fn Fish.is_heeded_by(self, host: Octopus) -> Bool {
+  @errand is :signaling(crevice) and host.target() == crevice
+}
+
 pub fn Fish.mouth(self) -> Vec2 { @body.at + @body.facing * (@species.length * 0.45) }
 
 pub fn Fish.swim(edit self, goal: Vec2, speed: F32, interest: Vec2, seconds: F32) {
@@ -145,7 +150,7 @@ fn Fish.scout(
       @begin(if is_promising { :signaling(crevice) } else { :idle })
     }
     :signaling(_) => {
-      @ignored = if host.leader?.fish == @id { 0 } else { @ignored + seconds }
+      @ignored = if @is_heeded_by(host) { 0 } else { @ignored + seconds }
       if @ignored > signaling_seconds {
         @patience -= cost_of_being_ignored
         @begin(:idle)

@@ -1,6 +1,6 @@
 // Long runs that have a viewer in them, with every audit made after every step.
 import shading { Vec2, vec2 }
-import ./audits { Accounts, Fates, Following, Patience, Roll, step_for_news }
+import ./audits { Accounts, Fates, Following, Patience, Restraint, Roll, step_for_news }
 import ./dice { Dice }
 import ./reef { Reef, full_radius }
 import ./species { Species }
@@ -19,6 +19,7 @@ data Run {
   accounts: Accounts = Accounts(),
   fates: Fates = Fates(),
   patience: Patience = Patience(),
+  restraint: Restraint = Restraint(),
   roll: Roll = Roll(),
   largest_party: Int = 0,
   largest_flush: Int = 0,
@@ -36,6 +37,7 @@ fn Run.play(edit self, seconds: F64, step: F32) {
     @accounts.audit(@world, news)
     @fates.audit(@world, news)
     @patience.audit(@world, news, step)
+    @restraint.audit(@world, news)
     @roll.audit(@world)
     for event in news {
       :pounced(host, _, flushed) = event.what else continue
@@ -84,7 +86,7 @@ test "the rules hold on a small reef that a viewer keeps adding fish and shrimp 
   run.finish()
   expect run.largest_party > 40 and run.largest_flush > 30
   expect run.accounts.punches > 500 and run.accounts.blocks > 500 and run.following.ties > 500
-  expect run.patience.snubs > 500
+  expect run.patience.snubs > 500 and run.restraint.spared > 100
 }
 
 test "the rules hold on the whole reef, as a viewer fills it with fish and once it's full" {

@@ -103,8 +103,10 @@ pub fn Party.step(edit self, edit habitat: Habitat, seconds: F32) -> List<Stray>
   @chase(edit habitat, seconds)
   prove @has_same_fish(old self)
   var leavers = @let_go()
-  if @lash_out(edit habitat, seconds) is some(stray) { leavers.push(stray) }
+
+  // It chooses a signal first, so that it never swings at a fish and follows it in the same step.
   @heed_signals()
+  if @lash_out(edit habitat, seconds) is some(stray) { leavers.push(stray) }
   @post_guards(habitat)
   leavers
 }
@@ -267,12 +269,14 @@ fn Party.lash_out(edit self, edit habitat: Habitat, seconds: F32) -> Stray? {
   stray
 }
 
-// The memory is asked again as the blow lands, since the fish may have paid its way by then.
+// The fish is judged again as the blow lands, since by then it may have paid its way, or the
+// octopus may be heeding its signal.
 fn Party.punch(edit self, fish: FishId) -> Stray? {
   spec known = old @octopus.memory.of(fish)
+  spec target = (old @companions).first_where(one => one.id == fish)
 
   claim (result is not none)
-    == (known.taken > known.helped and (old @companions).any(one => one.id == fish))
+    == (known.taken > known.helped and target is some(one) and not one.is_heeded_by(old @octopus))
   claim if result is some(stray) {
     stray.fish.id == fish and stray.shunned == @octopus.id and stray.dazed > 0
   }
@@ -284,6 +288,7 @@ fn Party.punch(edit self, fish: FishId) -> Stray? {
   }
 
   index = try @companions.find_where(one => one.id == fish)
+  if @companions[index].is_heeded_by(@octopus) { return none }
   punch = try @octopus.memory.drive_off(fish)
   Stray.punched(@companions.remove(index), punch, @octopus)
 }

@@ -6,8 +6,13 @@ import ./body { Body }
 import ./fish { Errand }
 import ./reef { Reef }
 import ./species { Species }
+import ./temper { Swing }
 
 const tick: F32 = 0.05
+
+// The page gives these names to these two fish.
+const mora = 126
+const zish = 40
 
 // The habitat takes no steps, so no shrimp drift in, and all the news is kept.
 data Scene { party: Party, habitat: Habitat, leavers: List<Stray> = [] }
@@ -28,6 +33,13 @@ fn Scene.empty_crevice(self, meters: F32) -> CreviceId {
     crevice => @habitat.ledger.hidden[crevice] == 0
       and @party.octopus.body.distance_to(reef.crevices[crevice]) >= meters
   ) else panic("the reef has such a crevice")
+}
+
+// Hides this many shrimp in the nearest empty crevice that's at least this far from the octopus.
+fn Scene.stock_crevice(edit self, meters: F32, shrimp_count: Int) -> CreviceId {
+  crevice = @empty_crevice(meters)
+  for _ in 0..shrimp_count { @habitat.ledger.settle(crevice) }
+  crevice
 }
 
 fn Scene.add_fish(edit self, id: FishId, species: Species, at: Vec2, errand: Errand) {
@@ -148,6 +160,109 @@ test "groupers take one exit each of the crevice that's signaled, and a fifth ha
   expect scene.party.companions.map(fish => fish.errand) == posts + [:idle, :signaling(crevice)]
 }
 
+// ## Waiting to see whether a fish was right
+
+// Zish has taken one shrimp. It's within reach of the octopus, which has run out of patience.
+fn with_zish_owing(errand: Errand) -> Scene {
+  var scene = Scene()
+  scene.add_fish(zish, :goatfish, vec2(1, 1), errand)
+  scene.party.octopus.memory.note_meal(zish)
+  scene.party.temper.anger = 20
+  scene
+}
+
+// Every fish is put back beside the octopus before each step, so none is saved by its distance.
+fn Scene.run_in_reach(edit self, steps: Int) {
+  for _ in 0..steps {
+    for index, edit fish in @party.companions {
+      fish.body.at = @party.octopus.body.at + vec2(F32(index) * 0.8 - 0.8, 1.2)
+    }
+
+    @step()
+  }
+}
+
+fn Scene.punched(self) -> List<FishId> {
+  @leavers.filter(stray => stray.dazed > 0).map(stray => stray.fish.id)
+}
+
+test "a swing misses a fish that signals and is followed before the blow would land" {
+  var scene = with_zish_owing(:idle)
+  crevice = scene.stock_crevice(3, 3)
+  scene.step()
+  expect scene.party.temper.swing?.fish == zish
+
+  // The blow is due on the eleventh step, so the last of these signals comes just in time.
+  steps = each(0, 5, 10)
+  scene.run_in_reach(steps)
+  scene.party.companions[0].begin(:signaling(crevice))
+  scene.run_in_reach(12 - steps)
+  expect scene.party.octopus.leader?.fish == zish
+
+  scene.run_until(now => now.has_landed())
+  expect scene.party.punches == 0 and scene.memory_of(zish).punches == 0
+  expect scene.memory_of(zish).helped == 3
+  expect scene.party.companions.map(fish => fish.id) == [zish]
+}
+
+test "a swing lands if the octopus has turned to another crevice by the time that it's due" {
+  var scene = with_zish_owing(:idle)
+  scene.step()
+  scene.party.companions[0].begin(:signaling(scene.empty_crevice(9)))
+  scene.run_in_reach(10)
+  expect scene.party.octopus.leader?.fish == zish
+
+  scene.party.octopus.memory.note_signal(mora, 1)
+  scene.signal_at(mora, scene.empty_crevice(15))
+  scene.run_in_reach(1)
+  expect scene.punched() == [zish]
+}
+
+test "a freeloader that's leading is spared, though another isn't, until the octopus turns away" {
+  var scene = with_zish_owing(:signaling(Scene().empty_crevice(22)))
+  scene.add_fish(1, :sergeant, vec2(0, 1.5), :idle)
+  scene.party.octopus.memory.note_meal(1)
+  scene.run_in_reach(40)
+  expect scene.punched() == [1]
+
+  scene.party.temper.anger = 20
+  scene.run_in_reach(40)
+  expect scene.party.octopus.leader?.fish == zish
+  expect scene.party.temper.swing is none and scene.punched() == [1]
+
+  scene.party.octopus.memory.note_signal(mora, 1)
+  scene.signal_at(mora, scene.empty_crevice(5))
+  scene.run_in_reach(15)
+  expect scene.party.octopus.leader?.fish == mora and scene.punched() == [1, zish]
+}
+
+test "a freeloader is spared while the octopus follows another fish to the same crevice" {
+  crevice = Scene().empty_crevice(22)
+  var scene = with_zish_owing(:signaling(crevice))
+  scene.party.octopus.memory.note_signal(mora, 1)
+  scene.signal_at(mora, crevice)
+  if each(false, true) {
+    scene.party.temper = Temper { swing: Swing { fish: zish, aim: vec2(1, 1) } }
+  }
+
+  scene.run_in_reach(60)
+  expect scene.party.octopus.leader?.fish == mora
+  expect scene.party.temper.swing is none and scene.punched() == []
+}
+
+test "once the pounce has landed, a freeloader is punched unless it has paid what it owed" {
+  (shrimp_count, is_punched) = each((0, true), (1, false))
+  var scene = with_zish_owing(:idle)
+  scene.party.companions[0].begin(:signaling(scene.stock_crevice(3, shrimp_count)))
+  while not scene.has_landed() {
+    scene.run_in_reach(1)
+    expect scene.party.temper.swing is none
+  }
+
+  scene.run_in_reach(60)
+  expect (scene.punched() == [zish]) == is_punched
+}
+
 // ## Leaving
 
 test "a freeloader is punched out, and shuns that octopus" {
@@ -188,6 +303,19 @@ test "a fish that goes 50 seconds without a meal leaves, and shuns that octopus"
   scene.run_for(2)
   expect scene.leavers.map(stray => (stray.fish.id, stray.shunned == 4, stray.dazed > 0))
     == [(1, true, false)]
+}
+
+test "a freeloader that leaves of its own accord gets away, but still owes if it comes back" {
+  var scene = with_zish_owing(:idle)
+  scene.habitat.ledger = Ledger(scene.habitat.reef.crevices.size)
+  scene.party.companions[0].patience = 0
+  scene.run_for(5)
+  expect scene.leavers.size == 1 and scene.party.punches == 0
+
+  scene.party.welcome(scene.leavers[0].fish)
+  scene.party.temper.anger = 20
+  scene.run_in_reach(100)
+  expect scene.punched() == [zish]
 }
 
 test "a meal gives a fish all its patience back, and so does a new party" {
@@ -237,6 +365,16 @@ test "the time for which a scout was followed doesn't count as being ignored" {
 
   scene.run_for(2)
   expect (scene.party.companions[0].patience - 19).abs() < 0.2
+}
+
+test "a scout isn't ignored while the octopus follows another fish to the same crevice" {
+  var scene = Scene()
+  crevice = scene.empty_crevice(17)
+  for id in [1, 2] { scene.signal_at(id, crevice) }
+  scene.run_for(9)
+  other = scene.party.companions[1]
+  expect scene.party.octopus.leader?.fish == 1
+  expect other.signal() == crevice and (other.patience - 41).abs() < 0.01
 }
 
 test "an ignored scout leaves sooner than one that's followed" {

@@ -35,6 +35,7 @@ pub fn Temper.step(edit self, host: Octopus, companions: [Fish], seconds: F32) -
   @follow_through(host, companions, seconds)
 }
 
+// It waits to see whether a fish was right, though its anger builds meanwhile.
 fn Temper.simmer(edit self, host: Octopus, companions: [Fish], seconds: F32) {
   var is_provoked = false
   for fish in companions {
@@ -42,7 +43,7 @@ fn Temper.simmer(edit self, host: Octopus, companions: [Fish], seconds: F32) {
     is_provoked = true
     @anger += seconds
     is_tempting = host.body.distance_to(fish.body.at) < tempting_distance and host.spread() == 0
-    if @anger > forbearance and is_tempting {
+    if @anger > forbearance and is_tempting and not fish.is_heeded_by(host) {
       (@anger, @swing) = (0, Swing { fish: fish.id, aim: fish.body.at })
       return
     }
