@@ -4,7 +4,8 @@ import ../rules/ledger { CreviceId, Hunter, OctopusId, ShrimpId }
 import ../rules/memory { Acquaintance, FishId }
 import ./fish { Fish }
 import ./habitat { Event }
-import ./octopus { Octopus }
+import ./octopus { Octopus, landing_seconds }
+import ./party { Party }
 import ./world { World }
 
 // Takes one step, and returns what happened in it.
@@ -111,9 +112,14 @@ fn Account.agrees_with(self, known: Acquaintance) -> Bool {
     and known.punches == @punches
 }
 
-// It has to hear all the news since the reef began.
+// It has to hear all the news since the reef began. For each pounce that's going on, `signalers`
+// has the companions that were seen signaling there as it began. A late signal is one that has
+// started since, and is counted for each step.
 pub type Accounts {
   kept: Map<(OctopusId, FishId), Account> = Map(),
+  signalers: Map<OctopusId, List<FishId>> = Map(),
+  pub readonly shared_finds: Int = 0,
+  pub readonly late_signals: Int = 0,
   pub readonly blocks: Int = 0,
   pub readonly punches: Int = 0,
 }
@@ -123,10 +129,28 @@ pub fn Accounts.new() -> Accounts { Accounts {} }
 pub fn Accounts.audit(edit self, world: World, news: [Event]) {
   for event in news { @enter(event, world) }
   for host, party in world.parties {
+    @watch_pounce(party)
     for fish in party.companions { @expect_remembered(world, host, fish.id) }
   }
 
   expect @punches == world.parties.sum(party => party.punches)
+}
+
+fn Accounts.watch_pounce(edit self, party: Party) {
+  host = party.octopus
+  if host.activity is not :pouncing(_) {
+    _ = @signalers.swap_remove(host.id)
+    return
+  }
+
+  now = party.companions.filter_map(fish => if is_heeded(fish, host) {
+    some(fish.id)
+  } else {
+    none
+  })
+
+  in_time = copy @signalers.get_or_insert(host.id, now)
+  if host.clock < landing_seconds { @late_signals += now.count(fish => not in_time.has(fish)) }
 }
 
 // This takes in the fish that have left a party or were never in it, so it's too slow for each
@@ -146,9 +170,18 @@ fn Accounts.expect_remembered(self, world: World, host: OctopusId, fish: FishId)
 
 fn Accounts.enter(edit self, event: Event, world: World) {
   match event.what {
-    :pounced(host, some(leader), flushed) => {
+    :pounced(host, followed, flushed, finders) => {
+      signalers = @signalers.get(host) else panic("the pounce was seen to begin")
+      expect finders.keys().sorted() == signalers.sorted()
+      for fish in signalers {
+        @kept.get_or_insert((host, fish), Account {}).helped += flushed
+      }
+
+      if flushed > 0 and signalers.size > 1 { @shared_finds += 1 }
+
+      leader = followed else return
+      expect signalers.has(leader)
       edit account = @kept.get_or_insert((host, leader), Account {})
-      account.helped += flushed
       account.record += if flushed > 0 {
         (100 - account.record).ceil_div(3)
       } else {
@@ -185,7 +218,7 @@ pub fn Restraint.audit(edit self, world: World, news: [Event]) {
     :punched(id, fish) = event.what else continue
     crevice = @signals.get(fish) else continue
     expect world.parties[id].octopus.target() != crevice
-      or news.any(other => other.what is :pounced(by, _, _) and by == id)
+      or news.any(other => other.what is :pounced(by, _, _, _) and by == id)
   }
 
   @signals.clear()

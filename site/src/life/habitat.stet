@@ -8,7 +8,7 @@ import ./reef { Reef }
 
 pub type Happening =
   | stocked(crevice: CreviceId)
-  | pounced(octopus: OctopusId, leader: FishId?, flushed: Size)
+  | pounced(octopus: OctopusId, leader: FishId?, flushed: Size, finders: Set<FishId>)
   | blocked(octopus: OctopusId, blocker: FishId)
   | eaten(shrimp: ShrimpId, hunter: Hunter, flusher: OctopusId)
   | escaped(shrimp: ShrimpId)

@@ -40,7 +40,7 @@ fn Run.play(edit self, seconds: F64, step: F32) {
     @restraint.audit(@world, news)
     @roll.audit(@world)
     for event in news {
-      :pounced(host, _, flushed) = event.what else continue
+      :pounced(host, _, flushed, _) = event.what else continue
       @pounced[host] = event.time
       @largest_flush = max(@largest_flush, flushed)
     }
@@ -86,7 +86,8 @@ test "the rules hold on a small reef that a viewer keeps adding fish and shrimp 
   run.finish()
   expect run.largest_party > 40 and run.largest_flush > 30
   expect run.accounts.punches > 500 and run.accounts.blocks > 500 and run.following.ties > 500
-  expect run.patience.snubs > 500 and run.restraint.spared > 100
+  expect run.patience.snubs > 500
+  expect run.accounts.shared_finds > 50 and run.accounts.late_signals > 50
 }
 
 test "the rules hold on the whole reef, as a viewer fills it with fish and once it's full" {
@@ -97,6 +98,7 @@ test "the rules hold on the whole reef, as a viewer fills it with fish and once 
   run.meddle(90, 4, 2)
   run.finish()
   expect run.accounts.punches > 500 and run.following.real_choices > 500
+  expect run.restraint.spared > 100
 }
 
 // Lets 1,998 fish go in one place, on a pile of shrimp.

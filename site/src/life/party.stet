@@ -13,10 +13,12 @@ import ./temper { Temper }
 import ./track { Guide, Track }
 
 // `luck` is the number of shrimp that it has flushed lately, which draws other fish to it.
+// `finders` are the companions that were signaling the crevice as its latest pounce began.
 pub data Party {
   octopus: Octopus,
   companions: List<Fish> = [],
   runaways: List<Runaway> = [],
+  finders: Set<FishId> = Set(),
   luck: F32 = 0,
   punches: Size = 0,
   temper: Temper = Temper {},
@@ -94,8 +96,11 @@ pub fn Party.step(edit self, edit habitat: Habitat, seconds: F32) -> List<Stray>
 
   // An octopus that has company waits longer for a signal before it goes off by itself.
   patience: F32 = if @companions.is_empty() { 1.5 } else { 3.5 }
+  was_pouncing = @octopus.activity is :pouncing(_)
   if @octopus.step(edit habitat, patience, seconds) is some(crevice) {
     @flush(edit habitat, crevice)
+  } else if not was_pouncing and @octopus.activity is :pouncing(crevice) {
+    @finders = @signalers_at(crevice)
   }
 
   @track.extend(@octopus.body.at, habitat.time, @octopus.leader)
@@ -204,31 +209,44 @@ fn Party.block_exits(edit self, edit habitat: Habitat) {
   }
 }
 
+fn Party.signalers_at(self, crevice: CreviceId) -> Set<FishId> {
+  Set.of(@companions.filter(fish => fish.signal() == crevice).map(fish => fish.id))
+}
+
 fn Party.flush(edit self, edit habitat: Habitat, crevice: CreviceId) {
   spec found = old habitat.ledger.hidden[crevice]
 
   claim @has_kept_books(old self, old habitat, habitat) and @has_same_fish(old self)
 
-  // Only the fish that was followed gets the credit or the blame, whoever else signaled here.
+  // Each finder has helped find all the shrimp, once, and no other fish has helped.
+  claim every fish: FishId {
+    (before, after) = ((old @octopus.memory).of(fish), @octopus.memory.of(fish))
+    after.helped == before.helped + (if (old @finders).has(fish) { found } else { 0 })
+      and after.taken == before.taken
+      and after.punches == before.punches
+  }
+
+  // Only the record of the fish that was followed moves, whoever else signaled here.
   claim every fish: FishId {
     (before, after) = ((old @octopus.memory).of(fish), @octopus.memory.of(fish))
     if @octopus.leader?.fish != fish {
-      after == before
+      after.record == before.record
     } else if found > 0 {
-      after.helped == before.helped + found and after.record >= min(before.record + 1, 100)
+      after.record >= min(before.record + 1, 100)
     } else {
-      after.helped == before.helped and after.record <= max(before.record - 1, 0)
+      after.record <= max(before.record - 1, 0)
     }
   }
 
   flushed = shrimp.flush_all(edit habitat, crevice)
   if @octopus.leader is some(leader) { @octopus.memory.note_signal(leader.fish, flushed.size) }
+  for finder in @finders { @octopus.memory.note_find(finder, flushed.size) }
   for edit fish in @companions {
     if fish.signal() == crevice { fish.begin(:idle) }
   }
 
   at = habitat.reef.crevices[crevice]
-  habitat.announce(:pounced(@octopus.id, @octopus.leader?.fish, flushed.size), at, at)
+  habitat.announce(:pounced(@octopus.id, @octopus.leader?.fish, flushed.size, @finders), at, at)
   @luck += F32(flushed.size)
   @runaways.append(flushed)
 }

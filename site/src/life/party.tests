@@ -66,7 +66,9 @@ fn Scene.run_until(edit self, is_done: fn(Scene) -> Bool) {
   panic("it didn't happen in a minute")
 }
 
-fn Scene.has_landed(self) -> Bool { @habitat.news.any(event => event.what is :pounced(_, _, _)) }
+fn Scene.has_landed(self) -> Bool {
+  @habitat.news.any(event => event.what is :pounced(_, _, _, _))
+}
 
 fn Scene.memory_of(self, fish: FishId) -> Acquaintance { @party.octopus.memory.of(fish) }
 
@@ -89,21 +91,99 @@ test "a shrimp that's turned back counts once, for the grouper that turned it" {
   expect (scene.memory_of(1).helped, scene.memory_of(2).helped) == (1, 0)
 }
 
-test "of two fish that signal one crevice, only the one that's followed gets the credit or the blame" {
-  (shrimp_count, record) = each((3, 78), (0, 44))
+// The octopus has a record of 67 for Mora, which signals a crevice that has this many shrimp.
+fn with_mora_signaling(meters: F32, shrimp_count: Int) -> Scene {
   var scene = Scene()
-  crevice = scene.empty_crevice(3)
-  for _ in 0..shrimp_count { scene.habitat.ledger.settle(crevice) }
-  scene.party.octopus.memory.note_signal(2, 1)
-  for id in [1, 2] { scene.signal_at(id, crevice) }
+  crevice = scene.stock_crevice(meters, shrimp_count)
+  scene.party.octopus.memory.note_signal(mora, 1)
+  expect scene.memory_of(mora) == Acquaintance { record: 67 }
+  scene.signal_at(mora, crevice)
+  scene
+}
+
+fn Scene.moras_crevice(self) -> CreviceId {
+  @party.companions[0].signal() else panic("it's signaling")
+}
+
+test "every fish that signals a crevice has helped, but only the followed one's record moves" {
+  (shrimp_count, record) = each((3, 78), (0, 44))
+  var scene = with_mora_signaling(3, shrimp_count)
+  crevice = scene.moras_crevice()
+  others: List<FishId> = if each(false, true) { [zish] } else { [zish, 1] }
+  for id in others { scene.signal_at(id, crevice) }
+  if each(false, true) { scene.party.companions.reverse() }
 
   scene.run_until(now => now.has_landed())
-  expect scene.memory_of(2) == Acquaintance { record, helped: 1 + shrimp_count }
-  expect scene.memory_of(1) == Acquaintance {}
+  expect scene.memory_of(mora) == Acquaintance { record, helped: shrimp_count }
+  expect others.all(id => scene.memory_of(id) == Acquaintance { record: 50, helped: shrimp_count })
+  expect scene.habitat.ledger.flushed == shrimp_count and scene.party.luck == F32(shrimp_count)
+  expect scene.party.track.prints.all(print => print.guide is none or print.guide?.fish == mora)
 
-  // Both signals are over, and the other fish doesn't feel ignored.
+  // All the signals are over, and no fish feels ignored.
   expect scene.party.companions.all(fish => fish.errand is :idle)
   expect scene.party.companions[0].patience == scene.party.companions[1].patience
+
+  // The rest of the pounce earns nothing more.
+  scene.run_until(now => now.party.octopus.activity is not :pouncing(_))
+  expect [mora, zish].all(id => scene.memory_of(id).helped == shrimp_count)
+}
+
+test "a second signal earns its credit up to the step on which the pounce begins, and not after" {
+  var scene = with_mora_signaling(3, 3), rehearsal = copy scene, steps = 0
+  crevice = scene.moras_crevice()
+  while rehearsal.party.octopus.activity is not :pouncing(_) {
+    rehearsal.step()
+    steps += 1
+  }
+
+  (delay, helped) = each((-1, 3), (0, 0), (10, 0))
+  for _ in 0..steps + delay { scene.step() }
+  expect not scene.has_landed()
+  scene.signal_at(zish, crevice)
+  scene.run_until(now => now.has_landed())
+  expect (scene.memory_of(mora).helped, scene.memory_of(zish).helped) == (3, helped)
+}
+
+test "a scout that isn't followed waits out a long swim to its crevice, and has helped" {
+  var scene = with_mora_signaling(17, 3), seconds: F32 = 0
+  crevice = scene.moras_crevice()
+  scene.signal_at(zish, crevice)
+  while not scene.has_landed() {
+    expect scene.party.companions[1].signal() == crevice
+    scene.step()
+    seconds += tick
+  }
+
+  expect seconds > 10 and (scene.party.companions[1].patience - (50 - seconds)).abs() < 0.01
+  expect scene.memory_of(zish) == Acquaintance { helped: 3 }
+}
+
+test "a signal at another crevice earns nothing, and nor does one from another party" {
+  var scene = with_mora_signaling(3, 3), rival = Scene()
+  crevice = scene.moras_crevice()
+  scene.signal_at(1, scene.empty_crevice(6))
+  rival.party.octopus.id = 5
+  rival.party.octopus.body.at = vec2(-25, 0)
+  rival.signal_at(zish, crevice)
+  while not scene.has_landed() {
+    _ = rival.party.step(edit scene.habitat, tick)
+    scene.step()
+  }
+
+  expect scene.memory_of(mora).helped == 3 and rival.party.companions[0].signal() == crevice
+  expect [scene.memory_of(1), scene.memory_of(zish), rival.memory_of(zish)].all(
+    known => known == Acquaintance {}
+  )
+}
+
+test "a signal that comes just as an octopus pounces by itself has helped, but moves no record" {
+  var scene = Scene()
+  crevice = scene.stock_crevice(3, 3)
+  scene.party.octopus.body.at = scene.habitat.reef.crevices[crevice]
+  scene.party.octopus.begin(:traveling(crevice))
+  scene.signal_at(zish, crevice)
+  scene.run_until(now => now.has_landed())
+  expect scene.party.octopus.leader is none and scene.memory_of(zish) == Acquaintance { helped: 3 }
 }
 
 test "a signal that comes once a pounce has begun gets no credit" {

@@ -10,8 +10,8 @@ type Deed = led | helped | took | was_punched
 // How many times one happening counts as this deed.
 spec fn weight(what: Happening, host: OctopusId, fish: FishId, deed: Deed) -> Int {
   match (what, deed) {
-    (:pounced(by, some(who), _), :led) if by == host and who == fish => 1
-    (:pounced(by, some(who), flushed), :helped) if by == host and who == fish => flushed
+    (:pounced(by, some(who), _, _), :led) if by == host and who == fish => 1
+    (:pounced(by, _, flushed, finders), :helped) if by == host and finders.has(fish) => flushed
     (:blocked(by, who), :helped) if by == host and who == fish => 1
     (:eaten(_, :fish(who), by), :took) if by == host and who == fish => 1
     (:punched(by, who), :was_punched) if by == host and who == fish => 1

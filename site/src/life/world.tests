@@ -53,7 +53,7 @@ test "most pounces that follow a signal find shrimp, and most blind ones don't" 
   var world = World.stocked(Reef(full_radius), 1), led = List<Bool>(), blind = List<Bool>()
   for _ in 0..1800 {
     for event in step_for_news(edit world, tick) {
-      :pounced(_, leader, flushed) = event.what else continue
+      :pounced(_, leader, flushed, _) = event.what else continue
       if leader is none { blind.push(flushed > 0) } else { led.push(flushed > 0) }
     }
   }
@@ -91,7 +91,7 @@ test "a fish that passes over the nearest octopus mostly does so for one that ha
   run_for(edit world, 300)
   for _ in 0..9000 {
     for event in step_for_news(edit world, tick) {
-      :pounced(host, _, count) = event.what else continue
+      :pounced(host, _, count, _) = event.what else continue
       flushes.push(Flush { host, count, time: event.time })
     }
 
@@ -215,7 +215,7 @@ test "shrimp that the viewer hides go to the nearest crevices, and are soon foun
   for _ in 0..900 {
     for event in step_for_news(edit world, tick) {
       is_there = nearest.any(crevice => world.habitat.reef.crevices[crevice] == event.to)
-      if is_there and event.what is :pounced(_, some(_), flushed) and flushed >= 4 {
+      if is_there and event.what is :pounced(_, some(_), flushed, _) and flushed >= 4 {
         is_found = true
       }
     }

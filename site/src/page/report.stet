@@ -85,7 +85,7 @@ fn shares_of(track: Track) -> List<Share> {
 // A line for the diary of the party that's being watched, if this is worth one.
 pub fn diary_line(what: Happening, party: Party) -> Text? {
   match what {
-    :pounced(host, leader, flushed) if host == party.octopus.id => {
+    :pounced(host, leader, flushed, _) if host == party.octopus.id => {
       outcome = if flushed == 0 { "nothing there" } else { "{flushed} shrimp flushed" }
       fish = leader else return "Tried a crevice alone: {outcome}."
       "{names.of_fish(fish)} was {if flushed == 0 { "wrong" } else { "right" }}: {outcome}."

@@ -10,6 +10,7 @@ fn party() -> Party {
   made.companions.push(Fish { id: 0, species: :goatfish, body, errand: :signaling(5) })
   made.companions.push(Fish { id: 1, species: :sergeant, body })
   made.octopus.memory.note_signal(0, 3)
+  made.octopus.memory.note_find(0, 3)
   for fish in [0, 1, 1] { made.octopus.memory.note_meal(fish) }
   for step in 0..6 {
     made.track.extend(vec2(F32(step), 0), 0, if step < 2 { none } else { some(leader) })
@@ -30,10 +31,11 @@ test "a report says who is leading, and what the octopus remembers" {
 }
 
 test "the diary has this party's pounces and punches, and no other's" {
-  expect diary_line(:pounced(0, 0, 3), party()) == "Bibo was right: 3 shrimp flushed."
-  expect diary_line(:pounced(0, 0, 0), party()) == "Bibo was wrong: nothing there."
-  expect diary_line(:pounced(0, none, 1), party()) == "Tried a crevice alone: 1 shrimp flushed."
+  expect diary_line(:pounced(0, 0, 3, Set.of([0])), party()) == "Bibo was right: 3 shrimp flushed."
+  expect diary_line(:pounced(0, 0, 0, Set.of([0])), party()) == "Bibo was wrong: nothing there."
+  expect diary_line(:pounced(0, none, 1, Set()), party())
+    == "Tried a crevice alone: 1 shrimp flushed."
   expect diary_line(:punched(0, 1), party()) == "Punched Koki, who took 2 and helped find 0."
   expect diary_line(:punched(9, 1), party()) is none
-    and diary_line(:pounced(9, 0, 3), party()) is none
+    and diary_line(:pounced(9, 0, 3, Set.of([0])), party()) is none
 }

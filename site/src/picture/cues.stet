@@ -64,7 +64,7 @@ fn stars_round(stray: Stray) -> Cue {
 
 fn cue_for(event: Event, age: F32) -> Cue? {
   match event.what {
-    :pounced(_, _, _) => Cue {
+    :pounced(_, _, _, _) => Cue {
       kind: :splash,
       at: event.to,
       span: vec2(2.6, 0),

@@ -38,19 +38,29 @@ spec fn differs_only_in(before: Memory, after: Memory, fish: FishId) -> Bool {
 // ## Learning
 
 // The octopus followed this fish's signal, and flushed this many shrimp. The record moves a third
-// of the way to its top or its bottom.
+// of the way to its top or its bottom. The credit for the shrimp comes from `note_find`.
 pub fn Memory.note_signal(edit self, fish: FishId, flushed: Size) {
   spec before = old @of(fish)
 
-  claim @of(fish).helped == before.helped + flushed
-  claim @of(fish).taken == before.taken and @of(fish).punches == before.punches
+  claim @of(fish) == Acquaintance { ..before, record: @of(fish).record }
   claim if flushed > 0 { @of(fish).record >= min(before.record + 1, 100) }
   claim if flushed == 0 { @of(fish).record <= max(before.record - 1, 0) }
   claim differs_only_in(old self, self, fish)
 
   known = @of(fish)
   record = if flushed > 0 { 100 - (100 - known.record) * 2 / 3 } else { known.record * 2 / 3 }
-  @known[fish] = Acquaintance { ..known, record, helped: known.helped + flushed }
+  @known[fish] = Acquaintance { ..known, record }
+}
+
+// This fish was signaling where the octopus flushed this many shrimp, whether or not it was
+// followed.
+pub fn Memory.note_find(edit self, fish: FishId, flushed: Size) {
+  claim @of(fish) == Acquaintance { ..old @of(fish), helped: @of(fish).helped }
+  claim @of(fish).helped == old @of(fish).helped + flushed
+  claim differs_only_in(old self, self, fish)
+
+  known = @of(fish)
+  @known[fish] = Acquaintance { ..known, helped: known.helped + flushed }
 }
 
 // This fish turned a shrimp back from an exit, which counts as finding it again.

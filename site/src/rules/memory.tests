@@ -33,6 +33,7 @@ test "two recent finds outweigh many old ones" {
 test "a fish that breaks even is safe, and one more meal gets it punched" {
   var memory = Memory()
   memory.note_signal(4, 2)
+  memory.note_find(4, 2)
   memory.note_block(4)
   for _ in 0..3 { memory.note_meal(4) }
   expect memory.drive_off(4) is none
