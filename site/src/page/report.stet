@@ -5,6 +5,7 @@ import ../life/habitat { Happening }
 import ../life/party { Party }
 import ../life/species { Species }
 import ../life/track { Guide, Track }
+import ../rules/memory { FishId }
 import ./names
 
 // Only a scout has a `record`.
@@ -85,15 +86,29 @@ fn shares_of(track: Track) -> List<Share> {
 // A line for the diary of the party that's being watched, if this is worth one.
 pub fn diary_line(what: Happening, party: Party) -> Text? {
   match what {
-    :pounced(host, leader, flushed, _) if host == party.octopus.id => {
-      outcome = if flushed == 0 { "nothing there" } else { "{flushed} shrimp flushed" }
-      fish = leader else return "Tried a crevice alone: {outcome}."
-      "{names.of_fish(fish)} was {if flushed == 0 { "wrong" } else { "right" }}: {outcome}."
+    :pounced(host, leader, flushed, finders) if host == party.octopus.id => {
+      outcome = if flushed == 0 {
+        "nothing there."
+      } else {
+        "{flushed} shrimp flushed.{shared_with(finders.keys().filter(fish => fish != leader))}"
+      }
+
+      fish = leader else return "Tried a crevice alone: {outcome}"
+      "{names.of_fish(fish)} was {if flushed == 0 { "wrong" } else { "right" }}: {outcome}"
     }
     :punched(host, fish) if host == party.octopus.id => {
       known = party.octopus.memory.of(fish)
       "Punched {names.of_fish(fish)}, who took {known.taken} and helped find {known.helped}."
     }
     else => none
+  }
+}
+
+// How the diary's line goes on, when these fish share the credit.
+fn shared_with(others: [FishId]) -> Text {
+  match others {
+    [] => ""
+    [fish] => " {names.of_fish(fish)} signaled there too."
+    else => " {others.size} others signaled there too."
   }
 }

@@ -39,3 +39,18 @@ test "the diary has this party's pounces and punches, and no other's" {
   expect diary_line(:punched(9, 1), party()) is none
     and diary_line(:pounced(9, 0, 3, Set.of([0])), party()) is none
 }
+
+fn line_for(leader: FishId?, flushed: Size, finders: [FishId]) -> Text? {
+  diary_line(:pounced(0, leader, flushed, Set.of(finders)), party())
+}
+
+test "the diary says who shares the credit, if any shrimp were flushed" {
+  (mora, zish) = (126, 40)
+  expect line_for(mora, 3, each([mora, zish], [zish, mora]))
+    == "Mora was right: 3 shrimp flushed. Zish signaled there too."
+  expect line_for(mora, 3, [zish, mora, 1])
+    == "Mora was right: 3 shrimp flushed. 2 others signaled there too."
+  expect line_for(mora, 0, [mora, zish]) == "Mora was wrong: nothing there."
+  expect line_for(none, 1, [zish])
+    == "Tried a crevice alone: 1 shrimp flushed. Zish signaled there too."
+}
