@@ -128,7 +128,8 @@ test "shrimp show in their crevice and on the run, and an empty crevice is dark"
   expect viewer.colors_at(line(runaway.body.at, runaway.body.facing * 0.02)).any(is_shrimp_pink)
 }
 
-// A crevice that has this many shrimp, and no animal near it.
+// A crevice that has this many shrimp, and no animal near it. Nor does a track cross it, since a
+// faded red one is as pink as a shrimp.
 fn quiet_crevice(world: World, shrimp: Int) -> Vec2? {
   reef = world.habitat.reef
   quiet = reef.nearest_crevices(Vec2.zero(), 200).first_where(crevice => {
@@ -136,6 +137,9 @@ fn quiet_crevice(world: World, shrimp: Int) -> Vec2? {
     world.habitat.ledger.hidden[crevice] == shrimp
       and world.parties.all(party => party.octopus.body.distance_to(at) > 7)
       and world.strays.all(stray => stray.fish.body.distance_to(at) > 2)
+      and world.parties.all(
+        party => party.track.prints.all(print => (print.at - at).length() > 0.6)
+      )
   })
 
   reef.crevices[try quiet]

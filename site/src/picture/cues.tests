@@ -9,7 +9,17 @@ fn view_of(center: Vec2) -> Camera2d {
 }
 
 test "a signal ripples even when its octopus is far out of view" {
-  world = World.opening()
+  var world = World.opening(), far_signals = 0
+  for _ in 0..30 {
+    far_signals += check_far_signals(world)
+    for _ in 0..20 { world.step(longest_step) }
+  }
+
+  expect far_signals > 0
+}
+
+// Returns how many it has checked.
+fn check_far_signals(world: World) -> Int {
   var far_signals = 0
   for party in world.parties {
     for fish in party.companions {
@@ -22,7 +32,7 @@ test "a signal ripples even when its octopus is far out of view" {
     }
   }
 
-  expect far_signals > 0
+  far_signals
 }
 
 // A dotted line runs along its span, and every other cue is round.
