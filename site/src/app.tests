@@ -2,6 +2,7 @@ import math { tau }
 import shading { Vec2, direction, vec2 }
 import test_tabs { BoundingBox, BrowserTab, TestColor, css, open_tab, wait }
 import ./life/fish { Fish }
+import ./life/habitat { Event }
 import ./life/octopus { Octopus }
 import ./life/party { Party }
 import ./life/reef { rockiness }
@@ -10,6 +11,7 @@ import ./life/track { Footprint }
 import ./life/world { World }
 import ./page/names
 import ./picture/coral
+import ./rules/ledger { OctopusId }
 import ./viewer { Viewer, open_reef }
 
 with test_tabs
@@ -190,6 +192,79 @@ test "an octopus turns dark to punch, and the blow flashes where it lands" {
     else panic("it was driven off")
   stars = viewer.colors_at(round_about(victim.fish.mouth(), 0.39, 48))
   expect stars.count(color => color.r > 240 and color.g > 225 and color.b < 180) >= 4
+}
+
+// A grouper turns back the only shrimp of a pounce, and then a hunter eats it.
+data Catch { host: OctopusId, block: Event, meal: Event }
+
+fn catch_since(time: F64, world: World) -> Catch? {
+  news = world.habitat.news
+  for meal in news {
+    :eaten(_, _, host) = meal.what else continue
+    block = news.first_where(event => event.what is :blocked(by, _) and by == host) else continue
+    is_lone = news.any(event => event.what is :pounced(by, _, 1, _) and by == host)
+    is_apart = time < block.time < meal.time - 0.12
+    if is_lone and is_apart and meal.from.length() < 60 { return Catch { host, block, meal } }
+  }
+
+  none
+}
+
+// The viewer watches the next party to make one.
+fn watch_for_catch(edit viewer: Viewer) -> Catch {
+  soon = viewer.world.habitat.time + 0.1
+  coming = viewer.foresee(world => catch_since(soon, world))
+  viewer.watch(coming.host)
+  coming
+}
+
+// Seven places on the way out from a center, in each of these directions.
+fn rays(center: Vec2, from: F32, to: F32, directions: [Vec2]) -> List<Vec2> {
+  directions.flat_map(way => line(center + way * from, way * ((to - from) / 6)))
+}
+
+fn rays_with(colors: [TestColor], is_wanted: fn(TestColor) -> Bool) -> List<Bool> {
+  colors.chunks(7).map(ray => ray.any(is_wanted))
+}
+
+fn is_arc_blue(color: TestColor) -> Bool {
+  110 < color.r < 180 and 195 < color.g < 235 and color.b > 230
+}
+
+fn is_spark_pale(color: TestColor) -> Bool {
+  color.r > 245 and 215 < color.g < 235 and 205 < color.b < color.g
+}
+
+test "a block shows as a blue arc by the grouper's mouth, which is gone a second later" {
+  set_time_limit(16m)
+  var viewer = Viewer()
+  block = watch_for_catch(edit viewer).block
+
+  // The first five rays are on the shrimp's side, and the last two are square to it.
+  toward = (block.from - block.to).normalize_or_zero()
+  angles: [F32; 7] = [-0.4, -0.2, 0, 0.2, 0.4, -1.6, 1.6]
+  places = rays(block.to, 0.35, 0.6, angles.map(angle => toward.rotate(direction(angle))))
+  viewer.pass_until(block.time + 0.08)
+  colors = viewer.colors_at(places)
+  expect rays_with(colors, is_arc_blue) == [true, true, true, true, true, false, false]
+
+  viewer.pass_until(block.time + 1)
+  expect not viewer.colors_at(places + rays(block.to, 0.6, 0.85, [toward])).any(is_arc_blue)
+}
+
+test "a meal shows as pale sparks round where the shrimp was, which are gone a second later" {
+  set_time_limit(16m)
+  var viewer = Viewer()
+  meal = watch_for_catch(edit viewer).meal
+
+  // Each run of rays that meet a spark is one spark.
+  places = rays(meal.from, 0.2, 0.47, round_about(Vec2.zero(), 1, 42))
+  viewer.pass_until(meal.time + 0.1)
+  is_lit = rays_with(viewer.colors_at(places), is_spark_pale)
+  expect List.filled_by(42, k => is_lit[k] and not is_lit[(k + 1) % 42]).count(ends => ends) == 7
+
+  viewer.pass_until(meal.time + 1)
+  expect not viewer.colors_at(places).any(is_spark_pale)
 }
 
 table looks_led_by(guide: Species?, color: TestColor) -> Bool {

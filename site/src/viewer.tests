@@ -4,6 +4,8 @@ import shading { Vec2, round, vec2 }
 import test_tabs { BrowserTab, TestColor, css, open_blank_tab, wait }
 import ./life/world { World }
 import ./page/camera { Camera }
+import ./page/names
+import ./rules/ledger { OctopusId }
 
 pub data Viewer {
   tab: BrowserTab,
@@ -39,9 +41,10 @@ pub fn Viewer.new() -> Viewer {
   viewer
 }
 
-pub fn Viewer.pass_seconds(edit self, seconds: F64) {
-  until = @world.habitat.time + seconds
-  _ = @wait_for(world => if world.habitat.time >= until { some(true) } else { none })
+pub fn Viewer.pass_seconds(edit self, seconds: F64) { @pass_until(@world.habitat.time + seconds) }
+
+pub fn Viewer.pass_until(edit self, time: F64) {
+  _ = @wait_for(world => if world.habitat.time >= time { some(true) } else { none })
 }
 
 // Lets time pass until `find` finds something in the world, and returns that.
@@ -55,6 +58,17 @@ pub fn Viewer.wait_for<T: Owned>(edit self, find: fn(World) -> T?) -> T {
   }
 
   panic("it didn't happen in a minute")
+}
+
+// What `wait_for` would find. No time passes, so the viewer can get ready for it.
+pub fn Viewer.foresee<T: Owned>(self, find: fn(World) -> T?) -> T {
+  var future = copy @world
+  for _ in 1..3600 {
+    future.step(1.0 / 60.0)
+    if find(future) is some(found) { return found }
+  }
+
+  panic("it won't happen in a minute")
 }
 
 // Frames are slow in a test, so most of a long wait has few of them.
@@ -88,6 +102,16 @@ pub fn Viewer.tap(self) -> Vec2 {
   @tab.pointer_down()
   @tab.pointer_up()
   @camera.center
+}
+
+// Taps this octopus. The camera follows it for one step, and then a short drag stops that.
+pub fn Viewer.watch(edit self, id: OctopusId) {
+  @pan_to(copy @world.parties[id].octopus.body.at)
+  _ = @tap()
+  _ = @wait_for(_ => true)
+  @camera.glide_to(@world.parties[id].octopus.body.at, 1.0 / 60.0)
+  @pan_to(@camera.center + vec2(1, 0))
+  expect @tab.texts(css(".party h2")) == [names.of_octopus(id)]
 }
 
 // The GPU is drawn in software, which is slow, so it draws only when the viewer looks.
