@@ -297,6 +297,43 @@ fn lately(party: Party) -> List<Footprint> {
   copy party.track.prints[count - 14..count - 7]
 }
 
+// Seven places on the way that a scouting goatfish has just come, behind its tail. They're clear of
+// the other animals and their tracks.
+fn behind_goatfish(world: World, party: Party) -> List<Footprint>? {
+  fish = try party.companions.first_where(
+    one => one.species is :goatfish and one.errand is :searching(_) and one.clock > 1.5
+  )
+  count = fish.wake.prints.size
+  if count < 10 { return none }
+  prints = copy fish.wake.prints[count - 10..count - 3]
+  others = world.parties.flat_map(
+    one => one.track.prints.map(print => print.at)
+      + one.companions.filter(other => other.id != fish.id).map(other => other.body.at)
+  )
+  is_clear = prints.all(print => others.all(at => (at - print.at).length() > 1.2))
+  if is_clear and world.habitat.time - prints[0].time < 2 { prints } else { none }
+}
+
+fn is_tinged_gold(color: TestColor) -> Bool {
+  color.r > 160 and color.g > 140 and color.r > color.b + 25 and color.g > color.b + 15
+}
+
+test "a goatfish of the watched party leaves a fine gold trail, away from its octopus's track" {
+  set_time_limit(16m)
+  var viewer = Viewer()
+  host = viewer.foresee(
+    world => party_where(world, party => behind_goatfish(world, party) is not none)
+  ).octopus.id
+  viewer.watch(host)
+
+  trail =
+    viewer.wait_for(world => behind_goatfish(world, world.parties[host])).map(print => print.at)
+  side = (trail[6] - trail[0]).normalize_or_zero().perpendicular() * 0.1
+  colors = viewer.colors_at(trail + trail.flat_map(at => [at + side, at - side]))
+  expect colors[..7].count(is_tinged_gold) >= 6
+  expect colors[7..].count(is_tinged_gold) <= 2
+}
+
 // ## The tools
 
 test "a tap hides shrimp in the crevice under it, or lets fish go there" {
