@@ -12,6 +12,7 @@ import ./life/world { World }
 import ./page/names
 import ./picture/coral
 import ./rules/ledger { OctopusId }
+import ./rules/memory { FishId }
 import ./viewer { Viewer, open_reef }
 
 with test_tabs
@@ -395,6 +396,42 @@ test "a tap on an octopus shows its memory, and the camera follows it" {
   viewer.pass_seconds(0.01)
   expect tab.texts(css(".party h2")) != [names.of_octopus(host.id)]
     and tab.count(css(".diary li")) == 0
+}
+
+// A pounce that has flushed shrimp for two finders. `other` is the one that wasn't followed.
+data SharedFind { host: OctopusId, leader: FishId, other: FishId, flushed: Int, time: F64 }
+
+fn shared_find_since(time: F64, world: World) -> SharedFind? {
+  for event in world.habitat.news {
+    :pounced(host, some(leader), flushed, finders) = event.what else continue
+    other = finders.keys().first_where(fish => fish != leader) else continue
+    if event.time > time and flushed > 0 and finders.size == 2 and event.to.length() < 60 {
+      return SharedFind { host, leader, other, flushed, time: event.time }
+    }
+  }
+
+  none
+}
+
+test "when two fish find shrimp, the diary names both, and the panel has credited both" {
+  set_time_limit(16m)
+  var viewer = Viewer()
+  soon = viewer.world.habitat.time + 0.5
+  find = viewer.foresee(world => shared_find_since(soon, world))
+  viewer.watch(find.host)
+  memory = copy viewer.world.parties[find.host].octopus.memory
+  viewer.pass_until(find.time + 0.3)
+
+  (tab, leader, other) = (viewer.tab, names.of_fish(find.leader), names.of_fish(find.other))
+  expect tab.texts(css(".diary li"))
+    == ["{leader} was right: {find.flushed} shrimp flushed. {other} signaled there too."]
+  for fish in [find.leader, find.other] {
+    row = tab.texts(css(".memory b")).find(names.of_fish(fish)) else panic("it's in the party")
+    expect tab.texts(css(".memory td:nth-child(3)"))[row]
+      == "{memory.of(fish).helped + find.flushed}"
+    is_unmoved = tab.texts(css(".memory td:nth-child(2)"))[row] == "{memory.of(fish).record}"
+    expect is_unmoved == (fish == find.other)
+  }
 }
 
 // ## The figures and the pace
