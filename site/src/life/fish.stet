@@ -54,6 +54,8 @@ pub fn Fish.signal(self) -> CreviceId? {
 
 // Whether the octopus is heading for its crevice or pouncing on it, whichever fish it's following.
 pub fn Fish.is_heeded_by(self, host: Octopus) -> Bool {
+  claim result == (host.activity is :traveling(goal) | :pouncing(goal) and @signal() == goal)
+
   @errand is :signaling(crevice) and host.target() == crevice
 }
 
@@ -78,6 +80,10 @@ pub fn Fish.accompany(
   seconds: F32,
 ) {
   claim @id == old @id
+  claim if old @errand is :signaling(crevice) and host.target() == crevice {
+    @errand == :signaling(crevice)
+  }
+
   claim identical(habitat.ledger, old habitat.ledger) and identical(habitat.news, old habitat.news)
 
   @patience -= seconds

@@ -40,7 +40,11 @@ pub fn Octopus.target(self) -> CreviceId? {
 pub fn Octopus.step(edit self, edit habitat: Habitat, patience: F32, seconds: F32) -> CreviceId? {
   claim @id == old @id and identical(@memory, old @memory) and @leader == old @leader
   claim if @activity is :pouncing(crevice) { old @target() == crevice }
-  claim if result is some(crevice) { @activity == :pouncing(crevice) }
+  claim if result is some(crevice) {
+    @activity == :pouncing(crevice) and @activity == old @activity
+  }
+
+  claim if result is not none { old @clock < landing_seconds <= @clock }
 
   had_landed = @clock >= landing_seconds
   @clock += seconds

@@ -1,10 +1,10 @@
 // One octopus, the fish that hunt with it, and the shrimp that they have put to flight.
 import shading { Vec2 }
 import ../rules/ledger { CreviceId }
-import ../rules/memory { FishId }
+import ../rules/memory { Acquaintance, FishId }
 import ./fish { Fish, full_patience, wake_seconds }
 import ./habitat { Habitat }
-import ./octopus { Octopus }
+import ./octopus { Octopus, landing_seconds }
 import ./shrimp { Runaway, match_books }
 import ./snapping
 import ./stray { Stray }
@@ -69,6 +69,18 @@ pub fn Party.step(edit self, edit habitat: Habitat, seconds: F32) -> List<Stray>
     old @octopus.target() == crevice and @octopus.leader == old @octopus.leader
   }
 
+  // The finders are just the companions that signal the crevice as a pounce begins, and its leader
+  // is one of them. They stay the same until the pounce is over.
+  claim if @octopus.activity is :pouncing(crevice) and old @octopus.activity is not :pouncing(_) {
+    every id: FishId { @finders.has(id) == @is_signaling(id, crevice) }
+  } else {
+    identical(@finders, old @finders)
+  }
+
+  claim if (old self).follows_best_signal() and (old self).is_led_by_finder() {
+    @is_led_by_finder()
+  }
+
   // A pounce that lands flushes the crevice that it's on, and nothing else is ever flushed.
   claim after Octopus.step(_, _, _, _) returned some(crevice) {
     Party.flush(crevice: crevice) called
@@ -90,9 +102,28 @@ pub fn Party.step(edit self, edit habitat: Habitat, seconds: F32) -> List<Stray>
     if stray.dazed > 0 { known.taken > known.helped } else { stray.fish.patience <= 0 }
   }
 
+  // A fish whose signal is heeded isn't punched, and doesn't leave or give up, until the pounce
+  // lands or the octopus turns away. No swing starts at it either.
+  claim if @octopus.target() is some(crevice) and old @octopus.target() == crevice {
+    has_landed =
+      @octopus.activity is :pouncing(_) and old @octopus.clock < landing_seconds <= @octopus.clock
+    has_landed or every id: FishId {
+      if (old self).is_signaling(id, crevice) { @is_signaling(id, crevice) }
+    }
+  }
+
+  claim if old @temper.swing is none and @temper.swing is some(swing) {
+    any fish in @companions { fish.id == swing.fish and not fish.is_heeded_by(@octopus) }
+  }
+
   @luck *= 1 - seconds / 25
   for edit fish in @companions { fish.accompany(@octopus, @runaways, edit habitat, seconds) }
   @make_room(seconds)
+  prove if @octopus.target() is some(crevice) {
+    every id: FishId {
+      if (old self).is_signaling(id, crevice) { @is_signaling(id, crevice) }
+    }
+  }
 
   // An octopus that has company waits longer for a signal before it goes off by itself.
   patience: F32 = if @companions.is_empty() { 1.5 } else { 3.5 }
@@ -114,6 +145,25 @@ pub fn Party.step(edit self, edit habitat: Habitat, seconds: F32) -> List<Stray>
   if @lash_out(edit habitat, seconds) is some(stray) { leavers.push(stray) }
   @post_guards(habitat)
   leavers
+}
+
+spec fn Party.is_signaling(self, id: FishId, crevice: CreviceId) -> Bool {
+  any fish in @companions { fish.id == id and fish.errand == :signaling(crevice) }
+}
+
+spec fn Party.has_same_signals(self, other: Party) -> Bool {
+  every id: FishId {
+    every crevice: CreviceId {
+      @is_signaling(id, crevice) == other.is_signaling(id, crevice)
+    }
+  }
+}
+
+// The fish that has led the octopus to a pounce is never left out of the credit.
+pub spec fn Party.is_led_by_finder(self) -> Bool {
+  if @octopus.activity is :pouncing(_) and @octopus.leader is some(leader) {
+    @finders.has(leader.fish)
+  }
 }
 
 // Whether the octopus is on its way to this companion's signal, and knows no better signaling fish.
@@ -170,7 +220,7 @@ fn Party.heed_signals(edit self) {
 // Each blocker takes one exit of the crevice that the octopus is making for, while there are any.
 fn Party.post_guards(edit self, habitat: Habitat) {
   claim identical(self, Party { ..old self, companions: @companions })
-  claim @has_same_fish(old self)
+  claim @has_same_fish(old self) and @has_same_signals(old self)
   claim @companions.size == old @companions.size and every index, fish in old @companions {
     now = @companions[index]
     now.id == fish.id and now.species == fish.species and now.signal() == fish.signal()
@@ -210,6 +260,8 @@ fn Party.block_exits(edit self, edit habitat: Habitat) {
 }
 
 fn Party.signalers_at(self, crevice: CreviceId) -> Set<FishId> {
+  claim every id: FishId { result.has(id) == @is_signaling(id, crevice) }
+
   Set.of(@companions.filter(fish => fish.signal() == crevice).map(fish => fish.id))
 }
 
@@ -240,7 +292,18 @@ fn Party.flush(edit self, edit habitat: Habitat, crevice: CreviceId) {
 
   flushed = shrimp.flush_all(edit habitat, crevice)
   if @octopus.leader is some(leader) { @octopus.memory.note_signal(leader.fish, flushed.size) }
-  for finder in @finders { @octopus.memory.note_find(finder, flushed.size) }
+  spec judged = @octopus.memory
+  for finder in @finders {
+    invariant every fish: FishId {
+      is_credited = @finders.has(fish) and not _rest.has(fish)
+      now = @octopus.memory.of(fish)
+      now == Acquaintance { ..judged.of(fish), helped: now.helped }
+        and now.helped == judged.of(fish).helped + (if is_credited { flushed.size } else { 0 })
+    }
+
+    @octopus.memory.note_find(finder, flushed.size)
+  }
+
   for edit fish in @companions {
     if fish.signal() == crevice { fish.begin(:idle) }
   }
@@ -255,7 +318,7 @@ fn Party.chase(edit self, edit habitat: Habitat, seconds: F32) {
   claim has_kept_up(old @octopus, @octopus, old habitat.news, habitat.news)
   claim has_noted_meals(old @octopus, @octopus, old habitat.ledger, habitat.ledger)
   claim match_books(old @runaways, @runaways, old habitat.ledger, habitat.ledger)
-  claim @has_same_fish(old self)
+  claim @has_same_fish(old self) and @has_same_signals(old self)
 
   for index in reverse 0..@runaways.size {
     invariant has_kept_up(old @octopus, @octopus, old habitat.news, habitat.news)
@@ -278,6 +341,22 @@ fn Party.lash_out(edit self, edit habitat: Habitat, seconds: F32) -> Stray? {
   claim if result is some(stray) {
     known = @octopus.memory.of(stray.fish.id)
     known.taken > known.helped and stray.shunned == @octopus.id and stray.dazed > 0
+  }
+
+  // It never hits a fish whose signal is heeded, so it can't lose its leader that way.
+  claim if @octopus.target() is some(crevice) {
+    every id: FishId {
+      @is_signaling(id, crevice) == (old self).is_signaling(id, crevice)
+    }
+  }
+
+  claim if (old self).follows_best_signal() { @follows_best_signal() }
+  claim every former: FishId {
+    if (old self).is_loyal_to(former) { @is_loyal_to(former) }
+  }
+
+  claim if old @temper.swing is none and @temper.swing is some(swing) {
+    any fish in @companions { fish.id == swing.fish and not fish.is_heeded_by(@octopus) }
   }
 
   fish = try @temper.step(@octopus, @companions, seconds)
@@ -314,6 +393,7 @@ fn Party.punch(edit self, fish: FishId) -> Stray? {
 // A hungry scout finishes its errand before it leaves. A blocker may never be off duty, so it just
 // goes.
 fn Party.let_go(edit self) -> List<Stray> {
+  claim @has_same_signals(old self)
   claim every id: FishId {
     @count_of(id) + stray.count_of(result, id) == (old self).count_of(id)
   }
@@ -338,7 +418,7 @@ fn Party.let_go(edit self) -> List<Stray> {
 // Fish edge away from each other and from the octopus.
 fn Party.make_room(edit self, seconds: F32) {
   claim identical(self, Party { ..old self, companions: @companions })
-  claim @has_same_fish(old self)
+  claim @has_same_fish(old self) and @has_same_signals(old self)
 
   for index in 0..@companions.size {
     for other in 0..index {

@@ -26,6 +26,10 @@ pub fn try_to_eat(
     companions.count(fish => fish.id == id) == (old companions).count(fish => fish.id == id)
   }
 
+  claim companions.size == old companions.size and every index, fish in old companions {
+    companions[index].id == fish.id and companions[index].errand == fish.errand
+  }
+
   if not runaway.is_exposed() { return false }
   if host.busy_arms <= 0 and runaway.body.distance_to(host.body.at) < arms_reach {
     host.busy_arms = 0.4

@@ -38,7 +38,7 @@ pub type World {
   pub readonly fish_count: Size = 0,
 }
   claim every id, party in @parties { party.octopus.id == id }
-  claim every party in @parties { party.follows_best_signal() }
+  claim every party in @parties { party.follows_best_signal() and party.is_led_by_finder() }
   // Each shrimp that the ledger has as fleeing is swimming in just one party, and no other is.
   claim every id: ShrimpId {
     @parties.sum(party => shrimp.count_of(party.runaways, id))
