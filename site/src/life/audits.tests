@@ -206,26 +206,43 @@ fn Accounts.enter(edit self, event: Event, world: World) {
 
 // ## Who is spared while its signal is heeded
 
-// `signals` has the crevice that each fish was signaling after the last step. `spared` counts the
-// steps for which an angry octopus has left a heeded freeloader alone, within its reach.
-pub type Restraint { signals: Map<FishId, CreviceId> = Map(), pub readonly spared: Int = 0 }
+// `signals` has the crevice that each fish was signaling after the last step, and `shields` has the
+// leader of the octopus if it was heading there. `spared` counts the steps for which an angry
+// octopus has left a heeded freeloader alone, within its reach.
+pub type Restraint {
+  signals: Map<FishId, CreviceId> = Map(),
+  shields: Map<FishId, FishId> = Map(),
+  pub readonly spared: Int = 0,
+}
 
 pub fn Restraint.new() -> Restraint { Restraint {} }
 
 pub fn Restraint.audit(edit self, world: World, news: [Event]) {
-  // A pounce that lands ends the signals at its crevice, so a blow may come in the same step.
   for event in news {
     :punched(id, fish) = event.what else continue
     crevice = @signals.get(fish) else continue
-    expect world.parties[id].octopus.target() != crevice
+    host = world.parties[id].octopus
+
+    // A pounce that lands ends the signals at its crevice, so a blow may come in the same step.
+    expect host.target() != crevice
       or news.any(other => other.what is :pounced(by, _, _, _) and by == id)
+
+    // It has to have turned away for a better fish, and not because it drove off its own leader.
+    former = @shields.get(fish) else continue
+    expect host.leader is some(leader)
+      and host.memory.of(leader.fish).record > host.memory.of(former).record
   }
 
   @signals.clear()
+  @shields.clear()
   for party in world.parties {
     for fish in party.companions {
       if fish.errand is :signaling(crevice) { @signals[fish.id] = crevice }
       if not is_heeded(fish, party.octopus) { continue }
+      if party.octopus.activity is :traveling(_) and party.octopus.leader is some(leader) {
+        @shields[fish.id] = leader.fish
+      }
+
       expect not (party.temper.swing is some(swing) and swing.fish == fish.id and swing.clock == 0)
       known = party.octopus.memory.of(fish.id)
       is_near = party.octopus.body.distance_to(fish.body.at) < 2
