@@ -300,3 +300,17 @@ test "new shrimp keep drifting in, so the hunting never runs out" {
   after = world.habitat.ledger
   expect after.arrived > before.arrived + 50 and after.eaten > before.eaten + 50
 }
+
+// These figures were taken before there was a net or a logbook. A change to the animals' rules will
+// move them, but nothing else should.
+test "a reef where nothing is netted plays out as it always has" {
+  var world = small_world(1)
+  run_for(edit world, 60)
+  world.hide_shrimp(vec2(3, -2))
+  expect world.release(:wrasse, vec2(3, -2))
+  run_for(edit world, 120)
+  (books, punches) = (world.habitat.ledger, world.parties.sum(party => party.punches))
+  seating = world.parties.sum(party => party.companions.sum(fish => fish.id * party.octopus.id))
+  expect (books.arrived, books.eaten, books.escaped, punches, seating)
+    == (807, 633, 246, 103, 19126)
+}
