@@ -4,6 +4,7 @@ import ../rules/ledger { CreviceId }
 import ../rules/memory { Acquaintance, FishId }
 import ./fish { Fish, full_patience, wake_seconds }
 import ./habitat { Habitat }
+import ./net { Sweep }
 import ./octopus { Octopus, landing_seconds }
 import ./shrimp { Runaway, match_books }
 import ./snapping
@@ -33,6 +34,40 @@ pub fn Party.welcome(edit self, fish: Fish) {
     patience: full_patience,
     wake: Track(wake_seconds),
   })
+}
+
+// Returns the companions that the viewer's net has caught.
+pub fn Party.give_up(edit self, sweep: Sweep, habitat: Habitat) -> List<Stray> {
+  claim every id: FishId {
+    @count_of(id) + stray.count_of(result, id) == (old self).count_of(id)
+  }
+
+  claim every stray in result { stray.shunned is none }
+  claim if result.is_empty() { identical(self, old self) }
+  claim @octopus.id == old @octopus.id and identical(@octopus.memory, old @octopus.memory)
+  claim identical(@runaways, old @runaways) and identical(@track, old @track)
+
+  // A pounce that has begun goes on as it was. Otherwise the octopus turns to the best signal left.
+  claim (@octopus.activity is :pouncing(_)) == (old @octopus.activity is :pouncing(_))
+  claim if @octopus.activity is :pouncing(_) {
+    identical(@octopus, old @octopus) and identical(@finders, old @finders)
+  }
+
+  claim if (old self).follows_best_signal() { @follows_best_signal() }
+
+  var caught = List<Stray>()
+  for index in reverse 0..@companions.size {
+    if not sweep.catches(@companions[index]) { continue }
+    @temper.lose_sight_of(@companions[index].id)
+    caught.push(Stray.netted(@companions.remove(index), none))
+  }
+
+  if not caught.is_empty() {
+    @heed_signals()
+    @post_guards(habitat)
+  }
+
+  caught
 }
 
 // How many species it has.

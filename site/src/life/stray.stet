@@ -1,5 +1,5 @@
 // A fish that's between parties.
-import shading { direction }
+import shading { Vec2, direction }
 import ../rules/ledger { OctopusId }
 import ../rules/memory { FishId, Punch }
 import ./fish { Fish }
@@ -42,6 +42,13 @@ pub fn Stray.punched(take fish: Fish, punch: Punch, by: Octopus) -> Stray {
   fish.body.velocity = (fish.body.at - by.body.at).normalize_or_zero() * 6.5
   fish.begin(:idle)
   Stray { fish, shunned: by.id, dazed: dazed_seconds }
+}
+
+// A netted fish waits in the bucket as the stray that it will be, at rest where it was taken.
+pub fn Stray.netted(take fish: Fish, shunned: OctopusId?) -> Stray {
+  (fish.body.velocity, fish.body.turning) = (Vec2.zero(), 0)
+  fish.begin(:idle)
+  Stray { fish, shunned }
 }
 
 // It spins away from the blow, and slowly comes to rest.

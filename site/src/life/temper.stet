@@ -14,8 +14,8 @@ const longest_reach: F32 = 2.7
 pub const wind_up_seconds: F32 = 0.55
 const swing_seconds: F32 = 1.25
 
-// `aim` follows the fish until the blow lands.
-pub data Swing { fish: FishId, aim: Vec2, clock: F32 = 0 }
+// `aim` follows the fish until the blow lands, or until the swing `is_spoiled`.
+pub data Swing { fish: FishId, aim: Vec2, clock: F32 = 0, is_spoiled: Bool = false }
 
 pub data Temper { anger: F32 = 0, swing: Swing? = none }
 
@@ -25,8 +25,17 @@ pub fn Temper.darkness(self) -> F32 {
   smoothstep(-0.2, 0.3, swing.clock) * smoothstep(swing_seconds, swing_seconds - 0.4, swing.clock)
 }
 
+// A swing at this fish will miss, even if the fish is back in time for it.
+pub fn Temper.lose_sight_of(edit self, fish: FishId) {
+  if edit @swing is some(swing) and swing.fish == fish { swing.is_spoiled = true }
+}
+
 // Returns the companion that a swing reaches on this step.
 pub fn Temper.step(edit self, host: Octopus, companions: [Fish], seconds: F32) -> FishId? {
+  claim if old @swing is some(swing) and swing.is_spoiled {
+    result is none and (@swing is none or @swing?.is_spoiled == true)
+  }
+
   if @swing is none {
     @simmer(host, companions, seconds)
     return none
@@ -57,7 +66,7 @@ fn Temper.follow_through(edit self, host: Octopus, companions: [Fish], seconds: 
   had_landed = swing.clock >= wind_up_seconds
   swing.clock += seconds
   @swing = if swing.clock < swing_seconds { swing } else { none }
-  if had_landed { return none }
+  if had_landed or swing.is_spoiled { return none }
 
   at = companions[try companions.find_where(fish => fish.id == swing.fish)].body.at
   if host.body.distance_to(at) > longest_reach { return none }

@@ -5,6 +5,7 @@ import ../rules/memory { FishId }
 import ./body { Body }
 import ./fish { Fish }
 import ./habitat { Habitat }
+import ./net { Sweep }
 import ./octopus { Octopus }
 import ./party { Party }
 import ./reef { Reef, full_radius }
@@ -30,11 +31,12 @@ table usual_count(species: Species) -> Size {
   :sergeant => 9
 }
 
-// A party's place in the list is its octopus's id.
+// A party's place in the list is its octopus's id. `fish_count` includes those in the `bucket`.
 pub type World {
   pub readonly habitat: Habitat,
   pub readonly parties: List<Party>,
   pub readonly strays: List<Stray> = [],
+  pub readonly bucket: List<Stray> = [],
   pub readonly fish_count: Size = 0,
 }
   claim every id, party in @parties { party.octopus.id == id }
@@ -48,9 +50,12 @@ pub type World {
   claim every id: FishId {
     @parties.sum(party => party.octopus.memory.of(id).taken) == @habitat.ledger.meals_of(:fish(id))
   }
-  // Each fish is in just one party, or is a stray.
+  // Each fish is in just one party, or is a stray, or is in the bucket.
   claim every id: FishId {
-    @parties.sum(party => party.count_of(id)) + stray.count_of(@strays, id) == Int(id < @fish_count)
+    @parties.sum(party => party.count_of(id))
+        + stray.count_of(@strays, id)
+        + stray.count_of(@bucket, id)
+      == Int(id < @fish_count)
   }
 
 // A reef that has octopuses and shrimp, but no fish yet.
@@ -104,7 +109,43 @@ fn World.add_fish(edit self, species: Species, at: Vec2) {
   @fish_count += 1
 }
 
+spec fn World.has_same_memories(self, other: World) -> Bool {
+  @parties.size == other.parties.size and every id, party in @parties {
+    identical(party.octopus.memory, other.parties[id].octopus.memory)
+  }
+}
+
+// The viewer lifts fish into the bucket. It returns how many were caught.
+pub fn World.net(edit self, sweep: Sweep) -> Size {
+  claim @has_same_memories(old self) and identical(@habitat, old @habitat)
+  claim @bucket.size == old @bucket.size + result and @fish_count == old @fish_count
+
+  var caught = List<Stray>()
+  for edit party in @parties { caught.append(party.give_up(sweep, @habitat)) }
+  for index in reverse 0..@strays.size {
+    if not sweep.catches(@strays[index].fish) { continue }
+    stray = @strays.remove(index)
+    caught.push(Stray.netted(stray.fish, stray.shunned))
+  }
+
+  count = caught.size
+  @bucket.append(caught)
+  count
+}
+
+// The viewer empties the bucket of one species.
+pub fn World.put_back(edit self, species: Species) {
+  claim identical(@parties, old @parties) and identical(@habitat, old @habitat)
+  claim identical(@strays, old @strays + (old @bucket).filter(one => one.fish.species == species))
+  claim every stray in @bucket { stray.fish.species != species }
+
+  @strays.append(@bucket.filter(one => one.fish.species == species))
+  @bucket.retain(one => one.fish.species != species)
+}
+
 pub fn World.step(edit self, seconds: F32) {
+  claim identical(@bucket, old @bucket)
+
   @habitat.step(seconds)
   var traffic = Traffic(@parties.size, @strays)
   for index in reverse 0..@strays.size {

@@ -1,5 +1,10 @@
 import shading { vec2 }
+import ../page/report { PartyReport, diary_line }
+import ../rules/ledger { CreviceId, Ledger }
+import ../rules/memory { Acquaintance }
 import ./audits { Accounts, Fates, Following, Roll, step_for_news }
+import ./fish { Errand }
+import ./habitat { Happening }
 import ./reef { full_radius }
 
 const tick: F32 = 1.0 / 30.0
@@ -313,4 +318,201 @@ test "a reef where nothing is netted plays out as it always has" {
   seating = world.parties.sum(party => party.companions.sum(fish => fish.id * party.octopus.id))
   expect (books.arrived, books.eaten, books.escaped, punches, seating)
     == (807, 633, 246, 103, 19126)
+}
+
+// ## The net and the bucket
+
+// The page gives these names to these two fish.
+const mora = 126
+const zish = 40
+
+fn part_of(id: FishId) -> Species {
+  if id == mora { return :goatfish }
+  if id == zish { return :wrasse }
+  if id < 2 { :sergeant } else { :grouper }
+}
+
+// The fish are strays far out at sea, until a test moves them. The first octopus has a record of 67
+// for Mora. There are no shrimp, and none drift in.
+fn stage() -> World {
+  var world = World(Reef(vec2(32, 22)), 1)
+  for id in 0..=mora { world.add_fish(part_of(id), vec2(900, 0)) }
+  (world.habitat.ledger, world.habitat.larvae_due) =
+    (Ledger(world.habitat.reef.crevices.size), -1e6)
+  world.parties[0].octopus.memory.note_signal(mora, 1)
+  world
+}
+
+fn host_of(world: World) -> read Octopus { world.parties[0].octopus }
+
+fn place_stray(edit world: World, id: FishId, at: Vec2) -> Size {
+  index = world.strays.find_where(stray => stray.fish.id == id) else panic("it's a stray")
+  world.strays[index].fish.body.at = at
+  index
+}
+
+// Moves a stray into the first party.
+fn seat(edit world: World, id: FishId, at: Vec2, errand: Errand) {
+  index = place_stray(edit world, id, at)
+  world.parties[0].companions.push(Fish { ..world.strays.remove(index).fish, errand })
+}
+
+fn signal(edit world: World, id: FishId, crevice: CreviceId) {
+  seat(edit world, id, world.habitat.reef.crevices[crevice] + vec2(0.8, 0), :signaling(crevice))
+}
+
+// The nearest crevice that's at least `meters` from this place.
+fn crevice_beyond(world: World, place: Vec2, meters: F32) -> CreviceId {
+  reef = world.habitat.reef
+  reef.nearest_crevices(place, reef.crevices.size)
+      .first_where(crevice => (reef.crevices[crevice] - place).length() >= meters)
+    else panic("the reef has such a crevice")
+}
+
+fn run_until(edit world: World, is_done: fn(World) -> Bool) {
+  for _ in 0..1800 {
+    world.step(tick)
+    if is_done(world) { return }
+  }
+
+  panic("it didn't happen in a minute")
+}
+
+fn ids_of(strays: [Stray]) -> List<FishId> { strays.map(stray => stray.fish.id).sorted() }
+
+test "the net lifts strays and companions within three meters, and no others" {
+  var world = stage()
+  tap = vec2(1, 2)
+  _ = place_stray(edit world, 0, tap + vec2(2.9, 0))
+  seat(edit world, 1, tap - vec2(2.9, 0), :idle)
+  _ = place_stray(edit world, 2, tap + vec2(0, 3.1))
+  seat(edit world, 3, tap + vec2(2.2, 2.2), :idle)
+  expect world.net(:around(tap)) == 2 and ids_of(world.bucket) == [0, 1]
+  expect world.parties[0].companions.map(fish => fish.id) == [3]
+  expect ids_of(world.strays).has(2) and not ids_of(world.strays).has(0)
+
+  before = copy world
+  expect world.net(:around(tap)) == 0 and world == before
+}
+
+test "an octopus whose leader is netted turns at once to the best signal that's left" {
+  var world = stage()
+  far = crevice_beyond(world, host_of(world).body.at, 14)
+  near = crevice_beyond(world, host_of(world).body.at, 5)
+  signal(edit world, mora, far)
+  signal(edit world, zish, near)
+  seat(edit world, 2, copy host_of(world).body.at, :idle)
+  run_for(edit world, 2)
+  expect PartyReport.of(world.parties[0]).doing == "Following Mora the goatfish"
+
+  expect world.net(:around(copy world.parties[0].companions[0].body.at)) == 1
+  shown = PartyReport.of(world.parties[0])
+  expect shown.doing == "Following Zish the wrasse" and host_of(world).target() == near
+  expect shown.shares.any(share => share.name == "Mora" and share.species == Species.goatfish)
+  expect world.parties[0].companions[1].errand is :guarding(crevice, _) and crevice == near
+
+  expect world.net(:all_of(:wrasse)) == 1
+  expect host_of(world).leader is none and host_of(world).activity is :resting
+  run_for(edit world, 20)
+  expect [mora, zish].map(id => host_of(world).memory.of(id).record) == [67, 50]
+}
+
+fn landing_in(world: World) -> Happening? {
+  world.habitat.news.first_where(event => event.what is :pounced(0, _, _, _))?.what
+}
+
+test "a pounce that has begun lands as usual, and credits finders that have been netted" {
+  var world = stage()
+  crevice = crevice_beyond(world, host_of(world).body.at, 3)
+  for _ in 0..3 { world.habitat.ledger.settle(crevice) }
+  for id in [mora, zish] { signal(edit world, id, crevice) }
+  run_until(edit world, now => host_of(now).activity is :pouncing(_))
+  expect world.net(:around(copy world.habitat.reef.crevices[crevice])) == 2
+
+  // It makes no difference if they're back before it lands.
+  if each(false, true) {
+    for species in Species.all { world.put_back(species) }
+  }
+
+  run_until(edit world, now => landing_in(now) is not none)
+  expect host_of(world).memory.of(mora) == Acquaintance { record: 78, helped: 3 }
+  expect host_of(world).memory.of(zish) == Acquaintance { record: 50, helped: 3 }
+  expect diary_line(landing_in(world) else panic("it has landed"), world.parties[0])
+    == "Mora was right: 3 shrimp flushed. Zish signaled there too."
+}
+
+// Sergeant 0 has taken two shrimp, and its octopus has just begun to swing at it.
+fn stage_swing() -> World {
+  var world = stage()
+  seat(edit world, 0, host_of(world).body.at + vec2(1, 1), :idle)
+  for _ in 0..2 { world.parties[0].octopus.memory.note_meal(0) }
+  world.parties[0].temper.anger = 20
+  world.step(tick)
+  expect world.parties[0].temper.swing?.fish == 0
+  world
+}
+
+test "a swing at a netted fish misses, but the fish still owes when it's put back" {
+  var world = stage_swing()
+  expect world.net(:around(copy host_of(world).body.at)) == 1
+
+  // It may be back in the party before the blow is due.
+  run_for(edit world, each(0, 1))
+  world.put_back(:sergeant)
+  world.step(tick)
+  expect PartyReport.of(world.parties[0]).companions.map(fish => fish.taken) == [2]
+  run_until(edit world, now => now.parties[0].temper.swing is none)
+  expect world.parties[0].punches == 0 and host_of(world).memory.of(0).punches == 0
+
+  run_until(edit world, now => now.parties[0].punches == 1)
+  expect host_of(world).memory.of(0) == Acquaintance { taken: 2, punches: 1 }
+}
+
+test "a swing still lands if it's another fish that's netted" {
+  var world = stage_swing()
+  seat(edit world, 2, host_of(world).body.at - vec2(1, 1), :idle)
+  expect world.net(:all_of(:grouper)) > 0
+  run_for(edit world, 1)
+  expect world.parties[0].punches == 1
+}
+
+test "a fish that's netted as it tumbles from a punch still shuns that octopus" {
+  var world = stage_swing()
+  run_until(edit world, now => now.parties[0].punches == 1)
+  expect world.net(:around(copy host_of(world).body.at)) == 1
+  world.put_back(:sergeant)
+
+  returned = copy world.strays.last() else panic("it's back")
+  expect returned.fish.body.distance_to(host_of(world).body.at) < 2.5
+  run_until(edit world, now => not ids_of(now.strays).has(0))
+  expect world.parties.find_where(party => party.companions.any(fish => fish.id == 0)) is some(host)
+    and host != 0
+}
+
+// Each sergeant on the reef, with its place.
+fn sergeants_in(world: World) -> List<(FishId, Vec2)> {
+  everyone = world.parties.flat_map(party => party.companions) + world.strays.map(one => one.fish)
+  everyone
+    .filter(fish => fish.species is :sergeant)
+    .map(fish => (fish.id, fish.body.at))
+    .sorted_by(one => one.0)
+}
+
+test "the sergeants can be taken out, and come back to the same places however long they wait" {
+  var world = World.opening()
+  before = sergeants_in(world)
+  expect world.net(:all_of(:sergeant)) == 188 and sergeants_in(world).is_empty()
+  expect world.net(:all_of(:wrasse)) == 229
+  run_for(edit world, each(0, 5))
+  world.put_back(:sergeant)
+  expect sergeants_in(world) == before and world.bucket.size == 229 and world.fish_count == 792
+}
+
+test "fish in the bucket count toward the limit, and can always be put back" {
+  var world = World.opening()
+  while world.release(:goatfish, vec2(0, 0)) {}
+  expect world.fish_count == 1998 and world.net(:all_of(:sergeant)) == 188
+  expect not world.release(:goatfish, vec2(0, 0))
+  world.put_back(:sergeant)
+  expect sergeants_in(world).size == 188 and world.bucket.is_empty()
 }
