@@ -233,6 +233,20 @@ pub fn Restraint.audit(edit self, world: World, news: [Event]) {
       and host.memory.of(leader.fish).record > host.memory.of(former).record
   }
 
+  @note_signals(world)
+  for party in world.parties {
+    for fish in party.companions {
+      if not is_heeded(fish, party.octopus) { continue }
+      expect not (party.temper.swing is some(swing) and swing.fish == fish.id and swing.clock == 0)
+      known = party.octopus.memory.of(fish.id)
+      is_near = party.octopus.body.distance_to(fish.body.at) < 2
+      if known.taken > known.helped and is_near and party.temper.anger > 12 { @spared += 1 }
+    }
+  }
+}
+
+// The net can change the signals between steps, so call this after it too.
+pub fn Restraint.note_signals(edit self, world: World) {
   @signals.clear()
   @shields.clear()
   for party in world.parties {
@@ -242,11 +256,6 @@ pub fn Restraint.audit(edit self, world: World, news: [Event]) {
       if party.octopus.activity is :traveling(_) and party.octopus.leader is some(leader) {
         @shields[fish.id] = leader.fish
       }
-
-      expect not (party.temper.swing is some(swing) and swing.fish == fish.id and swing.clock == 0)
-      known = party.octopus.memory.of(fish.id)
-      is_near = party.octopus.body.distance_to(fish.body.at) < 2
-      if known.taken > known.helped and is_near and party.temper.anger > 12 { @spared += 1 }
     }
   }
 }
@@ -283,6 +292,11 @@ pub fn Patience.audit(edit self, world: World, news: [Event], seconds: F32) {
   @moods = moods
 }
 
+// A netted fish is no longer a companion, even if it's put back before the next step.
+pub fn Patience.note_bucket(edit self, world: World) {
+  for stray in world.bucket { _ = @moods.swap_remove(stray.fish.id) }
+}
+
 // Checks what this step did to a fish, and returns how long it has now gone unheeded.
 fn Patience.follow(edit self, fish: Fish, fed: Set<FishId>, seconds: F32) -> F32 {
   was = @moods.get(fish.id) else return 0
@@ -315,6 +329,7 @@ pub fn Roll.audit(edit self, world: World) {
   var hosts = List<OctopusId?>.filled(world.fish_count, none)
   var sightings = List.filled(world.fish_count, 0)
   for stray in world.strays { sightings[stray.fish.id] += 1 }
+  for stray in world.bucket { sightings[stray.fish.id] += 1 }
   for host, party in world.parties {
     for fish in party.companions {
       sightings[fish.id] += 1
@@ -334,4 +349,13 @@ pub fn Roll.audit(edit self, world: World) {
   }
 
   @hosts = hosts
+}
+
+// A companion that's netted didn't choose to leave, so it may go back. A stray shuns what it did.
+pub fn Roll.note_bucket(edit self, world: World) {
+  for stray in world.bucket {
+    id = stray.fish.id
+    if id < @hosts.size and @hosts[id] is not none { (@hosts[id], @left[id]) = (none, none) }
+    expect stray.shunned == (if id < @left.size { @left[id] } else { none })
+  }
 }

@@ -2,6 +2,7 @@
 import shading { Vec2, vec2 }
 import ./audits { Accounts, Fates, Following, Patience, Restraint, Roll, step_for_news }
 import ./dice { Dice }
+import ./net { Sweep }
 import ./reef { Reef, full_radius }
 import ./species { Species }
 import ./world { World, longest_step }
@@ -23,6 +24,7 @@ data Run {
   roll: Roll = Roll(),
   largest_party: Int = 0,
   largest_flush: Int = 0,
+  netted_leaders: Int = 0,
 }
 
 fn Run.new(take world: World) -> Run {
@@ -51,6 +53,19 @@ fn Run.play(edit self, seconds: F64, step: F32) {
     expect @pounced.all(time => @world.habitat.time - time < 45)
     expect @fates.longest_flight < 15
   }
+}
+
+// The rules have to hold as soon as the net is lifted, since the reef may be paused.
+fn Run.net(edit self, sweep: Sweep) {
+  leaders = @world.parties.filter_map(party => party.octopus.leader?.fish)
+  _ = @world.net(sweep)
+  @netted_leaders += @world.bucket.count(stray => leaders.has(stray.fish.id))
+  @patience.note_bucket(@world)
+  @restraint.note_signals(@world)
+  @roll.note_bucket(@world)
+  @following.audit(@world)
+  @accounts.audit(@world, [])
+  @roll.audit(@world)
 }
 
 // The last audit. A crowd mustn't have thrown any fish far out to sea, either.
@@ -101,6 +116,27 @@ test "the rules hold on the whole reef, as a viewer fills it with fish and once 
   expect run.restraint.spared > 100
 }
 
+test "the rules hold on a small reef where a viewer keeps netting fish and putting them back" {
+  set_time_limit(3m)
+  seed = each(u32(1), 2)
+  var run = Run(World.stocked(Reef(small_radius), seed)), dice = Dice(seed)
+  run.meddle(30, 2, seed)
+  for _ in 0..1500 {
+    species = Species.all[dice.below(Species.all.size)]
+    at = run.world.parties[dice.below(run.world.parties.size)].octopus.body.at
+    if dice.chance(0.2) { run.world.hide_shrimp(at) }
+    if dice.chance(0.3) {
+      run.net(if dice.chance(0.03) { :all_of(species) } else { :around(at) })
+    }
+
+    if dice.chance(0.7) { run.world.put_back(species) }
+    run.play(0.2, longest_step)
+  }
+
+  run.finish()
+  expect run.netted_leaders > 50 and run.accounts.punches > 100 and run.roll.moves > 100
+}
+
 // Lets 1,998 fish go in one place, on a pile of shrimp.
 fn run_with_crowd(radius: Vec2) -> Run {
   var run = Run(World(Reef(radius), 1))
@@ -141,7 +177,13 @@ type Taps = Int where 1 <= it <= 30
 type Seconds = Int where 1 <= it <= 15
 
 // Taps with no wait between them are what a viewer does in a pause.
-type Meddling = hide(Spot, Taps) | release(Species, Spot, Taps) | wait(Seconds, is_fast: Bool)
+type Meddling =
+  | hide(Spot, Taps)
+  | release(Species, Spot, Taps)
+  | net(Spot)
+  | take_out(Species)
+  | put_back(Species)
+  | wait(Seconds, is_fast: Bool)
 
 type Visit = List<Meddling> where it.size <= 10
 
@@ -155,6 +197,9 @@ test "the rules hold whatever a viewer does" (visit: Visit, has_fish: Bool, seed
       :release(species, spot, taps) => for _ in 0..taps {
         expect run.world.release(species, spot.at)
       }
+      :net(spot) => run.net(:around(spot.at))
+      :take_out(species) => run.net(:all_of(species))
+      :put_back(species) => run.world.put_back(species)
       :wait(seconds, is_fast) =>
         run.play(F64(seconds), if is_fast { longest_step } else { normal_step })
     }
