@@ -33,6 +33,7 @@ canvas {
 .ink-sergeant { --ink: #edf5f3; }
 .ink-shrimp { --ink: #ffa3a8; }
 .ink-octopus { --ink: #ff6b5e; }
+.ink-net { --ink: #b3ff95; }
 .ink-watch { --ink: #8fe6ee; }
 
 /* The toolbar */
@@ -61,7 +62,7 @@ canvas {
 .tools button {
   flex-direction: column;
   gap: 0.15rem;
-  width: 4.4rem;
+  width: min(4.4rem, (100vw - 3.5rem) / 11);
   height: auto;
   padding: 0.45rem 0 0.3rem;
   border-radius: 10px;
@@ -209,7 +210,7 @@ canvas {
 @media (max-width: 44rem) {
   .party { top: 3.2rem; left: 0.5rem; width: auto; }
   .toolbar .panel { flex-direction: column; gap: 0.2rem; }
-  .tools button { width: 3.5rem; font-size: 0.7rem; }
+  .tools button { width: min(3.5rem, (100vw - 2.25rem) / 7); font-size: min(0.7rem, 2.8vw); }
   .tools + .tools { padding: 0; border: 0; }
   .tools + .tools button { flex: 1; flex-direction: row; gap: 0.4rem; }
   .tools + .tools svg { width: 1rem; height: 1rem; }

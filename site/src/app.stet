@@ -1,5 +1,6 @@
 // The page: the reef fills the window, and the controls float over it.
 import browser
+import shading { vec2 }
 import extra/gestures
 import widgets/toasts
 import widgets/tooltips
@@ -7,6 +8,7 @@ import ./page/commands
 import ./page/guide { Guide }
 import ./page/lens
 import ./page/masthead { Masthead }
+import ./page/netting
 import ./page/party_panel { PartyPanel, Tags }
 import ./page/session
 import ./page/toolbar { Toolbar }
@@ -42,7 +44,11 @@ view Lagoon() {
     aria-label="A coral reef from above, where octopuses hunt shrimp with parties of fish."
     on.mount={session.show_on(element)}
     on.pointerdown={if event.button == 0 { @pointers.press(event) }}
-    on.pointermove={if @pointers.move(event) is some(motion) { lens.move(motion) }}
+    on.pointermove={
+      netting.aim_at(if event.touch { none } else { vec2(F32(event.x), F32(event.y)) })
+      if @pointers.move(event) is some(motion) { lens.move(motion) }
+    }
+    on.pointerleave={netting.aim_at(none)}
     on.pointerup={if @pointers.lift(event) { session.tap(event.x, event.y) }}
     on.pointercancel={@pointers.cancel(event)}
     on.wheel.prevent={lens.move(gestures.wheel(event, always_zooms: true))}

@@ -18,7 +18,7 @@ const elbow_room: F32 = 2
 const shoal_size = 3
 
 // With many more fish than this, a slow computer couldn't keep up.
-const most_fish = 2000
+pub const most_fish = 2000
 
 // In a longer step than this, a shrimp could jump right over its refuge.
 pub const longest_step: F32 = 0.05

@@ -1,4 +1,4 @@
-// The figures for the whole reef.
+// The figures for the whole reef, which leave out the fish in the bucket.
 import ../life/world { World }
 
 pub data Census {
@@ -15,7 +15,7 @@ pub fn Census.of(world: World) -> Census {
   ledger = world.habitat.ledger
   Census {
     parties: world.parties.size,
-    fish: world.fish_count,
+    fish: world.fish_count - world.bucket.size,
     punches: world.parties.sum(party => party.punches),
     hidden: ledger.hidden.sum(),
     eaten: ledger.eaten,

@@ -5,10 +5,11 @@ import graphics
 import shading { Vec2, vec2 }
 import widgets/toasts
 import ../life/reef { Reef, full_radius }
-import ../life/world { World, longest_step }
+import ../life/world { World, longest_step, most_fish }
 import ../picture/scene { Scenery }
 import ./census { Census }
 import ./lens
+import ./netting
 import ./tools { Tool }
 import ./watching
 
@@ -16,6 +17,8 @@ const step_seconds = 1.0 / 60.0
 
 // Numbers that changed on every frame couldn't be read.
 const milliseconds_between_reports = 200.0
+
+const no_room: Text = "The reef has no room for more fish. Any in the bucket count toward its {most_fish.with_commas()}."
 
 pub type Order = use(tool: Tool, at: Vec2) | next_party | start_again(has_fish: Bool)
 
@@ -64,8 +67,9 @@ fn carry_out(given: Order, edit world: World) {
     }
     :next_party => watching.watch(world, world.lively_party_after(watching.watched))
     :use(:watch, at) => watching.watch(world, world.party_nearest(at))
+    :use(:net, at) => netting.cast(edit world, at)
     :use(used, at) => if used.species is some(species) {
-      if not world.release(species, at) { toasts.show("The reef has no room for more fish.") }
+      if not world.release(species, at) { toasts.show(no_room) }
     } else {
       world.hide_shrimp(at)
     }
@@ -125,6 +129,7 @@ fn step(edit world: World) {
   }
 
   lens.glide(world.parties[watching.watched].octopus.body.at, F32(step_seconds))
+  netting.fade(F32(step_seconds))
 }
 
 fn draw(canvas: HTMLCanvasElement, world: World) {
@@ -132,6 +137,7 @@ fn draw(canvas: HTMLCanvasElement, world: World) {
   lens.fit(canvas)
   watching.place_tags(world, lens.camera)
   if @scenery is some(scenery) {
-    scenery.draw(canvas, world, lens.camera.view(), watching.watched)
+    rings = netting.rings(lens.camera, @tool is :net)
+    scenery.draw(canvas, world, lens.camera.view(), watching.watched, rings)
   }
 }

@@ -38,6 +38,7 @@ view ToolButton(tool: Tool) {
   icon = match tool {
     :watch => icons.eye
     :shrimp => icons.shrimp
+    :net => icons.circle_dashed
     else => icons.fish
   }
 

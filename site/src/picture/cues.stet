@@ -1,4 +1,4 @@
-// The marks that tell the story: signals, pounces, meals and punches.
+// The marks that tell the story: signals, pounces, meals and punches, and the viewer's net.
 import gpu
 import graphics { RenderPass }
 import math { tau }
@@ -6,6 +6,7 @@ import shading {
   Camera2d, Quad, Rgb, Rgba, Vec2, direction, exp, fract, noise, rgb, smoothstep, transparent, vec2,
 }
 import ../life/habitat { Event }
+import ../life/net { net_reach }
 import ../life/party { Party }
 import ../life/stray { Stray, dazed_seconds }
 import ../life/world { World }
@@ -13,7 +14,7 @@ import ./fishes { livery }
 import ./shapes { is_in_view, paint }
 import ./water { Water }
 
-type Kind = signal | tether | splash | sparkle | shield | blow | stars
+type Kind = signal | tether | splash | sparkle | shield | blow | stars | net
 
 // `span` reaches from the cue's middle to its edge. `phase` mostly runs from 0 to 1 as it plays.
 pub data Cue { kind: Kind, at: Vec2, span: Vec2, color: Rgb, phase: F32, strength: F32 = 1 }
@@ -60,6 +61,11 @@ fn stars_round(stray: Stray) -> Cue {
     color: rgb(1, 0.9, 0.3),
     phase: 1 - stray.dazed / dazed_seconds,
   }
+}
+
+// The ring lies just inside the net's reach.
+pub fn net_ring(at: Vec2, strength: F32) -> Cue {
+  Cue { kind: :net, at, span: vec2(net_reach, 0), color: rgb(0.45, 1, 0.3), phase: 0, strength }
 }
 
 fn cue_for(event: Event, age: F32) -> Cue? {
@@ -147,6 +153,7 @@ fn Cue.color_at(self, spot: Vec2, water: Water) -> Rgba {
       water.cover((star(ring_of(spot, 4, 0.7, @phase * 11), 5) - 0.26) * size)
         * smoothstep(0, 0.2, fading)
     )
+    :net => @tinted(hoop(spot * size, size, water) * @strength)
   }
 }
 
@@ -155,6 +162,14 @@ fn Cue.tinted(self, alpha: F32) -> Rgba { paint(transparent, @color, alpha) }
 fn ripples(distance: F32, time: F32, water: Water) -> F32 {
   from_crest = (fract(distance * 3 - time * 1.6) - 0.5).abs() / 3
   water.cover(from_crest - 0.026) * smoothstep(1, 0.55, distance) * smoothstep(0.28, 0.4, distance)
+}
+
+// A rim that still shows from far away, round a faint mesh.
+fn hoop(offset: Vec2, radius: F32, water: Water) -> F32 {
+  (outside, rim) = (offset.length() - radius, max(0.1, water.pixel * 2))
+  from_knot = (offset.rotate(vec2(1.8, 1.8)).map(fract) - 0.5).abs() / 2.5
+  mesh = water.cover(min(from_knot.x, from_knot.y) - 0.008) * water.detail(0.1) * 0.3
+  water.cover(outside) * max(water.cover(-outside - rim), mesh)
 }
 
 // The dots march toward the crevice. They stop short of it, and of the octopus.

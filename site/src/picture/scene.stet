@@ -11,7 +11,7 @@ import ../life/world { World }
 import ../rules/ledger { OctopusId }
 import ./coral { Colony }
 import ./crevices
-import ./cues
+import ./cues { Cue }
 import ./daylight { Daylight }
 import ./fishes
 import ./octopuses { ArmCorner }
@@ -50,6 +50,7 @@ pub fn Scenery.draw(
   world: World,
   view: Camera2d,
   watched: OctopusId,
+  rings: List<Cue>,
 ) {
   var frame = Frame.new(canvas)
   water = Water {
@@ -78,7 +79,7 @@ pub fn Scenery.draw(
       )
     })
 
-    cues.draw(edit pass, cues.in_view(world, view), water)
+    cues.draw(edit pass, cues.in_view(world, view) + rings, water)
   })
 }
 

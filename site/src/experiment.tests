@@ -1,0 +1,134 @@
+// The net and the logbook, as a viewer uses them.
+import math { tau }
+import shading { Vec2, direction, vec2 }
+import test_tabs { BrowserTab, TestColor, css, wait }
+import ./life/world { World }
+import ./page/names
+import ./viewer { Viewer }
+
+with test_tabs
+
+// Only before the first frame is the twin sure to be at the very same step.
+fn paused_viewer() -> Viewer {
+  viewer = Viewer()
+  viewer.tab.click("Pause")
+  viewer.tab.set_frame_rate(12)
+  wait(300ms)
+  viewer
+}
+
+// Each has a cross that dismisses it.
+fn messages(tab: BrowserTab) -> List<Text> {
+  tab.texts(css(".toast")).map(text => text.replace(" ×", ""))
+}
+
+fn has_fish(tab: BrowserTab, count: Int) -> Bool {
+  tab.has_text(css(".population"), "· {count.with_commas()} fish ·")
+}
+
+// ## The net
+
+// The reef is paused, so this leaves the twin as it is.
+fn colors_at(viewer: Viewer, places: [Vec2]) -> List<TestColor> {
+  viewer.tab.set_gpu_drawing(true)
+  wait(170ms)
+  pixels = places.map(place => viewer.camera.pixel_of(place))
+  colors = pixels.map(pixel => viewer.tab.color_at(css("canvas"), F64(pixel.x), F64(pixel.y)))
+  viewer.tab.set_gpu_drawing(false)
+  colors
+}
+
+fn is_net_green(color: TestColor) -> Bool {
+  160 < color.r < 200 and color.g > 240 and 130 < color.b < 170
+}
+
+fn is_goatfish_gold(color: TestColor) -> Bool { color.r > 220 and color.g > 180 and color.b < 190 }
+
+// A row of places just inside the net's reach, and a row just outside it.
+fn either_side_of_reach(tap: Vec2) -> List<Vec2> {
+  radii: [F32; 2] = [2.95, 3.1]
+  radii.flat_map(radius => List.filled_by(8, k => tap + direction(F32(k) / 8 * tau) * radius))
+}
+
+test "the net shows its reach, counts its catch and takes it out of the picture, in a pause" {
+  set_time_limit(16m)
+  var viewer = paused_viewer()
+  tab = viewer.tab
+  fish = viewer.world.parties
+      .flat_map(party => party.companions)
+      .filter(one => one.species is :goatfish and one.errand is :searching(_))
+      .min_by(one => one.body.distance_to(viewer.camera.center))
+    else panic("some are scouting")
+  spine = List.filled_by(7, k => fish.body.at + fish.body.facing * (F32(k) * 0.03))
+  viewer.pan_to(fish.body.at + vec2(1, 0))
+  expect colors_at(viewer, spine).any(is_goatfish_gold)
+
+  tab.press("7")
+  tap = viewer.tap()
+  caught = viewer.world.net(:around(tap))
+  colors = colors_at(viewer, either_side_of_reach(tap) + spine)
+  expect colors[..8].all(is_net_green) and not colors[8..16].any(is_net_green)
+  expect not colors[16..].any(is_goatfish_gold)
+  expect messages(tab) == ["The net caught {caught} fish."]
+
+  // The ring and the message go, though the reef's own clock has stopped.
+  tab.hover("Pause")
+  wait(4s)
+  expect not colors_at(viewer, either_side_of_reach(tap)).any(is_net_green)
+  expect has_fish(tab, 792 - caught)
+
+  _ = viewer.tap()
+  wait(300ms)
+  expect messages(tab) == ["The net caught no fish."] and has_fish(tab, 792 - caught)
+}
+
+test "a faint ring follows the mouse while the net is the tool" {
+  set_time_limit(16m)
+  viewer = paused_viewer()
+  places = either_side_of_reach(viewer.camera.place_under(vec2(300, 320)))
+  viewer.tab.point_at(css("canvas"), 300, 320)
+  without = colors_at(viewer, places)
+  viewer.tab.press("7")
+  for index, color in colors_at(viewer, places) { expect (color != without[index]) == (index < 8) }
+}
+
+// An octopus on its way to one signal, and the place where a net would catch just its leader.
+data Choice { host: Int, tap: Vec2, next: Text }
+
+fn choice_in(world: World) -> Choice? {
+  for party in world.parties {
+    scouts = party.companions.filter(fish => fish.signal() is not none)
+    if scouts.size != 2 or party.octopus.activity is not :traveling(_) { continue }
+    (leader, other) = if scouts[0].id == party.octopus.leader?.fish {
+      (scouts[0], scouts[1])
+    } else {
+      (scouts[1], scouts[0])
+    }
+
+    is_apart = leader.body.distance_to(other.body.at) > 5 and party.temper.swing is none
+    if is_apart and leader.body.at.length() < 40 {
+      next = "{names.of_fish(other.id)} the {other.species.name}"
+      return Choice { host: party.octopus.id, tap: leader.body.at, next }
+    }
+  }
+
+  none
+}
+
+test "when a leader is netted in a pause, the panel shows whom its octopus has turned to" {
+  set_time_limit(16m)
+  var viewer = paused_viewer()
+  choice = choice_in(viewer.world) else panic("the opening reef has such a party")
+  viewer.pan_to(copy viewer.world.parties[choice.host].octopus.body.at)
+  _ = viewer.tap()
+  wait(100ms)
+  shares = viewer.tab.texts(css(".shares li"))
+  expect viewer.tab.texts(css(".doing")) != ["Following {choice.next}"]
+
+  viewer.pan_to(choice.tap)
+  viewer.tab.click("Net")
+  _ = viewer.tap()
+  wait(300ms)
+  expect viewer.tab.texts(css(".doing")) == ["Following {choice.next}"]
+  expect viewer.tab.texts(css(".shares li")) == shares
+}
