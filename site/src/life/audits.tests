@@ -4,8 +4,10 @@ import ../rules/ledger { CreviceId, Hunter, OctopusId, ShrimpId }
 import ../rules/memory { Acquaintance, FishId }
 import ./fish { Fish }
 import ./habitat { Event }
+import ./logbook { Line }
 import ./octopus { Octopus, landing_seconds }
 import ./party { Party }
+import ./species { Species }
 import ./world { World }
 
 // Takes one step, and returns what happened in it.
@@ -358,4 +360,81 @@ pub fn Roll.note_bucket(edit self, world: World) {
     if id < @hosts.size and @hosts[id] is not none { (@hosts[id], @left[id]) = (none, none) }
     expect stray.shunned == (if id < @left.size { @left[id] } else { none })
   }
+}
+
+// ## What the logbook counts
+
+// `spans` has what each span should hold, going by the time on each piece of news.
+pub type Bookkeeping { spans: List<Map<Line, Int>> = [] }
+
+pub fn Bookkeeping.new() -> Bookkeeping { Bookkeeping {} }
+
+// It looks at the fish themselves, wherever they are.
+fn species_by_id(world: World) -> Map<FishId, Species> {
+  var species = Map<FishId, Species>()
+  for party in world.parties {
+    for fish in party.companions { species[fish.id] = fish.species }
+  }
+
+  for stray in world.strays { species[stray.fish.id] = stray.fish.species }
+  for stray in world.bucket { species[stray.fish.id] = stray.fish.species }
+  species
+}
+
+fn all_lines() -> List<Line> {
+  var lines: List<Line> = [:ate(none), :led(none), :got_away]
+  for kind in Species.all {
+    lines.extend([:ate(kind), :led(kind), :helped(kind), :punched(kind)])
+  }
+
+  lines
+}
+
+pub fn Bookkeeping.audit(edit self, world: World, news: [Event]) {
+  number = (world.habitat.time / 10).floor().to_int_clamped()
+  @spans.grow_to(number + 1, Map())
+  edit span = @spans[number]
+  for event in news {
+    for (line, amount) in entries_for(event, world) { span.get_or_insert(line, 0) += amount }
+  }
+
+  expect world.logbook.finished.size == number
+  expect all_lines().all(line => world.logbook.current.count(line) == (span.get(line) else 0))
+}
+
+fn entries_for(event: Event, world: World) -> List<(Line, Int)> {
+  match event.what {
+    :eaten(_, :fish(id), _) => [(:ate(world.logbook.species[id]), 1)]
+    :eaten(_, _, _) => [(:ate(none), 1)]
+    :escaped(_) => [(:got_away, 1)]
+    :punched(_, id) => [(:punched(world.logbook.species[id]), 1)]
+    :blocked(_, _) => [(:helped(:grouper), 1)]
+    :pounced(host, _, flushed, finders) => [
+      (Line.led(world.parties[host].octopus.leader?.species), 1),
+    ] + finders.keys().map(id => (Line.helped(world.logbook.species[id]), flushed))
+    :stocked(_) => []
+  }
+}
+
+// No finished span has changed, and together the spans have what the ledger and the octopuses'
+// memories have, species by species.
+pub fn Bookkeeping.audit_totals(self, world: World) {
+  (spans, books) = (world.logbook.finished + [world.logbook.current], world.habitat.ledger)
+  for number, span in spans {
+    expect all_lines().all(line => span.count(line) == (@spans[number].get(line) else 0))
+  }
+
+  var due = Map<Line, Int>()
+  due[:got_away] = books.escaped
+  due[:ate(none)] = world.parties.sum(party => books.meals_of(:octopus(party.octopus.id)))
+  for id, species in species_by_id(world) {
+    expect world.logbook.species[id] == species
+    due.get_or_insert(:ate(species), 0) += books.meals_of(:fish(id))
+    for party in world.parties {
+      due.get_or_insert(:helped(species), 0) += party.octopus.memory.of(id).helped
+      due.get_or_insert(:punched(species), 0) += party.octopus.memory.of(id).punches
+    }
+  }
+
+  for line, total in due { expect spans.sum(span => span.count(line)) == total }
 }

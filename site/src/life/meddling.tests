@@ -1,6 +1,8 @@
 // Long runs that have a viewer in them, with every audit made after every step.
 import shading { Vec2, vec2 }
-import ./audits { Accounts, Fates, Following, Patience, Restraint, Roll, step_for_news }
+import ./audits {
+  Accounts, Bookkeeping, Fates, Following, Patience, Restraint, Roll, step_for_news,
+}
 import ./dice { Dice }
 import ./net { Sweep }
 import ./reef { Reef, full_radius }
@@ -18,6 +20,7 @@ data Run {
   pounced: List<F64>,
   following: Following = Following(),
   accounts: Accounts = Accounts(),
+  bookkeeping: Bookkeeping = Bookkeeping(),
   fates: Fates = Fates(),
   patience: Patience = Patience(),
   restraint: Restraint = Restraint(),
@@ -37,6 +40,7 @@ fn Run.play(edit self, seconds: F64, step: F32) {
     news = step_for_news(edit @world, step)
     @following.audit(@world)
     @accounts.audit(@world, news)
+    @bookkeeping.audit(@world, news)
     @fates.audit(@world, news)
     @patience.audit(@world, news, step)
     @restraint.audit(@world, news)
@@ -71,6 +75,7 @@ fn Run.net(edit self, sweep: Sweep) {
 // The last audit. A crowd mustn't have thrown any fish far out to sea, either.
 fn Run.finish(self) {
   @accounts.audit_every_pair(@world)
+  @bookkeeping.audit_totals(@world)
   limit = @world.habitat.reef.radius.length() * 2
   expect @world.parties.all(party => party.companions.all(fish => fish.body.at.length() < limit))
   expect @world.strays.all(stray => stray.fish.body.at.length() < limit)

@@ -5,6 +5,7 @@ import ../rules/memory { FishId }
 import ./body { Body }
 import ./fish { Fish }
 import ./habitat { Habitat }
+import ./logbook { Logbook }
 import ./net { Sweep }
 import ./octopus { Octopus }
 import ./party { Party }
@@ -38,6 +39,7 @@ pub type World {
   pub readonly strays: List<Stray> = [],
   pub readonly bucket: List<Stray> = [],
   pub readonly fish_count: Size = 0,
+  pub readonly logbook: Logbook = Logbook(),
 }
   claim every id, party in @parties { party.octopus.id == id }
   claim every party in @parties { party.follows_best_signal() and party.is_led_by_finder() }
@@ -92,6 +94,7 @@ pub fn World.hide_shrimp(edit self, at: Vec2) {
       @habitat.ledger.settle(crevice)
       from = at + @habitat.dice.bearing() * 0.5
       @habitat.announce(:stocked(crevice), from, copy @habitat.reef.crevices[crevice])
+      @logbook.mark(:hid_shrimp, 1)
     }
   }
 }
@@ -100,6 +103,7 @@ pub fn World.hide_shrimp(edit self, at: Vec2) {
 pub fn World.release(edit self, species: Species, at: Vec2) -> Bool {
   if @fish_count + shoal_size > most_fish { return false }
   for _ in 0..shoal_size { @add_fish(species, at + @habitat.dice.bearing() * 0.4) }
+  @logbook.mark(:added(species), shoal_size)
   true
 }
 
@@ -107,6 +111,7 @@ fn World.add_fish(edit self, species: Species, at: Vec2) {
   body = Body { at, facing: @habitat.dice.bearing(), stroke: @habitat.dice.between(0, 6) }
   @strays.push(Stray { fish: Fish { id: @fish_count, species, body } })
   @fish_count += 1
+  @logbook.enroll(species)
 }
 
 spec fn World.has_same_memories(self, other: World) -> Bool {
@@ -128,6 +133,7 @@ pub fn World.net(edit self, sweep: Sweep) -> Size {
     caught.push(Stray.netted(stray.fish, stray.shunned))
   }
 
+  for stray in caught { @logbook.mark(:netted(stray.fish.species), 1) }
   count = caught.size
   @bucket.append(caught)
   count
@@ -139,7 +145,9 @@ pub fn World.put_back(edit self, species: Species) {
   claim identical(@strays, old @strays + (old @bucket).filter(one => one.fish.species == species))
   claim every stray in @bucket { stray.fish.species != species }
 
-  @strays.append(@bucket.filter(one => one.fish.species == species))
+  returned = @bucket.filter(one => one.fish.species == species)
+  @logbook.mark(:put_back(species), returned.size)
+  @strays.append(returned)
   @bucket.retain(one => one.fish.species != species)
 }
 
@@ -157,7 +165,13 @@ pub fn World.step(edit self, seconds: F32) {
     }
   }
 
+  // The older news is set aside, so that the logbook hears each happening just once.
+  var news = @habitat.news.take()
   for edit party in @parties { @strays.append(party.step(edit @habitat, seconds)) }
+  @logbook.turn_to(@habitat.time)
+  for event in @habitat.news { @logbook.record(event.what) }
+  news.append(@habitat.news.take())
+  @habitat.news = news
   @keep_octopuses_apart(seconds)
 }
 

@@ -5,6 +5,7 @@ import ../rules/memory { Acquaintance }
 import ./audits { Accounts, Fates, Following, Roll, step_for_news }
 import ./fish { Errand }
 import ./habitat { Happening }
+import ./logbook { Change, Line }
 import ./reef { full_radius }
 
 const tick: F32 = 1.0 / 30.0
@@ -439,6 +440,8 @@ test "a pounce that has begun lands as usual, and credits finders that have been
   expect host_of(world).memory.of(zish) == Acquaintance { record: 50, helped: 3 }
   expect diary_line(landing_in(world) else panic("it has landed"), world.parties[0])
     == "Mora was right: 3 shrimp flushed. Zish signaled there too."
+  lines: [Line; 4] = [:led(:goatfish), :helped(:goatfish), :led(:wrasse), :helped(:wrasse)]
+  expect lines.map(line => world.logbook.current.count(line)) == [1, 3, 0, 3]
 }
 
 // Sergeant 0 has taken two shrimp, and its octopus has just begun to swing at it.
@@ -463,6 +466,7 @@ test "a swing at a netted fish misses, but the fish still owes when it's put bac
   expect PartyReport.of(world.parties[0]).companions.map(fish => fish.taken) == [2]
   run_until(edit world, now => now.parties[0].temper.swing is none)
   expect world.parties[0].punches == 0 and host_of(world).memory.of(0).punches == 0
+  expect world.logbook.current.count(:punched(:sergeant)) == 0
 
   run_until(edit world, now => now.parties[0].punches == 1)
   expect host_of(world).memory.of(0) == Acquaintance { taken: 2, punches: 1 }
@@ -515,4 +519,32 @@ test "fish in the bucket count toward the limit, and can always be put back" {
   expect not world.release(:goatfish, vec2(0, 0))
   world.put_back(:sergeant)
   expect sergeants_in(world).size == 188 and world.bucket.is_empty()
+}
+
+// ## The logbook
+
+fn changes_in(world: World) -> List<(Change, Int)> {
+  world.logbook.current.changes.map((change, count) => (change, count))
+}
+
+test "the viewer's changes share their span's mark, and one that changes nothing leaves none" {
+  var world = World.opening()
+  expect world.logbook.finished.size == 2
+  expect world.logbook.finished.all(span => span.changes.is_empty())
+  expect world.net(:around(vec2(900, 0))) == 0
+  world.put_back(:sergeant)
+  expect changes_in(world).is_empty()
+
+  _ = world.net(:all_of(:sergeant))
+  world.hide_shrimp(vec2(0, 0))
+  world.put_back(:sergeant)
+  while world.release(:wrasse, vec2(0, 0)) {}
+  expect changes_in(world) == [
+    (:netted(:sergeant), 188), (:hid_shrimp, 12), (:put_back(:sergeant), 188),
+    (:added(:wrasse), 1206),
+  ]
+
+  run_for(edit world, 10)
+  expect not world.release(:wrasse, vec2(0, 0)) and changes_in(world).is_empty()
+  expect world.logbook.finished[2].changes.size == 4
 }

@@ -1,0 +1,37 @@
+// The octopuses eat this many shrimp in each span, from the first.
+fn with_meals(meals: [Int]) -> Logbook {
+  var book = Logbook()
+  for number, count in meals {
+    for _ in 0..count { book.record(:eaten(0, :octopus(0), 0)) }
+    book.turn_to(F64(number + 1) * 10)
+  }
+
+  book
+}
+
+test "a figure is per minute, over six spans or as many as there are, with a half rounded up" {
+  book = with_meals([31, 40, 35, 33, 36, 30, 38])
+  expect List.filled_by(8, before => book.per_minute(:ate(none), before) else -1)
+    == [-1, 186, 213, 212, 209, 210, 205, 212]
+  expect book.per_minute(:got_away, 7) == 0
+  expect with_meals([1, 0, 0, 0, 0]).per_minute(:ate(none), 5) == 1
+  expect with_meals([3, 0, 0, 0, 0]).per_minute(:ate(none), 5) == 4
+}
+
+test "a span is finished once its ten seconds are up, even if nothing happened in it" {
+  var book = Logbook()
+  (time, finished) = each((9.99, 0), (10.0, 1), (19.99, 1), (45.0, 4))
+  book.turn_to(time)
+  expect book.finished.size == finished
+}
+
+test "two fish of one species that share a find have both helped, and only one has led" {
+  var book = Logbook()
+  for species in [Species.wrasse, :goatfish, :goatfish] { book.enroll(species) }
+  book.record(:pounced(0, 1, 3, Set.of([1, 2])))
+  book.record(:pounced(0, none, 2, Set.of([0])))
+  book.record(:pounced(0, 0, 0, Set.of([0])))
+  expect [book.current.count(:helped(:goatfish)), book.current.count(:helped(:wrasse))] == [6, 2]
+  leaders: [Species?; 4] = [:goatfish, :wrasse, none, :grouper]
+  expect leaders.map(leader => book.current.count(:led(leader))) == [1, 1, 1, 0]
+}
