@@ -4,7 +4,12 @@
 
 :root { --font-heading: "Iowan Old Style", Palatino, Georgia, serif; }
 html, body { margin: 0; height: 100%; overflow: hidden; background: #06304f; }
-main { --toasts-inset: auto 1rem 8rem auto; color: #e9f6f7; }
+main { color: #e9f6f7; }
+
+/* Messages sit above the toolbar, and a tap goes through them to the reef. */
+.toasts { --toasts-inset: auto 1rem 7.5rem auto; }
+.toasts, .toast { pointer-events: none; }
+.toast button { pointer-events: auto; }
 
 canvas {
   position: fixed;
@@ -178,6 +183,75 @@ canvas {
 .masthead .row { flex-wrap: nowrap; gap: 0.3rem; }
 .masthead button { margin: -0.4rem -0.5rem -0.4rem 0; }
 
+/* The logbook, which keeps clear of the middle of the window */
+.logbook {
+  position: fixed;
+  top: 9.4rem;
+  left: 0.75rem;
+  display: flex;
+  flex-direction: column;
+  width: clamp(20.5rem, 50vw - 3rem, 26rem);
+  max-height: calc(100dvh - 16.4rem);
+  padding: 0.3rem 0 0.5rem;
+  background: rgb(5 26 40 / 0.95);
+  font-size: 0.78rem;
+  font-variant-numeric: tabular-nums;
+}
+
+.logbook header { display: flex; align-items: center; justify-content: space-between; padding: 0 0.3rem 0 0.75rem; }
+.logbook header button { width: 1.9rem; height: 1.9rem; min-height: 0; }
+.logbook h2 { margin: 0; font: italic 600 1.1rem/1.3 var(--font-heading); }
+.logbook p { margin: 0; }
+.logbook b { color: var(--ink); }
+.pages { overflow-y: auto; padding: 0 0.75rem; scrollbar-width: thin; }
+.period { color: #bfdde2; }
+.now { font-weight: 600; }
+
+.logbook .figures, .logbook .figures :is(table, thead, tbody, tr, th, td) {
+  display: block;
+  width: auto;
+  min-width: 0;
+  height: auto;
+  margin: 0;
+  padding: 0;
+  overflow: visible;
+  border: 0;
+  background: none;
+  box-shadow: none;
+  font-size: inherit;
+}
+
+/* A species' buttons go under its name and numbers, so that a row fits a phone. */
+.logbook .figures tr {
+  display: grid;
+  grid-template-columns: 4.2fr 2.4fr 2.6fr repeat(4, 3.3fr);
+  padding: 0.2rem 0;
+  border-bottom: 1px solid rgb(255 255 255 / 0.12);
+}
+
+.logbook .figures :is(thead, tbody) th {
+  align-self: end;
+  color: #8fb6bf;
+  font-size: 0.66rem;
+  line-height: 1.15;
+  white-space: normal;
+}
+
+.logbook .figures thead th:is(:nth-child(2), :nth-child(3)) { justify-self: end; width: min-content; }
+.logbook .figures td:nth-child(n + 4) { grid-row: span 2; }
+.logbook .figures tr > :last-child { display: flex; grid-area: 2 / 1 / 3 / 4; gap: 0.25rem; }
+
+.figures button {
+  height: 1.6rem;
+  min-height: 0;
+  padding: 0 0.35rem;
+  background: #17465c;
+  font-size: 0.7rem;
+}
+
+.figures .idle { opacity: 0.5; }
+.logbook .got-away { display: flex; align-items: baseline; gap: 0.5rem; padding-top: 0.3rem; }
+
 /* The field guide */
 .guide {
   width: min(36rem, 100vw - 1.5rem);
@@ -202,6 +276,7 @@ canvas {
   .masthead h1, .party h2 { font-size: 1rem; }
   .masthead :is(h2, .population, .fates), .party :is(h3, .diary) { display: none; }
   .party { top: 0.5rem; right: 0.5rem; padding: 0.45rem 0.75rem; }
+  .logbook { top: 3.2rem; left: 0.5rem; max-height: calc(100dvh - 9.8rem); }
   .party .memory { max-height: 6.6rem; overflow-y: auto; }
   .bar { margin-top: 0.3rem; }
   .hint { font-size: 0.75rem; }
@@ -209,9 +284,18 @@ canvas {
 
 @media (max-width: 44rem) {
   .party { top: 3.2rem; left: 0.5rem; width: auto; }
+  .toasts { --toasts-inset: auto 1rem 9rem auto; }
   .toolbar .panel { flex-direction: column; gap: 0.2rem; }
   .tools button { width: min(3.5rem, (100vw - 2.25rem) / 7); font-size: min(0.7rem, 2.8vw); }
   .tools + .tools { padding: 0; border: 0; }
   .tools + .tools button { flex: 1; flex-direction: row; gap: 0.4rem; }
   .tools + .tools svg { width: 1rem; height: 1rem; }
+
+  /* There's room for the logbook or the party's panel, but not for both. */
+  .logbook { max-height: calc(100dvh - 12rem); }
+  .logbook ~ .party { display: none; }
+}
+
+@media (max-width: 44rem) and (orientation: portrait) {
+  .logbook { right: 0.5rem; width: auto; max-height: calc(50dvh - 5.2rem); }
 }

@@ -7,9 +7,11 @@ import widgets/tooltips
 import ./page/commands
 import ./page/guide { Guide }
 import ./page/lens
+import ./page/logbook_panel { LogbookPanel }
 import ./page/masthead { Masthead }
 import ./page/netting
 import ./page/party_panel { PartyPanel, Tags }
+import ./page/reading
 import ./page/session
 import ./page/toolbar { Toolbar }
 import ./page/watching
@@ -26,6 +28,7 @@ view Page() {
       if session.census is some(census) {
         <Masthead census={census} on.help={@shows_guide = true}/>
       }
+      if reading.findings is some(findings) { <LogbookPanel findings={findings}/> }
       if watching.party_report is some(report) { <PartyPanel report={report}/> }
       <Toolbar/>
     }

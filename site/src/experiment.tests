@@ -2,6 +2,8 @@
 import math { tau }
 import shading { Vec2, direction, vec2 }
 import test_tabs { BrowserTab, TestColor, css, wait }
+import ./life/logbook { Line, Span }
+import ./life/species { Species }
 import ./life/world { World }
 import ./page/names
 import ./viewer { Viewer }
@@ -131,4 +133,90 @@ test "when a leader is netted in a pause, the panel shows whom its octopus has t
   wait(300ms)
   expect viewer.tab.texts(css(".doing")) == ["Following {choice.next}"]
   expect viewer.tab.texts(css(".shares li")) == shares
+}
+
+// ## The logbook
+
+// The cells of one of the table's rows, without its buttons.
+fn row(tab: BrowserTab, number: Int) -> List<Text> {
+  tab.texts(css(".figures tbody tr:nth-child({number}) td:not(:last-child)"))
+}
+
+fn press_and_wait(tab: BrowserTab, button: Str) {
+  tab.click(button)
+  wait(100ms)
+}
+
+test "the logbook opens and shuts, and already has the reef's first twenty seconds" {
+  set_time_limit(16m)
+  viewer = paused_viewer()
+  (tab, spans) = (viewer.tab, viewer.world.logbook.finished)
+  expect tab.count(css(".logbook")) == 0
+  press_and_wait(tab, "Logbook")
+  expect tab.attribute("Logbook", "aria-pressed") == "true"
+  expect tab.texts(css(".period"))[0] == "Per minute, over 0:00–0:20"
+  expect tab.texts(css(".figures th:not(:last-child)"))
+    == ["Animal", "On reef", "In bucket", "Ate", "Led", "Helped", "Punched"]
+  expect row(tab, 1) == ["Octopuses", "", ""] + tripled(spans, [:ate(none), :led(none)]) + ["", ""]
+  crowds = [["Goatfish", "229"], ["Wrasses", "229"], ["Groupers", "146"], ["Sergeants", "188"]]
+  for index, kind in Species.all {
+    figures = tripled(spans, [:ate(kind), :led(kind), :helped(kind), :punched(kind)])
+    expect row(tab, index + 2) == [crowds[index][0], crowds[index][1], "0"] + figures
+  }
+
+  expect tab.texts(css(".got-away .now")) == tripled(spans, [:got_away])
+
+  for count in [0, 1] {
+    tab.press("l")
+    wait(100ms)
+    expect tab.count(css(".logbook")) == count
+  }
+
+  press_and_wait(tab, "Shut the logbook")
+  expect tab.count(css(".logbook")) == 0
+}
+
+// What two spans come to in a minute.
+fn tripled(spans: [Span], lines: [Line]) -> List<Text> {
+  lines.map(line => ((spans[0].count(line) + spans[1].count(line)) * 3).with_commas())
+}
+
+test "the sergeants can be taken out and put back, in a pause" {
+  set_time_limit(16m)
+  tab = paused_viewer().tab
+  press_and_wait(tab, "Logbook")
+  expect has_fish(tab, 792)
+  press_and_wait(tab, "Take all out: Sergeants")
+  expect has_fish(tab, 604) and row(tab, 5)[..3] == ["Sergeants", "0", "188"]
+  press_and_wait(tab, "Put back: Goatfish")
+  expect has_fish(tab, 604)
+  press_and_wait(tab, "Put back: Sergeants")
+  expect has_fish(tab, 792) and row(tab, 5)[..3] == ["Sergeants", "188", "0"]
+}
+
+test "the bucket counts toward the limit, and a fresh start empties it and the logbook" {
+  set_time_limit(16m)
+  tab = paused_viewer().tab
+  press_and_wait(tab, "Logbook")
+  tab.press("3")
+  for _ in 0..402 { tab.press("t") }
+  press_and_wait(tab, "Take all out: Sergeants")
+  expect has_fish(tab, 1810) and messages(tab).is_empty()
+  tab.press("t")
+  wait(100ms)
+  expect has_fish(tab, 1810)
+  expect messages(tab)
+    == ["The reef has no room for more fish. Any in the bucket count toward its 2,000."]
+  press_and_wait(tab, "Put back: Sergeants")
+  expect has_fish(tab, 1998)
+
+  press_and_wait(tab, "Take all out: Wrasses")
+  tab.click("Field guide")
+  press_and_wait(tab, "Start again")
+  expect has_fish(tab, 792) and row(tab, 3) == ["Wrasses", "229", "0", "–", "–", "–", "–"]
+  tab.click("Faster")
+  wait(3s)
+  expect tab.texts(css(".now")) == List.filled(19, "–")
+  wait(700ms)
+  expect not tab.texts(css(".now")).has("–")
 }

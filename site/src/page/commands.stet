@@ -5,7 +5,7 @@ import ./lens
 import ./session
 import ./tools { Tool }
 
-pub type Action = pick(Tool) | tap_middle | pause | hurry | overview | next_party
+pub type Action = pick(Tool) | tap_middle | pause | hurry | overview | next_party | logbook
 
 pub live all: List<Command<Action>> = Tool.all.map(tool => Command {
   id: Action.pick(tool),
@@ -18,6 +18,7 @@ pub live all: List<Command<Action>> = Tool.all.map(tool => Command {
     Command { id: Action.hurry, label: "Faster", keys: "f" },
     Command { id: Action.overview, label: "Whole reef", keys: "w" },
     Command { id: Action.next_party, label: "Next party", keys: "n" },
+    Command { id: Action.logbook, label: "Logbook", keys: "l" },
   ]
 
 var listener = shortcuts.Listener()
@@ -39,5 +40,6 @@ fn run(chosen: Action) {
     :hurry => session.toggle_pace(:fast)
     :overview => lens.toggle_overview()
     :next_party => session.order(:next_party)
+    :logbook => session.order(:toggle_logbook)
   }
 }

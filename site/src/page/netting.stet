@@ -19,7 +19,10 @@ pub fn aim_at(pixel: Vec2?) { @aim = pixel }
 pub fn cast(edit world: World, at: Vec2) {
   @last_cast = Cast { at }
   count = world.net(:around(at))
-  toasts.show("The net caught {if count == 0 { "no" } else { count.with_commas() }} fish.", duration: 3s)
+  toasts.show(
+    "The net caught {if count == 0 { "no" } else { count.with_commas() }} fish.",
+    duration: 3s,
+  )
 }
 
 pub fn fade(seconds: F32) {
@@ -30,7 +33,10 @@ pub fn fade(seconds: F32) {
 // One ring shows where the net last fell, and a fainter one where it would fall next.
 pub fn rings(camera: Camera, is_in_hand: Bool) -> List<Cue> {
   var shown = List<Cue>()
-  if is_in_hand and @aim is some(pixel) { shown.push(cues.net_ring(camera.place_under(pixel), 0.5)) }
+  if is_in_hand and @aim is some(pixel) {
+    shown.push(cues.net_ring(camera.place_under(pixel), 0.5))
+  }
+
   if @last_cast is some(last) {
     shown.push(cues.net_ring(last.at, smoothstep(ring_seconds, ring_seconds / 2, last.age)))
   }

@@ -5,11 +5,13 @@ import graphics
 import shading { Vec2, vec2 }
 import widgets/toasts
 import ../life/reef { Reef, full_radius }
+import ../life/species { Species }
 import ../life/world { World, longest_step, most_fish }
 import ../picture/scene { Scenery }
 import ./census { Census }
 import ./lens
 import ./netting
+import ./reading
 import ./tools { Tool }
 import ./watching
 
@@ -20,7 +22,13 @@ const milliseconds_between_reports = 200.0
 
 const no_room: Text = "The reef has no room for more fish. Any in the bucket count toward its {most_fish.with_commas()}."
 
-pub type Order = use(tool: Tool, at: Vec2) | next_party | start_again(has_fish: Bool)
+pub type Order =
+  | use(tool: Tool, at: Vec2)
+  | take_out(Species)
+  | put_back(Species)
+  | toggle_logbook
+  | next_party
+  | start_again(has_fish: Bool)
 
 // A faster world takes longer steps, and not more of them, so it costs no more.
 pub table Pace | speed: F64 {
@@ -65,6 +73,9 @@ fn carry_out(given: Order, edit world: World) {
       world = if has_fish { World.stocked(reef, seed) } else { World(reef, seed) }
       watching.begin(world)
     }
+    :take_out(species) => _ = world.net(:all_of(species))
+    :put_back(species) => world.put_back(species)
+    :toggle_logbook => reading.toggle(world)
     :next_party => watching.watch(world, world.lively_party_after(watching.watched))
     :use(:watch, at) => watching.watch(world, world.party_nearest(at))
     :use(:net, at) => netting.cast(edit world, at)
@@ -102,6 +113,7 @@ task play {
   var last_frame = await Window.next_frame(), last_report = 0.0, unspent = step_seconds / 4.0
   loop {
     now = await Window.next_frame()
+    has_orders = not @orders.is_empty()
     for given in replace(edit @orders, []) { carry_out(given, edit world) }
 
     // Steps are all the same length. A hidden tab gets no frames, so the gap is limited.
@@ -112,8 +124,9 @@ task play {
       unspent -= step_seconds
     }
 
-    if now - last_report > milliseconds_between_reports {
+    if has_orders or now - last_report > milliseconds_between_reports {
       watching.refresh_report(world)
+      reading.refresh(world)
       @census = Census.of(world)
       last_report = now
     }

@@ -1,6 +1,7 @@
 // The bar along the bottom, where the viewer picks a tool and sets the pace.
 import icons { Icon }
 import ./lens
+import ./reading
 import ./session
 import ./tools { Tool }
 
@@ -12,6 +13,13 @@ pub view Toolbar() {
         for tool in Tool.all { <ToolButton tool={tool}/> }
       </div>
       <div class="tools ink-watch" role="group" aria-label="View">
+        <button
+          class="ghost"
+          aria-pressed={reading.findings is not none}
+          on.click={session.order(:toggle_logbook)}
+        >
+          <Icon name={icons.chart_line}/><span>"Logbook"</span>
+        </button>
         <button class="ghost" aria-pressed={lens.is_overview} on.click={lens.toggle_overview()}>
           <Icon name={icons.map}/><span>"Whole reef"</span>
         </button>

@@ -8,5 +8,5 @@ pub table Tool | label: Str | species: Species? | hint: Str {
   wrasse       | "Wrasse"   | :wrasse           | "Tap to add wrasses, quick scouts that signal at almost anything."
   grouper      | "Grouper"  | :grouper          | "Tap to add groupers, which block the shrimp's exits."
   sergeant     | "Sergeant" | :sergeant         | "Tap to add sergeant majors, which only wait for scraps."
-  net | "Net" | none | "Tap to lift the fish nearby into a bucket. The logbook puts them back."
+  net          | "Net"      | none              | "Tap to net the fish nearby. The logbook puts them back."
 }
