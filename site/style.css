@@ -185,6 +185,7 @@ canvas {
 
 /* The logbook, which keeps clear of the middle of the window */
 .logbook {
+  --ink-mark: #8fe6ee;
   position: fixed;
   top: 9.4rem;
   left: 0.75rem;
@@ -206,6 +207,23 @@ canvas {
 .pages { overflow-y: auto; padding: 0 0.75rem; scrollbar-width: thin; }
 .period { color: #bfdde2; }
 .now { font-weight: 600; }
+.before { color: var(--ink-mark); }
+.figures .before { display: block; font-size: min(0.68rem, 2.8vw); white-space: nowrap; }
+.marks { flex: none; max-height: 4.4rem; margin: 0.35rem 0; overflow-y: auto; color: #8fb6bf; scrollbar-width: thin; }
+
+.marks button {
+  display: flex;
+  gap: 0.4rem;
+  align-items: center;
+  width: 100%;
+  padding: 0.25rem 0.4rem;
+  border-radius: 6px;
+  outline-offset: -2px;
+  text-align: left;
+}
+
+.marks svg { flex: none; width: 0.8rem; height: 0.8rem; }
+.marks [aria-pressed="true"] { background: rgb(143 230 238 / 0.16); color: var(--ink-mark); }
 
 .logbook .figures, .logbook .figures :is(table, thead, tbody, tr, th, td) {
   display: block;

@@ -181,17 +181,24 @@ fn tripled(spans: [Span], lines: [Line]) -> List<Text> {
   lines.map(line => ((spans[0].count(line) + spans[1].count(line)) * 3).with_commas())
 }
 
-test "the sergeants can be taken out and put back, in a pause" {
+fn marks(tab: BrowserTab) -> List<Text> {
+  tab.texts(css(".marks button")).map(text => text.words().list().join(" "))
+}
+
+test "the sergeants can be taken out and put back in a pause, and the changes share a mark" {
   set_time_limit(16m)
   tab = paused_viewer().tab
   press_and_wait(tab, "Logbook")
-  expect has_fish(tab, 792)
+  press_and_wait(tab, "Put back: Sergeants")
+  expect has_fish(tab, 792) and marks(tab).is_empty() and tab.count(css(".before")) == 0
   press_and_wait(tab, "Take all out: Sergeants")
+  expect marks(tab) == ["0:20 Netted 188 sergeants."]
   expect has_fish(tab, 604) and row(tab, 5)[..3] == ["Sergeants", "0", "188"]
   press_and_wait(tab, "Put back: Goatfish")
   expect has_fish(tab, 604)
   press_and_wait(tab, "Put back: Sergeants")
   expect has_fish(tab, 792) and row(tab, 5)[..3] == ["Sergeants", "188", "0"]
+  expect marks(tab) == ["0:20 Netted 188 sergeants. Put back 188 sergeants."]
 }
 
 test "the bucket counts toward the limit, and a fresh start empties it and the logbook" {
@@ -214,9 +221,52 @@ test "the bucket counts toward the limit, and a fresh start empties it and the l
   tab.click("Field guide")
   press_and_wait(tab, "Start again")
   expect has_fish(tab, 792) and row(tab, 3) == ["Wrasses", "229", "0", "–", "–", "–", "–"]
+  expect marks(tab).is_empty()
   tab.click("Faster")
   wait(3s)
   expect tab.texts(css(".now")) == List.filled(19, "–")
   wait(700ms)
   expect not tab.texts(css(".now")).has("–")
+}
+
+// The reef runs for this many of its own seconds, and is paused again.
+fn hurry(tab: BrowserTab, seconds: Int) {
+  tab.press("f")
+  wait(Duration.from_ms(seconds * 1000 / 3))
+  tab.press("p")
+  wait(300ms)
+}
+
+// Each figure as it stands, written as it should be once it's from before a mark.
+fn as_was(tab: BrowserTab) -> List<Text> { tab.texts(css(".now")).map(figure => "was {figure}") }
+
+fn befores(tab: BrowserTab) -> List<Text> { tab.texts(css(".now + .before")) }
+
+test "the figures are compared with the newest mark, or with one that the viewer picks" {
+  set_time_limit(16m)
+  tab = paused_viewer().tab
+  press_and_wait(tab, "Logbook")
+  first = as_was(tab)
+  for key in ["2", "t", "t"] { tab.press(key) }
+  hurry(tab, 12)
+  second = as_was(tab)
+  expect befores(tab) == first and second != first
+
+  for key in ["4", "t"] { tab.press(key) }
+  wait(100ms)
+  expect marks(tab) == ["0:30 Added 3 wrasses.", "0:20 Hid 24 shrimp."] and befores(tab) == second
+  expect tab.texts(css(".period.before")) == ["“was” is from before the mark, over 0:00–0:30"]
+
+  // A pick by keyboard holds when there's a new mark.
+  tab.focus(css(".marks button:last-child"))
+  tab.press("enter")
+  hurry(tab, 10)
+  tab.press("t")
+  wait(100ms)
+  expect marks(tab).size == 3 and befores(tab) == first
+  expect tab.attribute(css(".marks button:last-child"), "aria-pressed") == "true"
+
+  tab.click(css(".marks button:nth-child(2)"))
+  wait(100ms)
+  expect befores(tab) == second
 }

@@ -4,6 +4,8 @@ import ./species { Species }
 
 pub const span_seconds = 10
 
+const charted_spans = 60
+
 // A figure is worked out from this many spans, which make a minute.
 pub const averaged_spans = 6
 
@@ -114,4 +116,31 @@ pub fn Logbook.per_minute(self, line: Line, before: Size) -> Int? {
   spans = @finished[max(before - averaged_spans, 0)..before]
   if spans.is_empty() { return none }
   (spans.sum(span => span.count(line)) * averaged_spans * 2 + spans.size) / (spans.size * 2)
+}
+
+// The number of the oldest span that's on the chart.
+pub fn Logbook.first_charted(self) -> Size { max(@finished.size - charted_spans, 0) }
+
+// The span that's going on comes after the finished ones.
+pub fn Logbook.span(self, number: Size) -> read Span {
+  require number <= @finished.size
+
+  if number < @finished.size { @finished[number] } else { @current }
+}
+
+// The numbers of the spans that have a mark on the chart, with the oldest first.
+pub fn Logbook.marks(self) -> List<Size> {
+  var marked = List<Size>()
+  for number in @first_charted()..=@finished.size {
+    if @span(number).changes.size > 0 { marked.push(number) }
+  }
+
+  marked
+}
+
+// The mark that the figures are compared with: the one that was `picked` while it's on the chart,
+// or else the newest.
+pub fn Logbook.compared_mark(self, picked: Size?) -> Size? {
+  marked = @marks()
+  if picked is some(number) and marked.has(number) { number } else { marked.last() }
 }

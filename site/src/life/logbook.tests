@@ -35,3 +35,21 @@ test "two fish of one species that share a find have both helped, and only one h
   leaders: [Species?; 4] = [:goatfish, :wrasse, none, :grouper]
   expect leaders.map(leader => book.current.count(:led(leader))) == [1, 1, 1, 0]
 }
+
+test "the newest mark is compared unless another is picked, and a mark leaves with its span" {
+  var book = Logbook()
+  expect book.compared_mark(none) is none
+  for time in [65.0, 69.0, 95.0] {
+    book.turn_to(time)
+    book.mark(:hid_shrimp, 12)
+  }
+
+  expect book.marks() == [6, 9]
+  expect book.compared_mark(none) == 9 and book.compared_mark(6) == 6
+  book.turn_to(669.9)
+  expect book.first_charted() == 6 and book.compared_mark(6) == 6
+  book.turn_to(670)
+  expect book.marks() == [9] and book.compared_mark(6) == 9
+  book.turn_to(700)
+  expect book.marks().is_empty() and book.compared_mark(9) is none
+}

@@ -2,7 +2,7 @@
 import icons { Icon }
 import extra/data_table
 import ../life/species { Species }
-import ./findings { Figure, Findings, Row }
+import ./findings { Figure, Findings, Mark, Row, period_before, start_of }
 import ./session
 
 pub view LogbookPanel(findings: Findings) {
@@ -18,6 +18,7 @@ pub view LogbookPanel(findings: Findings) {
       </button>
     </header>
     <div class="pages">
+      <Marks marks={findings.marks} compared={findings.compared}/>
       <p class="period">
         <b>"Per minute"</b>
         if findings.period is some(period) {
@@ -26,12 +27,34 @@ pub view LogbookPanel(findings: Findings) {
           ", once ten seconds have passed"
         }
       </p>
+      if findings.compared is some(span) {
+        <p class="period before">
+          "“was” is from before the mark, {period_before(span).map(period => "over {period}") else "when no span had finished"}"
+        </p>
+      }
       <Figures rows={findings.rows}/>
       <p class="got-away ink-shrimp">
         <b>"Shrimp that got away"</b>" "<Rate figure={findings.got_away}/>
       </p>
     </div>
   </aside>
+}
+
+view Marks(marks: List<Mark>, compared: Size?) {
+  <div class="marks" role="group" aria-label="Marks to compare with" tabindex="-1">
+    if marks.is_empty() {
+      <p>"Change the reef to leave a mark, and compare before with after."</p>
+    }
+    for mark in marks {
+      <button
+        class="plain"
+        aria-pressed={mark.span == compared}
+        on.click={session.order(:pick_mark(mark.span))}
+      >
+        <Icon name={icons.flag}/><b>{start_of(mark.span)}</b>" "<span>{mark.story}</span>
+      </button>
+    }
+  </div>
 }
 
 view Figures(rows: List<Row>) {
@@ -83,4 +106,5 @@ view BucketButtons(row: Row, species: Species) {
 
 view Rate(figure: Figure) {
   <span class="now">{figure.now}</span>
+  if figure.before is some(before) { " "<span class="before">"was {before}"</span> }
 }

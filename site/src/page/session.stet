@@ -27,6 +27,7 @@ pub type Order =
   | take_out(Species)
   | put_back(Species)
   | toggle_logbook
+  | pick_mark(span: Size)
   | next_party
   | start_again(has_fish: Bool)
 
@@ -72,10 +73,12 @@ fn carry_out(given: Order, edit world: World) {
       (reef, seed) = (Reef(full_radius), u32(Random.below(1_000_000)))
       world = if has_fish { World.stocked(reef, seed) } else { World(reef, seed) }
       watching.begin(world)
+      reading.pick(world, none)
     }
     :take_out(species) => _ = world.net(:all_of(species))
     :put_back(species) => world.put_back(species)
     :toggle_logbook => reading.toggle(world)
+    :pick_mark(span) => reading.pick(world, span)
     :next_party => watching.watch(world, world.lively_party_after(watching.watched))
     :use(:watch, at) => watching.watch(world, world.party_nearest(at))
     :use(:net, at) => netting.cast(edit world, at)
