@@ -205,16 +205,32 @@ canvas {
 .logbook p { margin: 0; }
 .logbook b { color: var(--ink); }
 .pages { overflow-y: auto; padding: 0 0.75rem; scrollbar-width: thin; }
+.chart { display: block; width: 100%; height: auto; }
+.chart text { fill: #bfdde2; font-size: 10px; text-anchor: middle; }
+.chart .counts text { text-anchor: end; }
+.chart .axis { fill: #8fb6bf; }
+.chart line { stroke: rgb(255 255 255 / 0.2); }
+.chart polyline { fill: none; stroke: var(--ink); stroke-width: 1.6; stroke-linecap: round; stroke-linejoin: round; }
+.chart .ink-octopus { stroke-width: 2.4; }
+.chart .ink-shrimp { stroke-dasharray: 2 4; }
+.chart:has(.flag) { cursor: pointer; }
+.flag { fill: none; stroke: #6f939c; }
+.flag.compared { fill: var(--ink-mark); stroke: var(--ink-mark); }
+.key { display: grid; grid-template-columns: repeat(3, auto); margin: 0; padding: 0; list-style: none; font-size: 0.7rem; }
+.key li { display: flex; align-items: center; gap: 0.3rem; margin: 0; color: var(--ink); }
+.key li::before { content: ""; width: 0.8rem; border-top: 2px solid; }
+.key .ink-shrimp::before { border-top-style: dotted; }
 .period { color: #bfdde2; }
 .now { font-weight: 600; }
 .before { color: var(--ink-mark); }
 .figures .before { display: block; font-size: min(0.68rem, 2.8vw); white-space: nowrap; }
-.marks { flex: none; max-height: 4.4rem; margin: 0.35rem 0; overflow-y: auto; color: #8fb6bf; scrollbar-width: thin; }
+.marks { max-height: 3.9rem; margin: 0.25rem 0; overflow-y: auto; color: #8fb6bf; scrollbar-width: thin; }
 
 .marks button {
   display: flex;
   gap: 0.4rem;
   align-items: center;
+  justify-content: start;
   width: 100%;
   padding: 0.25rem 0.4rem;
   border-radius: 6px;

@@ -270,3 +270,50 @@ test "the figures are compared with the newest mark, or with one that the viewer
   wait(100ms)
   expect befores(tab) == second
 }
+
+// ## The chart
+
+// The corners of one of the chart's lines, in the drawing's units.
+fn corners(tab: BrowserTab, ink: Str) -> List<(F64, F64)> {
+  points = tab.attribute(css(".chart .ink-{ink}"), "points") else panic("it has such a line")
+  pairs = points.words()
+    .list()
+    .map(point => point.split(',').list().map(part => part.to_float() else panic("it's a number")))
+  pairs[1..].map(pair => (pair[0], pair[1]))
+}
+
+test "the chart has each finished span's meals and escapes, and a tap on it picks a mark" {
+  set_time_limit(16m)
+  viewer = paused_viewer()
+  (tab, spans) = (viewer.tab, viewer.world.logbook.finished)
+  press_and_wait(tab, "Logbook")
+  expect tab.texts(css(".key li"))
+    == ["Octopuses ate", "Goatfish ate", "Wrasses ate", "Groupers ate", "Sergeants ate", "Got away"]
+  expect tab.texts(css(".chart .axis")) == ["Shrimp per 10 s", "Reef time (minutes:seconds)"]
+  expect tab.texts(css(".chart .counts text")) == ["0", "80", "160"]
+  expect tab.texts(css(".chart .times text")) == ["0:00", "0:30", "1:00", "1:30", "2:00"]
+
+  // A span is 24 wide, from 40, and 160 shrimp are 82 high, from 94.
+  lines: List<(Text, Line)> = [("octopus", :ate(none)), ("shrimp", :got_away)]
+  for (ink, line) in lines + Species.all.map(kind => ("{kind.name}", Line.ate(kind))) {
+    drawn = corners(tab, ink)
+    expect drawn.map(corner => corner.0) == [52.0, 76.0]
+    expect drawn.map(corner => ((94 - corner.1) * 160 / 82).round())
+      == spans.map(span => F64(span.count(line)))
+  }
+
+  first = as_was(tab)
+  press_and_wait(tab, "Take all out: Sergeants")
+  expect tab.count(css(".flag")) == 1
+  hurry(tab, 22)
+  expect corners(tab, "sergeant")[3..] == [(124.0, 94.0)]
+  press_and_wait(tab, "Put back: Sergeants")
+  expect tab.count(css(".flag")) == 2 and befores(tab) != first
+
+  tab.point_at(css(".chart"), tab.bounding_box(css(".chart")).width * 0.3, 40)
+  tab.pointer_down()
+  tab.pointer_up()
+  wait(100ms)
+  expect befores(tab) == first
+  expect tab.attribute(css(".flag.compared"), "data-tip") == "Netted 188 sergeants."
+}

@@ -4,6 +4,7 @@ import fields
 import ../life/logbook { Change, Line, Logbook, averaged_spans, span_seconds }
 import ../life/species { Species }
 import ../life/world { World }
+import ./chart { Chart }
 
 // A figure as it's written. It has nothing from `before` unless there's a mark.
 pub data Figure { now: Text, before: Text? }
@@ -28,6 +29,7 @@ pub data Mark { key span: Size, story: Text }
 // `period` is the stretch of reef time that the figures are for. The newest of the `marks` comes
 // first.
 pub data Findings {
+  chart: Chart,
   rows: List<Row>,
   got_away: Figure,
   period: Text?,
@@ -45,6 +47,7 @@ pub fn Findings.of(world: World, picked: Size?) -> Findings {
   }
 
   Findings {
+    chart: Chart.of(book),
     rows: [octopuses] + Species.all.map(species => row_for(species, world, compared)),
     got_away: figure(book, :got_away, compared),
     period: period_before(book.finished.size),
@@ -70,7 +73,7 @@ fn row_for(species: Species, world: World, mark: Size?) -> Row {
   }
 }
 
-table name_of(species: Species?) -> Str {
+pub table name_of(species: Species?) -> Str {
   none            => "Octopuses"
   some(:goatfish) => "Goatfish"
   some(:wrasse)   => "Wrasses"

@@ -26,9 +26,12 @@ test "the sergeant experiment shows its result, until its mark leaves the chart"
   run_until(edit world, 65)
   expect world.net(:all_of(:sergeant)) == 188
 
-  for time in [135.0, 665.0] {
+  for (time, spans) in [(135.0, 13), (665.0, 60)] {
     run_until(edit world, time)
     found = Findings.of(world, none)
+    sergeants = found.chart.series[4]
+    expect sergeants.line == :ate(:sergeant) and sergeants.counts.size == spans
+    expect sergeants.counts[0] > 0 and sergeants.counts[spans - 6..].sum() == 0
     expect found.marks == [Mark { span: 6, story: "Netted 188 sergeants." }]
     expect found.rows[4].ate == Figure { now: "0", before: meals.with_commas() }
     expect found.rows[4].punched == Figure { now: "0", before: punches.with_commas() }
@@ -36,6 +39,8 @@ test "the sergeant experiment shows its result, until its mark leaves the chart"
 
   run_until(edit world, 705)
   found = Findings.of(world, 6)
+  expect found.chart.series.all(series => series.counts.size == 60)
+  expect found.chart.ticks().map(start_of) == ["2:00", "4:00", "6:00", "8:00", "10:00"]
   expect found.marks.is_empty() and found.compared is none and found.period == "10:40–11:40"
   expect found.rows.all(row => row.ate.before is none) and found.got_away.before is none
 }

@@ -2,6 +2,7 @@
 import icons { Icon }
 import extra/data_table
 import ../life/species { Species }
+import ./chart_view { ChartView }
 import ./findings { Figure, Findings, Mark, Row, period_before, start_of }
 import ./session
 
@@ -18,6 +19,7 @@ pub view LogbookPanel(findings: Findings) {
       </button>
     </header>
     <div class="pages">
+      <ChartView plot={findings.chart} marks={findings.marks} compared={findings.compared}/>
       <Marks marks={findings.marks} compared={findings.compared}/>
       <p class="period">
         <b>"Per minute"</b>
