@@ -185,46 +185,79 @@ canvas {
 
 /* The logbook, which keeps clear of the middle of the window */
 .logbook {
+  --paper: #061d2c;
   --ink-mark: #8fe6ee;
   position: fixed;
-  top: 9.4rem;
+  top: 9.2rem;
   left: 0.75rem;
   display: flex;
   flex-direction: column;
   width: clamp(20.5rem, 50vw - 3rem, 26rem);
-  max-height: calc(100dvh - 16.4rem);
-  padding: 0.3rem 0 0.5rem;
-  background: rgb(5 26 40 / 0.95);
+  max-height: calc(100dvh - 16.2rem);
+  padding: 0.15rem 0 0.4rem;
+  background: var(--paper);
   font-size: 0.78rem;
   font-variant-numeric: tabular-nums;
+  line-height: 1.3;
 }
 
-.logbook header { display: flex; align-items: center; justify-content: space-between; padding: 0 0.3rem 0 0.75rem; }
+.logbook header { display: flex; align-items: center; padding: 0 0.3rem 0 0.6rem; }
 .logbook header button { width: 1.9rem; height: 1.9rem; min-height: 0; }
-.logbook h2 { margin: 0; font: italic 600 1.1rem/1.3 var(--font-heading); }
+.logbook h2 { flex: 1; margin: 0; font: italic 600 1.1rem/1.3 var(--font-heading); }
 .logbook p { margin: 0; }
 .logbook b { color: var(--ink); }
-.pages { overflow-y: auto; padding: 0 0.75rem; scrollbar-width: thin; }
+
+/* A glow along the bottom shows while there's more to scroll to. */
+.pages {
+  container-type: inline-size;
+  overflow-y: auto;
+  padding: 0 0.6rem;
+  background:
+    linear-gradient(var(--paper), var(--paper)) bottom / 100% 1rem no-repeat local,
+    linear-gradient(transparent, #1f5f78) bottom / 100% 1rem no-repeat;
+  scrollbar-width: thin;
+}
+
 .chart { display: block; width: 100%; height: auto; }
+.chart:has(.flag) { cursor: pointer; }
 .chart text { fill: #bfdde2; font-size: 10px; text-anchor: middle; }
 .chart .counts text { text-anchor: end; }
 .chart .axis { fill: #8fb6bf; }
 .chart line { stroke: rgb(255 255 255 / 0.2); }
-.chart polyline { fill: none; stroke: var(--ink); stroke-width: 1.6; stroke-linecap: round; stroke-linejoin: round; }
+
+.chart polyline {
+  fill: none;
+  stroke: var(--ink);
+  stroke-width: 1.6;
+  stroke-linecap: round;
+  stroke-linejoin: round;
+}
+
 .chart .ink-octopus { stroke-width: 2.4; }
 .chart .ink-shrimp { stroke-dasharray: 2 4; }
-.chart:has(.flag) { cursor: pointer; }
 .flag { fill: none; stroke: #6f939c; }
 .flag.compared { fill: var(--ink-mark); stroke: var(--ink-mark); }
-.key { display: grid; grid-template-columns: repeat(3, auto); margin: 0; padding: 0; list-style: none; font-size: 0.7rem; }
+
+.key {
+  display: grid;
+  grid-template-columns: repeat(3, auto);
+  margin: 0;
+  padding: 0;
+  list-style: none;
+  font-size: 0.7rem;
+}
+
 .key li { display: flex; align-items: center; gap: 0.3rem; margin: 0; color: var(--ink); }
 .key li::before { content: ""; width: 0.8rem; border-top: 2px solid; }
 .key .ink-shrimp::before { border-top-style: dotted; }
-.period { color: #bfdde2; }
-.now { font-weight: 600; }
-.before { color: var(--ink-mark); }
-.figures .before { display: block; font-size: min(0.68rem, 2.8vw); white-space: nowrap; }
-.marks { max-height: 3.9rem; margin: 0.25rem 0; overflow-y: auto; color: #8fb6bf; scrollbar-width: thin; }
+
+.marks {
+  max-height: 3.9rem;
+  margin: 0.25rem 0;
+  overflow-y: auto;
+  color: #8fb6bf;
+  scrollbar-width: thin;
+}
 
 .marks button {
   display: flex;
@@ -240,6 +273,9 @@ canvas {
 
 .marks svg { flex: none; width: 0.8rem; height: 0.8rem; }
 .marks [aria-pressed="true"] { background: rgb(143 230 238 / 0.16); color: var(--ink-mark); }
+.period { color: #bfdde2; }
+.now { font-weight: 600; }
+.before { color: var(--ink-mark); }
 
 .logbook .figures, .logbook .figures :is(table, thead, tbody, tr, th, td) {
   display: block;
@@ -253,38 +289,37 @@ canvas {
   background: none;
   box-shadow: none;
   font-size: inherit;
+  line-height: inherit;
+  white-space: normal;
 }
 
 /* A species' buttons go under its name and numbers, so that a row fits a phone. */
 .logbook .figures tr {
   display: grid;
-  grid-template-columns: 4.2fr 2.4fr 2.6fr repeat(4, 3.3fr);
-  padding: 0.2rem 0;
+  grid-template-columns: 62fr 32fr 36fr 44fr 42fr 50fr 46fr;
+  padding: 0.15rem 0;
   border-bottom: 1px solid rgb(255 255 255 / 0.12);
 }
 
-.logbook .figures :is(thead, tbody) th {
-  align-self: end;
-  color: #8fb6bf;
-  font-size: 0.66rem;
-  line-height: 1.15;
-  white-space: normal;
-}
-
-.logbook .figures thead th:is(:nth-child(2), :nth-child(3)) { justify-self: end; width: min-content; }
-.logbook .figures td:nth-child(n + 4) { grid-row: span 2; }
-.logbook .figures tr > :last-child { display: flex; grid-area: 2 / 1 / 3 / 4; gap: 0.25rem; }
+.logbook .figures thead { position: sticky; top: 0; z-index: 1; background: var(--paper); }
+.logbook .figures th { align-self: end; color: #8fb6bf; font-size: min(0.68rem, 3.2cqw); }
+.logbook .figures th:is(:nth-child(2), :nth-child(3)) { justify-self: end; width: min-content; }
+.logbook .figures td:nth-child(n + 4) { grid-row: span 2; padding-left: 2px; }
+.logbook .figures td:last-child { display: flex; grid-area: 2 / 1 / 3 / 4; gap: 3px; padding: 0; }
+.logbook .figures th:last-child { position: absolute; }
+.figures .before { display: block; font-size: min(0.7rem, 3.1cqw); }
 
 .figures button {
-  height: 1.6rem;
+  height: 1.5rem;
   min-height: 0;
-  padding: 0 0.35rem;
+  padding: 0 1.4cqw;
   background: #17465c;
-  font-size: 0.7rem;
+  font-size: min(0.72rem, 3.4cqw);
+  scroll-margin-top: 3.5rem;
 }
 
 .figures .idle { opacity: 0.5; }
-.logbook .got-away { display: flex; align-items: baseline; gap: 0.5rem; padding-top: 0.3rem; }
+.logbook .got-away { display: flex; align-items: baseline; gap: 0.5rem; padding-top: 0.25rem; }
 
 /* The field guide */
 .guide {
@@ -310,7 +345,7 @@ canvas {
   .masthead h1, .party h2 { font-size: 1rem; }
   .masthead :is(h2, .population, .fates), .party :is(h3, .diary) { display: none; }
   .party { top: 0.5rem; right: 0.5rem; padding: 0.45rem 0.75rem; }
-  .logbook { top: 3.2rem; left: 0.5rem; max-height: calc(100dvh - 9.8rem); }
+  .logbook { top: 3.2rem; left: 0.5rem; max-height: calc(100dvh - 10.3rem); }
   .party .memory { max-height: 6.6rem; overflow-y: auto; }
   .bar { margin-top: 0.3rem; }
   .hint { font-size: 0.75rem; }
@@ -322,11 +357,11 @@ canvas {
   .toolbar .panel { flex-direction: column; gap: 0.2rem; }
   .tools button { width: min(3.5rem, (100vw - 2.25rem) / 7); font-size: min(0.7rem, 2.8vw); }
   .tools + .tools { padding: 0; border: 0; }
-  .tools + .tools button { flex: 1; flex-direction: row; gap: 0.4rem; }
+  .tools + .tools button { flex: auto; flex-direction: row; gap: 0.3rem; width: auto; }
   .tools + .tools svg { width: 1rem; height: 1rem; }
 
   /* There's room for the logbook or the party's panel, but not for both. */
-  .logbook { max-height: calc(100dvh - 12rem); }
+  .logbook { max-height: calc(100dvh - 12.5rem); }
   .logbook ~ .party { display: none; }
 }
 

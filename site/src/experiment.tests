@@ -1,12 +1,12 @@
 // The net and the logbook, as a viewer uses them.
 import math { tau }
 import shading { Vec2, direction, vec2 }
-import test_tabs { BrowserTab, TestColor, css, wait }
+import test_tabs { BoundingBox, BrowserTab, TestColor, css, wait }
 import ./life/logbook { Line, Span }
 import ./life/species { Species }
 import ./life/world { World }
 import ./page/names
-import ./viewer { Viewer }
+import ./viewer { Viewer, open_reef }
 
 with test_tabs
 
@@ -316,4 +316,34 @@ test "the chart has each finished span's meals and escapes, and a tap on it pick
   wait(100ms)
   expect befores(tab) == first
   expect tab.attribute(css(".flag.compared"), "data-tip") == "Netted 188 sergeants."
+}
+
+// ## Small windows
+
+test "the open logbook fits a phone, and leaves the middle of the reef to be tapped" {
+  set_time_limit(16m)
+  (width, height) = each((360, 740), (844, 390), (800, 600))
+  tab = open_reef(width, height)
+  tab.set_frame_rate(12)
+  for key in ["p", "l", "7"] { tab.press(key) }
+  wait(300ms)
+  press_and_wait(tab, "Take all out: Sergeants")
+  middle = BoundingBox { x: F64(width) / 2 - 30, y: F64(height) / 2 - 30, width: 60, height: 60 }
+  panels = tab.bounding_boxes(css(".panel, .hint")).filter(box => box.width > 0)
+  for index, box in panels {
+    expect box.x >= 0 and box.x + box.width <= F64(width) and box.y + box.height <= F64(height)
+    expect not box.overlaps(middle) and not panels[..index].any(other => other.overlaps(box))
+  }
+
+  expect not tab.overflows_horizontally(css(".pages"))
+  parts = tab.bounding_boxes(css(".figures :is(b, button, .now, .before)"))
+  expect parts.size == 49
+  for index, box in parts { expect not parts[..index].any(other => other.overlaps(box)) }
+
+  tab.point_at(css("canvas"), F64(width / 2), F64(height / 2))
+  tab.pointer_down()
+  tab.pointer_up()
+  wait(100ms)
+  message = tab.bounding_box(css(".toast"))
+  expect not message.overlaps(tab.bounding_box(css(".toolbar .panel")))
 }
