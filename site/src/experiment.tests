@@ -347,3 +347,17 @@ test "the open logbook fits a phone, and leaves the middle of the reef to be tap
   message = tab.bounding_box(css(".toast"))
   expect not message.overlaps(tab.bounding_box(css(".toolbar .panel")))
 }
+
+// ## The field guide
+
+test "the field guide explains the net and the logbook, and suggests an experiment" {
+  set_time_limit(16m)
+  tab = open_reef(800, 600)
+  wait(300ms)
+  tab.click("Field guide")
+  for words in ["into a bucket", "leaves a mark", "take all the sergeants out"] {
+    expect tab.has_text(css("dialog"), words)
+  }
+
+  expect tab.has_text(css(".shortcuts"), "Net") and tab.has_text(css(".shortcuts"), "Logbook")
+}

@@ -30,6 +30,7 @@ pub view Guide(on.close) {
       <b class="ink-octopus">"red"</b>" where it chose for itself. It flushes scarlet to pounce. "
       "When it turns dark, a fish that has taken more than it helped find is about to be punched."
     </p>
+    <Experiments/>
     <h3>"Keys"</h3>
     <p>"The arrows roam, and + and − zoom."</p>
     <shortcuts.Sheet commands={commands.all}/>
@@ -58,4 +59,26 @@ view Cast() {
       <Icon name={icons.fish}/><span><b>"Sergeant majors"</b>" only wait for scraps."</span>
     </li>
   </ul>
+}
+
+view Experiments() {
+  <h3>"The net and the logbook"</h3>
+  <p>
+    "The "<b class="ink-net">"net"</b>" lifts every fish within three meters into a bucket. "
+    "In the logbook you can take a whole species out, or put it back where it was. "
+    "The octopuses won't have forgotten it."
+  </p>
+  <p>
+    "The logbook charts what became of the shrimp in each ten seconds. Its table is per minute: "
+    "Ate is shrimp eaten, Led is pounces that followed that species, or nobody for the octopuses, "
+    "Helped is shrimp found or turned back, and Punched is blows taken. "
+    "Each change that you make leaves a mark, and every figure shows what it was before the newest. "
+    "Pick an older mark to compare with that."
+  </p>
+  <p>
+    <b>"Try this."</b>" Do octopuses eat better without "<b class="ink-sergeant">"sergeants"</b>"? "
+    "Open the logbook, let the reef run for a minute, and take all the sergeants out. "
+    "Press Faster, wait until the chart has another minute, and compare the octopuses' Ate with what it was. "
+    "Then put them back."
+  </p>
 }
