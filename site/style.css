@@ -82,7 +82,7 @@ canvas {
   box-shadow: inset 0 0 0 1.5px var(--ink);
 }
 
-/* The names under the animals */
+/* The names under the animals. They're in pixels, since tags.stet works out their sizes. */
 .tags { position: fixed; inset: 0; contain: strict; pointer-events: none; }
 
 .tags span {
@@ -91,14 +91,15 @@ canvas {
   left: 0;
   transform: translateX(-50%);
   will-change: translate;
+  border-radius: 9px;
+  background: #051a28;
   color: var(--ink);
-  font-size: 0.72rem;
-  font-weight: 600;
+  font: 600 12px/17px var(--font-sans);
+  text-align: center;
   white-space: nowrap;
-  text-shadow: 0 0 3px #021520, 0 1px 2px #021520, 0 0 6px #021520;
 }
 
-.tags .ink-octopus { color: #ffe2d2; font-size: 0.8rem; }
+.tags .ink-octopus { color: #ffe2d2; font-size: 13px; }
 
 /* The party's panel */
 .party {

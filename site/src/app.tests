@@ -398,6 +398,31 @@ test "a tap on an octopus shows its memory, and the camera follows it" {
     and tab.count(css(".diary li")) == 0
 }
 
+test "in a tight party no two name tags overlap, and each is wide enough for its name" {
+  set_time_limit(16m)
+  tab = open_reef(800, 600)
+  tab.set_frame_rate(12)
+  for key in ["4", "5"] {
+    tab.press(key)
+    for _ in 0..12 { tab.press("t") }
+  }
+
+  for _ in 0..6 {
+    wait(500ms)
+    boxes = tab.bounding_boxes(css(".tags span"))
+    for index, box in boxes { expect not boxes[..index].any(other => other.overlaps(box)) }
+  }
+
+  tab.press("p")
+  wait(300ms)
+  shown = tab.count(css(".tags span"))
+  expect 3 < shown < tab.count(css(".memory b"))
+  for number in 1..=shown {
+    tag = css(".tags span:nth-child({number})")
+    expect not tab.overflows_horizontally(tag)
+  }
+}
+
 // A pounce that has flushed shrimp for two finders. `other` is the one that wasn't followed.
 data SharedFind { host: OctopusId, leader: FishId, other: FishId, flushed: Int, time: F64 }
 

@@ -8,10 +8,12 @@ import ./watching
 
 pub view Tags() {
   <div class="tags" aria-hidden="true">
-    for tag in watching.tags {
+    for tag in watching.name_tags {
       <span
         class="ink-{tag.species?.name else "octopus"}"
         style.translate="{tag.pixel.x}px {tag.pixel.y}px"
+        style.width="{tag.size.x}px"
+        style.height="{tag.size.y}px"
       >
         {tag.name}
       </span>
