@@ -1,6 +1,7 @@
 // What has happened on the whole reef in each ten seconds, and what the viewer did in them.
-import ./habitat { Happening }
+import ./habitat { Event, Happening }
 import ./species { Species }
+import ./tally { escapes_in, meals_in, punches_in }
 
 pub const span_seconds = 10
 
@@ -41,12 +42,18 @@ pub spec fn Logbook.total(self, line: Line) -> Int {
   @finished.sum(span => span.count(line)) + @current.count(line)
 }
 
+pub spec fn Logbook.meals(self) -> Int {
+  @total(:ate(none)) + Species.all.sum(kind => @total(:ate(kind)))
+}
+
+pub spec fn Logbook.punches(self) -> Int { Species.all.sum(kind => @total(:punched(kind))) }
+
 // ## Writing
 
 pub fn Logbook.enroll(edit self, species: Species) { @species.push(species) }
 
 // Finishes each span that's over at this time.
-pub fn Logbook.turn_to(edit self, time: F64) {
+fn Logbook.turn_to(edit self, time: F64) {
   claim every line: Line { @total(line) == (old self).total(line) }
 
   while F64((@finished.size + 1) * span_seconds) <= time {
@@ -55,7 +62,7 @@ pub fn Logbook.turn_to(edit self, time: F64) {
 }
 
 // How much one happening should add to a line.
-pub spec fn worth(what: Happening, line: Line, species: [Species]) -> Int {
+spec fn worth(what: Happening, line: Line, species: [Species]) -> Int {
   match (what, line) {
     (:eaten(_, :octopus(_), _), :ate(none)) => 1
     (:eaten(_, :fish(who), _), :ate(some(kind))) if species.get(who) == kind => 1
@@ -70,11 +77,14 @@ pub spec fn worth(what: Happening, line: Line, species: [Species]) -> Int {
   }
 }
 
-pub fn Logbook.record(edit self, what: Happening) {
+fn Logbook.record(edit self, what: Happening) {
   claim identical(self, Logbook { ..old self, current: @current })
   claim every line: Line {
     @current.count(line) == (old @current).count(line) + worth(what, line, @species)
   }
+
+  claim @meals() == (old self).meals() + Int(what is :eaten(_, _, _))
+  claim @punches() == (old self).punches() + Int(what is :punched(_, _))
 
   match what {
     :eaten(_, :octopus(_), _) => @current.add(:ate(none), 1)
@@ -88,6 +98,20 @@ pub fn Logbook.record(edit self, what: Happening) {
     :blocked(_, blocker) => @current.add(:helped(@species[blocker]), 1)
     :stocked(_) => {}
   }
+}
+
+// Enters the news of the step that has reached this time.
+pub fn Logbook.write_up(edit self, news: [Event], time: F64) {
+  claim every line: Line {
+    @total(line) == (old self).total(line) + news.sum(event => worth(event.what, line, @species))
+  }
+
+  claim @meals() == (old self).meals() + meals_in(news)
+  claim @total(:got_away) == (old self).total(:got_away) + escapes_in(news)
+  claim @punches() == (old self).punches() + punches_in(news)
+
+  @turn_to(time)
+  for event in news { @record(event.what) }
 }
 
 // A change to no shrimp or fish leaves no mark.

@@ -9,7 +9,7 @@ import ./octopus { Octopus, landing_seconds }
 import ./shrimp { Runaway, match_books }
 import ./snapping
 import ./stray { Stray }
-import ./tally { has_kept_up, has_noted_meals }
+import ./tally { has_kept_up, has_noted_meals, has_told_all }
 import ./temper { Temper }
 import ./track { Guide, Track }
 
@@ -43,6 +43,12 @@ pub fn Party.give_up(edit self, sweep: Sweep, habitat: Habitat) -> List<Stray> {
   }
 
   claim every stray in result { stray.shunned is none }
+  claim every fish in @companions { not sweep.catches(fish) }
+  claim result.size == (old @companions).count(fish => sweep.catches(fish))
+  claim if @temper.swing is some(swing) {
+    swing.is_spoiled or stray.count_of(result, swing.fish) == 0
+  }
+
   claim if result.is_empty() { identical(self, old self) }
   claim @octopus.id == old @octopus.id and identical(@octopus.memory, old @octopus.memory)
   claim identical(@runaways, old @runaways) and identical(@track, old @track)
@@ -96,6 +102,7 @@ spec fn Party.has_kept_books(self, was: Party, before: Habitat, after: Habitat) 
 // Returns the fish that have left the party.
 pub fn Party.step(edit self, edit habitat: Habitat, seconds: F32) -> List<Stray> {
   claim @has_kept_books(old self, old habitat, habitat)
+  claim has_told_all(old habitat, habitat, @punches - old @punches)
   claim @follows_best_signal()
   claim if old @octopus.leader is some(former) { @is_loyal_to(former.fish) }
 
@@ -279,6 +286,7 @@ fn Party.block_exits(edit self, edit habitat: Habitat) {
   claim has_kept_up(old @octopus, @octopus, old habitat.news, habitat.news)
   claim has_noted_meals(old @octopus, @octopus, old habitat.ledger, habitat.ledger)
   claim match_books(old @runaways, @runaways, old habitat.ledger, habitat.ledger)
+  claim has_told_all(old habitat, habitat, 0)
 
   // The news has one block for each shrimp that has turned.
   claim habitat.news.size - old habitat.news.size == @shied() - (old self).shied()
@@ -304,6 +312,7 @@ fn Party.flush(edit self, edit habitat: Habitat, crevice: CreviceId) {
   spec found = old habitat.ledger.hidden[crevice]
 
   claim @has_kept_books(old self, old habitat, habitat) and @has_same_fish(old self)
+  claim has_told_all(old habitat, habitat, 0)
 
   // Each finder has helped find all the shrimp, once, and no other fish has helped.
   claim every fish: FishId {
@@ -354,6 +363,7 @@ fn Party.chase(edit self, edit habitat: Habitat, seconds: F32) {
   claim has_noted_meals(old @octopus, @octopus, old habitat.ledger, habitat.ledger)
   claim match_books(old @runaways, @runaways, old habitat.ledger, habitat.ledger)
   claim @has_same_fish(old self) and @has_same_signals(old self)
+  claim has_told_all(old habitat, habitat, 0)
 
   for index in reverse 0..@runaways.size {
     invariant has_kept_up(old @octopus, @octopus, old habitat.news, habitat.news)
@@ -369,6 +379,7 @@ fn Party.chase(edit self, edit habitat: Habitat, seconds: F32) {
 // Returns the fish that a blow drives off on this step.
 fn Party.lash_out(edit self, edit habitat: Habitat, seconds: F32) -> Stray? {
   claim @has_kept_books(old self, old habitat, habitat)
+  claim has_told_all(old habitat, habitat, @punches - old @punches)
   claim every id: FishId {
     @count_of(id) + Int(result?.fish.id == id) == (old self).count_of(id)
   }

@@ -3,7 +3,7 @@ import shading { Vec2, sin }
 import ../rules/ledger { CreviceId, Hunter, Ledger, ShrimpId }
 import ./body { Body }
 import ./habitat { Habitat }
-import ./tally { has_no_new_deeds }
+import ./tally { has_no_new_deeds, has_told_all }
 
 // Nobody can catch a shrimp until it has come out from under the octopus.
 const head_start: F32 = 0.35
@@ -105,7 +105,7 @@ pub fn Runaway.shy_from(edit self, blocker: Vec2, habitat: Habitat) -> Bool {
 pub fn Runaway.try_to_hide(self, edit habitat: Habitat) -> Bool {
   claim stops_only(if result { @id } else { none }, old habitat.ledger, habitat.ledger)
   claim has_same_meals(old habitat.ledger, habitat.ledger)
-  claim has_no_new_deeds(old habitat.news, habitat.news)
+  claim has_no_new_deeds(old habitat.news, habitat.news) and has_told_all(old habitat, habitat, 0)
 
   refuge = habitat.reef.crevices[@refuge]
   if @body.distance_to(refuge) > 0.2 { return false }

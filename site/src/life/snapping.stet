@@ -6,7 +6,7 @@ import ./fish { Fish, full_patience }
 import ./habitat { Habitat }
 import ./octopus { Octopus }
 import ./shrimp { Runaway, stops_only }
-import ./tally { has_kept_up, has_noted_meals }
+import ./tally { has_kept_up, has_noted_meals, has_told_all }
 
 const arms_reach: F32 = 1.05
 const arms_grip: F32 = 0.5
@@ -21,6 +21,7 @@ pub fn try_to_eat(
 ) -> Bool {
   claim has_kept_up(old host, host, old habitat.news, habitat.news)
   claim has_noted_meals(old host, host, old habitat.ledger, habitat.ledger)
+  claim has_told_all(old habitat, habitat, 0)
   claim stops_only(if result { runaway.id } else { none }, old habitat.ledger, habitat.ledger)
   claim every id: FishId {
     companions.count(fish => fish.id == id) == (old companions).count(fish => fish.id == id)

@@ -3,6 +3,7 @@ import shading { Vec2, direction }
 import ../rules/ledger { OctopusId }
 import ../rules/memory { FishId, Punch }
 import ./fish { Fish }
+import ./net { Sweep }
 import ./octopus { Octopus }
 import ./party { Party }
 import ./species { Species }
@@ -21,6 +22,44 @@ pub data Stray {
 } where bound_for is none or bound_for != shunned
 
 pub spec fn count_of(strays: [Stray], id: FishId) -> Int { strays.count(one => one.fish.id == id) }
+
+// Returns the strays that the viewer's net has caught.
+pub fn give_up(edit strays: List<Stray>, sweep: Sweep) -> List<Stray> {
+  claim every id: FishId {
+    count_of(strays, id) + count_of(result, id) == count_of(old strays, id)
+  }
+
+  claim result.size == (old strays).count(one => sweep.catches(one.fish))
+  claim every one in strays { not sweep.catches(one.fish) }
+
+  var caught = List<Stray>()
+  for one in strays.take() {
+    if sweep.catches(one.fish) {
+      caught.push(Stray.netted(one.fish, one.shunned))
+    } else {
+      strays.push(one)
+    }
+  }
+
+  caught
+}
+
+// The strays of this species, and the rest.
+pub fn sort_out(strays: [Stray], species: Species) -> (List<Stray>, List<Stray>) {
+  claim every id: FishId {
+    count_of(result.0, id) + count_of(result.1, id) == count_of(strays, id)
+  }
+
+  claim identical(result.0, strays.filter(one => one.fish.species == species))
+  claim every one in result.1 { one.fish.species != species }
+
+  var chosen = List<Stray>(), rest = List<Stray>()
+  for one in strays {
+    if one.fish.species == species { chosen.push(one) } else { rest.push(one) }
+  }
+
+  (chosen, rest)
+}
 
 // How many strays of each species are on their way to each party. Without this, a shoal that set
 // off together would all choose the one party that had looked empty.
@@ -46,6 +85,9 @@ pub fn Stray.punched(take fish: Fish, punch: Punch, by: Octopus) -> Stray {
 
 // A netted fish waits in the bucket as the stray that it will be, at rest where it was taken.
 pub fn Stray.netted(take fish: Fish, shunned: OctopusId?) -> Stray {
+  claim result.shunned == shunned and result.fish.id == fish.id
+  claim result.fish.species == fish.species and identical(result.fish.body.at, fish.body.at)
+
   (fish.body.velocity, fish.body.turning) = (Vec2.zero(), 0)
   fish.begin(:idle)
   Stray { fish, shunned }

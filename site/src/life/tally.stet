@@ -1,8 +1,8 @@
 // What the news and the ledger say that a fish has done in one octopus's party. Only claims use
-// this, to tie each octopus's memory to what happened.
+// this, to tie each octopus's memory, and the logbook, to what happened.
 import ../rules/ledger { Ledger, OctopusId }
 import ../rules/memory { FishId }
-import ./habitat { Event, Happening }
+import ./habitat { Event, Habitat, Happening }
 import ./octopus { Octopus }
 
 type Deed = led | helped | took | was_punched
@@ -50,4 +50,16 @@ pub spec fn has_noted_meals(was: Octopus, now: Octopus, old_books: Ledger, books
     now.memory.of(fish).taken - was.memory.of(fish).taken
       == books.meals_of(:fish(fish)) - old_books.meals_of(:fish(fish))
   }
+}
+
+pub spec fn meals_in(news: [Event]) -> Int { news.count(event => event.what is :eaten(_, _, _)) }
+pub spec fn escapes_in(news: [Event]) -> Int { news.count(event => event.what is :escaped(_)) }
+pub spec fn punches_in(news: [Event]) -> Int { news.count(event => event.what is :punched(_, _)) }
+
+// Whether the news has told once of each new meal and escape in the ledger, and of this many
+// punches.
+pub spec fn has_told_all(was: Habitat, now: Habitat, punches: Int) -> Bool {
+  meals_in(now.news) - meals_in(was.news) == now.ledger.eaten - was.ledger.eaten
+    and escapes_in(now.news) - escapes_in(was.news) == now.ledger.escaped - was.ledger.escaped
+    and punches_in(now.news) - punches_in(was.news) == punches
 }

@@ -13,6 +13,7 @@ import ./reef { Reef, full_radius }
 import ./shrimp
 import ./species { Species }
 import ./stray { Stray, Traffic }
+import ./tally { escapes_in, meals_in, punches_in }
 
 const crevices_per_octopus = 9
 const elbow_room: F32 = 2
@@ -59,6 +60,10 @@ pub type World {
         + stray.count_of(@bucket, id)
       == Int(id < @fish_count)
   }
+  // The logbook's spans, finished or not, add up to the reef's totals.
+  claim @logbook.meals() == @habitat.ledger.eaten
+  claim @logbook.total(:got_away) == @habitat.ledger.escaped
+  claim @logbook.punches() == @parties.sum(party => party.punches)
 
 // A reef that has octopuses and shrimp, but no fish yet.
 pub fn World.new(take reef: Reef, seed: u32) -> World {
@@ -125,14 +130,28 @@ pub fn World.net(edit self, sweep: Sweep) -> Size {
   claim @has_same_memories(old self) and identical(@habitat, old @habitat)
   claim @bucket.size == old @bucket.size + result and @fish_count == old @fish_count
 
-  var caught = List<Stray>()
-  for edit party in @parties { caught.append(party.give_up(sweep, @habitat)) }
-  for index in reverse 0..@strays.size {
-    if not sweep.catches(@strays[index].fish) { continue }
-    stray = @strays.remove(index)
-    caught.push(Stray.netted(stray.fish, stray.shunned))
+  // It takes all the fish that it should, and no more.
+  claim result
+    == (old @strays).count(stray => sweep.catches(stray.fish))
+      + (old @parties).sum(party => party.companions.count(fish => sweep.catches(fish)))
+  claim every stray in @strays { not sweep.catches(stray.fish) }
+  claim every party in @parties {
+    every fish in party.companions { not sweep.catches(fish) }
   }
 
+  var caught = List<Stray>()
+  for index, edit party in @parties {
+    invariant caught.size
+      == (old @parties)[..index].sum(one => one.companions.count(fish => sweep.catches(fish)))
+    invariant every id: FishId {
+      @parties.sum(one => one.count_of(id)) + stray.count_of(caught, id)
+        == (old @parties).sum(one => one.count_of(id))
+    }
+
+    caught.append(party.give_up(sweep, @habitat))
+  }
+
+  caught.append(stray.give_up(edit @strays, sweep))
   for stray in caught { @logbook.mark(:netted(stray.fish.species), 1) }
   count = caught.size
   @bucket.append(caught)
@@ -145,10 +164,10 @@ pub fn World.put_back(edit self, species: Species) {
   claim identical(@strays, old @strays + (old @bucket).filter(one => one.fish.species == species))
   claim every stray in @bucket { stray.fish.species != species }
 
-  returned = @bucket.filter(one => one.fish.species == species)
+  (returned, kept) = stray.sort_out(@bucket, species)
   @logbook.mark(:put_back(species), returned.size)
   @strays.append(returned)
-  @bucket.retain(one => one.fish.species != species)
+  @bucket = kept
 }
 
 pub fn World.step(edit self, seconds: F32) {
@@ -167,9 +186,15 @@ pub fn World.step(edit self, seconds: F32) {
 
   // The older news is set aside, so that the logbook hears each happening just once.
   var news = @habitat.news.take()
-  for edit party in @parties { @strays.append(party.step(edit @habitat, seconds)) }
-  @logbook.turn_to(@habitat.time)
-  for event in @habitat.news { @logbook.record(event.what) }
+  for edit party in @parties {
+    invariant @logbook.meals() + meals_in(@habitat.news) == @habitat.ledger.eaten
+    invariant @logbook.total(:got_away) + escapes_in(@habitat.news) == @habitat.ledger.escaped
+    invariant @logbook.punches() + punches_in(@habitat.news) == @parties.sum(one => one.punches)
+
+    @strays.append(party.step(edit @habitat, seconds))
+  }
+
+  @logbook.write_up(@habitat.news, @habitat.time)
   news.append(@habitat.news.take())
   @habitat.news = news
   @keep_octopuses_apart(seconds)
