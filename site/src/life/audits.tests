@@ -294,9 +294,17 @@ pub fn Patience.audit(edit self, world: World, news: [Event], seconds: F32) {
   @moods = moods
 }
 
-// A netted fish is no longer a companion, even if it's put back before the next step.
+// A netted fish is no longer a companion, even if it's put back before the next step. And an
+// octopus that has lost its leader may be heeding other signals.
 pub fn Patience.note_bucket(edit self, world: World) {
   for stray in world.bucket { _ = @moods.swap_remove(stray.fish.id) }
+  for party in world.parties {
+    for fish in party.companions {
+      if edit @moods.get(fish.id) is some(mood) {
+        mood.is_unheeded = fish.errand is :signaling(_) and not is_heeded(fish, party.octopus)
+      }
+    }
+  }
 }
 
 // Checks what this step did to a fish, and returns how long it has now gone unheeded.
