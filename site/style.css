@@ -182,7 +182,7 @@ canvas {
 .fates dt { color: #8fb6bf; font-size: 0.72rem; font-weight: 400; }
 .fates dd { margin: 0; color: #ffc4c7; font-weight: 600; }
 .masthead .row { flex-wrap: nowrap; gap: 0.3rem; }
-.masthead button { margin: -0.4rem -0.5rem -0.4rem 0; }
+.masthead button { margin: -0.7rem -0.5rem -0.7rem 0; }
 
 /* The logbook, which keeps clear of the middle of the window */
 .logbook {
@@ -236,7 +236,7 @@ canvas {
 
 .chart .ink-octopus { stroke-width: 2.4; }
 .chart .ink-shrimp { stroke-dasharray: 2 4; }
-.flag { fill: none; stroke: #6f939c; }
+.flag { fill: none; stroke: #587c87; }
 .flag.compared { fill: var(--ink-mark); stroke: var(--ink-mark); }
 
 .key {
@@ -350,11 +350,14 @@ canvas {
   .party .memory { max-height: 6.6rem; overflow-y: auto; }
   .bar { margin-top: 0.3rem; }
   .hint { font-size: 0.75rem; }
+
+  /* The newest message comes first. */
+  .toast ~ .toast { display: none; }
 }
 
 @media (max-width: 44rem) {
   .party { top: 3.2rem; left: 0.5rem; width: auto; }
-  .toasts { --toasts-inset: auto 1rem 9rem auto; }
+  .toasts { --toasts-inset: auto 1rem 9.8rem auto; }
   .toolbar .panel { flex-direction: column; gap: 0.2rem; }
   .tools button { width: min(3.5rem, (100vw - 2.25rem) / 7); font-size: min(0.7rem, 2.8vw); }
   .tools + .tools { padding: 0; border: 0; }
@@ -362,7 +365,7 @@ canvas {
   .tools + .tools svg { width: 1rem; height: 1rem; }
 
   /* There's room for the logbook or the party's panel, but not for both. */
-  .logbook { max-height: calc(100dvh - 12.5rem); }
+  .logbook { max-height: calc(100dvh - 13.2rem); }
   .logbook ~ .party { display: none; }
 }
 

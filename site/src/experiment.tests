@@ -323,7 +323,7 @@ test "the chart has each finished span's meals and escapes, and a tap on it pick
 test "the open logbook fits a phone, and leaves the middle of the reef to be tapped" {
   set_time_limit(16m)
   (width, height) = each((360, 740), (844, 390), (800, 600))
-  tab = open_reef(width, height)
+  tab = open_reef(width, height, has_touch: true)
   tab.set_frame_rate(12)
   for key in ["p", "l", "7"] { tab.press(key) }
   wait(300ms)
@@ -340,12 +340,17 @@ test "the open logbook fits a phone, and leaves the middle of the reef to be tap
   expect parts.size == 49
   for index, box in parts { expect not parts[..index].any(other => other.overlaps(box)) }
 
-  tab.point_at(css("canvas"), F64(width / 2), F64(height / 2))
-  tab.pointer_down()
-  tab.pointer_up()
-  wait(100ms)
-  message = tab.bounding_box(css(".toast"))
-  expect not message.overlaps(tab.bounding_box(css(".toolbar .panel")))
+  // The second tap has nothing left to catch, and a phone shows only that message.
+  for _ in 0..2 {
+    tab.finger_down(css("canvas"), F64(width / 2), F64(height / 2))
+    tab.finger_up()
+    wait(100ms)
+  }
+
+  expect messages(tab).size == (if width == 800 { 2 } else { 1 })
+  expect messages(tab)[0] == "The net caught no fish."
+  toolbar = tab.bounding_box(css(".toolbar .panel"))
+  expect not tab.bounding_boxes(css(".toast")).any(box => box.overlaps(toolbar))
 }
 
 // ## The field guide

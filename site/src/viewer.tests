@@ -15,8 +15,9 @@ pub data Viewer {
   steps_taken: Int = 0,
 }
 
-pub fn open_reef(width: Int, height: Int) -> BrowserTab {
+pub fn open_reef(width: Int, height: Int, has_touch: Bool = false) -> BrowserTab {
   tab = open_blank_tab()
+  if has_touch { tab.add_touch_screen() }
   tab.add_gpu()
   tab.set_gpu_drawing(false)
   tab.resize(width, height)
