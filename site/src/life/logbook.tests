@@ -18,6 +18,20 @@ test "a figure is per minute, over six spans or as many as there are, with a hal
   expect with_meals([3, 0, 0, 0, 0]).per_minute(:ate(none), 5) == 4
 }
 
+test "a mark keeps the figure from before its span, while the present one moves on" {
+  var book = with_meals([31, 40, 35, 33])
+  book.turn_to(45)
+  book.mark(:hid_shrimp, 12)
+  for (meals, time) in [(36, 50.0), (30, 60.0), (38, 75.0)] {
+    for _ in 0..meals { book.record(:eaten(0, :octopus(0), 0)) }
+    book.turn_to(time)
+  }
+
+  mark = book.compared_mark(none) else panic("there's a mark")
+  expect book.per_minute(:ate(none), book.finished.size) == 212
+  expect book.per_minute(:ate(none), mark) == 209
+}
+
 test "a span is finished once its ten seconds are up, even if nothing happened in it" {
   var book = Logbook()
   (time, finished) = each((9.99, 0), (10.0, 1), (19.99, 1), (45.0, 4))
