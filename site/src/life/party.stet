@@ -60,6 +60,7 @@ pub fn Party.give_up(edit self, sweep: Sweep, habitat: Habitat) -> List<Stray> {
   }
 
   claim if (old self).follows_best_signal() { @follows_best_signal() }
+  claim if old @octopus.leader is some(former) { @is_loyal_to(former.fish) }
 
   var caught = List<Stray>()
   for index in reverse 0..@companions.size {
