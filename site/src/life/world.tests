@@ -321,6 +321,21 @@ test "a reef where nothing is netted plays out as it always has" {
     == (807, 633, 246, 103, 19126)
 }
 
+// These were taken before there was a scoop, with each of the other tools in use.
+test "a reef where nothing is scooped plays out as it always has" {
+  var world = small_world(2)
+  run_for(edit world, 30)
+  world.hide_shrimp(vec2(3, -2))
+  expect world.release(:goatfish, vec2(3, -2)) and world.net(:all_of(:sergeant)) > 0
+  run_for(edit world, 30)
+  expect world.net(:around(copy world.parties[0].octopus.body.at)) > 0
+  world.put_back(:sergeant)
+  run_for(edit world, 120)
+  (books, punches) = (world.habitat.ledger, world.parties.sum(party => party.punches))
+  seating = world.parties.sum(party => party.companions.sum(fish => fish.id * party.octopus.id))
+  expect (books.arrived, books.eaten, books.escaped, punches, seating) == (776, 596, 308, 85, 18484)
+}
+
 // ## The net and the bucket
 
 // The page gives these names to these two fish.
