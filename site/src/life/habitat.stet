@@ -19,6 +19,8 @@ pub data Event { what: Happening, from: Vec2, to: Vec2, time: F64 }
 
 pub const news_seconds = 2.0
 
+pub const scoop_reach: F32 = 3
+
 // On average, new shrimp come to each crevice this often.
 const settling_seconds: F32 = 72
 
@@ -58,6 +60,21 @@ pub fn Habitat.step(edit self, seconds: F32) {
 
 pub fn Habitat.announce(edit self, what: Happening, from: Vec2, to: Vec2) {
   @news.push(Event { what, from, to, time: @time })
+}
+
+// Empties the crevices round this place, and returns how many shrimp they had. One that's fleeing
+// is left alone, since it has to be eaten or reach another hiding place.
+pub fn Habitat.scoop(edit self, at: Vec2) -> Size {
+  before = copy @ledger.scooped
+  for crevice, middle in @reef.crevices {
+    if (middle - at).length() > scoop_reach or @ledger.hidden[crevice] == 0 { continue }
+    @ledger.scoop(crevice)
+
+    // The picture goes by this news to show shrimp on their way in from the viewer's hand.
+    @news.retain(event => event.what != :stocked(crevice))
+  }
+
+  @ledger.scooped - before
 }
 
 // Young shrimp drift in from the open sea. They come in slow clouds, so the good hunting moves

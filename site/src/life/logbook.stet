@@ -13,7 +13,7 @@ pub const averaged_spans = 6
 // What the logbook counts. The octopuses have no species.
 pub type Line = ate(Species?) | led(Species?) | helped(Species) | punched(Species) | got_away
 
-pub type Change = hid_shrimp | added(Species) | netted(Species) | put_back(Species)
+pub type Change = hid_shrimp | scooped_shrimp | added(Species) | netted(Species) | put_back(Species)
 
 // `changes` has the number of shrimp or fish in each kind of change, in the order that they came.
 pub type Span { counts: Map<Line, Size> = Map(), pub readonly changes: Map<Change, Size> = Map() }

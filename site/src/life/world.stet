@@ -104,6 +104,14 @@ pub fn World.hide_shrimp(edit self, at: Vec2) {
   }
 }
 
+// The viewer takes away the shrimp that are hiding round this place. It returns how many there
+// were.
+pub fn World.scoop(edit self, at: Vec2) -> Size {
+  count = @habitat.scoop(at)
+  @logbook.mark(:scooped_shrimp, count)
+  count
+}
+
 // The viewer lets a few fish go at this place. It returns false if the reef has no room for them.
 pub fn World.release(edit self, species: Species, at: Vec2) -> Bool {
   if @fish_count + shoal_size > most_fish { return false }

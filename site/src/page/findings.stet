@@ -105,6 +105,7 @@ fn story_of(changes: Map<Change, Size>) -> Text {
   changes
     .map((change, count) => match change {
       :hid_shrimp => "Hid {count.with_commas()} shrimp."
+      :scooped_shrimp => "Scooped up {count.with_commas()} shrimp."
       :added(species) => "Added {so_many(count, species)}."
       :netted(species) => "Netted {so_many(count, species)}."
       :put_back(species) => "Put back {so_many(count, species)}."

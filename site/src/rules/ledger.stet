@@ -18,9 +18,10 @@ pub type Ledger {
   pub readonly flushed: Size = 0,
   pub readonly eaten: Size = 0,
   pub readonly escaped: Size = 0,
+  pub readonly scooped: Size = 0,
 }
-  // No shrimp appears or vanishes.
-  claim @arrived == @hidden.sum() + @fleeing.size + @eaten
+  // No shrimp appears or vanishes uncounted.
+  claim @arrived == @hidden.sum() + @fleeing.size + @eaten + @scooped
   // Each one that was flushed is still fleeing, or has met exactly one of its two fates.
   claim @flushed == @fleeing.size + @eaten + @escaped
   // Each one that was eaten made one meal.
@@ -56,6 +57,17 @@ pub fn Ledger.settle(edit self, crevice: CreviceId) {
 
   @hidden[crevice] += 1
   @arrived += 1
+}
+
+// The viewer takes a crevice's shrimp away for good.
+pub fn Ledger.scoop(edit self, crevice: CreviceId) {
+  require crevice < @hidden.size
+  claim @hidden[crevice] == 0 and @scooped == old @scooped + old @hidden[crevice]
+  claim differs_only_at(old @hidden, @hidden, crevice)
+  claim identical(self, Ledger { ..old self, hidden: @hidden, scooped: @scooped })
+
+  @scooped += @hidden[crevice]
+  @hidden[crevice] = 0
 }
 
 // Drives one shrimp out of a crevice, if it has any. The shrimp's number has never been used
