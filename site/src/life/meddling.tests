@@ -28,6 +28,8 @@ data Run {
   largest_party: Int = 0,
   largest_flush: Int = 0,
   netted_leaders: Int = 0,
+  robbed_parties: Int = 0,
+  spared_runaways: Int = 0,
 }
 
 fn Run.new(take world: World) -> Run {
@@ -70,6 +72,32 @@ fn Run.net(edit self, sweep: Sweep) {
   @following.audit(@world)
   @accounts.audit(@world, [])
   @roll.audit(@world)
+}
+
+// The reef's own search says which crevices are in the patch, which the scoop doesn't ask it.
+fn Run.scoop(edit self, at: Vec2) {
+  before = copy @world
+  patch = before.habitat.reef.crevices_within(at, 3)
+  was_hidden = before.habitat.ledger.hidden
+  count = @world.scoop(at)
+  expect count == patch.sum(crevice => was_hidden[crevice])
+  expect marked_as_scooped(@world) == marked_as_scooped(before) + count
+  for crevice, left in @world.habitat.ledger.hidden {
+    expect left == (if patch.has(crevice) { 0 } else { was_hidden[crevice] })
+  }
+
+  expect @world.parties == before.parties and @world.strays == before.strays
+  @fates.audit(@world, [])
+  for party in @world.parties {
+    @spared_runaways += party.runaways.count(runaway => runaway.body.distance_to(at) < 3)
+    if party.octopus.activity is :traveling(goal) and patch.has(goal) and was_hidden[goal] > 0 {
+      @robbed_parties += 1
+    }
+  }
+}
+
+fn marked_as_scooped(world: World) -> Int {
+  world.logbook.current.changes.get(:scooped_shrimp) else 0
 }
 
 // The last audit. A crowd mustn't have thrown any fish far out to sea, either.
@@ -142,6 +170,22 @@ test "the rules hold on a small reef where a viewer keeps netting fish and putti
   expect run.netted_leaders > 50 and run.accounts.punches > 100 and run.roll.moves > 100
 }
 
+test "the rules hold on a small reef where a viewer keeps robbing the parties" {
+  set_time_limit(3m)
+  seed = each(u32(1), 2)
+  var run = Run(World.stocked(Reef(small_radius), seed)), dice = Dice(seed)
+  run.meddle(30, 2, seed)
+  for _ in 0..1000 {
+    at = run.world.parties[dice.below(run.world.parties.size)].octopus.body.at + dice.bearing() * 2
+    if dice.chance(0.4) { run.world.hide_shrimp(at) }
+    if dice.chance(0.5) { run.scoop(at) }
+    run.play(0.2, longest_step)
+  }
+
+  run.finish()
+  expect run.robbed_parties > 50 and run.spared_runaways > 50 and run.accounts.punches > 100
+}
+
 // Lets 1,998 fish go in one place, on a pile of shrimp.
 fn run_with_crowd(radius: Vec2) -> Run {
   var run = Run(World(Reef(radius), 1))
@@ -170,6 +214,20 @@ test "the rules hold when all the fish are in one party, on a reef that has only
   expect run.largest_party == 1998 and run.largest_flush > 800 and run.accounts.punches > 10
 }
 
+test "a whole pile of shrimp can be scooped from under a whole reef's fish" {
+  set_time_limit(4m)
+  var run = Run(World.stocked(Reef(full_radius), 1))
+  at = copy run.world.habitat.reef.crevices[
+    run.world.habitat.reef.nearest_crevices(vec2(3, 3), 1)[0]
+  ]
+  while run.world.release(:goatfish, at) {}
+  for _ in 0..1000 { run.world.hide_shrimp(at) }
+  run.scoop(at)
+  expect marked_as_scooped(run.world) >= 4000
+  run.play(10, longest_step)
+  run.finish()
+}
+
 // With so few places, piles and crowds often meet.
 table Spot | at: Vec2 {
   middle   | vec2(0, 0)
@@ -186,6 +244,7 @@ type Meddling =
   | hide(Spot, Taps)
   | release(Species, Spot, Taps)
   | net(Spot)
+  | scoop(Spot)
   | take_out(Species)
   | put_back(Species)
   | wait(Seconds, is_fast: Bool)
@@ -203,6 +262,7 @@ test "the rules hold whatever a viewer does" (visit: Visit, has_fish: Bool, seed
         expect run.world.release(species, spot.at)
       }
       :net(spot) => run.net(:around(spot.at))
+      :scoop(spot) => run.scoop(spot.at)
       :take_out(species) => run.net(:all_of(species))
       :put_back(species) => run.world.put_back(species)
       :wait(seconds, is_fast) =>
