@@ -39,6 +39,7 @@ canvas {
 .ink-shrimp { --ink: #ffa3a8; }
 .ink-octopus { --ink: #ff6b5e; }
 .ink-net { --ink: #b3ff95; }
+.ink-scoop { --ink: #ff9530; }
 .ink-watch { --ink: #8fe6ee; }
 
 /* The toolbar */
@@ -51,7 +52,7 @@ canvas {
   pointer-events: none;
 }
 
-.toolbar .panel { display: flex; gap: 0.5rem; padding: 0.35rem; }
+.toolbar .panel { display: flex; gap: 0.5rem; max-width: calc(100vw - 0.75rem); padding: 0.35rem; }
 
 .hint {
   margin: 0 0.5rem;
@@ -62,14 +63,17 @@ canvas {
   text-align: center;
 }
 
-.tools { display: flex; gap: 2px; }
+.tools { display: flex; gap: 2px; min-width: 0; }
 
+/* The buttons shrink alike to fit the window, but none gets narrower than its label. */
 .tools button {
+  flex: 0 1 auto;
   flex-direction: column;
   gap: 0.15rem;
-  width: min(4.4rem, (100vw - 3.5rem) / 11);
+  width: 4.4rem;
+  min-width: max-content;
   height: auto;
-  padding: 0.45rem 0 0.3rem;
+  padding: 0.45rem 1px 0.3rem;
   border-radius: 10px;
   font-size: 0.75rem;
 }
@@ -359,7 +363,7 @@ canvas {
   .party { top: 3.2rem; left: 0.5rem; width: auto; }
   .toasts { --toasts-inset: auto 1rem 9.8rem auto; }
   .toolbar .panel { flex-direction: column; gap: 0.2rem; }
-  .tools button { width: min(3.5rem, (100vw - 2.25rem) / 7); font-size: min(0.7rem, 2.8vw); }
+  .tools button { width: 3.5rem; font-size: min(0.7rem, 2.8vw); }
   .tools + .tools { padding: 0; border: 0; }
   .tools + .tools button { flex: auto; flex-direction: row; gap: 0.3rem; width: auto; }
   .tools + .tools svg { width: 1rem; height: 1rem; }

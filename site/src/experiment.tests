@@ -1,4 +1,4 @@
-// The net and the logbook, as a viewer uses them.
+// The net, the scoop and the logbook, as a viewer uses them.
 import math { tau }
 import shading { Vec2, direction, vec2 }
 import test_tabs { BoundingBox, BrowserTab, TestColor, css, wait }
@@ -6,6 +6,7 @@ import ./life/logbook { Line, Span }
 import ./life/species { Species }
 import ./life/world { World }
 import ./page/names
+import ./page/tools { Tool }
 import ./viewer { Viewer, open_reef }
 
 with test_tabs
@@ -84,13 +85,13 @@ test "the net shows its reach, counts its catch and takes it out of the picture,
   expect messages(tab) == ["The net caught no fish."] and has_fish(tab, 792 - caught)
 }
 
-test "a faint ring follows the mouse while the net is the tool" {
+test "a faint ring follows the mouse while the net or the scoop is the tool" {
   set_time_limit(16m)
   viewer = paused_viewer()
   places = either_side_of_reach(viewer.camera.place_under(vec2(300, 320)))
   viewer.tab.point_at(css("canvas"), 300, 320)
   without = colors_at(viewer, places)
-  viewer.tab.press("7")
+  viewer.tab.press(each("7", "8"))
   for index, color in colors_at(viewer, places) { expect (color != without[index]) == (index < 8) }
 }
 
@@ -133,6 +134,123 @@ test "when a leader is netted in a pause, the panel shows whom its octopus has t
   wait(300ms)
   expect viewer.tab.texts(css(".doing")) == ["Following {choice.next}"]
   expect viewer.tab.texts(css(".shares li")) == shares
+}
+
+// ## The scoop
+
+fn is_scoop_orange(color: TestColor) -> Bool {
+  color.r > 240 and 130 < color.g < 170 and color.b < 80
+}
+
+// The ring's mesh is reddish too, but has less blue.
+fn is_shrimp_pink(color: TestColor) -> Bool {
+  color.r > 150 and color.r > color.g + 15 and color.r > color.b + 15 and color.b > color.g - 15
+}
+
+// Whether any shrimp is drawn this far from each of these places.
+fn shows_shrimp(viewer: Viewer, places: [Vec2], radius: F32) -> List<Bool> {
+  spots = places.flat_map(at => List.filled_by(24, k => at + direction(F32(k) / 24 * tau) * radius))
+  colors = colors_at(viewer, spots)
+  List.filled_by(places.size, index => colors[index * 24..][..24].any(is_shrimp_pink))
+}
+
+// The counts under the title: hiding, fleeing, eaten and got away.
+fn fates(tab: BrowserTab) -> List<Int> {
+  tab.texts(css(".fates dd"))
+    .map(text => text.replace(",", "").to_int() else panic("it's a number"))
+}
+
+// Whether no animal is within five meters of this place, and no track within four.
+fn is_quiet(world: World, at: Vec2) -> Bool {
+  world.strays.all(stray => stray.fish.body.distance_to(at) > 5)
+    and world.parties.all(
+      party => party.distance_to(at) > 5
+        and party.runaways.all(runaway => runaway.body.distance_to(at) > 5)
+        and party.track.prints.all(print => (print.at - at).length() > 4)
+    )
+}
+
+// The crevices that have shrimp, and are between these distances from a place.
+fn stocked_between(world: World, at: Vec2, near: F32, far: F32) -> List<Vec2> {
+  reef = world.habitat.reef
+  reef.crevices_within(at, far)
+    .filter(crevice => world.habitat.ledger.hidden[crevice] > 0)
+    .map(crevice => reef.crevices[crevice])
+    .filter(middle => (middle - at).length() >= near)
+}
+
+fn quiet_crevice(world: World, is_wanted: fn(Vec2) -> Bool) -> Vec2 {
+  world.habitat.reef.crevices
+      .sorted_by(at => at.length())
+      .first_where(at => is_wanted(at) and is_quiet(world, at))
+    else panic("the opening reef has such a crevice")
+}
+
+test "the scoop shows its reach, counts what it takes and empties those crevices, in a pause" {
+  set_time_limit(16m)
+  var viewer = paused_viewer()
+  (tab, world) = (viewer.tab, copy viewer.world)
+  viewer.pan_to(
+    quiet_crevice(
+      world,
+      at => stocked_between(world, at, 0, 2.5).size >= 2
+        and stocked_between(world, at, 3.5, 4).size > 0,
+    )
+  )
+  inside = stocked_between(world, viewer.camera.center, 0, 2.5)[..2].list()
+  crevices = inside + [stocked_between(world, viewer.camera.center, 3.3, 4.2)[0]]
+  expect shows_shrimp(viewer, crevices, 0.14) == [true, true, true]
+  before = fates(tab)
+
+  tab.press("8")
+  tap = viewer.tap()
+  count = world.habitat.reef.crevices_within(tap, 3).sum(one => world.habitat.ledger.hidden[one])
+  colors = colors_at(viewer, either_side_of_reach(tap))
+  expect colors[..8].all(is_scoop_orange) and not colors[8..].any(is_scoop_orange)
+  expect shows_shrimp(viewer, crevices, 0.14) == [false, false, true]
+  expect messages(tab) == ["Scooped up {count} shrimp."] and has_fish(tab, 792)
+  expect fates(tab) == [before[0] - count] + before[1..]
+
+  // The ring and the message go, though the reef's own clock has stopped.
+  tab.hover("Pause")
+  wait(4s)
+  expect not colors_at(viewer, either_side_of_reach(tap)).any(is_scoop_orange)
+
+  _ = viewer.tap()
+  press_and_wait(tab, "Logbook")
+  expect messages(tab) == ["Scooped up no shrimp."]
+  expect marks(tab) == ["0:20 Scooped up {count} shrimp."]
+}
+
+test "shrimp that are hidden and scooped in one pause leave the picture, and share a mark" {
+  set_time_limit(16m)
+  var viewer = paused_viewer()
+  (tab, world) = (viewer.tab, copy viewer.world)
+  viewer.pan_to(
+    quiet_crevice(
+      world,
+      at => world.habitat.reef.crevices_within(at, 2.5).size >= 3
+        and stocked_between(world, at, 0, 3.5).is_empty(),
+    )
+  )
+  before = fates(tab)
+
+  // In a pause they're drawn both in the crevices and where they were let go, round the tap.
+  tab.click("Shrimp")
+  tap = viewer.tap()
+  crevices =
+    world.habitat.reef.nearest_crevices(tap, 3).map(one => world.habitat.reef.crevices[one])
+  expect shows_shrimp(viewer, crevices, 0.14) + shows_shrimp(viewer, [tap], 0.5)
+    == List.filled(4, true)
+
+  tab.click("Scoop")
+  _ = viewer.tap()
+  expect shows_shrimp(viewer, crevices, 0.14) + shows_shrimp(viewer, [tap], 0.5)
+    == List.filled(4, false)
+  expect messages(tab) == ["Scooped up 12 shrimp."]
+  press_and_wait(tab, "Logbook")
+  press_and_wait(tab, "Put back: Goatfish")
+  expect marks(tab) == ["0:20 Hid 12 shrimp. Scooped up 12 shrimp."] and fates(tab) == before
 }
 
 // ## The logbook
@@ -351,6 +469,35 @@ test "the open logbook fits a phone, and leaves the middle of the reef to be tap
   expect messages(tab)[0] == "The net caught no fish."
   toolbar = tab.bounding_box(css(".toolbar .panel"))
   expect not tab.bounding_boxes(css(".toast")).any(box => box.overlaps(toolbar))
+}
+
+fn contains(outer: BoundingBox, inner: BoundingBox) -> Bool {
+  outer.x <= inner.x
+    and outer.y <= inner.y
+    and inner.x + inner.width <= outer.x + outer.width
+    and inner.y + inner.height <= outer.y + outer.height
+}
+
+test "all eight tools can be tapped on a phone, and each label keeps to its own button" {
+  set_time_limit(16m)
+  (width, height) = each((390, 780), (320, 640), (710, 390))
+  tab = open_reef(width, height, has_touch: true)
+  tab.set_frame_rate(12)
+  wait(300ms)
+  (bar, buttons) =
+    (tab.bounding_box(css(".toolbar .panel")), tab.bounding_boxes(css(".tools button")))
+  expect contains(BoundingBox { x: 0, y: 0, width: F64(width), height: F64(height) }, bar)
+  expect Tool.all.size == 8 and buttons.size == 12
+  for index, label in tab.bounding_boxes(css(".tools button span")) {
+    expect contains(bar, buttons[index]) and contains(buttons[index], label)
+    expect buttons[index].width >= 30
+      and not buttons[..index].any(box => box.overlaps(buttons[index]))
+  }
+
+  for tool in Tool.all.reversed() {
+    tab.tap(tool.label)
+    expect tab.attribute(tool.label, "aria-pressed") == "true"
+  }
 }
 
 // ## The field guide

@@ -82,6 +82,7 @@ fn carry_out(given: Order, edit world: World) {
     :next_party => watching.watch(world, world.lively_party_after(watching.watched))
     :use(:watch, at) => watching.watch(world, world.party_nearest(at))
     :use(:net, at) => netting.cast(edit world, at)
+    :use(:scoop, at) => netting.scoop(edit world, at)
     :use(used, at) => if used.species is some(species) {
       if not world.release(species, at) { toasts.show(no_room) }
     } else {
@@ -153,7 +154,7 @@ fn draw(canvas: HTMLCanvasElement, world: World) {
   lens.fit(canvas)
   watching.place_tags(world, lens.camera)
   if @scenery is some(scenery) {
-    rings = netting.rings(lens.camera, @tool is :net)
+    rings = netting.rings(lens.camera, @tool)
     scenery.draw(canvas, world, lens.camera.view(), watching.watched, rings)
   }
 }

@@ -47,6 +47,7 @@ view ToolButton(tool: Tool) {
     :watch => icons.eye
     :shrimp => icons.shrimp
     :net => icons.circle_dashed
+    :scoop => icons.shovel
     else => icons.fish
   }
 

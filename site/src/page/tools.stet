@@ -9,4 +9,5 @@ pub table Tool | label: Str | species: Species? | hint: Str {
   grouper      | "Grouper"  | :grouper          | "Tap to add groupers, which block the shrimp's exits."
   sergeant     | "Sergeant" | :sergeant         | "Tap to add sergeant majors, which only wait for scraps."
   net          | "Net"      | none              | "Tap to net the fish nearby. The logbook puts them back."
+  scoop        | "Scoop"    | none              | "Tap to scoop away the shrimp that are hiding nearby."
 }

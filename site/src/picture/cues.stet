@@ -1,11 +1,11 @@
-// The marks that tell the story: signals, pounces, meals and punches, and the viewer's net.
+// The marks that tell the story: signals, pounces, meals and punches, and the viewer's rings.
 import gpu
 import graphics { RenderPass }
 import math { tau }
 import shading {
   Camera2d, Quad, Rgb, Rgba, Vec2, direction, exp, fract, noise, rgb, smoothstep, transparent, vec2,
 }
-import ../life/habitat { Event }
+import ../life/habitat { Event, scoop_reach }
 import ../life/net { net_reach }
 import ../life/party { Party }
 import ../life/stray { Stray, dazed_seconds }
@@ -14,7 +14,7 @@ import ./fishes { livery }
 import ./shapes { is_in_view, paint }
 import ./water { Water }
 
-type Kind = signal | tether | splash | sparkle | shield | blow | stars | net
+type Kind = signal | tether | splash | sparkle | shield | blow | stars | ring
 
 // `span` reaches from the cue's middle to its edge. `phase` mostly runs from 0 to 1 as it plays.
 pub data Cue { kind: Kind, at: Vec2, span: Vec2, color: Rgb, phase: F32, strength: F32 = 1 }
@@ -63,9 +63,13 @@ fn stars_round(stray: Stray) -> Cue {
   }
 }
 
-// The ring lies just inside the net's reach.
+// Each ring lies just inside its tool's reach.
 pub fn net_ring(at: Vec2, strength: F32) -> Cue {
-  Cue { kind: :net, at, span: vec2(net_reach, 0), color: rgb(0.45, 1, 0.3), phase: 0, strength }
+  Cue { kind: :ring, at, span: vec2(net_reach, 0), color: rgb(0.45, 1, 0.3), phase: 0, strength }
+}
+
+pub fn scoop_ring(at: Vec2, strength: F32) -> Cue {
+  Cue { kind: :ring, at, span: vec2(scoop_reach, 0), color: rgb(1, 0.3, 0.03), phase: 0, strength }
 }
 
 fn cue_for(event: Event, age: F32) -> Cue? {
@@ -153,7 +157,7 @@ fn Cue.color_at(self, spot: Vec2, water: Water) -> Rgba {
       water.cover((star(ring_of(spot, 4, 0.7, @phase * 11), 5) - 0.26) * size)
         * smoothstep(0, 0.2, fading)
     )
-    :net => @tinted(hoop(spot * size, size, water) * @strength)
+    :ring => @tinted(hoop(spot * size, size, water) * @strength)
   }
 }
 
