@@ -502,14 +502,14 @@ test "all eight tools can be tapped on a phone, and each label keeps to its own 
 
 // ## The field guide
 
-test "the field guide explains the net and the logbook, and suggests an experiment" {
+test "the field guide explains the net, the scoop and the logbook, and suggests an experiment" {
   set_time_limit(16m)
   tab = open_reef(800, 600)
   wait(300ms)
   tab.click("Field guide")
-  for words in ["into a bucket", "leaves a mark", "take all the sergeants out"] {
+  for words in ["into a bucket", "leaves a mark", "take all the sergeants out", "gone for good"] {
     expect tab.has_text(css("dialog"), words)
   }
 
-  expect tab.has_text(css(".shortcuts"), "Net") and tab.has_text(css(".shortcuts"), "Logbook")
+  for label in ["Net", "Scoop", "Logbook"] { expect tab.has_text(css(".shortcuts"), label) }
 }

@@ -31,6 +31,7 @@ pub view Guide(on.close) {
       "When it turns dark, a fish that has taken more than it helped find is about to be punched."
     </p>
     <Experiments/>
+    <Scooping/>
     <h3>"Keys"</h3>
     <p>"The arrows roam, and + and − zoom."</p>
     <shortcuts.Sheet commands={commands.all}/>
@@ -80,5 +81,14 @@ view Experiments() {
     "Open the logbook, let the reef run for a minute, and take all the sergeants out. "
     "Press Faster, wait until the chart has another minute, and compare the octopuses' Ate with what it was. "
     "Then put them back."
+  </p>
+}
+
+view Scooping() {
+  <h3>"The scoop"</h3>
+  <p>
+    "The "<b class="ink-scoop">"scoop"</b>" empties every crevice within three meters, and those shrimp are gone for good. "
+    "It takes no fish, and leaves a fleeing shrimp to be eaten or get away. No animal is told. "
+    "So pause while an octopus is following a scout, scoop where the ripples are, and see what becomes of that scout's record."
   </p>
 }
