@@ -152,6 +152,7 @@ canvas {
 
 .party .memory { margin: 0; padding: 0; }
 .party .memory :is(th, td) { height: auto; padding: 0.18rem 0; font-size: 0.8rem; }
+.alone { margin: 0.18rem 0; color: #bfdde2; font-size: 0.8rem; }
 .fish { display: flex; align-items: center; gap: 0.35rem; white-space: nowrap; }
 .fish svg, .fish b, .fish.leader small { color: var(--ink); }
 .fish small { color: #8fb6bf; }

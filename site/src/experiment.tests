@@ -500,6 +500,28 @@ test "all eight tools can be tapped on a phone, and each label keeps to its own 
   }
 }
 
+test "an octopus that has no fish says so in one line, which is in sight even on a phone" {
+  set_time_limit(16m)
+  (width, height) = each((390, 780), (1280, 750))
+  tab = open_reef(width, height)
+  tab.set_frame_rate(12)
+  for key in ["p", "l"] { tab.press(key) }
+  wait(300ms)
+  expect tab.count(css(".alone")) == 0
+  for name in ["Goatfish", "Wrasses", "Groupers", "Sergeants"] { tab.click("Take all out: {name}") }
+  press_and_wait(tab, "Shut the logbook")
+  expect tab.texts(css(".alone")) == ["No fish are with it now."]
+  (line, panel) = (tab.bounding_box(css(".alone")), tab.bounding_box(css(".party")))
+  expect line.height < 24 and contains(panel, line) and panel.y + panel.height < 240
+
+  tab.press("l")
+  wait(100ms)
+  for name in ["Goatfish", "Wrasses", "Groupers", "Sergeants"] { tab.click("Put back: {name}") }
+  press_and_wait(tab, "Shut the logbook")
+  hurry(tab, 3)
+  expect tab.count(css(".alone")) == 0 and tab.count(css(".party .fish")) > 0
+}
+
 // ## The field guide
 
 test "the field guide explains the net, the scoop and the logbook, and suggests an experiment" {

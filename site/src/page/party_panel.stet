@@ -46,7 +46,12 @@ pub view PartyPanel(report: PartyReport) {
     </header>
     <div class="particulars">
       <Leadership shares={report.shares}/>
-      <Companions companions={report.companions}/>
+      <h3>"What it remembers"</h3>
+      if report.companions.is_empty() {
+        <p class="alone">"No fish are with it now."</p>
+      } else {
+        <Companions companions={report.companions}/>
+      }
       <ol class="diary" aria-label="Diary">
         for index, line in watching.diary key index { <li>{line}</li> }
       </ol>
@@ -77,14 +82,7 @@ view Companions(companions: List<Companion>) {
   ]
   live table = data_table.table(companions, fish => fish.name, @columns, is_paged: false)
 
-  <h3>"What it remembers"</h3>
-  <data_table.Table
-    table={@table}
-    label="Companions"
-    empty="No fish are with it now."
-    cards={false}
-    class="memory"
-  >
+  <data_table.Table table={@table} label="Companions" cards={false} class="memory">
     view cell(fish, field) {
       match field {
         "name" => {
