@@ -200,7 +200,7 @@ canvas {
   flex-direction: column;
   width: clamp(20.5rem, 50vw - 3rem, 26rem);
   max-height: calc(100dvh - 16.2rem);
-  padding: 0.15rem 0 0.4rem;
+  padding: 0.15rem 0 0.25rem;
   background: var(--paper);
   font-size: 0.78rem;
   font-variant-numeric: tabular-nums;
@@ -208,7 +208,7 @@ canvas {
 }
 
 .logbook header { display: flex; align-items: center; padding: 0 0.3rem 0 0.6rem; }
-.logbook header button { width: 1.9rem; height: 1.9rem; min-height: 0; }
+.logbook header button { width: 1.9rem; height: 1.7rem; min-height: 0; }
 .logbook h2 { flex: 1; margin: 0; font: italic 600 1.1rem/1.3 var(--font-heading); }
 .logbook p { margin: 0; }
 .logbook b { color: var(--ink); }
@@ -257,9 +257,10 @@ canvas {
 .key li::before { content: ""; width: 0.8rem; border-top: 2px solid; }
 .key .ink-shrimp::before { border-top-style: dotted; }
 
+/* The marks, the rows and the footnote have fixed heights, so that a new mark moves no button. */
 .marks {
-  max-height: 3.9rem;
-  margin: 0.25rem 0;
+  height: clamp(2.55rem, 100dvh - 47rem, 3.9rem);
+  margin: 0.15rem 0;
   overflow-y: auto;
   color: #8fb6bf;
   scrollbar-width: thin;
@@ -280,6 +281,7 @@ canvas {
 .marks svg { flex: none; width: 0.8rem; height: 0.8rem; }
 .marks [aria-pressed="true"] { background: rgb(143 230 238 / 0.16); color: var(--ink-mark); }
 .period { color: #bfdde2; }
+.footnote { height: 2.6em; }
 .now { font-weight: 600; }
 .before { color: var(--ink-mark); }
 
@@ -307,6 +309,7 @@ canvas {
   border-bottom: 1px solid rgb(255 255 255 / 0.12);
 }
 
+.logbook .figures tbody tr { grid-template-rows: 1.3em 1.5rem; }
 .logbook .figures thead { position: sticky; top: 0; z-index: 1; background: var(--paper); }
 .logbook .figures th { align-self: end; color: #8fb6bf; font-size: min(0.68rem, 3.2cqw); }
 .logbook .figures th:is(:nth-child(2), :nth-child(3)) { justify-self: end; width: min-content; }
@@ -314,6 +317,17 @@ canvas {
 .logbook .figures td:last-child { display: flex; grid-area: 2 / 1 / 3 / 4; gap: 3px; padding: 0; }
 .logbook .figures th:last-child { position: absolute; }
 .figures .before { display: block; font-size: min(0.7rem, 3.1cqw); }
+
+/* A wide table can be shorter, which keeps all its buttons in sight in a laptop's window. */
+@container (min-width: 23rem) {
+  .logbook .figures tr {
+    grid-template-columns: 56fr 31fr 43fr 44fr 42fr 50fr 46fr;
+    padding: 0.05rem 0;
+  }
+
+  .logbook .figures tbody tr:first-child { grid-template-rows: 1.3em 0.9rem; }
+  .logbook .figures th:is(:nth-child(2), :nth-child(3)) { width: max-content; }
+}
 
 .figures button {
   height: 1.5rem;

@@ -389,6 +389,65 @@ test "the figures are compared with the newest mark, or with one that the viewer
   expect befores(tab) == second
 }
 
+// The eight buttons, with the sergeants' two last.
+fn bucket_buttons(tab: BrowserTab) -> List<BoundingBox> {
+  tab.bounding_boxes(css(".figures button"))
+}
+
+// Clicks whatever is in the middle of this box, and scrolls nothing into view to do so.
+fn click_on(tab: BrowserTab, box: BoundingBox) {
+  panel = tab.bounding_box(css(".logbook"))
+  tab.point_at(css(".logbook"), box.x + box.width / 2 - panel.x, box.y + box.height / 2 - panel.y)
+  tab.pointer_down()
+  tab.pointer_up()
+  wait(200ms)
+}
+
+fn paused_logbook(width: Int, height: Int) -> BrowserTab {
+  tab = open_reef(width, height)
+  tab.set_frame_rate(12)
+  for key in ["p", "l"] { tab.press(key) }
+  wait(300ms)
+  tab
+}
+
+test "a double click on the sergeants' Take all out nets only them, and no mark moves a button" {
+  set_time_limit(16m)
+  tab = paused_logbook(1280, 750)
+  buttons = bucket_buttons(tab)
+  expect buttons.all(box => contains(tab.bounding_box(css(".pages")), box))
+  for _ in 0..2 { click_on(tab, buttons[6]) }
+  expect tab.texts(css(".figures td:nth-child(3)")) == ["", "0", "0", "0", "188"]
+  expect bucket_buttons(tab) == buttons
+  expect contains(tab.bounding_box(css(".pages")), tab.bounding_box(css(".marks button")))
+
+  hurry(tab, 12)
+  click_on(tab, buttons[7])
+  expect marks(tab) == ["0:30 Put back 188 sergeants.", "0:20 Netted 188 sergeants."]
+  expect bucket_buttons(tab) == buttons
+}
+
+// In a reef's first span, the line about "was" is at its longest.
+test "the buttons stay put in any window, however long the marks grow and wherever it's scrolled" {
+  set_time_limit(16m)
+  (width, height) = each((360, 740), (740, 600), (1280, 1000))
+  tab = paused_logbook(width, height)
+  tab.click("Field guide")
+  press_and_wait(tab, "Start again")
+  tab.scroll_by(css(".pages"), 0, 1000)
+  wait(300ms)
+  (buttons, pages) = (bucket_buttons(tab), tab.bounding_box(css(".pages")))
+  for count in 1..=2 {
+    for box in buttons[6..] + buttons[4..] {
+      click_on(tab, box)
+      expect bucket_buttons(tab) == buttons
+    }
+
+    expect marks(tab).size == count and tab.bounding_box(css(".pages")) == pages
+    hurry(tab, 11)
+  }
+}
+
 // ## The chart
 
 // The corners of one of the chart's lines, in the drawing's units.
@@ -503,10 +562,7 @@ test "all eight tools can be tapped on a phone, and each label keeps to its own 
 test "an octopus that has no fish says so in one line, which is in sight even on a phone" {
   set_time_limit(16m)
   (width, height) = each((390, 780), (1280, 750))
-  tab = open_reef(width, height)
-  tab.set_frame_rate(12)
-  for key in ["p", "l"] { tab.press(key) }
-  wait(300ms)
+  tab = paused_logbook(width, height)
   expect tab.count(css(".alone")) == 0
   for name in ["Goatfish", "Wrasses", "Groupers", "Sergeants"] { tab.click("Take all out: {name}") }
   press_and_wait(tab, "Shut the logbook")

@@ -29,15 +29,17 @@ pub view LogbookPanel(findings: Findings) {
           ", once ten seconds have passed"
         }
       </p>
-      if findings.compared is some(span) {
-        <p class="period before">
-          "“was” is from before the mark, {period_before(span).map(period => "over {period}") else "when no span had finished"}"
-        </p>
-      }
       <Figures rows={findings.rows}/>
       <p class="got-away ink-shrimp">
         <b>"Shrimp that got away"</b>" "<Rate figure={findings.got_away}/>
       </p>
+      <div class="footnote">
+        if findings.compared is some(span) {
+          <p class="period before">
+            "“was” is from before the mark, {period_before(span).map(period => "over {period}") else "when no span had finished"}"
+          </p>
+        }
+      </div>
     </div>
   </aside>
 }
