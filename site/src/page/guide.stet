@@ -87,7 +87,9 @@ view Experiments() {
 view Scooping() {
   <h3>"The scoop"</h3>
   <p>
-    "The "<b class="ink-scoop">"scoop"</b>" empties every crevice within three meters, and those shrimp are gone for good. "
+    "The "
+    <b class="ink-scoop">"scoop"</b>
+    " empties every crevice within three meters, and those shrimp are gone for good. "
     "It takes no fish, and leaves a fleeing shrimp to be eaten or get away. No animal is told. "
     "So pause while an octopus is following a scout, scoop where the ripples are, and see what becomes of that scout's record."
   </p>
