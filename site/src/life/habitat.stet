@@ -62,12 +62,29 @@ pub fn Habitat.announce(edit self, what: Happening, from: Vec2, to: Vec2) {
   @news.push(Event { what, from, to, time: @time })
 }
 
+// Whether just the crevices within three meters of this place have been emptied. No shrimp has
+// stopped fleeing, been eaten or got away, and the dice haven't been rolled.
+pub spec fn Habitat.is_scooped_from(self, before: Habitat, at: Vec2) -> Bool {
+  identical(self, Habitat { ..before, ledger: @ledger, news: @news })
+    and @ledger.is_only_scooped_from(before.ledger)
+    and @ledger.hidden.size == before.ledger.hidden.size
+    and every crevice, count in before.ledger.hidden {
+      is_in_patch = @reef.crevices.get(crevice) is some(middle) and (middle - at).length() <= 3
+      @ledger.hidden[crevice] == (if is_in_patch { 0 } else { count })
+    }
+}
+
 // Empties the crevices round this place, and returns how many shrimp they had. One that's fleeing
 // is left alone, since it has to be eaten or reach another hiding place.
 pub fn Habitat.scoop(edit self, at: Vec2) -> Size {
+  claim @is_scooped_from(old self, at)
+  claim result == (old @ledger).hidden.sum() - @ledger.hidden.sum()
+  claim if result == 0 { identical(self, old self) }
+
   before = copy @ledger.scooped
   for crevice, middle in @reef.crevices {
-    if (middle - at).length() > scoop_reach or @ledger.hidden[crevice] == 0 { continue }
+    is_in_reach = (middle - at).length() <= scoop_reach
+    if not is_in_reach or @ledger.hidden[crevice] == 0 { continue }
     @ledger.scoop(crevice)
 
     // The picture goes by this news to show shrimp on their way in from the viewer's hand.

@@ -48,6 +48,9 @@ pub spec fn Logbook.meals(self) -> Int {
 
 pub spec fn Logbook.punches(self) -> Int { Species.all.sum(kind => @total(:punched(kind))) }
 
+// How many shrimp or fish the mark of the span that's going on has for this kind of change.
+pub spec fn Logbook.marked(self, change: Change) -> Int { @current.changes.get(change) else 0 }
+
 // ## Writing
 
 pub fn Logbook.enroll(edit self, species: Species) { @species.push(species) }
@@ -118,6 +121,9 @@ pub fn Logbook.write_up(edit self, news: [Event], time: F64) {
 pub fn Logbook.mark(edit self, change: Change, count: Size) {
   claim every line: Line { @total(line) == (old self).total(line) }
   claim if count == 0 { identical(self, old self) }
+  claim every other: Change {
+    @marked(other) == (old self).marked(other) + (if other == change { count } else { 0 })
+  }
 
   if count > 0 { @current.changes.get_or_insert(change, 0) += count }
 }

@@ -5,7 +5,7 @@ import ../rules/memory { FishId }
 import ./body { Body }
 import ./fish { Fish }
 import ./habitat { Habitat }
-import ./logbook { Logbook }
+import ./logbook { Change, Logbook }
 import ./net { Sweep }
 import ./octopus { Octopus }
 import ./party { Party }
@@ -107,6 +107,20 @@ pub fn World.hide_shrimp(edit self, at: Vec2) {
 // The viewer takes away the shrimp that are hiding round this place. It returns how many there
 // were.
 pub fn World.scoop(edit self, at: Vec2) -> Size {
+  claim @habitat.is_scooped_from(old @habitat, at)
+
+  // No animal is moved or told.
+  claim identical(self, World { ..old self, habitat: @habitat, logbook: @logbook })
+
+  // The count and the mark are of just the shrimp that have gone.
+  claim result == (old @habitat.ledger).hidden.sum() - @habitat.ledger.hidden.sum()
+  claim every change: Change {
+    @logbook.marked(change)
+      == (old @logbook).marked(change) + (if change == :scooped_shrimp { result } else { 0 })
+  }
+
+  claim if result == 0 { identical(self, old self) }
+
   count = @habitat.scoop(at)
   @logbook.mark(:scooped_shrimp, count)
   count

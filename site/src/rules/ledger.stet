@@ -59,12 +59,17 @@ pub fn Ledger.settle(edit self, crevice: CreviceId) {
   @arrived += 1
 }
 
+// Whether nothing has changed but the counts of the shrimp that are hidden and scooped.
+pub spec fn Ledger.is_only_scooped_from(self, before: Ledger) -> Bool {
+  identical(self, Ledger { ..before, hidden: @hidden, scooped: @scooped })
+}
+
 // The viewer takes a crevice's shrimp away for good.
 pub fn Ledger.scoop(edit self, crevice: CreviceId) {
   require crevice < @hidden.size
   claim @hidden[crevice] == 0 and @scooped == old @scooped + old @hidden[crevice]
   claim differs_only_at(old @hidden, @hidden, crevice)
-  claim identical(self, Ledger { ..old self, hidden: @hidden, scooped: @scooped })
+  claim @is_only_scooped_from(old self)
 
   @scooped += @hidden[crevice]
   @hidden[crevice] = 0
