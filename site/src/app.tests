@@ -398,6 +398,23 @@ test "a tap on an octopus shows its memory, and the camera follows it" {
     and tab.count(css(".diary li")) == 0
 }
 
+test "a tap on Polly the Stern's mantle picks her, and not the party of a fish that's passing" {
+  set_time_limit(16m)
+  var viewer = Viewer()
+  viewer.tab.click("Pause")
+  polly = viewer.world.parties.first_where(
+    party => names.of_octopus(party.octopus.id) == "Polly the Stern"
+  ) else panic("the reef has that octopus")
+  mantle = polly.octopus.body.at + polly.octopus.body.facing * 0.5
+  viewer.pan_to(mantle)
+  pixel = viewer.camera.pixel_of(mantle)
+  viewer.tab.point_at(css("canvas"), F64(pixel.x), F64(pixel.y))
+  viewer.tab.pointer_down()
+  viewer.tab.pointer_up()
+  wait(100ms)
+  expect viewer.tab.texts(css(".party h2")) == ["Polly the Stern"]
+}
+
 test "in a tight party no two name tags overlap, and each is wide enough for its name" {
   set_time_limit(16m)
   tab = open_reef(800, 600)

@@ -1,6 +1,7 @@
 import math { tau }
 import shading { direction, vec2 }
 import ../page/findings { Findings }
+import ../page/names
 import ../page/report { PartyReport, diary_line }
 import ../picture/shrimps
 import ../rules/ledger { CreviceId, Ledger }
@@ -698,4 +699,39 @@ test "the viewer's changes share their span's mark, and one that changes nothing
   run_for(edit world, 10)
   expect not world.release(:wrasse, vec2(0, 0)) and changes_in(world).is_empty()
   expect world.logbook.finished[2].changes.size == 4
+}
+
+// ## Choosing a party to watch
+
+test "on the opening reef, a tap on an octopus's mantle picks it, though another's fish is nearer" {
+  world = World.opening()
+  for name in [
+    "Polly the Stern",
+    "Rufus the Curious",
+    "Ondine the Quick",
+    "Ottilie the Bold",
+    "Ottilie the Watchful",
+  ] {
+    body = world.parties.first_where(
+      party => names.of_octopus(party.octopus.id) == name
+    )?.octopus.body else panic("the reef has that octopus")
+    expect names.of_octopus(world.party_nearest(body.at + body.facing * 0.5)) == name
+  }
+}
+
+test "a tap on a fish picks another party's octopus if that's within a meter, and else its own" {
+  (meters, picked): (F32, Int) = each((0.9, 1), (1.0, 1), (1.1, 0))
+  var world = stage()
+  world.parties[1].octopus.body.at = vec2(0, 200)
+  seat(edit world, mora, vec2(meters, 200), :idle)
+  expect world.party_nearest(vec2(meters, 200)) == picked
+}
+
+test "a tap between two octopuses picks the nearer, even if the other's fish is right under it" {
+  var world = stage()
+  tap = vec2(0, 200)
+  world.parties[0].octopus.body.at = tap + vec2(0.7, 0)
+  world.parties[1].octopus.body.at = tap - vec2(0, 0.4)
+  seat(edit world, mora, tap, :idle)
+  expect world.party_nearest(tap) == 1
 }
