@@ -250,6 +250,18 @@ pub fn World.opening() -> World {
 // ## Choosing a party to watch
 
 pub fn World.party_nearest(self, at: Vec2) -> OctopusId {
+  claim result < @parties.size
+
+  // A tap within a meter of an octopus picks that octopus, or one that's at least as near.
+  claim every party in @parties {
+    gap = party.octopus.body.distance_to(at)
+    if gap <= 1 { @parties[result].octopus.body.distance_to(at) <= gap }
+  }
+
+  // Any other tap passes over no party that has a nearer member.
+  claim @parties.any(party => party.octopus.body.distance_to(at) <= 1)
+    or not @parties.any(party => party.distance_to(at) < @parties[result].distance_to(at))
+
   @parties.min_by(party => party.distance_to(at))?.octopus.id else panic("a reef has octopuses")
 }
 

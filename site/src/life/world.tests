@@ -735,3 +735,21 @@ test "a tap between two octopuses picks the nearer, even if the other's fish is 
   seat(edit world, mora, tap, :idle)
   expect world.party_nearest(tap) == 1
 }
+
+test "a tap that's over a meter from every octopus picks the party of the nearest animal in one" {
+  var world = small_world(1), by_fish = 0
+  run_for(edit world, 20)
+  for _ in 0..2000 {
+    tap = vec2(world.habitat.dice.between(-40, 40), world.habitat.dice.between(-30, 30))
+    octopuses =
+      world.parties.map(party => ((party.octopus.body.at - tap).length(), party.octopus.id))
+    fish = world.parties.flat_map(
+      party => party.companions.map(one => ((one.body.at - tap).length(), party.octopus.id))
+    )
+    if octopuses.any(one => one.0 <= 1) { continue }
+    expect world.party_nearest(tap) == (octopuses + fish).min()?.1
+    if world.party_nearest(tap) != octopuses.min()?.1 { by_fish += 1 }
+  }
+
+  expect by_fish > 100
+}
