@@ -19,6 +19,9 @@ const crevices_per_octopus = 9
 const elbow_room: F32 = 2
 const shoal_size = 3
 
+// A tap this near to an octopus's middle is meant for it, whatever fish is nearer.
+const octopus_radius: F32 = 1
+
 // With many more fish than this, a slow computer couldn't keep up.
 pub const most_fish = 2000
 
@@ -249,7 +252,7 @@ pub fn World.opening() -> World {
 
 // ## Choosing a party to watch
 
-pub fn World.party_nearest(self, at: Vec2) -> OctopusId {
+pub fn World.party_picked_at(self, at: Vec2) -> OctopusId {
   claim result < @parties.size
 
   // A tap within a meter of an octopus picks that octopus, or one that's at least as near.
@@ -262,6 +265,9 @@ pub fn World.party_nearest(self, at: Vec2) -> OctopusId {
   claim @parties.any(party => party.octopus.body.distance_to(at) <= 1)
     or not @parties.any(party => party.distance_to(at) < @parties[result].distance_to(at))
 
+  nearest = @parties.min_by(party => party.octopus.body.distance_to(at))?.octopus
+    else panic("a reef has octopuses")
+  if nearest.body.distance_to(at) <= octopus_radius { return nearest.id }
   @parties.min_by(party => party.distance_to(at))?.octopus.id else panic("a reef has octopuses")
 }
 

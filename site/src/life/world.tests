@@ -715,7 +715,7 @@ test "on the opening reef, a tap on an octopus's mantle picks it, though another
     body = world.parties.first_where(
       party => names.of_octopus(party.octopus.id) == name
     )?.octopus.body else panic("the reef has that octopus")
-    expect names.of_octopus(world.party_nearest(body.at + body.facing * 0.5)) == name
+    expect names.of_octopus(world.party_picked_at(body.at + body.facing * 0.5)) == name
   }
 }
 
@@ -724,7 +724,7 @@ test "a tap on a fish picks another party's octopus if that's within a meter, an
   var world = stage()
   world.parties[1].octopus.body.at = vec2(0, 200)
   seat(edit world, mora, vec2(meters, 200), :idle)
-  expect world.party_nearest(vec2(meters, 200)) == picked
+  expect world.party_picked_at(vec2(meters, 200)) == picked
 }
 
 test "a tap between two octopuses picks the nearer, even if the other's fish is right under it" {
@@ -733,7 +733,7 @@ test "a tap between two octopuses picks the nearer, even if the other's fish is 
   world.parties[0].octopus.body.at = tap + vec2(0.7, 0)
   world.parties[1].octopus.body.at = tap - vec2(0, 0.4)
   seat(edit world, mora, tap, :idle)
-  expect world.party_nearest(tap) == 1
+  expect world.party_picked_at(tap) == 1
 }
 
 test "a tap that's over a meter from every octopus picks the party of the nearest animal in one" {
@@ -747,8 +747,8 @@ test "a tap that's over a meter from every octopus picks the party of the neares
       party => party.companions.map(one => ((one.body.at - tap).length(), party.octopus.id))
     )
     if octopuses.any(one => one.0 <= 1) { continue }
-    expect world.party_nearest(tap) == (octopuses + fish).min()?.1
-    if world.party_nearest(tap) != octopuses.min()?.1 { by_fish += 1 }
+    expect world.party_picked_at(tap) == (octopuses + fish).min()?.1
+    if world.party_picked_at(tap) != octopuses.min()?.1 { by_fish += 1 }
   }
 
   expect by_fish > 100

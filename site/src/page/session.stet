@@ -80,7 +80,7 @@ fn carry_out(given: Order, edit world: World) {
     :toggle_logbook => reading.toggle(world)
     :pick_mark(span) => reading.pick(world, span)
     :next_party => watching.watch(world, world.lively_party_after(watching.watched))
-    :use(:watch, at) => watching.watch(world, world.party_nearest(at))
+    :use(:watch, at) => watching.watch(world, world.party_picked_at(at))
     :use(:net, at) => netting.cast(edit world, at)
     :use(:scoop, at) => netting.scoop(edit world, at)
     :use(used, at) => if used.species is some(species) {
