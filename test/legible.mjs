@@ -3,6 +3,35 @@
 import assert from "node:assert/strict";
 import { test } from "node:test";
 import { withBrowser } from "./support/browser.mjs";
+import { faultsIn } from "./support/reading.mjs";
+
+// The smallest windows that the page fits, those on each side of where its layout changes, and a
+// scattering of others.
+const windows = [320, 360, 412, 567, 568, 640, 704, 705, 800, 1280]
+  .flatMap((width) => [260, 280, 375, 480, 481, 568, 625, 900].map((height) => [width, height]))
+  .concat(Array.from({ length: 40 }, (_, k) => [320 + (k * 277) % 700, 260 + (k * 163) % 600]))
+  .filter(([width, height]) => width >= 705 && height >= 375 || height >= 568);
+
+async function expectLegible(tab, panel, sizes) {
+  const found = [];
+  for (const [width, height] of sizes) {
+    await tab.resize(width, height);
+    const faults = await tab.run(faultsIn, panel);
+    if (faults.length > 0) found.push(`${width} by ${height}: ${faults.slice(0, 4).join(", ")}`);
+  }
+
+  assert.ok(found.length === 0, `${found.length} of ${sizes.length} fail.\n${found.slice(0, 12).join("\n")}`);
+}
+
+// Writes over the text of whatever matches each selector, since a real reef would take hours to
+// reach such figures. This runs in the page.
+function overwrite(texts) {
+  for (const [selector, text] of Object.entries(texts)) {
+    const elements = document.querySelectorAll(selector);
+    if (elements.length === 0) throw Error(`nothing matches ${selector}`);
+    for (const element of elements) element.textContent = text;
+  }
+}
 
 // How the last column of the party's table looks. This runs in the page.
 function lookAtTook() {
@@ -39,4 +68,25 @@ await withBrowser(async (openReef) => {
     const tab = await openReef(320, 640, { hasTouch: true });
     assert.deepEqual(await tab.run(lookAtTook), { ...whole, fish: 4, barWidth: 0 });
   });
+
+  for (const hasTouch of [false, true]) {
+    const device = hasTouch ? "on a touch screen" : "beside scroll bars";
+
+    await test(`in any window, all of a crowded party's figures can be read ${device}`, async () => {
+      const tab = await openReef(1366, 625, { hasTouch });
+      await tab.press(`p6${"t".repeat(20)}p`);
+      await tab.wait(4);
+      await tab.press("p");
+      await tab.wait(0.5);
+      await expectLegible(tab, ".party", windows);
+
+      await tab.run(overwrite, {
+        ".fish b": "Momba",
+        ".fish small": "freeloading",
+        ".memory td:nth-child(2)": "100",
+        ".memory td:nth-child(3), .memory td:nth-child(4) span": "12345",
+      });
+      await expectLegible(tab, ".party", windows);
+    });
+  }
 });

@@ -1,0 +1,84 @@
+// Reads a panel as a viewer would, and returns what gets in the way. This runs in the page.
+//
+// Each row of its table has to show whole, along with the headings, and so does everything else
+// that has a figure. Only scrolling up and down is allowed.
+export function faultsIn(selector) {
+  const panel = document.querySelector(selector), faults = [];
+  const all = (wanted) => [...panel.querySelectorAll(wanted)];
+  const boxOf = (thing) => thing.getBoundingClientRect();
+  const scrollers = [panel, ...all("*")].filter((one) => getComputedStyle(one).overflowY === "auto");
+
+  // A line's box is a little taller than its letters, so it may reach a pixel too far.
+  const overlap = (a, b) =>
+    Math.min(a.right, b.right) > Math.max(a.left, b.left) + 0.5 &&
+    Math.min(a.bottom, b.bottom) > Math.max(a.top, b.top) + 1;
+  const contains = (outer, inner) =>
+    outer.left <= inner.left + 0.5 && inner.right <= outer.right + 0.5 &&
+    outer.top <= inner.top + 1 && inner.bottom <= outer.bottom + 1;
+
+  function linesOf(element) {
+    const lines = [], walker = document.createTreeWalker(element, NodeFilter.SHOW_TEXT);
+    for (let node; (node = walker.nextNode()); ) {
+      if (!node.data.trim() || node.parentElement.closest(".sr-only")) continue;
+      const range = new Range();
+      range.selectNodeContents(node);
+      for (const box of range.getClientRects()) lines.push({ text: node.data, box, in: node.parentElement });
+    }
+
+    return lines;
+  }
+
+  // Whether it's this element that a finger would find, at each corner of the box.
+  function isInSight(box, element) {
+    return [box.left + 1, box.right - 1].every((x) =>
+      [box.top + 2, box.bottom - 2].every((y) => element.contains(document.elementFromPoint(x, y))));
+  }
+
+  function scrollTo(element) {
+    for (const scroller of scrollers.filter((one) => one.contains(element)).reverse()) {
+      const bottom = boxOf(scroller).top + scroller.clientTop + scroller.clientHeight;
+      scroller.scrollTop += Math.ceil(boxOf(element).bottom - bottom);
+    }
+  }
+
+  function read(element) {
+    for (const line of linesOf(element)) {
+      const home = line.in.closest("td, th, svg") ?? element;
+      const clipper = getComputedStyle(line.in).overflowX === "hidden" ? line.in : home;
+      if (!contains(boxOf(home), line.box) || !contains(boxOf(clipper), line.box)) {
+        faults.push(`"${line.text}" doesn't fit its place`);
+      } else if (!isInSight(line.box, home)) {
+        faults.push(`"${line.text}" is out of sight`);
+      }
+    }
+  }
+
+  const [headings, ...rows] = all("tr"), others = all(".shares li, .got-away, .chart text");
+  for (const scroller of scrollers) {
+    scroller.scrollTop = 0;
+    if (scroller.scrollWidth > scroller.clientWidth) faults.push(`.${scroller.className} scrolls sideways`);
+  }
+
+  const lines = [headings, ...rows, ...others].flatMap(linesOf);
+  for (const [index, line] of lines.entries()) {
+    const under = lines.slice(0, index).find((other) => overlap(line.box, other.box));
+    if (under) faults.push(`"${line.text}" is drawn over "${under.text}"`);
+  }
+
+  const isOpaque = (element) => getComputedStyle(element).backgroundColor.startsWith("rgb(");
+  const hidesRows = isOpaque(headings.parentElement) || [...headings.children].every(isOpaque);
+  for (const row of rows) {
+    scrollTo(row);
+    read(headings);
+    read(row);
+    const isUnder = rows.some((other) => overlap(boxOf(other), boxOf(headings.firstElementChild)));
+    if (isUnder && !hidesRows) faults.push("rows show through the headings");
+  }
+
+  for (const element of others) {
+    scrollTo(element);
+    read(element);
+  }
+
+  return [...new Set(faults)];
+}
