@@ -112,11 +112,13 @@ canvas {
   right: 0.75rem;
   width: 20.5rem;
   max-height: calc(100dvh - 9rem);
+  padding-top: 0;
   overflow-y: auto;
   font-size: 0.85rem;
 }
 
-.party header { display: flex; align-items: center; }
+.particulars { container-type: inline-size; }
+.party header { display: flex; align-items: center; padding-top: 0.75rem; }
 .party hgroup { flex: 1; }
 .party h2 { margin: 0; font: italic 600 1.2rem/1.3 var(--font-heading); }
 
@@ -150,13 +152,35 @@ canvas {
   box-shadow: none;
 }
 
-.party .memory { margin: 0; padding: 0; }
-.party .memory :is(th, td) { height: auto; padding: 0.18rem 0; font-size: 0.8rem; }
+/* The figures take the room that they need, and the names have the rest. */
+.party .memory { margin: 0; padding: 0; overflow: visible; }
+.party .memory table { width: 100%; min-width: 0; table-layout: auto; }
+.party .memory :is(th, td) { width: auto; height: auto; padding: 0.18rem 0; font-size: 0.8rem; }
+.party .memory :is(th, td):first-child { width: 100%; }
+.party .memory :is(th, td):nth-child(n + 3) { padding-left: 0.45rem; }
+
+/* The headings stay in sight, and the rows scroll under them. */
+.party .memory thead th { background: #051a28; }
 .alone { margin: 0.18rem 0; color: #bfdde2; font-size: 0.8rem; }
 .fish { display: flex; align-items: center; gap: 0.35rem; white-space: nowrap; }
 .fish svg, .fish b, .fish.leader small { color: var(--ink); }
-.fish small { color: #8fb6bf; }
 .owing { padding: 0 0.35rem; border-radius: 0.5rem; background: #c22a45; color: white; }
+
+.fish small {
+  flex: 1;
+  contain: inline-size;
+  overflow: hidden;
+  color: #8fb6bf;
+  font-size: 0.75rem;
+  text-overflow: ellipsis;
+}
+
+/* In a narrow panel, what a fish is doing goes under its name. */
+@container (max-width: 17.25rem) {
+  .fish { display: grid; gap: 0; line-height: 1.15; }
+  .fish svg { display: none; }
+  .fish small { font-size: 0.65rem; }
+}
 
 .diary {
   margin: 0.6rem 0 0;
@@ -364,9 +388,9 @@ canvas {
   .masthead { top: 0.5rem; left: 0.5rem; padding: 0.45rem 0.75rem; }
   .masthead h1, .party h2 { font-size: 1rem; }
   .masthead :is(h2, .population, .fates), .party :is(h3, .diary) { display: none; }
-  .party { top: 0.5rem; right: 0.5rem; padding: 0.45rem 0.75rem; }
+  .party { top: 0.5rem; right: 0.5rem; max-height: 12.4rem; padding: 0 0.75rem 0.45rem; }
+  .party header { padding-top: 0.45rem; }
   .logbook { top: 3.2rem; left: 0.5rem; max-height: calc(100dvh - 10.3rem); }
-  .party .memory { max-height: 6.6rem; overflow-y: auto; }
   .bar { margin-top: 0.3rem; }
   .hint { font-size: 0.75rem; }
 

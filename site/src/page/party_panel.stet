@@ -75,10 +75,10 @@ view Leadership(shares: List<Share>) {
 
 view Companions(companions: List<Companion>) {
   live columns = [
-    data_table.column("name", "Fish", sortable: false, width: 144),
-    data_table.column("record", "Record", sortable: false, width: 50, numeric: true),
-    data_table.column("helped", "Helped", sortable: false, width: 52, numeric: true),
-    data_table.column("taken", "Took", sortable: false, width: 48, numeric: true),
+    data_table.column("name", "Fish", sortable: false),
+    data_table.column("record", "Record", sortable: false, numeric: true),
+    data_table.column("helped", "Helped", sortable: false, numeric: true),
+    data_table.column("taken", "Took", sortable: false, numeric: true),
   ]
   live table = data_table.table(companions, fish => fish.name, @columns, is_paged: false)
 
