@@ -7,7 +7,7 @@ import ./life/species { Species }
 import ./life/world { World }
 import ./page/names
 import ./page/tools { Tool }
-import ./viewer { Viewer, open_reef }
+import ./viewer { Viewer, contains, open_reef }
 
 with test_tabs
 
@@ -528,13 +528,6 @@ test "the open logbook fits a phone, and leaves the middle of the reef to be tap
   expect messages(tab)[0] == "The net caught no fish."
   toolbar = tab.bounding_box(css(".toolbar .panel"))
   expect not tab.bounding_boxes(css(".toast")).any(box => box.overlaps(toolbar))
-}
-
-fn contains(outer: BoundingBox, inner: BoundingBox) -> Bool {
-  outer.x <= inner.x
-    and outer.y <= inner.y
-    and inner.x + inner.width <= outer.x + outer.width
-    and inner.y + inner.height <= outer.y + outer.height
 }
 
 test "all eight tools can be tapped on a phone, and each label keeps to its own button" {

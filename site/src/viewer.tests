@@ -1,7 +1,7 @@
 // A viewer for the page's tests. It steps a twin of the page's world, and so knows where in the
 // picture each thing should be.
 import shading { Vec2, round, vec2 }
-import test_tabs { BrowserTab, TestColor, css, open_blank_tab, wait }
+import test_tabs { BoundingBox, BrowserTab, TestColor, css, open_blank_tab, wait }
 import ./life/world { World }
 import ./page/camera { Camera }
 import ./page/names
@@ -23,6 +23,13 @@ pub fn open_reef(width: Int, height: Int, has_touch: Bool = false) -> BrowserTab
   tab.resize(width, height)
   tab.visit("/")
   tab
+}
+
+pub fn contains(outer: BoundingBox, inner: BoundingBox) -> Bool {
+  outer.x <= inner.x
+    and outer.y <= inner.y
+    and inner.x + inner.width <= outer.x + outer.width
+    and inner.y + inner.height <= outer.y + outer.height
 }
 
 // It begins with a short drag, so that the camera stays where it's put.
