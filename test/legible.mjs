@@ -10,7 +10,7 @@ import { faultsIn } from "./support/reading.mjs";
 const windows = [320, 360, 412, 567, 568, 640, 704, 705, 800, 1280]
   .flatMap((width) => [260, 280, 375, 480, 481, 568, 625, 900].map((height) => [width, height]))
   .concat(Array.from({ length: 40 }, (_, k) => [320 + (k * 277) % 700, 260 + (k * 163) % 600]))
-  .filter(([width, height]) => width >= 705 && height >= 375 || height >= 568);
+  .filter(([width, height]) => width >= 568 || height >= 568);
 
 async function expectLegible(tab, panel, sizes) {
   const found = [];

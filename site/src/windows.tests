@@ -68,3 +68,70 @@ test "on a small phone held sideways, the reef, every tool and every fish's coun
     expect tab.attribute(label, "aria-pressed") == "true"
   }
 }
+
+// ## Any window
+
+// The smallest windows that the page fits, those on each side of where its layout changes, and a
+// scattering of others.
+fn window_sizes() -> List<(Int, Int)> {
+  edges = [320, 412, 567, 568, 640, 704, 705, 740, 800, 1280].flat_map(
+    width => [260, 300, 375, 480, 481, 567, 568, 705, 1000].map(height => (width, height))
+  )
+  scattered = List.filled_by(40, k => (320 + k * 277 % 700, 260 + k * 163 % 600))
+  (edges + scattered).filter(((width, height)) => width >= 568 or height >= 568)
+}
+
+fn whole_window(width: Int, height: Int) -> BoundingBox {
+  BoundingBox { x: 0, y: 0, width: F64(width), height: F64(height) }
+}
+
+fn round_middle(width: Int, height: Int, reach: F64) -> BoundingBox {
+  BoundingBox {
+    x: F64(width) / 2 - reach,
+    y: F64(height) / 2 - reach,
+    width: reach * 2,
+    height: reach * 2,
+  }
+}
+
+fn are_apart(boxes: [BoundingBox]) -> Bool {
+  List.filled_by(boxes.size, k => k).all(k => not boxes[..k].any(other => other.overlaps(boxes[k])))
+}
+
+// Everything is at its largest: the party, its panel's buttons, the hint and the messages.
+fn crowded_reef(has_touch: Bool) -> BrowserTab {
+  tab = paused_reef(800, 600, has_touch: has_touch)
+  tab.press("6")
+  for _ in 0..402 { tab.press("t") }
+  tab.press("p")
+  wait(2s)
+  for key in ["p", "t", "t", "t", "left", "1"] { tab.press(key) }
+  wait(500ms)
+  expect tab.count(css(".fish")) > 20 and tab.count(css(".toast")) > 0 and tab.is_visible("Follow")
+  tab
+}
+
+test "in any window, the panels keep apart and leave the middle clear, and every tool shows" {
+  set_time_limit(16m)
+  tab = crowded_reef(each(false, true))
+  var faults = List<Text>()
+  for (width, height) in window_sizes() {
+    tab.resize(width, height)
+    (panels, messages) =
+      (tab.bounding_boxes(css(".panel, .hint")), tab.bounding_boxes(css(".toast")))
+    (bar, buttons) =
+      (tab.bounding_box(css(".toolbar .panel")), tab.bounding_boxes(css(".tools button")))
+    expect panels.size == 4 and buttons.size == 12
+    checks = [
+      ("fits", (panels + messages).all(box => contains(whole_window(width, height), box))),
+      ("middle", not (panels + messages).any(box => box.overlaps(round_middle(width, height, 30)))),
+      ("apart", are_apart(panels) and are_apart(buttons + messages)),
+      ("tools", buttons.all(box => contains(bar, box) and min(box.width, box.height) >= 30)),
+    ]
+    for (name, holds) in checks {
+      if not holds { faults.push("{width} by {height}: {name}") }
+    }
+  }
+
+  expect faults == []
+}
