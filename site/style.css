@@ -4,10 +4,29 @@
 
 :root { --font-heading: "Iowan Old Style", Palatino, Georgia, serif; }
 html, body { margin: 0; height: 100%; overflow: hidden; background: #06304f; }
-main { color: #e9f6f7; }
+
+/* Each panel has its own part of the window, so none can run into another. Whatever is at one side
+   is no wider than --beside-middle, which leaves the reef clear for 30 pixels round the middle. */
+main {
+  --edge: 0.75rem;
+  --beside-middle: calc(50vw - 32px - var(--edge));
+  position: fixed;
+  inset: 0;
+  display: grid;
+  grid-template:
+    "masthead party" auto
+    "logbook party" minmax(0, 1fr)
+    "toolbar toolbar" auto
+    / minmax(0, 1fr) auto;
+  place-items: start;
+  gap: 0.35rem;
+  padding: var(--edge);
+  background: none;
+  color: #e9f6f7;
+}
 
 /* Messages sit above the toolbar, and a tap goes through them to the reef. */
-.toasts { --toasts-inset: auto 1rem 7.5rem auto; }
+.toasts { --toasts-inset: auto var(--edge) 7.5rem auto; max-width: var(--beside-middle); }
 .toasts, .toast { pointer-events: none; }
 .toast button { pointer-events: auto; }
 
@@ -21,6 +40,7 @@ canvas {
 }
 
 .panel {
+  position: relative;
   padding: 0.75rem 1rem;
   border: 1px solid rgb(255 255 255 / 0.12);
   border-radius: 14px;
@@ -44,11 +64,13 @@ canvas {
 
 /* The toolbar */
 .toolbar {
-  position: fixed;
-  inset: auto 0 0.75rem;
+  position: relative;
   display: grid;
+  grid-area: toolbar;
   justify-items: center;
-  gap: 0.4rem;
+  gap: 0.35rem;
+  width: 100vw;
+  margin-left: calc(-1 * var(--edge));
   pointer-events: none;
 }
 
@@ -107,11 +129,9 @@ canvas {
 
 /* The party's panel */
 .party {
-  position: fixed;
-  top: 0.75rem;
-  right: 0.75rem;
-  width: 20.5rem;
-  max-height: calc(100dvh - 9rem);
+  grid-area: party;
+  width: min(20.5rem, var(--beside-middle));
+  max-height: 100%;
   padding-top: 0;
   overflow-y: auto;
   font-size: 0.85rem;
@@ -195,14 +215,7 @@ canvas {
 .diary li + li { color: #8fb6bf; }
 
 /* The title, and the figures for the whole reef */
-.masthead {
-  position: fixed;
-  top: 0.75rem;
-  left: 0.75rem;
-  font-size: 0.85rem;
-  font-variant-numeric: tabular-nums;
-}
-
+.masthead { grid-area: masthead; font-size: 0.85rem; font-variant-numeric: tabular-nums; }
 .masthead h1 { margin: 0; font: italic 600 1.2rem/1.3 var(--font-heading); }
 .masthead h2 { margin: 0.6rem 0 0.1rem; }
 .population { margin: 0; color: #bfdde2; }
@@ -385,10 +398,11 @@ canvas {
 
 /* A small window keeps only what matters most, so that the reef still shows. */
 @media (max-width: 44rem), (max-height: 30rem) {
-  .masthead { top: 0.5rem; left: 0.5rem; padding: 0.45rem 0.75rem; }
+  main { --edge: 0.5rem; }
+  .masthead { padding: 0.45rem 0.75rem; }
   .masthead h1, .party h2 { font-size: 1rem; }
   .masthead :is(h2, .population, .fates), .party :is(h3, .diary) { display: none; }
-  .party { top: 0.5rem; right: 0.5rem; max-height: 12.4rem; padding: 0 0.75rem 0.45rem; }
+  .party { max-height: min(12.4rem, 100%); padding: 0 0.75rem 0.45rem; }
   .party header { padding-top: 0.45rem; }
   .logbook { top: 3.2rem; left: 0.5rem; max-height: calc(100dvh - 10.3rem); }
   .bar { margin-top: 0.3rem; }
@@ -398,20 +412,42 @@ canvas {
   .toast ~ .toast { display: none; }
 }
 
+/* There's room for the logbook or the party's panel, but not for both. */
 @media (max-width: 44rem) {
-  .party { top: 3.2rem; left: 0.5rem; width: auto; }
-  .toasts { --toasts-inset: auto 1rem 9.8rem auto; }
+  .logbook { max-height: calc(100dvh - 13.2rem); }
+  .logbook ~ .party { display: none; }
+}
+
+/* On an upright phone the panels go above the middle, and the toolbar has two rows. */
+@media (max-width: 44rem) and (orientation: portrait) {
+  main { column-gap: 0; }
+  .party { grid-area: logbook; width: 100%; max-height: min(12.4rem, 50dvh - 5.2rem); }
+  .logbook { right: 0.5rem; width: auto; max-height: calc(50dvh - 5.2rem); }
+  .toasts { --toasts-inset: auto 1rem 9.8rem auto; max-width: none; }
   .toolbar .panel { flex-direction: column; gap: 0.2rem; }
   .tools button { width: 3.5rem; font-size: min(0.7rem, 2.8vw); }
   .tools + .tools { padding: 0; border: 0; }
   .tools + .tools button { flex: auto; flex-direction: row; gap: 0.3rem; width: auto; }
   .tools + .tools svg { width: 1rem; height: 1rem; }
-
-  /* There's room for the logbook or the party's panel, but not for both. */
-  .logbook { max-height: calc(100dvh - 13.2rem); }
-  .logbook ~ .party { display: none; }
 }
 
-@media (max-width: 44rem) and (orientation: portrait) {
-  .logbook { right: 0.5rem; width: auto; max-height: calc(50dvh - 5.2rem); }
+/* On a small phone that's held sideways, the toolbar is one low row. */
+@media (orientation: landscape) and ((max-width: 44rem) or (max-height: 23rem)) {
+  .toolbar .panel { gap: 0.25rem; padding: 0.2rem; }
+  .tools button { gap: 0.1rem; padding: 0.3rem 1px 0.2rem; font-size: min(0.7rem, 1.85vw); }
+  .tools + .tools { padding-left: 0.25rem; }
+  .tools svg { width: 1.15rem; height: 1.15rem; }
+}
+
+/* With no room under the octopus or the party's panel, the hint and the messages go on the left. */
+@media (orientation: landscape) and (max-height: 23rem) {
+  .hint {
+    position: fixed;
+    inset: 3.2rem auto auto var(--edge);
+    max-width: var(--beside-middle);
+    margin: 0;
+  }
+
+  .logbook ~ .toolbar .hint { display: none; }
+  main:not(:has(.logbook)) .toasts { --toasts-inset: auto auto 4.25rem var(--edge); }
 }
