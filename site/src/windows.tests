@@ -135,3 +135,23 @@ test "in any window, the panels keep apart and leave the middle clear, and every
 
   expect faults == []
 }
+
+// ## The octopus that's followed
+
+// Its name is drawn 1.15 meters below it, and a meter is 36 pixels in a small window.
+fn followed_octopus(tab: BrowserTab) -> BoundingBox {
+  name = tab.bounding_box(css(".tags .ink-octopus"))
+  BoundingBox { x: name.x + name.width / 2 - 5, y: name.y - 1.15 * 36 - 5, width: 10, height: 10 }
+}
+
+test "an octopus that's followed doesn't swim in behind a panel, even at the faster pace" {
+  set_time_limit(16m)
+  (width, height) = each((568, 260), (320, 568))
+  tab = paused_reef(width, height)
+  tab.press("f")
+  for _ in 0..30 {
+    wait(400ms)
+    octopus = followed_octopus(tab)
+    expect not tab.bounding_boxes(css(".panel, .hint")).any(box => box.overlaps(octopus))
+  }
+}
