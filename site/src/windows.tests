@@ -1,5 +1,7 @@
 // The page in windows of every size, from a small phone's up.
+import shading { vec2 }
 import test_tabs { BoundingBox, BrowserTab, css, wait }
+import ./page/camera { Camera }
 import ./page/tools { Tool }
 import ./viewer { contains, open_reef }
 
@@ -85,7 +87,9 @@ fn whole_window(width: Int, height: Int) -> BoundingBox {
   BoundingBox { x: 0, y: 0, width: F64(width), height: F64(height) }
 }
 
-fn round_middle(width: Int, height: Int, reach: F64) -> BoundingBox {
+// The 30 pixels round the middle, or more where the camera lets an octopus stray farther.
+fn round_middle(width: Int, height: Int) -> BoundingBox {
+  reach = max(F64(Camera { window: vec2(F32(width), F32(height)) }.clear_reach()) + 10, 30)
   BoundingBox {
     x: F64(width) / 2 - reach,
     y: F64(height) / 2 - reach,
@@ -124,7 +128,7 @@ test "in any window, the panels keep apart and leave the middle clear, and every
     expect panels.size == 4 and buttons.size == 12
     checks = [
       ("fits", (panels + messages).all(box => contains(whole_window(width, height), box))),
-      ("middle", not (panels + messages).any(box => box.overlaps(round_middle(width, height, 30)))),
+      ("middle", not (panels + messages).any(box => box.overlaps(round_middle(width, height)))),
       ("apart", are_apart(panels) and are_apart(buttons + messages)),
       ("tools", buttons.all(box => contains(bar, box) and min(box.width, box.height) >= 30)),
     ]

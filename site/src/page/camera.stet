@@ -25,6 +25,10 @@ pub fn Camera.widest_scale(self) -> F32 {
 // The scale at which a party has room to hunt.
 pub fn Camera.party_scale(self) -> F32 { (min(@window.x, @window.y) / 13.5).clamp(36, 90) }
 
+// An octopus that's this many pixels from the middle of the window is clear of all that style.css
+// puts over the reef, apart from the logbook.
+pub fn Camera.clear_reach(self) -> F32 { max(min(@window.x / 2 - 360, @window.y / 2 - 160), 20) }
+
 // A view of the whole reef stays one. A zoom out to it stops just short of the widest scale.
 pub fn Camera.resize(edit self, window: Vec2) {
   if window == @window { return }

@@ -1,3 +1,5 @@
+import ../life/world { World }
+
 test "a drag carries the reef along with it" {
   var camera = Camera { scale: 50 }
   camera.follow(Motion { x: 300, y: 200, dx: 100, dy: -50 })
@@ -35,4 +37,25 @@ test "a closer view keeps its scale when the window changes" (width: Side, heigh
   var camera = Camera { center: vec2(5, 5) }
   camera.resize(vec2(F32(width), F32(height)))
   expect camera.scale == Camera {}.scale and camera.center == vec2(5, 5)
+}
+
+// Each starts in the middle of the reef, and so has to catch up first.
+test "once a camera has caught up, any octopus on the reef stays in the clear, at either pace" {
+  set_time_limit(5m)
+  speed: F32 = each(1, 3)
+  var world = World.opening(), cameras = List<(Camera, Int)>()
+  for window in [vec2(568, 260), vec2(320, 568), vec2(705, 700), vec2(900, 600), vec2(1280, 800)] {
+    camera = Camera { window, scale: Camera { window }.party_scale() }
+    for id in 0..world.parties.size { cameras.push((camera, id)) }
+  }
+
+  for step in 0..1800 {
+    world.step(speed / 60)
+    for edit one in cameras {
+      at = world.parties[one.1].octopus.body.at
+      one.0.glide_to(at, 1.0 / 60.0)
+      off_middle = (one.0.pixel_of(at) - one.0.window / 2).length()
+      if step > 300 { expect off_middle <= one.0.clear_reach() + 0.1 }
+    }
+  }
 }
