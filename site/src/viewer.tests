@@ -114,10 +114,11 @@ pub fn Viewer.tap(self) -> Vec2 {
 
 // Taps this octopus. The camera follows it for one step, and then a short drag stops that.
 pub fn Viewer.watch(edit self, id: OctopusId) {
-  @pan_to(copy @world.parties[id].octopus.body.at)
+  before = copy @world.parties[id].octopus.body.at
+  @pan_to(before)
   _ = @tap()
   _ = @wait_for(_ => true)
-  @camera.glide_to(@world.parties[id].octopus.body.at, 1.0 / 60.0)
+  @camera.glide_to(before, @world.parties[id].octopus.body.at, 1.0 / 60.0)
   @pan_to(@camera.center + vec2(1, 0))
   expect @tab.texts(css(".party h2")) == [names.of_octopus(id)]
 }

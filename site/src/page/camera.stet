@@ -47,8 +47,12 @@ pub fn Camera.follow(edit self, motion: Motion) {
   @keep_reef_in_sight()
 }
 
-// It lags a little, which smooths out an octopus's surges.
-pub fn Camera.glide_to(edit self, place: Vec2, seconds: F32) {
+// Follows an octopus that has just swum from `before` to `place`. It lags a little, which smooths
+// out the surges, but is towed along if the octopus would otherwise get behind a panel.
+pub fn Camera.glide_to(edit self, before: Vec2, place: Vec2, seconds: F32) {
+  tether = max(@clear_reach() / @scale, (before - @center).length())
+  lag = (place - @center).length()
+  if lag > tether { @center = place.mix(@center, tether / lag) }
   @center = @center.mix(place, seconds * 1.4)
   @keep_reef_in_sight()
 }
@@ -58,8 +62,9 @@ pub fn Camera.zoom_toward(edit self, scale: F32, seconds: F32) {
   @keep_reef_in_sight()
 }
 
-// The wider the view, the less it may stray, so the widest one is of the whole reef.
+// The wider the view, the less it may stray, so the widest one is of the whole reef. A view of
+// one party can reach the very edge, or an octopus there would be behind a panel.
 fn Camera.keep_reef_in_sight(edit self) {
-  slack = full_radius * max(1 - @widest_scale() / @scale, 0)
+  slack = full_radius * 1.1 * max(1 - @widest_scale() / @scale, 0)
   @center = @center.max(slack * -1).min(slack)
 }

@@ -50,12 +50,19 @@ test "once a camera has caught up, any octopus on the reef stays in the clear, a
   }
 
   for step in 0..1800 {
+    before = world.parties.map(party => party.octopus.body.at)
     world.step(speed / 60)
     for edit one in cameras {
       at = world.parties[one.1].octopus.body.at
-      one.0.glide_to(at, 1.0 / 60.0)
+      one.0.glide_to(before[one.1], at, 1.0 / 60.0)
       off_middle = (one.0.pixel_of(at) - one.0.window / 2).length()
       if step > 300 { expect off_middle <= one.0.clear_reach() + 0.1 }
     }
   }
+}
+
+test "a camera glides over to a party that's far off, and doesn't jump" {
+  var camera = Camera { window: vec2(568, 260), scale: 36 }
+  camera.glide_to(vec2(50, 0), vec2(50, 0), 1.0 / 60.0)
+  expect 1 < camera.center.x < 1.5
 }

@@ -44,14 +44,14 @@ pub fn toggle_overview() {
   @is_following = true
 }
 
-pub fn glide(party: Vec2, seconds: F32) {
+pub fn glide(before: Vec2, party: Vec2, seconds: F32) {
   if @wanted_scale is some(scale) {
     @camera.zoom_toward(scale, seconds)
     if (@camera.scale / scale - 1).abs() < 0.005 { @wanted_scale = none }
   }
 
   if @is_following {
-    @camera.glide_to(party, if @wanted_scale is none { seconds } else { seconds * 5 })
+    @camera.glide_to(before, party, if @wanted_scale is none { seconds } else { seconds * 5 })
   }
 }
 

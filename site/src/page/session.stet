@@ -140,12 +140,13 @@ task play {
 }
 
 fn step(edit world: World) {
+  before = copy world.parties[watching.watched].octopus.body.at
   if @pace is not :paused {
     world.step(F32(step_seconds * @pace.speed))
     watching.write_diary(world)
   }
 
-  lens.glide(world.parties[watching.watched].octopus.body.at, F32(step_seconds))
+  lens.glide(before, world.parties[watching.watched].octopus.body.at, F32(step_seconds))
   netting.fade(F32(step_seconds))
 }
 
