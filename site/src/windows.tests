@@ -71,6 +71,36 @@ test "on a small phone held sideways, the reef, every tool and every fish's coun
   }
 }
 
+// Touches whatever is in the middle of this box, and scrolls nothing into view to do so.
+fn tap_on(tab: BrowserTab, box: BoundingBox) {
+  panel = tab.bounding_box(css(".logbook"))
+  (x, y) = (box.x + box.width / 2 - panel.x, box.y + box.height / 2 - panel.y)
+  tab.finger_down(css(".logbook"), x, y)
+  tab.finger_up()
+  wait(400ms)
+}
+
+test "on a small phone held sideways, the sergeants' row shows whole, and its buttons work" {
+  set_time_limit(16m)
+  (width, height) = each((640, 280), (568, 260))
+  tab = paused_reef(width, height)
+  tap_and_wait(tab, "Logbook")
+  row = ".figures tbody tr:last-child"
+  scroll_to(tab, css(".pages"), css(row))
+  (pages, headings) = (tab.bounding_box(css(".pages")), tab.bounding_box(css(".figures thead")))
+  sergeants = tab.bounding_box(css(row))
+  expect contains(pages, sergeants)
+    and contains(pages, headings)
+    and not headings.overlaps(sergeants)
+
+  buttons = tab.bounding_boxes(css("{row} button"))
+  for index, in_bucket in ["188", "0"] {
+    tap_on(tab, buttons[index])
+    expect tab.texts(css("{row} td:nth-child(3)")) == [in_bucket]
+    expect tab.bounding_boxes(css("{row} button")) == buttons
+  }
+}
+
 // ## Any window
 
 // The smallest windows that the page fits, those on each side of where its layout changes, and a
