@@ -88,5 +88,12 @@ await withBrowser(async (openReef) => {
       });
       await expectLegible(tab, ".party", windows);
     });
+
+    await test(`in any window, each of the logbook's rows can be read and used ${device}`, async () => {
+      const tab = await openReef(1366, 625, { hasTouch });
+      await tab.press("pl2t");
+      await tab.wait(0.5);
+      await expectLegible(tab, ".logbook", windows);
+    });
   }
 });

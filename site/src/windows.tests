@@ -170,6 +170,19 @@ test "in any window, the panels keep apart and leave the middle clear, and every
   expect faults == []
 }
 
+test "in any window, the open logbook keeps apart from the other panels and the toolbar" {
+  set_time_limit(16m)
+  tab = paused_reef(800, 600)
+  tap_and_wait(tab, "Logbook")
+  faults = window_sizes().filter(((width, height)) => {
+    tab.resize(width, height)
+    panels = tab.bounding_boxes(css(".panel, .hint"))
+    not are_apart(panels) or not panels.all(box => contains(whole_window(width, height), box))
+  })
+
+  expect faults == []
+}
+
 // ## The octopus that's followed
 
 // Its name is drawn 1.15 meters below it, and a meter is 36 pixels in a small window.

@@ -1,20 +1,23 @@
 // Reads a panel as a viewer would, and returns what gets in the way. This runs in the page.
 //
-// Each row of its table has to show whole, along with the headings, and so does everything else
-// that has a figure. Only scrolling up and down is allowed.
+// Each row of its table has to show whole, with its buttons and the headings, and so does everything
+// else that has a figure. Only scrolling up and down is allowed.
 export function faultsIn(selector) {
   const panel = document.querySelector(selector), faults = [];
   const all = (wanted) => [...panel.querySelectorAll(wanted)];
   const boxOf = (thing) => thing.getBoundingClientRect();
   const scrollers = [panel, ...all("*")].filter((one) => getComputedStyle(one).overflowY === "auto");
 
-  // A line's box is a little taller than its letters, so it may reach a pixel too far.
   const overlap = (a, b) =>
     Math.min(a.right, b.right) > Math.max(a.left, b.left) + 0.5 &&
-    Math.min(a.bottom, b.bottom) > Math.max(a.top, b.top) + 1;
+    Math.min(a.bottom, b.bottom) > Math.max(a.top, b.top) + 0.5;
   const contains = (outer, inner) =>
     outer.left <= inner.left + 0.5 && inner.right <= outer.right + 0.5 &&
-    outer.top <= inner.top + 1 && inner.bottom <= outer.bottom + 1;
+    outer.top <= inner.top + 0.5 && inner.bottom <= outer.bottom + 0.5;
+
+  // A line's box is taller than its letters.
+  const inkOf = ({ left, right, top, bottom, height }) =>
+    ({ left, right, top: top + height / 8, bottom: bottom - height / 12 });
 
   function linesOf(element) {
     const lines = [], walker = document.createTreeWalker(element, NodeFilter.SHOW_TEXT);
@@ -22,16 +25,20 @@ export function faultsIn(selector) {
       if (!node.data.trim() || node.parentElement.closest(".sr-only")) continue;
       const range = new Range();
       range.selectNodeContents(node);
-      for (const box of range.getClientRects()) lines.push({ text: node.data, box, in: node.parentElement });
+      for (const box of range.getClientRects()) {
+        lines.push({ text: node.data, box: inkOf(box), in: node.parentElement });
+      }
     }
 
     return lines;
   }
 
-  // Whether it's this element that a finger would find, at each corner of the box.
+  // Whether this element is on top at each corner of the box. The rest of its row is see-through.
   function isInSight(box, element) {
+    const isBeside = (other) => element.closest("tr")?.contains(other) && !element.contains(other);
+    const topAt = (x, y) => document.elementsFromPoint(x, y).find((one) => !isBeside(one));
     return [box.left + 1, box.right - 1].every((x) =>
-      [box.top + 2, box.bottom - 2].every((y) => element.contains(document.elementFromPoint(x, y))));
+      [box.top + 1, box.bottom - 1].every((y) => element.contains(topAt(x, y))));
   }
 
   function scrollTo(element) {
@@ -43,7 +50,7 @@ export function faultsIn(selector) {
 
   function read(element) {
     for (const line of linesOf(element)) {
-      const home = line.in.closest("td, th, svg") ?? element;
+      const home = line.in.closest("b, button, td, th, svg") ?? element;
       const clipper = getComputedStyle(line.in).overflowX === "hidden" ? line.in : home;
       if (!contains(boxOf(home), line.box) || !contains(boxOf(clipper), line.box)) {
         faults.push(`"${line.text}" doesn't fit its place`);
@@ -53,13 +60,13 @@ export function faultsIn(selector) {
     }
   }
 
-  const [headings, ...rows] = all("tr"), others = all(".shares li, .got-away, .chart text");
+  const [headings, ...rows] = all("tr"), others = all(".shares li, .got-away, .chart g text");
   for (const scroller of scrollers) {
     scroller.scrollTop = 0;
     if (scroller.scrollWidth > scroller.clientWidth) faults.push(`.${scroller.className} scrolls sideways`);
   }
 
-  const lines = [headings, ...rows, ...others].flatMap(linesOf);
+  const lines = [headings, ...rows, ...others, ...all(".axis")].flatMap(linesOf);
   for (const [index, line] of lines.entries()) {
     const under = lines.slice(0, index).find((other) => overlap(line.box, other.box));
     if (under) faults.push(`"${line.text}" is drawn over "${under.text}"`);
@@ -71,6 +78,15 @@ export function faultsIn(selector) {
     scrollTo(row);
     read(headings);
     read(row);
+    for (const button of row.querySelectorAll("button")) {
+      const { left, right, top, bottom } = boxOf(button);
+
+      // Its corners are round.
+      if (!isInSight({ left: left + 4, right: right - 4, top, bottom }, button)) {
+        faults.push(`the button "${button.textContent}" is out of sight`);
+      }
+    }
+
     const isUnder = rows.some((other) => overlap(boxOf(other), boxOf(headings.firstElementChild)));
     if (isUnder && !hidesRows) faults.push("rows show through the headings");
   }
