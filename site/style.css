@@ -19,7 +19,7 @@ main {
     "toolbar toolbar" auto
     / minmax(0, 1fr) auto;
   place-items: start;
-  gap: 0.35rem;
+  gap: 0.25rem;
   padding: var(--edge);
   background: none;
   color: #e9f6f7;
@@ -68,7 +68,7 @@ canvas {
   display: grid;
   grid-area: toolbar;
   justify-items: center;
-  gap: 0.35rem;
+  gap: 0.25rem;
   width: 100vw;
   margin-left: calc(-1 * var(--edge));
   pointer-events: none;
@@ -230,13 +230,11 @@ canvas {
 .logbook {
   --paper: #061d2c;
   --ink-mark: #8fe6ee;
-  position: fixed;
-  top: 9.2rem;
-  left: 0.75rem;
   display: flex;
   flex-direction: column;
+  grid-area: logbook;
   width: clamp(20.5rem, 50vw - 3rem, 26rem);
-  max-height: calc(100dvh - 16.2rem);
+  max-height: 100%;
   padding: 0.15rem 0 0.25rem;
   background: var(--paper);
   font-size: 0.78rem;
@@ -404,7 +402,6 @@ canvas {
   .masthead :is(h2, .population, .fates), .party :is(h3, .diary) { display: none; }
   .party { max-height: min(12.4rem, 100%); padding: 0 0.75rem 0.45rem; }
   .party header { padding-top: 0.45rem; }
-  .logbook { top: 3.2rem; left: 0.5rem; max-height: calc(100dvh - 10.3rem); }
   .bar { margin-top: 0.3rem; }
   .hint { font-size: 0.75rem; }
 
@@ -414,7 +411,6 @@ canvas {
 
 /* There's room for the logbook or the party's panel, but not for both. */
 @media (max-width: 44rem) {
-  .logbook { max-height: calc(100dvh - 13.2rem); }
   .logbook ~ .party { display: none; }
 }
 
@@ -422,7 +418,7 @@ canvas {
 @media (max-width: 44rem) and (orientation: portrait) {
   main { column-gap: 0; }
   .party { grid-area: logbook; width: 100%; max-height: min(12.4rem, 50dvh - 5.2rem); }
-  .logbook { right: 0.5rem; width: auto; max-height: calc(50dvh - 5.2rem); }
+  .logbook { width: 100%; max-height: calc(50dvh - 5.2rem); }
   .toasts { --toasts-inset: auto 1rem 9.8rem auto; max-width: none; }
   .toolbar .panel { flex-direction: column; gap: 0.2rem; }
   .tools button { width: 3.5rem; font-size: min(0.7rem, 2.8vw); }
@@ -437,9 +433,13 @@ canvas {
   .tools button { gap: 0.1rem; padding: 0.3rem 1px 0.2rem; font-size: min(0.7rem, 1.85vw); }
   .tools + .tools { padding-left: 0.25rem; }
   .tools svg { width: 1.15rem; height: 1.15rem; }
+
+  /* The logbook may reach past the middle, and a message keeps clear of it. */
+  main:has(.logbook) .toasts { max-width: min(var(--beside-middle), 100vw - 22rem); }
 }
 
-/* With no room under the octopus or the party's panel, the hint and the messages go on the left. */
+/* With no room under the octopus or the party's panel, the hint and the messages go on the left.
+   They give way there to the logbook. */
 @media (orientation: landscape) and (max-height: 23rem) {
   .hint {
     position: fixed;
@@ -449,5 +449,6 @@ canvas {
   }
 
   .logbook ~ .toolbar .hint { display: none; }
+  .toasts { --toasts-inset: auto var(--edge) 4.25rem auto; }
   main:not(:has(.logbook)) .toasts { --toasts-inset: auto auto 4.25rem var(--edge); }
 }
