@@ -3,7 +3,9 @@
 import assert from "node:assert/strict";
 import { test } from "node:test";
 import { withBrowser } from "./support/browser.mjs";
+import { expectLegible, longestFigures, overwrite } from "./support/reading.mjs";
 
+const everyWidth = Array.from({ length: 961 }, (_, k) => [320 + k, 800]);
 const octopusesAte = ".figures tbody tr:first-child td:nth-child(4)";
 
 function textOf(tab, selector) {
@@ -44,5 +46,17 @@ await withBrowser(async (openReef) => {
     const row = await boxOf(tab, ".figures tbody tr:first-child");
     const goatfish = await boxOf(tab, ".figures tbody tr:nth-child(2) td:nth-child(4) .now");
     assert.ok(was.bottom <= row.bottom && was.bottom <= goatfish.top);
+  });
+
+  await test("each figure keeps to its own row and column at every width", async () => {
+    await expectLegible(tab, ".logbook", everyWidth);
+  });
+
+  await test("so do figures of five digits, which move no button", async () => {
+    await tab.resize(412, 800);
+    const button = await boxOf(tab, "[aria-label='Put back: Sergeants']");
+    await tab.run(overwrite, longestFigures);
+    assert.deepEqual(await boxOf(tab, "[aria-label='Put back: Sergeants']"), button);
+    await expectLegible(tab, ".logbook", everyWidth);
   });
 });

@@ -3,7 +3,7 @@
 import assert from "node:assert/strict";
 import { test } from "node:test";
 import { withBrowser } from "./support/browser.mjs";
-import { faultsIn } from "./support/reading.mjs";
+import { expectLegible, longestFigures, overwrite } from "./support/reading.mjs";
 
 // The smallest windows that the page fits, those on each side of where its layout changes, and a
 // scattering of others.
@@ -11,27 +11,6 @@ const windows = [320, 360, 412, 567, 568, 640, 704, 705, 800, 1280]
   .flatMap((width) => [260, 280, 375, 480, 481, 568, 625, 900].map((height) => [width, height]))
   .concat(Array.from({ length: 40 }, (_, k) => [320 + (k * 277) % 700, 260 + (k * 163) % 600]))
   .filter(([width, height]) => width >= 568 || height >= 568);
-
-async function expectLegible(tab, panel, sizes) {
-  const found = [];
-  for (const [width, height] of sizes) {
-    await tab.resize(width, height);
-    const faults = await tab.run(faultsIn, panel);
-    if (faults.length > 0) found.push(`${width} by ${height}: ${faults.slice(0, 4).join(", ")}`);
-  }
-
-  assert.ok(found.length === 0, `${found.length} of ${sizes.length} fail.\n${found.slice(0, 12).join("\n")}`);
-}
-
-// Writes over the text of whatever matches each selector, since a real reef would take hours to
-// reach such figures. This runs in the page.
-function overwrite(texts) {
-  for (const [selector, text] of Object.entries(texts)) {
-    const elements = document.querySelectorAll(selector);
-    if (elements.length === 0) throw Error(`nothing matches ${selector}`);
-    for (const element of elements) element.textContent = text;
-  }
-}
 
 // How the last column of the party's table looks. This runs in the page.
 function lookAtTook() {
@@ -93,6 +72,9 @@ await withBrowser(async (openReef) => {
       const tab = await openReef(1366, 625, { hasTouch });
       await tab.press("pl2t");
       await tab.wait(0.5);
+      await expectLegible(tab, ".logbook", windows);
+
+      await tab.run(overwrite, longestFigures);
       await expectLegible(tab, ".logbook", windows);
     });
   }

@@ -1,8 +1,40 @@
+// Checks that what a panel says can be read.
+import assert from "node:assert/strict";
+
+// What the logbook might say after hours on a crowded reef.
+export const longestFigures = {
+  ".now": "12,345",
+  ".now + .before": "was 12,345",
+  ".figures tr:has(button) td:is(:nth-child(2), :nth-child(3))": "1,998",
+  ".chart .times text": "600:00",
+};
+
+export async function expectLegible(tab, panel, sizes) {
+  const found = [];
+  for (const [width, height] of sizes) {
+    await tab.resize(width, height);
+    const faults = await tab.run(faultsIn, panel);
+    if (faults.length > 0) found.push(`${width} by ${height}: ${faults.slice(0, 4).join(", ")}`);
+  }
+
+  assert.ok(found.length === 0, `${found.length} of ${sizes.length} fail.\n${found.slice(0, 12).join("\n")}`);
+}
+
+// Writes over the text of whatever matches each selector, since a real reef would take hours to
+// reach such figures. This runs in the page.
+export function overwrite(texts) {
+  for (const [selector, text] of Object.entries(texts)) {
+    const elements = document.querySelectorAll(selector);
+    if (elements.length === 0) throw Error(`nothing matches ${selector}`);
+    for (const element of elements) element.textContent = text;
+  }
+}
+
 // Reads a panel as a viewer would, and returns what gets in the way. This runs in the page.
 //
 // Each row of its table has to show whole, with its buttons and the headings, and so does everything
 // else that has a figure. Only scrolling up and down is allowed.
-export function faultsIn(selector) {
+function faultsIn(selector) {
   const panel = document.querySelector(selector), faults = [];
   const all = (wanted) => [...panel.querySelectorAll(wanted)];
   const boxOf = (thing) => thing.getBoundingClientRect();
@@ -33,9 +65,11 @@ export function faultsIn(selector) {
     return lines;
   }
 
-  // Whether this element is on top at each corner of the box. The rest of its row is see-through.
+  // Whether this element is on top at each corner of the box. The rest of its row or its chart is
+  // see-through.
   function isInSight(box, element) {
-    const isBeside = (other) => element.closest("tr")?.contains(other) && !element.contains(other);
+    const group = element.closest("tr, svg");
+    const isBeside = (other) => group?.contains(other) && !element.contains(other);
     const topAt = (x, y) => document.elementsFromPoint(x, y).find((one) => !isBeside(one));
     return [box.left + 1, box.right - 1].every((x) =>
       [box.top + 1, box.bottom - 1].every((y) => element.contains(topAt(x, y))));
@@ -50,7 +84,7 @@ export function faultsIn(selector) {
 
   function read(element) {
     for (const line of linesOf(element)) {
-      const home = line.in.closest("b, button, td, th, svg") ?? element;
+      const home = line.in.closest("b, button, td, th, text") ?? element;
       const clipper = getComputedStyle(line.in).overflowX === "hidden" ? line.in : home;
       if (!contains(boxOf(home), line.box) || !contains(boxOf(clipper), line.box)) {
         faults.push(`"${line.text}" doesn't fit its place`);
