@@ -259,7 +259,7 @@ canvas {
   scrollbar-width: thin;
 }
 
-.chart { display: block; width: 100%; height: auto; }
+.chart { display: block; width: 100%; height: auto; overflow: visible; }
 .chart:has(.flag) { cursor: pointer; }
 .chart text { fill: #bfdde2; font-size: 10px; text-anchor: middle; }
 .chart .counts text { text-anchor: end; }
@@ -336,12 +336,14 @@ canvas {
   white-space: normal;
 }
 
-/* A species' buttons go under its name and numbers, so that a row fits a phone. */
+/* A species' buttons go under its name and numbers, so that a row fits a phone. The type
+   shrinks with the table, so that a column always has room for five digits. */
 .logbook .figures tr {
   display: grid;
-  grid-template-columns: 62fr 32fr 36fr 44fr 42fr 50fr 46fr;
+  grid-template-columns: 58fr 32fr 36fr repeat(4, 46.5fr);
   padding: 0.15rem 0;
   border-bottom: 1px solid rgb(255 255 255 / 0.12);
+  font-size: min(1em, 3.8cqw);
 }
 
 .logbook .figures tbody tr { grid-template-rows: 1.3em 1.5rem; }
@@ -351,17 +353,21 @@ canvas {
 .logbook .figures td:nth-child(n + 4) { grid-row: span 2; padding-left: 2px; }
 .logbook .figures td:last-child { display: flex; grid-area: 2 / 1 / 3 / 4; gap: 3px; padding: 0; }
 .logbook .figures th:last-child { position: absolute; }
-.figures .before { display: block; font-size: min(0.7rem, 3.1cqw); }
 
-/* A wide table can be shorter, which keeps all its buttons in sight in a laptop's window. */
+/* A long "was" wraps, and its two lines are just as high as the buttons. */
+.figures .before { display: block; font-size: min(0.7rem, 3.05cqw); line-height: 0.75rem; }
+
+/* A wide table can be shorter, which keeps all its buttons in sight in a laptop's window. Its first
+   row has room for only one line of "was", so that's made to fit. */
 @container (min-width: 23rem) {
   .logbook .figures tr {
-    grid-template-columns: 56fr 31fr 43fr 44fr 42fr 50fr 46fr;
+    grid-template-columns: 52fr 31fr 43fr repeat(4, 46.5fr);
     padding: 0.05rem 0;
   }
 
   .logbook .figures tbody tr:first-child { grid-template-rows: 1.3em 0.9rem; }
   .logbook .figures th:is(:nth-child(2), :nth-child(3)) { width: max-content; }
+  .figures .before { font-size: min(0.7rem, 2.6cqw); white-space: nowrap; }
 }
 
 .figures button {
