@@ -181,6 +181,8 @@ canvas {
 
 /* The headings stay in sight, and the rows scroll under them. */
 .party .memory thead th { background: #051a28; }
+.party .memory thead th:first-child { box-shadow: -1rem 0 #051a28; }
+.party .memory thead th:last-child { box-shadow: 1rem 0 #051a28; }
 .alone { margin: 0.18rem 0; color: #bfdde2; font-size: 0.8rem; }
 .fish { display: flex; align-items: center; gap: 0.35rem; white-space: nowrap; }
 .fish svg, .fish b, .fish.leader small { color: var(--ink); }
