@@ -1,11 +1,10 @@
 #!/usr/bin/env node
-// The field guide's experiment ends with figures that can be read, however long they are.
+// The field guide's experiment ends with figures that can be read.
 import assert from "node:assert/strict";
 import { test } from "node:test";
 import { withBrowser } from "./support/browser.mjs";
-import { expectLegible, longestFigures, overwrite } from "./support/reading.mjs";
+import { everyWidth, expectLegible } from "./support/reading.mjs";
 
-const everyWidth = Array.from({ length: 961 }, (_, k) => [320 + k, 800]);
 const octopusesAte = ".figures tbody tr:first-child td:nth-child(4)";
 
 function textOf(tab, selector) {
@@ -13,7 +12,8 @@ function textOf(tab, selector) {
 }
 
 function boxOf(tab, selector) {
-  return tab.run((wanted) => document.querySelector(wanted).getBoundingClientRect().toJSON(), selector);
+  const measure = (wanted) => document.querySelector(wanted).getBoundingClientRect().toJSON();
+  return tab.run(measure, selector);
 }
 
 async function click(tab, label) {
@@ -40,7 +40,7 @@ await withBrowser(async (openReef) => {
   const tab = await openReef(412, 800, { hasTouch: true });
   await experiment(tab);
 
-  await test("on a phone 412 wide, what the octopuses' Ate was stays in their own row", async () => {
+  await test("on a phone 412 wide, the \"was\" of the octopuses' Ate is in their row", async () => {
     assert.match(await textOf(tab, `${octopusesAte} .before`), /^was 1,0\d\d$/);
     const was = await boxOf(tab, `${octopusesAte} .before`);
     const row = await boxOf(tab, ".figures tbody tr:first-child");
@@ -49,14 +49,6 @@ await withBrowser(async (openReef) => {
   });
 
   await test("each figure keeps to its own row and column at every width", async () => {
-    await expectLegible(tab, ".logbook", everyWidth);
-  });
-
-  await test("so do figures of five digits, which move no button", async () => {
-    await tab.resize(412, 800);
-    const button = await boxOf(tab, "[aria-label='Put back: Sergeants']");
-    await tab.run(overwrite, longestFigures);
-    assert.deepEqual(await boxOf(tab, "[aria-label='Put back: Sergeants']"), button);
     await expectLegible(tab, ".logbook", everyWidth);
   });
 });

@@ -15,13 +15,14 @@ const windows = [320, 360, 412, 567, 568, 640, 704, 705, 800, 1280]
 // How the last column of the party's table looks. This runs in the page.
 function lookAtTook() {
   const panel = document.querySelector(".party"), table = panel.querySelector(".memory");
-  const isWhole = (element) =>
-    element.getBoundingClientRect().right <= table.getBoundingClientRect().x + table.clientWidth + 0.5;
+  const edge = table.getBoundingClientRect().x + table.clientWidth + 0.5;
+  const isWhole = (element) => element.getBoundingClientRect().right <= edge;
+  const barOf = (box) => box.offsetWidth - box.clientWidth - 2 * box.clientLeft;
   const heading = panel.querySelector("th:last-child span"), badge = panel.querySelector(".owing");
   const boxes = [panel, table];
   return {
     fish: panel.querySelectorAll(".fish").length,
-    barWidth: Math.max(...boxes.map((box) => box.offsetWidth - box.clientWidth - 2 * box.clientLeft)),
+    barWidth: Math.max(...boxes.map(barOf)),
     heading: isWhole(heading) && heading.textContent,
     freeloader: isWhole(badge) && badge.closest("tr").querySelector("b").textContent,
     scrollsSideways: boxes.some((box) => box.scrollWidth > box.clientWidth),
@@ -51,7 +52,7 @@ await withBrowser(async (openReef) => {
   for (const hasTouch of [false, true]) {
     const device = hasTouch ? "on a touch screen" : "beside scroll bars";
 
-    await test(`in any window, all of a crowded party's figures can be read ${device}`, async () => {
+    await test(`in any window, a crowded party's figures can be read ${device}`, async () => {
       const tab = await openReef(1366, 625, { hasTouch });
       await tab.press(`p6${"t".repeat(20)}p`);
       await tab.wait(4);
@@ -68,7 +69,7 @@ await withBrowser(async (openReef) => {
       await expectLegible(tab, ".party", windows);
     });
 
-    await test(`in any window, each of the logbook's rows can be read and used ${device}`, async () => {
+    await test(`in any window, the logbook's rows can be read and used ${device}`, async () => {
       const tab = await openReef(1366, 625, { hasTouch });
       await tab.press("pl2t");
       await tab.wait(0.5);

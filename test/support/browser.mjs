@@ -27,11 +27,12 @@ function connect(chromium) {
   chromium.stdio[4].setEncoding("utf8").on("data", (text) => {
     const messages = (unread + text).split("\0");
     unread = messages.pop();
-    for (const message of messages.map((one) => JSON.parse(one))) waiting.get(message.id)?.(message);
+    for (const reply of messages.map((one) => JSON.parse(one))) waiting.get(reply.id)?.(reply);
   });
 
   return (method, params = {}, sessionId) => new Promise((resolve, reject) => {
-    waiting.set(++sent, ({ result, error }) => error ? reject(Error(error.message)) : resolve(result));
+    const answer = ({ result, error }) => error ? reject(Error(error.message)) : resolve(result);
+    waiting.set(++sent, answer);
     chromium.stdio[3].write(JSON.stringify({ id: sent, method, params, sessionId }) + "\0");
   });
 }
@@ -77,7 +78,8 @@ function tabOf(send) {
 
     async press(keys) {
       for (const key of keys) {
-        for (const type of ["keyDown", "keyUp"]) await send("Input.dispatchKeyEvent", { type, key });
+        await send("Input.dispatchKeyEvent", { type: "keyDown", key });
+        await send("Input.dispatchKeyEvent", { type: "keyUp", key });
       }
     },
 
@@ -89,7 +91,8 @@ function tabOf(send) {
 export async function withBrowser(steps) {
   const server = await serve(process.env.SITE);
   const profile = await mkdtemp(join(tmpdir(), "reef-"));
-  const flags = ["--headless", "--disable-gpu", "--remote-debugging-pipe", `--user-data-dir=${profile}`];
+  const flags = ["--headless", "--disable-gpu", "--remote-debugging-pipe"];
+  flags.push(`--user-data-dir=${profile}`);
 
   // Chromium won't start as root with its sandbox.
   if (process.getuid?.() === 0) flags.push("--no-sandbox");

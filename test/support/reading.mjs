@@ -1,6 +1,8 @@
 // Checks that what a panel says can be read.
 import assert from "node:assert/strict";
 
+export const everyWidth = Array.from({ length: 961 }, (_, k) => [320 + k, 800]);
+
 // What the logbook might say after hours on a crowded reef.
 export const longestFigures = {
   ".now": "12,345",
@@ -17,7 +19,8 @@ export async function expectLegible(tab, panel, sizes) {
     if (faults.length > 0) found.push(`${width} by ${height}: ${faults.slice(0, 4).join(", ")}`);
   }
 
-  assert.ok(found.length === 0, `${found.length} of ${sizes.length} fail.\n${found.slice(0, 12).join("\n")}`);
+  const report = [`${found.length} of ${sizes.length} fail.`, ...found.slice(0, 12)];
+  assert.ok(found.length === 0, report.join("\n"));
 }
 
 // Writes over the text of whatever matches each selector, since a real reef would take hours to
@@ -32,13 +35,14 @@ export function overwrite(texts) {
 
 // Reads a panel as a viewer would, and returns what gets in the way. This runs in the page.
 //
-// Each row of its table has to show whole, with its buttons and the headings, and so does everything
-// else that has a figure. Only scrolling up and down is allowed.
+// Each row of its table has to show whole, with its buttons and the headings, and so does
+// everything else that has a figure. Only scrolling up and down is allowed.
 function faultsIn(selector) {
   const panel = document.querySelector(selector), faults = [];
   const all = (wanted) => [...panel.querySelectorAll(wanted)];
   const boxOf = (thing) => thing.getBoundingClientRect();
-  const scrollers = [panel, ...all("*")].filter((one) => getComputedStyle(one).overflowY === "auto");
+  const scrollers = [panel, ...all("*")]
+    .filter((one) => getComputedStyle(one).overflowY === "auto");
 
   const overlap = (a, b) =>
     Math.min(a.right, b.right) > Math.max(a.left, b.left) + 0.5 &&
@@ -97,7 +101,7 @@ function faultsIn(selector) {
   const [headings, ...rows] = all("tr"), others = all(".shares li, .got-away, .chart g text");
   for (const scroller of scrollers) {
     scroller.scrollTop = 0;
-    if (scroller.scrollWidth > scroller.clientWidth) faults.push(`.${scroller.className} scrolls sideways`);
+    if (scroller.scrollWidth > scroller.clientWidth) faults.push("it scrolls sideways");
   }
 
   const lines = [headings, ...rows, ...others, ...all(".axis")].flatMap(linesOf);
