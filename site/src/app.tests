@@ -1,6 +1,7 @@
 import math { tau }
 import shading { Vec2, direction, vec2 }
 import test_tabs { BoundingBox, BrowserTab, TestColor, css, open_tab, wait }
+import ./browsing { open_reef, press_at, shrimp_counts }
 import ./life/fish { Fish }
 import ./life/habitat { Event }
 import ./life/octopus { Octopus }
@@ -13,7 +14,7 @@ import ./page/names
 import ./picture/coral
 import ./rules/ledger { OctopusId }
 import ./rules/memory { FishId }
-import ./viewer { Viewer, open_reef }
+import ./viewer { Viewer }
 
 with test_tabs
 
@@ -400,17 +401,14 @@ test "a tap on an octopus shows its memory, and the camera follows it" {
 
 test "a tap on Polly the Stern's mantle picks her, and not the party of a fish that's passing" {
   set_time_limit(16m)
-  var viewer = Viewer()
-  viewer.tab.click("Pause")
+  var viewer = Viewer(is_paused: true)
   polly = viewer.world.parties.first_where(
     party => names.of_octopus(party.octopus.id) == "Polly the Stern"
   ) else panic("the reef has that octopus")
   mantle = polly.octopus.body.at + polly.octopus.body.facing * 0.5
   viewer.pan_to(mantle)
   pixel = viewer.camera.pixel_of(mantle)
-  viewer.tab.point_at(css("canvas"), F64(pixel.x), F64(pixel.y))
-  viewer.tab.pointer_down()
-  viewer.tab.pointer_up()
+  press_at(viewer.tab, css("canvas"), F64(pixel.x), F64(pixel.y))
   wait(100ms)
   expect viewer.tab.texts(css(".party h2")) == ["Polly the Stern"]
 }
@@ -480,13 +478,8 @@ test "when two fish find shrimp, the diary names both, and the panel has credite
 
 test "the figures are the reef's own, and stand still in a pause but for the viewer's changes" {
   set_time_limit(16m)
-  var viewer = Viewer()
-  tab = viewer.tab
-
-  // Only before the first frame is the twin sure to be at the very same step.
-  tab.click("Pause")
-  wait(500ms)
-  (world, books) = (viewer.world, viewer.world.habitat.ledger)
+  viewer = Viewer(is_paused: true)
+  (tab, world, books) = (viewer.tab, viewer.world, viewer.world.habitat.ledger)
   figures = [books.hidden.sum(), books.fleeing.size, books.eaten, books.escaped]
   punches = world.parties.sum(party => party.punches)
   expect tab.texts(css(".fates dt")) == ["hiding", "fleeing", "eaten", "got away"]
@@ -506,13 +499,9 @@ test "the figures are the reef's own, and stand still in a pause but for the vie
 }
 
 fn eaten_in_two_seconds(tab: BrowserTab) -> Int {
-  before = eaten_so_far(tab)
+  before = shrimp_counts(tab).eaten
   wait(2s)
-  eaten_so_far(tab) - before
-}
-
-fn eaten_so_far(tab: BrowserTab) -> Int {
-  tab.texts(css(".fates dd"))[2].replace(",", "").to_int() else panic("it isn't a number")
+  shrimp_counts(tab).eaten - before
 }
 
 test "the reef can be sped up, and lives on when the GPU is taken away" {
@@ -526,10 +515,10 @@ test "the reef can be sped up, and lives on when the GPU is taken away" {
 
   tab.click("Pause")
   wait(500ms)
-  eaten = eaten_so_far(tab)
+  eaten = shrimp_counts(tab).eaten
   tab.lose_gpu(missing_for: 1s)
   wait(3s)
-  expect eaten_so_far(tab) == eaten
+  expect shrimp_counts(tab).eaten == eaten
   tab.set_gpu_drawing(true)
   wait(100ms)
   expect tab.color_at(css("canvas"), 20, 300).b > 20

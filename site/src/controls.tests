@@ -1,24 +1,15 @@
 // The keyboard, the mouse's other buttons, and the window's size.
 import test_tabs { BrowserTab, css, wait }
+import ./browsing { paused_reef, press_at, press_button, press_keys, shrimp_counts }
 import ./page/tools { Tool }
-import ./viewer { open_reef }
 
 with test_tabs
-
-// Nothing moves on it until the viewer does something.
-fn paused_reef() -> BrowserTab {
-  tab = open_reef(800, 600)
-  tab.set_frame_rate(12)
-  tab.press("p")
-  wait(300ms)
-  tab
-}
 
 // ## The keyboard
 
 test "the arrows still roam after a tool has been picked" {
   set_time_limit(16m)
-  tab = paused_reef()
+  tab = paused_reef(800, 600)
   tab.click("Shrimp")
   expect not tab.is_visible("Follow")
   tab.press("left")
@@ -34,7 +25,7 @@ fn landmark(tab: BrowserTab) -> (F64, F64) {
 
 test "each of the camera's keys moves it, whichever control has the focus" {
   set_time_limit(16m)
-  tab = paused_reef()
+  tab = paused_reef(800, 600)
   tab.press("up")
 
   // That's enough presses of Tab to go round all the controls.
@@ -55,32 +46,20 @@ test "each of the camera's keys moves it, whichever control has the focus" {
 
 test "shrimp can be hidden with only a keyboard" {
   set_time_limit(16m)
-  tab = paused_reef()
-  before = hiding(tab)
-  tab.press("2")
-  tab.press("t")
-  expect hiding(tab) == before + 12
-}
-
-fn hiding(tab: BrowserTab) -> Int {
-  wait(300ms)
-  tab.texts(css(".fates dd"))[0].replace(",", "").to_int() else panic("it isn't a number")
+  tab = paused_reef(800, 600)
+  before = shrimp_counts(tab).hiding
+  press_keys(tab, ["2", "t"])
+  expect shrimp_counts(tab).hiding == before + 12
 }
 
 // Returns what the page says once a tool has been used, somewhere away from the first party.
 fn after_using(tool: Tool, with_pointer: Bool) -> Text {
-  tab = paused_reef()
+  tab = paused_reef(800, 600)
   for _ in 0..12 { tab.press("left") }
   tab.press("{Int(tool) + 1}")
   wait(300ms)
   before = tab.screen()
-  if with_pointer {
-    tab.point_at(css("canvas"), 400, 300)
-    tab.pointer_down()
-    tab.pointer_up()
-  } else {
-    tab.press("t")
-  }
+  if with_pointer { press_at(tab, css("canvas"), 400, 300) } else { tab.press("t") }
 
   wait(300ms)
   after = tab.screen()
@@ -97,8 +76,8 @@ test "with each tool, the keyboard does just what a tap in the middle of the win
 
 test "a key that's held down acts once, unless it moves the camera" {
   set_time_limit(16m)
-  tab = paused_reef()
-  before = hiding(tab)
+  tab = paused_reef(800, 600)
+  before = shrimp_counts(tab).hiding
   tab.press("2")
   for key in ["t", "w"] {
     tab.key_down(key)
@@ -106,7 +85,9 @@ test "a key that's held down acts once, unless it moves the camera" {
     tab.key_up(key)
   }
 
-  expect tab.attribute("Whole reef", "aria-pressed") == "true" and hiding(tab) == before + 12
+  wait(300ms)
+  expect tab.attribute("Whole reef", "aria-pressed") == "true"
+  expect shrimp_counts(tab).hiding == before + 12
 
   // An arrow lets go of the party, so that the camera moves only for the key.
   tab.press("left")
@@ -120,20 +101,21 @@ test "a key that's held down acts once, unless it moves the camera" {
 
 test "a right click doesn't use the tool, and a left click after it does" {
   set_time_limit(16m)
-  tab = paused_reef()
-  before = hiding(tab)
+  tab = paused_reef(800, 600)
+  before = shrimp_counts(tab).hiding
   tab.press("2")
   tab.right_click(css("canvas"))
-  expect hiding(tab) == before
-  tab.click(css("canvas"))
-  expect hiding(tab) == before + 12
+  wait(300ms)
+  expect shrimp_counts(tab).hiding == before
+  press_button(tab, css("canvas"))
+  expect shrimp_counts(tab).hiding == before + 12
 }
 
 // ## The window
 
 test "the whole reef still fits when a phone is turned upright" {
   set_time_limit(16m)
-  tab = paused_reef()
+  tab = paused_reef(800, 600)
   tab.resize(844, 390)
   wait(200ms)
   tab.press("w")

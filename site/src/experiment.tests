@@ -2,28 +2,18 @@
 import math { tau }
 import shading { Vec2, direction, vec2 }
 import test_tabs { BoundingBox, BrowserTab, TestColor, css, wait }
+import ./browsing {
+  ShrimpCounts, contains, hurry, marks, messages, open_reef, paused_reef, press_at, press_button,
+  press_in_logbook, press_keys, shrimp_counts,
+}
 import ./life/logbook { Line, Span }
 import ./life/species { Species }
 import ./life/world { World }
 import ./page/names
 import ./page/tools { Tool }
-import ./viewer { Viewer, contains, open_reef }
+import ./viewer { Viewer }
 
 with test_tabs
-
-// Only before the first frame is the twin sure to be at the very same step.
-fn paused_viewer() -> Viewer {
-  viewer = Viewer()
-  viewer.tab.click("Pause")
-  viewer.tab.set_frame_rate(12)
-  wait(300ms)
-  viewer
-}
-
-// Each has a cross that dismisses it.
-fn messages(tab: BrowserTab) -> List<Text> {
-  tab.texts(css(".toast")).map(text => text.replace(" ×", ""))
-}
 
 fn has_fish(tab: BrowserTab, count: Int) -> Bool {
   tab.has_text(css(".population"), "· {count.with_commas()} fish ·")
@@ -55,7 +45,7 @@ fn either_side_of_reach(tap: Vec2) -> List<Vec2> {
 
 test "the net shows its reach, counts its catch and takes it out of the picture, in a pause" {
   set_time_limit(16m)
-  var viewer = paused_viewer()
+  var viewer = Viewer(is_paused: true)
   tab = viewer.tab
   fish = viewer.world.parties
       .flat_map(party => party.companions)
@@ -87,7 +77,7 @@ test "the net shows its reach, counts its catch and takes it out of the picture,
 
 test "a faint ring follows the mouse while the net or the scoop is the tool" {
   set_time_limit(16m)
-  viewer = paused_viewer()
+  viewer = Viewer(is_paused: true)
   places = either_side_of_reach(viewer.camera.place_under(vec2(300, 320)))
   viewer.tab.point_at(css("canvas"), 300, 320)
   without = colors_at(viewer, places)
@@ -120,7 +110,7 @@ fn choice_in(world: World) -> Choice? {
 
 test "when a leader is netted in a pause, the panel shows whom its octopus has turned to" {
   set_time_limit(16m)
-  var viewer = paused_viewer()
+  var viewer = Viewer(is_paused: true)
   choice = choice_in(viewer.world) else panic("the opening reef has such a party")
   viewer.pan_to(copy viewer.world.parties[choice.host].octopus.body.at)
   _ = viewer.tap()
@@ -154,12 +144,6 @@ fn shows_shrimp(viewer: Viewer, places: [Vec2], radius: F32) -> List<Bool> {
   List.filled_by(places.size, index => colors[index * 24..][..24].any(is_shrimp_pink))
 }
 
-// The counts under the title: hiding, fleeing, eaten and got away.
-fn fates(tab: BrowserTab) -> List<Int> {
-  tab.texts(css(".fates dd"))
-    .map(text => text.replace(",", "").to_int() else panic("it's a number"))
-}
-
 // Whether no animal is within five meters of this place, and no track within four.
 fn is_quiet(world: World, at: Vec2) -> Bool {
   world.strays.all(stray => stray.fish.body.distance_to(at) > 5)
@@ -188,7 +172,7 @@ fn quiet_crevice(world: World, is_wanted: fn(Vec2) -> Bool) -> Vec2 {
 
 test "the scoop shows its reach, counts what it takes and empties those crevices, in a pause" {
   set_time_limit(16m)
-  var viewer = paused_viewer()
+  var viewer = Viewer(is_paused: true)
   (tab, world) = (viewer.tab, copy viewer.world)
   viewer.pan_to(
     quiet_crevice(
@@ -200,7 +184,7 @@ test "the scoop shows its reach, counts what it takes and empties those crevices
   inside = stocked_between(world, viewer.camera.center, 0, 2.5)[..2].list()
   crevices = inside + [stocked_between(world, viewer.camera.center, 3.3, 4.2)[0]]
   expect shows_shrimp(viewer, crevices, 0.14) == [true, true, true]
-  before = fates(tab)
+  before = shrimp_counts(tab)
 
   tab.press("8")
   tap = viewer.tap()
@@ -209,7 +193,7 @@ test "the scoop shows its reach, counts what it takes and empties those crevices
   expect colors[..8].all(is_scoop_orange) and not colors[8..].any(is_scoop_orange)
   expect shows_shrimp(viewer, crevices, 0.14) == [false, false, true]
   expect messages(tab) == ["Scooped up {count} shrimp."] and has_fish(tab, 792)
-  expect fates(tab) == [before[0] - count] + before[1..]
+  expect shrimp_counts(tab) == ShrimpCounts { ..before, hiding: before.hiding - count }
 
   // The ring and the message go, though the reef's own clock has stopped.
   tab.hover("Pause")
@@ -217,14 +201,14 @@ test "the scoop shows its reach, counts what it takes and empties those crevices
   expect not colors_at(viewer, either_side_of_reach(tap)).any(is_scoop_orange)
 
   _ = viewer.tap()
-  press_and_wait(tab, "Logbook")
+  press_button(tab, "Logbook")
   expect messages(tab) == ["Scooped up no shrimp."]
   expect marks(tab) == ["0:20 Scooped up {count} shrimp."]
 }
 
 test "shrimp that are hidden and scooped in one pause leave the picture, and share a mark" {
   set_time_limit(16m)
-  var viewer = paused_viewer()
+  var viewer = Viewer(is_paused: true)
   (tab, world) = (viewer.tab, copy viewer.world)
   viewer.pan_to(
     quiet_crevice(
@@ -233,7 +217,7 @@ test "shrimp that are hidden and scooped in one pause leave the picture, and sha
         and stocked_between(world, at, 0, 3.5).is_empty(),
     )
   )
-  before = fates(tab)
+  before = shrimp_counts(tab)
 
   // In a pause they're drawn both in the crevices and where they were let go, round the tap.
   tab.click("Shrimp")
@@ -248,9 +232,10 @@ test "shrimp that are hidden and scooped in one pause leave the picture, and sha
   expect shows_shrimp(viewer, crevices, 0.14) + shows_shrimp(viewer, [tap], 0.5)
     == List.filled(4, false)
   expect messages(tab) == ["Scooped up 12 shrimp."]
-  press_and_wait(tab, "Logbook")
-  press_and_wait(tab, "Put back: Goatfish")
-  expect marks(tab) == ["0:20 Hid 12 shrimp. Scooped up 12 shrimp."] and fates(tab) == before
+  press_button(tab, "Logbook")
+  press_button(tab, "Put back: Goatfish")
+  expect marks(tab) == ["0:20 Hid 12 shrimp. Scooped up 12 shrimp."]
+    and shrimp_counts(tab) == before
 }
 
 // ## The logbook
@@ -260,17 +245,12 @@ fn row(tab: BrowserTab, number: Int) -> List<Text> {
   tab.texts(css(".figures tbody tr:nth-child({number}) td:not(:last-child)"))
 }
 
-fn press_and_wait(tab: BrowserTab, button: Str) {
-  tab.click(button)
-  wait(100ms)
-}
-
 test "the logbook opens and shuts, and already has the reef's first twenty seconds" {
   set_time_limit(16m)
-  viewer = paused_viewer()
+  viewer = Viewer(is_paused: true)
   (tab, spans) = (viewer.tab, viewer.world.logbook.finished)
   expect tab.count(css(".logbook")) == 0
-  press_and_wait(tab, "Logbook")
+  press_button(tab, "Logbook")
   expect tab.attribute("Logbook", "aria-pressed") == "true"
   expect tab.texts(css(".period"))[0] == "Per minute, over 0:00–0:20"
   expect tab.texts(css(".figures th:not(:last-child)"))
@@ -285,12 +265,11 @@ test "the logbook opens and shuts, and already has the reef's first twenty secon
   expect tab.texts(css(".got-away .now")) == tripled(spans, [:got_away])
 
   for count in [0, 1] {
-    tab.press("l")
-    wait(100ms)
+    press_keys(tab, ["l"])
     expect tab.count(css(".logbook")) == count
   }
 
-  press_and_wait(tab, "Shut the logbook")
+  press_button(tab, "Shut the logbook")
   expect tab.count(css(".logbook")) == 0
 }
 
@@ -299,45 +278,40 @@ fn tripled(spans: [Span], lines: [Line]) -> List<Text> {
   lines.map(line => ((spans[0].count(line) + spans[1].count(line)) * 3).with_commas())
 }
 
-fn marks(tab: BrowserTab) -> List<Text> {
-  tab.texts(css(".marks button")).map(text => text.words().list().join(" "))
-}
-
 test "the sergeants can be taken out and put back in a pause, and the changes share a mark" {
   set_time_limit(16m)
-  tab = paused_viewer().tab
-  press_and_wait(tab, "Logbook")
-  press_and_wait(tab, "Put back: Sergeants")
+  tab = paused_reef(800, 600)
+  press_button(tab, "Logbook")
+  press_button(tab, "Put back: Sergeants")
   expect has_fish(tab, 792) and marks(tab).is_empty() and tab.count(css(".before")) == 0
-  press_and_wait(tab, "Take all out: Sergeants")
+  press_button(tab, "Take all out: Sergeants")
   expect marks(tab) == ["0:20 Netted 188 sergeants."]
   expect has_fish(tab, 604) and row(tab, 5)[..3] == ["Sergeants", "0", "188"]
-  press_and_wait(tab, "Put back: Goatfish")
+  press_button(tab, "Put back: Goatfish")
   expect has_fish(tab, 604)
-  press_and_wait(tab, "Put back: Sergeants")
+  press_button(tab, "Put back: Sergeants")
   expect has_fish(tab, 792) and row(tab, 5)[..3] == ["Sergeants", "188", "0"]
   expect marks(tab) == ["0:20 Netted 188 sergeants. Put back 188 sergeants."]
 }
 
 test "the bucket counts toward the limit, and a fresh start empties it and the logbook" {
   set_time_limit(16m)
-  tab = paused_viewer().tab
-  press_and_wait(tab, "Logbook")
+  tab = paused_reef(800, 600)
+  press_button(tab, "Logbook")
   tab.press("3")
   for _ in 0..402 { tab.press("t") }
-  press_and_wait(tab, "Take all out: Sergeants")
+  press_button(tab, "Take all out: Sergeants")
   expect has_fish(tab, 1810) and messages(tab).is_empty()
-  tab.press("t")
-  wait(100ms)
+  press_keys(tab, ["t"])
   expect has_fish(tab, 1810)
   expect messages(tab)
     == ["The reef has no room for more fish. Any in the bucket count toward its 2,000."]
-  press_and_wait(tab, "Put back: Sergeants")
+  press_button(tab, "Put back: Sergeants")
   expect has_fish(tab, 1998)
 
-  press_and_wait(tab, "Take all out: Wrasses")
+  press_button(tab, "Take all out: Wrasses")
   tab.click("Field guide")
-  press_and_wait(tab, "Start again")
+  press_button(tab, "Start again")
   expect has_fish(tab, 792) and row(tab, 3) == ["Wrasses", "229", "0", "–", "–", "–", "–"]
   expect marks(tab).is_empty()
   tab.click("Faster")
@@ -347,14 +321,6 @@ test "the bucket counts toward the limit, and a fresh start empties it and the l
   expect not tab.texts(css(".now")).has("–")
 }
 
-// The reef runs for this many of its own seconds, and is paused again.
-fn hurry(tab: BrowserTab, seconds: Int) {
-  tab.press("f")
-  wait(Duration.from_ms(seconds * 1000 / 3))
-  tab.press("p")
-  wait(300ms)
-}
-
 // Each figure as it stands, written as it should be once it's from before a mark.
 fn as_was(tab: BrowserTab) -> List<Text> { tab.texts(css(".now")).map(figure => "was {figure}") }
 
@@ -362,16 +328,15 @@ fn befores(tab: BrowserTab) -> List<Text> { tab.texts(css(".now + .before")) }
 
 test "the figures are compared with the newest mark, or with one that the viewer picks" {
   set_time_limit(16m)
-  tab = paused_viewer().tab
-  press_and_wait(tab, "Logbook")
+  tab = paused_reef(800, 600)
+  press_button(tab, "Logbook")
   first = as_was(tab)
   for key in ["2", "t", "t"] { tab.press(key) }
   hurry(tab, 12)
   second = as_was(tab)
   expect befores(tab) == first and second != first
 
-  for key in ["4", "t"] { tab.press(key) }
-  wait(100ms)
+  press_keys(tab, ["4", "t"])
   expect marks(tab) == ["0:30 Added 3 wrasses.", "0:20 Hid 24 shrimp."] and befores(tab) == second
   expect tab.texts(css(".period.before")) == ["“was” is from before the mark, over 0:00–0:30"]
 
@@ -379,13 +344,11 @@ test "the figures are compared with the newest mark, or with one that the viewer
   tab.focus(css(".marks button:last-child"))
   tab.press("enter")
   hurry(tab, 10)
-  tab.press("t")
-  wait(100ms)
+  press_keys(tab, ["t"])
   expect marks(tab).size == 3 and befores(tab) == first
   expect tab.attribute(css(".marks button:last-child"), "aria-pressed") == "true"
 
-  tab.click(css(".marks button:nth-child(2)"))
-  wait(100ms)
+  press_button(tab, css(".marks button:nth-child(2)"))
   expect befores(tab) == second
 }
 
@@ -394,35 +357,19 @@ fn bucket_buttons(tab: BrowserTab) -> List<BoundingBox> {
   tab.bounding_boxes(css(".figures button"))
 }
 
-// Clicks whatever is in the middle of this box, and scrolls nothing into view to do so.
-fn click_on(tab: BrowserTab, box: BoundingBox) {
-  panel = tab.bounding_box(css(".logbook"))
-  tab.point_at(css(".logbook"), box.x + box.width / 2 - panel.x, box.y + box.height / 2 - panel.y)
-  tab.pointer_down()
-  tab.pointer_up()
-  wait(200ms)
-}
-
-fn paused_logbook(width: Int, height: Int) -> BrowserTab {
-  tab = open_reef(width, height)
-  tab.set_frame_rate(12)
-  for key in ["p", "l"] { tab.press(key) }
-  wait(300ms)
-  tab
-}
-
 test "a double click on the sergeants' Take all out nets only them, and no mark moves a button" {
   set_time_limit(16m)
-  tab = paused_logbook(1280, 750)
+  tab = paused_reef(1280, 750)
+  press_keys(tab, ["l"])
   buttons = bucket_buttons(tab)
   expect buttons.all(box => contains(tab.bounding_box(css(".pages")), box))
-  for _ in 0..2 { click_on(tab, buttons[6]) }
+  for _ in 0..2 { press_in_logbook(tab, buttons[6]) }
   expect tab.texts(css(".figures td:nth-child(3)")) == ["", "0", "0", "0", "188"]
   expect bucket_buttons(tab) == buttons
   expect contains(tab.bounding_box(css(".pages")), tab.bounding_box(css(".marks button")))
 
   hurry(tab, 12)
-  click_on(tab, buttons[7])
+  press_in_logbook(tab, buttons[7])
   expect marks(tab) == ["0:30 Put back 188 sergeants.", "0:20 Netted 188 sergeants."]
   expect bucket_buttons(tab) == buttons
 }
@@ -431,15 +378,16 @@ test "a double click on the sergeants' Take all out nets only them, and no mark 
 test "the buttons stay put in any window, however long the marks grow and wherever it's scrolled" {
   set_time_limit(16m)
   (width, height) = each((360, 740), (740, 600), (1280, 1000))
-  tab = paused_logbook(width, height)
+  tab = paused_reef(width, height)
+  press_keys(tab, ["l"])
   tab.click("Field guide")
-  press_and_wait(tab, "Start again")
+  press_button(tab, "Start again")
   tab.scroll_by(css(".pages"), 0, 1000)
   wait(300ms)
   (buttons, pages) = (bucket_buttons(tab), tab.bounding_box(css(".pages")))
   for count in 1..=2 {
     for box in buttons[6..] + buttons[4..] {
-      click_on(tab, box)
+      press_in_logbook(tab, box)
       expect bucket_buttons(tab) == buttons
     }
 
@@ -461,9 +409,9 @@ fn corners(tab: BrowserTab, ink: Str) -> List<(F64, F64)> {
 
 test "the chart has each finished span's meals and escapes, and a tap on it picks a mark" {
   set_time_limit(16m)
-  viewer = paused_viewer()
+  viewer = Viewer(is_paused: true)
   (tab, spans) = (viewer.tab, viewer.world.logbook.finished)
-  press_and_wait(tab, "Logbook")
+  press_button(tab, "Logbook")
   expect tab.texts(css(".key li"))
     == ["Octopuses ate", "Goatfish ate", "Wrasses ate", "Groupers ate", "Sergeants ate", "Got away"]
   expect tab.texts(css(".chart .axis")) == ["Shrimp per 10 s", "Reef time (minutes:seconds)"]
@@ -480,16 +428,14 @@ test "the chart has each finished span's meals and escapes, and a tap on it pick
   }
 
   first = as_was(tab)
-  press_and_wait(tab, "Take all out: Sergeants")
+  press_button(tab, "Take all out: Sergeants")
   expect tab.count(css(".flag")) == 1
   hurry(tab, 22)
   expect corners(tab, "sergeant")[3..] == [(124.0, 94.0)]
-  press_and_wait(tab, "Put back: Sergeants")
+  press_button(tab, "Put back: Sergeants")
   expect tab.count(css(".flag")) == 2 and befores(tab) != first
 
-  tab.point_at(css(".chart"), tab.bounding_box(css(".chart")).width * 0.3, 40)
-  tab.pointer_down()
-  tab.pointer_up()
+  press_at(tab, css(".chart"), tab.bounding_box(css(".chart")).width * 0.3, 40)
   wait(100ms)
   expect befores(tab) == first
   expect tab.attribute(css(".flag.compared"), "data-tip") == "Netted 188 sergeants."
@@ -500,11 +446,9 @@ test "the chart has each finished span's meals and escapes, and a tap on it pick
 test "the open logbook fits a phone, and leaves the middle of the reef to be tapped" {
   set_time_limit(16m)
   (width, height) = each((360, 740), (844, 390), (800, 600))
-  tab = open_reef(width, height, has_touch: true)
-  tab.set_frame_rate(12)
-  for key in ["p", "l", "7"] { tab.press(key) }
-  wait(300ms)
-  press_and_wait(tab, "Take all out: Sergeants")
+  tab = paused_reef(width, height, has_touch: true)
+  press_keys(tab, ["l", "7"])
+  press_button(tab, "Take all out: Sergeants")
   middle = BoundingBox { x: F64(width) / 2 - 30, y: F64(height) / 2 - 30, width: 60, height: 60 }
   panels = tab.bounding_boxes(css(".panel, .hint")).filter(box => box.width > 0)
   for index, box in panels {
@@ -519,8 +463,7 @@ test "the open logbook fits a phone, and leaves the middle of the reef to be tap
 
   // The second tap has nothing left to catch, and a phone shows only that message.
   for _ in 0..2 {
-    tab.finger_down(css("canvas"), F64(width / 2), F64(height / 2))
-    tab.finger_up()
+    press_at(tab, css("canvas"), F64(width / 2), F64(height / 2), by: :finger)
     wait(100ms)
   }
 
@@ -555,18 +498,18 @@ test "all eight tools can be tapped on a phone, and each label keeps to its own 
 test "an octopus that has no fish says so in one line, which is in sight even on a phone" {
   set_time_limit(16m)
   (width, height) = each((390, 780), (1280, 750))
-  tab = paused_logbook(width, height)
+  tab = paused_reef(width, height)
+  press_keys(tab, ["l"])
   expect tab.count(css(".alone")) == 0
   for name in ["Goatfish", "Wrasses", "Groupers", "Sergeants"] { tab.click("Take all out: {name}") }
-  press_and_wait(tab, "Shut the logbook")
+  press_button(tab, "Shut the logbook")
   expect tab.texts(css(".alone")) == ["No fish are with it now."]
   (line, panel) = (tab.bounding_box(css(".alone")), tab.bounding_box(css(".party")))
   expect line.height < 24 and contains(panel, line) and panel.y + panel.height < 240
 
-  tab.press("l")
-  wait(100ms)
+  press_keys(tab, ["l"])
   for name in ["Goatfish", "Wrasses", "Groupers", "Sergeants"] { tab.click("Put back: {name}") }
-  press_and_wait(tab, "Shut the logbook")
+  press_button(tab, "Shut the logbook")
   hurry(tab, 3)
   expect tab.count(css(".alone")) == 0 and tab.count(css(".party .fish")) > 0
 }

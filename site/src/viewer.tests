@@ -1,7 +1,8 @@
 // A viewer for the page's tests. It steps a twin of the page's world, and so knows where in the
 // picture each thing should be.
 import shading { Vec2, round, vec2 }
-import test_tabs { BoundingBox, BrowserTab, TestColor, css, open_blank_tab, wait }
+import test_tabs { BrowserTab, TestColor, css, wait }
+import ./browsing { open_reef, paused_reef, press_at }
 import ./life/world { World }
 import ./page/camera { Camera }
 import ./page/names
@@ -15,26 +16,10 @@ pub data Viewer {
   steps_taken: Int = 0,
 }
 
-pub fn open_reef(width: Int, height: Int, has_touch: Bool = false) -> BrowserTab {
-  tab = open_blank_tab()
-  if has_touch { tab.add_touch_screen() }
-  tab.add_gpu()
-  tab.set_gpu_drawing(false)
-  tab.resize(width, height)
-  tab.visit("/")
-  tab
-}
-
-pub fn contains(outer: BoundingBox, inner: BoundingBox) -> Bool {
-  outer.x <= inner.x
-    and outer.y <= inner.y
-    and inner.x + inner.width <= outer.x + outer.width
-    and inner.y + inner.height <= outer.y + outer.height
-}
-
-// It begins with a short drag, so that the camera stays where it's put.
-pub fn Viewer.new() -> Viewer {
-  tab = open_reef(800, 600)
+// It begins with a short drag, so that the camera stays where it's put. Only in a pause is the twin
+// sure to be at the very same step as the page.
+pub fn Viewer.new(is_paused: Bool = false) -> Viewer {
+  tab = if is_paused { paused_reef(800, 600) } else { open_reef(800, 600) }
   world = World.opening()
   center = world.parties[world.liveliest_party()].octopus.body.at
   var viewer = Viewer {
@@ -106,9 +91,7 @@ pub fn Viewer.pan_to(edit self, place: Vec2) {
 
 // Taps the middle of the window, and returns the place that's there.
 pub fn Viewer.tap(self) -> Vec2 {
-  @tab.point_at(css("canvas"), F64(@camera.window.x / 2), F64(@camera.window.y / 2))
-  @tab.pointer_down()
-  @tab.pointer_up()
+  press_at(@tab, css("canvas"), F64(@camera.window.x / 2), F64(@camera.window.y / 2))
   @camera.center
 }
 

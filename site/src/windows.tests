@@ -1,45 +1,31 @@
 // The page in windows of every size, from a small phone's up.
 import shading { vec2 }
 import test_tabs { BoundingBox, BrowserTab, css, wait }
+import ./browsing { contains, marks, paused_reef, press_at, press_button, press_in_logbook }
 import ./page/camera { Camera }
 import ./page/tools { Tool }
-import ./viewer { contains, open_reef }
 
 with test_tabs
-
-fn paused_reef(width: Int, height: Int, has_touch: Bool = true) -> BrowserTab {
-  tab = open_reef(width, height, has_touch: has_touch)
-  tab.set_frame_rate(12)
-  tab.press("p")
-  wait(300ms)
-  tab
-}
-
-fn tap_and_wait(tab: BrowserTab, button: Str) {
-  tab.tap(button)
-  wait(100ms)
-}
 
 // ## A small phone, held sideways
 
 // Taps Shrimp and then the middle of the window, and returns the logbook's marks.
 fn hide_shrimp_in_middle(tab: BrowserTab, width: Int, height: Int) -> List<Text> {
   tab.tap("Shrimp")
-  tab.finger_down(css("canvas"), F64(width) / 2, F64(height) / 2)
-  tab.finger_up()
-  tap_and_wait(tab, "Logbook")
-  tab.texts(css(".marks button span"))
+  press_at(tab, css("canvas"), F64(width) / 2, F64(height) / 2, by: :finger)
+  press_button(tab, "Logbook", by: :finger)
+  marks(tab)
 }
 
 test "at 667 by 375 the octopus is in sight, half the window is reef, and a tap reaches it" {
   set_time_limit(16m)
-  tab = paused_reef(667, 375)
+  tab = paused_reef(667, 375, has_touch: true)
   covers = tab.bounding_boxes(css(".panel, .hint"))
   name = tab.bounding_box(css(".tags span", text: "Rufus the Restless"))
   octopus = BoundingBox { x: name.x + name.width / 2 - 20, y: name.y - 60, width: 40, height: 40 }
   expect not covers.any(box => box.overlaps(octopus))
   expect covers.sum(box => box.width * box.height) <= 667.0 * 375.0 / 2
-  expect hide_shrimp_in_middle(tab, 667, 375) == ["Hid 12 shrimp."]
+  expect hide_shrimp_in_middle(tab, 667, 375) == ["0:20 Hid 12 shrimp."]
 }
 
 // Scrolls a panel down until all of a row shows under its table's headings.
@@ -52,7 +38,7 @@ fn scroll_to(tab: BrowserTab, panel: Str, row: Str) {
 test "on a small phone held sideways, the reef, every tool and every fish's counts are in reach" {
   set_time_limit(16m)
   (width, height) = each((568, 260), (568, 320), (640, 360), (704, 390), (640, 480))
-  tab = paused_reef(width, height)
+  tab = paused_reef(width, height, has_touch: true)
   expect tab.count(css(".fish")) == 4
   for number in 2..=5 {
     row = ".memory tr[aria-rowindex='{number}']"
@@ -63,28 +49,19 @@ test "on a small phone held sideways, the reef, every tool and every fish's coun
     }
   }
 
-  expect hide_shrimp_in_middle(tab, width, height) == ["Hid 12 shrimp."]
-  tap_and_wait(tab, "Logbook")
+  expect hide_shrimp_in_middle(tab, width, height) == ["0:20 Hid 12 shrimp."]
+  press_button(tab, "Logbook", by: :finger)
   for label in Tool.all.map(tool => "{tool.label}") + ["Whole reef", "Faster", "Pause", "Logbook"] {
-    tap_and_wait(tab, label)
+    press_button(tab, label, by: :finger)
     expect tab.attribute(label, "aria-pressed") == "true"
   }
-}
-
-// Touches whatever is in the middle of this box, and scrolls nothing into view to do so.
-fn tap_on(tab: BrowserTab, box: BoundingBox) {
-  panel = tab.bounding_box(css(".logbook"))
-  (x, y) = (box.x + box.width / 2 - panel.x, box.y + box.height / 2 - panel.y)
-  tab.finger_down(css(".logbook"), x, y)
-  tab.finger_up()
-  wait(400ms)
 }
 
 test "on a small phone held sideways, the sergeants' row shows whole, and its buttons work" {
   set_time_limit(16m)
   (width, height) = each((640, 280), (568, 260))
-  tab = paused_reef(width, height)
-  tap_and_wait(tab, "Logbook")
+  tab = paused_reef(width, height, has_touch: true)
+  press_button(tab, "Logbook", by: :finger)
   row = ".figures tbody tr:last-child"
   scroll_to(tab, css(".pages"), css(row))
   (pages, headings) = (tab.bounding_box(css(".pages")), tab.bounding_box(css(".figures thead")))
@@ -95,7 +72,7 @@ test "on a small phone held sideways, the sergeants' row shows whole, and its bu
 
   buttons = tab.bounding_boxes(css("{row} button"))
   for index, in_bucket in ["188", "0"] {
-    tap_on(tab, buttons[index])
+    press_in_logbook(tab, buttons[index], by: :finger)
     expect tab.texts(css("{row} td:nth-child(3)")) == [in_bucket]
     expect tab.bounding_boxes(css("{row} button")) == buttons
   }
@@ -172,8 +149,8 @@ test "in any window, the panels keep apart and leave the middle clear, and every
 
 test "in any window, the open logbook keeps apart from the other panels and the toolbar" {
   set_time_limit(16m)
-  tab = paused_reef(800, 600)
-  tap_and_wait(tab, "Logbook")
+  tab = paused_reef(800, 600, has_touch: true)
+  press_button(tab, "Logbook", by: :finger)
   faults = window_sizes().filter(((width, height)) => {
     tab.resize(width, height)
     panels = tab.bounding_boxes(css(".panel, .hint"))
@@ -194,7 +171,7 @@ fn followed_octopus(tab: BrowserTab) -> BoundingBox {
 test "an octopus that's followed doesn't swim in behind a panel, even at the faster pace" {
   set_time_limit(16m)
   (width, height) = each((568, 260), (320, 568))
-  tab = paused_reef(width, height)
+  tab = paused_reef(width, height, has_touch: true)
   tab.press("f")
   for _ in 0..30 {
     wait(400ms)
