@@ -1,4 +1,3 @@
-import math { tau }
 import shading { Vec2, direction, vec2 }
 import test_tabs { BoundingBox, BrowserTab, TestColor, css, open_tab, wait }
 import ./browsing { open_reef, press_at, shrimp_counts }
@@ -14,6 +13,7 @@ import ./page/names
 import ./picture/coral
 import ./rules/ledger { OctopusId }
 import ./rules/memory { FishId }
+import ./spotting { is_shrimp_pink, line, looks_like, quiet_crevice, round_about }
 import ./viewer { Viewer }
 
 with test_tabs
@@ -36,26 +36,12 @@ fn fish_where(world: World, is_wanted: fn(Fish) -> Bool) -> Fish? {
   party_where(world, party => party.companions.any(is_wanted))?.companions.first_where(is_wanted)
 }
 
-// Skin has freckles and stripes, so a test looks at seven places along a line.
-fn line(from: Vec2, step: Vec2) -> List<Vec2> { List.filled_by(7, k => from + step * F32(k)) }
-
-fn round_about(center: Vec2, radius: F32, count: Size = 24) -> List<Vec2> {
-  List.filled_by(count, k => center + direction(F32(k) / F32(count) * tau) * radius)
+fn crevice_holding(shrimp: Int, world: World) -> Vec2? {
+  quiet_crevice(world, crevice => world.habitat.ledger.hidden[crevice] == shrimp)
 }
 
 fn on_mantle(one: Octopus) -> List<Vec2> {
   line(one.body.at + one.body.facing * 0.3, one.body.facing * 0.06)
-}
-
-table looks_like(species: Species, color: TestColor) -> Bool {
-  :goatfish | _ => color.r > 220 and color.g > 180 and color.b < 190
-  :wrasse   | _ => color.r > 170 and color.g < 150 and color.b > 220
-  :grouper  | _ => color.r < 170 and color.b > 190 and color.b > color.r + 70
-  :sergeant | _ => color.r > 200 and color.g > 200 and color.b > 200
-}
-
-fn is_shrimp_pink(color: TestColor) -> Bool {
-  color.r > 150 and color.r > color.g + 15 and color.r > color.b + 15
 }
 
 // ## The picture
@@ -66,7 +52,7 @@ test "the sand is turquoise, and corals stand on the rock" {
   reef = copy viewer.world.habitat.reef
   open_sand = round_about(Vec2.zero(), 20, 200).min_by(at => rockiness(reef.radius, at))
     else panic("there are 200")
-  expect viewer.colors_at(round_about(open_sand, 1))
+  expect viewer.look_at(round_about(open_sand, 1))
       .count(sand => sand.g > sand.r + 30 and sand.b > 110)
     > 16
 
@@ -78,7 +64,7 @@ test "the sand is turquoise, and corals stand on the rock" {
       and one.color.r > one.color.g * 2
       and colonies.count(other => (other.at - one.at).length() < other.radius + 0.3) == 1
   ) else panic("the reef has such a coral")
-  expect viewer.colors_at(round_about(colony.at, colony.radius * 0.5))
+  expect viewer.look_at(round_about(colony.at, colony.radius * 0.5))
       .count(color => color.r > 90 and color.r > color.b)
     > 8
 }
@@ -89,17 +75,17 @@ test "an octopus is sandy orange at rest, and flushes scarlet as it pounces" {
   calm = viewer.wait_for(
     world => party_where(world, party => party.octopus.activity is :resting)
   ).octopus
-  expect viewer.colors_at(on_mantle(calm))
+  expect viewer.look_at(on_mantle(calm))
       .count(skin => skin.r > 200 and skin.g > 120 and skin.b < skin.g)
     >= 4
 
   pouncing =
     viewer.wait_for(world => party_where(world, party => party.octopus.spread() == 1)).octopus
-  expect viewer.colors_at(on_mantle(pouncing)).count(skin => skin.r > 200 and skin.g < 120) >= 4
+  expect viewer.look_at(on_mantle(pouncing)).count(skin => skin.r > 200 and skin.g < 120) >= 4
 
   // Close in, its web makes a whole ring. Farther out there are only its arms, with water between.
   (web, arms) = (round_about(pouncing.body.at, 0.6), round_about(pouncing.body.at, 0.99, 160))
-  reds = viewer.colors_at(web + arms).map(color => color.r > 150 and color.r > color.g + 50)
+  reds = viewer.look_at(web + arms).map(color => color.r > 150 and color.r > color.g + 50)
   expect reds[..web.size].count(is_red => is_red) >= 18
   expect 8 <= reds[web.size..].count(is_red => is_red) <= 80
 }
@@ -111,7 +97,7 @@ test "each species of fish is drawn in its own color" {
     fish = viewer.wait_for(
       world => fish_where(world, one => one.species == species and one.body.velocity.length() < 0.5)
     )
-    expect viewer.colors_at(line(fish.body.at, fish.body.facing * 0.03))
+    expect viewer.look_at(line(fish.body.at, fish.body.facing * 0.03))
       .any(color => looks_like(species, color))
   }
 }
@@ -120,33 +106,16 @@ test "shrimp show in their crevice and on the run, and an empty crevice is dark"
   set_time_limit(16m)
   var viewer = Viewer()
   for count in [0, 3] {
-    crevice = viewer.wait_for(world => quiet_crevice(world, count))
-    colors = viewer.colors_at(round_about(crevice, 0.14))
+    crevice = viewer.wait_for(world => crevice_holding(count, world))
+    colors = viewer.look_at(round_about(crevice, 0.14))
     expect colors.any(is_shrimp_pink) == (count > 0)
-    if count == 0 { expect colors.all(color => color.g < 70) }
+    if count == 0 { expect colors.all(color => color.r <= 150 and color.g < 70) }
   }
 
   runaway = viewer.wait_for(
     world => party_where(world, party => party.runaways.any(one => one.age > 1))?.runaways.first()
   )
-  expect viewer.colors_at(line(runaway.body.at, runaway.body.facing * 0.02)).any(is_shrimp_pink)
-}
-
-// A crevice that has this many shrimp, and no animal near it. Nor does a track cross it, since a
-// faded red one is as pink as a shrimp.
-fn quiet_crevice(world: World, shrimp: Int) -> Vec2? {
-  reef = world.habitat.reef
-  quiet = reef.nearest_crevices(Vec2.zero(), 200).first_where(crevice => {
-    at = reef.crevices[crevice]
-    world.habitat.ledger.hidden[crevice] == shrimp
-      and world.parties.all(party => party.octopus.body.distance_to(at) > 7)
-      and world.strays.all(stray => stray.fish.body.distance_to(at) > 2)
-      and world.parties.all(
-        party => party.track.prints.all(print => (print.at - at).length() > 0.6)
-      )
-  })
-
-  reef.crevices[try quiet]
+  expect viewer.look_at(line(runaway.body.at, runaway.body.facing * 0.02)).any(is_shrimp_pink)
 }
 
 test "a signal ripples in its fish's color, and dots lead the octopus to it" {
@@ -165,12 +134,12 @@ test "a signal ripples in its fish's color, and dots lead the octopus to it" {
   )
   crevice = viewer.world.habitat.reef.crevices[party.octopus.target() else panic("it has a leader")]
   outward = (party.octopus.body.at - crevice).normalize_or_zero()
-  ripple = viewer.colors_at(
+  ripple = viewer.look_at(
     List.filled_by(24, k => crevice + outward.perpendicular() * (0.42 + F32(k) * 0.017))
   )
   expect 0 < ripple.count(color => looks_like(:goatfish, color)) < 12
 
-  dots = viewer.colors_at(List.filled_by(20, k => crevice + outward * (2.2 + F32(k) * 0.03)))
+  dots = viewer.look_at(List.filled_by(20, k => crevice + outward * (2.2 + F32(k) * 0.03)))
   expect 0 < dots.count(color => looks_like(:goatfish, color)) < 12
 }
 
@@ -184,7 +153,7 @@ test "an octopus turns dark to punch, and the blow flashes where it lands" {
     )
   )
   blow = party.temper.swing?.aim else panic("it's swinging")
-  colors = viewer.colors_at([blow] + on_mantle(party.octopus))
+  colors = viewer.look_at([blow] + on_mantle(party.octopus))
   expect colors[0].r > 240 and colors[0].g > 240
   expect colors[1..].count(skin => skin.g < 70 and skin.r > skin.g + 30 and skin.r < 170) >= 4
 
@@ -192,7 +161,7 @@ test "an octopus turns dark to punch, and the blow flashes where it lands" {
   viewer.pass_seconds(1.2)
   victim = viewer.world.strays.first_where(stray => stray.fish.id == party.temper.swing?.fish)
     else panic("it was driven off")
-  stars = viewer.colors_at(round_about(victim.fish.mouth(), 0.39, 48))
+  stars = viewer.look_at(round_about(victim.fish.mouth(), 0.39, 48))
   expect stars.count(color => color.r > 240 and color.g > 225 and color.b < 180) >= 4
 }
 
@@ -247,11 +216,11 @@ test "a block shows as a blue arc by the grouper's mouth, which is gone a second
   angles: [F32; 7] = [-0.4, -0.2, 0, 0.2, 0.4, -1.6, 1.6]
   places = rays(block.to, 0.35, 0.6, angles.map(angle => toward.rotate(direction(angle))))
   viewer.pass_until(block.time + 0.08)
-  colors = viewer.colors_at(places)
+  colors = viewer.look_at(places)
   expect rays_with(colors, is_arc_blue) == [true, true, true, true, true, false, false]
 
   viewer.pass_until(block.time + 1)
-  expect not viewer.colors_at(places + rays(block.to, 0.6, 0.85, [toward])).any(is_arc_blue)
+  expect not viewer.look_at(places + rays(block.to, 0.6, 0.85, [toward])).any(is_arc_blue)
 }
 
 test "a meal shows as pale sparks round where the shrimp was, which are gone a second later" {
@@ -262,11 +231,11 @@ test "a meal shows as pale sparks round where the shrimp was, which are gone a s
   // Each run of rays that meet a spark is one spark.
   places = rays(meal.from, 0.2, 0.47, round_about(Vec2.zero(), 1, 42))
   viewer.pass_until(meal.time + 0.1)
-  is_lit = rays_with(viewer.colors_at(places), is_spark_pale)
+  is_lit = rays_with(viewer.look_at(places), is_spark_pale)
   expect List.filled_by(42, k => is_lit[k] and not is_lit[(k + 1) % 42]).count(ends => ends) == 7
 
   viewer.pass_until(meal.time + 1)
-  expect not viewer.colors_at(places).any(is_spark_pale)
+  expect not viewer.look_at(places).any(is_spark_pale)
 }
 
 table looks_led_by(guide: Species?, color: TestColor) -> Bool {
@@ -287,8 +256,7 @@ test "a track has the color of the species that led it, or is red if the octopus
           and lately(party).all(print => print.guide?.species == guide),
       ).map(party => lately(party))
     )
-    expect viewer.colors_at(prints.map(print => print.at))
-        .count(color => looks_led_by(guide, color))
+    expect viewer.look_at(prints.map(print => print.at)).count(color => looks_led_by(guide, color))
       >= 4
   }
 }
@@ -331,7 +299,7 @@ test "a goatfish of the watched party leaves a fine gold trail, away from its oc
   trail =
     viewer.wait_for(world => behind_goatfish(world, world.parties[host])).map(print => print.at)
   side = (trail[6] - trail[0]).normalize_or_zero().perpendicular() * 0.1
-  colors = viewer.colors_at(trail + trail.flat_map(at => [at + side, at - side]))
+  colors = viewer.look_at(trail + trail.flat_map(at => [at + side, at - side]))
   expect colors[..7].count(is_tinged_gold) >= 6
   expect colors[7..].count(is_tinged_gold) <= 2
 }
@@ -341,17 +309,17 @@ test "a goatfish of the watched party leaves a fine gold trail, away from its oc
 test "a tap hides shrimp in the crevice under it, or lets fish go there" {
   set_time_limit(16m)
   var viewer = Viewer()
-  crevice = viewer.wait_for(world => quiet_crevice(world, 0))
+  crevice = viewer.wait_for(world => crevice_holding(0, world))
   viewer.pan_to(crevice)
   viewer.tab.click("Shrimp")
   viewer.world.hide_shrimp(viewer.tap())
   viewer.pass_seconds(1.5)
-  expect viewer.colors_at(round_about(crevice, 0.14)).any(is_shrimp_pink)
+  expect viewer.look_at(round_about(crevice, 0.14)).any(is_shrimp_pink)
 
   viewer.tab.click("Goatfish")
   expect viewer.tab.has_text(css(".hint"), "careful scouts")
   place = viewer.tap()
-  expect viewer.colors_at(round_about(place, 0.4)).any(color => looks_like(:goatfish, color))
+  expect viewer.look_at(round_about(place, 0.4)).any(color => looks_like(:goatfish, color))
 }
 
 // ## Watching a party

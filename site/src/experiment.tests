@@ -1,6 +1,5 @@
 // The net, the scoop and the logbook, as a viewer uses them.
-import math { tau }
-import shading { Vec2, direction, vec2 }
+import shading { Vec2, vec2 }
 import test_tabs { BoundingBox, BrowserTab, TestColor, css, wait }
 import ./browsing {
   ShrimpCounts, contains, hurry, marks, messages, open_reef, paused_reef, press_at, press_button,
@@ -11,6 +10,7 @@ import ./life/species { Species }
 import ./life/world { World }
 import ./page/names
 import ./page/tools { Tool }
+import ./spotting { is_shrimp_pink, looks_like, quiet_crevice, round_about }
 import ./viewer { Viewer }
 
 with test_tabs
@@ -21,26 +21,13 @@ fn has_fish(tab: BrowserTab, count: Int) -> Bool {
 
 // ## The net
 
-// The reef is paused, so this leaves the twin as it is.
-fn colors_at(viewer: Viewer, places: [Vec2]) -> List<TestColor> {
-  viewer.tab.set_gpu_drawing(true)
-  wait(170ms)
-  pixels = places.map(place => viewer.camera.pixel_of(place))
-  colors = pixels.map(pixel => viewer.tab.color_at(css("canvas"), F64(pixel.x), F64(pixel.y)))
-  viewer.tab.set_gpu_drawing(false)
-  colors
-}
-
 fn is_net_green(color: TestColor) -> Bool {
   160 < color.r < 200 and color.g > 240 and 130 < color.b < 170
 }
 
-fn is_goatfish_gold(color: TestColor) -> Bool { color.r > 220 and color.g > 180 and color.b < 190 }
-
 // A row of places just inside the net's reach, and a row just outside it.
 fn either_side_of_reach(tap: Vec2) -> List<Vec2> {
-  radii: [F32; 2] = [2.95, 3.1]
-  radii.flat_map(radius => List.filled_by(8, k => tap + direction(F32(k) / 8 * tau) * radius))
+  round_about(tap, 2.95, 8) + round_about(tap, 3.1, 8)
 }
 
 test "the net shows its reach, counts its catch and takes it out of the picture, in a pause" {
@@ -52,22 +39,22 @@ test "the net shows its reach, counts its catch and takes it out of the picture,
       .filter(one => one.species is :goatfish and one.errand is :searching(_))
       .min_by(one => one.body.distance_to(viewer.camera.center))
     else panic("some are scouting")
-  spine = List.filled_by(7, k => fish.body.at + fish.body.facing * (F32(k) * 0.03))
+  spine = spotting.line(fish.body.at, fish.body.facing * 0.03)
   viewer.pan_to(fish.body.at + vec2(1, 0))
-  expect colors_at(viewer, spine).any(is_goatfish_gold)
+  expect viewer.colors_at(spine).any(color => looks_like(:goatfish, color))
 
   tab.press("7")
   tap = viewer.tap()
   caught = viewer.world.net(:around(tap))
-  colors = colors_at(viewer, either_side_of_reach(tap) + spine)
+  colors = viewer.colors_at(either_side_of_reach(tap) + spine)
   expect colors[..8].all(is_net_green) and not colors[8..16].any(is_net_green)
-  expect not colors[16..].any(is_goatfish_gold)
+  expect not colors[16..].any(color => looks_like(:goatfish, color))
   expect messages(tab) == ["The net caught {caught} fish."]
 
   // The ring and the message go, though the reef's own clock has stopped.
   tab.hover("Pause")
   wait(4s)
-  expect not colors_at(viewer, either_side_of_reach(tap)).any(is_net_green)
+  expect not viewer.colors_at(either_side_of_reach(tap)).any(is_net_green)
   expect has_fish(tab, 792 - caught)
 
   _ = viewer.tap()
@@ -77,12 +64,12 @@ test "the net shows its reach, counts its catch and takes it out of the picture,
 
 test "a faint ring follows the mouse while the net or the scoop is the tool" {
   set_time_limit(16m)
-  viewer = Viewer(is_paused: true)
+  var viewer = Viewer(is_paused: true)
   places = either_side_of_reach(viewer.camera.place_under(vec2(300, 320)))
   viewer.tab.point_at(css("canvas"), 300, 320)
-  without = colors_at(viewer, places)
+  without = viewer.colors_at(places)
   viewer.tab.press(each("7", "8"))
-  for index, color in colors_at(viewer, places) { expect (color != without[index]) == (index < 8) }
+  for index, color in viewer.colors_at(places) { expect (color != without[index]) == (index < 8) }
 }
 
 // An octopus on its way to one signal, and the place where a net would catch just its leader.
@@ -132,26 +119,11 @@ fn is_scoop_orange(color: TestColor) -> Bool {
   color.r > 240 and 130 < color.g < 170 and color.b < 80
 }
 
-// The ring's mesh is reddish too, but has less blue.
-fn is_shrimp_pink(color: TestColor) -> Bool {
-  color.r > 150 and color.r > color.g + 15 and color.r > color.b + 15 and color.b > color.g - 15
-}
-
 // Whether any shrimp is drawn this far from each of these places.
-fn shows_shrimp(viewer: Viewer, places: [Vec2], radius: F32) -> List<Bool> {
-  spots = places.flat_map(at => List.filled_by(24, k => at + direction(F32(k) / 24 * tau) * radius))
-  colors = colors_at(viewer, spots)
+fn shows_shrimp(edit viewer: Viewer, places: [Vec2], radius: F32) -> List<Bool> {
+  spots = places.flat_map(at => round_about(at, radius))
+  colors = viewer.colors_at(spots)
   List.filled_by(places.size, index => colors[index * 24..][..24].any(is_shrimp_pink))
-}
-
-// Whether no animal is within five meters of this place, and no track within four.
-fn is_quiet(world: World, at: Vec2) -> Bool {
-  world.strays.all(stray => stray.fish.body.distance_to(at) > 5)
-    and world.parties.all(
-      party => party.distance_to(at) > 5
-        and party.runaways.all(runaway => runaway.body.distance_to(at) > 5)
-        and party.track.prints.all(print => (print.at - at).length() > 4)
-    )
 }
 
 // The crevices that have shrimp, and are between these distances from a place.
@@ -163,42 +135,39 @@ fn stocked_between(world: World, at: Vec2, near: F32, far: F32) -> List<Vec2> {
     .filter(middle => (middle - at).length() >= near)
 }
 
-fn quiet_crevice(world: World, is_wanted: fn(Vec2) -> Bool) -> Vec2 {
-  world.habitat.reef.crevices
-      .sorted_by(at => at.length())
-      .first_where(at => is_wanted(at) and is_quiet(world, at))
-    else panic("the opening reef has such a crevice")
+fn pan_to_quiet_crevice(edit viewer: Viewer, is_wanted: fn(Vec2) -> Bool) {
+  middles = viewer.world.habitat.reef.crevices
+  at = quiet_crevice(viewer.world, crevice => is_wanted(middles[crevice]))
+  viewer.pan_to(at else panic("the opening reef has such a crevice"))
 }
 
 test "the scoop shows its reach, counts what it takes and empties those crevices, in a pause" {
   set_time_limit(16m)
   var viewer = Viewer(is_paused: true)
   (tab, world) = (viewer.tab, copy viewer.world)
-  viewer.pan_to(
-    quiet_crevice(
-      world,
-      at => stocked_between(world, at, 0, 2.5).size >= 2
-        and stocked_between(world, at, 3.5, 4).size > 0,
-    )
+  pan_to_quiet_crevice(
+    edit viewer,
+    at => stocked_between(world, at, 0, 2.5).size >= 2
+      and stocked_between(world, at, 3.5, 4).size > 0,
   )
   inside = stocked_between(world, viewer.camera.center, 0, 2.5)[..2].list()
   crevices = inside + [stocked_between(world, viewer.camera.center, 3.3, 4.2)[0]]
-  expect shows_shrimp(viewer, crevices, 0.14) == [true, true, true]
+  expect shows_shrimp(edit viewer, crevices, 0.14) == [true, true, true]
   before = shrimp_counts(tab)
 
   tab.press("8")
   tap = viewer.tap()
   count = world.habitat.reef.crevices_within(tap, 3).sum(one => world.habitat.ledger.hidden[one])
-  colors = colors_at(viewer, either_side_of_reach(tap))
+  colors = viewer.colors_at(either_side_of_reach(tap))
   expect colors[..8].all(is_scoop_orange) and not colors[8..].any(is_scoop_orange)
-  expect shows_shrimp(viewer, crevices, 0.14) == [false, false, true]
+  expect shows_shrimp(edit viewer, crevices, 0.14) == [false, false, true]
   expect messages(tab) == ["Scooped up {count} shrimp."] and has_fish(tab, 792)
   expect shrimp_counts(tab) == ShrimpCounts { ..before, hiding: before.hiding - count }
 
   // The ring and the message go, though the reef's own clock has stopped.
   tab.hover("Pause")
   wait(4s)
-  expect not colors_at(viewer, either_side_of_reach(tap)).any(is_scoop_orange)
+  expect not viewer.colors_at(either_side_of_reach(tap)).any(is_scoop_orange)
 
   _ = viewer.tap()
   press_button(tab, "Logbook")
@@ -210,12 +179,10 @@ test "shrimp that are hidden and scooped in one pause leave the picture, and sha
   set_time_limit(16m)
   var viewer = Viewer(is_paused: true)
   (tab, world) = (viewer.tab, copy viewer.world)
-  viewer.pan_to(
-    quiet_crevice(
-      world,
-      at => world.habitat.reef.crevices_within(at, 2.5).size >= 3
-        and stocked_between(world, at, 0, 3.5).is_empty(),
-    )
+  pan_to_quiet_crevice(
+    edit viewer,
+    at => world.habitat.reef.crevices_within(at, 2.5).size >= 3
+      and stocked_between(world, at, 0, 3.5).is_empty(),
   )
   before = shrimp_counts(tab)
 
@@ -224,12 +191,12 @@ test "shrimp that are hidden and scooped in one pause leave the picture, and sha
   tap = viewer.tap()
   crevices =
     world.habitat.reef.nearest_crevices(tap, 3).map(one => world.habitat.reef.crevices[one])
-  expect shows_shrimp(viewer, crevices, 0.14) + shows_shrimp(viewer, [tap], 0.5)
+  expect shows_shrimp(edit viewer, crevices, 0.14) + shows_shrimp(edit viewer, [tap], 0.5)
     == List.filled(4, true)
 
   tab.click("Scoop")
   _ = viewer.tap()
-  expect shows_shrimp(viewer, crevices, 0.14) + shows_shrimp(viewer, [tap], 0.5)
+  expect shows_shrimp(edit viewer, crevices, 0.14) + shows_shrimp(edit viewer, [tap], 0.5)
     == List.filled(4, false)
   expect messages(tab) == ["Scooped up 12 shrimp."]
   press_button(tab, "Logbook")

@@ -13,6 +13,7 @@ pub data Viewer {
   world: World,
   camera: Camera,
   opened: Moment,
+  is_paused: Bool,
   steps_taken: Int = 0,
 }
 
@@ -27,6 +28,7 @@ pub fn Viewer.new(is_paused: Bool = false) -> Viewer {
     world,
     camera: Camera { center, window: vec2(800, 600) },
     opened: Clock.now(),
+    is_paused,
   }
 
   viewer.camera.scale = viewer.camera.party_scale()
@@ -106,11 +108,16 @@ pub fn Viewer.watch(edit self, id: OctopusId) {
   expect @tab.texts(css(".party h2")) == [names.of_octopus(id)]
 }
 
-// The GPU is drawn in software, which is slow, so it draws only when the viewer looks.
-pub fn Viewer.colors_at(edit self, places: [Vec2]) -> List<TestColor> {
+// Drags the first of these places to the middle, and returns the colors at them all.
+pub fn Viewer.look_at(edit self, places: [Vec2]) -> List<TestColor> {
   @pan_to(places[0])
+  @colors_at(places)
+}
+
+// Has the reef drawn, and leaves the camera and the mouse where they are.
+pub fn Viewer.colors_at(edit self, places: [Vec2]) -> List<TestColor> {
   @tab.set_gpu_drawing(true)
-  _ = @wait_for(_ => true)
+  if @is_paused { wait(170ms) } else { _ = @wait_for(_ => true) }
   colors = places.map(place => {
     pixel = @camera.pixel_of(place)
     @tab.color_at(css("canvas"), F64(pixel.x), F64(pixel.y))
