@@ -1,5 +1,5 @@
 import shading { Vec2, direction, vec2 }
-import test_tabs { BoundingBox, BrowserTab, TestColor, css, open_tab, wait }
+import test_tabs { BrowserTab, TestColor, css, open_tab, wait }
 import ./browsing { open_reef, press_at, shrimp_counts }
 import ./life/fish { Fish }
 import ./life/habitat { Event }
@@ -514,7 +514,19 @@ test "the whole reef is a pale island in a deep blue sea, laced with tracks" {
   expect tab.attribute("Whole reef", "aria-pressed") == "false" and tab.count(css(".tags span")) > 1
 }
 
-// ## The field guide, and small windows
+// ## The field guide
+
+test "the field guide explains the net, the scoop and the logbook, and suggests an experiment" {
+  set_time_limit(16m)
+  tab = open_reef(800, 600)
+  wait(300ms)
+  tab.click("Field guide")
+  for words in ["into a bucket", "leaves a mark", "take all the sergeants out", "gone for good"] {
+    expect tab.has_text(css("dialog"), words)
+  }
+
+  for label in ["Net", "Scoop", "Logbook"] { expect tab.has_text(css(".shortcuts"), label) }
+}
 
 test "the field guide can start the reef again with no fish" {
   set_time_limit(16m)
@@ -527,22 +539,6 @@ test "the field guide can start the reef again with no fish" {
   expect tab.count(css("dialog")) == 0
   expect tab.has_text(css(".population"), "· 0 fish · 0 punches")
   expect tab.is_visible("No fish are with it now.")
-}
-
-test "the panels fit a phone, and leave the middle of the reef clear" {
-  set_time_limit(16m)
-  (width, height) = each((360, 740), (844, 390))
-  tab = open_reef(width, height)
-  wait(300ms)
-  middle = BoundingBox { x: F64(width) / 2 - 30, y: F64(height) / 2 - 30, width: 60, height: 60 }
-  panels = tab.bounding_boxes(css(".panel"))
-  expect panels.size == 3
-  (took, party) = (tab.bounding_box(css("th", text: "Took")), tab.bounding_box(css(".party")))
-  expect took.x + took.width <= party.x + party.width
-  for index, box in panels {
-    expect box.x >= 0 and box.x + box.width <= F64(width) and box.y + box.height <= F64(height)
-    expect not box.overlaps(middle) and not panels[..index].any(other => other.overlaps(box))
-  }
 }
 
 // ## Some minutes on

@@ -95,6 +95,11 @@ pub fn marks(tab: BrowserTab) -> List<Text> {
   tab.texts(css(".marks button")).map(text => text.words().list().join(" "))
 }
 
+// The logbook's eight buttons, with the sergeants' two last.
+pub fn bucket_buttons(tab: BrowserTab) -> List<BoundingBox> {
+  tab.bounding_boxes(css(".figures button"))
+}
+
 pub fn contains(outer: BoundingBox, inner: BoundingBox) -> Bool {
   outer.x <= inner.x
     and outer.y <= inner.y

@@ -1,4 +1,4 @@
-// The keyboard, the mouse's other buttons, and the window's size.
+// The keyboard and the mouse.
 import test_tabs { BrowserTab, css, wait }
 import ./browsing { paused_reef, press_at, press_button, press_keys, shrimp_counts }
 import ./page/tools { Tool }
@@ -109,23 +109,4 @@ test "a right click doesn't use the tool, and a left click after it does" {
   expect shrimp_counts(tab).hiding == before
   press_button(tab, css("canvas"))
   expect shrimp_counts(tab).hiding == before + 12
-}
-
-// ## The window
-
-test "the whole reef still fits when a phone is turned upright" {
-  set_time_limit(16m)
-  tab = paused_reef(800, 600)
-  tab.resize(844, 390)
-  wait(200ms)
-  tab.press("w")
-  wait(3s)
-  tab.resize(390, 844)
-  tab.set_gpu_drawing(true)
-  wait(200ms)
-  expect tab.attribute("Whole reef", "aria-pressed") == "true"
-  for x in [F64(3), 387] {
-    sea = tab.color_at(css("canvas"), x, 422)
-    expect sea.r < 20 and sea.g < 70 and sea.b > sea.g + 20
-  }
 }

@@ -1,15 +1,14 @@
 // The net, the scoop and the logbook, as a viewer uses them.
 import shading { Vec2, vec2 }
-import test_tabs { BoundingBox, BrowserTab, TestColor, css, wait }
+import test_tabs { BrowserTab, TestColor, css, wait }
 import ./browsing {
-  ShrimpCounts, contains, hurry, marks, messages, open_reef, paused_reef, press_at, press_button,
-  press_in_logbook, press_keys, shrimp_counts,
+  ShrimpCounts, bucket_buttons, contains, hurry, marks, messages, paused_reef, press_at,
+  press_button, press_in_logbook, press_keys, shrimp_counts,
 }
 import ./life/logbook { Line, Span }
 import ./life/species { Species }
 import ./life/world { World }
 import ./page/names
-import ./page/tools { Tool }
 import ./spotting { is_shrimp_pink, looks_like, quiet_crevice, round_about }
 import ./viewer { Viewer }
 
@@ -319,11 +318,6 @@ test "the figures are compared with the newest mark, or with one that the viewer
   expect befores(tab) == second
 }
 
-// The eight buttons, with the sergeants' two last.
-fn bucket_buttons(tab: BrowserTab) -> List<BoundingBox> {
-  tab.bounding_boxes(css(".figures button"))
-}
-
 test "a double click on the sergeants' Take all out nets only them, and no mark moves a button" {
   set_time_limit(16m)
   tab = paused_reef(1280, 750)
@@ -339,28 +333,6 @@ test "a double click on the sergeants' Take all out nets only them, and no mark 
   press_in_logbook(tab, buttons[7])
   expect marks(tab) == ["0:30 Put back 188 sergeants.", "0:20 Netted 188 sergeants."]
   expect bucket_buttons(tab) == buttons
-}
-
-// In a reef's first span, the line about "was" is at its longest.
-test "the buttons stay put in any window, however long the marks grow and wherever it's scrolled" {
-  set_time_limit(16m)
-  (width, height) = each((360, 740), (740, 600), (1280, 1000))
-  tab = paused_reef(width, height)
-  press_keys(tab, ["l"])
-  tab.click("Field guide")
-  press_button(tab, "Start again")
-  tab.scroll_by(css(".pages"), 0, 1000)
-  wait(300ms)
-  (buttons, pages) = (bucket_buttons(tab), tab.bounding_box(css(".pages")))
-  for count in 1..=2 {
-    for box in buttons[6..] + buttons[4..] {
-      press_in_logbook(tab, box)
-      expect bucket_buttons(tab) == buttons
-    }
-
-    expect marks(tab).size == count and tab.bounding_box(css(".pages")) == pages
-    hurry(tab, 11)
-  }
 }
 
 // ## The chart
@@ -406,91 +378,4 @@ test "the chart has each finished span's meals and escapes, and a tap on it pick
   wait(100ms)
   expect befores(tab) == first
   expect tab.attribute(css(".flag.compared"), "data-tip") == "Netted 188 sergeants."
-}
-
-// ## Small windows
-
-test "the open logbook fits a phone, and leaves the middle of the reef to be tapped" {
-  set_time_limit(16m)
-  (width, height) = each((360, 740), (844, 390), (800, 600))
-  tab = paused_reef(width, height, has_touch: true)
-  press_keys(tab, ["l", "7"])
-  press_button(tab, "Take all out: Sergeants")
-  middle = BoundingBox { x: F64(width) / 2 - 30, y: F64(height) / 2 - 30, width: 60, height: 60 }
-  panels = tab.bounding_boxes(css(".panel, .hint")).filter(box => box.width > 0)
-  for index, box in panels {
-    expect box.x >= 0 and box.x + box.width <= F64(width) and box.y + box.height <= F64(height)
-    expect not box.overlaps(middle) and not panels[..index].any(other => other.overlaps(box))
-  }
-
-  expect not tab.overflows_horizontally(css(".pages"))
-  parts = tab.bounding_boxes(css(".figures :is(b, button, .now, .before)"))
-  expect parts.size == 49
-  for index, box in parts { expect not parts[..index].any(other => other.overlaps(box)) }
-
-  // The second tap has nothing left to catch, and a phone shows only that message.
-  for _ in 0..2 {
-    press_at(tab, css("canvas"), F64(width / 2), F64(height / 2), by: :finger)
-    wait(100ms)
-  }
-
-  expect messages(tab).size == (if width == 800 { 2 } else { 1 })
-  expect messages(tab)[0] == "The net caught no fish."
-  toolbar = tab.bounding_box(css(".toolbar .panel"))
-  expect not tab.bounding_boxes(css(".toast")).any(box => box.overlaps(toolbar))
-}
-
-test "all eight tools can be tapped on a phone, and each label keeps to its own button" {
-  set_time_limit(16m)
-  (width, height) = each((390, 780), (320, 640), (710, 390))
-  tab = open_reef(width, height, has_touch: true)
-  tab.set_frame_rate(12)
-  wait(300ms)
-  (bar, buttons) =
-    (tab.bounding_box(css(".toolbar .panel")), tab.bounding_boxes(css(".tools button")))
-  expect contains(BoundingBox { x: 0, y: 0, width: F64(width), height: F64(height) }, bar)
-  expect Tool.all.size == 8 and buttons.size == 12
-  for index, label in tab.bounding_boxes(css(".tools button span")) {
-    expect contains(bar, buttons[index]) and contains(buttons[index], label)
-    expect buttons[index].width >= 30
-      and not buttons[..index].any(box => box.overlaps(buttons[index]))
-  }
-
-  for tool in Tool.all.reversed() {
-    tab.tap(tool.label)
-    expect tab.attribute(tool.label, "aria-pressed") == "true"
-  }
-}
-
-test "an octopus that has no fish says so in one line, which is in sight even on a phone" {
-  set_time_limit(16m)
-  (width, height) = each((390, 780), (1280, 750))
-  tab = paused_reef(width, height)
-  press_keys(tab, ["l"])
-  expect tab.count(css(".alone")) == 0
-  for name in ["Goatfish", "Wrasses", "Groupers", "Sergeants"] { tab.click("Take all out: {name}") }
-  press_button(tab, "Shut the logbook")
-  expect tab.texts(css(".alone")) == ["No fish are with it now."]
-  (line, panel) = (tab.bounding_box(css(".alone")), tab.bounding_box(css(".party")))
-  expect line.height < 24 and contains(panel, line) and panel.y + panel.height < 240
-
-  press_keys(tab, ["l"])
-  for name in ["Goatfish", "Wrasses", "Groupers", "Sergeants"] { tab.click("Put back: {name}") }
-  press_button(tab, "Shut the logbook")
-  hurry(tab, 3)
-  expect tab.count(css(".alone")) == 0 and tab.count(css(".party .fish")) > 0
-}
-
-// ## The field guide
-
-test "the field guide explains the net, the scoop and the logbook, and suggests an experiment" {
-  set_time_limit(16m)
-  tab = open_reef(800, 600)
-  wait(300ms)
-  tab.click("Field guide")
-  for words in ["into a bucket", "leaves a mark", "take all the sergeants out", "gone for good"] {
-    expect tab.has_text(css("dialog"), words)
-  }
-
-  for label in ["Net", "Scoop", "Logbook"] { expect tab.has_text(css(".shortcuts"), label) }
 }

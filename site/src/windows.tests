@@ -1,11 +1,130 @@
 // The page in windows of every size, from a small phone's up.
 import shading { vec2 }
 import test_tabs { BoundingBox, BrowserTab, css, wait }
-import ./browsing { contains, marks, paused_reef, press_at, press_button, press_in_logbook }
+import ./browsing {
+  bucket_buttons, contains, hurry, marks, messages, open_reef, paused_reef, press_at, press_button,
+  press_in_logbook, press_keys,
+}
 import ./page/camera { Camera }
 import ./page/tools { Tool }
 
 with test_tabs
+
+// ## What keeps apart
+
+fn whole_window(width: Int, height: Int) -> BoundingBox {
+  BoundingBox { x: 0, y: 0, width: F64(width), height: F64(height) }
+}
+
+// The panels and the hint, if they're showing.
+fn panels_of(tab: BrowserTab) -> List<BoundingBox> { tab.bounding_boxes(css(".panel, .hint")) }
+
+fn are_apart(boxes: [BoundingBox]) -> Bool {
+  List.filled_by(boxes.size, k => k).all(k => not boxes[..k].any(other => other.overlaps(boxes[k])))
+}
+
+// Whether these boxes are all in the window, and keep apart from each other and from its middle,
+// for `clearance` pixels each way. With no clearance they may cover the middle.
+fn keep_their_places(boxes: [BoundingBox], window: BoundingBox, clearance: F64?) -> Bool {
+  if not are_apart(boxes) or not boxes.all(box => contains(window, box)) { return false }
+  reach = clearance else return true
+  (x, y) = (window.width / 2 - reach, window.height / 2 - reach)
+  middle = BoundingBox { x, y, width: reach * 2, height: reach * 2 }
+  not boxes.any(box => box.overlaps(middle))
+}
+
+// ## Phones
+
+test "the panels fit a phone, and leave the middle of the reef clear" {
+  set_time_limit(16m)
+  (width, height) = each((360, 740), (844, 390))
+  tab = open_reef(width, height)
+  wait(300ms)
+  panels = panels_of(tab)
+  expect panels.size == 4 and keep_their_places(panels, whole_window(width, height), 30)
+  (took, party) = (tab.bounding_box(css("th", text: "Took")), tab.bounding_box(css(".party")))
+  expect took.x + took.width <= party.x + party.width
+}
+
+test "the open logbook fits a phone, and leaves the middle of the reef to be tapped" {
+  set_time_limit(16m)
+  (width, height) = each((360, 740), (844, 390), (800, 600))
+  tab = paused_reef(width, height, has_touch: true)
+  press_keys(tab, ["l", "7"])
+  press_button(tab, "Take all out: Sergeants")
+  expect keep_their_places(panels_of(tab), whole_window(width, height), 30)
+  expect not tab.overflows_horizontally(css(".pages"))
+  parts = tab.bounding_boxes(css(".figures :is(b, button, .now, .before)"))
+  expect parts.size == 49 and are_apart(parts)
+
+  // The second tap has nothing left to catch, and a phone shows only that message.
+  for _ in 0..2 {
+    press_at(tab, css("canvas"), F64(width / 2), F64(height / 2), by: :finger)
+    wait(100ms)
+  }
+
+  expect messages(tab).size == (if width == 800 { 2 } else { 1 })
+  expect messages(tab)[0] == "The net caught no fish."
+  toolbar = tab.bounding_box(css(".toolbar .panel"))
+  expect not tab.bounding_boxes(css(".toast")).any(box => box.overlaps(toolbar))
+}
+
+test "all eight tools can be tapped on a phone, and each label keeps to its own button" {
+  set_time_limit(16m)
+  (width, height) = each((390, 780), (320, 640), (710, 390))
+  tab = open_reef(width, height, has_touch: true)
+  tab.set_frame_rate(12)
+  wait(300ms)
+  (bar, buttons) =
+    (tab.bounding_box(css(".toolbar .panel")), tab.bounding_boxes(css(".tools button")))
+  expect contains(whole_window(width, height), bar)
+  expect Tool.all.size == 8 and buttons.size == 12 and are_apart(buttons)
+  for index, label in tab.bounding_boxes(css(".tools button span")) {
+    expect contains(bar, buttons[index]) and contains(buttons[index], label)
+    expect buttons[index].width >= 30
+  }
+
+  for tool in Tool.all.reversed() {
+    tab.tap(tool.label)
+    expect tab.attribute(tool.label, "aria-pressed") == "true"
+  }
+}
+
+test "an octopus that has no fish says so in one line, which is in sight even on a phone" {
+  set_time_limit(16m)
+  (width, height) = each((390, 780), (1280, 750))
+  tab = paused_reef(width, height)
+  press_keys(tab, ["l"])
+  expect tab.count(css(".alone")) == 0
+  for name in ["Goatfish", "Wrasses", "Groupers", "Sergeants"] { tab.click("Take all out: {name}") }
+  press_button(tab, "Shut the logbook")
+  expect tab.texts(css(".alone")) == ["No fish are with it now."]
+  (line, panel) = (tab.bounding_box(css(".alone")), tab.bounding_box(css(".party")))
+  expect line.height < 24 and contains(panel, line) and panel.y + panel.height < 240
+
+  press_keys(tab, ["l"])
+  for name in ["Goatfish", "Wrasses", "Groupers", "Sergeants"] { tab.click("Put back: {name}") }
+  press_button(tab, "Shut the logbook")
+  hurry(tab, 3)
+  expect tab.count(css(".alone")) == 0 and tab.count(css(".party .fish")) > 0
+}
+
+test "the whole reef still fits when a phone is turned upright" {
+  set_time_limit(16m)
+  tab = paused_reef(800, 600)
+  tab.resize(844, 390)
+  wait(200ms)
+  tab.press("w")
+  wait(3s)
+  tab.resize(390, 844)
+  tab.set_gpu_drawing(true)
+  wait(200ms)
+  expect tab.attribute("Whole reef", "aria-pressed") == "true"
+  for x in [F64(3), 387] {
+    sea = tab.color_at(css("canvas"), x, 422)
+    expect sea.r < 20 and sea.g < 70 and sea.b > sea.g + 20
+  }
+}
 
 // ## A small phone, held sideways
 
@@ -20,7 +139,7 @@ fn hide_shrimp_in_middle(tab: BrowserTab, width: Int, height: Int) -> List<Text>
 test "at 667 by 375 the octopus is in sight, half the window is reef, and a tap reaches it" {
   set_time_limit(16m)
   tab = paused_reef(667, 375, has_touch: true)
-  covers = tab.bounding_boxes(css(".panel, .hint"))
+  covers = panels_of(tab)
   name = tab.bounding_box(css(".tags span", text: "Rufus the Restless"))
   octopus = BoundingBox { x: name.x + name.width / 2 - 20, y: name.y - 60, width: 40, height: 40 }
   expect not covers.any(box => box.overlaps(octopus))
@@ -90,23 +209,9 @@ fn window_sizes() -> List<(Int, Int)> {
   (edges + scattered).filter(((width, height)) => width >= 568 or height >= 568)
 }
 
-fn whole_window(width: Int, height: Int) -> BoundingBox {
-  BoundingBox { x: 0, y: 0, width: F64(width), height: F64(height) }
-}
-
 // The 30 pixels round the middle, or more where the camera lets an octopus stray farther.
-fn round_middle(width: Int, height: Int) -> BoundingBox {
-  reach = max(F64(Camera { window: vec2(F32(width), F32(height)) }.clear_reach()) + 10, 30)
-  BoundingBox {
-    x: F64(width) / 2 - reach,
-    y: F64(height) / 2 - reach,
-    width: reach * 2,
-    height: reach * 2,
-  }
-}
-
-fn are_apart(boxes: [BoundingBox]) -> Bool {
-  List.filled_by(boxes.size, k => k).all(k => not boxes[..k].any(other => other.overlaps(boxes[k])))
+fn clearance_in(width: Int, height: Int) -> F64 {
+  max(F64(Camera { window: vec2(F32(width), F32(height)) }.clear_reach()) + 10, 30)
 }
 
 // Everything is at its largest: the party, its panel's buttons, the hint and the messages.
@@ -128,15 +233,14 @@ test "in any window, the panels keep apart and leave the middle clear, and every
   var faults = List<Text>()
   for (width, height) in window_sizes() {
     tab.resize(width, height)
-    (panels, messages) =
-      (tab.bounding_boxes(css(".panel, .hint")), tab.bounding_boxes(css(".toast")))
+    (panels, toasts) = (panels_of(tab), tab.bounding_boxes(css(".toast")))
     (bar, buttons) =
       (tab.bounding_box(css(".toolbar .panel")), tab.bounding_boxes(css(".tools button")))
     expect panels.size == 4 and buttons.size == 12
+    (window, clearance) = (whole_window(width, height), clearance_in(width, height))
     checks = [
-      ("fits", (panels + messages).all(box => contains(whole_window(width, height), box))),
-      ("middle", not (panels + messages).any(box => box.overlaps(round_middle(width, height)))),
-      ("apart", are_apart(panels) and are_apart(buttons + messages)),
+      ("panels", keep_their_places(panels, window, clearance)),
+      ("messages", keep_their_places(toasts, window, clearance) and are_apart(buttons + toasts)),
       ("tools", buttons.all(box => contains(bar, box) and min(box.width, box.height) >= 30)),
     ]
     for (name, holds) in checks {
@@ -153,11 +257,32 @@ test "in any window, the open logbook keeps apart from the other panels and the 
   press_button(tab, "Logbook", by: :finger)
   faults = window_sizes().filter(((width, height)) => {
     tab.resize(width, height)
-    panels = tab.bounding_boxes(css(".panel, .hint"))
-    not are_apart(panels) or not panels.all(box => contains(whole_window(width, height), box))
+    not keep_their_places(panels_of(tab), whole_window(width, height), none)
   })
 
   expect faults == []
+}
+
+// In a reef's first span, the line about "was" is at its longest.
+test "the buttons stay put in any window, however long the marks grow and wherever it's scrolled" {
+  set_time_limit(16m)
+  (width, height) = each((360, 740), (740, 600), (1280, 1000))
+  tab = paused_reef(width, height)
+  press_keys(tab, ["l"])
+  tab.click("Field guide")
+  press_button(tab, "Start again")
+  tab.scroll_by(css(".pages"), 0, 1000)
+  wait(300ms)
+  (buttons, pages) = (bucket_buttons(tab), tab.bounding_box(css(".pages")))
+  for count in 1..=2 {
+    for box in buttons[6..] + buttons[4..] {
+      press_in_logbook(tab, box)
+      expect bucket_buttons(tab) == buttons
+    }
+
+    expect marks(tab).size == count and tab.bounding_box(css(".pages")) == pages
+    hurry(tab, 11)
+  }
 }
 
 // ## The octopus that's followed
@@ -176,6 +301,6 @@ test "an octopus that's followed doesn't swim in behind a panel, even at the fas
   for _ in 0..30 {
     wait(400ms)
     octopus = followed_octopus(tab)
-    expect not tab.bounding_boxes(css(".panel, .hint")).any(box => box.overlaps(octopus))
+    expect not panels_of(tab).any(box => box.overlaps(octopus))
   }
 }
