@@ -199,15 +199,17 @@ test "on a small phone held sideways, the sergeants' row shows whole, and its bu
 
 // ## Any window
 
-// The smallest windows that the page fits, those on each side of where its layout changes, and a
-// scattering of others.
+const listed_sizes: [u8] = embed "window_sizes.txt"
+
 fn window_sizes() -> List<(Int, Int)> {
-  edges = [320, 412, 567, 568, 640, 704, 705, 740, 800, 1280].flat_map(
-    width => [260, 300, 375, 480, 481, 567, 568, 705, 1000].map(height => (width, height))
-  )
-  scattered = List.filled_by(40, k => (320 + k * 277 % 700, 260 + k * 163 % 600))
-  (edges + scattered).filter(((width, height)) => width >= 568 or height >= 568)
+  lines = listed_sizes.utf8_lossy().lines().filter(line => not line.starts_with("#")).join(" ")
+  lines.words().list().map(size => {
+    sides = size.split('x').list().map(side => side.to_int() else panic("it's a number"))
+    (sides[0], sides[1])
+  })
 }
+
+expect window_sizes().size > 100 and window_sizes().has((640, 369))
 
 // The 30 pixels round the middle, or more where the camera lets an octopus stray farther.
 fn clearance_in(width: Int, height: Int) -> F64 {

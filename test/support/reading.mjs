@@ -1,5 +1,13 @@
 // Checks that what a panel says can be read.
 import assert from "node:assert/strict";
+import { readFileSync } from "node:fs";
+
+const sizesFile = new URL("../../site/src/window_sizes.txt", import.meta.url);
+
+export const windows = readFileSync(sizesFile, "utf8")
+  .replace(/^#.*/gm, "")
+  .match(/\d+x\d+/g)
+  .map((size) => size.split("x").map(Number));
 
 export const everyWidth = Array.from({ length: 961 }, (_, k) => [320 + k, 800]);
 

@@ -1,16 +1,9 @@
 #!/usr/bin/env node
-// The panels' figures can be read, even where scroll bars take up room.
+// The figures in the party's panel can be read, even where scroll bars take up room.
 import assert from "node:assert/strict";
 import { test } from "node:test";
 import { withBrowser } from "./support/browser.mjs";
-import { expectLegible, longestFigures, overwrite } from "./support/reading.mjs";
-
-// The smallest windows that the page fits, those on each side of where its layout changes, and a
-// scattering of others.
-const windows = [320, 360, 412, 567, 568, 640, 704, 705, 800, 1280]
-  .flatMap((width) => [260, 280, 375, 480, 481, 568, 625, 900].map((height) => [width, height]))
-  .concat(Array.from({ length: 40 }, (_, k) => [320 + (k * 277) % 700, 260 + (k * 163) % 600]))
-  .filter(([width, height]) => width >= 568 || height >= 568);
+import { expectLegible, overwrite, windows } from "./support/reading.mjs";
 
 // How the last column of the party's table looks. This runs in the page.
 function lookAtTook() {
@@ -67,16 +60,6 @@ await withBrowser(async (openReef) => {
         ".memory td:nth-child(3), .memory td:nth-child(4) span": "12345",
       });
       await expectLegible(tab, ".party", windows);
-    });
-
-    await test(`in any window, the logbook's rows can be read and used ${device}`, async () => {
-      const tab = await openReef(1366, 625, { hasTouch });
-      await tab.press("pl2t");
-      await tab.wait(0.5);
-      await expectLegible(tab, ".logbook", windows);
-
-      await tab.run(overwrite, longestFigures);
-      await expectLegible(tab, ".logbook", windows);
     });
   }
 });
