@@ -97,7 +97,74 @@ test "a key that's held down acts once, unless it moves the camera" {
   expect landmark(tab) != zoomed
 }
 
+test "P and F each ask for their pace, or for the normal one if the reef has theirs already" {
+  set_time_limit(16m)
+  tab = paused_reef(800, 600)
+  for (key, pressed) in [("f", "Faster"), ("p", "Pause"), ("p", ""), ("f", "Faster"), ("f", "")] {
+    press_keys(tab, [key])
+    for button in ["Pause", "Faster"] {
+      expect tab.attribute(button, "aria-pressed") == "{button == pressed}"
+    }
+
+    // The reef eats about 35 shrimp in a second of its own.
+    wait(200ms)
+    before = shrimp_counts(tab).eaten
+    wait(1s)
+    eaten = shrimp_counts(tab).eaten - before
+    expect match pressed {
+      "Pause" => eaten == 0
+      "Faster" => eaten > 70
+      else => 0 < eaten < 70
+    }
+  }
+}
+
+// The octopus that's watched now, and those that each press of N goes on to.
+fn parties_by_n(tab: BrowserTab, presses: Int) -> List<Text> {
+  var names = tab.texts(css(".party h2"))
+  for _ in 0..presses {
+    press_keys(tab, ["n"])
+    names.append(tab.texts(css(".party h2")))
+  }
+
+  names
+}
+
+test "N goes to the next party that has several kinds of fish" {
+  set_time_limit(16m)
+  expect parties_by_n(paused_reef(800, 600), 3)
+    == ["Rufus the Restless", "Ottilie the Patient", "Inka the Sly", "Sepia the Grand"]
+}
+
+test "N goes to the very next party if none has any fish" {
+  set_time_limit(16m)
+  tab = paused_reef(800, 600)
+  press_keys(tab, ["l"])
+  for name in ["Goatfish", "Wrasses", "Groupers", "Sergeants"] { tab.click("Take all out: {name}") }
+  expect parties_by_n(tab, 2) == ["Rufus the Restless", "Ceto the Elder", "Bruno the Bold"]
+}
+
 // ## The mouse
+
+test "zooming keeps hold of the party, an arrow lets go, and Follow brings it back to the middle" {
+  set_time_limit(16m)
+  tab = paused_reef(1280, 750)
+  opening = landmark(tab)
+  tab.scroll_by(css("canvas"), 0, 100)
+  scrolled = landmark(tab)
+  expect scrolled.1 < opening.1 and not tab.is_visible("Follow")
+  tab.press("+")
+  zoomed = landmark(tab)
+  expect zoomed.1 > scrolled.1 and not tab.is_visible("Follow")
+
+  tab.press("left")
+  expect landmark(tab).0 > zoomed.0 + 10 and tab.is_visible("Follow")
+  tab.click("Follow")
+  wait(4s)
+  name = tab.bounding_box(css(".tags span", text: "Rufus the Restless"))
+  expect not tab.is_visible("Follow")
+  expect (name.x + name.width / 2 - 640).abs() < 1 and (name.y - zoomed.1).abs() < 1
+}
 
 test "a right click doesn't use the tool, and a left click after it does" {
   set_time_limit(16m)

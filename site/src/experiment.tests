@@ -287,6 +287,23 @@ test "the bucket counts toward the limit, and a fresh start empties it and the l
   expect not tab.texts(css(".now")).has("–")
 }
 
+test "a fresh start keeps the pause, the open logbook and the tool, but goes back to one party" {
+  set_time_limit(16m)
+  tab = paused_reef(800, 600)
+  press_keys(tab, ["l", "8", "w"])
+  wait(2s)
+  expect tab.attribute("Whole reef", "aria-pressed") == "true"
+  tab.click("Field guide")
+  press_button(tab, "Start again")
+  for button in ["Pause", "Logbook", "Scoop"] {
+    expect tab.attribute(button, "aria-pressed") == "true"
+  }
+
+  expect tab.attribute("Whole reef", "aria-pressed") == "false"
+  expect tab.texts(css(".period")) == ["Per minute, once ten seconds have passed"]
+  expect tab.texts(css(".population")) == ["209 octopuses · 792 fish · 0 punches"]
+}
+
 // Each figure as it stands, written as it should be once it's from before a mark.
 fn as_was(tab: BrowserTab) -> List<Text> { tab.texts(css(".now")).map(figure => "was {figure}") }
 
@@ -317,6 +334,26 @@ test "the figures are compared with the newest mark, or with one that the viewer
   press_button(tab, css(".marks button:nth-child(2)"))
   expect befores(tab) == second
 }
+
+test "picking the newest mark goes back to comparing with whichever is newest" {
+  set_time_limit(16m)
+  tab = paused_reef(800, 600)
+  press_keys(tab, ["l", "2", "t"])
+  hurry(tab, 12)
+  press_keys(tab, ["t"])
+  press_button(tab, css(".marks button:last-child"))
+  expect compared_mark(tab) == ["0:20"]
+  press_button(tab, css(".marks button:first-child"))
+  expect compared_mark(tab) == ["0:30"]
+
+  hurry(tab, 10)
+  press_keys(tab, ["t"])
+  expect marks(tab) == ["0:40 Hid 12 shrimp.", "0:30 Hid 12 shrimp.", "0:20 Hid 12 shrimp."]
+  expect compared_mark(tab) == ["0:40"]
+  expect tab.texts(css(".period.before")) == ["“was” is from before the mark, over 0:00–0:40"]
+}
+
+fn compared_mark(tab: BrowserTab) -> List<Text> { tab.texts(css(".marks [aria-pressed='true'] b")) }
 
 test "a double click on the sergeants' Take all out nets only them, and no mark moves a button" {
   set_time_limit(16m)

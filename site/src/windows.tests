@@ -197,6 +197,54 @@ test "on a small phone held sideways, the sergeants' row shows whole, and its bu
   }
 }
 
+// ## Where the layout changes
+
+test "up to 368 high, the hint is under the title, and gives way to the logbook" {
+  set_time_limit(16m)
+  tab = paused_reef(640, 368)
+  (title, hint) = (tab.bounding_box(css(".masthead")), tab.bounding_box(css(".hint")))
+  expect hint.x == title.x and is_just_above(title, hint)
+  press_keys(tab, ["l"])
+  expect tab.is_visible(css(".logbook")) and not tab.is_visible(css(".hint"))
+}
+
+test "at 369 high, the hint is just above the toolbar, even when the logbook is open" {
+  set_time_limit(16m)
+  tab = paused_reef(640, 369)
+  hint = tab.bounding_box(css(".hint"))
+  expect is_just_above(hint, tab.bounding_box(css(".toolbar .panel")))
+  press_keys(tab, ["l"])
+  expect tab.is_visible(css(".logbook")) and tab.bounding_box(css(".hint")) == hint
+}
+
+fn is_just_above(upper: BoundingBox, lower: BoundingBox) -> Bool {
+  0 <= lower.y - (upper.y + upper.height) < 10
+}
+
+test "a small window has no diary or counts, and a narrow one has the logbook or the party" {
+  set_time_limit(16m)
+  tab = open_reef(800, 600)
+  tab.set_frame_rate(12)
+  wait(8s)
+  tab.press("p")
+  for (width, height, is_small, is_narrow) in [
+    (705, 600, false, false),
+    (1000, 481, false, false),
+    (704, 600, true, true),
+    (1000, 480, true, false),
+  ] {
+    tab.resize(width, height)
+    for part in [".diary li", ".population", ".fates"] {
+      expect tab.is_visible(css(part)) == not is_small
+    }
+
+    expect tab.is_visible(css(".party"))
+    press_keys(tab, ["l"])
+    expect tab.is_visible(css(".logbook")) and tab.is_visible(css(".party")) == not is_narrow
+    press_keys(tab, ["l"])
+  }
+}
+
 // ## Any window
 
 const listed_sizes: [u8] = embed "window_sizes.txt"

@@ -311,6 +311,15 @@ test "new shrimp keep drifting in, so the hunting never runs out" {
   expect after.arrived > before.arrived + 50 and after.eaten > before.eaten + 50
 }
 
+test "the opening reef, left alone until 5:00, comes to known figures" {
+  set_time_limit(4m)
+  var world = World.opening()
+  for _ in 0..5600 { world.step(0.05) }
+  books = world.habitat.ledger
+  expect (books.flushed, books.eaten, books.escaped, books.fleeing.size) == (13642, 9754, 3832, 56)
+  expect books.hidden.sum() == 1319 and world.parties.sum(party => party.punches) == 1861
+}
+
 // These figures were taken before there was a net or a logbook. A change to the animals' rules will
 // move them, but nothing else should.
 test "a reef where nothing is netted plays out as it always has" {
