@@ -5,11 +5,9 @@ import ./audits {
 }
 import ./dice { Dice }
 import ./net { Sweep }
-import ./reef { Reef, full_radius }
+import ./reef { Reef, full_radius, small_radius }
 import ./species { Species }
 import ./world { World, longest_step }
-
-const small_radius = vec2(32, 22)
 
 // The page's steps are one of these two lengths.
 const normal_step: F32 = 1.0 / 60.0

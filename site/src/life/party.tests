@@ -2,75 +2,15 @@
 import shading { vec2 }
 import ../rules/ledger { Ledger }
 import ../rules/memory { Acquaintance }
-import ./body { Body }
 import ./fish { Errand }
-import ./reef { Reef }
+import ./running { Running }
+import ./scenes { Scene, mora, scene_tick, zish }
 import ./species { Species }
 import ./temper { Swing }
 
-const tick: F32 = 0.05
-
-// The page gives these names to these two fish.
-const mora = 126
-const zish = 40
-
-// The habitat takes no steps, so no shrimp drift in, and all the news is kept.
-data Scene { party: Party, habitat: Habitat, leavers: List<Stray> = [] }
-
-// Octopus 4 rests in the middle of the reef.
-fn Scene.new() -> Scene {
-  body = Body { at: Vec2.zero(), facing: vec2(1, 0) }
-  Scene {
-    party: Party { octopus: Octopus { id: 4, body } },
-    habitat: Habitat(Reef(vec2(32, 22)), 1),
-  }
+fn has_landed(scene: Scene) -> Bool {
+  scene.habitat.news.any(event => event.what is :pounced(_, _, _, _))
 }
-
-// The nearest empty crevice that's at least this far from the octopus.
-fn Scene.empty_crevice(self, meters: F32) -> CreviceId {
-  reef = @habitat.reef
-  reef.nearest_crevices(@party.octopus.body.at, reef.crevices.size).first_where(
-    crevice => @habitat.ledger.hidden[crevice] == 0
-      and @party.octopus.body.distance_to(reef.crevices[crevice]) >= meters
-  ) else panic("the reef has such a crevice")
-}
-
-// Hides this many shrimp in the nearest empty crevice that's at least this far from the octopus.
-fn Scene.stock_crevice(edit self, meters: F32, shrimp_count: Int) -> CreviceId {
-  crevice = @empty_crevice(meters)
-  for _ in 0..shrimp_count { @habitat.ledger.settle(crevice) }
-  crevice
-}
-
-fn Scene.add_fish(edit self, id: FishId, species: Species, at: Vec2, errand: Errand) {
-  @party.companions.push(Fish { id, species, body: Body { at, facing: vec2(1, 0) }, errand })
-}
-
-// A goatfish arrives at this crevice, and signals.
-fn Scene.signal_at(edit self, id: FishId, crevice: CreviceId) {
-  @add_fish(id, :goatfish, @habitat.reef.crevices[crevice] + vec2(0.8, 0), :signaling(crevice))
-}
-
-fn Scene.step(edit self) { @leavers.append(@party.step(edit @habitat, tick)) }
-
-fn Scene.run_for(edit self, seconds: Int) {
-  for _ in 0..seconds * 20 { @step() }
-}
-
-fn Scene.run_until(edit self, is_done: fn(Scene) -> Bool) {
-  for _ in 0..1200 {
-    @step()
-    if is_done(self) { return }
-  }
-
-  panic("it didn't happen in a minute")
-}
-
-fn Scene.has_landed(self) -> Bool {
-  @habitat.news.any(event => event.what is :pounced(_, _, _, _))
-}
-
-fn Scene.memory_of(self, fish: FishId) -> Acquaintance { @party.octopus.memory.of(fish) }
 
 // ## What counts as help
 
@@ -95,25 +35,23 @@ test "a shrimp that's turned back counts once, for the grouper that turned it" {
 fn with_mora_signaling(meters: F32, shrimp_count: Int) -> Scene {
   var scene = Scene()
   crevice = scene.stock_crevice(meters, shrimp_count)
-  scene.party.octopus.memory.note_signal(mora, 1)
-  expect scene.memory_of(mora) == Acquaintance { record: 67 }
-  scene.signal_at(mora, crevice)
+  scene.mora_signals_at(crevice)
   scene
 }
 
-fn Scene.moras_crevice(self) -> CreviceId {
-  @party.companions[0].signal() else panic("it's signaling")
+fn moras_crevice(scene: Scene) -> CreviceId {
+  scene.party.companions[0].signal() else panic("it's signaling")
 }
 
 test "every fish that signals a crevice has helped, but only the followed one's record moves" {
   (shrimp_count, record) = each((3, 78), (0, 44))
   var scene = with_mora_signaling(3, shrimp_count)
-  crevice = scene.moras_crevice()
+  crevice = moras_crevice(scene)
   others: List<FishId> = if each(false, true) { [zish] } else { [zish, 1] }
   for id in others { scene.signal_at(id, crevice) }
   if each(false, true) { scene.party.companions.reverse() }
 
-  scene.run_until(now => now.has_landed())
+  scene.run_until(has_landed)
   expect scene.memory_of(mora) == Acquaintance { record, helped: shrimp_count }
   expect others.all(id => scene.memory_of(id) == Acquaintance { record: 50, helped: shrimp_count })
   expect scene.habitat.ledger.flushed == shrimp_count and scene.party.luck == F32(shrimp_count)
@@ -130,7 +68,7 @@ test "every fish that signals a crevice has helped, but only the followed one's 
 
 test "a second signal earns its credit up to the step on which the pounce begins, and not after" {
   var scene = with_mora_signaling(3, 3), rehearsal = copy scene, steps = 0
-  crevice = scene.moras_crevice()
+  crevice = moras_crevice(scene)
   while rehearsal.party.octopus.activity is not :pouncing(_) {
     rehearsal.step()
     steps += 1
@@ -138,20 +76,20 @@ test "a second signal earns its credit up to the step on which the pounce begins
 
   (delay, helped) = each((-1, 3), (0, 0), (10, 0))
   for _ in 0..steps + delay { scene.step() }
-  expect not scene.has_landed()
+  expect not has_landed(scene)
   scene.signal_at(zish, crevice)
-  scene.run_until(now => now.has_landed())
+  scene.run_until(has_landed)
   expect (scene.memory_of(mora).helped, scene.memory_of(zish).helped) == (3, helped)
 }
 
 test "a scout that isn't followed waits out a long swim to its crevice, and has helped" {
   var scene = with_mora_signaling(17, 3), seconds: F32 = 0
-  crevice = scene.moras_crevice()
+  crevice = moras_crevice(scene)
   scene.signal_at(zish, crevice)
-  while not scene.has_landed() {
+  while not has_landed(scene) {
     expect scene.party.companions[1].signal() == crevice
     scene.step()
-    seconds += tick
+    seconds += scene_tick
   }
 
   expect seconds > 10 and (scene.party.companions[1].patience - (50 - seconds)).abs() < 0.01
@@ -160,13 +98,13 @@ test "a scout that isn't followed waits out a long swim to its crevice, and has 
 
 test "a signal at another crevice earns nothing, and nor does one from another party" {
   var scene = with_mora_signaling(3, 3), rival = Scene()
-  crevice = scene.moras_crevice()
+  crevice = moras_crevice(scene)
   scene.signal_at(1, scene.empty_crevice(6))
   rival.party.octopus.id = 5
   rival.party.octopus.body.at = vec2(-25, 0)
   rival.signal_at(zish, crevice)
-  while not scene.has_landed() {
-    _ = rival.party.step(edit scene.habitat, tick)
+  while not has_landed(scene) {
+    _ = rival.party.step(edit scene.habitat, scene_tick)
     scene.step()
   }
 
@@ -182,7 +120,7 @@ test "a signal that comes just as an octopus pounces by itself has helped, but m
   scene.party.octopus.body.at = scene.habitat.reef.crevices[crevice]
   scene.party.octopus.begin(:traveling(crevice))
   scene.signal_at(zish, crevice)
-  scene.run_until(now => now.has_landed())
+  scene.run_until(has_landed)
   expect scene.party.octopus.leader is none and scene.memory_of(zish) == Acquaintance { helped: 3 }
 }
 
@@ -193,7 +131,7 @@ test "a signal that comes once a pounce has begun gets no credit" {
   scene.habitat.ledger.settle(crevice)
   scene.signal_at(1, crevice)
 
-  scene.run_until(now => now.has_landed())
+  scene.run_until(has_landed)
   expect not scene.party.runaways.is_empty() and scene.memory_of(1) == Acquaintance {}
 }
 
@@ -245,25 +183,25 @@ test "groupers take one exit each of the crevice that's signaled, and a fifth ha
 // Zish has taken one shrimp. It's within reach of the octopus, which has run out of patience.
 fn with_zish_owing(errand: Errand) -> Scene {
   var scene = Scene()
-  scene.add_fish(zish, :goatfish, vec2(1, 1), errand)
+  scene.add_fish(zish, :wrasse, vec2(1, 1), errand)
   scene.party.octopus.memory.note_meal(zish)
   scene.party.temper.anger = 20
   scene
 }
 
 // Every fish is put back beside the octopus before each step, so none is saved by its distance.
-fn Scene.run_in_reach(edit self, steps: Int) {
+fn run_in_reach(edit scene: Scene, steps: Int) {
   for _ in 0..steps {
-    for index, edit fish in @party.companions {
-      fish.body.at = @party.octopus.body.at + vec2(F32(index) * 0.8 - 0.8, 1.2)
+    for index, edit fish in scene.party.companions {
+      fish.body.at = scene.party.octopus.body.at + vec2(F32(index) * 0.8 - 0.8, 1.2)
     }
 
-    @step()
+    scene.step()
   }
 }
 
-fn Scene.punched(self) -> List<FishId> {
-  @leavers.filter(stray => stray.dazed > 0).map(stray => stray.fish.id)
+fn punched_in(scene: Scene) -> List<FishId> {
+  scene.strays.filter(stray => stray.dazed > 0).map(stray => stray.fish.id)
 }
 
 test "a swing misses a fish that signals and is followed before the blow would land" {
@@ -274,12 +212,12 @@ test "a swing misses a fish that signals and is followed before the blow would l
 
   // The blow is due on the eleventh step, so the last of these signals comes just in time.
   steps = each(0, 5, 10)
-  scene.run_in_reach(steps)
+  run_in_reach(edit scene, steps)
   scene.party.companions[0].begin(:signaling(crevice))
-  scene.run_in_reach(12 - steps)
+  run_in_reach(edit scene, 12 - steps)
   expect scene.party.octopus.leader?.fish == zish
 
-  scene.run_until(now => now.has_landed())
+  scene.run_until(has_landed)
   expect scene.party.punches == 0 and scene.memory_of(zish).punches == 0
   expect scene.memory_of(zish).helped == 3
   expect scene.party.companions.map(fish => fish.id) == [zish]
@@ -289,78 +227,73 @@ test "a swing lands if the octopus has turned to another crevice by the time tha
   var scene = with_zish_owing(:idle)
   scene.step()
   scene.party.companions[0].begin(:signaling(scene.empty_crevice(9)))
-  scene.run_in_reach(10)
+  run_in_reach(edit scene, 10)
   expect scene.party.octopus.leader?.fish == zish
 
-  scene.party.octopus.memory.note_signal(mora, 1)
-  scene.signal_at(mora, scene.empty_crevice(15))
-  scene.run_in_reach(1)
-  expect scene.punched() == [zish]
+  scene.mora_signals_at(scene.empty_crevice(15))
+  run_in_reach(edit scene, 1)
+  expect punched_in(scene) == [zish]
 }
 
 test "a freeloader that's leading is spared, though another isn't, until the octopus turns away" {
   var scene = with_zish_owing(:signaling(Scene().empty_crevice(22)))
   scene.add_fish(1, :sergeant, vec2(0, 1.5), :idle)
   scene.party.octopus.memory.note_meal(1)
-  scene.run_in_reach(40)
-  expect scene.punched() == [1]
+  run_in_reach(edit scene, 40)
+  expect punched_in(scene) == [1]
 
   scene.party.temper.anger = 20
-  scene.run_in_reach(40)
+  run_in_reach(edit scene, 40)
   expect scene.party.octopus.leader?.fish == zish
-  expect scene.party.temper.swing is none and scene.punched() == [1]
+  expect scene.party.temper.swing is none and punched_in(scene) == [1]
 
-  scene.party.octopus.memory.note_signal(mora, 1)
-  scene.signal_at(mora, scene.empty_crevice(5))
-  scene.run_in_reach(15)
-  expect scene.party.octopus.leader?.fish == mora and scene.punched() == [1, zish]
+  scene.mora_signals_at(scene.empty_crevice(5))
+  run_in_reach(edit scene, 15)
+  expect scene.party.octopus.leader?.fish == mora and punched_in(scene) == [1, zish]
 }
 
 test "a freeloader is spared while the octopus follows another fish to the same crevice" {
   crevice = Scene().empty_crevice(22)
   var scene = with_zish_owing(:signaling(crevice))
-  scene.party.octopus.memory.note_signal(mora, 1)
-  scene.signal_at(mora, crevice)
+  scene.mora_signals_at(crevice)
   if each(false, true) {
     scene.party.temper = Temper { swing: Swing { fish: zish, aim: vec2(1, 1) } }
   }
 
-  scene.run_in_reach(60)
+  run_in_reach(edit scene, 60)
   expect scene.party.octopus.leader?.fish == mora
-  expect scene.party.temper.swing is none and scene.punched() == []
+  expect scene.party.temper.swing is none and punched_in(scene) == []
 }
 
 test "once the pounce has landed, a freeloader is punched unless it has paid what it owed" {
   (shrimp_count, is_punched) = each((0, true), (1, false))
   var scene = with_zish_owing(:idle)
   scene.party.companions[0].begin(:signaling(scene.stock_crevice(3, shrimp_count)))
-  while not scene.has_landed() {
-    scene.run_in_reach(1)
+  while not has_landed(scene) {
+    run_in_reach(edit scene, 1)
     expect scene.party.temper.swing is none
   }
 
-  scene.run_in_reach(60)
-  expect (scene.punched() == [zish]) == is_punched
+  run_in_reach(edit scene, 60)
+  expect (punched_in(scene) == [zish]) == is_punched
 }
 
 // ## Leaving
 
 test "a freeloader is punched out, and shuns that octopus" {
-  var scene = Scene()
-  scene.habitat.ledger = Ledger(scene.habitat.reef.crevices.size)
+  var scene = Scene.without_shrimp()
   for id in [1, 2] { scene.add_fish(id, :sergeant, vec2(F32(id), 0), :idle) }
   scene.party.octopus.memory.note_meal(2)
 
   scene.run_for(20)
-  expect scene.leavers.map(stray => (stray.fish.id, stray.shunned == 4, stray.dazed > 0))
+  expect scene.strays.map(stray => (stray.fish.id, stray.shunned == 4, stray.dazed > 0))
     == [(2, true, true)]
   expect scene.party.companions.map(fish => fish.id) == [1] and scene.memory_of(2).punches == 1
 }
 
 // These are too patient to leave by themselves, as they would be if they kept getting meals.
 test "a crowd of freeloaders is punched out one at a time, which can take well over a minute" {
-  var scene = Scene()
-  scene.habitat.ledger = Ledger(scene.habitat.reef.crevices.size)
+  var scene = Scene.without_shrimp()
   for id in 0..100 {
     scene.add_fish(id, :sergeant, scene.habitat.dice.bearing() * 2, :idle)
     scene.party.companions[id].patience = 9999
@@ -368,20 +301,19 @@ test "a crowd of freeloaders is punched out one at a time, which can take well o
   }
 
   scene.run_for(60)
-  expect 20 < scene.leavers.size < 50
+  expect 20 < scene.strays.size < 50
   scene.run_for(300)
   expect scene.party.companions.is_empty() and scene.party.punches == 100
 }
 
 test "a fish that goes 50 seconds without a meal leaves, and shuns that octopus" {
-  var scene = Scene()
-  scene.habitat.ledger = Ledger(scene.habitat.reef.crevices.size)
+  var scene = Scene.without_shrimp()
   scene.add_fish(1, each(Species.sergeant, Species.grouper), vec2(1, 0), :idle)
   scene.run_for(49)
-  expect scene.leavers.is_empty()
+  expect scene.strays.is_empty()
 
   scene.run_for(2)
-  expect scene.leavers.map(stray => (stray.fish.id, stray.shunned == 4, stray.dazed > 0))
+  expect scene.strays.map(stray => (stray.fish.id, stray.shunned == 4, stray.dazed > 0))
     == [(1, true, false)]
 }
 
@@ -390,18 +322,17 @@ test "a freeloader that leaves of its own accord gets away, but still owes if it
   scene.habitat.ledger = Ledger(scene.habitat.reef.crevices.size)
   scene.party.companions[0].patience = 0
   scene.run_for(5)
-  expect scene.leavers.size == 1 and scene.party.punches == 0
+  expect scene.strays.size == 1 and scene.party.punches == 0
 
-  scene.party.welcome(scene.leavers[0].fish)
+  scene.party.welcome(scene.strays[0].fish)
   scene.party.temper.anger = 20
-  scene.run_in_reach(100)
-  expect scene.punched() == [zish]
+  run_in_reach(edit scene, 100)
+  expect punched_in(scene) == [zish]
 }
 
 test "a meal gives a fish all its patience back, and so does a new party" {
   var scene = Scene()
-  crevice = scene.empty_crevice(3)
-  for _ in 0..20 { scene.habitat.ledger.settle(crevice) }
+  crevice = scene.stock_crevice(3, 20)
   scene.party.runaways = shrimp.flush_all(edit scene.habitat, crevice)
   scene.add_fish(1, :sergeant, copy scene.habitat.reef.crevices[crevice], :idle)
   scene.party.companions[0].patience = 10
@@ -460,7 +391,7 @@ test "a scout isn't ignored while the octopus follows another fish to the same c
 test "an ignored scout leaves sooner than one that's followed" {
   var scene = with_a_scout_ignored(20)
   scene.run_for(8)
-  expect scene.leavers.map(stray => stray.fish.id) == [2]
+  expect scene.strays.map(stray => stray.fish.id) == [2]
 }
 
 // ## Its luck
@@ -468,9 +399,9 @@ test "an ignored scout leaves sooner than one that's followed" {
 test "luck grows by one for each shrimp that's flushed, and soon fades" {
   var scene = Scene()
   (crevice, shrimp_count) = (scene.empty_crevice(3), each(0, 1, 8))
-  for _ in 0..shrimp_count { scene.habitat.ledger.settle(crevice) }
+  scene.stock(crevice, shrimp_count)
   scene.signal_at(1, crevice)
-  scene.run_until(now => now.has_landed())
+  scene.run_until(has_landed)
   expect scene.party.luck == F32(shrimp_count)
 
   // With no more shrimp to find, 25 seconds leave 1/e of it, however long the steps are.

@@ -1,3 +1,6 @@
+// Most tests use a reef of this size, which has 18 octopuses.
+pub const small_radius = vec2(32, 22)
+
 test "the reef has room for hundreds of parties, and no two crevices touch" {
   reef = Reef(full_radius)
   expect reef.crevices.size > 1500

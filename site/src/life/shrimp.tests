@@ -1,9 +1,9 @@
-import shading { Vec2, vec2 }
-import ./reef { Reef, full_radius }
+import shading { Vec2 }
+import ./reef { Reef, full_radius, small_radius }
 
 // A shrimp that has just left crevice 0, and the direction of its refuge.
 fn just_flushed() -> (Habitat, Runaway, Vec2) {
-  var habitat = Habitat(Reef(vec2(32, 22)), 1)
+  var habitat = Habitat(Reef(small_radius), 1)
   habitat.ledger.settle(0)
   runaway = flush_all(edit habitat, 0)[0]
   ahead = (habitat.reef.crevices[runaway.refuge] - runaway.body.at).normalize_or_zero()

@@ -4,22 +4,42 @@ import ../page/findings { Findings }
 import ../page/names
 import ../page/report { PartyReport, diary_line }
 import ../picture/shrimps
-import ../rules/ledger { CreviceId, Ledger }
 import ../rules/memory { Acquaintance }
 import ./audits { Accounts, Fates, Following, Roll, step_for_news }
-import ./fish { Errand }
 import ./habitat { Happening }
 import ./logbook { Change, Line }
-import ./reef { full_radius }
+import ./reef { small_radius }
+import ./running { Running, world_tick }
+import ./scenes { Scene, body_at, mora, zish }
 
-const tick: F32 = 1.0 / 30.0
+fn small_world(seed: u32) -> World { World.stocked(Reef(small_radius), seed) }
 
-fn small_world(seed: u32) -> World { World.stocked(Reef(vec2(32, 22)), seed) }
+// A world that has the scene's party, as party 0, and a lone octopus at each of the `rivals`. No
+// shrimp drift into it.
+pub fn world_of(scene: Scene, rivals: List<Vec2> = []) -> World {
+  var parties: List<Party> = [scene.party]
+  parties[0].octopus.id = 0
+  for at in rivals {
+    parties.push(Party { octopus: Octopus { id: parties.size, body: body_at(at) } })
+  }
+
+  var world = World { habitat: Habitat { ..scene.habitat, larvae_due: -1e6 }, parties }
+
+  // Ids are given out in order, so those that the scene doesn't use go to groupers far out at sea.
+  in_scene = Map.of(
+    scene.party.companions + scene.strays.map(stray => stray.fish),
+    fish => (fish.id, fish.species),
+  )
+  for id in 0..=mora { world.add_fish(in_scene.get(id) else :grouper, vec2(900, 0)) }
+  world.strays.retain(stray => not in_scene.has(stray.fish.id))
+  world.strays.extend(scene.strays)
+  world
+}
 
 test "on a small reef, each flushed shrimp is eaten once or hides again, within ten seconds" {
   var world = small_world(each(1, 2, 3)), fates = Fates()
   for _ in 0..2700 {
-    news = step_for_news(edit world, tick)
+    news = step_for_news(edit world, world_tick)
     fates.audit(world, news)
   }
 
@@ -28,14 +48,10 @@ test "on a small reef, each flushed shrimp is eaten once or hides again, within 
   expect books.eaten > 20 and books.escaped > 20
 }
 
-fn run_for(edit world: World, seconds: Int) {
-  for _ in 0..seconds * 30 { world.step(tick) }
-}
-
 test "until it pounces, an octopus is always heading for the best of the signals" {
   var world = small_world(each(1, 2)), following = Following()
   for _ in 0..2700 {
-    world.step(tick)
+    world.step(world_tick)
     following.audit(world)
   }
 
@@ -44,7 +60,7 @@ test "until it pounces, an octopus is always heading for the best of the signals
 
 test "octopuses learn that goatfish are more often right than wrasses" {
   var world = small_world(1)
-  run_for(edit world, 180)
+  world.run_for(180)
   expect mean_record(world, :goatfish) > mean_record(world, :wrasse) + 10
 }
 
@@ -62,7 +78,7 @@ test "most pounces that follow a signal find shrimp, and most blind ones don't" 
   set_time_limit(2m)
   var world = World.stocked(Reef(full_radius), 1), led = List<Bool>(), blind = List<Bool>()
   for _ in 0..1800 {
-    for event in step_for_news(edit world, tick) {
+    for event in step_for_news(edit world, world_tick) {
       :pounced(_, leader, flushed, _) = event.what else continue
       if leader is none { blind.push(flushed > 0) } else { led.push(flushed > 0) }
     }
@@ -74,9 +90,9 @@ test "most pounces that follow a signal find shrimp, and most blind ones don't" 
 
 test "fish change parties, and none is lost or doubled on the way" {
   var world = small_world(1)
-  run_for(edit world, 10)
+  world.run_for(10)
   founders = world.parties.map(party => party.companions.map(fish => fish.id))
-  run_for(edit world, 120)
+  world.run_for(120)
   now = world.parties.map(party => party.companions.map(fish => fish.id))
   expect List.filled_by(now.size, id => now[id] != founders[id]).count(changed => changed)
     > now.size / 2
@@ -88,7 +104,7 @@ test "fish change parties, and none is lost or doubled on the way" {
 test "a fish that's punched, or leaves, joins another party before it comes back" {
   var world = small_world(each(1, 2)), roll = Roll()
   for _ in 0..5400 {
-    world.step(tick)
+    world.step(world_tick)
     roll.audit(world)
   }
 
@@ -98,9 +114,9 @@ test "a fish that's punched, or leaves, joins another party before it comes back
 // The test counts the flushes for itself, and doesn't look at any party's luck.
 test "a fish that passes over the nearest octopus mostly does so for one that has flushed more lately" {
   var world = small_world(each(1, 2, 3)), flushes = List<Flush>(), for_more = 0, for_fewer = 0
-  run_for(edit world, 300)
+  world.run_for(300)
   for _ in 0..9000 {
-    for event in step_for_news(edit world, tick) {
+    for event in step_for_news(edit world, world_tick) {
       :pounced(host, _, count, _) = event.what else continue
       flushes.push(Flush { host, count, time: event.time })
     }
@@ -127,7 +143,7 @@ fn flushed_by(host: Int?, flushes: [Flush]) -> Int {
 
 // A reef where each octopus starts with these companions.
 fn world_with(party: [Species]) -> World {
-  var world = World(Reef(vec2(32, 22)), 1)
+  var world = World(Reef(small_radius), 1)
   for at in world.parties.map(other => other.octopus.body.at) {
     for species in party { world.add_fish(species, at) }
   }
@@ -137,7 +153,7 @@ fn world_with(party: [Species]) -> World {
 
 fn percent_escaped(party: [Species]) -> Int {
   var world = world_with(party)
-  run_for(edit world, 120)
+  world.run_for(120)
   world.habitat.ledger.escaped * 100 / world.habitat.ledger.flushed
 }
 
@@ -147,7 +163,7 @@ test "fewer shrimp get away when groupers block the exits" {
 
 test "sergeants eat, but never help" {
   var world = world_with([:sergeant, :sergeant])
-  run_for(edit world, 60)
+  world.run_for(60)
   known = world.parties.flat_map(
     party => List.filled_by(world.fish_count, id => party.octopus.memory.of(id))
   )
@@ -157,7 +173,7 @@ test "sergeants eat, but never help" {
 test "an octopus remembers just what happened, and punches only a fish that took more than it found" {
   var world = small_world(each(1, 2, 3)), accounts = Accounts()
   for _ in 0..5400 {
-    news = step_for_news(edit world, tick)
+    news = step_for_news(edit world, world_tick)
     accounts.audit(world, news)
   }
 
@@ -169,7 +185,7 @@ test "an octopus remembers just what happened, and punches only a fish that took
 test "on two small reefs with no viewer, no freeloader stays in a party for a whole minute" {
   var world = small_world(each(1, 2)), freeloading_since = Map<(Int, Int), Int>()
   for second in 0..240 {
-    run_for(edit world, 1)
+    world.run_for(1)
     var now = Map<(Int, Int), Int>()
     for host, party in world.parties {
       for fish in party.companions {
@@ -200,7 +216,7 @@ test "a track names the fish that was leading when each footprint was made" {
   var world = small_world(1), guides = Set<Species?>()
   for _ in 0..1800 {
     leaders = world.parties.map(party => party.octopus.leader?.fish)
-    world.step(tick)
+    world.step(world_tick)
     for id, party in world.parties {
       print = party.track.prints.last() else continue
       if print.time != world.habitat.time { continue }
@@ -223,7 +239,7 @@ test "shrimp that the viewer hides go to the nearest crevices, and are soon foun
 
   var is_found = false
   for _ in 0..900 {
-    for event in step_for_news(edit world, tick) {
+    for event in step_for_news(edit world, world_tick) {
       is_there = nearest.any(crevice => world.habitat.reef.crevices[crevice] == event.to)
       if is_there and event.what is :pounced(_, some(_), flushed, _) and flushed >= 4 {
         is_found = true
@@ -235,11 +251,11 @@ test "shrimp that the viewer hides go to the nearest crevices, and are soon foun
 }
 
 test "fish that are let go far out at sea find their way to a party" {
-  var world = World(Reef(vec2(32, 22)), 1)
+  var world = World(Reef(small_radius), 1)
   expect world.release(each(Species.all), vec2(70, 60))
   var has_joined = false
   for _ in 0..90 {
-    run_for(edit world, 1)
+    world.run_for(1)
     if world.strays.is_empty() { has_joined = true }
   }
 
@@ -264,7 +280,7 @@ test "fish that are let go in one spot, in a pause, don't all join one party" {
   expect 10 < largest_party(edit world, 15) < 50
 
   // Nor do they roam the reef as one shoal that no party can hold.
-  run_for(edit world, 25)
+  world.run_for(25)
   expect world.strays.size < 300
 }
 
@@ -295,7 +311,7 @@ test "a full reef takes no more fish" {
 test "a blocker that gets no meal leaves, however busy its party is" {
   var world = small_world(1)
   for _ in 0..180 {
-    run_for(edit world, 1)
+    world.run_for(1)
     expect world.parties.all(
       party => party.companions.all(fish => fish.species is not :grouper or fish.patience > 0)
     )
@@ -304,9 +320,9 @@ test "a blocker that gets no meal leaves, however busy its party is" {
 
 test "new shrimp keep drifting in, so the hunting never runs out" {
   var world = small_world(1)
-  run_for(edit world, 300)
+  world.run_for(300)
   before = copy world.habitat.ledger
-  run_for(edit world, 60)
+  world.run_for(60)
   after = world.habitat.ledger
   expect after.arrived > before.arrived + 50 and after.eaten > before.eaten + 50
 }
@@ -324,10 +340,10 @@ test "the opening reef, left alone until 5:00, comes to known figures" {
 // move them, but nothing else should.
 test "a reef where nothing is netted plays out as it always has" {
   var world = small_world(1)
-  run_for(edit world, 60)
+  world.run_for(60)
   world.hide_shrimp(vec2(3, -2))
   expect world.release(:wrasse, vec2(3, -2))
-  run_for(edit world, 120)
+  world.run_for(120)
   (books, punches) = (world.habitat.ledger, world.parties.sum(party => party.punches))
   seating = world.parties.sum(party => party.companions.sum(fish => fish.id * party.octopus.id))
   expect (books.arrived, books.eaten, books.escaped, punches, seating)
@@ -337,13 +353,13 @@ test "a reef where nothing is netted plays out as it always has" {
 // These were taken before there was a scoop, with each of the other tools in use.
 test "a reef where nothing is scooped plays out as it always has" {
   var world = small_world(2)
-  run_for(edit world, 30)
+  world.run_for(30)
   world.hide_shrimp(vec2(3, -2))
   expect world.release(:goatfish, vec2(3, -2)) and world.net(:all_of(:sergeant)) > 0
-  run_for(edit world, 30)
+  world.run_for(30)
   expect world.net(:around(copy world.parties[0].octopus.body.at)) > 0
   world.put_back(:sergeant)
-  run_for(edit world, 120)
+  world.run_for(120)
   (books, punches) = (world.habitat.ledger, world.parties.sum(party => party.punches))
   seating = world.parties.sum(party => party.companions.sum(fish => fish.id * party.octopus.id))
   expect (books.arrived, books.eaten, books.escaped, punches, seating) == (776, 596, 308, 85, 18484)
@@ -351,71 +367,18 @@ test "a reef where nothing is scooped plays out as it always has" {
 
 // ## The net and the bucket
 
-// The page gives these names to these two fish.
-const mora = 126
-const zish = 40
-
-fn part_of(id: FishId) -> Species {
-  if id == mora { return :goatfish }
-  if id == zish { return :wrasse }
-  if id < 2 { :sergeant } else { :grouper }
-}
-
-// The fish are strays far out at sea, until a test moves them. The first octopus has a record of 67
-// for Mora. There are no shrimp, and none drift in.
-fn stage() -> World {
-  var world = World(Reef(vec2(32, 22)), 1)
-  for id in 0..=mora { world.add_fish(part_of(id), vec2(900, 0)) }
-  (world.habitat.ledger, world.habitat.larvae_due) =
-    (Ledger(world.habitat.reef.crevices.size), -1e6)
-  world.parties[0].octopus.memory.note_signal(mora, 1)
-  world
-}
-
 fn host_of(world: World) -> read Octopus { world.parties[0].octopus }
-
-fn place_stray(edit world: World, id: FishId, at: Vec2) -> Size {
-  index = world.strays.find_where(stray => stray.fish.id == id) else panic("it's a stray")
-  world.strays[index].fish.body.at = at
-  index
-}
-
-// Moves a stray into the first party.
-fn seat(edit world: World, id: FishId, at: Vec2, errand: Errand) {
-  index = place_stray(edit world, id, at)
-  world.parties[0].companions.push(Fish { ..world.strays.remove(index).fish, errand })
-}
-
-fn signal(edit world: World, id: FishId, crevice: CreviceId) {
-  seat(edit world, id, world.habitat.reef.crevices[crevice] + vec2(0.8, 0), :signaling(crevice))
-}
-
-// The nearest crevice that's at least `meters` from this place.
-fn crevice_beyond(world: World, place: Vec2, meters: F32) -> CreviceId {
-  reef = world.habitat.reef
-  reef.nearest_crevices(place, reef.crevices.size)
-      .first_where(crevice => (reef.crevices[crevice] - place).length() >= meters)
-    else panic("the reef has such a crevice")
-}
-
-fn run_until(edit world: World, is_done: fn(World) -> Bool) {
-  for _ in 0..1800 {
-    world.step(tick)
-    if is_done(world) { return }
-  }
-
-  panic("it didn't happen in a minute")
-}
 
 fn ids_of(strays: [Stray]) -> List<FishId> { strays.map(stray => stray.fish.id).sorted() }
 
 test "the net lifts strays and companions within three meters, and no others" {
-  var world = stage()
+  var scene = Scene()
   tap = vec2(1, 2)
-  _ = place_stray(edit world, 0, tap + vec2(2.9, 0))
-  seat(edit world, 1, tap - vec2(2.9, 0), :idle)
-  _ = place_stray(edit world, 2, tap + vec2(0, 3.1))
-  seat(edit world, 3, tap + vec2(2.2, 2.2), :idle)
+  scene.add_stray(0, :sergeant, tap + vec2(2.9, 0))
+  scene.add_fish(1, :sergeant, tap - vec2(2.9, 0), :idle)
+  scene.add_stray(2, :grouper, tap + vec2(0, 3.1))
+  scene.add_fish(3, :grouper, tap + vec2(2.2, 2.2), :idle)
+  var world = world_of(scene)
   expect world.net(:around(tap)) == 2 and ids_of(world.bucket) == [0, 1]
   expect world.parties[0].companions.map(fish => fish.id) == [3]
   expect ids_of(world.strays).has(2) and not ids_of(world.strays).has(0)
@@ -425,13 +388,13 @@ test "the net lifts strays and companions within three meters, and no others" {
 }
 
 test "an octopus whose leader is netted turns at once to the best signal that's left" {
-  var world = stage()
-  far = crevice_beyond(world, host_of(world).body.at, 14)
-  near = crevice_beyond(world, host_of(world).body.at, 5)
-  signal(edit world, mora, far)
-  signal(edit world, zish, near)
-  seat(edit world, 2, copy host_of(world).body.at, :idle)
-  run_for(edit world, 2)
+  var scene = Scene.without_shrimp()
+  (near, far) = (scene.empty_crevice(5), scene.empty_crevice(14))
+  scene.mora_signals_at(far)
+  scene.signal_at(zish, near)
+  scene.add_fish(2, :grouper, Vec2.zero(), :idle)
+  var world = world_of(scene)
+  world.run_for(2)
   expect PartyReport.of(world.parties[0]).doing == "Following Mora the goatfish"
 
   expect world.net(:around(copy world.parties[0].companions[0].body.at)) == 1
@@ -442,7 +405,7 @@ test "an octopus whose leader is netted turns at once to the best signal that's 
 
   expect world.net(:all_of(:wrasse)) == 1
   expect host_of(world).leader is none and host_of(world).activity is :resting
-  run_for(edit world, 20)
+  world.run_for(20)
   expect [mora, zish].map(id => host_of(world).memory.of(id).record) == [67, 50]
 }
 
@@ -451,11 +414,12 @@ fn landing_in(world: World) -> Happening? {
 }
 
 test "a pounce that has begun lands as usual, and credits finders that have been netted" {
-  var world = stage()
-  crevice = crevice_beyond(world, host_of(world).body.at, 3)
-  for _ in 0..3 { world.habitat.ledger.settle(crevice) }
-  for id in [mora, zish] { signal(edit world, id, crevice) }
-  run_until(edit world, now => host_of(now).activity is :pouncing(_))
+  var scene = Scene.without_shrimp()
+  crevice = scene.stock_crevice(3, 3)
+  scene.mora_signals_at(crevice)
+  scene.signal_at(zish, crevice)
+  var world = world_of(scene)
+  world.run_until(now => host_of(now).activity is :pouncing(_))
   expect world.net(:around(copy world.habitat.reef.crevices[crevice])) == 2
 
   // It makes no difference if they're back before it lands.
@@ -463,7 +427,7 @@ test "a pounce that has begun lands as usual, and credits finders that have been
     for species in Species.all { world.put_back(species) }
   }
 
-  run_until(edit world, now => landing_in(now) is not none)
+  world.run_until(now => landing_in(now) is not none)
   expect host_of(world).memory.of(mora) == Acquaintance { record: 78, helped: 3 }
   expect host_of(world).memory.of(zish) == Acquaintance { record: 50, helped: 3 }
   expect diary_line(landing_in(world) else panic("it has landed"), world.parties[0])
@@ -473,50 +437,51 @@ test "a pounce that has begun lands as usual, and credits finders that have been
 }
 
 // Sergeant 0 has taken two shrimp, and its octopus has just begun to swing at it.
-fn stage_swing() -> World {
-  var world = stage()
-  seat(edit world, 0, host_of(world).body.at + vec2(1, 1), :idle)
-  for _ in 0..2 { world.parties[0].octopus.memory.note_meal(0) }
-  world.parties[0].temper.anger = 20
-  world.step(tick)
-  expect world.parties[0].temper.swing?.fish == 0
-  world
+fn with_a_swing_begun() -> Scene {
+  var scene = Scene.without_shrimp()
+  scene.add_fish(0, :sergeant, vec2(1, 1), :idle)
+  for _ in 0..2 { scene.party.octopus.memory.note_meal(0) }
+  scene.party.temper.anger = 20
+  scene.step()
+  expect scene.party.temper.swing?.fish == 0
+  scene
 }
 
 test "a swing at a netted fish misses, but the fish still owes when it's put back" {
-  var world = stage_swing()
+  var world = world_of(with_a_swing_begun(), rivals: [vec2(-15, 0)])
   expect world.net(:around(copy host_of(world).body.at)) == 1
 
   // It may be back in the party before the blow is due.
-  run_for(edit world, each(0, 1))
+  world.run_for(each(0, 1))
   world.put_back(:sergeant)
-  world.step(tick)
+  world.take_step()
   expect PartyReport.of(world.parties[0]).companions.map(fish => fish.taken) == [2]
-  run_until(edit world, now => now.parties[0].temper.swing is none)
+  world.run_until(now => now.parties[0].temper.swing is none)
   expect world.parties[0].punches == 0 and host_of(world).memory.of(0).punches == 0
   expect world.logbook.current.count(:punched(:sergeant)) == 0
 
-  run_until(edit world, now => now.parties[0].punches == 1)
+  world.run_until(now => now.parties[0].punches == 1)
   expect host_of(world).memory.of(0) == Acquaintance { taken: 2, punches: 1 }
 }
 
 test "a swing still lands if it's another fish that's netted" {
-  var world = stage_swing()
-  seat(edit world, 2, host_of(world).body.at - vec2(1, 1), :idle)
+  var scene = with_a_swing_begun()
+  scene.add_fish(2, :grouper, vec2(-1, -1), :idle)
+  var world = world_of(scene)
   expect world.net(:all_of(:grouper)) > 0
-  run_for(edit world, 1)
+  world.run_for(1)
   expect world.parties[0].punches == 1
 }
 
 test "a fish that's netted as it tumbles from a punch still shuns that octopus" {
-  var world = stage_swing()
-  run_until(edit world, now => now.parties[0].punches == 1)
+  var world = world_of(with_a_swing_begun(), rivals: [vec2(-15, 0)])
+  world.run_until(now => now.parties[0].punches == 1)
   expect world.net(:around(copy host_of(world).body.at)) == 1
   world.put_back(:sergeant)
 
   returned = copy world.strays.last() else panic("it's back")
   expect returned.fish.body.distance_to(host_of(world).body.at) < 2.5
-  run_until(edit world, now => not ids_of(now.strays).has(0))
+  world.run_until(now => not ids_of(now.strays).has(0))
   expect world.parties.find_where(party => party.companions.any(fish => fish.id == 0)) is some(host)
     and host != 0
 }
@@ -535,7 +500,7 @@ test "the sergeants can be taken out, and come back to the same places however l
   before = sergeants_in(world)
   expect world.net(:all_of(:sergeant)) == 188 and sergeants_in(world).is_empty()
   expect world.net(:all_of(:wrasse)) == 229
-  run_for(edit world, each(0, 5))
+  world.run_for(each(0, 5))
   world.put_back(:sergeant)
   expect sergeants_in(world) == before and world.bucket.size == 229 and world.fish_count == 792
 }
@@ -550,10 +515,6 @@ test "fish in the bucket count toward the limit, and can always be put back" {
 }
 
 // ## The scoop
-
-fn stock(edit world: World, crevice: CreviceId, count: Int) {
-  for _ in 0..count { world.habitat.ledger.settle(crevice) }
-}
 
 fn stories_in(world: World) -> List<Text> { Findings.of(world, none).marks.map(mark => mark.story) }
 
@@ -573,11 +534,12 @@ fn place_among(reef: Reef, distances: [F32]) -> (Vec2, List<Int>) {
 }
 
 test "the scoop empties the crevices within three meters, and marks the logbook if it took any" {
-  var world = stage()
-  (tap, crevices) = place_among(world.habitat.reef, [1, 2.9, 3.1])
-  for index, crevice in crevices { stock(edit world, crevice, index + 2) }
-  seat(edit world, mora, tap, :idle)
-  _ = place_stray(edit world, zish, tap)
+  var scene = Scene.without_shrimp()
+  (tap, crevices) = place_among(scene.habitat.reef, [1, 2.9, 3.1])
+  for index, crevice in crevices { scene.stock(crevice, index + 2) }
+  scene.add_fish(mora, :goatfish, tap, :idle)
+  scene.add_stray(zish, :wrasse, tap)
+  var world = world_of(scene)
   before = copy world
   var netted = copy world
   expect netted.net(:around(tap)) == 2 and netted.habitat == before.habitat
@@ -591,21 +553,19 @@ test "the scoop empties the crevices within three meters, and marks the logbook 
   expect world.scoop(tap) == 0 and stories_in(world) == ["Scooped up 5 shrimp."]
 
   // The other four are taken out too, or they might be flushed and hide in the patch.
-  world.habitat.ledger.scoop(crevices[2])
-  run_for(edit world, 11)
+  expect world.scoop(scene.habitat.reef.crevices[crevices[2]]) == 4
+  world.run_for(11)
   later = copy world
   expect world.scoop(tap) == 0 and world == later and world.logbook.marks() == [0]
 }
 
-// Mora signals a crevice that has three shrimp, and her octopus is on its way there. There's no
-// other to get there first.
-fn stage_robbery() -> (World, Vec2) {
-  var world = stage()
-  world.parties.truncate(1)
-  crevice = crevice_beyond(world, host_of(world).body.at, 6)
-  stock(edit world, crevice, 3)
-  signal(edit world, mora, crevice)
-  run_for(edit world, 1)
+// Mora signals a crevice that has three shrimp, and her octopus is on its way there.
+fn ready_to_rob() -> (World, Vec2) {
+  var scene = Scene.without_shrimp()
+  crevice = scene.stock_crevice(6, 3)
+  scene.mora_signals_at(crevice)
+  var world = world_of(scene)
+  world.run_for(1)
   expect host_of(world).activity == :traveling(crevice)
   at = copy world.habitat.reef.crevices[crevice]
   (world, at)
@@ -613,7 +573,7 @@ fn stage_robbery() -> (World, Vec2) {
 
 // The octopus follows Mora until its pounce lands. This returns the diary's line for that.
 fn follow_mora(edit world: World) -> Text? {
-  run_until(edit world, now => {
+  world.run_until(now => {
     expect host_of(now).leader?.fish == mora
     landing_in(now) is not none
   })
@@ -622,11 +582,11 @@ fn follow_mora(edit world: World) -> Text? {
 }
 
 test "a scout whose shrimp are scooped goes on signaling, and turns out wrong" {
-  var (world, at) = stage_robbery()
+  var (world, at) = ready_to_rob()
 
   // It's the same if the pounce has begun, so long as it hasn't landed.
   if each(false, true) {
-    run_until(edit world, now => host_of(now).activity is :pouncing(_))
+    world.run_until(now => host_of(now).activity is :pouncing(_))
   }
 
   expect world.scoop(at) == 3
@@ -637,7 +597,7 @@ test "a scout whose shrimp are scooped goes on signaling, and turns out wrong" {
 }
 
 test "a scout is right after all if shrimp are hidden in its scooped crevice in time" {
-  var (world, at) = stage_robbery()
+  var (world, at) = ready_to_rob()
   expect world.scoop(at) == 3
   world.hide_shrimp(at)
   expect follow_mora(edit world) == "Mora was right: 4 shrimp flushed."
@@ -645,17 +605,17 @@ test "a scout is right after all if shrimp are hidden in its scooped crevice in 
 }
 
 test "the scoop leaves fleeing shrimp to be eaten, or to hide again" {
-  var (world, at) = stage_robbery()
+  var (world, at) = ready_to_rob()
   _ = follow_mora(edit world)
   before = copy world
   expect world.parties[0].runaways.count(one => one.body.distance_to(at) < 1) == 3
   expect world.scoop(at) == 0 and world == before
-  run_until(edit world, now => now.parties[0].runaways.is_empty())
+  world.run_until(now => now.parties[0].runaways.is_empty())
   expect world.habitat.ledger.eaten + world.habitat.ledger.escaped == 3
 }
 
 test "shrimp that are hidden and scooped in one pause share a mark, and are gone for good" {
-  var world = stage()
+  var world = world_of(Scene.without_shrimp())
   (tap, _) = place_among(world.habitat.reef, [1, 2, 2.5])
   world.hide_shrimp(tap)
   expect shrimps.vanishing(world.habitat).size == 12
@@ -666,7 +626,7 @@ test "shrimp that are hidden and scooped in one pause share a mark, and are gone
 }
 
 test "shrimp on their way to a crevice outside the patch are neither scooped nor left undrawn" {
-  var world = stage()
+  var world = world_of(Scene.without_shrimp())
   (tap, crevices) = place_among(world.habitat.reef, [3.1])
   world.hide_shrimp(copy world.habitat.reef.crevices[crevices[0]])
   taken = world.scoop(tap)
@@ -678,7 +638,7 @@ test "new shrimp drift into a reef that has been scooped bare" {
   var world = small_world(1)
   for at in copy world.habitat.reef.crevices { _ = world.scoop(at) }
   expect world.habitat.ledger.hidden.sum() == 0
-  run_for(edit world, 10)
+  world.run_for(10)
   expect world.habitat.ledger.hidden.sum() > 10
 }
 
@@ -705,7 +665,7 @@ test "the viewer's changes share their span's mark, and one that changes nothing
     (:added(:wrasse), 1206),
   ]
 
-  run_for(edit world, 10)
+  world.run_for(10)
   expect not world.release(:wrasse, vec2(0, 0)) and changes_in(world).is_empty()
   expect world.logbook.finished[2].changes.size == 4
 }
@@ -730,24 +690,23 @@ test "on the opening reef, a tap on an octopus's mantle picks it, though another
 
 test "a tap on a fish picks another party's octopus if that's within a meter, and else its own" {
   (meters, picked): (F32, Int) = each((0.9, 1), (1.0, 1), (1.1, 0))
-  var world = stage()
-  world.parties[1].octopus.body.at = vec2(0, 200)
-  seat(edit world, mora, vec2(meters, 200), :idle)
+  var scene = Scene()
+  scene.add_fish(mora, :goatfish, vec2(meters, 200), :idle)
+  world = world_of(scene, rivals: [vec2(0, 200)])
   expect world.party_picked_at(vec2(meters, 200)) == picked
 }
 
 test "a tap between two octopuses picks the nearer, even if the other's fish is right under it" {
-  var world = stage()
-  tap = vec2(0, 200)
-  world.parties[0].octopus.body.at = tap + vec2(0.7, 0)
-  world.parties[1].octopus.body.at = tap - vec2(0, 0.4)
-  seat(edit world, mora, tap, :idle)
+  var scene = Scene()
+  tap = vec2(-0.7, 0)
+  scene.add_fish(mora, :goatfish, tap, :idle)
+  world = world_of(scene, rivals: [tap - vec2(0, 0.4)])
   expect world.party_picked_at(tap) == 1
 }
 
 test "a tap that's over a meter from every octopus picks the party of the nearest animal in one" {
   var world = small_world(1), by_fish = 0
-  run_for(edit world, 20)
+  world.run_for(20)
   for _ in 0..2000 {
     tap = vec2(world.habitat.dice.between(-40, 40), world.habitat.dice.between(-30, 30))
     octopuses =

@@ -1,8 +1,8 @@
 import shading { vec2 }
-import ../life/reef { Reef }
+import ../life/reef { Reef, small_radius }
 import ../life/world { longest_step }
 
-fn run_until(edit world: World, time: F64) {
+fn run_to_time(edit world: World, time: F64) {
   while world.habitat.time < time { world.step(longest_step) }
 }
 
@@ -20,14 +20,14 @@ fn sergeants_totals(world: World) -> (Int, Int) {
 test "the sergeant experiment shows its result, until its mark leaves the chart" {
   set_time_limit(4m)
   var world = World.opening()
-  run_until(edit world, 59.92)
+  run_to_time(edit world, 59.92)
   (meals, punches) = sergeants_totals(world)
   expect meals > 100 and punches > 100
-  run_until(edit world, 65)
+  run_to_time(edit world, 65)
   expect world.net(:all_of(:sergeant)) == 188
 
   for (time, spans) in [(135.0, 13), (665.0, 60)] {
-    run_until(edit world, time)
+    run_to_time(edit world, time)
     found = Findings.of(world, none)
     sergeants = found.chart.series[4]
     expect sergeants.line == :ate(:sergeant) and sergeants.counts.size == spans
@@ -37,7 +37,7 @@ test "the sergeant experiment shows its result, until its mark leaves the chart"
     expect found.rows[4].punched == Figure { now: "0", before: punches.with_commas() }
   }
 
-  run_until(edit world, 705)
+  run_to_time(edit world, 705)
   found = Findings.of(world, 6)
   expect found.chart.series.all(series => series.counts.size == 60)
   expect found.chart.ticks().map(start_of) == ["2:00", "4:00", "6:00", "8:00", "10:00"]
@@ -46,10 +46,10 @@ test "the sergeant experiment shows its result, until its mark leaves the chart"
 }
 
 test "a mark in the first span has a dash for before, and tells of each change" {
-  var world = World(Reef(vec2(32, 22)), 1)
+  var world = World(Reef(small_radius), 1)
   for species in [Species.goatfish, :grouper] { expect world.release(species, vec2(0, 0)) }
   expect world.net(:all_of(:goatfish)) == 3
-  run_until(edit world, 11)
+  run_to_time(edit world, 11)
   found = Findings.of(world, none)
   expect found.marks.map(mark => mark.story)
     == ["Added 3 goatfish. Added 3 groupers. Netted 3 goatfish."]
