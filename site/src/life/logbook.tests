@@ -1,3 +1,7 @@
+import shading { vec2 }
+import ./running { Running }
+import ./world { World }
+
 // The octopuses eat this many shrimp in each span, from the first.
 fn with_meals(meals: [Int]) -> Logbook {
   var book = Logbook()
@@ -66,4 +70,30 @@ test "the newest mark is compared unless another is picked, and a mark leaves wi
   expect book.marks() == [9] and book.compared_mark(6) == 9
   book.turn_to(700)
   expect book.marks().is_empty() and book.compared_mark(9) is none
+}
+
+fn changes_in(world: World) -> List<(Change, Int)> {
+  world.logbook.current.changes.map((change, count) => (change, count))
+}
+
+test "the viewer's changes share their span's mark, and one that changes nothing leaves none" {
+  var world = World.opening()
+  expect world.logbook.finished.size == 2
+  expect world.logbook.finished.all(span => span.changes.is_empty())
+  expect world.net(:around(vec2(900, 0))) == 0
+  world.put_back(:sergeant)
+  expect changes_in(world).is_empty()
+
+  _ = world.net(:all_of(:sergeant))
+  world.hide_shrimp(vec2(0, 0))
+  world.put_back(:sergeant)
+  while world.release(:wrasse, vec2(0, 0)) {}
+  expect changes_in(world) == [
+    (:netted(:sergeant), 188), (:hid_shrimp, 12), (:put_back(:sergeant), 188),
+    (:added(:wrasse), 1206),
+  ]
+
+  world.run_for(10)
+  expect not world.release(:wrasse, vec2(0, 0)) and changes_in(world).is_empty()
+  expect world.logbook.finished[2].changes.size == 4
 }

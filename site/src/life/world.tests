@@ -1,18 +1,14 @@
-import math { tau }
-import shading { direction, vec2 }
-import ../page/findings { Findings }
-import ../page/names
-import ../page/report { PartyReport, diary_line }
-import ../picture/shrimps
-import ../rules/memory { Acquaintance }
+// Long runs of the whole world, and the worlds that other files' tests start from.
+import shading { vec2 }
 import ./audits { Accounts, Fates, Following, Roll, step_for_news }
 import ./habitat { Happening }
-import ./logbook { Change, Line }
 import ./reef { small_radius }
 import ./running { Running, world_tick }
-import ./scenes { Scene, body_at, mora, zish }
+import ./scenes { Scene, body_at, mora }
 
-fn small_world(seed: u32) -> World { World.stocked(Reef(small_radius), seed) }
+// ## Worlds to start from
+
+pub fn small_world(seed: u32) -> World { World.stocked(Reef(small_radius), seed) }
 
 // A world that has the scene's party, as party 0, and a lone octopus at each of the `rivals`. No
 // shrimp drift into it.
@@ -35,6 +31,16 @@ pub fn world_of(scene: Scene, rivals: List<Vec2> = []) -> World {
   world.strays.extend(scene.strays)
   world
 }
+
+// The octopus of a staged scene.
+pub fn host_of(world: World) -> read Octopus { world.parties[0].octopus }
+
+// Its pounce, if one has just landed.
+pub fn landing_in(world: World) -> Happening? {
+  world.habitat.news.first_where(event => event.what is :pounced(0, _, _, _))?.what
+}
+
+// ## Long runs
 
 test "on a small reef, each flushed shrimp is eaten once or hides again, within ten seconds" {
   var world = small_world(each(1, 2, 3)), fates = Fates()
@@ -111,7 +117,9 @@ test "a fish that's punched, or leaves, joins another party before it comes back
   expect roll.moves > 100 and world.parties.sum(party => party.punches) > 20
 }
 
-// The test counts the flushes for itself, and doesn't look at any party's luck.
+// The test counts the flushes for itself, and doesn't look at any party's luck. Three to one is
+// usual, but isn't a rule. Of the first forty seeds, 26, 36 and 40 miss it, with about 2.7 to one.
+// So if it fails after a change to the animals, try more seeds before you blame the change.
 test "a fish that passes over the nearest octopus mostly does so for one that has flushed more lately" {
   var world = small_world(each(1, 2, 3)), flushes = List<Flush>(), for_more = 0, for_fewer = 0
   world.run_for(300)
@@ -327,6 +335,10 @@ test "new shrimp keep drifting in, so the hunting never runs out" {
   expect after.arrived > before.arrived + 50 and after.eaten > before.eaten + 50
 }
 
+// ## Known figures
+
+// A change to the animals' rules will move these figures, but nothing else should.
+
 test "the opening reef, left alone until 5:00, comes to known figures" {
   set_time_limit(4m)
   var world = World.opening()
@@ -336,9 +348,7 @@ test "the opening reef, left alone until 5:00, comes to known figures" {
   expect books.hidden.sum() == 1319 and world.parties.sum(party => party.punches) == 1861
 }
 
-// These figures were taken before there was a net or a logbook. A change to the animals' rules will
-// move them, but nothing else should.
-test "a reef where nothing is netted plays out as it always has" {
+test "a small reef that's given shrimp and fish comes to known figures" {
   var world = small_world(1)
   world.run_for(60)
   world.hide_shrimp(vec2(3, -2))
@@ -350,8 +360,7 @@ test "a reef where nothing is netted plays out as it always has" {
     == (807, 633, 246, 103, 19126)
 }
 
-// These were taken before there was a scoop, with each of the other tools in use.
-test "a reef where nothing is scooped plays out as it always has" {
+test "a small reef where fish are also netted and put back comes to known figures" {
   var world = small_world(2)
   world.run_for(30)
   world.hide_shrimp(vec2(3, -2))
@@ -363,361 +372,4 @@ test "a reef where nothing is scooped plays out as it always has" {
   (books, punches) = (world.habitat.ledger, world.parties.sum(party => party.punches))
   seating = world.parties.sum(party => party.companions.sum(fish => fish.id * party.octopus.id))
   expect (books.arrived, books.eaten, books.escaped, punches, seating) == (776, 596, 308, 85, 18484)
-}
-
-// ## The net and the bucket
-
-fn host_of(world: World) -> read Octopus { world.parties[0].octopus }
-
-fn ids_of(strays: [Stray]) -> List<FishId> { strays.map(stray => stray.fish.id).sorted() }
-
-test "the net lifts strays and companions within three meters, and no others" {
-  var scene = Scene()
-  tap = vec2(1, 2)
-  scene.add_stray(0, :sergeant, tap + vec2(2.9, 0))
-  scene.add_fish(1, :sergeant, tap - vec2(2.9, 0), :idle)
-  scene.add_stray(2, :grouper, tap + vec2(0, 3.1))
-  scene.add_fish(3, :grouper, tap + vec2(2.2, 2.2), :idle)
-  var world = world_of(scene)
-  expect world.net(:around(tap)) == 2 and ids_of(world.bucket) == [0, 1]
-  expect world.parties[0].companions.map(fish => fish.id) == [3]
-  expect ids_of(world.strays).has(2) and not ids_of(world.strays).has(0)
-
-  before = copy world
-  expect world.net(:around(tap)) == 0 and world == before
-}
-
-test "an octopus whose leader is netted turns at once to the best signal that's left" {
-  var scene = Scene.without_shrimp()
-  (near, far) = (scene.empty_crevice(5), scene.empty_crevice(14))
-  scene.mora_signals_at(far)
-  scene.signal_at(zish, near)
-  scene.add_fish(2, :grouper, Vec2.zero(), :idle)
-  var world = world_of(scene)
-  world.run_for(2)
-  expect PartyReport.of(world.parties[0]).doing == "Following Mora the goatfish"
-
-  expect world.net(:around(copy world.parties[0].companions[0].body.at)) == 1
-  shown = PartyReport.of(world.parties[0])
-  expect shown.doing == "Following Zish the wrasse" and host_of(world).target() == near
-  expect shown.shares.any(share => share.name == "Mora" and share.species == Species.goatfish)
-  expect world.parties[0].companions[1].errand is :guarding(crevice, _) and crevice == near
-
-  expect world.net(:all_of(:wrasse)) == 1
-  expect host_of(world).leader is none and host_of(world).activity is :resting
-  world.run_for(20)
-  expect [mora, zish].map(id => host_of(world).memory.of(id).record) == [67, 50]
-}
-
-fn landing_in(world: World) -> Happening? {
-  world.habitat.news.first_where(event => event.what is :pounced(0, _, _, _))?.what
-}
-
-test "a pounce that has begun lands as usual, and credits finders that have been netted" {
-  var scene = Scene.without_shrimp()
-  crevice = scene.stock_crevice(3, 3)
-  scene.mora_signals_at(crevice)
-  scene.signal_at(zish, crevice)
-  var world = world_of(scene)
-  world.run_until(now => host_of(now).activity is :pouncing(_))
-  expect world.net(:around(copy world.habitat.reef.crevices[crevice])) == 2
-
-  // It makes no difference if they're back before it lands.
-  if each(false, true) {
-    for species in Species.all { world.put_back(species) }
-  }
-
-  world.run_until(now => landing_in(now) is not none)
-  expect host_of(world).memory.of(mora) == Acquaintance { record: 78, helped: 3 }
-  expect host_of(world).memory.of(zish) == Acquaintance { record: 50, helped: 3 }
-  expect diary_line(landing_in(world) else panic("it has landed"), world.parties[0])
-    == "Mora was right: 3 shrimp flushed. Zish signaled there too."
-  lines: [Line; 4] = [:led(:goatfish), :helped(:goatfish), :led(:wrasse), :helped(:wrasse)]
-  expect lines.map(line => world.logbook.current.count(line)) == [1, 3, 0, 3]
-}
-
-// Sergeant 0 has taken two shrimp, and its octopus has just begun to swing at it.
-fn with_a_swing_begun() -> Scene {
-  var scene = Scene.without_shrimp()
-  scene.add_fish(0, :sergeant, vec2(1, 1), :idle)
-  for _ in 0..2 { scene.party.octopus.memory.note_meal(0) }
-  scene.party.temper.anger = 20
-  scene.step()
-  expect scene.party.temper.swing?.fish == 0
-  scene
-}
-
-test "a swing at a netted fish misses, but the fish still owes when it's put back" {
-  var world = world_of(with_a_swing_begun(), rivals: [vec2(-15, 0)])
-  expect world.net(:around(copy host_of(world).body.at)) == 1
-
-  // It may be back in the party before the blow is due.
-  world.run_for(each(0, 1))
-  world.put_back(:sergeant)
-  world.take_step()
-  expect PartyReport.of(world.parties[0]).companions.map(fish => fish.taken) == [2]
-  world.run_until(now => now.parties[0].temper.swing is none)
-  expect world.parties[0].punches == 0 and host_of(world).memory.of(0).punches == 0
-  expect world.logbook.current.count(:punched(:sergeant)) == 0
-
-  world.run_until(now => now.parties[0].punches == 1)
-  expect host_of(world).memory.of(0) == Acquaintance { taken: 2, punches: 1 }
-}
-
-test "a swing still lands if it's another fish that's netted" {
-  var scene = with_a_swing_begun()
-  scene.add_fish(2, :grouper, vec2(-1, -1), :idle)
-  var world = world_of(scene)
-  expect world.net(:all_of(:grouper)) > 0
-  world.run_for(1)
-  expect world.parties[0].punches == 1
-}
-
-test "a fish that's netted as it tumbles from a punch still shuns that octopus" {
-  var world = world_of(with_a_swing_begun(), rivals: [vec2(-15, 0)])
-  world.run_until(now => now.parties[0].punches == 1)
-  expect world.net(:around(copy host_of(world).body.at)) == 1
-  world.put_back(:sergeant)
-
-  returned = copy world.strays.last() else panic("it's back")
-  expect returned.fish.body.distance_to(host_of(world).body.at) < 2.5
-  world.run_until(now => not ids_of(now.strays).has(0))
-  expect world.parties.find_where(party => party.companions.any(fish => fish.id == 0)) is some(host)
-    and host != 0
-}
-
-// Each sergeant on the reef, with its place.
-fn sergeants_in(world: World) -> List<(FishId, Vec2)> {
-  everyone = world.parties.flat_map(party => party.companions) + world.strays.map(one => one.fish)
-  everyone
-    .filter(fish => fish.species is :sergeant)
-    .map(fish => (fish.id, fish.body.at))
-    .sorted_by(one => one.0)
-}
-
-test "the sergeants can be taken out, and come back to the same places however long they wait" {
-  var world = World.opening()
-  before = sergeants_in(world)
-  expect world.net(:all_of(:sergeant)) == 188 and sergeants_in(world).is_empty()
-  expect world.net(:all_of(:wrasse)) == 229
-  world.run_for(each(0, 5))
-  world.put_back(:sergeant)
-  expect sergeants_in(world) == before and world.bucket.size == 229 and world.fish_count == 792
-}
-
-test "fish in the bucket count toward the limit, and can always be put back" {
-  var world = World.opening()
-  while world.release(:goatfish, vec2(0, 0)) {}
-  expect world.fish_count == 1998 and world.net(:all_of(:sergeant)) == 188
-  expect not world.release(:goatfish, vec2(0, 0))
-  world.put_back(:sergeant)
-  expect sergeants_in(world).size == 188 and world.bucket.is_empty()
-}
-
-// ## The scoop
-
-fn stories_in(world: World) -> List<Text> { Findings.of(world, none).marks.map(mark => mark.story) }
-
-// A place that has crevices at each of these distances, to within two centimeters.
-fn place_among(reef: Reef, distances: [F32]) -> (Vec2, List<Int>) {
-  for middle in reef.crevices {
-    for turn in 0..200 {
-      at = middle + direction(F32(turn) / 200 * tau) * distances[0]
-      found = distances.filter_map(
-        meters => reef.crevices.find_where(other => ((other - at).length() - meters).abs() < 0.02)
-      )
-      if found.size == distances.size { return (at, found) }
-    }
-  }
-
-  panic("the reef has such a place")
-}
-
-test "the scoop empties the crevices within three meters, and marks the logbook if it took any" {
-  var scene = Scene.without_shrimp()
-  (tap, crevices) = place_among(scene.habitat.reef, [1, 2.9, 3.1])
-  for index, crevice in crevices { scene.stock(crevice, index + 2) }
-  scene.add_fish(mora, :goatfish, tap, :idle)
-  scene.add_stray(zish, :wrasse, tap)
-  var world = world_of(scene)
-  before = copy world
-  var netted = copy world
-  expect netted.net(:around(tap)) == 2 and netted.habitat == before.habitat
-
-  expect world.scoop(tap) == 5
-  books = copy world.habitat.ledger
-  expect crevices.map(crevice => books.hidden[crevice]) == [0, 0, 4]
-  expect (books.hidden.sum(), books.eaten, books.escaped) == (4, 0, 0)
-  expect world.parties == before.parties and world.strays == before.strays
-
-  expect world.scoop(tap) == 0 and stories_in(world) == ["Scooped up 5 shrimp."]
-
-  // The other four are taken out too, or they might be flushed and hide in the patch.
-  expect world.scoop(scene.habitat.reef.crevices[crevices[2]]) == 4
-  world.run_for(11)
-  later = copy world
-  expect world.scoop(tap) == 0 and world == later and world.logbook.marks() == [0]
-}
-
-// Mora signals a crevice that has three shrimp, and her octopus is on its way there.
-fn ready_to_rob() -> (World, Vec2) {
-  var scene = Scene.without_shrimp()
-  crevice = scene.stock_crevice(6, 3)
-  scene.mora_signals_at(crevice)
-  var world = world_of(scene)
-  world.run_for(1)
-  expect host_of(world).activity == :traveling(crevice)
-  at = copy world.habitat.reef.crevices[crevice]
-  (world, at)
-}
-
-// The octopus follows Mora until its pounce lands. This returns the diary's line for that.
-fn follow_mora(edit world: World) -> Text? {
-  world.run_until(now => {
-    expect host_of(now).leader?.fish == mora
-    landing_in(now) is not none
-  })
-
-  diary_line(try landing_in(world), world.parties[0])
-}
-
-test "a scout whose shrimp are scooped goes on signaling, and turns out wrong" {
-  var (world, at) = ready_to_rob()
-
-  // It's the same if the pounce has begun, so long as it hasn't landed.
-  if each(false, true) {
-    world.run_until(now => host_of(now).activity is :pouncing(_))
-  }
-
-  expect world.scoop(at) == 3
-  expect follow_mora(edit world) == "Mora was wrong: nothing there."
-  expect host_of(world).memory.of(mora) == Acquaintance { record: 44 }
-  lines: [Line; 2] = [:led(:goatfish), :helped(:goatfish)]
-  expect lines.map(line => world.logbook.current.count(line)) == [1, 0]
-}
-
-test "a scout is right after all if shrimp are hidden in its scooped crevice in time" {
-  var (world, at) = ready_to_rob()
-  expect world.scoop(at) == 3
-  world.hide_shrimp(at)
-  expect follow_mora(edit world) == "Mora was right: 4 shrimp flushed."
-  expect host_of(world).memory.of(mora) == Acquaintance { record: 78, helped: 4 }
-}
-
-test "the scoop leaves fleeing shrimp to be eaten, or to hide again" {
-  var (world, at) = ready_to_rob()
-  _ = follow_mora(edit world)
-  before = copy world
-  expect world.parties[0].runaways.count(one => one.body.distance_to(at) < 1) == 3
-  expect world.scoop(at) == 0 and world == before
-  world.run_until(now => now.parties[0].runaways.is_empty())
-  expect world.habitat.ledger.eaten + world.habitat.ledger.escaped == 3
-}
-
-test "shrimp that are hidden and scooped in one pause share a mark, and are gone for good" {
-  var world = world_of(Scene.without_shrimp())
-  (tap, _) = place_among(world.habitat.reef, [1, 2, 2.5])
-  world.hide_shrimp(tap)
-  expect shrimps.vanishing(world.habitat).size == 12
-  expect world.scoop(tap) == 12 and shrimps.vanishing(world.habitat).is_empty()
-  for species in Species.all { world.put_back(species) }
-  expect world.habitat.ledger.hidden.sum() == 0
-  expect stories_in(world) == ["Hid 12 shrimp. Scooped up 12 shrimp."]
-}
-
-test "shrimp on their way to a crevice outside the patch are neither scooped nor left undrawn" {
-  var world = world_of(Scene.without_shrimp())
-  (tap, crevices) = place_among(world.habitat.reef, [3.1])
-  world.hide_shrimp(copy world.habitat.reef.crevices[crevices[0]])
-  taken = world.scoop(tap)
-  expect world.habitat.ledger.hidden[crevices[0]] == 4
-  expect shrimps.vanishing(world.habitat).size == 12 - taken
-}
-
-test "new shrimp drift into a reef that has been scooped bare" {
-  var world = small_world(1)
-  for at in copy world.habitat.reef.crevices { _ = world.scoop(at) }
-  expect world.habitat.ledger.hidden.sum() == 0
-  world.run_for(10)
-  expect world.habitat.ledger.hidden.sum() > 10
-}
-
-// ## The logbook
-
-fn changes_in(world: World) -> List<(Change, Int)> {
-  world.logbook.current.changes.map((change, count) => (change, count))
-}
-
-test "the viewer's changes share their span's mark, and one that changes nothing leaves none" {
-  var world = World.opening()
-  expect world.logbook.finished.size == 2
-  expect world.logbook.finished.all(span => span.changes.is_empty())
-  expect world.net(:around(vec2(900, 0))) == 0
-  world.put_back(:sergeant)
-  expect changes_in(world).is_empty()
-
-  _ = world.net(:all_of(:sergeant))
-  world.hide_shrimp(vec2(0, 0))
-  world.put_back(:sergeant)
-  while world.release(:wrasse, vec2(0, 0)) {}
-  expect changes_in(world) == [
-    (:netted(:sergeant), 188), (:hid_shrimp, 12), (:put_back(:sergeant), 188),
-    (:added(:wrasse), 1206),
-  ]
-
-  world.run_for(10)
-  expect not world.release(:wrasse, vec2(0, 0)) and changes_in(world).is_empty()
-  expect world.logbook.finished[2].changes.size == 4
-}
-
-// ## Choosing a party to watch
-
-test "on the opening reef, a tap on an octopus's mantle picks it, though another's fish is nearer" {
-  world = World.opening()
-  for name in [
-    "Polly the Stern",
-    "Rufus the Curious",
-    "Ondine the Quick",
-    "Ottilie the Bold",
-    "Ottilie the Watchful",
-  ] {
-    body = world.parties.first_where(
-      party => names.of_octopus(party.octopus.id) == name
-    )?.octopus.body else panic("the reef has that octopus")
-    expect names.of_octopus(world.party_picked_at(body.at + body.facing * 0.5)) == name
-  }
-}
-
-test "a tap on a fish picks another party's octopus if that's within a meter, and else its own" {
-  (meters, picked): (F32, Int) = each((0.9, 1), (1.0, 1), (1.1, 0))
-  var scene = Scene()
-  scene.add_fish(mora, :goatfish, vec2(meters, 200), :idle)
-  world = world_of(scene, rivals: [vec2(0, 200)])
-  expect world.party_picked_at(vec2(meters, 200)) == picked
-}
-
-test "a tap between two octopuses picks the nearer, even if the other's fish is right under it" {
-  var scene = Scene()
-  tap = vec2(-0.7, 0)
-  scene.add_fish(mora, :goatfish, tap, :idle)
-  world = world_of(scene, rivals: [tap - vec2(0, 0.4)])
-  expect world.party_picked_at(tap) == 1
-}
-
-test "a tap that's over a meter from every octopus picks the party of the nearest animal in one" {
-  var world = small_world(1), by_fish = 0
-  world.run_for(20)
-  for _ in 0..2000 {
-    tap = vec2(world.habitat.dice.between(-40, 40), world.habitat.dice.between(-30, 30))
-    octopuses =
-      world.parties.map(party => ((party.octopus.body.at - tap).length(), party.octopus.id))
-    fish = world.parties.flat_map(
-      party => party.companions.map(one => ((one.body.at - tap).length(), party.octopus.id))
-    )
-    if octopuses.any(one => one.0 <= 1) { continue }
-    expect world.party_picked_at(tap) == (octopuses + fish).min()?.1
-    if world.party_picked_at(tap) != octopuses.min()?.1 { by_fish += 1 }
-  }
-
-  expect by_fish > 100
 }
