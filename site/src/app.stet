@@ -9,10 +9,10 @@ import ./page/guide { Guide }
 import ./page/lens
 import ./page/logbook_panel { LogbookPanel }
 import ./page/masthead { Masthead }
-import ./page/netting
 import ./page/party_panel { PartyPanel, Tags }
 import ./page/reading
 import ./page/session
+import ./page/tool_use
 import ./page/toolbar { Toolbar }
 import ./page/watching
 
@@ -48,10 +48,10 @@ view Lagoon() {
     on.mount={session.show_on(element)}
     on.pointerdown={if event.button == 0 { @pointers.press(event) }}
     on.pointermove={
-      netting.aim_at(if event.touch { none } else { vec2(F32(event.x), F32(event.y)) })
+      tool_use.aim_at(if event.touch { none } else { vec2(F32(event.x), F32(event.y)) })
       if @pointers.move(event) is some(motion) { lens.move(motion) }
     }
-    on.pointerleave={netting.aim_at(none)}
+    on.pointerleave={tool_use.aim_at(none)}
     on.pointerup={if @pointers.lift(event) { session.tap(event.x, event.y) }}
     on.pointercancel={@pointers.cancel(event)}
     on.wheel.prevent={lens.move(gestures.wheel(event, always_zooms: true))}

@@ -3,15 +3,14 @@ import browser
 import gpu
 import graphics
 import shading { Vec2, vec2 }
-import widgets/toasts
 import ../life/reef { Reef, full_radius }
 import ../life/species { Species }
-import ../life/world { World, longest_step, most_fish }
+import ../life/world { World, longest_step }
 import ../picture/scene { Scenery }
 import ./census { Census }
 import ./lens
-import ./netting
 import ./reading
+import ./tool_use
 import ./tools { Tool }
 import ./watching
 
@@ -19,8 +18,6 @@ const step_seconds = 1.0 / 60.0
 
 // Numbers that changed on every frame couldn't be read.
 const milliseconds_between_reports = 200.0
-
-const no_room: Text = "The reef has no room for more fish. Any in the bucket count toward its {most_fish.with_commas()}."
 
 pub type Order =
   | use(tool: Tool, at: Vec2)
@@ -80,14 +77,7 @@ fn carry_out(given: Order, edit world: World) {
     :toggle_logbook => reading.toggle(world)
     :pick_mark(span) => reading.pick(world, span)
     :next_party => watching.watch(world, world.lively_party_after(watching.watched))
-    :use(:watch, at) => watching.watch(world, world.party_picked_at(at))
-    :use(:net, at) => netting.cast(edit world, at)
-    :use(:scoop, at) => netting.scoop(edit world, at)
-    :use(used, at) => if used.species is some(species) {
-      if not world.release(species, at) { toasts.show(no_room) }
-    } else {
-      world.hide_shrimp(at)
-    }
+    :use(used, at) => tool_use.apply(used, at, edit world)
   }
 }
 
@@ -147,7 +137,7 @@ fn step(edit world: World) {
   }
 
   lens.glide(before, world.parties[watching.watched].octopus.body.at, F32(step_seconds))
-  netting.fade(F32(step_seconds))
+  tool_use.fade_ring(F32(step_seconds))
 }
 
 fn draw(canvas: HTMLCanvasElement, world: World) {
@@ -155,7 +145,7 @@ fn draw(canvas: HTMLCanvasElement, world: World) {
   lens.fit(canvas)
   watching.place_tags(world, lens.camera)
   if @scenery is some(scenery) {
-    rings = netting.rings(lens.camera, @tool)
+    rings = tool_use.rings(lens.camera, @tool)
     scenery.draw(canvas, world, lens.camera.view(), watching.watched, rings)
   }
 }

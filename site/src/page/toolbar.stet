@@ -43,19 +43,11 @@ pub view Toolbar() {
 }
 
 view ToolButton(tool: Tool) {
-  icon = match tool {
-    :watch => icons.eye
-    :shrimp => icons.shrimp
-    :net => icons.circle_dashed
-    :scoop => icons.shovel
-    else => icons.fish
-  }
-
   <button
     class="ghost ink-{tool.name}"
     aria-pressed={session.tool == tool}
     on.click={session.pick(tool)}
   >
-    <Icon name={icon}/><span>{tool.label}</span>
+    <Icon name={tool.icon}/><span>{tool.label}</span>
   </button>
 }
