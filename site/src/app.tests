@@ -238,7 +238,7 @@ test "a meal shows as pale sparks round where the shrimp was, which are gone a s
   expect not viewer.look_at(places).any(is_spark_pale)
 }
 
-table looks_led_by(guide: Species?, color: TestColor) -> Bool {
+table looks_led_by(leader: Species?, color: TestColor) -> Bool {
   some(:goatfish) | _ => color.r > 190 and color.g > 160 and color.b < 130
   some(:wrasse)   | _ => color.r > 160 and color.g < 150 and color.b > 200
   _               | _ => color.r > 190 and color.g < 130 and color.b < 130
@@ -247,16 +247,16 @@ table looks_led_by(guide: Species?, color: TestColor) -> Bool {
 test "a track has the color of the species that led it, or is red if the octopus did" {
   set_time_limit(16m)
   var viewer = Viewer()
-  guides: [Species?; 3] = [:goatfish, :wrasse, none]
-  for guide in guides {
+  leaders: [Species?; 3] = [:goatfish, :wrasse, none]
+  for leader in leaders {
     prints = viewer.wait_for(
       world => party_where(
         world,
         party => party.track.prints.size > 14
-          and lately(party).all(print => print.guide?.species == guide),
+          and lately(party).all(print => print.leader?.species == leader),
       ).map(party => lately(party))
     )
-    expect viewer.look_at(prints.map(print => print.at)).count(color => looks_led_by(guide, color))
+    expect viewer.look_at(prints.map(print => print.at)).count(color => looks_led_by(leader, color))
       >= 4
   }
 }

@@ -4,7 +4,7 @@ import ../rules/ledger { CreviceId, OctopusId }
 import ../rules/memory { Memory }
 import ./body { Body }
 import ./habitat { Habitat }
-import ./track { Guide }
+import ./track { Leader }
 
 // A pounce rears up, lands with its web spread, and holds the crevice while the shrimp run.
 pub const landing_seconds: F32 = 0.6
@@ -20,7 +20,7 @@ pub data Octopus {
   body: Body,
   memory: Memory = Memory(),
   activity: Activity = :resting,
-  leader: Guide? = none,
+  leader: Leader? = none,
   clock: F32 = 0,
   busy_arms: F32 = 0,
   jet: F32 = 0,
@@ -36,8 +36,14 @@ pub fn Octopus.target(self) -> CreviceId? {
   }
 }
 
-// Returns the crevice, at the moment when a pounce lands on one.
-pub fn Octopus.step(edit self, edit habitat: Habitat, patience: F32, seconds: F32) -> CreviceId? {
+// Once it has rested for `longest_rest` seconds, it picks a crevice itself. This returns the
+// crevice, at the moment when a pounce lands on one.
+pub fn Octopus.step(
+  edit self,
+  edit habitat: Habitat,
+  longest_rest: F32,
+  seconds: F32,
+) -> CreviceId? {
   claim @id == old @id and identical(@memory, old @memory) and @leader == old @leader
   claim if @activity is :pouncing(crevice) { old @target() == crevice }
   claim if result is some(crevice) {
@@ -51,7 +57,7 @@ pub fn Octopus.step(edit self, edit habitat: Habitat, patience: F32, seconds: F3
   @busy_arms -= seconds
   @swim(habitat, seconds)
   match @activity {
-    :resting => if @clock > patience {
+    :resting => if @clock > longest_rest {
       @begin(:traveling(habitat.pick_crevice(@body.at + @body.facing * 3, 0)))
     }
     :traveling(crevice) => if @body.distance_to(habitat.reef.crevices[crevice]) < 1 {

@@ -11,7 +11,7 @@ import ./snapping
 import ./stray { Stray }
 import ./tally { has_kept_up, has_noted_meals, has_told_all }
 import ./temper { Temper }
-import ./track { Guide, Track }
+import ./track { Leader, Track }
 
 // `luck` is the number of shrimp that it has flushed lately, which draws other fish to it.
 // `finders` are the companions that were signaling the crevice as its latest pounce began.
@@ -36,8 +36,8 @@ pub fn Party.welcome(edit self, fish: Fish) {
   })
 }
 
-// Returns the companions that the viewer's net has caught.
-pub fn Party.give_up(edit self, sweep: Sweep, habitat: Habitat) -> List<Stray> {
+// Takes out the companions that the viewer's net has caught, and returns them.
+pub fn Party.remove_netted(edit self, sweep: Sweep, habitat: Habitat) -> List<Stray> {
   claim every id: FishId {
     @count_of(id) + stray.count_of(result, id) == (old self).count_of(id)
   }
@@ -169,9 +169,9 @@ pub fn Party.step(edit self, edit habitat: Habitat, seconds: F32) -> List<Stray>
   }
 
   // An octopus that has company waits longer for a signal before it goes off by itself.
-  patience: F32 = if @companions.is_empty() { 1.5 } else { 3.5 }
+  longest_rest: F32 = if @companions.is_empty() { 1.5 } else { 3.5 }
   was_pouncing = @octopus.activity is :pouncing(_)
-  if @octopus.step(edit habitat, patience, seconds) is some(crevice) {
+  if @octopus.step(edit habitat, longest_rest, seconds) is some(crevice) {
     @flush(edit habitat, crevice)
   } else if not was_pouncing and @octopus.activity is :pouncing(crevice) {
     @finders = @signalers_at(crevice)
@@ -210,7 +210,7 @@ pub spec fn Party.is_led_by_finder(self) -> Bool {
 }
 
 // Whether the octopus is on its way to this companion's signal, and knows no better signaling fish.
-spec fn Party.is_heading_for_best(self, leader: Guide) -> Bool {
+spec fn Party.is_heading_for_best(self, leader: Leader) -> Bool {
   :traveling(goal) = @octopus.activity else return false
   (any fish in @companions {
     fish.id == leader.fish and fish.species == leader.species and fish.errand == :signaling(goal)
@@ -251,7 +251,7 @@ fn Party.heed_signals(edit self) {
   chosen = @octopus.memory.choose_leader(signaling, @octopus.leader?.fish)
   for fish in @companions {
     if fish.id == chosen and fish.signal() is some(crevice) {
-      @octopus.leader = Guide { fish: fish.id, species: fish.species }
+      @octopus.leader = Leader { fish: fish.id, species: fish.species }
       @octopus.activity = :traveling(crevice)
       return
     }

@@ -55,7 +55,7 @@ test "every fish that signals a crevice has helped, but only the followed one's 
   expect scene.memory_of(mora) == Acquaintance { record, helped: shrimp_count }
   expect others.all(id => scene.memory_of(id) == Acquaintance { record: 50, helped: shrimp_count })
   expect scene.habitat.ledger.flushed == shrimp_count and scene.party.luck == F32(shrimp_count)
-  expect scene.party.track.prints.all(print => print.guide is none or print.guide?.fish == mora)
+  expect scene.party.track.prints.all(print => print.leader is none or print.leader?.fish == mora)
 
   // All the signals are over, and no fish feels ignored.
   expect scene.party.companions.all(fish => fish.errand is :idle)
@@ -180,7 +180,7 @@ test "groupers take one exit each of the crevice that's signaled, and a fifth ha
 
 // ## Waiting to see whether a fish was right
 
-// Zish has taken one shrimp. It's within reach of the octopus, which has run out of patience.
+// Zish has taken one shrimp. It's within reach of the octopus, which is angry enough to swing.
 fn with_zish_owing(errand: Errand) -> Scene {
   var scene = Scene()
   scene.add_fish(zish, :wrasse, vec2(1, 1), errand)

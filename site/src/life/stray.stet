@@ -23,8 +23,8 @@ pub data Stray {
 
 pub spec fn count_of(strays: [Stray], id: FishId) -> Int { strays.count(one => one.fish.id == id) }
 
-// Returns the strays that the viewer's net has caught.
-pub fn give_up(edit strays: List<Stray>, sweep: Sweep) -> List<Stray> {
+// Takes out the strays that the viewer's net has caught, and returns them.
+pub fn remove_netted(edit strays: List<Stray>, sweep: Sweep) -> List<Stray> {
   claim every id: FishId {
     count_of(strays, id) + count_of(result, id) == count_of(old strays, id)
   }

@@ -173,10 +173,10 @@ pub fn World.net(edit self, sweep: Sweep) -> Size {
         == (old @parties).sum(one => one.count_of(id))
     }
 
-    caught.append(party.give_up(sweep, @habitat))
+    caught.append(party.remove_netted(sweep, @habitat))
   }
 
-  caught.append(stray.give_up(edit @strays, sweep))
+  caught.append(stray.remove_netted(edit @strays, sweep))
   for stray in caught { @logbook.mark(:netted(stray.fish.species), 1) }
   count = caught.size
   @bucket.append(caught)

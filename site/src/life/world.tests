@@ -221,19 +221,22 @@ test "no octopus gets stuck, even with the longest steps" {
 }
 
 test "a track names the fish that was leading when each footprint was made" {
-  var world = small_world(1), guides = Set<Species?>()
+  var world = small_world(1), leading_species = Set<Species?>()
   for _ in 0..1800 {
     leaders = world.parties.map(party => party.octopus.leader?.fish)
     world.step(world_tick)
     for id, party in world.parties {
       print = party.track.prints.last() else continue
       if print.time != world.habitat.time { continue }
-      expect print.guide?.fish == leaders[id]
-      guides.add(print.guide?.species)
+      expect print.leader?.fish == leaders[id]
+      leading_species.add(print.leader?.species)
     }
   }
 
-  expect guides.size == 3 and guides.has(none) and guides.has(:goatfish) and guides.has(:wrasse)
+  expect leading_species.size == 3
+    and leading_species.has(none)
+    and leading_species.has(:goatfish)
+    and leading_species.has(:wrasse)
 }
 
 test "shrimp that the viewer hides go to the nearest crevices, and are soon found" {

@@ -4,7 +4,7 @@ import ../life/fish { Fish }
 import ../life/habitat { Happening }
 import ../life/party { Party }
 import ../life/species { Species }
-import ../life/track { Guide, Track }
+import ../life/track { Leader, Track }
 import ../rules/memory { FishId }
 import ./names
 
@@ -38,7 +38,7 @@ pub fn PartyReport.of(party: Party) -> PartyReport {
 
 fn describe_octopus(party: Party) -> Text {
   if party.temper.swing is some(swing) { return "Swinging at {names.of_fish(swing.fish)}!" }
-  leader = party.octopus.leader.map(guide => "{names.of_fish(guide.fish)} the {guide.species.name}")
+  leader = party.octopus.leader.map(one => "{names.of_fish(one.fish)} the {one.species.name}")
   match (party.octopus.activity, leader) {
     (:resting, _) => if party.companions.is_empty() { "Resting" } else { "Waiting for a signal" }
     (:traveling(_), some(name)) => "Following {name}"
@@ -71,12 +71,12 @@ fn describe_companion(fish: Fish, party: Party) -> Companion {
 
 // The largest share comes first. Each is rounded by itself, so they may not add up to just 100.
 fn shares_of(track: Track) -> List<Share> {
-  var strides = Map<Guide?, Int>()
-  for print in track.prints { strides.get_or_insert(print.guide, 0) += 1 }
+  var strides = Map<Leader?, Int>()
+  for print in track.prints { strides.get_or_insert(print.leader, 0) += 1 }
 
-  shares = strides.map((guide, count) => Share {
-    name: if guide is some(leader) { names.of_fish(leader.fish) } else { "The octopus" },
-    species: guide?.species,
+  shares = strides.map((leader, count) => Share {
+    name: if leader is some(one) { names.of_fish(one.fish) } else { "The octopus" },
+    species: leader?.species,
     percent: (count * 200 + track.prints.size) / (track.prints.size * 2),
   })
 

@@ -5,7 +5,7 @@ import ../life/octopus { Octopus }
 // Bibo the goatfish is leading, and Koki the sergeant has eaten twice.
 fn party() -> Party {
   body = Body { at: Vec2.zero(), facing: vec2(1, 0) }
-  leader = Guide { fish: 0, species: :goatfish }
+  leader = Leader { fish: 0, species: :goatfish }
   var made = Party { octopus: Octopus { id: 0, body, activity: :traveling(5), leader } }
   made.companions.push(Fish { id: 0, species: :goatfish, body, errand: :signaling(5) })
   made.companions.push(Fish { id: 1, species: :sergeant, body })

@@ -39,10 +39,8 @@ pub fn place(party: Party, camera: Camera, showing: [Tag]) -> List<Tag> {
   // From far away the fish's names would only be a heap, so they're left out.
   if camera.scale < 28 { return placed }
 
-  (shown, leader) = (
-    Set.of(showing.map(tag => tag.name)),
-    party.octopus.leader.map(guide => names.of_fish(guide.fish)),
-  )
+  (shown, leader) =
+    (Set.of(showing.map(tag => tag.name)), party.octopus.leader.map(one => names.of_fish(one.fish)))
   wanted = party.companions.map(
     fish => Tag(names.of_fish(fish.id), fish.species, camera.pixel_of(fish.body.at + vec2(0, 0.42)))
   )

@@ -1,7 +1,7 @@
 import ../life/body { Body }
 import ../life/fish { Fish }
 import ../life/octopus { Octopus }
-import ../life/track { Guide }
+import ../life/track { Leader }
 
 // Bibo, Koki and Lula swim in a row, this many meters from the middle and well above the octopus.
 fn party_at(meters: [F32]) -> Party {
@@ -28,7 +28,7 @@ test "a fish's tag is left out only where there's no room, and the leader keeps 
   showing = place(tight, Camera {}, [])
   expect fish_named(showing) == ["Bibo", "Lula"]
 
-  tight.octopus.leader = Guide { fish: 1, species: :wrasse }
+  tight.octopus.leader = Leader { fish: 1, species: :wrasse }
   expect fish_named(place(tight, Camera {}, showing)) == ["Koki", "Lula"]
 }
 

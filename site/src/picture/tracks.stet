@@ -2,7 +2,7 @@
 import gpu
 import graphics { RenderPass }
 import shading { Camera2d, Quad, Rgb, Rgba, Vec2, mix, rgb, smoothstep }
-import ../life/track { Guide, Track }
+import ../life/track { Leader, Track }
 import ../life/world { World }
 import ../rules/ledger { OctopusId }
 import ./fishes { livery }
@@ -13,8 +13,8 @@ const own_lead = rgb(1, 0.07, 0.07)
 
 pub data Stretch { from: Vec2, to: Vec2, color: Rgb, radius: F32, alpha: F32 }
 
-fn color_of(guide: Guide?) -> Rgb {
-  if guide is some(fish) { livery(fish.species) } else { own_lead }
+fn color_of(leader: Leader?) -> Rgb {
+  if leader is some(fish) { livery(fish.species) } else { own_lead }
 }
 
 // The party that's being watched has a bolder track, and each of its fish has a fine one of its
@@ -32,7 +32,7 @@ pub fn in_view(world: World, watched: OctopusId, view: Camera2d, water: Water) -
   for party in world.parties {
     if not is_in_view(view, party.octopus.body.at, 50) { continue }
     pen = if party.octopus.id == watched { Pen { ..plain, radius: 0.06, alpha: 1 } } else { plain }
-    pen.trace(edit stretches, party.track, party.octopus.body.at, guide => color_of(guide))
+    pen.trace(edit stretches, party.track, party.octopus.body.at, leader => color_of(leader))
   }
 
   fine = Pen { ..plain, radius: 0.016, alpha: 0.7 }
@@ -52,10 +52,10 @@ fn Pen.trace(
   edit stretches: List<Stretch>,
   track: Track,
   animal: Vec2,
-  ink: fn(Guide?) -> Rgb,
+  ink: fn(Leader?) -> Rgb,
 ) {
   spacing = (@pixel * 30).to_int_clamped(1, 3)
-  var to = animal, guide = track.prints.last()?.guide
+  var to = animal, leader = track.prints.last()?.leader
   for index in reverse 0..track.prints.size {
     if (track.faded + index) % spacing != 0 { continue }
     print = track.prints[index]
@@ -65,13 +65,13 @@ fn Pen.trace(
       stretches.push(Stretch {
         from: print.at,
         to,
-        color: ink(guide),
+        color: ink(leader),
         radius,
         alpha: @alpha * freshness,
       })
     }
 
-    (to, guide) = (print.at, print.guide)
+    (to, leader) = (print.at, print.leader)
   }
 }
 
