@@ -395,12 +395,12 @@ canvas {
 .guide header { display: flex; align-items: center; justify-content: space-between; }
 .guide h2 { font-style: italic; }
 .guide h3 { font-size: 1rem; }
-.guide b, .cast svg { color: var(--ink); }
+.guide b, .species-list svg { color: var(--ink); }
 .guide .shortcuts { display: block; columns: 9rem; }
 .guide footer { flex-wrap: wrap; }
-.cast { padding: 0; list-style: none; }
-.cast li { display: flex; align-items: center; gap: 0.6rem; }
-.cast svg { flex: none; }
+.species-list { padding: 0; list-style: none; }
+.species-list li { display: flex; align-items: center; gap: 0.6rem; }
+.species-list svg { flex: none; }
 
 /* A small window keeps only what matters most, so that the reef still shows. */
 @media (max-width: 44rem), (max-height: 30rem) {

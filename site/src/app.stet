@@ -5,13 +5,14 @@ import extra/gestures
 import widgets/toasts
 import widgets/tooltips
 import ./page/commands
-import ./page/guide { Guide }
+import ./page/field_guide { FieldGuide }
 import ./page/lens
 import ./page/logbook_panel { LogbookPanel }
 import ./page/masthead { Masthead }
-import ./page/party_panel { PartyPanel, Tags }
+import ./page/party_panel { PartyPanel }
 import ./page/reading
 import ./page/session
+import ./page/tags_view { Tags }
 import ./page/tool_use
 import ./page/toolbar { Toolbar }
 import ./page/watching
@@ -33,7 +34,7 @@ view Page() {
       <Toolbar/>
     }
 
-    if @shows_guide { <Guide on.close={@shows_guide = false}/> }
+    if @shows_guide { <FieldGuide on.close={@shows_guide = false}/> }
     <tooltips.Tooltips/>
     <toasts.ToastList/>
   </main>

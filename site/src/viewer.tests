@@ -103,7 +103,7 @@ pub fn Viewer.watch(edit self, id: OctopusId) {
   @pan_to(before)
   _ = @tap()
   _ = @wait_for(_ => true)
-  @camera.glide_to(before, @world.parties[id].octopus.body.at, 1.0 / 60.0)
+  @camera.follow_octopus(before, @world.parties[id].octopus.body.at, 1.0 / 60.0)
   @pan_to(@camera.center + vec2(1, 0))
   expect @tab.texts(css(".party h2")) == [names.of_octopus(id)]
 }

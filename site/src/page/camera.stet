@@ -38,8 +38,8 @@ pub fn Camera.resize(edit self, window: Vec2) {
   @keep_reef_in_sight()
 }
 
-// Pans and zooms, so that what was under the gesture stays under it.
-pub fn Camera.follow(edit self, motion: Motion) {
+// What was under the gesture stays under it.
+pub fn Camera.pan_and_zoom(edit self, motion: Motion) {
   end = vec2(F32(motion.x), F32(motion.y))
   held = @place_under(end - vec2(F32(motion.dx), F32(motion.dy)))
   @scale = (@scale * F32(motion.scale)).clamp(@widest_scale(), closest_scale)
@@ -47,9 +47,9 @@ pub fn Camera.follow(edit self, motion: Motion) {
   @keep_reef_in_sight()
 }
 
-// Follows an octopus that has just swum from `before` to `place`. It lags a little, which smooths
-// out the surges, but is towed along if the octopus would otherwise get behind a panel.
-pub fn Camera.glide_to(edit self, before: Vec2, place: Vec2, seconds: F32) {
+// The octopus has just swum from `before` to `place`. The camera lags a little, which smooths out
+// the surges, but is towed along if the octopus would otherwise get behind a panel.
+pub fn Camera.follow_octopus(edit self, before: Vec2, place: Vec2, seconds: F32) {
   tether = max(@clear_reach() / @scale, (before - @center).length())
   lag = (place - @center).length()
   if lag > tether { @center = place.mix(@center, tether / lag) }

@@ -1,6 +1,7 @@
 // The drawing of the logbook's chart, and its key.
 import ./chart { Chart, bottom, height, left, right, top, width }
 import ./findings { Mark, name_of, start_of }
+import ./ink { ink_of }
 import ./session
 
 pub view ChartView(plot: Chart, marks: List<Mark>, compared: Size?) {
@@ -29,7 +30,7 @@ pub view ChartView(plot: Chart, marks: List<Mark>, compared: Size?) {
       }
       for series in plot.series {
         if series.line is :ate(eater) {
-          <polyline class="ink-{eater?.name else "octopus"}" points={plot.points(series)}/>
+          <polyline class={ink_of(eater)} points={plot.points(series)}/>
         } else {
           <polyline class="ink-shrimp" points={plot.points(series)}/>
         }
@@ -39,7 +40,7 @@ pub view ChartView(plot: Chart, marks: List<Mark>, compared: Size?) {
   <ul class="key" aria-label="Key">
     for series in plot.series {
       if series.line is :ate(eater) {
-        <li class="ink-{eater?.name else "octopus"}">"{name_of(eater)} ate"</li>
+        <li class={ink_of(eater)}>"{name_of(eater)} ate"</li>
       } else {
         <li class="ink-shrimp">"Got away"</li>
       }

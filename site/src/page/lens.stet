@@ -4,6 +4,11 @@ import shading { Vec2, vec2 }
 import extra/gestures { Motion }
 import ./camera { Camera }
 
+// A dive from the whole reef magnifies the gap between the octopus and the middle of the window. At
+// its usual pace the camera would lose sight of the octopus, so it closes in this many times as
+// fast.
+const haste_while_zooming: F32 = 5
+
 pub var camera = Camera {}
 pub var is_following = true
 
@@ -16,7 +21,7 @@ pub live is_overview = (@wanted_scale else @camera.scale) < @camera.widest_scale
 pub fn move(motion: Motion) {
   if motion.scale == 1 and motion.pointer_count < 2 { @is_following = false }
   @wanted_scale = none
-  @camera.follow(motion)
+  @camera.pan_and_zoom(motion)
 }
 
 // extra/gestures would leave the keys to whichever button has the focus, but none has a use for
@@ -44,14 +49,16 @@ pub fn toggle_overview() {
   @is_following = true
 }
 
-pub fn glide(before: Vec2, party: Vec2, seconds: F32) {
+// Moves the camera on by one step, in which the watched octopus has swum from `before` to `place`.
+pub fn step(before: Vec2, place: Vec2, seconds: F32) {
   if @wanted_scale is some(scale) {
     @camera.zoom_toward(scale, seconds)
     if (@camera.scale / scale - 1).abs() < 0.005 { @wanted_scale = none }
   }
 
   if @is_following {
-    @camera.glide_to(before, party, if @wanted_scale is none { seconds } else { seconds * 5 })
+    haste: F32 = if @wanted_scale is none { 1 } else { haste_while_zooming }
+    @camera.follow_octopus(before, place, seconds * haste)
   }
 }
 

@@ -4,6 +4,7 @@ import extra/data_table
 import ../life/species { Species }
 import ./chart_view { ChartView }
 import ./findings { Figure, Findings, Mark, Row, period_before, start_of }
+import ./ink { ink_of }
 import ./session
 
 pub view LogbookPanel(findings: Findings) {
@@ -77,7 +78,7 @@ view Figures(rows: List<Row>) {
   <data_table.Table table={@table} label="Figures" cards={false} class="figures">
     view cell(row, field) {
       match field {
-        "name" => <b class="ink-{row.species?.name else "octopus"}">{row.name}</b>
+        "name" => <b class={ink_of(row.species)}>{row.name}</b>
         "on_reef" => "{row.on_reef?.with_commas() else ""}"
         "in_bucket" => "{row.in_bucket?.with_commas() else ""}"
         "ate" => <Rate figure={row.ate}/>

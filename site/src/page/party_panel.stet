@@ -1,25 +1,11 @@
-// The views of the party that's being watched.
+// The panel of the party that's being watched.
 import icons { Icon }
 import extra/data_table
+import ./ink { ink_of }
 import ./lens
 import ./report { Companion, PartyReport, Share }
 import ./session
 import ./watching
-
-pub view Tags() {
-  <div class="tags" aria-hidden="true">
-    for tag in watching.name_tags {
-      <span
-        class="ink-{tag.species?.name else "octopus"}"
-        style.translate="{tag.pixel.x}px {tag.pixel.y}px"
-        style.width="{tag.size.x}px"
-        style.height="{tag.size.y}px"
-      >
-        {tag.name}
-      </span>
-    }
-  </div>
-}
 
 pub view PartyPanel(report: PartyReport) {
   <aside class="panel party" aria-label="The party that you're watching">
@@ -63,12 +49,12 @@ view Leadership(shares: List<Share>) {
   <h3>"Who led its track"</h3>
   <div class="bar" aria-hidden="true">
     for share in shares {
-      <span class="ink-{share.species?.name else "octopus"}" style.width="{share.percent}%"></span>
+      <span class={ink_of(share.species)} style.width="{share.percent}%"></span>
     }
   </div>
   <ul class="shares">
     for share in shares {
-      <li class="ink-{share.species?.name else "octopus"}">"{share.name} {share.percent}%"</li>
+      <li class={ink_of(share.species)}>"{share.name} {share.percent}%"</li>
     }
   </ul>
 }
@@ -86,7 +72,7 @@ view Companions(companions: List<Companion>) {
     view cell(fish, field) {
       match field {
         "name" => {
-          <span class="fish ink-{fish.species.name}" class.leader={fish.is_leader}>
+          <span class="fish {ink_of(fish.species)}" class.leader={fish.is_leader}>
             <Icon name={icons.fish}/><b>{fish.name}</b><small>{fish.doing}</small>
           </span>
         }

@@ -136,7 +136,7 @@ fn step(edit world: World) {
     watching.write_diary(world)
   }
 
-  lens.glide(before, world.parties[watching.watched].octopus.body.at, F32(step_seconds))
+  lens.step(before, world.parties[watching.watched].octopus.body.at, F32(step_seconds))
   tool_use.fade_ring(F32(step_seconds))
 }
 

@@ -5,7 +5,7 @@ import widgets/shortcuts
 import ./commands
 import ./session
 
-pub view Guide(on.close) {
+pub view FieldGuide(on.close) {
   fn start_again(has_fish: Bool) {
     session.order(:start_again(has_fish))
     on.close()
@@ -21,7 +21,7 @@ pub view Guide(on.close) {
     <p>
       "An octopus can reach into a crevice, but fish are better at finding the ones that have shrimp."
     </p>
-    <Cast/>
+    <SpeciesList/>
     <h3>"What to look for"</h3>
     <p>
       "Ripples mark a fish that's signaling. The octopus goes to the one with the best record in its own memory, "
@@ -42,8 +42,8 @@ pub view Guide(on.close) {
   </dialog.Dialog>
 }
 
-view Cast() {
-  <ul class="cast">
+view SpeciesList() {
+  <ul class="species-list">
     <li class="ink-goatfish">
       <Icon name={icons.fish}/>
       <span><b>"Goatfish"</b>" smell shrimp from afar, and are seldom wrong."</span>
