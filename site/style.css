@@ -5,11 +5,24 @@
 :root { --font-heading: "Iowan Old Style", Palatino, Georgia, serif; }
 html, body { margin: 0; height: 100%; overflow: hidden; background: #06304f; }
 
-/* Each panel has its own part of the window, so none can run into another. Whatever is at one side
-   is no wider than --beside-middle, which leaves the reef clear for 30 pixels round the middle. */
+/* Each panel has its own part of the window, so none can run into another. These rules are for a
+   roomy window, and the layouts for small ones are at the end.
+
+   The camera has to know how much of the reef is covered. So if a panel, the toolbar or the clear
+   patch in the middle changes size, see to the constants in src/page/camera.stet. */
 main {
+  /* The gap between the panels and the window's edges. */
   --edge: 0.75rem;
+
+  /* The party's panel is this wide if there's room, and the logbook is at least this wide. */
+  --panel-width: 20.5rem;
+
+  /* Anything at one side that's no wider than this leaves 30 pixels clear round the middle. */
   --beside-middle: calc(50vw - 32px - var(--edge));
+
+  /* From the bottom of the window to just above the toolbar and its hint. */
+  --toolbar-room: 7.5rem;
+
   position: fixed;
   inset: 0;
   display: grid;
@@ -24,11 +37,6 @@ main {
   background: none;
   color: #e9f6f7;
 }
-
-/* Messages sit above the toolbar, and a tap goes through them to the reef. */
-.toasts { --toasts-inset: auto var(--edge) 7.5rem auto; max-width: var(--beside-middle); }
-.toasts, .toast { pointer-events: none; }
-.toast button { pointer-events: auto; }
 
 canvas {
   position: fixed;
@@ -130,7 +138,7 @@ canvas {
 /* The party's panel */
 .party {
   grid-area: party;
-  width: min(20.5rem, var(--beside-middle));
+  width: min(var(--panel-width), var(--beside-middle));
   max-height: 100%;
   padding-top: 0;
   overflow-y: auto;
@@ -235,7 +243,7 @@ canvas {
   display: flex;
   flex-direction: column;
   grid-area: logbook;
-  width: clamp(20.5rem, 50vw - 3rem, 26rem);
+  width: clamp(var(--panel-width), 50vw - 3rem, 26rem);
   max-height: 100%;
   padding: 0.15rem 0 0.25rem;
   background: var(--paper);
@@ -402,61 +410,109 @@ canvas {
 .species-list li { display: flex; align-items: center; gap: 0.6rem; }
 .species-list svg { flex: none; }
 
-/* A small window keeps only what matters most, so that the reef still shows. */
+/* The messages. Only the rule for .toasts places them, and a layout changes just these measures. */
+main {
+  --messages-left: auto;
+  --messages-right: var(--edge);
+  --messages-width: min(var(--beside-middle), 100vw - var(--logbook-room, 0px));
+}
+
+/* In a narrow window the logbook reaches past the middle, and a message keeps clear of it. */
+main:has(.logbook) { --logbook-room: calc(var(--panel-width) + 1.5rem); }
+
+.toasts {
+  --toasts-inset: auto var(--messages-right) var(--toolbar-room) var(--messages-left);
+  max-width: var(--messages-width);
+}
+
+/* A tap goes through them to the reef. */
+.toasts, .toast { pointer-events: none; }
+.toast button { pointer-events: auto; }
+
+/* The layouts for small windows. Each is written inside the one that it refines, and no window is
+   both upright and sideways. These are their sizes in pixels, for the usual size of type.
+
+     small           up to 704 wide, or up to 480 high
+       upright       no wider than it's high
+       sideways      wider than it's high, and up to 704 wide or up to 368 high
+         low         up to 368 high
+
+   The tests try both sides of each size, so if one changes, change src/window_sizes.txt too. */
+
+/* Small. It keeps only what matters most, so that the reef still shows. */
 @media (max-width: 44rem), (max-height: 30rem) {
-  main { --edge: 0.5rem; }
+  main {
+    --edge: 0.5rem;
+
+    /* From the top of the window to just under the title. */
+    --title-room: 3.2rem;
+
+    /* The party's panel is no higher than this, and scrolls. */
+    --party-height: 12.4rem;
+  }
+
   .masthead { padding: 0.45rem 0.75rem; }
   .masthead h1, .party h2 { font-size: 1rem; }
   .masthead :is(h2, .population, .fates), .party :is(h3, .diary) { display: none; }
-  .party { max-height: min(12.4rem, 100%); padding: 0 0.75rem 0.45rem; }
+  .party { max-height: min(var(--party-height), 100%); padding: 0 0.75rem 0.45rem; }
   .party header { padding-top: 0.45rem; }
   .bar { margin-top: 0.3rem; }
   .hint { font-size: 0.75rem; }
 
   /* The newest message comes first. */
   .toast ~ .toast { display: none; }
-}
 
-/* There's room for the logbook or the party's panel, but not for both. */
-@media (max-width: 44rem) {
-  .logbook ~ .party { display: none; }
-}
-
-/* On an upright phone the panels go above the middle, and the toolbar has two rows. */
-@media (max-width: 44rem) and (orientation: portrait) {
-  main { column-gap: 0; }
-  .party { grid-area: logbook; width: 100%; max-height: min(12.4rem, 50dvh - 5.2rem); }
-  .logbook { width: 100%; max-height: calc(50dvh - 5.2rem); }
-  .toasts { --toasts-inset: auto 1rem 9.8rem auto; max-width: none; }
-  .toolbar .panel { flex-direction: column; gap: 0.2rem; }
-  .tools button { width: 3.5rem; font-size: min(0.7rem, 2.8vw); }
-  .tools + .tools { padding: 0; border: 0; }
-  .tools + .tools button { flex: auto; flex-direction: row; gap: 0.3rem; width: auto; }
-  .tools + .tools svg { width: 1rem; height: 1rem; }
-}
-
-/* On a small phone that's held sideways, the toolbar is one low row. */
-@media (orientation: landscape) and ((max-width: 44rem) or (max-height: 23rem)) {
-  .toolbar .panel { gap: 0.25rem; padding: 0.2rem; }
-  .tools button { gap: 0.1rem; padding: 0.3rem 1px 0.2rem; font-size: min(0.7rem, 1.85vw); }
-  .tools + .tools { padding-left: 0.25rem; }
-  .tools svg { width: 1.15rem; height: 1.15rem; }
-
-  /* The logbook may reach past the middle, and a message keeps clear of it. */
-  main:has(.logbook) .toasts { max-width: min(var(--beside-middle), 100vw - 22rem); }
-}
-
-/* With no room under the octopus or the party's panel, the hint and the messages go on the left.
-   They give way there to the logbook. */
-@media (orientation: landscape) and (max-height: 23rem) {
-  .hint {
-    position: fixed;
-    inset: 3.2rem auto auto var(--edge);
-    max-width: var(--beside-middle);
-    margin: 0;
+  /* Upright or sideways, this width has room for the logbook or the party's panel, but not both. */
+  @media (max-width: 44rem) {
+    .logbook ~ .party { display: none; }
   }
 
-  .logbook ~ .toolbar .hint { display: none; }
-  .toasts { --toasts-inset: auto var(--edge) 4.25rem auto; }
-  main:not(:has(.logbook)) .toasts { --toasts-inset: auto auto 4.25rem var(--edge); }
+  /* Upright. The panels go above the middle, and the toolbar has two rows. */
+  @media (orientation: portrait) {
+    main {
+      /* A panel under the title that's no higher than this stops 2rem short of the middle. */
+      --above-middle: calc(50dvh - var(--title-room) - 2rem);
+      --toolbar-room: 9.8rem;
+      --messages-right: 1rem;
+      --messages-width: none;
+      column-gap: 0;
+    }
+
+    .party {
+      grid-area: logbook;
+      width: 100%;
+      max-height: min(var(--party-height), var(--above-middle));
+    }
+
+    .logbook { width: 100%; max-height: var(--above-middle); }
+    .toolbar .panel { flex-direction: column; gap: 0.2rem; }
+    .tools button { width: 3.5rem; font-size: min(0.7rem, 2.8vw); }
+    .tools + .tools { padding: 0; border: 0; }
+    .tools + .tools button { flex: auto; flex-direction: row; gap: 0.3rem; width: auto; }
+    .tools + .tools svg { width: 1rem; height: 1rem; }
+  }
+
+  /* Sideways. The toolbar is one low row. */
+  @media (orientation: landscape) and ((max-width: 44rem) or (max-height: 23rem)) {
+    .toolbar .panel { gap: 0.25rem; padding: 0.2rem; }
+    .tools button { gap: 0.1rem; padding: 0.3rem 1px 0.2rem; font-size: min(0.7rem, 1.85vw); }
+    .tools + .tools { padding-left: 0.25rem; }
+    .tools svg { width: 1.15rem; height: 1.15rem; }
+
+    /* Low. With no room under the octopus or the party's panel, the hint and the messages go on the
+       left. They give way there to the logbook. */
+    @media (max-height: 23rem) {
+      main { --toolbar-room: 4.25rem; }
+      main:not(:has(.logbook)) { --messages-left: var(--edge); --messages-right: auto; }
+
+      .hint {
+        position: fixed;
+        inset: var(--title-room) auto auto var(--edge);
+        max-width: var(--beside-middle);
+        margin: 0;
+      }
+
+      .logbook ~ .toolbar .hint { display: none; }
+    }
+  }
 }

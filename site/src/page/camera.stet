@@ -5,6 +5,15 @@ import ../life/reef { full_radius }
 
 const closest_scale: F32 = 190
 
+// How far in from the window's edges the reef may be covered, in CSS pixels. They follow from
+// style.css, with some room to spare: the sides from --panel-width and --edge, and the bottom from
+// --toolbar-room. windows.tests fails if they're too small.
+const covered_at_sides: F32 = 360
+const covered_at_bottom: F32 = 160
+
+// In any window, style.css leaves 30 pixels clear round the middle. The octopus's head takes 10.
+const least_clear_reach: F32 = 20
+
 // `window` is in CSS pixels, and `scale` is how many of them a meter takes.
 pub data Camera { center: Vec2 = Vec2.zero(), scale: F32 = 58, window: Vec2 = vec2(1280, 800) }
 
@@ -27,7 +36,10 @@ pub fn Camera.party_scale(self) -> F32 { (min(@window.x, @window.y) / 13.5).clam
 
 // An octopus that's this many pixels from the middle of the window is clear of all that style.css
 // puts over the reef, apart from the logbook.
-pub fn Camera.clear_reach(self) -> F32 { max(min(@window.x / 2 - 360, @window.y / 2 - 160), 20) }
+pub fn Camera.clear_reach(self) -> F32 {
+  reach = min(@window.x / 2 - covered_at_sides, @window.y / 2 - covered_at_bottom)
+  max(reach, least_clear_reach)
+}
 
 // A view of the whole reef stays one. A zoom out to it stops just short of the widest scale.
 pub fn Camera.resize(edit self, window: Vec2) {
