@@ -304,7 +304,10 @@ canvas {
 
 /* The marks, the rows and the footnote have fixed heights, so that a new mark moves no button. */
 .marks {
-  height: clamp(2.55rem, 100dvh - 47rem, 3.9rem);
+  /* The height that the title, the rest of the logbook and the toolbar need in a roomy window. The
+     list grows only into what's left, from about one and a half marks to two and a half. */
+  --rest-of-page: 47rem;
+  height: clamp(2.55rem, 100dvh - var(--rest-of-page), 3.9rem);
   margin: 0.15rem 0;
   overflow-y: auto;
   color: #8fb6bf;
@@ -330,6 +333,31 @@ canvas {
 .now { font-weight: 600; }
 .before { color: var(--ink-mark); }
 
+/* The measures of the logbook's table. Its columns and its type both scale with its width, so what
+   fits at one width fits at all. A cqw is a hundredth of that width. If you change one, run the
+   scripts in test/, which read the table at every width. */
+.figures {
+  /* Each column's share of the width. The last is for each of Ate, Led, Helped and Punched. */
+  --animal-column: 58fr;
+  --on-reef-column: 32fr;
+  --in-bucket-column: 36fr;
+  --figure-column: 46.5fr;
+
+  /* Type that's no larger than this fits "12,345" in a figure's column. */
+  --figure-type: 3.8cqw;
+
+  /* This fits "Punched" there. */
+  --heading-type: 3.2cqw;
+
+  /* This fits "was 1,234" there on one line, and a longer one on two. */
+  --was-type: 3.05cqw;
+
+  /* These fit both of a species' buttons under the first three columns. */
+  --button-type: 3.4cqw;
+  --button-padding: 1.4cqw;
+  --button-height: 1.5rem;
+}
+
 .logbook .figures, .logbook .figures :is(table, thead, tbody, tr, th, td) {
   display: block;
   width: auto;
@@ -346,46 +374,65 @@ canvas {
   white-space: normal;
 }
 
-/* A species' buttons go under its name and numbers, so that a row fits a phone. The type
-   shrinks with the table, so that a column always has room for five digits. */
+/* A species' buttons go under its name and numbers, so that a row fits a phone. */
 .logbook .figures tr {
   display: grid;
-  grid-template-columns: 58fr 32fr 36fr repeat(4, 46.5fr);
+  grid-template-columns:
+    var(--animal-column) var(--on-reef-column) var(--in-bucket-column)
+    repeat(4, var(--figure-column));
   padding: 0.15rem 0;
   border-bottom: 1px solid rgb(255 255 255 / 0.12);
-  font-size: min(1em, 3.8cqw);
+  font-size: min(1em, var(--figure-type));
 }
 
-.logbook .figures tbody tr { grid-template-rows: 1.3em 1.5rem; }
+.logbook .figures tbody tr { grid-template-rows: 1.3em var(--button-height); }
 .logbook .figures thead { position: sticky; top: 0; z-index: 1; background: var(--paper); }
-.logbook .figures th { align-self: end; color: #8fb6bf; font-size: min(0.68rem, 3.2cqw); }
+
+.logbook .figures th {
+  align-self: end;
+  color: #8fb6bf;
+  font-size: min(0.68rem, var(--heading-type));
+}
+
 .logbook .figures th:is(:nth-child(2), :nth-child(3)) { justify-self: end; width: min-content; }
 .logbook .figures td:nth-child(n + 4) { grid-row: span 2; padding-left: 2px; }
 .logbook .figures td:last-child { display: flex; grid-area: 2 / 1 / 3 / 4; gap: 3px; padding: 0; }
 .logbook .figures th:last-child { position: absolute; }
 
 /* A long "was" wraps, and its two lines are just as high as the buttons. */
-.figures .before { display: block; font-size: min(0.7rem, 3.05cqw); line-height: 0.75rem; }
+.figures .before {
+  display: block;
+  font-size: min(0.7rem, var(--was-type));
+  line-height: calc(var(--button-height) / 2);
+}
 
 /* A wide table can be shorter, which keeps all its buttons in sight in a laptop's window. Its first
    row has room for only one line of "was", so that's made to fit. */
 @container (min-width: 23rem) {
-  .logbook .figures tr {
-    grid-template-columns: 52fr 31fr 43fr repeat(4, 46.5fr);
-    padding: 0.05rem 0;
+  .figures {
+    /* "On reef" and "In bucket" each take one line. */
+    --animal-column: 52fr;
+    --on-reef-column: 31fr;
+    --in-bucket-column: 43fr;
+
+    /* This fits "was 12,345" on one line. */
+    --was-type: 2.6cqw;
   }
 
+  .logbook .figures tr { padding: 0.05rem 0; }
   .logbook .figures tbody tr:first-child { grid-template-rows: 1.3em 0.9rem; }
   .logbook .figures th:is(:nth-child(2), :nth-child(3)) { width: max-content; }
-  .figures .before { font-size: min(0.7rem, 2.6cqw); white-space: nowrap; }
+  .figures .before { white-space: nowrap; }
 }
 
 .figures button {
-  height: 1.5rem;
+  height: var(--button-height);
   min-height: 0;
-  padding: 0 1.4cqw;
+  padding: 0 var(--button-padding);
   background: #17465c;
-  font-size: min(0.72rem, 3.4cqw);
+  font-size: min(0.72rem, var(--button-type));
+
+  /* A button that's scrolled to stops clear of the headings. */
   scroll-margin-top: 3.5rem;
 }
 
