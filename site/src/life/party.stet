@@ -1,4 +1,5 @@
 // One octopus, the fish that hunt with it, and the shrimp that they have put to flight.
+// Start with `Party.step`. The spec functions that the claims use are in the last section.
 import shading { Vec2 }
 import ../rules/ledger { CreviceId }
 import ../rules/memory { Acquaintance, FishId }
@@ -26,57 +27,6 @@ pub data Party {
   track: Track = Track(45.0),
 }
 
-pub fn Party.welcome(edit self, fish: Fish) {
-  @companions.push(Fish {
-    ..fish,
-    errand: :idle,
-    clock: 0,
-    patience: full_patience,
-    wake: Track(wake_seconds),
-  })
-}
-
-// Takes out the companions that the viewer's net has caught, and returns them.
-pub fn Party.remove_netted(edit self, sweep: Sweep, habitat: Habitat) -> List<Stray> {
-  claim every id: FishId {
-    @count_of(id) + stray.count_of(result, id) == (old self).count_of(id)
-  }
-
-  claim every stray in result { stray.shunned is none }
-  claim every fish in @companions { not sweep.catches(fish) }
-  claim result.size == (old @companions).count(fish => sweep.catches(fish))
-  claim if @temper.swing is some(swing) {
-    swing.is_spoiled or stray.count_of(result, swing.fish) == 0
-  }
-
-  claim if result.is_empty() { identical(self, old self) }
-  claim @octopus.id == old @octopus.id and identical(@octopus.memory, old @octopus.memory)
-  claim identical(@runaways, old @runaways) and identical(@track, old @track)
-
-  // A pounce that has begun goes on as it was. Otherwise the octopus turns to the best signal left.
-  claim (@octopus.activity is :pouncing(_)) == (old @octopus.activity is :pouncing(_))
-  claim if @octopus.activity is :pouncing(_) {
-    identical(@octopus, old @octopus) and identical(@finders, old @finders)
-  }
-
-  claim if (old self).follows_best_signal() { @follows_best_signal() }
-  claim if old @octopus.leader is some(former) { @is_loyal_to(former.fish) }
-
-  var caught = List<Stray>()
-  for index in reverse 0..@companions.size {
-    if not sweep.catches(@companions[index]) { continue }
-    @temper.lose_sight_of(@companions[index].id)
-    caught.push(Stray.netted(@companions.remove(index), none))
-  }
-
-  if not caught.is_empty() {
-    @heed_signals()
-    @post_guards(habitat)
-  }
-
-  caught
-}
-
 // How many species it has.
 pub fn Party.variety(self) -> Int { Set.of(@companions.map(fish => fish.species)).size }
 
@@ -87,20 +37,11 @@ pub fn Party.distance_to(self, place: Vec2) -> F32 {
   nearest
 }
 
-pub spec fn Party.count_of(self, id: FishId) -> Int { @companions.count(fish => fish.id == id) }
+// ## A party's turn
 
-spec fn Party.has_same_fish(self, other: Party) -> Bool {
-  every id: FishId { @count_of(id) == other.count_of(id) }
-}
-
-// Whether its memory and its swimming shrimp have changed just as the news and the ledger have.
-spec fn Party.has_kept_books(self, was: Party, before: Habitat, after: Habitat) -> Bool {
-  has_kept_up(was.octopus, @octopus, before.news, after.news)
-    and has_noted_meals(was.octopus, @octopus, before.ledger, after.ledger)
-    and match_books(was.runaways, @runaways, before.ledger, after.ledger)
-}
-
-// Returns the fish that have left the party.
+// The fish swim, and then the octopus does, which may land a pounce. Fleeing shrimp are blocked and
+// chased. Last, fish leave or are punched, and the octopus picks whom to follow. This returns the
+// fish that have left.
 pub fn Party.step(edit self, edit habitat: Habitat, seconds: F32) -> List<Stray> {
   claim @has_kept_books(old self, old habitat, habitat)
   claim has_told_all(old habitat, habitat, @punches - old @punches)
@@ -190,53 +131,24 @@ pub fn Party.step(edit self, edit habitat: Habitat, seconds: F32) -> List<Stray>
   leavers
 }
 
-spec fn Party.is_signaling(self, id: FishId, crevice: CreviceId) -> Bool {
-  any fish in @companions { fish.id == id and fish.errand == :signaling(crevice) }
-}
+// Fish edge away from each other and from the octopus.
+fn Party.make_room(edit self, seconds: F32) {
+  claim identical(self, Party { ..old self, companions: @companions })
+  claim @has_same_fish(old self) and @has_same_signals(old self)
 
-spec fn Party.has_same_signals(self, other: Party) -> Bool {
-  every id: FishId {
-    every crevice: CreviceId {
-      @is_signaling(id, crevice) == other.is_signaling(id, crevice)
+  for index in 0..@companions.size {
+    for other in 0..index {
+      push = @companions[index].body.push_from(@companions[other].body.at, 0.7) * seconds
+      @companions[index].body.at += push
+      @companions[other].body.at -= push
     }
+
+    @companions[index].body.at += @companions[index].body.push_from(@octopus.body.at, 1.15)
+      * seconds
   }
 }
 
-// The fish that has led the octopus to a pounce is never left out of the credit.
-pub spec fn Party.is_led_by_finder(self) -> Bool {
-  if @octopus.activity is :pouncing(_) and @octopus.leader is some(leader) {
-    @finders.has(leader.fish)
-  }
-}
-
-// Whether the octopus is on its way to this companion's signal, and knows no better signaling fish.
-spec fn Party.is_heading_for_best(self, leader: Leader) -> Bool {
-  :traveling(goal) = @octopus.activity else return false
-  (any fish in @companions {
-    fish.id == leader.fish and fish.species == leader.species and fish.errand == :signaling(goal)
-  })
-    and every fish in @companions {
-      fish.errand is not :signaling(_)
-        or @octopus.memory.of(fish.id).record <= @octopus.memory.of(leader.fish).record
-    }
-}
-
-// Unless it's pouncing, the octopus follows the best signal, and has no leader only if there's
-// none.
-pub spec fn Party.follows_best_signal(self) -> Bool {
-  if @octopus.activity is :pouncing(_) { return true }
-  leader = @octopus.leader
-    else return every fish in @companions { fish.errand is not :signaling(_) }
-  @is_heading_for_best(leader)
-}
-
-// If this fish is still signaling, the octopus has left it only for a better one.
-spec fn Party.is_loyal_to(self, former: FishId) -> Bool {
-  (every fish in @companions { fish.id != former or fish.errand is not :signaling(_) })
-    or @octopus.leader is some(leader)
-      and (leader.fish == former
-        or @octopus.memory.of(leader.fish).record > @octopus.memory.of(former).record)
-}
+// ## Following a signal
 
 // The octopus looks at the signals afresh on every step, until it pounces.
 fn Party.heed_signals(edit self) {
@@ -280,28 +192,7 @@ fn Party.post_guards(edit self, habitat: Habitat) {
   }
 }
 
-spec fn Party.shied(self) -> Int { @runaways.count(runaway => runaway.has_shied) }
-
-// A shrimp that's turned back has to run past the hunters again, so that counts as help.
-fn Party.block_exits(edit self, edit habitat: Habitat) {
-  claim has_kept_up(old @octopus, @octopus, old habitat.news, habitat.news)
-  claim has_noted_meals(old @octopus, @octopus, old habitat.ledger, habitat.ledger)
-  claim match_books(old @runaways, @runaways, old habitat.ledger, habitat.ledger)
-  claim has_told_all(old habitat, habitat, 0)
-
-  // The news has one block for each shrimp that has turned.
-  claim habitat.news.size - old habitat.news.size == @shied() - (old self).shied()
-
-  for fish in @companions {
-    if fish.errand is not :guarding(_, _) { continue }
-    for edit runaway in @runaways {
-      if runaway.shy_from(fish.mouth(), habitat) {
-        @octopus.memory.note_block(fish.id)
-        habitat.announce(:blocked(@octopus.id, fish.id), runaway.body.at, fish.mouth())
-      }
-    }
-  }
-}
+// ## Flushing and chasing shrimp
 
 fn Party.signalers_at(self, crevice: CreviceId) -> Set<FishId> {
   claim every id: FishId { result.has(id) == @is_signaling(id, crevice) }
@@ -309,6 +200,7 @@ fn Party.signalers_at(self, crevice: CreviceId) -> Set<FishId> {
   Set.of(@companions.filter(fish => fish.signal() == crevice).map(fish => fish.id))
 }
 
+// A pounce lands on this crevice.
 fn Party.flush(edit self, edit habitat: Habitat, crevice: CreviceId) {
   spec found = old habitat.ledger.hidden[crevice]
 
@@ -359,10 +251,34 @@ fn Party.flush(edit self, edit habitat: Habitat, crevice: CreviceId) {
   @runaways.append(flushed)
 }
 
+// A shrimp that's turned back has to run past the hunters again, so that counts as finding it.
+fn Party.block_exits(edit self, edit habitat: Habitat) {
+  claim @has_kept_books(old self, old habitat, habitat)
+  claim has_told_all(old habitat, habitat, 0)
+
+  // The news has one block for each shrimp that has turned.
+  claim habitat.news.size - old habitat.news.size == @shied() - (old self).shied()
+
+  for fish in @companions {
+    invariant has_kept_up(old @octopus, @octopus, old habitat.news, habitat.news)
+    invariant habitat.news.size - old habitat.news.size == @shied() - (old self).shied()
+
+    if fish.errand is not :guarding(_, _) { continue }
+    for edit runaway in @runaways {
+      invariant has_kept_up(old @octopus, @octopus, old habitat.news, habitat.news)
+      invariant habitat.news.size - old habitat.news.size == @shied() - (old self).shied()
+
+      if runaway.shy_from(fish.mouth(), habitat) {
+        @octopus.memory.note_find(fish.id, 1)
+        habitat.announce(:blocked(@octopus.id, fish.id), runaway.body.at, fish.mouth())
+      }
+    }
+  }
+}
+
+// Each fleeing shrimp dashes on, and may be eaten or reach its refuge.
 fn Party.chase(edit self, edit habitat: Habitat, seconds: F32) {
-  claim has_kept_up(old @octopus, @octopus, old habitat.news, habitat.news)
-  claim has_noted_meals(old @octopus, @octopus, old habitat.ledger, habitat.ledger)
-  claim match_books(old @runaways, @runaways, old habitat.ledger, habitat.ledger)
+  claim @has_kept_books(old self, old habitat, habitat)
   claim @has_same_fish(old self) and @has_same_signals(old self)
   claim has_told_all(old habitat, habitat, 0)
 
@@ -376,6 +292,8 @@ fn Party.chase(edit self, edit habitat: Habitat, seconds: F32) {
     if is_eaten or runaway.try_to_hide(edit habitat) { _ = @runaways.remove(index) }
   }
 }
+
+// ## Punching
 
 // Returns the fish that a blow drives off on this step.
 fn Party.lash_out(edit self, edit habitat: Habitat, seconds: F32) -> Stray? {
@@ -437,6 +355,18 @@ fn Party.punch(edit self, fish: FishId) -> Stray? {
   Stray.punched(@companions.remove(index), punch, @octopus)
 }
 
+// ## Joining, leaving and being netted
+
+pub fn Party.welcome(edit self, fish: Fish) {
+  @companions.push(Fish {
+    ..fish,
+    errand: :idle,
+    clock: 0,
+    patience: full_patience,
+    wake: Track(wake_seconds),
+  })
+}
+
 // A hungry scout finishes its errand before it leaves. A blocker may never be off duty, so it just
 // goes.
 fn Party.let_go(edit self) -> List<Stray> {
@@ -462,19 +392,111 @@ fn Party.let_go(edit self) -> List<Stray> {
   leavers
 }
 
-// Fish edge away from each other and from the octopus.
-fn Party.make_room(edit self, seconds: F32) {
-  claim identical(self, Party { ..old self, companions: @companions })
-  claim @has_same_fish(old self) and @has_same_signals(old self)
+// Takes out the companions that the viewer's net has caught, and returns them.
+pub fn Party.remove_netted(edit self, sweep: Sweep, habitat: Habitat) -> List<Stray> {
+  claim every id: FishId {
+    @count_of(id) + stray.count_of(result, id) == (old self).count_of(id)
+  }
 
-  for index in 0..@companions.size {
-    for other in 0..index {
-      push = @companions[index].body.push_from(@companions[other].body.at, 0.7) * seconds
-      @companions[index].body.at += push
-      @companions[other].body.at -= push
+  claim every stray in result { stray.shunned is none }
+  claim every fish in @companions { not sweep.catches(fish) }
+  claim result.size == (old @companions).count(fish => sweep.catches(fish))
+  claim if @temper.swing is some(swing) {
+    swing.is_spoiled or stray.count_of(result, swing.fish) == 0
+  }
+
+  claim if result.is_empty() { identical(self, old self) }
+  claim @octopus.id == old @octopus.id and identical(@octopus.memory, old @octopus.memory)
+  claim identical(@runaways, old @runaways) and identical(@track, old @track)
+
+  // A pounce that has begun goes on as it was. Otherwise the octopus turns to the best signal left.
+  claim (@octopus.activity is :pouncing(_)) == (old @octopus.activity is :pouncing(_))
+  claim if @octopus.activity is :pouncing(_) {
+    identical(@octopus, old @octopus) and identical(@finders, old @finders)
+  }
+
+  claim if (old self).follows_best_signal() { @follows_best_signal() }
+  claim if old @octopus.leader is some(former) { @is_loyal_to(former.fish) }
+
+  var caught = List<Stray>()
+  for index in reverse 0..@companions.size {
+    if not sweep.catches(@companions[index]) { continue }
+    @temper.lose_sight_of(@companions[index].id)
+    caught.push(Stray.netted(@companions.remove(index), none))
+  }
+
+  if not caught.is_empty() {
+    @heed_signals()
+    @post_guards(habitat)
+  }
+
+  caught
+}
+
+// ## What the claims' words mean
+
+// These are only for claims, and never run. They're written apart from the code that they judge, so
+// that one slip can't change both.
+
+pub spec fn Party.count_of(self, id: FishId) -> Int { @companions.count(fish => fish.id == id) }
+
+spec fn Party.has_same_fish(self, other: Party) -> Bool {
+  every id: FishId { @count_of(id) == other.count_of(id) }
+}
+
+spec fn Party.shied(self) -> Int { @runaways.count(runaway => runaway.has_shied) }
+
+// Whether its memory and its swimming shrimp have changed just as the news and the ledger have.
+spec fn Party.has_kept_books(self, was: Party, before: Habitat, after: Habitat) -> Bool {
+  has_kept_up(was.octopus, @octopus, before.news, after.news)
+    and has_noted_meals(was.octopus, @octopus, before.ledger, after.ledger)
+    and match_books(was.runaways, @runaways, before.ledger, after.ledger)
+}
+
+spec fn Party.is_signaling(self, id: FishId, crevice: CreviceId) -> Bool {
+  any fish in @companions { fish.id == id and fish.errand == :signaling(crevice) }
+}
+
+spec fn Party.has_same_signals(self, other: Party) -> Bool {
+  every id: FishId {
+    every crevice: CreviceId {
+      @is_signaling(id, crevice) == other.is_signaling(id, crevice)
     }
+  }
+}
 
-    @companions[index].body.at += @companions[index].body.push_from(@octopus.body.at, 1.15)
-      * seconds
+// Unless it's pouncing, the octopus follows the best signal, and has no leader only if there's
+// none.
+pub spec fn Party.follows_best_signal(self) -> Bool {
+  if @octopus.activity is :pouncing(_) { return true }
+  leader = @octopus.leader
+    else return every fish in @companions { fish.errand is not :signaling(_) }
+  @is_heading_for_best(leader)
+}
+
+// Whether the octopus is on its way to this companion's signal, and knows no better signaling fish.
+spec fn Party.is_heading_for_best(self, leader: Leader) -> Bool {
+  :traveling(goal) = @octopus.activity else return false
+  (any fish in @companions {
+    fish.id == leader.fish and fish.species == leader.species and fish.errand == :signaling(goal)
+  })
+    and every fish in @companions {
+      fish.errand is not :signaling(_)
+        or @octopus.memory.of(fish.id).record <= @octopus.memory.of(leader.fish).record
+    }
+}
+
+// If this fish is still signaling, the octopus has left it only for a better one.
+spec fn Party.is_loyal_to(self, former: FishId) -> Bool {
+  (every fish in @companions { fish.id != former or fish.errand is not :signaling(_) })
+    or @octopus.leader is some(leader)
+      and (leader.fish == former
+        or @octopus.memory.of(leader.fish).record > @octopus.memory.of(former).record)
+}
+
+// The fish that has led the octopus to a pounce is never left out of the credit.
+pub spec fn Party.is_led_by_finder(self) -> Bool {
+  if @octopus.activity is :pouncing(_) and @octopus.leader is some(leader) {
+    @finders.has(leader.fish)
   }
 }

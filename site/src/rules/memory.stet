@@ -52,25 +52,15 @@ pub fn Memory.note_signal(edit self, fish: FishId, flushed: Size) {
   @known[fish] = Acquaintance { ..known, record }
 }
 
-// This fish was signaling where the octopus flushed this many shrimp, whether or not it was
-// followed.
-pub fn Memory.note_find(edit self, fish: FishId, flushed: Size) {
+// This fish helped find this many shrimp. It was signaling where they were flushed, whether or not
+// it was followed, or it turned them back from an exit.
+pub fn Memory.note_find(edit self, fish: FishId, found: Size) {
   claim @of(fish) == Acquaintance { ..old @of(fish), helped: @of(fish).helped }
-  claim @of(fish).helped == old @of(fish).helped + flushed
+  claim @of(fish).helped == old @of(fish).helped + found
   claim differs_only_in(old self, self, fish)
 
   known = @of(fish)
-  @known[fish] = Acquaintance { ..known, helped: known.helped + flushed }
-}
-
-// This fish turned a shrimp back from an exit, which counts as finding it again.
-pub fn Memory.note_block(edit self, fish: FishId) {
-  claim @of(fish) == Acquaintance { ..old @of(fish), helped: @of(fish).helped }
-  claim @of(fish).helped == old @of(fish).helped + 1
-  claim differs_only_in(old self, self, fish)
-
-  known = @of(fish)
-  @known[fish] = Acquaintance { ..known, helped: known.helped + 1 }
+  @known[fish] = Acquaintance { ..known, helped: known.helped + found }
 }
 
 // This fish ate a shrimp that the octopus had flushed.

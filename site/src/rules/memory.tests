@@ -34,7 +34,7 @@ test "a fish that breaks even is safe, and one more meal gets it punched" {
   var memory = Memory()
   memory.note_signal(4, 2)
   memory.note_find(4, 2)
-  memory.note_block(4)
+  memory.note_find(4, 1)
   for _ in 0..3 { memory.note_meal(4) }
   expect memory.drive_off(4) is none
 
