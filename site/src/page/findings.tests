@@ -45,6 +45,15 @@ test "the sergeant experiment shows its result, until its mark leaves the chart"
   expect found.rows.all(row => row.ate.before is none) and found.got_away.before is none
 }
 
+test "the sergeant experiment comes to the figures that README.md shows" {
+  set_time_limit(4m)
+  var reef = World.opening()
+  for _ in 0..1300 { reef.step(0.05) }
+  _ = reef.net(:all_of(:sergeant))
+  for _ in 0..4400 { reef.step(0.05) }
+  expect Findings.of(reef, none).rows[0].ate == Figure { now: "1,010", before: "878" }
+}
+
 test "a mark in the first span has a dash for before, and tells of each change" {
   var world = World(Reef(small_radius), 1)
   for species in [Species.goatfish, :grouper] { expect world.release(species, vec2(0, 0)) }
