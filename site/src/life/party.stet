@@ -121,6 +121,8 @@ pub fn Party.step(edit self, edit habitat: Habitat, seconds: F32) -> List<Stray>
   @track.extend(@octopus.body.at, habitat.time, @octopus.leader)
   @block_exits(edit habitat)
   @chase(edit habitat, seconds)
+
+  // Up to here, no fish has left.
   prove @has_same_fish(old self)
   var leavers = @let_go()
 
