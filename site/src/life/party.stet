@@ -40,8 +40,8 @@ pub fn Party.distance_to(self, place: Vec2) -> F32 {
 // ## A party's turn
 
 // The fish swim, and then the octopus does, which may land a pounce. Fleeing shrimp are blocked and
-// chased. Last, fish leave or are punched, and the octopus picks whom to follow. This returns the
-// fish that have left.
+// chased. Last, hungry fish leave, and the octopus picks whom to follow and may punch a freeloader.
+// This returns the fish that have left.
 pub fn Party.step(edit self, edit habitat: Habitat, seconds: F32) -> List<Stray> {
   claim @has_kept_books(old self, old habitat, habitat)
   claim has_told_all(old habitat, habitat, @punches - old @punches)
